@@ -1,0 +1,14 @@
+# Notes
+
+## Open questions about the spec
+- **What if there's nowhere to put a marker?** If the whole rim is blocked, or the viewport is less than two markers wide or high, an off-screen target can't have a marker that overlaps nothing. The call then fails with `no_room`, and doesn't drop targets or overlap.
+- **What is a marker's distance measured from?** It's from the viewport's nearest edge to the most important member, so it doesn't change when the marker slides, and reaches 0 as the target comes into view.
+- **What are "marker sizes"?** Markers are squares, with one size for a lone target and one for a group.
+- **Is a target visible when it's behind a blocked area?** Yes. Only the viewport decides, and its edge counts as inside.
+
+## Rules that must always hold
+1. Each off-screen target belongs to exactly one marker, and a visible target to none.
+2. Markers never overlap one another.
+3. Markers never overlap a blocked stretch, or stick out of the viewport.
+4. A marker's arrow points at its most important member, even after the marker has been slid aside.
+5. Markers don't flicker: if nothing moves then nothing changes, and a small movement doesn't undo a merge or a split.
