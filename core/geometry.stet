@@ -1,0 +1,33 @@
+// Points and rectangles on the screen. x grows to the right, and y grows downward.
+
+// Screen geometry is in whole pixels, so that whether two things overlap is never a matter of
+// rounding. The limits are those of the 32-bit numbers that windowing systems use.
+pub type Coordinate = Int where -2_147_483_648 <= it <= 2_147_483_647
+pub type Length = Int where 0 <= it <= 2_147_483_647
+
+pub data Pixel { x: Int, y: Int }
+
+// x and y are the top left corner.
+pub data Rect { x: Coordinate = 0, y: Coordinate = 0, width: Length, height: Length }
+
+// A rectangle given by its edges, which may lie beyond a Coordinate's range.
+pub data Bounds { left: Int, top: Int, right: Int, bottom: Int }
+
+pub fn Rect.bounds(self) -> Bounds {
+  Bounds { left: @x, top: @y, right: @x + @width, bottom: @y + @height }
+}
+
+// Moves each edge outward, or inward if the amount is negative.
+pub fn Bounds.grown(self, amount: Int) -> Bounds {
+  Bounds {
+    left: @left - amount,
+    top: @top - amount,
+    right: @right + amount,
+    bottom: @bottom + amount,
+  }
+}
+
+// Whether two pixels are at least this far apart, either across or down.
+pub spec fn are_apart(a: Pixel, b: Pixel, distance: Int) -> Bool {
+  a.x - b.x >= distance or b.x - a.x >= distance or a.y - b.y >= distance or b.y - a.y >= distance
+}

@@ -1,0 +1,110 @@
+// The rectangle that markers' centers travel along, as a loop of numbered steps. Step 0 is the top
+// left corner, and the numbers grow clockwise.
+//
+// A step is usually one pixel. But two squares on either side of a corner can overlap even though
+// they're a full width apart along the path, so near a corner each step is two pixels. That makes
+// it enough to keep markers apart on the loop, and no other module has to know about corners.
+
+import ./geometry { Bounds, Length, Pixel, Rect, are_apart }
+
+// One side of the rim. Its first and last `corner` steps are the long ones.
+type Leg { pixels: Length, corner: Length } where 1 <= corner <= pixels / 2
+
+fn Leg.steps(self) -> Int { max(@pixels - 2 * @corner, @pixels / 2) }
+
+fn Leg.pixel_at(self, step: Int) -> Int {
+  min(2 * step, max(step + @corner, @pixels - 2 * (@steps() - step)))
+}
+
+// Returns the first step that's at this pixel or past it, or the number of steps if none is.
+fn Leg.step_from(self, pixel: Int) -> Int {
+  claim 0 <= result <= @steps()
+  claim every step in 0..@steps() { (@pixel_at(step) >= pixel) == (step >= result) }
+
+  near_end = @steps() - (@pixels - pixel).floor_div(2)
+  max(pixel.ceil_div(2), min(pixel - @corner, near_end)).clamp(0, @steps())
+}
+
+pub type Rim { pub readonly track: Bounds, pub readonly radius: Int }
+  claim @radius >= 1 and @track.left.abs() <= 1 << 32 and @track.top.abs() <= 1 << 32
+  claim 2 * @radius <= @track.right - @track.left < 1 << 31
+  claim 2 * @radius <= @track.bottom - @track.top < 1 << 31
+
+// The track runs `inset` pixels inside the viewport, and `radius` is the most room that a marker
+// needs on each side of its center. Returns none if markers on opposite sides could touch.
+pub fn Rim.new(viewport: Rect, inset: Int, radius: Int) -> Rim? {
+  require inset >= 0, radius >= 1
+
+  if min(viewport.width, viewport.height) < 2 * (inset + radius) { return none }
+  Rim { track: viewport.bounds().grown(-inset), radius }
+}
+
+fn Rim.across(self) -> Leg { Leg { pixels: @track.right - @track.left, corner: @radius } }
+
+fn Rim.down(self) -> Leg { Leg { pixels: @track.bottom - @track.top, corner: @radius } }
+
+// The number of steps in one lap.
+pub fn Rim.length(self) -> Int { 2 * (@across().steps() + @down().steps()) }
+
+// A step may be up to one lap before the start of the loop, or one lap past its end.
+pub fn Rim.wrap(self, step: Int) -> Int {
+  if step < 0 { step + @length() } else if step >= @length() { step - @length() } else { step }
+}
+
+pub fn Rim.pixel_at(self, step: Int) -> Pixel {
+  across = @across()
+  down = @down()
+  along_top = @wrap(step)
+  along_right = along_top - across.steps()
+  along_bottom = along_right - down.steps()
+  along_left = along_bottom - across.steps()
+
+  if along_right < 0 {
+    Pixel { x: @track.left + across.pixel_at(along_top), y: @track.top }
+  } else if along_bottom < 0 {
+    Pixel { x: @track.right, y: @track.top + down.pixel_at(along_right) }
+  } else if along_left < 0 {
+    Pixel { x: @track.right - across.pixel_at(along_bottom), y: @track.bottom }
+  } else {
+    Pixel { x: @track.left, y: @track.bottom - down.pixel_at(along_left) }
+  }
+}
+
+// Returns the step where a line from the middle of the rim toward a point crosses the rim. The
+// point has to be finite, and can't be the middle itself.
+pub fn Rim.project(self, x: F64, y: F64) -> Int {
+  claim 0 <= result < @length()
+
+  across = @across()
+  down = @down()
+
+  // These are scaled so that the rim's sides are at -1 and 1.
+  dx = (x - F64(@track.left + @track.right) / 2.0) / (F64(across.pixels) / 2.0)
+  dy = (y - F64(@track.top + @track.bottom) / 2.0) / (F64(down.pixels) / 2.0)
+
+  half_lap = across.steps() + down.steps()
+  step = if dy.abs() >= dx.abs() {
+    (if dy < 0.0 { 0 } else { half_lap }) + across.step_at_offset(-dx / dy)
+  } else {
+    (if dx > 0.0 { 0 } else { half_lap }) + across.steps() + down.step_at_offset(dy / dx)
+  }
+
+  @wrap(step)
+}
+
+// The offset runs from -1 at the leg's start to 1 at its end.
+fn Leg.step_at_offset(self, offset: F64) -> Int {
+  pixel = ((offset + 1.0) / 2.0 * F64(@pixels)).round()
+  @step_from(pixel.to_int() else panic("a point that has no direction was projected"))
+}
+
+// The number of steps between two steps of one lap, going the shorter way around.
+pub fn Rim.distance(self, a: Int, b: Int) -> Int { min((a - b).abs(), @length() - (a - b).abs()) }
+
+// Steps that are apart both ways around the loop are as far apart on the screen.
+pub proof fn apart_on_screen(rim: Rim, a: Int, b: Int, distance: Int) {
+  require -rim.length() <= a, b < 2 * rim.length()
+  require 0 < distance <= 2 * rim.radius, distance <= b - a <= rim.length() - distance
+
+  claim are_apart(rim.pixel_at(a), rim.pixel_at(b), distance)
+}
