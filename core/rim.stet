@@ -7,6 +7,11 @@
 
 import ./geometry { Bounds, Length, Pixel, Rect, are_apart }
 
+// The steps from `start` up to `end`, not counting `end`. It's empty unless start < end.
+pub data Span { start: Int, end: Int }
+
+pub spec fn Span.has(self, step: Int) -> Bool { @start <= step < @end }
+
 // One side of the rim. Its first and last `corner` steps are the long ones.
 type Leg { pixels: Length, corner: Length } where 1 <= corner <= pixels / 2
 
@@ -23,6 +28,14 @@ fn Leg.step_from(self, pixel: Int) -> Int {
 
   near_end = @steps() - (@pixels - pixel).floor_div(2)
   max(pixel.ceil_div(2), min(pixel - @corner, near_end)).clamp(0, @steps())
+}
+
+// Returns the steps that lie strictly between two pixels, if the leg begins at step `first`.
+fn Leg.steps_between(self, low: Int, high: Int, first: Int) -> Span {
+  claim first <= result.start and result.end <= first + @steps()
+  claim every step in 0..@steps() { result.has(first + step) == (low < @pixel_at(step) < high) }
+
+  Span { start: first + @step_from(low + 1), end: first + @step_from(high) }
 }
 
 pub type Rim { pub readonly track: Bounds, pub readonly radius: Int }
@@ -96,6 +109,31 @@ pub fn Rim.project(self, x: F64, y: F64) -> Int {
 fn Leg.step_at_offset(self, offset: F64) -> Int {
   pixel = ((offset + 1.0) / 2.0 * F64(@pixels)).round()
   @step_from(pixel.to_int() else panic("a point that has no direction was projected"))
+}
+
+// Returns the steps whose pixels are inside a zone, as a span for each side of the rim.
+pub fn Rim.steps_inside(self, zone: Bounds) -> [Span; 4] {
+  claim every step in 0..@length() {
+    zone.surrounds(@pixel_at(step)) == result.any(span => span.has(step))
+  }
+
+  across = @across()
+  down = @down()
+  half_lap = across.steps() + down.steps()
+  Bounds { left, top, right, bottom } = @track
+
+  on_top = across.steps_between(zone.left - left, zone.right - left, 0)
+  on_right = down.steps_between(zone.top - top, zone.bottom - top, across.steps())
+  on_bottom = across.steps_between(right - zone.right, right - zone.left, half_lap)
+  on_left = down.steps_between(bottom - zone.bottom, bottom - zone.top, half_lap + across.steps())
+
+  nothing = Span { start: 0, end: 0 }
+  [
+    if zone.top < top < zone.bottom { on_top } else { nothing },
+    if zone.left < right < zone.right { on_right } else { nothing },
+    if zone.top < bottom < zone.bottom { on_bottom } else { nothing },
+    if zone.left < left < zone.right { on_left } else { nothing },
+  ]
 }
 
 // The number of steps between two steps of one lap, going the shorter way around.

@@ -1,0 +1,123 @@
+// The parts of the rim that aren't blocked, and the way to them from a part that is.
+
+import ./geometry { Bounds }
+import ./rim { Rim, Span }
+
+// The runs are in order, and one that would cross step 0 is kept as two.
+pub type Openings { pub readonly rim: Rim, pub readonly zones: List<Bounds>, runs: List<Span> }
+  claim @runs.size > 0
+  claim every run in @runs { 0 <= run.start < run.end <= @rim.length() }
+  claim every run in @runs {
+    every step in run.start..run.end { is_clear(@rim, @zones, step) }
+  }
+
+pub spec fn is_clear(rim: Rim, zones: [Bounds], step: Int) -> Bool {
+  every zone in zones { not zone.surrounds(rim.pixel_at(step)) }
+}
+
+// A zone is where a marker's center may not be. Returns none if the zones cover the whole rim.
+pub fn Openings.new(rim: Rim, take zones: List<Bounds>) -> Openings? {
+  claim if result is some(openings) { openings.rim == rim and openings.zones == old zones }
+
+  var runs: List<Span> = [Span { start: 0, end: rim.length() }]
+  for at, zone in zones {
+    invariant every run in runs { 0 <= run.start < run.end <= rim.length() }
+    invariant every run in runs {
+      every step in run.start..run.end { is_clear(rim, zones[..at], step) }
+    }
+
+    [top, right, bottom, left] = rim.steps_inside(zone)
+    runs = without(without(without(without(runs, top), right), bottom), left)
+  }
+
+  if runs.is_empty() { none } else { Openings { rim, zones, runs } }
+}
+
+fn without(runs: [Span], cut: Span) -> List<Span> {
+  claim every part in result { is_remainder(part, runs, cut) }
+
+  var parts = List<Span>()
+  for run in runs {
+    invariant every part in parts { is_remainder(part, runs, cut) }
+
+    if cut.start >= cut.end {
+      if run.start < run.end { parts.push(run) }
+      continue
+    }
+
+    before = Span { start: run.start, end: min(run.end, cut.start) }
+    after = Span { start: max(run.start, cut.end), end: run.end }
+    if before.start < before.end { parts.push(before) }
+    if after.start < after.end { parts.push(after) }
+  }
+
+  parts
+}
+
+spec fn is_remainder(part: Span, runs: [Span], cut: Span) -> Bool {
+  part.start < part.end
+    and (cut.start >= cut.end or part.end <= cut.start or cut.end <= part.start)
+    and any run in runs { run.start <= part.start and part.end <= run.end }
+}
+
+// Where a marker would like to be, and the steps from `low` to `high` that it may slide to. Those
+// two may be in the laps before and after the anchor's.
+pub data Spot {
+  anchor: Int,
+
+  // The steps from the aim to the anchor. It's negative if the way out was counterclockwise.
+  detour: Int,
+  low: Int,
+  high: Int,
+}
+
+pub spec fn Openings.allows(self, spot: Spot) -> Bool {
+  0 <= spot.anchor < @rim.length()
+    and -@rim.length() <= spot.low <= spot.anchor <= spot.high < 2 * @rim.length()
+    and every step in spot.low..=spot.high { is_clear(@rim, @zones, step) }
+}
+
+// Returns the open spot that's nearest to `aim`, with up to `slide` steps of room on each side. The
+// clockwise way out of a blocked stretch counts as `lean` steps shorter than it is.
+pub fn Openings.spot_near(self, aim: Int, slide: Int, lean: Int) -> Spot {
+  require 0 <= aim < @rim.length(), slide >= 0
+
+  claim @allows(result)
+
+  next = @runs.partition_point(run => run.end <= aim)
+  if next < @runs.size and @runs[next].start <= aim < @runs[next].end {
+    return @spot_in(@runs[next], aim, 0, slide)
+  }
+
+  behind = @runs[if next == 0 { @runs.size - 1 } else { next - 1 }]
+  ahead = @runs[if next == @runs.size { 0 } else { next }]
+  backward = @rim.wrap(aim - (behind.end - 1))
+  forward = @rim.wrap(ahead.start - aim)
+  if forward - lean <= backward {
+    @spot_in(ahead, ahead.start, forward, slide)
+  } else {
+    @spot_in(behind, behind.end - 1, -backward, slide)
+  }
+}
+
+fn Openings.spot_in(self, run: Span, anchor: Int, detour: Int, slide: Int) -> Spot {
+  claim if @runs.has(run) and run.has(anchor) and slide >= 0 { @allows(result) }
+
+  length = @rim.length()
+  first = @runs[0]
+  last = @runs[@runs.size - 1]
+  start = if run.start == 0 and last.end == length { last.start - length } else { run.start }
+  end = if run.end == length and first.start == 0 { first.end + length } else { run.end }
+
+  prove every step in -length..2 * length {
+    if is_clear(@rim, @zones, @rim.wrap(step)) { is_clear(@rim, @zones, step) }
+  }
+
+  prove if @runs.has(run) {
+    every step in start..end {
+      run.has(@rim.wrap(step)) or first.has(@rim.wrap(step)) or last.has(@rim.wrap(step))
+    }
+  }
+
+  Spot { anchor, detour, low: max(anchor - slide, start), high: min(anchor + slide, end - 1) }
+}
