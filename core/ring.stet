@@ -1,0 +1,89 @@
+// The markers that have been given room on the rim so far. A marker only gets in if they can all
+// still be spaced without any of them leaving its spot's limits.
+
+import ./openings { Spot }
+import ./spacing { Placement, is_spaced, is_within, push_backward, push_forward }
+
+// Each marker is given room for the largest radius, since it may yet become a group.
+pub type Ring {
+  pub readonly length: Int,
+  pub readonly radius: Int,
+
+  // These are in clockwise order.
+  pub readonly spots: List<Spot>,
+
+  // How far each marker can go counterclockwise and clockwise, if it pushes the others along.
+  earliest: List<Int>,
+  latest: List<Int>,
+}
+  claim @earliest.size == @spots.size and @latest.size == @spots.size
+  claim every i in 0..@spots.size { @spots[i].low <= @earliest[i] <= @spots[i].high }
+  claim every i in 1..@spots.size { @earliest[i] - @earliest[i - 1] >= 2 * @radius }
+  claim @spots.size == 0 or @earliest[0] + @length - @earliest[@spots.size - 1] >= 2 * @radius
+
+pub fn Ring.new(length: Int, radius: Int) -> Ring {
+  Ring { length, radius, spots: [], earliest: [], latest: [] }
+}
+
+// Returns the index that a spot has in the ring, or would have if it were added. Markers that
+// leave a blocked stretch by the same end are in the order of their aims.
+pub fn Ring.index_of(self, spot: Spot) -> Int {
+  claim 0 <= result <= @spots.size
+
+  @spots.partition_point(other => (other.anchor, -other.detour) < (spot.anchor, -spot.detour))
+}
+
+// Adds a marker and returns its index, if it fits with `spare` steps left over on each side.
+pub fn Ring.admit(edit self, spot: Spot, spare: Int) -> Int? {
+  claim @length == old @length and @radius == old @radius
+  claim if result is some(at) {
+    0 <= at <= old @spots.size and @spots == (old @spots)[..at] + [spot] + (old @spots)[at..]
+  } else {
+    @spots == old @spots
+  }
+
+  at = @index_of(spot)
+  if not @has_room(at, spot, spare) { return none }
+
+  var spots = copy @spots
+  spots.insert(at, spot)
+  radii = List.filled(spots.size, @radius)
+  earliest = push_forward(spots.map(each => each.low), radii, @length)
+
+  // has_room is the quick way to turn most markers down, but it's these that the proof rests on.
+  if earliest[0] + @length - earliest[spots.size - 1] < 2 * @radius { return none }
+  for i, each in spots {
+    if earliest[i] > each.high { return none }
+  }
+
+  latest = push_backward(spots.map(each => each.high), radii, @length)
+  self = Ring { ..self, spots, earliest, latest }
+  at
+}
+
+fn Ring.has_room(self, at: Int, spot: Spot, spare: Int) -> Bool {
+  count = @spots.size
+  if count == 0 { return true }
+  if (count + 1) * 2 * @radius > @length { return false }
+
+  behind = if at == 0 { @earliest[count - 1] - @length } else { @earliest[at - 1] }
+  ahead = if at == count { @latest[0] + @length } else { @latest[at] }
+  clearance = 2 * @radius + spare
+  max(spot.low, behind + clearance) <= min(spot.high, ahead - clearance)
+}
+
+// Returns each marker's final step, given the radius that it turned out to need.
+pub fn Ring.spread(self, radii: [Int]) -> List<Int> {
+  proved require radii.size == @spots.size, every radius in radii { radius <= @radius }
+
+  claim is_spaced(result, radii, @length)
+  claim every i in 0..@spots.size { @spots[i].low <= result[i] <= @spots[i].high }
+
+  low = @spots.map(spot => spot.low)
+  high = @spots.map(spot => spot.high)
+
+  spec known = Placement { steps: @earliest }
+  prove is_within(known.steps, low, high) and is_spaced(known.steps, radii, @length)
+
+  spacing.spread(@spots.map(spot => spot.anchor), low, high, radii, @length)
+}
