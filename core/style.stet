@@ -1,0 +1,34 @@
+// How large markers are, and how readily they slide and merge.
+
+import ./geometry { Length }
+
+pub type MarkerSize = Int where 1 <= it <= 2_147_483_647
+
+// Everything is in pixels. Distances along the rim stretch a little at the corners, where the
+// pixels within a marker's width count as half.
+pub data Style {
+  // Markers are squares. These are the widths of one with a single member, and one with more.
+  single_size: MarkerSize = 28,
+  group_size: MarkerSize = 36,
+
+  // The least space between a marker and another marker or a blocked area.
+  gap: Length = 4,
+
+  // The least space between a marker and the viewport's edge.
+  margin: Length = 8,
+
+  // Targets that are this close along the rim share a marker.
+  merge_distance: Length = 20,
+
+  // How far a marker may be pushed by its neighbors. Past that, markers merge instead.
+  max_slide: Length = 48,
+}
+
+pub fn Style.largest_size(self) -> Int { max(@single_size, @group_size) }
+
+pub fn Style.size_for(self, members: Int) -> Int {
+  if members > 1 { @group_size } else { @single_size }
+}
+
+// The room that a marker needs on each side of its center, with its half of the gap.
+pub fn Style.radius_for(self, size: Int) -> Int { (size + @gap).ceil_div(2) }
