@@ -13,8 +13,8 @@ pub data Rect { x: Coordinate = 0, y: Coordinate = 0, width: Length, height: Len
 // A rectangle given by its edges, which may lie beyond a Coordinate's range.
 pub data Bounds { left: Int, top: Int, right: Int, bottom: Int }
 
-pub fn Rect.bounds(self) -> Bounds {
-  Bounds { left: @x, top: @y, right: @x + @width, bottom: @y + @height }
+pub fn bounds_of(rect: Rect) -> Bounds {
+  Bounds { left: rect.x, top: rect.y, right: rect.x + rect.width, bottom: rect.y + rect.height }
 }
 
 // Moves each edge outward, or inward if the amount is negative.

@@ -12,17 +12,22 @@ import ./target { Target, is_ranked }
 // The members of the marker at ring.spots[i] are members[i].
 pub data Groups { ring: Ring, members: List<List<Target>> }
 
-pub spec fn is_led_by_first(members: [Target]) -> Bool {
+pub spec fn Groups.is_sound(self, openings: Openings) -> Bool {
+  @ring.length == openings.rim.length()
+    and @ring.radius == openings.rim.radius
+    and @members.size == @ring.spots.size
+    and (every spot in @ring.spots { openings.allows(spot) })
+    and every group in @members { is_led_by_first(group) }
+}
+
+spec fn is_led_by_first(members: [Target]) -> Bool {
   members.size > 0 and every member in members { not member.outranks(members[0]) }
 }
 
 pub fn gather(ranked: [Target], openings: Openings, style: Style) -> Groups {
   proved require is_ranked(ranked)
 
-  claim result.ring.length == openings.rim.length() and result.ring.radius == openings.rim.radius
-  claim result.members.size == result.ring.spots.size
-  claim every spot in result.ring.spots { openings.allows(spot) }
-  claim every group in result.members { is_led_by_first(group) }
+  claim result.is_sound(openings)
   claim every target: Target {
     result.members.sum(group => group.count_of(target)) == ranked.count_of(target)
   }

@@ -1,6 +1,6 @@
 // The parts of the rim that aren't blocked, and the way to them from a part that is.
 
-import ./geometry { Bounds }
+import ./geometry { Bounds, Pixel }
 import ./rim { Rim, Span }
 
 // The runs are in order, and one that would cross step 0 is kept as two.
@@ -13,6 +13,10 @@ pub type Openings { pub readonly rim: Rim, pub readonly zones: List<Bounds>, run
 
 pub spec fn is_clear(rim: Rim, zones: [Bounds], step: Int) -> Bool {
   every zone in zones { not zone.surrounds(rim.pixel_at(step)) }
+}
+
+pub spec fn Openings.has_center(self, center: Pixel) -> Bool {
+  @rim.track.grown(1).surrounds(center) and every zone in @zones { not zone.surrounds(center) }
 }
 
 // A zone is where a marker's center may not be. Returns none if the zones cover the whole rim.

@@ -5,7 +5,7 @@
 // they're a full width apart along the path, so near a corner each step is two pixels. That makes
 // it enough to keep markers apart on the loop, and no other module has to know about corners.
 
-import ./geometry { Bounds, Length, Pixel, Rect, are_apart }
+import ./geometry { Bounds, Length, Pixel, Rect, are_apart, bounds_of }
 
 // The steps from `start` up to `end`, not counting `end`. It's empty unless start < end.
 pub data Span { start: Int, end: Int }
@@ -49,7 +49,7 @@ pub fn Rim.new(viewport: Rect, inset: Int, radius: Int) -> Rim? {
   require inset >= 0, radius >= 1
 
   if min(viewport.width, viewport.height) < 2 * (inset + radius) { return none }
-  Rim { track: viewport.bounds().grown(-inset), radius }
+  Rim { track: bounds_of(viewport).grown(-inset), radius }
 }
 
 fn Rim.across(self) -> Leg { Leg { pixels: @track.right - @track.left, corner: @radius } }
@@ -65,6 +65,8 @@ pub fn Rim.wrap(self, step: Int) -> Int {
 }
 
 pub fn Rim.pixel_at(self, step: Int) -> Pixel {
+  claim if -@length() <= step < 2 * @length() { @track.grown(1).surrounds(result) }
+
   across = @across()
   down = @down()
   along_top = @wrap(step)

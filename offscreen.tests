@@ -1,0 +1,84 @@
+import math { pi }
+
+// With the default style, markers' centers run from 26 to 774 across, and from 26 to 574 down.
+const screen = Rect { width: 800, height: 600 }
+
+fn Layout.centers(self) -> List<(Int, Int)> { @markers.map(m => (m.center.x, m.center.y)) }
+
+fn Layout.ids(self) -> List<List<Int>> { @markers.map(m => m.members.map(member => member.id)) }
+
+// Returns a target above the screen that's projected onto the top of the rim at x.
+fn above(id: Int, x: Int, priority: Int = 0) -> Target {
+  Target { id, x: F64(2 * x - 400), y: -248.0, priority }
+}
+
+test "a target gets a marker on its side, with an arrow and a distance" {
+  (x, y, center, angle) = each(
+    (400.0, -100.0, (400, 26), -pi / 2.0),
+    (900.0, 300.0, (774, 300), 0.0),
+    (400.0, 700.0, (400, 574), pi / 2.0),
+    (-100.0, 300.0, (26, 300), pi),
+  )
+
+  layout = place([Target { id: 7, x, y }], screen)
+  expect layout.centers() == [center] and layout.ids() == [[7]]
+  expect layout.markers[0].angle.is_near(angle, 1e-12)
+  expect layout.markers[0].distance == 100.0 and layout.markers[0].size == 28
+}
+
+test "a viewport needn't start at the origin" {
+  viewport = Rect { ..screen, x: -1000, y: 50 }
+  layout = place([Target { id: 1, x: -170.0, y: 690.0 }], viewport)
+  expect layout.centers() == [(-254, 624)] and layout.markers[0].distance == 50.0
+}
+
+test "a target on the edge is visible, and one just past it isn't" {
+  expect place([Target { id: 1, x: 800.0, y: 0.0 }], screen).ids() == []
+  expect place([Target { id: 1, x: 800.001, y: 0.0 }], screen).ids() == [[1]]
+}
+
+test "a group is placed and aimed by its most important member" {
+  layout = place([above(1, 390), above(2, 400, priority: 5), above(3, 410, priority: 2)], screen)
+  expect layout.ids() == [[2, 3, 1]] and layout.centers() == [(400, 26)]
+  expect layout.markers[0].size == 36 and layout.markers[0].leader().id == 2
+  expect layout.markers[0].angle.is_near(-pi / 2.0, 1e-12)
+}
+
+test "a tie goes to the lower id, and priorities may be extreme" {
+  targets = [
+    above(9, 400),
+    above(4, 400),
+    above(1, 400, Int.min_value()),
+    above(20, 400, Int.max_value()),
+  ]
+  expect place(targets, screen).ids() == [[20, 4, 9, 1]]
+}
+
+test "a marker that's slid aside still points at its target" {
+  layout = place([above(1, 400), above(2, 422)], screen)
+  expect layout.centers() == [(395, 26), (427, 26)]
+
+  // Target 1 is straight above where its marker would have been.
+  expect layout.markers[0].angle.is_near(-pi / 2.0 + (5.0 / 274.0).atan(), 1e-12)
+}
+
+test "markers on either side of a corner don't overlap" {
+  // These are projected 22 pixels from the top left corner, one on each side.
+  targets = [above(1, 48), Target { id: 2, x: -348.0, y: -204.0 }]
+  expect place(targets, screen).centers() == [(58, 26), (26, 58)]
+}
+
+test "bad targets are refused, even if they're visible" {
+  visible = Target { id: 3, x: 1.0, y: 1.0 }
+  expect place([visible, above(3, 400)], screen) fails :duplicate_id(3)
+
+  bad = each(F64.nan(), F64.infinity(), -F64.infinity())
+  expect place([Target { ..visible, x: bad }], screen) fails :not_finite(3)
+  expect place([Target { ..visible, y: bad }], screen) fails :not_finite(3)
+}
+
+test "a viewport that's too small is only a problem if a marker is needed" {
+  expect place([above(1, 400)], Rect { width: 92, height: 92 }).ids() == [[1]]
+  expect place([above(1, 400)], Rect { width: 92, height: 91 }) fails :no_room
+  expect place([], Rect { width: 0, height: 0 }).ids() == []
+}
