@@ -3,6 +3,7 @@
 
 pub module
 
+import ./core/blocked as blocking { zones_around }
 import ./core/geometry { are_apart }
 import ./core/grouping { Groups, gather }
 import ./core/openings { Openings }
@@ -11,11 +12,14 @@ import ./core/spacing { all_pairs_are_spaced }
 import ./core/style as styles
 import ./core/target as targeting { rank_off_screen }
 
+pub type Blocked = blocking.Blocked
 pub type Coordinate = geometry.Coordinate
 pub type Length = geometry.Length
 pub type MarkerSize = styles.MarkerSize
 pub type Pixel = geometry.Pixel
 pub type Rect = geometry.Rect
+pub type Side = blocking.Side
+pub type Stretch = blocking.Stretch
 pub type Style = styles.Style
 pub type Target = targeting.Target
 
@@ -55,9 +59,14 @@ Problem is Shown {
 
 // Returns markers for the targets that are outside the viewport.
 //
-// It fails with `no_room` if there is such a target, and the viewport inside its margin is less
-// than about two markers wide or high.
-pub fn place(targets: [Target], viewport: Rect, style: Style = Style {}) -> Layout fails Problem {
+// It fails with `no_room` if there is such a target, and either the whole rim is blocked or the
+// viewport inside its margin is less than about two markers wide or high.
+pub fn place(
+  targets: [Target],
+  viewport: Rect,
+  style: Style = Style {},
+  blocked: [Blocked] = [],
+) -> Layout fails Problem {
   // Each off-screen target belongs to exactly one marker, and nothing else belongs to any.
   claim if succeeds {
     every target: Target {
@@ -67,6 +76,12 @@ pub fn place(targets: [Target], viewport: Rect, style: Style = Style {}) -> Layo
   }
 
   claim if succeeds { are_all_apart(result.markers, style.gap) }
+  claim if succeeds {
+    every marker in result.markers {
+      every each in blocked { avoids(marker, each, viewport, style) }
+    }
+  }
+
   claim if succeeds {
     every marker in result.markers { is_inside(marker, viewport, style.margin) }
   }
@@ -79,7 +94,7 @@ pub fn place(targets: [Target], viewport: Rect, style: Style = Style {}) -> Layo
   ranked = rank_off_screen(targets, viewport)
   if ranked.is_empty() { return Layout { markers: [] } }
 
-  openings = open_rim(viewport, style) else fail :no_room
+  openings = open_rim(viewport, style, blocked) else fail :no_room
   Layout { markers: arrange(gather(ranked, openings, style), openings, viewport, style) }
 }
 
@@ -99,10 +114,10 @@ fn check_targets(targets: [Target]) fails Problem {
 }
 
 // Any marker may become a group, so the rim is laid out for the larger size.
-fn open_rim(viewport: Rect, style: Style) -> Openings? {
+fn open_rim(viewport: Rect, style: Style, blocked: [Blocked]) -> Openings? {
   size = style.largest_size()
   rim = try Rim.new(viewport, style.margin + size.ceil_div(2), style.radius_for(size))
-  Openings.new(rim, [])
+  Openings.new(rim, zones_around(blocked, viewport, style))
 }
 
 // Spreads the groups along the rim, and then aims each one's arrow from where it ended up.
@@ -172,6 +187,29 @@ pub spec fn is_inside(marker: Marker, viewport: Rect, margin: Int) -> Bool {
     and 2 * marker.center.y - marker.size >= 2 * (viewport.y + margin)
     and 2 * marker.center.x + marker.size <= 2 * (viewport.x + viewport.width - margin)
     and 2 * marker.center.y + marker.size <= 2 * (viewport.y + viewport.height - margin)
+}
+
+pub spec fn avoids(marker: Marker, blocked: Blocked, viewport: Rect, style: Style) -> Bool {
+  x = marker.center.x
+  y = marker.center.y
+  reach = marker.size + 2 * style.gap
+  depth = style.margin + max(style.single_size, style.group_size)
+  match blocked {
+    :area(rect) => misses(x, reach, rect.x, rect.width) or misses(y, reach, rect.y, rect.height)
+    :stretch(Stretch { side, start, length }) => match side {
+      :top => misses(x, reach, start, length) or misses(y, reach, viewport.y, depth)
+      :left => misses(y, reach, start, length) or misses(x, reach, viewport.x, depth)
+      :bottom => misses(x, reach, start, length)
+        or misses(y, reach, viewport.y + viewport.height - depth, depth)
+      :right => misses(y, reach, start, length)
+        or misses(x, reach, viewport.x + viewport.width - depth, depth)
+    }
+  }
+}
+
+// Whether an interval of this width around a center has nothing in common with another interval.
+pub spec fn misses(center: Int, width: Int, start: Int, length: Int) -> Bool {
+  length == 0 or 2 * center + width <= 2 * start or 2 * center - width >= 2 * (start + length)
 }
 
 pub spec fn points_at_leader(marker: Marker) -> Bool {

@@ -82,3 +82,56 @@ test "a viewport that's too small is only a problem if a marker is needed" {
   expect place([above(1, 400)], Rect { width: 92, height: 91 }) fails :no_room
   expect place([], Rect { width: 0, height: 0 }).ids() == []
 }
+
+// Markers' centers have to stay out of 278 < x < 522.
+const toolbar = Blocked.area(Rect { x: 300, y: 0, width: 200, height: 40 })
+
+test "a marker slides to the nearer end of a blocked area, and points back at its target" {
+  blocked = each(toolbar, Blocked.stretch(Stretch { side: :top, start: 300, length: 200 }))
+  expect place([above(1, 390)], screen, blocked: [blocked]).centers() == [(278, 26)]
+
+  layout = place([above(1, 461)], screen, blocked: [blocked])
+  expect layout.centers() == [(522, 26)]
+  expect layout.markers[0].angle.is_near(-pi / 2.0, 1e-12)
+}
+
+test "a stretch can be on any side" {
+  (side, x, y, center) = each(
+    (Side.right, 900.0, 300.0, (774, 258)),
+    (Side.bottom, 400.0, 700.0, (502, 574)),
+    (Side.left, -100.0, 300.0, (26, 258)),
+  )
+
+  stretch = Stretch { side, start: 280, length: 200 }
+  layout = place([Target { id: 1, x, y }], screen, blocked: [:stretch(stretch)])
+  expect layout.centers() == [center]
+}
+
+test "markers go around the corner when a whole side is blocked" {
+  top = Blocked.stretch(Stretch { side: :top, start: 0, length: 800 })
+  layout = place([above(1, 100), above(2, 300), above(3, 700)], screen, blocked: [top])
+  expect layout.ids() == [[3], [1], [2]]
+  expect layout.centers() == [(774, 66), (26, 98), (26, 66)]
+}
+
+test "an area that's empty or away from the rim blocks nothing" {
+  area = each(
+    Rect { x: 400, y: 0, width: 0, height: 50 },
+    Rect { x: 48, y: 48, width: 704, height: 504 },
+    Rect { x: 0, y: -500, width: 800, height: 500 },
+  )
+
+  expect place([above(1, 400)], screen, blocked: [:area(area)]).centers() == [(400, 26)]
+}
+
+test "if only one marker fits, it holds every target" {
+  blocked: List<Blocked> = [:area(Rect { ..screen, x: 48 }), :area(Rect { ..screen, y: 48 })]
+
+  targets = [above(1, 400), Target { id: 2, x: 900.0, y: 900.0, priority: 1 }]
+  layout = place(targets, screen, blocked: blocked)
+  expect layout.centers() == [(26, 26)] and layout.ids() == [[2, 1]]
+}
+
+test "a rim that's all blocked has no room" {
+  expect place([above(1, 400)], screen, blocked: [:area(screen)]) fails :no_room
+}
