@@ -5,7 +5,7 @@ pub module
 
 import ./core/blocked as blocking { zones_around }
 import ./core/geometry { are_apart }
-import ./core/grouping { Groups, gather }
+import ./core/grouping { Groups, Past, gather }
 import ./core/openings { Openings }
 import ./core/rim { Rim, apart_on_screen }
 import ./core/spacing { all_pairs_are_spaced }
@@ -42,7 +42,10 @@ pub data Marker {
 pub fn Marker.leader(self) -> Target { @members[0] }
 
 // The markers are in clockwise order, starting near the top left corner.
-pub type Layout { pub readonly markers: List<Marker> }
+pub type Layout { pub readonly markers: List<Marker>, memory: Map<Int, Past> }
+
+// The layout to start from, before the first frame.
+pub fn Layout.empty() -> Layout { Layout { markers: [], memory: Map() } }
 
 // The first two hold a target's id.
 pub type Problem = duplicate_id(Int) | not_finite(Int) | no_room
@@ -57,7 +60,8 @@ Problem is Shown {
   }
 }
 
-// Returns markers for the targets that are outside the viewport.
+// Returns markers for the targets that are outside the viewport. Pass the last frame's result as
+// `previous`, or groups will flicker as their targets move.
 //
 // It fails with `no_room` if there is such a target, and either the whole rim is blocked or the
 // viewport inside its margin is less than about two markers wide or high.
@@ -66,6 +70,7 @@ pub fn place(
   viewport: Rect,
   style: Style = Style {},
   blocked: [Blocked] = [],
+  previous: Layout = Layout.empty(),
 ) -> Layout fails Problem {
   // Each off-screen target belongs to exactly one marker, and nothing else belongs to any.
   claim if succeeds {
@@ -92,10 +97,11 @@ pub fn place(
 
   check_targets(targets)
   ranked = rank_off_screen(targets, viewport)
-  if ranked.is_empty() { return Layout { markers: [] } }
+  if ranked.is_empty() { return Layout.empty() }
 
   openings = open_rim(viewport, style, blocked) else fail :no_room
-  Layout { markers: arrange(gather(ranked, openings, style), openings, viewport, style) }
+  groups = gather(ranked, openings, style, previous.memory)
+  Layout { markers: arrange(groups, openings, viewport, style), memory: groups.memory }
 }
 
 fn check_targets(targets: [Target]) fails Problem {

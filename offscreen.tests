@@ -135,3 +135,60 @@ test "if only one marker fits, it holds every target" {
 test "a rim that's all blocked has no room" {
   expect place([above(1, 400)], screen, blocked: [:area(screen)]) fails :no_room
 }
+
+// Each frame has the x of every target above the screen, from id 1 up. Returns each frame's layout.
+fn play(frames: List<List<Int>>, style: Style = Style {}, blocked: [Blocked] = []) -> List<Layout> {
+  var layouts = List<Layout>(), previous = Layout.empty()
+  for xs in frames {
+    targets = List.filled_by(xs.size, i => above(i + 1, xs[i]))
+    previous = place(targets, screen, style, blocked, previous)
+    layouts.push(previous)
+  }
+
+  layouts
+}
+
+test "a group forms at 20 pixels, and lasts until 32" {
+  layouts = play([21, 20, 21, 32, 33, 32, 21, 20].map(apart => [400, 400 + apart]))
+  expect layouts.map(layout => layout.markers.size) == [2, 1, 1, 1, 2, 2, 2, 1]
+}
+
+test "a group that formed for lack of room lasts until there's room to spare" {
+  frames: List<List<Int>> = [40, 39, 40, 51, 52, 40].map(apart => [400, 400 + apart])
+  layouts = play(frames, Style { max_slide: 0 })
+  expect layouts.map(layout => layout.markers.size) == [2, 1, 1, 1, 2, 2]
+}
+
+test "a member doesn't flit between two markers" {
+  frames: List<List<Int>> = [319, 321, 332, 333, 319].map(x => [300, 340, x])
+  in_first: List<List<Int>> = [[1, 3], [2]]
+  in_second: List<List<Int>> = [[1], [2, 3]]
+  expect play(frames).map(layout => layout.ids())
+    == [in_first, in_first, in_first, in_second, in_second]
+}
+
+test "a group stays together when its leader comes into view, or flies off" {
+  before = place([above(1, 400), above(2, 385), above(3, 415)], screen)
+  followers = [above(2, 385), above(3, 415)]
+  expect place(followers, screen).ids() == [[2], [3]]
+
+  in_view = Target { id: 1, x: 400.0, y: 1.0 }
+  expect place([in_view] + followers, screen, previous: before).ids() == [[2, 3]]
+  expect place([above(1, 700)] + followers, screen, previous: before).ids() == [[2, 3], [1]]
+}
+
+test "a group stays together when another member becomes its leader" {
+  before = place([above(1, 400), above(2, 420)], screen)
+  layout = place([above(1, 400), above(2, 430, priority: 1)], screen, previous: before)
+  expect layout.ids() == [[2, 1]] and layout.centers() == [(430, 26)]
+}
+
+test "a marker doesn't jump back and forth across a blocked area" {
+  layouts = play([399, 401, 411, 413, 399, 388, 387].map(x => [x]), blocked: [toolbar])
+  expect layouts.map(layout => layout.markers[0].center.x) == [278, 278, 278, 522, 522, 522, 278]
+}
+
+test "a group crosses a blocked area in one piece" {
+  layouts = play(List.filled_by(300, i => [250 + i, 265 + i, 235 + i]), blocked: [toolbar])
+  expect layouts.all(layout => layout.ids() == [[1, 2, 3]])
+}

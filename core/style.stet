@@ -22,6 +22,10 @@ pub data Style {
 
   // How far a marker may be pushed by its neighbors. Past that, markers merge instead.
   max_slide: Length = 48,
+
+  // How much farther a target has to move to undo a merge, or to send its marker back to the other
+  // end of a blocked stretch.
+  stickiness: Length = 12,
 }
 
 pub fn Style.largest_size(self) -> Int { max(@single_size, @group_size) }
