@@ -80,6 +80,13 @@ pub fn place(
     }
   }
 
+  // Markers have the sizes that were asked for, and at those sizes they overlap nothing.
+  claim if succeeds {
+    every marker in result.markers {
+      marker.size == if marker.members.size == 1 { style.single_size } else { style.group_size }
+    }
+  }
+
   claim if succeeds { are_all_apart(result.markers, style.gap) }
   claim if succeeds {
     every marker in result.markers {
@@ -137,7 +144,7 @@ fn arrange(groups: Groups, openings: Openings, viewport: Rect, style: Style) -> 
   claim every i in 0..result.size { identical(result[i].members, groups.members[i]) }
   claim are_all_apart(result, style.gap)
   claim every marker in result {
-    marker.size <= style.largest_size()
+    marker.size == style.size_for(marker.members.size)
       and openings.has_center(marker.center)
       and points_at_leader(marker)
   }
