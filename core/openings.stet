@@ -24,10 +24,12 @@ pub fn Openings.new(rim: Rim, take zones: List<Bounds>) -> Openings? {
   claim if result is some(openings) { openings.rim == rim and openings.zones == old zones }
 
   var runs: List<Span> = [Span { start: 0, end: rim.length() }]
-  for at, zone in zones {
+  for done, zone in zones {
     invariant every run in runs { 0 <= run.start < run.end <= rim.length() }
+
+    // What's left is clear of the zones that have been cut out so far.
     invariant every run in runs {
-      every step in run.start..run.end { is_clear(rim, zones[..at], step) }
+      every step in run.start..run.end { is_clear(rim, zones[..done], step) }
     }
 
     [top, right, bottom, left] = rim.steps_inside(zone)
@@ -42,8 +44,6 @@ fn without(runs: [Span], cut: Span) -> List<Span> {
 
   var parts = List<Span>()
   for run in runs {
-    invariant every part in parts { is_remainder(part, runs, cut) }
-
     if cut.start >= cut.end {
       if run.start < run.end { parts.push(run) }
       continue
@@ -113,6 +113,7 @@ fn Openings.spot_in(self, run: Span, anchor: Int, detour: Int, slide: Int) -> Sp
   start = if run.start == 0 and last.end == length { last.start - length } else { run.start }
   end = if run.end == length and first.start == 0 { first.end + length } else { run.end }
 
+  // The part of the run that's in another lap wraps into the first run or the last.
   prove every step in -length..2 * length {
     if is_clear(@rim, @zones, @rim.wrap(step)) { is_clear(@rim, @zones, step) }
   }

@@ -55,11 +55,6 @@ fn sweep(steps: [Int], radii: [Int], start: Int) -> List<Int> {
 
   var swept: List<Int> = [start]
   for i in 1..steps.size {
-    invariant swept.size == i and swept[0] == start
-    invariant every j in 1..i {
-      swept[j] == max(steps[j], swept[j - 1] + radii[j - 1] + radii[j])
-    }
-
     swept.push(max(steps[i], swept[i - 1] + radii[i - 1] + radii[i]))
   }
 
@@ -125,7 +120,6 @@ pub fn push_backward(steps: [Int], radii: [Int], length: Int) -> List<Int> {
     }
   } by {
     spec image = Placement { steps: other.steps.reversed().map(step => -step) }
-    prove is_mirror(image.steps, other.steps)
     mirror_keeps_spacing(image.steps, other.steps, radii, flipped, length)
     prove is_spaced(pushed, flipped, length)
     mirror_keeps_spacing(back, pushed, flipped, radii, length)
@@ -184,6 +178,8 @@ pub fn spread(wishes: [Int], low: [Int], high: [Int], radii: [Int], length: Int)
     }
   } by {
     prove is_spaced(earliest, radii, length) and is_at_most(earliest, other.steps)
+
+    // Every placement that works lies between the earliest and the latest.
     prove is_spaced(latest, radii, length) and is_at_most(other.steps, latest)
     prove is_at_most(earliest, possible) and is_at_most(possible, latest)
     prove is_spaced(forward, radii, length) and is_at_most(forward, latest)
@@ -203,18 +199,4 @@ pub proof fn all_pairs_are_spaced(steps: [Int], radii: [Int], length: Int, i: In
   require every radius in radii { radius >= 0 }
 
   claim radii[i] + radii[j] <= steps[j] - steps[i] <= length - radii[i] - radii[j]
-
-  spaced_in_order(steps, radii, length, i, j)
-  if 0 < i { spaced_in_order(steps, radii, length, 0, i) }
-  if j < steps.size - 1 { spaced_in_order(steps, radii, length, j, steps.size - 1) }
-}
-
-proof fn spaced_in_order(steps: [Int], radii: [Int], length: Int, i: Int, j: Int) {
-  require is_spaced(steps, radii, length), 0 <= i < j < steps.size
-  require every radius in radii { radius >= 0 }
-  decreases j - i
-
-  claim radii[i] + radii[j] <= steps[j] - steps[i]
-
-  if i < j - 1 { spaced_in_order(steps, radii, length, i, j - 1) }
 }
