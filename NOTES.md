@@ -12,3 +12,15 @@
 3. Markers never overlap a blocked stretch, or stick out of the viewport.
 4. A marker's arrow points at its most important member, even after the marker has been slid aside.
 5. Markers don't flicker: if nothing moves then nothing changes, and a small movement doesn't undo a merge or a split.
+
+## Other rules
+- A target is projected along the line from the viewport's middle. A group sits where its leader is projected, and not at its members' average.
+- Targets get markers from the most important down, so one never loses its marker to a less important one. A target that gets none joins the nearest marker of a more important one.
+- Markers that collide give way equally, whatever their priorities.
+- Room is judged as if every marker had the larger size, since any of them may become a group. So an opening that only fits the smaller size isn't used.
+- Sliding out of a blocked stretch doesn't count toward `max_slide`. Targets behind one stretch queue at its nearer end while there's room, and then merge.
+- A blocked stretch covers the band along its side that's as deep as the margin plus the larger size, so one that reaches a corner also blocks the start of the next side.
+- A blocked area or stretch with no size blocks nothing.
+- When a group's leader is removed or comes into view, its most important remaining member takes over, and the others stick to that one.
+- A target's history ends when it's visible or left out for a frame.
+- Duplicate ids and positions that aren't finite are refused even for visible targets.
