@@ -99,7 +99,11 @@ pub fn place(
   }
 
   claim if succeeds {
-    every marker in result.markers { points_at_leader(marker) }
+    every marker in result.markers {
+      is_most_important_first(marker.members)
+        and points_at_leader(marker)
+        and measures_to_leader(marker, viewport)
+    }
   }
 
   check_targets(targets)
@@ -147,6 +151,7 @@ fn arrange(groups: Groups, openings: Openings, viewport: Rect, style: Style) -> 
     marker.size == style.size_for(marker.members.size)
       and openings.has_center(marker.center)
       and points_at_leader(marker)
+      and measures_to_leader(marker, viewport)
   }
 
   sizes = groups.members.map(members => style.size_for(members.size))
@@ -230,4 +235,22 @@ pub spec fn points_at_leader(marker: Marker) -> Bool {
   toward_leader = (leader.y - F64(marker.center.y)).atan2(leader.x - F64(marker.center.x))
   (every member in marker.members { member.priority <= leader.priority })
     and identical(marker.angle, toward_leader)
+}
+
+// The distance is to the leader from the viewport's nearest point.
+pub spec fn measures_to_leader(marker: Marker, viewport: Rect) -> Bool {
+  leader = marker.members[0]
+  nearest_x = leader.x.clamp(F64(viewport.x), F64(viewport.x + viewport.width))
+  nearest_y = leader.y.clamp(F64(viewport.y), F64(viewport.y + viewport.height))
+  identical(marker.distance, (leader.x - nearest_x).hypot(leader.y - nearest_y))
+}
+
+// A tie in priority goes to the lower id.
+pub spec fn is_most_important_first(members: [Target]) -> Bool {
+  every j in 0..members.size {
+    every i in 0..j {
+      members[i].priority > members[j].priority
+        or (members[i].priority == members[j].priority and members[i].id <= members[j].id)
+    }
+  }
 }

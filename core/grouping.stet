@@ -20,11 +20,7 @@ pub spec fn Groups.is_sound(self, openings: Openings) -> Bool {
     and @ring.radius == openings.rim.radius
     and @members.size == @ring.spots.size
     and (every spot in @ring.spots { openings.allows(spot) })
-    and every group in @members { is_led_by_first(group) }
-}
-
-spec fn is_led_by_first(members: [Target]) -> Bool {
-  members.size > 0 and every member in members { not member.outranks(members[0]) }
+    and every group in @members { group.size > 0 and is_ranked(group) }
 }
 
 pub fn gather(
@@ -52,9 +48,11 @@ pub fn gather(
     invariant ring.length == rim.length() and ring.radius == rim.radius
     invariant members.size == ring.spots.size
     invariant every spot in ring.spots { openings.allows(spot) }
-    invariant every group in members { is_led_by_first(group) }
+    invariant every group in members { group.size > 0 and is_ranked(group) }
     invariant every group in members {
-      every i in done..ranked.size { not ranked[i].outranks(group[0]) }
+      every member in group {
+        every i in done..ranked.size { not ranked[i].outranks(member) }
+      }
     }
 
     invariant every each: Target {

@@ -99,7 +99,30 @@ fn expect_rules(scene: Scene, layout: Layout) {
     }
 
     expect_arrow(marker)
+    expect_distance(marker, view)
+    expect marker.members == marker.members.sorted_by(member => (-i128(member.priority), member.id))
   }
+
+  expect_clockwise(layout.markers, view)
+}
+
+// Seen from the middle, each marker is farther around than the last, except once in the lap.
+fn expect_clockwise(markers: [Marker], view: Box) {
+  (x, y) = ((view.left + view.right) / 2.0, (view.top + view.bottom) / 2.0)
+  bearings = markers.map(marker => (F64(marker.center.y) - y).atan2(F64(marker.center.x) - x))
+  var seams = 0
+  for at, bearing in bearings {
+    if bearings[(at + 1) % bearings.size] <= bearing { seams += 1 }
+  }
+
+  expect seams == min(markers.size, 1)
+}
+
+fn expect_distance(marker: Marker, view: Box) {
+  leader = marker.leader()
+  across = max(max(view.left - leader.x, leader.x - view.right), 0.0)
+  down = max(max(view.top - leader.y, leader.y - view.bottom), 0.0)
+  expect marker.distance > 0.0 and marker.distance == across.hypot(down)
 }
 
 // Following the arrow has to lead to the most important member.
