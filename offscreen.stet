@@ -4,10 +4,10 @@
 pub module
 
 import ./core/blocked as blocking { zones_around }
-import ./core/geometry { are_apart }
+import ./core/geometry { Bounds, are_apart }
 import ./core/grouping { Groups, Past, gather }
 import ./core/openings { Openings }
-import ./core/rim { Rim, apart_on_screen }
+import ./core/rim { Rim, apart_on_screen, clockwise_on_screen }
 import ./core/spacing { all_pairs_are_spaced }
 import ./core/style as styles
 import ./core/target as targeting { rank_off_screen }
@@ -98,6 +98,12 @@ pub fn place(
     every marker in result.markers { is_inside(marker, viewport, style.margin) }
   }
 
+  // Markers stay on the rim, and are listed in the order that they're met going around it.
+  claim if succeeds {
+    every marker in result.markers { is_on_rim(marker.center, viewport, style) }
+  }
+
+  claim if succeeds { are_clockwise(result.markers, viewport, style) }
   claim if succeeds {
     every marker in result.markers {
       is_most_important_first(marker.members)
@@ -142,11 +148,13 @@ fn arrange(groups: Groups, openings: Openings, viewport: Rect, style: Style) -> 
   spec rim = openings.rim
 
   proved require groups.is_sound(openings)
+  proved require rim.track == track_in(viewport, style)
   proved require rim.radius == style.radius_for(style.largest_size())
 
   claim result.size == groups.members.size
   claim every i in 0..result.size { identical(result[i].members, groups.members[i]) }
   claim are_all_apart(result, style.gap)
+  claim are_clockwise(result, viewport, style)
   claim every marker in result {
     marker.size == style.size_for(marker.members.size)
       and openings.has_center(marker.center)
@@ -178,6 +186,19 @@ fn arrange(groups: Groups, openings: Openings, viewport: Rect, style: Style) -> 
     apart_on_screen(rim, steps[i], steps[j], radii[i] + radii[j])
   }
 
+  prove every k in 0..markers.size {
+    every j in 0..k {
+      every i in 0..j {
+        rim.track.is_clockwise(markers[i].center, markers[j].center, markers[k].center)
+      }
+    }
+  } by {
+    all_pairs_are_spaced(steps, radii, rim.length(), i, j)
+    all_pairs_are_spaced(steps, radii, rim.length(), j, k)
+    all_pairs_are_spaced(steps, radii, rim.length(), i, k)
+    clockwise_on_screen(rim, steps[i], steps[j], steps[k])
+  }
+
   markers
 }
 
@@ -187,6 +208,32 @@ fn arrange(groups: Groups, openings: Openings, viewport: Rect, style: Style) -> 
 pub spec fn is_in_view(target: Target, viewport: Rect) -> Bool {
   F64(viewport.x) <= target.x <= F64(viewport.x + viewport.width)
     and F64(viewport.y) <= target.y <= F64(viewport.y + viewport.height)
+}
+
+// The rectangle that markers' centers are on. One of the larger size just clears the margin there.
+spec fn track_in(viewport: Rect, style: Style) -> Bounds {
+  inset = style.margin + max(style.single_size, style.group_size).ceil_div(2)
+  Bounds {
+    left: viewport.x + inset,
+    top: viewport.y + inset,
+    right: viewport.x + viewport.width - inset,
+    bottom: viewport.y + viewport.height - inset,
+  }
+}
+
+pub spec fn is_on_rim(center: Pixel, viewport: Rect, style: Style) -> Bool {
+  track_in(viewport, style).has_on_edge(center)
+}
+
+pub spec fn are_clockwise(markers: [Marker], viewport: Rect, style: Style) -> Bool {
+  track = track_in(viewport, style)
+  every k in 0..markers.size {
+    every j in 0..k {
+      every i in 0..j {
+        track.is_clockwise(markers[i].center, markers[j].center, markers[k].center)
+      }
+    }
+  }
 }
 
 pub spec fn are_all_apart(markers: [Marker], gap: Int) -> Bool {

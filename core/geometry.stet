@@ -36,3 +36,20 @@ pub spec fn are_apart(a: Pixel, b: Pixel, distance: Int) -> Bool {
 pub spec fn Bounds.surrounds(self, pixel: Pixel) -> Bool {
   @left < pixel.x < @right and @top < pixel.y < @bottom
 }
+
+pub spec fn Bounds.has_on_edge(self, pixel: Pixel) -> Bool {
+  @left <= pixel.x <= @right and @top <= pixel.y <= @bottom and not @surrounds(pixel)
+}
+
+// How far a pixel on the edge is from the top left corner, going clockwise.
+pub spec fn Bounds.way_to(self, pixel: Pixel) -> Int {
+  from_corner = (pixel.x - @left) + (pixel.y - @top)
+  lap = 2 * (@right - @left + @bottom - @top)
+  if pixel.y == @top or pixel.x == @right { from_corner } else { lap - from_corner }
+}
+
+// Whether going clockwise around the edge from `a` leads to `b` before `c`.
+pub spec fn Bounds.is_clockwise(self, a: Pixel, b: Pixel, c: Pixel) -> Bool {
+  (to_a, to_b, to_c) = (@way_to(a), @way_to(b), @way_to(c))
+  to_a < to_b < to_c or to_b < to_c < to_a or to_c < to_a < to_b
+}

@@ -16,7 +16,7 @@ pub spec fn is_clear(rim: Rim, zones: [Bounds], step: Int) -> Bool {
 }
 
 pub spec fn Openings.has_center(self, center: Pixel) -> Bool {
-  @rim.track.grown(1).surrounds(center) and every zone in @zones { not zone.surrounds(center) }
+  @rim.track.has_on_edge(center) and every zone in @zones { not zone.surrounds(center) }
 }
 
 // A zone is where a marker's center may not be. Returns none if the zones cover the whole rim.

@@ -65,7 +65,7 @@ pub fn Rim.wrap(self, step: Int) -> Int {
 }
 
 pub fn Rim.pixel_at(self, step: Int) -> Pixel {
-  claim if -@length() <= step < 2 * @length() { @track.grown(1).surrounds(result) }
+  claim if -@length() <= step < 2 * @length() { @track.has_on_edge(result) }
 
   across = @across()
   down = @down()
@@ -147,4 +147,26 @@ pub proof fn apart_on_screen(rim: Rim, a: Int, b: Int, distance: Int) {
   require 0 < distance <= 2 * rim.radius, distance <= b - a <= rim.length() - distance
 
   claim are_apart(rim.pixel_at(a), rim.pixel_at(b), distance)
+}
+
+// Steps that are in order within one lap are in clockwise order on the screen.
+pub proof fn clockwise_on_screen(rim: Rim, a: Int, b: Int, c: Int) {
+  require -rim.length() <= a < b < c < 2 * rim.length(), c - a < rim.length()
+
+  claim rim.track.is_clockwise(rim.pixel_at(a), rim.pixel_at(b), rim.pixel_at(c))
+
+  later_is_farther(rim, a, b)
+  later_is_farther(rim, b, c)
+  later_is_farther(rim, c, a)
+  later_is_farther(rim, b, a)
+  later_is_farther(rim, c, b)
+  later_is_farther(rim, a, c)
+}
+
+proof fn later_is_farther(rim: Rim, a: Int, b: Int) {
+  require -rim.length() <= a < 2 * rim.length(), -rim.length() <= b < 2 * rim.length()
+
+  claim if rim.wrap(a) < rim.wrap(b) {
+    rim.track.way_to(rim.pixel_at(a)) < rim.track.way_to(rim.pixel_at(b))
+  }
 }
