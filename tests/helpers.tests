@@ -1,0 +1,139 @@
+// Random scenes, and the rules that every layout has to keep, through the public interface alone.
+
+import offscreen { Blocked, Layout, Marker, Rect, Side, Stretch, Style, Target, place }
+import random
+
+pub data Scene { targets: List<Target>, viewport: Rect, style: Style, blocked: List<Blocked> }
+
+pub fn Scene.place(self, previous: Layout = Layout.empty()) -> Layout {
+  place(@targets, @viewport, @style, @blocked, previous)
+}
+
+// Returns a scene that has room for a marker. Its targets are all around the viewport, and in it.
+pub fn random_scene(edit rng: random.Rng) -> Scene {
+  loop {
+    viewport = Rect { x: rng.below(100) - 50, y: 7, width: rng.below(700), height: rng.below(500) }
+    style = Style {
+      single_size: 1 + rng.below(40),
+      group_size: 1 + rng.below(50),
+      gap: rng.below(8),
+      margin: rng.below(12),
+      merge_distance: rng.below(40),
+      max_slide: if rng.below(5) == 0 { 5_000 } else { rng.below(60) },
+      stickiness: 12 + rng.below(12),
+    }
+
+    blocked = List.filled_by(rng.below(5), _ => random_block(edit rng))
+    targets = List.filled_by(rng.below(80), id => {
+      x = rng.float() * 2_000.0 - 700.0
+      Target { id, x, y: rng.float() * 1_600.0 - 600.0, priority: rng.below(4) }
+    })
+
+    scene = Scene { targets, viewport, style, blocked }
+    _ = place([Target { id: 0, x: 1e6, y: 0.0 }], viewport, style, blocked) catch :no_room {
+      continue
+    }
+
+    return scene
+  }
+}
+
+fn random_block(edit rng: random.Rng) -> Blocked {
+  start = rng.below(700) - 100
+  length = rng.below(300)
+  if rng.below(2) == 0 {
+    return :stretch(Stretch { side: Side.all[rng.below(4)], start, length })
+  }
+
+  :area(Rect { x: start, y: rng.below(500) - 100, width: length, height: rng.below(200) })
+}
+
+// Moves each target by up to `amount` pixels on each axis.
+pub fn Scene.shaken(self, edit rng: random.Rng, amount: F64) -> Scene {
+  targets = @targets.map(target => {
+    x = target.x + (2.0 * rng.float() - 1.0) * amount
+    Target { ..target, x, y: target.y + (2.0 * rng.float() - 1.0) * amount }
+  })
+
+  Scene { ..self, targets }
+}
+
+pub fn ids(layout: Layout) -> List<List<Int>> {
+  layout.markers.map(marker => marker.members.map(member => member.id)).sorted()
+}
+
+pub data Box { left: F64, top: F64, right: F64, bottom: F64 }
+
+pub fn box_of(rect: Rect) -> Box {
+  Box {
+    left: F64(rect.x),
+    top: F64(rect.y),
+    right: F64(rect.x + rect.width),
+    bottom: F64(rect.y + rect.height),
+  }
+}
+
+fn square_of(marker: Marker) -> Box {
+  (x, y, half) = (F64(marker.center.x), F64(marker.center.y), F64(marker.size) / 2.0)
+  Box { left: x - half, top: y - half, right: x + half, bottom: y + half }
+}
+
+fn Box.overlaps(self, other: Box) -> Bool {
+  max(@left, other.left) < min(@right, other.right)
+    and max(@top, other.top) < min(@bottom, other.bottom)
+}
+
+pub fn Box.holds(self, x: F64, y: F64) -> Bool { @left <= x <= @right and @top <= y <= @bottom }
+
+pub fn expect_rules(scene: Scene, layout: Layout) {
+  view = box_of(scene.viewport)
+  hidden = scene.targets.filter(target => not view.holds(target.x, target.y))
+  expect ids(layout).flat_map(group => group).sorted() == hidden.map(target => target.id).sorted()
+
+  for at, marker in layout.markers {
+    square = square_of(marker)
+    expect view.holds(square.left, square.top) and view.holds(square.right, square.bottom)
+    expect layout.markers[..at].all(other => not square_of(other).overlaps(square))
+    for each in scene.blocked {
+      if each is :area(rect) { expect not box_of(rect).overlaps(square) }
+    }
+
+    expect_arrow(marker)
+    expect_distance(marker, view)
+    expect marker.members == marker.members.sorted_by(member => (-i128(member.priority), member.id))
+  }
+
+  expect_clockwise(layout.markers, view)
+}
+
+// Seen from the middle, each marker is farther around than the last, except once in the lap.
+fn expect_clockwise(markers: [Marker], view: Box) {
+  (x, y) = ((view.left + view.right) / 2.0, (view.top + view.bottom) / 2.0)
+  bearings = markers.map(marker => (F64(marker.center.y) - y).atan2(F64(marker.center.x) - x))
+  var seams = 0
+  for at, bearing in bearings {
+    if bearings[(at + 1) % bearings.size] <= bearing { seams += 1 }
+  }
+
+  expect seams == min(markers.size, 1)
+}
+
+fn expect_distance(marker: Marker, view: Box) {
+  leader = marker.leader()
+  across = max(max(view.left - leader.x, leader.x - view.right), 0.0)
+  down = max(max(view.top - leader.y, leader.y - view.bottom), 0.0)
+  expect marker.distance > 0.0 and marker.distance == across.hypot(down)
+}
+
+// Following the arrow has to lead to the most important member.
+fn expect_arrow(marker: Marker) {
+  best = marker.members.max_by(member => member.priority) else panic("a marker has no members")
+  expect marker.leader().priority == best.priority
+
+  dx = marker.leader().x - F64(marker.center.x)
+  dy = marker.leader().y - F64(marker.center.y)
+  scale = max(dx.abs(), dy.abs())
+  length = (dx / scale).hypot(dy / scale)
+  expect marker.angle.cos().is_near(dx / scale / length, 1e-9)
+  expect marker.angle.sin().is_near(dy / scale / length, 1e-9)
+}
