@@ -1,7 +1,7 @@
 # Notes
 
 ## Open questions about the spec
-- **What if there's nowhere to put a marker?** If the whole rim is blocked, or the viewport is less than two markers wide or high, an off-screen target can't have a marker that overlaps nothing. The call then fails with `no_room`, and doesn't drop targets or overlap.
+- **What if there's nowhere to put a marker?** If the rim has no opening for a marker of the larger size, the call fails with `no_room`, and doesn't drop targets or overlap. It fails too if the viewport is less than two markers wide or high, since markers on opposite sides could touch, although a single one might fit.
 - **What is a marker's distance measured from?** It's from the viewport's nearest edge to the most important member, so it doesn't change when the marker slides, and reaches 0 as the target comes into view.
 - **What are "marker sizes"?** Markers are squares, with one size for a lone target and one for a group.
 - **Is a target visible when it's behind a blocked area?** Yes. Only the viewport decides, and its edge counts as inside.
@@ -18,6 +18,7 @@
 - Targets get markers from the most important down, so one never loses its marker to a less important one. A target that gets none joins the nearest marker of a more important one.
 - Markers that collide give way equally, whatever their priorities.
 - Room is judged as if every marker had the larger size, since any of them may become a group. So an opening that only fits the smaller size isn't used.
+- Near a corner, markers stand on about every second pixel. An opening that lies between two of those is only used if there's no other, and then one marker holds every target.
 - Sliding out of a blocked stretch doesn't count toward `max_slide`. Targets behind one stretch queue at its nearer end while there's room, and then merge.
 - A blocked stretch covers the band along its side that's as deep as the margin plus the larger size, so one that reaches a corner also blocks the start of the next side.
 - A blocked area or stretch with no size blocks nothing.

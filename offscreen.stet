@@ -6,7 +6,7 @@ pub module
 import ./core/blocked as blocking { zones_around }
 import ./core/geometry { Bounds, are_apart }
 import ./core/grouping { Groups, Past, gather }
-import ./core/openings { Openings }
+import ./core/openings { Openings, any_open_pixel, is_open }
 import ./core/rim { Rim, apart_on_screen, clockwise_on_screen }
 import ./core/spacing { all_pairs_are_spaced }
 import ./core/style as styles
@@ -72,6 +72,17 @@ pub fn place(
   blocked: [Blocked] = [],
   previous: Layout = Layout.empty(),
 ) -> Layout fails Problem {
+  spec is_marker_needed = any target in targets { not is_in_view(target, viewport) }
+  spec is_stuck = is_marker_needed and not has_room(viewport, style, blocked)
+
+  // It fails exactly when it has to, and the reason that it gives is true.
+  claim fails == (is_stuck or not are_valid(targets))
+  claim if fails :no_room { is_stuck }
+  claim if fails :duplicate_id(id) { targets.count(target => target.id == id) > 1 }
+  claim if fails :not_finite(id) {
+    any target in targets { target.id == id and not is_finite(target) }
+  }
+
   // Each off-screen target belongs to exactly one marker, and nothing else belongs to any.
   claim if succeeds {
     every target: Target {
@@ -90,7 +101,7 @@ pub fn place(
   claim if succeeds { are_all_apart(result.markers, style.gap) }
   claim if succeeds {
     every marker in result.markers {
-      every each in blocked { avoids(marker, each, viewport, style) }
+      every each in blocked { avoids(marker.center, marker.size, each, viewport, style) }
     }
   }
 
@@ -114,14 +125,40 @@ pub fn place(
 
   check_targets(targets)
   ranked = rank_off_screen(targets, viewport)
+  prove is_marker_needed == (ranked.size > 0)
   if ranked.is_empty() { return Layout.empty() }
 
-  openings = open_rim(viewport, style, blocked) else fail :no_room
+  rim = rim_in(viewport, style) else fail :no_room
+  zones = zones_around(blocked, viewport, style)
+
+  // The zones rule out all of the places where a marker would be blocked, and no others.
+  prove every center: Pixel {
+    (every zone in zones { not zone.surrounds(center) })
+      == every each in blocked { avoids(center, style.largest_size(), each, viewport, style) }
+  }
+
+  // So the rim has room exactly if some pixel on it is outside the zones.
+  prove has_room(viewport, style, blocked)
+    == any center: Pixel { is_open(center, rim.track, zones) }
+
+  openings = Openings.new(rim, zones) else {
+    // If the only opening is too tight for the rim's steps to land in, one marker takes everything.
+    center = any_open_pixel(rim.track, zones) else fail :no_room
+    return Layout { markers: [marker_at(center, ranked, viewport, style)], memory: Map() }
+  }
+
   groups = gather(ranked, openings, style, previous.memory)
   Layout { markers: arrange(groups, openings, viewport, style), memory: groups.memory }
 }
 
 fn check_targets(targets: [Target]) fails Problem {
+  claim succeeds == are_valid(targets)
+  claim never fails :no_room
+  claim if fails :duplicate_id(id) { targets.count(target => target.id == id) > 1 }
+  claim if fails :not_finite(id) {
+    any target in targets { target.id == id and not is_finite(target) }
+  }
+
   claim if succeeds {
     every target: Target { targets.count_of(target) <= 1 }
   }
@@ -129,6 +166,14 @@ fn check_targets(targets: [Target]) fails Problem {
   var ids = Set<Int>()
   for done, target in targets {
     invariant every each: Target { targets[..done].count_of(each) <= Int(ids.has(each.id)) }
+    invariant are_valid(targets[..done])
+    invariant every id: Int {
+      ids.has(id) == any each in targets[..done] { each.id == id }
+    }
+
+    invariant every id: Int {
+      targets[..done].count(each => each.id == id) == Int(ids.has(id))
+    }
 
     if not (target.x.is_finite() and target.y.is_finite()) { fail :not_finite(target.id) }
     if ids.has(target.id) { fail :duplicate_id(target.id) }
@@ -137,10 +182,9 @@ fn check_targets(targets: [Target]) fails Problem {
 }
 
 // Any marker may become a group, so the rim is laid out for the larger size.
-fn open_rim(viewport: Rect, style: Style, blocked: [Blocked]) -> Openings? {
+fn rim_in(viewport: Rect, style: Style) -> Rim? {
   size = style.largest_size()
-  rim = try Rim.new(viewport, style.margin + size.ceil_div(2), style.radius_for(size))
-  Openings.new(rim, zones_around(blocked, viewport, style))
+  Rim.new(viewport, style.margin + size.ceil_div(2), style.radius_for(size))
 }
 
 // Spreads the groups along the rim, and then aims each one's arrow from where it ended up.
@@ -162,19 +206,10 @@ fn arrange(groups: Groups, openings: Openings, viewport: Rect, style: Style) -> 
       and measures_to_leader(marker, viewport)
   }
 
-  sizes = groups.members.map(members => style.size_for(members.size))
-  radii = sizes.map(size => style.radius_for(size))
+  radii = groups.members.map(members => style.radius_for(style.size_for(members.size)))
   steps = groups.ring.spread(radii)
   markers = List.filled_by(steps.size, i => {
-    center = openings.rim.pixel_at(steps[i])
-    leader = groups.members[i][0]
-    Marker {
-      center,
-      size: sizes[i],
-      angle: leader.angle_from(center),
-      distance: leader.distance_from(viewport),
-      members: groups.members[i],
-    }
+    marker_at(openings.rim.pixel_at(steps[i]), groups.members[i], viewport, style)
   })
 
   prove every j in 0..markers.size {
@@ -202,8 +237,38 @@ fn arrange(groups: Groups, openings: Openings, viewport: Rect, style: Style) -> 
   markers
 }
 
+fn marker_at(center: Pixel, members: [Target], viewport: Rect, style: Style) -> Marker {
+  require members.size > 0
+
+  Marker {
+    center,
+    size: style.size_for(members.size),
+    angle: members[0].angle_from(center),
+    distance: members[0].distance_from(viewport),
+    members: copy members,
+  }
+}
+
 // The claims above are written in terms of these definitions, which are never compiled. They double
 // their coordinates, since a marker with an odd size has its edges on half pixels.
+
+pub spec fn are_valid(targets: [Target]) -> Bool {
+  every j in 0..targets.size {
+    is_finite(targets[j]) and every i in 0..j { targets[i].id != targets[j].id }
+  }
+}
+
+pub spec fn is_finite(target: Target) -> Bool { target.x.is_finite() and target.y.is_finite() }
+
+// Markers on opposite sides can't touch, and one of the larger size fits somewhere on the rim.
+pub spec fn has_room(viewport: Rect, style: Style, blocked: [Blocked]) -> Bool {
+  size = max(style.single_size, style.group_size)
+  least = 2 * style.margin + size.round_up(2) + (size + style.gap).round_up(2)
+  viewport.width >= least and viewport.height >= least and any center: Pixel {
+    is_on_rim(center, viewport, style)
+      and every each in blocked { avoids(center, size, each, viewport, style) }
+  }
+}
 
 pub spec fn is_in_view(target: Target, viewport: Rect) -> Bool {
   F64(viewport.x) <= target.x <= F64(viewport.x + viewport.width)
@@ -254,10 +319,16 @@ pub spec fn is_inside(marker: Marker, viewport: Rect, margin: Int) -> Bool {
     and 2 * marker.center.y + marker.size <= 2 * (viewport.y + viewport.height - margin)
 }
 
-pub spec fn avoids(marker: Marker, blocked: Blocked, viewport: Rect, style: Style) -> Bool {
-  x = marker.center.x
-  y = marker.center.y
-  reach = marker.size + 2 * style.gap
+pub spec fn avoids(
+  center: Pixel,
+  size: Int,
+  blocked: Blocked,
+  viewport: Rect,
+  style: Style,
+) -> Bool {
+  x = center.x
+  y = center.y
+  reach = size + 2 * style.gap
   depth = style.margin + max(style.single_size, style.group_size)
   match blocked {
     :area(rect) => misses(x, reach, rect.x, rect.width) or misses(y, reach, rect.y, rect.height)

@@ -27,13 +27,18 @@ pub fn Bounds.grown(self, amount: Int) -> Bounds {
   }
 }
 
+// Swaps x and y.
+pub fn Bounds.transposed(self) -> Bounds {
+  Bounds { left: @top, top: @left, right: @bottom, bottom: @right }
+}
+
 // Whether two pixels are at least this far apart, either across or down.
 pub spec fn are_apart(a: Pixel, b: Pixel, distance: Int) -> Bool {
   a.x - b.x >= distance or b.x - a.x >= distance or a.y - b.y >= distance or b.y - a.y >= distance
 }
 
 // Whether a pixel is inside the bounds, and not on an edge.
-pub spec fn Bounds.surrounds(self, pixel: Pixel) -> Bool {
+pub fn Bounds.surrounds(self, pixel: Pixel) -> Bool {
   @left < pixel.x < @right and @top < pixel.y < @bottom
 }
 

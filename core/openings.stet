@@ -15,13 +15,14 @@ pub spec fn is_clear(rim: Rim, zones: [Bounds], step: Int) -> Bool {
   every zone in zones { not zone.surrounds(rim.pixel_at(step)) }
 }
 
-pub spec fn Openings.has_center(self, center: Pixel) -> Bool {
-  @rim.track.has_on_edge(center) and every zone in @zones { not zone.surrounds(center) }
-}
+pub spec fn Openings.has_center(self, center: Pixel) -> Bool { is_open(center, @rim.track, @zones) }
 
 // A zone is where a marker's center may not be. Returns none if the zones cover the whole rim.
 pub fn Openings.new(rim: Rim, take zones: List<Bounds>) -> Openings? {
   claim if result is some(openings) { openings.rim == rim and openings.zones == old zones }
+  claim if result is none {
+    every step in 0..rim.length() { not is_clear(rim, old zones, step) }
+  }
 
   var runs: List<Span> = [Span { start: 0, end: rim.length() }]
   for done, zone in zones {
@@ -32,6 +33,10 @@ pub fn Openings.new(rim: Rim, take zones: List<Bounds>) -> Openings? {
       every step in run.start..run.end { is_clear(rim, zones[..done], step) }
     }
 
+    invariant every step in 0..rim.length() {
+      if is_clear(rim, zones[..done], step) { is_in_any(step, runs) }
+    }
+
     [top, right, bottom, left] = rim.steps_inside(zone)
     runs = without(without(without(without(runs, top), right), bottom), left)
   }
@@ -39,11 +44,76 @@ pub fn Openings.new(rim: Rim, take zones: List<Bounds>) -> Openings? {
   if runs.is_empty() { none } else { Openings { rim, zones, runs } }
 }
 
+// Near a corner the rim's steps skip pixels, so they can all miss an opening that's a tight fit.
+// This tries every pixel on the track's edge, and returns one that's outside all of the zones.
+pub fn any_open_pixel(track: Bounds, zones: [Bounds]) -> Pixel? {
+  proved require track.left <= track.right and track.top <= track.bottom
+
+  claim if result is some(pixel) {
+    is_open(pixel, track, zones)
+  } else {
+    every pixel: Pixel { not is_open(pixel, track, zones) }
+  }
+
+  if open_x(track, zones, track.top) is some(x) { return Pixel { x, y: track.top } }
+  if open_x(track, zones, track.bottom) is some(x) { return Pixel { x, y: track.bottom } }
+
+  turned = zones.map(zone => zone.transposed())
+  if open_x(track.transposed(), turned, track.left) is some(y) { return Pixel { x: track.left, y } }
+  if open_x(track.transposed(), turned, track.right) is some(y) {
+    return Pixel { x: track.right, y }
+  }
+
+  prove every pixel: Pixel {
+    if is_open(pixel, track, zones) {
+      every zone in turned { not zone.surrounds(Pixel { x: pixel.y, y: pixel.x }) }
+    }
+  }
+
+  none
+}
+
+pub spec fn is_open(pixel: Pixel, track: Bounds, zones: [Bounds]) -> Bool {
+  track.has_on_edge(pixel) and every zone in zones { not zone.surrounds(pixel) }
+}
+
+// Returns the first x across the track that's outside all of the zones, at this height.
+fn open_x(track: Bounds, zones: [Bounds], y: Int) -> Int? {
+  claim if result is some(x) {
+    track.left <= x <= track.right and every zone in zones { not zone.surrounds(Pixel { x, y }) }
+  } else {
+    every x in track.left..=track.right {
+      any zone in zones { zone.surrounds(Pixel { x, y }) }
+    }
+  }
+
+  var open = track.left
+  while open <= track.right {
+    decreases track.right - open
+    invariant open >= track.left
+    invariant every x in track.left..open {
+      any zone in zones { zone.surrounds(Pixel { x, y }) }
+    }
+
+    in_the_way = zones.first_where(zone => zone.surrounds(Pixel { x: open, y })) else return open
+    open = in_the_way.right
+  }
+
+  none
+}
+
 fn without(runs: [Span], cut: Span) -> List<Span> {
   claim every part in result { is_remainder(part, runs, cut) }
+  claim every step: Int {
+    if is_in_any(step, runs) and not cut.has(step) { is_in_any(step, result) }
+  }
 
   var parts = List<Span>()
-  for run in runs {
+  for done, run in runs {
+    invariant every step: Int {
+      if is_in_any(step, runs[..done]) and not cut.has(step) { is_in_any(step, parts) }
+    }
+
     if cut.start >= cut.end {
       if run.start < run.end { parts.push(run) }
       continue
@@ -56,6 +126,10 @@ fn without(runs: [Span], cut: Span) -> List<Span> {
   }
 
   parts
+}
+
+spec fn is_in_any(step: Int, runs: [Span]) -> Bool {
+  any run in runs { run.has(step) }
 }
 
 spec fn is_remainder(part: Span, runs: [Span], cut: Span) -> Bool {

@@ -9,33 +9,34 @@ pub fn Scene.place(self, previous: Layout = Layout.empty()) -> Layout {
   place(@targets, @viewport, @style, @blocked, previous)
 }
 
-// Returns a scene that has room for a marker. Its targets are all around the viewport, and in it.
+// Returns a scene that has room for a marker.
 pub fn random_scene(edit rng: random.Rng) -> Scene {
   loop {
-    viewport = Rect { x: rng.below(100) - 50, y: 7, width: rng.below(700), height: rng.below(500) }
-    style = Style {
-      single_size: 1 + rng.below(40),
-      group_size: 1 + rng.below(50),
-      gap: rng.below(8),
-      margin: rng.below(12),
-      merge_distance: rng.below(40),
-      max_slide: if rng.below(5) == 0 { 5_000 } else { rng.below(60) },
-      stickiness: 12 + rng.below(12),
-    }
-
-    blocked = List.filled_by(rng.below(5), _ => random_block(edit rng))
-    targets = List.filled_by(rng.below(80), id => {
-      x = rng.float() * 2_000.0 - 700.0
-      Target { id, x, y: rng.float() * 1_600.0 - 600.0, priority: rng.below(4) }
-    })
-
-    scene = Scene { targets, viewport, style, blocked }
-    _ = place([Target { id: 0, x: 1e6, y: 0.0 }], viewport, style, blocked) catch :no_room {
-      continue
-    }
-
-    return scene
+    scene = any_scene(edit rng)
+    if scene.has_room() { return scene }
   }
+}
+
+// Its targets are all around the viewport, and in it.
+pub fn any_scene(edit rng: random.Rng) -> Scene {
+  viewport = Rect { x: rng.below(100) - 50, y: 7, width: rng.below(700), height: rng.below(500) }
+  style = Style {
+    single_size: 1 + rng.below(40),
+    group_size: 1 + rng.below(50),
+    gap: rng.below(8),
+    margin: rng.below(12),
+    merge_distance: rng.below(40),
+    max_slide: if rng.below(5) == 0 { 5_000 } else { rng.below(60) },
+    stickiness: 12 + rng.below(12),
+  }
+
+  blocked = List.filled_by(rng.below(5), _ => random_block(edit rng))
+  targets = List.filled_by(rng.below(80), id => {
+    x = rng.float() * 2_000.0 - 700.0
+    Target { id, x, y: rng.float() * 1_600.0 - 600.0, priority: rng.below(4) }
+  })
+
+  Scene { targets, viewport, style, blocked }
 }
 
 fn random_block(edit rng: random.Rng) -> Blocked {
@@ -85,6 +86,54 @@ fn Box.overlaps(self, other: Box) -> Bool {
 
 pub fn Box.holds(self, x: F64, y: F64) -> Bool { @left <= x <= @right and @top <= y <= @bottom }
 
+pub fn Box.grown(self, amount: F64) -> Box {
+  Box { left: @left - amount, top: @top - amount, right: @right + amount, bottom: @bottom + amount }
+}
+
+pub fn Scene.larger_size(self) -> Int { max(@style.single_size, @style.group_size) }
+
+// The rectangle that markers' centers are on.
+pub fn Scene.track(self) -> Box {
+  box_of(@viewport).grown(-F64(@style.margin + @larger_size().ceil_div(2)))
+}
+
+fn Scene.covered_by(self, blocked: Blocked) -> Box {
+  match blocked {
+    :area(rect) => box_of(rect)
+    :stretch(Stretch { side, start, length }) => {
+      view = box_of(@viewport)
+      (from, to, depth) = (F64(start), F64(start + length), F64(@style.margin + @larger_size()))
+      match side {
+        :top => Box { left: from, right: to, top: view.top, bottom: view.top + depth }
+        :bottom => Box { left: from, right: to, top: view.bottom - depth, bottom: view.bottom }
+        :left => Box { top: from, bottom: to, left: view.left, right: view.left + depth }
+        :right => Box { top: from, bottom: to, left: view.right - depth, right: view.right }
+      }
+    }
+  }
+}
+
+// Whether a marker of the larger size would be clear of all that's blocked, with its center here.
+pub fn Scene.is_open_at(self, x: F64, y: F64) -> Bool {
+  reach = F64(@larger_size()) / 2.0 + F64(@style.gap)
+  needed = Box { left: x, top: y, right: x, bottom: y }.grown(reach)
+  not @blocked.any(each => @covered_by(each).overlaps(needed))
+}
+
+pub fn Scene.has_room(self) -> Bool {
+  track = @track()
+  pitch = F64((@larger_size() + @style.gap).round_up(2))
+  if min(track.right - track.left, track.bottom - track.top) < pitch { return false }
+
+  // An opening begins at a corner, or else just past something that's blocked.
+  reach = F64(@larger_size().ceil_div(2) + @style.gap)
+  xs = @blocked.map(each => @covered_by(each).right + reach) + [track.left]
+  ys = @blocked.map(each => @covered_by(each).bottom + reach) + [track.top]
+  centers = xs.flat_map(x => [(x, track.top), (x, track.bottom)])
+    + ys.flat_map(y => [(track.left, y), (track.right, y)])
+  centers.any(((x, y)) => track.holds(x, y) and @is_open_at(x, y))
+}
+
 pub fn expect_rules(scene: Scene, layout: Layout) {
   view = box_of(scene.viewport)
   hidden = scene.targets.filter(target => not view.holds(target.x, target.y))
@@ -94,9 +143,7 @@ pub fn expect_rules(scene: Scene, layout: Layout) {
     square = square_of(marker)
     expect view.holds(square.left, square.top) and view.holds(square.right, square.bottom)
     expect layout.markers[..at].all(other => not square_of(other).overlaps(square))
-    for each in scene.blocked {
-      if each is :area(rect) { expect not box_of(rect).overlaps(square) }
-    }
+    expect scene.blocked.all(each => not scene.covered_by(each).overlaps(square))
 
     expect_arrow(marker)
     expect_distance(marker, view)

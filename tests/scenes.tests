@@ -1,8 +1,8 @@
 // Tries the rules on random scenes.
 
-import offscreen { Layout, Rect, Stretch, Style, Target }
+import offscreen { Blocked, Layout, Rect, Side, Stretch, Style, Target }
 import random
-import ./helpers { Box, Scene, box_of, expect_rules, ids, random_scene }
+import ./helpers { Box, Scene, any_scene, box_of, expect_rules, ids, random_scene }
 
 test "the rules hold as targets move, and placing a frame again changes nothing" (seed: u32) {
   var rng = random.new(seed)
@@ -63,17 +63,59 @@ test "any input is placed by the rules, or refused for a true reason" (scene: Sc
       :duplicate_id(id) => expect scene.targets.count(target => target.id == id) > 1
       :not_finite(id) =>
         expect scene.targets.any(t => t.id == id and not (t.x.is_finite() and t.y.is_finite()))
-      :no_room => {
-        style = scene.style
-        enough = 2 * (style.margin + max(style.single_size, style.group_size)) + style.gap + 2
-        expect scene.blocked.size > 0 or min(scene.viewport.width, scene.viewport.height) < enough
-      }
+      :no_room => expect not scene.has_room()
     }
 
     return
   }
 
   expect_rules(scene, layout)
+}
+
+test "there's no room only once the last opening is blocked" (seed: u32) {
+  var rng = random.new(seed)
+  var scene = any_scene(edit rng)
+  scene.targets = [Target { id: 1, x: 1e6, y: 0.0 }]
+  while scene.has_room() {
+    expect_rules(scene, scene.place())
+    side = Side.all[rng.below(4)]
+    scene.blocked.push(:stretch(Stretch {
+      side,
+      start: rng.below(800) - 150,
+      length: rng.below(150),
+    }))
+  }
+
+  expect scene.place() fails :no_room
+}
+
+test "an opening that's just wide enough is found, wherever it is" {
+  side = each(Side.all)
+  viewport = Rect { width: each(100, 161), height: each(101, 160) }
+  targets: List<Target> = [Target { id: 1, x: 1e6, y: 0.0 }, Target { id: 2, x: -1e6, y: 0.0 }]
+  length = if side is :top | :bottom { viewport.width } else { viewport.height }
+
+  // A group needs 36 pixels, and a gap of 4 on each side.
+  for start in 4..=length - 48 {
+    fits = Scene { targets, viewport, style: Style {}, blocked: all_but(viewport, side, start, 44) }
+    layout = fits.place()
+    expect ids(layout) == [[1, 2]]
+    expect_rules(fits, layout)
+    expect Scene { ..fits, blocked: all_but(viewport, side, start, 43) }.place() fails :no_room
+  }
+}
+
+// Blocks the whole viewport, apart from a notch in one side that's deep enough for a marker.
+fn all_but(viewport: Rect, side: Side, start: Int, width: Int) -> List<Blocked> {
+  areas = if side is :top | :bottom {
+    behind = Rect { ..viewport, y: if side is :top { 48 } else { -48 } }
+    [Rect { ..viewport, width: start }, Rect { ..viewport, x: start + width }, behind]
+  } else {
+    behind = Rect { ..viewport, x: if side is :left { 48 } else { -48 } }
+    [Rect { ..viewport, height: start }, Rect { ..viewport, y: start + width }, behind]
+  }
+
+  areas.map(area => Blocked.area(area))
 }
 
 test "the largest numbers don't overflow" {
