@@ -192,3 +192,10 @@ test "a group crosses a blocked area in one piece" {
   layouts = play(List.filled_by(300, i => [250 + i, 265 + i, 235 + i]), blocked: [toolbar])
   expect layouts.all(layout => layout.ids() == [[1, 2, 3]])
 }
+
+test "close targets merge even if they took opposite ways out of a blocked area" {
+  // Targets 3 and 4 pass each other behind the toolbar, and each keeps to the end that it had.
+  layouts = play([[700, 375, 398, 440], [700, 375, 411, 389]], blocked: [toolbar])
+  expect layouts[0].ids() == [[2], [3], [4], [1]]
+  expect layouts[1].ids() == [[2, 4], [3], [1]]
+}

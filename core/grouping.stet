@@ -40,9 +40,13 @@ pub fn gather(
   var ring = Ring.new(rim.length(), rim.radius), members = List<List<Target>>()
   var memory = Map<Int, Past>()
 
-  // For each of the previous frame's groups, by its leader's id, the marker that its most important
-  // remaining member now has. That member is placed like a new target, and the others stick to it.
-  var homes = Map<Int, Spot>()
+  // These are in the order of their aims. The ring's order can differ, where two have crossed
+  // behind a blocked stretch and kept to their own ends of it.
+  var leaders = List<Leader>()
+
+  // For each of the previous frame's groups, by its leader's id, who now leads its most important
+  // remaining member. That member is placed like a new target, and the others stick to it.
+  var homes = Map<Int, Leader>()
 
   for done, target in ranked {
     invariant ring.length == rim.length() and ring.radius == rim.radius
@@ -63,63 +67,66 @@ pub fn gather(
 
     // Moving a step changes both ways out of a stretch, so the difference changes by two.
     lean = 2 * style.stickiness * (past?.detour else 0).sign()
-    spot = openings.spot_near(rim.project(target.x, target.y), style.max_slide, lean)
-    home = if past is some(was) {
-      homes.get(was.leader).map(each => ring.index_of(each))
-    } else {
-      none
-    }
+    aim = rim.project(target.x, target.y)
+    candidate = Leader { id: target.id, aim, spot: openings.spot_near(aim, style.max_slide, lean) }
+    home = if past is some(was) { homes.get(was.leader) } else { none }
 
-    at = match seat(edit ring, rim, spot, home, style) {
-      :leads(index) => {
-        members.insert(index, [target])
-        index
+    leader = match seat(edit ring, rim, candidate, leaders, home, style) {
+      :leads(at) => {
+        members.insert(at, [target])
+        leaders.insert(leaders.partition_point(other => other.aim < aim), candidate)
+        candidate
       }
-      :joins(index) => {
-        members[index].push(target)
-        index
+      :joins(host) => {
+        members[ring.index_of(host.spot)].push(target)
+        host
       }
     }
 
-    memory[target.id] = Past { leader: members[at][0].id, detour: spot.detour }
-    if past is some(was) and home is none { homes[was.leader] = ring.spots[at] }
+    memory[target.id] = Past { leader: leader.id, detour: candidate.spot.detour }
+    if past is some(was) and home is none { homes[was.leader] = leader }
   }
 
   Groups { ring, members, memory }
 }
 
-// Each holds an index in the ring.
-type Seat = leads(Int) | joins(Int)
+// A target that has a marker. Its aim is the step that it was projected to. Nearness goes by aims
+// and not by anchors, or all the targets behind a wide toolbar would count as being in one place.
+data Leader { id: Int, aim: Int, spot: Spot }
 
-// `home` is the marker that the target's old group has, if it has one yet. Whatever would keep a
+// A target that leads has its marker's index in the ring.
+type Seat = leads(Int) | joins(Leader)
+
+// `home` leads the marker that the target's old group has, if it has one yet. Whatever would keep a
 // target in that group is tested more loosely, by the style's stickiness, than what put it there.
-fn seat(edit ring: Ring, rim: Rim, spot: Spot, home: Int?, style: Style) -> Seat {
+fn seat(
+  edit ring: Ring,
+  rim: Rim,
+  candidate: Leader,
+  leaders: [Leader],
+  home: Leader?,
+  style: Style,
+) -> Seat {
+  aim = candidate.aim
   spare = if home is none { 0 } else { style.stickiness }
   reach = style.merge_distance + spare
-  if home is some(at) and separation(rim, spot, ring.spots[at]) <= reach { return :joins(at) }
+  if home is some(host) and rim.distance(aim, host.aim) <= reach { return :joins(host) }
 
-  nearest = nearest_marker(ring, rim, spot)
-  is_crowded = nearest is some(at) and separation(rim, spot, ring.spots[at]) <= reach
-  if not is_crowded and ring.admit(spot, spare) is some(at) { return :leads(at) }
+  nearest = nearest_leader(leaders, rim, aim)
+  is_crowded = nearest is some(host) and rim.distance(aim, host.aim) <= reach
+  if not is_crowded and ring.admit(candidate.spot, spare) is some(at) { return :leads(at) }
 
   rival = nearest else panic("an empty ring has room for one marker")
-  limit = separation(rim, spot, ring.spots[rival]) + spare
-  if home is some(at) and separation(rim, spot, ring.spots[at]) <= limit { return :joins(at) }
+  limit = rim.distance(aim, rival.aim) + spare
+  if home is some(host) and rim.distance(aim, host.aim) <= limit { return :joins(host) }
   :joins(rival)
 }
 
-fn nearest_marker(ring: Ring, rim: Rim, spot: Spot) -> Int? {
-  count = ring.spots.size
-  if count == 0 { return none }
-  ahead = ring.index_of(spot) % count
-  behind = (ahead + count - 1) % count
-  is_behind_nearer =
-    separation(rim, spot, ring.spots[behind]) <= separation(rim, spot, ring.spots[ahead])
-  if is_behind_nearer { behind } else { ahead }
-}
-
-// This compares where two targets were projected, and not where they were moved to. Otherwise all
-// the targets behind a wide toolbar would count as being in one place.
-fn separation(rim: Rim, a: Spot, b: Spot) -> Int {
-  rim.distance(rim.wrap(a.anchor - a.detour), rim.wrap(b.anchor - b.detour))
+// The leaders are in the order of their aims. A tie goes to the one that's counterclockwise.
+fn nearest_leader(leaders: [Leader], rim: Rim, aim: Int) -> Leader? {
+  if leaders.is_empty() { return none }
+  next = leaders.partition_point(leader => leader.aim < aim)
+  behind = leaders[if next == 0 { leaders.size - 1 } else { next - 1 }]
+  ahead = leaders[if next == leaders.size { 0 } else { next }]
+  if rim.distance(aim, behind.aim) <= rim.distance(aim, ahead.aim) { behind } else { ahead }
 }
