@@ -2,6 +2,7 @@
 
 ## Open questions about the spec
 - **What if there's nowhere to put a marker?** If the rim has no opening for a marker of the larger size, the call fails with `no_room`, and doesn't drop targets or overlap. It fails too if the viewport is less than two markers wide or high, since markers on opposite sides could touch, although a single one might fit.
+- **May a new merge or split undo an earlier one?** Rule 5 can clash with a more important target never losing its marker to a less important one. A small step can bring a new merge or split, which takes or frees room, and a less important target that had only just split or merged then changes back. Importance wins for now. In crowded random scenes, that happened on about 1 in 3,000 steps back from a change.
 - **What is a marker's distance measured from?** It's from the viewport's nearest edge to the most important member, so it doesn't change when the marker slides, and reaches 0 as the target comes into view.
 - **What are "marker sizes"?** Markers are squares, with one size for a lone target and one for a group.
 - **Is a target visible when it's behind a blocked area?** Yes. Only the viewport decides, and its edge counts as inside.
@@ -23,5 +24,6 @@
 - A blocked stretch covers the band along its side that's as deep as the margin plus the larger size, so one that reaches a corner also blocks the start of the next side.
 - A blocked area or stretch with no size blocks nothing.
 - When a group's leader is removed or comes into view, its most important remaining member takes over, and the others stick to that one.
+- A member is drawn to a leader from outside its old group, such as one that its own leader has just joined, by only half of `stickiness`. Whether it joins that one or gets its own marker, it takes a move of the other half to undo that.
 - A target's history ends when it's visible or left out for a frame.
 - Duplicate ids and positions that aren't finite are refused even for visible targets.

@@ -167,6 +167,23 @@ test "a member doesn't flit between two markers" {
     == [in_first, in_first, in_first, in_second, in_second]
 }
 
+test "a member that's left over when its leader merges doesn't flicker" {
+  // Target 1 comes a pixel nearer, takes in target 2, and goes back. Target 3 was with target 2.
+  x = each(421..=440)
+  layouts = play([[399, 420, x], [400, 420, x], [399, 420, x]])
+  expect layouts[0].ids() == [[1], [2, 3]]
+  expect layouts[1].ids() == if x <= 426 { [[1, 2, 3]] } else { [[1, 2], [3]] }
+  expect layouts[2].ids() == layouts[1].ids()
+}
+
+test "a member that's left over between two markers takes the nearer, and keeps to it" {
+  // Target 3 loses its marker to target 1, and target 4 was with it.
+  frames: List<List<Int>> = [[404, 352, 425, 425], [402, 350, 422, 374], [404, 352, 425, 372]]
+  layouts = play(frames)
+  expect layouts[0].ids() == [[2], [1], [3, 4]]
+  expect layouts[1].ids() == [[2, 4], [1, 3]] and layouts[2].ids() == layouts[1].ids()
+}
+
 test "a group stays together when its leader comes into view, or flies off" {
   before = place([above(1, 400), above(2, 385), above(3, 415)], screen)
   followers = [above(2, 385), above(3, 415)]

@@ -68,7 +68,8 @@ pub fn gather(
     // Moving a step changes both ways out of a stretch, so the difference changes by two.
     lean = 2 * style.stickiness * (past?.detour else 0).sign()
     aim = rim.project(target.x, target.y)
-    candidate = Leader { id: target.id, aim, spot: openings.spot_near(aim, style.max_slide, lean) }
+    spot = openings.spot_near(aim, style.max_slide, lean)
+    candidate = Leader { id: target.id, aim, spot, old_group: past?.leader }
     home = if past is some(was) { homes.get(was.leader) } else { none }
 
     leader = match seat(edit ring, rim, candidate, leaders, home, style) {
@@ -83,22 +84,22 @@ pub fn gather(
       }
     }
 
-    memory[target.id] = Past { leader: leader.id, detour: candidate.spot.detour }
+    memory[target.id] = Past { leader: leader.id, detour: spot.detour }
     if past is some(was) and home is none { homes[was.leader] = leader }
   }
 
   Groups { ring, members, memory }
 }
 
-// A target that has a marker. Its aim is the step that it was projected to. Nearness goes by aims
-// and not by anchors, or all the targets behind a wide toolbar would count as being in one place.
-data Leader { id: Int, aim: Int, spot: Spot }
+// A target that has a marker, or may get one. Its aim is the step that it was projected to.
+// Nearness goes by aims and not by anchors, or all the targets behind a wide toolbar would count as
+// being in one place. `old_group` is the id of its leader in the previous frame.
+data Leader { id: Int, aim: Int, spot: Spot, old_group: Int? }
 
 // A target that leads has its marker's index in the ring.
 type Seat = leads(Int) | joins(Leader)
 
-// `home` leads the marker that the target's old group has, if it has one yet. Whatever would keep a
-// target in that group is tested more loosely, by the style's stickiness, than what put it there.
+// `home` leads the marker that the target's old group has, if it has one yet.
 fn seat(
   edit ring: Ring,
   rim: Rim,
@@ -108,18 +109,32 @@ fn seat(
   style: Style,
 ) -> Seat {
   aim = candidate.aim
-  spare = if home is none { 0 } else { style.stickiness }
-  reach = style.merge_distance + spare
-  if home is some(host) and rim.distance(aim, host.aim) <= reach { return :joins(host) }
+  if home is some(host) {
+    reach = style.merge_distance + pull_of(host, candidate, style)
+    if rim.distance(aim, host.aim) <= reach { return :joins(host) }
+  }
 
-  nearest = nearest_leader(leaders, rim, aim)
-  is_crowded = nearest is some(host) and rim.distance(aim, host.aim) <= reach
+  nearest = nearest_leader(leaders, rim, aim) else return :leads(
+    ring.admit(candidate.spot, 0) else panic("an empty ring has room for one marker")
+  )
+
+  least = rim.distance(aim, nearest.aim)
+  var host = nearest
+  if home is some(mate) and mate.old_group == candidate.old_group {
+    if rim.distance(aim, mate.aim) <= least + style.stickiness { host = mate }
+  }
+
+  spare = if home is none { 0 } else { pull_of(host, candidate, style) }
+  is_crowded = least <= style.merge_distance + spare
   if not is_crowded and ring.admit(candidate.spot, spare) is some(at) { return :leads(at) }
+  :joins(host)
+}
 
-  rival = nearest else panic("an empty ring has room for one marker")
-  limit = rim.distance(aim, rival.aim) + spare
-  if home is some(host) and rim.distance(aim, host.aim) <= limit { return :joins(host) }
-  :joins(rival)
+// How much more loosely a member of an old group is held to a leader than a new target would be.
+// Someone from outside that group only gets half the stickiness. Then whether the member joins it
+// or takes a marker of its own, the next frame can't undo that without a move of the other half.
+fn pull_of(leader: Leader, member: Leader, style: Style) -> Int {
+  if leader.old_group == member.old_group { style.stickiness } else { style.stickiness / 2 }
 }
 
 // The leaders are in the order of their aims. A tie goes to the one that's counterclockwise.

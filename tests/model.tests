@@ -123,18 +123,25 @@ fn Model.has_room(self, spot: Spot, spare: Int) -> Bool {
   true
 }
 
-// Returns the group that a target joins, or none if it gets a marker of its own.
-fn Model.group_for(self, spot: Spot, home: Int?) -> Int? {
+// Returns the group that a target joins, or none if it gets a marker of its own. `mates` are those
+// from its old group that have been placed already, most important first.
+fn Model.group_for(self, spot: Spot, mates: [Target]) -> Int? {
+  style = @scene.style
   nearest = try @nearest(spot)
-  spare = if home is none { 0 } else { @scene.style.stickiness }
-  reach = @scene.style.merge_distance + spare
-  if home is some(group) and @separation(spot, group) <= reach { return group }
-  if @separation(spot, nearest) > reach and @has_room(spot, spare) { return none }
-  if home is some(group) and @separation(spot, group) <= @separation(spot, nearest) + spare {
-    return group
+  least = @separation(spot, nearest)
+  first_mate = mates.first() else {
+    return if least > style.merge_distance and @has_room(spot, 0) { none } else { nearest }
   }
 
-  nearest
+  pulls = @groups.map(group => style.stickiness / if mates.has(group.members[0]) { 1 } else { 2 })
+  home = @groups.find_where(group => group.members.has(first_mate)) else panic("a mate was lost")
+  if @separation(spot, home) <= style.merge_distance + pulls[home] { return home }
+
+  is_led_by_mate = mates.has(@groups[home].members[0])
+  is_held = is_led_by_mate and @separation(spot, home) <= least + style.stickiness
+  host = if is_held { home } else { nearest }
+  if least > style.merge_distance + pulls[host] and @has_room(spot, pulls[host]) { return none }
+  host
 }
 
 fn Model.place(edit self, targets: [Target]) {
@@ -147,18 +154,10 @@ fn Model.place(edit self, targets: [Target]) {
   for target in hidden.sorted_by(each => (-each.priority, each.id)) {
     past = previous.get(target.id)
     spot = @spot_of(target, past?.detour else 0)
-
-    // A target's home is wherever the most important one from its old group has gone.
-    mate =
-      placed.first_where(each => past is some(was) and previous.get(each.id)?.leader == was.leader)
-    home = if mate is some(each) {
-      @groups.find_where(group => group.members.has(each))
-    } else {
-      none
-    }
+    mates = placed.filter(each => past is some(was) and previous.get(each.id)?.leader == was.leader)
 
     var leader = target.id
-    if @group_for(spot, home) is some(group) {
+    if @group_for(spot, mates) is some(group) {
       @groups[group].members.push(target)
       leader = @groups[group].members[0].id
     } else {

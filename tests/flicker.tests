@@ -1,0 +1,76 @@
+// Makes merges and splits in random scenes, and then takes a small step back.
+
+import offscreen { Layout }
+import random
+import ./helpers { Scene, box_of, random_scene }
+
+// Moves each target far out, in line with the point that's `ways[id]` pixels around the rim.
+fn Scene.aimed_at(self, ways: [F64]) -> Scene {
+  (track, view) = (@track(), box_of(@viewport))
+  (width, height) = (track.right - track.left, track.bottom - track.top)
+  lap = 2.0 * (width + height)
+  far = view.right - view.left + view.bottom - view.top
+  var scene = copy self
+  for edit target in scene.targets {
+    way = ways[target.id] - (ways[target.id] / lap).floor() * lap
+    x = way.clamp(0.0, width) - (way - width - height).clamp(0.0, width)
+    y = (way - width).clamp(0.0, height) - (way - 2.0 * width - height).clamp(0.0, height)
+    target.x = track.left + width / 2.0 + (x - width / 2.0) * far
+    target.y = track.top + height / 2.0 + (y - height / 2.0) * far
+  }
+
+  scene
+}
+
+// From each target's id to its leader's.
+fn leaders_in(layout: Layout) -> Map<Int, Int> {
+  Map.of_pairs(layout.markers.flat_map(m => m.members.map(member => (member.id, m.leader().id))))
+}
+
+// Targets drift along the rim by up to two pixels a frame, starting within `spread` of one another.
+// Whenever that changes a group, they're also tried back where they were a frame ago.
+fn drift_and_step_back(edit rng: random.Rng, count: Int, spread: F64) {
+  var scene = random_scene(edit rng)
+  scene.targets.truncate(count)
+  ranked = scene.targets.sorted_by(target => (-target.priority, target.id)).map(target => target.id)
+  start = 2_400.0 * rng.float()
+  speeds = scene.targets.map(_ => 4.0 * rng.float() - 2.0)
+  var ways = scene.targets.map(_ => start + spread * rng.float())
+  var layout = scene.aimed_at(ways).place()
+
+  for _ in 0..30 {
+    last_frame = scene.aimed_at(ways)
+    before = leaders_in(layout)
+    for id, speed in speeds { ways[id] += speed }
+    layout = scene.aimed_at(ways).place(layout)
+    after = leaders_in(layout)
+    if after == before { continue }
+
+    // The step back may cause some new merge or split, and less important targets have to make way
+    // for that (see NOTES.md). But the most important target to change has no such excuse.
+    back = leaders_in(last_frame.place(layout))
+    for id in ranked {
+      (old_leader, new_leader) = (before[id], after[id])
+      has_merged = before[new_leader] != old_leader
+      has_split = after[old_leader] != new_leader
+      expect not has_merged or back[id] == back[new_leader]
+      expect not has_split or back[id] != back[old_leader]
+      if back[id] != new_leader { break }
+    }
+  }
+}
+
+test "a small step back doesn't undo a merge or a split, among a few targets" (seed: u32) {
+  var rng = random.new(seed)
+  for count in 2..=8 { drift_and_step_back(edit rng, count, 150.0) }
+}
+
+test "a small step back doesn't undo a merge or a split, in a crowd" (seed: u32) {
+  var rng = random.new(seed)
+  drift_and_step_back(edit rng, 80, 2_400.0)
+}
+
+test "a step back keeps a member that had to choose between two other groups" {
+  var rng = random.new(4_242_234_283)
+  drift_and_step_back(edit rng, 80, 2_400.0)
+}
