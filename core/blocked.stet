@@ -17,10 +17,10 @@ pub type Blocked = area(Rect) | stretch(Stretch)
 // hidden panel, has none.
 pub fn zones_around(blocked: [Blocked], viewport: Rect, style: Style) -> List<Bounds> {
   clearance = style.largest_size().ceil_div(2) + style.gap
-  blocked
-    .map(each => area_of(each, viewport, style))
-    .filter(area => area.left < area.right and area.top < area.bottom)
-    .map(area => area.grown(clearance))
+  blocked.filter_map(each => {
+    area = area_of(each, viewport, style)
+    if area.left < area.right and area.top < area.bottom { area.grown(clearance) } else { none }
+  })
 }
 
 // A stretch covers the band along its side that markers would be in.

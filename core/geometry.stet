@@ -10,15 +10,22 @@ pub data Pixel { x: Int, y: Int }
 // x and y are the top left corner.
 pub data Rect { x: Coordinate = 0, y: Coordinate = 0, width: Length, height: Length }
 
+// A Coordinate plus or minus a few Lengths, or a few laps of the largest rim. Sums of these can't
+// overflow.
+pub type Offset = Int where -(1 << 40) <= it <= 1 << 40
+
 // A rectangle given by its edges, which may lie beyond a Coordinate's range.
-pub data Bounds { left: Int, top: Int, right: Int, bottom: Int }
+pub data Bounds { left: Offset, top: Offset, right: Offset, bottom: Offset }
 
 pub fn bounds_of(rect: Rect) -> Bounds {
   Bounds { left: rect.x, top: rect.y, right: rect.x + rect.width, bottom: rect.y + rect.height }
 }
 
 // Moves each edge outward, or inward if the amount is negative.
-pub fn Bounds.grown(self, amount: Int) -> Bounds {
+pub fn Bounds.grown(self, amount: Offset) -> Bounds {
+  require max(max(@left.abs(), @right.abs()), max(@top.abs(), @bottom.abs())) + amount.abs()
+    <= 1 << 40
+
   Bounds {
     left: @left - amount,
     top: @top - amount,

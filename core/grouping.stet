@@ -3,6 +3,7 @@
 // Targets are taken from the most important down, so a marker's first member is its leader, and a
 // target never loses its marker to a less important one.
 
+import ./geometry { Length, Offset }
 import ./openings { Openings, Spot }
 import ./rim { Rim }
 import ./ring { Ring }
@@ -94,7 +95,7 @@ pub fn gather(
 // A target that has a marker, or may get one. Its aim is the step that it was projected to.
 // Nearness goes by aims and not by anchors, or all the targets behind a wide toolbar would count as
 // being in one place. `old_group` is the id of its leader in the previous frame.
-data Leader { id: Int, aim: Int, spot: Spot, old_group: Int? }
+data Leader { id: Int, aim: Offset, spot: Spot, old_group: Int? }
 
 // A target that leads has its marker's index in the ring.
 type Seat = leads(Int) | joins(Leader)
@@ -133,12 +134,12 @@ fn seat(
 // How much more loosely a member of an old group is held to a leader than a new target would be.
 // Someone from outside that group only gets half the stickiness. Then whether the member joins it
 // or takes a marker of its own, the next frame can't undo that without a move of the other half.
-fn pull_of(leader: Leader, member: Leader, style: Style) -> Int {
+fn pull_of(leader: Leader, member: Leader, style: Style) -> Length {
   if leader.old_group == member.old_group { style.stickiness } else { style.stickiness / 2 }
 }
 
 // The leaders are in the order of their aims. A tie goes to the one that's counterclockwise.
-fn nearest_leader(leaders: [Leader], rim: Rim, aim: Int) -> Leader? {
+fn nearest_leader(leaders: [Leader], rim: Rim, aim: Offset) -> Leader? {
   if leaders.is_empty() { return none }
   next = leaders.partition_point(leader => leader.aim < aim)
   behind = leaders[if next == 0 { leaders.size - 1 } else { next - 1 }]

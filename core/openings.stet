@@ -1,6 +1,6 @@
 // The parts of the rim that aren't blocked, and the way to them from a part that is.
 
-import ./geometry { Bounds, Pixel }
+import ./geometry { Bounds, Length, Offset, Pixel }
 import ./rim { Rim, Span }
 
 // The runs are in order, and one that would cross step 0 is kept as two.
@@ -12,7 +12,8 @@ pub type Openings { pub readonly rim: Rim, pub readonly zones: List<Bounds>, run
   }
 
 pub spec fn is_clear(rim: Rim, zones: [Bounds], step: Int) -> Bool {
-  every zone in zones { not zone.surrounds(rim.pixel_at(step)) }
+  -rim.length() <= step < 2 * rim.length()
+    and every zone in zones { not zone.surrounds(rim.pixel_at(step)) }
 }
 
 pub spec fn Openings.has_center(self, center: Pixel) -> Bool { is_open(center, @rim.track, @zones) }
@@ -78,7 +79,7 @@ pub spec fn is_open(pixel: Pixel, track: Bounds, zones: [Bounds]) -> Bool {
 }
 
 // Returns the first x across the track that's outside all of the zones, at this height.
-fn open_x(track: Bounds, zones: [Bounds], y: Int) -> Int? {
+fn open_x(track: Bounds, zones: [Bounds], y: Offset) -> Int? {
   claim if result is some(x) {
     track.left <= x <= track.right and every zone in zones { not zone.surrounds(Pixel { x, y }) }
   } else {
@@ -141,12 +142,12 @@ spec fn is_remainder(part: Span, runs: [Span], cut: Span) -> Bool {
 // Where a marker would like to be, and the steps from `low` to `high` that it may slide to. Those
 // two may be in the laps before and after the anchor's.
 pub data Spot {
-  anchor: Int,
+  anchor: Offset,
 
   // The steps from the aim to the anchor. It's negative if the way out was counterclockwise.
-  detour: Int,
-  low: Int,
-  high: Int,
+  detour: Offset,
+  low: Offset,
+  high: Offset,
 }
 
 pub spec fn Openings.allows(self, spot: Spot) -> Bool {
@@ -157,8 +158,8 @@ pub spec fn Openings.allows(self, spot: Spot) -> Bool {
 
 // Returns the open spot that's nearest to `aim`, with up to `slide` steps of room on each side. The
 // clockwise way out of a blocked stretch counts as `lean` steps shorter than it is.
-pub fn Openings.spot_near(self, aim: Int, slide: Int, lean: Int) -> Spot {
-  require 0 <= aim < @rim.length(), slide >= 0
+pub fn Openings.spot_near(self, aim: Int, slide: Length, lean: Offset) -> Spot {
+  require 0 <= aim < @rim.length()
 
   claim @allows(result)
 
@@ -178,8 +179,10 @@ pub fn Openings.spot_near(self, aim: Int, slide: Int, lean: Int) -> Spot {
   }
 }
 
-fn Openings.spot_in(self, run: Span, anchor: Int, detour: Int, slide: Int) -> Spot {
-  claim if @runs.has(run) and run.has(anchor) and slide >= 0 { @allows(result) }
+fn Openings.spot_in(self, run: Span, anchor: Offset, detour: Offset, slide: Length) -> Spot {
+  proved require @runs.has(run), run.has(anchor)
+
+  claim @allows(result)
 
   length = @rim.length()
   first = @runs[0]
@@ -192,10 +195,8 @@ fn Openings.spot_in(self, run: Span, anchor: Int, detour: Int, slide: Int) -> Sp
     if is_clear(@rim, @zones, @rim.wrap(step)) { is_clear(@rim, @zones, step) }
   }
 
-  prove if @runs.has(run) {
-    every step in start..end {
-      run.has(@rim.wrap(step)) or first.has(@rim.wrap(step)) or last.has(@rim.wrap(step))
-    }
+  prove every step in start..end {
+    run.has(@rim.wrap(step)) or first.has(@rim.wrap(step)) or last.has(@rim.wrap(step))
   }
 
   Spot { anchor, detour, low: max(anchor - slide, start), high: min(anchor + slide, end - 1) }

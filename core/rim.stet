@@ -5,24 +5,26 @@
 // they're a full width apart along the path, so near a corner each step is two pixels. That makes
 // it enough to keep markers apart on the loop, and no other module has to know about corners.
 
-import ./geometry { Bounds, Length, Pixel, Rect, are_apart, bounds_of }
+import ./geometry { Bounds, Length, Offset, Pixel, Rect, are_apart, bounds_of }
 
 // The steps from `start` up to `end`, not counting `end`. It's empty unless start < end.
-pub data Span { start: Int, end: Int }
+pub data Span { start: Offset, end: Offset }
 
 pub spec fn Span.has(self, step: Int) -> Bool { @start <= step < @end }
 
 // One side of the rim. Its first and last `corner` steps are the long ones.
 type Leg { pixels: Length, corner: Length } where 1 <= corner <= pixels / 2
 
-fn Leg.steps(self) -> Int { max(@pixels - 2 * @corner, @pixels / 2) }
+fn Leg.steps(self) -> Length { max(@pixels - 2 * @corner, @pixels / 2) }
 
-fn Leg.pixel_at(self, step: Int) -> Int {
+fn Leg.pixel_at(self, step: Offset) -> Int {
   min(2 * step, max(step + @corner, @pixels - 2 * (@steps() - step)))
 }
 
 // Returns the first step that's at this pixel or past it, or the number of steps if none is.
 fn Leg.step_from(self, pixel: Int) -> Int {
+  require -(1 << 42) <= pixel <= 1 << 42
+
   claim 0 <= result <= @steps()
   claim every step in 0..@steps() { (@pixel_at(step) >= pixel) == (step >= result) }
 
@@ -32,20 +34,22 @@ fn Leg.step_from(self, pixel: Int) -> Int {
 
 // Returns the steps that lie strictly between two pixels, if the leg begins at step `first`.
 fn Leg.steps_between(self, low: Int, high: Int, first: Int) -> Span {
+  require -(1 << 41) <= low <= 1 << 41, -(1 << 41) <= high <= 1 << 41, 0 <= first <= 1 << 33
+
   claim first <= result.start and result.end <= first + @steps()
   claim every step in 0..@steps() { result.has(first + step) == (low < @pixel_at(step) < high) }
 
   Span { start: first + @step_from(low + 1), end: first + @step_from(high) }
 }
 
-pub type Rim { pub readonly track: Bounds, pub readonly radius: Int }
-  claim @radius >= 1 and @track.left.abs() <= 1 << 32 and @track.top.abs() <= 1 << 32
+pub type Rim { pub readonly track: Bounds, pub readonly radius: Length }
+  claim @radius >= 1
   claim 2 * @radius <= @track.right - @track.left < 1 << 31
   claim 2 * @radius <= @track.bottom - @track.top < 1 << 31
 
 // The track runs `inset` pixels inside the viewport, and `radius` is the most room that a marker
 // needs on each side of its center. Returns none if markers on opposite sides could touch.
-pub fn Rim.new(viewport: Rect, inset: Int, radius: Int) -> Rim? {
+pub fn Rim.new(viewport: Rect, inset: Offset, radius: Length) -> Rim? {
   require inset >= 0, radius >= 1
 
   if min(viewport.width, viewport.height) < 2 * (inset + radius) { return none }
@@ -60,12 +64,14 @@ fn Rim.down(self) -> Leg { Leg { pixels: @track.bottom - @track.top, corner: @ra
 pub fn Rim.length(self) -> Int { 2 * (@across().steps() + @down().steps()) }
 
 // A step may be up to one lap before the start of the loop, or one lap past its end.
-pub fn Rim.wrap(self, step: Int) -> Int {
+pub fn Rim.wrap(self, step: Offset) -> Int {
   if step < 0 { step + @length() } else if step >= @length() { step - @length() } else { step }
 }
 
 pub fn Rim.pixel_at(self, step: Int) -> Pixel {
-  claim if -@length() <= step < 2 * @length() { @track.has_on_edge(result) }
+  require -@length() <= step < 2 * @length()
+
+  claim @track.has_on_edge(result)
 
   across = @across()
   down = @down()
@@ -86,7 +92,7 @@ pub fn Rim.pixel_at(self, step: Int) -> Pixel {
 }
 
 // Returns the step where a line from the middle of the rim toward a point crosses the rim. The
-// point has to be finite, and can't be the middle itself.
+// middle itself has no direction, so any step will do for it.
 pub fn Rim.project(self, x: F64, y: F64) -> Int {
   claim 0 <= result < @length()
 
@@ -110,7 +116,7 @@ pub fn Rim.project(self, x: F64, y: F64) -> Int {
 // The offset runs from -1 at the leg's start to 1 at its end.
 fn Leg.step_at_offset(self, offset: F64) -> Int {
   pixel = ((offset + 1.0) / 2.0 * F64(@pixels)).round()
-  @step_from(pixel.to_int() else panic("a point that has no direction was projected"))
+  @step_from(pixel.to_int_clamped(0, @pixels))
 }
 
 // Returns the steps whose pixels are inside a zone, as a span for each side of the rim.
@@ -139,7 +145,9 @@ pub fn Rim.steps_inside(self, zone: Bounds) -> [Span; 4] {
 }
 
 // The number of steps between two steps of one lap, going the shorter way around.
-pub fn Rim.distance(self, a: Int, b: Int) -> Int { min((a - b).abs(), @length() - (a - b).abs()) }
+pub fn Rim.distance(self, a: Offset, b: Offset) -> Int {
+  min((a - b).abs(), @length() - (a - b).abs())
+}
 
 // Steps that are apart both ways around the loop are as far apart on the screen.
 pub proof fn apart_on_screen(rim: Rim, a: Int, b: Int, distance: Int) {

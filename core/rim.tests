@@ -52,3 +52,8 @@ test "distance is measured the shorter way around" {
   expect rim.distance(30, 10) == 20
   expect rim.distance(5, rim.length() - 5) == 10
 }
+
+test "the middle, which has no direction, is still projected onto the rim" {
+  rim = rim_of(400, 200, 10)
+  expect 0 <= rim.project(200.0, 100.0) < rim.length()
+}

@@ -28,11 +28,11 @@ pub data Style {
   stickiness: Length = 12,
 }
 
-pub fn Style.largest_size(self) -> Int { max(@single_size, @group_size) }
+pub fn Style.largest_size(self) -> MarkerSize { max(@single_size, @group_size) }
 
-pub fn Style.size_for(self, members: Int) -> Int {
+pub fn Style.size_for(self, members: Int) -> MarkerSize {
   if members > 1 { @group_size } else { @single_size }
 }
 
 // The room that a marker needs on each side of its center, with its half of the gap.
-pub fn Style.radius_for(self, size: Int) -> Int { (size + @gap).ceil_div(2) }
+pub fn Style.radius_for(self, size: MarkerSize) -> Length { (size + @gap).ceil_div(2) }
