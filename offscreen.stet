@@ -3,6 +3,9 @@
 
 pub module
 
+// This is called on every frame, so a panic would end the user's program.
+must not panic
+
 import ./core/blocked as blocking { zones_around }
 import ./core/geometry { Bounds, are_apart }
 import ./core/grouping { Groups, Past, gather }
@@ -74,6 +77,8 @@ pub fn place(
 ) -> Layout fails Problem {
   spec is_marker_needed = any target in targets { not is_in_view(target, viewport) }
   spec is_stuck = is_marker_needed and not has_room(viewport, style, blocked)
+
+  claim terminates
 
   // It fails exactly when it has to, and the reason that it gives is true.
   claim fails == (is_stuck or not are_valid(targets))

@@ -23,8 +23,7 @@ pub fn bounds_of(rect: Rect) -> Bounds {
 
 // Moves each edge outward, or inward if the amount is negative.
 pub fn Bounds.grown(self, amount: Offset) -> Bounds {
-  require max(max(@left.abs(), @right.abs()), max(@top.abs(), @bottom.abs())) + amount.abs()
-    <= 1 << 40
+  require [@left, @top, @right, @bottom, amount].all(each => -(1 << 39) <= each <= 1 << 39)
 
   Bounds {
     left: @left - amount,
@@ -45,7 +44,7 @@ pub spec fn are_apart(a: Pixel, b: Pixel, distance: Int) -> Bool {
 }
 
 // Whether a pixel is inside the bounds, and not on an edge.
-pub fn Bounds.surrounds(self, pixel: Pixel) -> Bool {
+pub spec fn Bounds.surrounds(self, pixel: Pixel) -> Bool {
   @left < pixel.x < @right and @top < pixel.y < @bottom
 }
 

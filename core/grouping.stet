@@ -52,6 +52,9 @@ pub fn gather(
   for done, target in ranked {
     invariant ring.length == rim.length() and ring.radius == rim.radius
     invariant members.size == ring.spots.size
+    invariant leaders.size == ring.spots.size
+    invariant every leader in leaders { ring.spots.has(leader.spot) }
+    invariant every _, leader in homes { ring.spots.has(leader.spot) }
     invariant every spot in ring.spots { openings.allows(spot) }
     invariant every group in members { group.size > 0 and is_ranked(group) }
     invariant every group in members {
@@ -109,15 +112,17 @@ fn seat(
   home: Leader?,
   style: Style,
 ) -> Seat {
+  proved require leaders.is_empty() == ring.spots.is_empty(),
+    candidate.spot.low <= candidate.spot.high
+
   aim = candidate.aim
   if home is some(host) {
     reach = style.merge_distance + pull_of(host, candidate, style)
     if rim.distance(aim, host.aim) <= reach { return :joins(host) }
   }
 
-  nearest = nearest_leader(leaders, rim, aim) else return :leads(
-    ring.admit(candidate.spot, 0) else panic("an empty ring has room for one marker")
-  )
+  nearest =
+    nearest_leader(leaders, rim, aim) else return :leads(ring.admit(candidate.spot, 0) else never)
 
   least = rim.distance(aim, nearest.aim)
   var host = nearest

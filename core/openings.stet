@@ -96,7 +96,9 @@ fn open_x(track: Bounds, zones: [Bounds], y: Offset) -> Int? {
       any zone in zones { zone.surrounds(Pixel { x, y }) }
     }
 
-    in_the_way = zones.first_where(zone => zone.surrounds(Pixel { x: open, y })) else return open
+    in_the_way = zones.first_where(
+      zone => zone.left < open < zone.right and zone.top < y < zone.bottom
+    ) else return open
     open = in_the_way.right
   }
 

@@ -1,13 +1,14 @@
 // The markers that have been given room on the rim so far. A marker only gets in if they can all
 // still be spaced without any of them leaving its spot's limits.
 
+import ./geometry { Length, Offset }
 import ./openings { Spot }
-import ./spacing { Placement, is_spaced, is_within, push_backward, push_forward }
+import ./spacing { Placement, are_below, is_spaced, is_within, push_backward, push_forward }
 
 // Each marker is given room for the largest radius, since it may yet become a group.
 pub type Ring {
-  pub readonly length: Int,
-  pub readonly radius: Int,
+  pub readonly length: Offset,
+  pub readonly radius: Length,
 
   // These are in clockwise order.
   pub readonly spots: List<Spot>,
@@ -16,25 +17,36 @@ pub type Ring {
   earliest: List<Int>,
   latest: List<Int>,
 }
+  claim 2 * @radius <= @length and @spots.size * 2 * @radius <= @length and @radius >= 1
+  claim every j in 0..@spots.size {
+    every i in 0..j { not comes_before(@spots[j], @spots[i]) }
+  }
+  claim are_below(@latest, 1 << 43)
   claim @earliest.size == @spots.size and @latest.size == @spots.size
   claim every i in 0..@spots.size { @spots[i].low <= @earliest[i] <= @spots[i].high }
   claim every i in 1..@spots.size { @earliest[i] - @earliest[i - 1] >= 2 * @radius }
   claim @spots.size == 0 or @earliest[0] + @length - @earliest[@spots.size - 1] >= 2 * @radius
 
-pub fn Ring.new(length: Int, radius: Int) -> Ring {
+pub fn Ring.new(length: Offset, radius: Length) -> Ring {
+  require radius >= 1, 2 * radius <= length
+
   Ring { length, radius, spots: [], earliest: [], latest: [] }
 }
 
-// Returns the index that a spot has in the ring, or would have if it were added. Markers that
-// leave a blocked stretch by the same end are in the order of their aims.
+// Returns the index that a spot has in the ring, or would have if it were added.
 pub fn Ring.index_of(self, spot: Spot) -> Int {
   claim 0 <= result <= @spots.size
+  claim every i in 0..@spots.size { comes_before(@spots[i], spot) == (i < result) }
 
-  @spots.partition_point(other => (other.anchor, -other.detour) < (spot.anchor, -spot.detour))
+  @spots.partition_point(other => comes_before(other, spot))
 }
 
+// Markers that leave a blocked stretch by the same end are in the order of their aims.
+pub fn comes_before(a: Spot, b: Spot) -> Bool { (a.anchor, -a.detour) < (b.anchor, -b.detour) }
+
 // Adds a marker and returns its index, if it fits with `spare` steps left over on each side.
-pub fn Ring.admit(edit self, spot: Spot, spare: Int) -> Int? {
+pub fn Ring.admit(edit self, spot: Spot, spare: Length) -> Int? {
+  claim if old @spots.size == 0 and spot.low <= spot.high { result is not none }
   claim @length == old @length and @radius == old @radius
   claim if result is some(at) {
     0 <= at <= old @spots.size and @spots == (old @spots)[..at] + [spot] + (old @spots)[at..]
@@ -61,7 +73,11 @@ pub fn Ring.admit(edit self, spot: Spot, spare: Int) -> Int? {
   at
 }
 
-fn Ring.has_room(self, at: Int, spot: Spot, spare: Int) -> Bool {
+fn Ring.has_room(self, at: Int, spot: Spot, spare: Length) -> Bool {
+  require 0 <= at <= @spots.size
+
+  claim if result { (@spots.size + 1) * 2 * @radius <= @length }
+
   count = @spots.size
   if count == 0 { return true }
   if (count + 1) * 2 * @radius > @length { return false }
@@ -74,7 +90,7 @@ fn Ring.has_room(self, at: Int, spot: Spot, spare: Int) -> Bool {
 
 // Returns each marker's final step, given the radius that it turned out to need.
 pub fn Ring.spread(self, radii: [Int]) -> List<Int> {
-  proved require radii.size == @spots.size, every radius in radii { radius <= @radius }
+  proved require radii.size == @spots.size, every radius in radii { 0 <= radius <= @radius }
 
   claim is_spaced(result, radii, @length)
   claim every i in 0..@spots.size { @spots[i].low <= result[i] <= @spots[i].high }

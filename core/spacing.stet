@@ -15,11 +15,22 @@ pub spec fn is_at_most(a: [Int], b: [Int]) -> Bool {
   a.size == b.size and every i in 0..a.size { a[i] <= b[i] }
 }
 
-// Moves each marker clockwise by as little as it takes to clear the one before it. If the loop is
-// too short for them all, the last one ends up too close to the first.
+// The markers' total width is no more than a lap, which limits how far any of them can be pushed.
+pub spec fn can_fit(radii: [Int], length: Int) -> Bool {
+  (every radius in radii { radius >= 0 }) and 2 * radii.sum() <= length <= 1 << 40
+}
+
+// Sums can't overflow, since steps start within 2^40 of zero and a push adds only a few laps.
+pub spec fn are_below(steps: [Int], limit: Int) -> Bool {
+  every step in steps { -limit <= step <= limit }
+}
+
+// Moves each marker clockwise by as little as it takes to clear the one before it.
 pub fn push_forward(steps: [Int], radii: [Int], length: Int) -> List<Int> {
   require steps.size == radii.size
+  proved require can_fit(radii, length), are_below(steps, 1 << 40)
 
+  claim are_below(result, 1 << 43)
   claim is_at_most(steps, result)
   claim every i in 1..result.size { result[i] - result[i - 1] >= radii[i - 1] + radii[i] }
   claim every other: Placement {
@@ -33,8 +44,9 @@ pub fn push_forward(steps: [Int], radii: [Int], length: Int) -> List<Int> {
   last = steps.size - 1
 
   // The first lap settles the last marker, and the second carries its push across the seam.
-  once = sweep(steps, radii, steps[0])
-  twice = sweep(once, radii, max(once[0], once[last] + radii[last] + radii[0] - length))
+  once = sweep(steps, radii, steps[0], proof_only(1 << 40))
+  start = max(once[0], once[last] + radii[last] + radii[0] - length)
+  twice = sweep(once, radii, start, proof_only(1 << 42))
 
   prove every other: Placement {
     if is_spaced(other.steps, radii, length) {
@@ -48,13 +60,19 @@ pub fn push_forward(steps: [Int], radii: [Int], length: Int) -> List<Int> {
   twice
 }
 
-fn sweep(steps: [Int], radii: [Int], start: Int) -> List<Int> {
+fn sweep(steps: [Int], radii: [Int], start: Int, limit: ProofOnly<Int>) -> List<Int> {
   require steps.size == radii.size, steps.size > 0
+  proved require can_fit(radii, 1 << 40), limit <= 1 << 50
+  proved require are_below(steps, limit), -limit <= start <= limit
 
   claim is_sweep(result, steps, radii) and result[0] == start
+  claim are_below(result, limit + (1 << 40))
 
   var swept: List<Int> = [start]
   for i in 1..steps.size {
+    invariant swept.size == i and swept[i - 1] + radii[i - 1] <= limit + 2 * radii[..i].sum()
+    invariant are_below(swept, limit + (1 << 40))
+
     swept.push(max(steps[i], swept[i - 1] + radii[i - 1] + radii[i]))
   }
 
@@ -99,7 +117,9 @@ proof fn two_laps_are_enough(
 // Moves each marker counterclockwise by as little as it takes to clear the one after it.
 pub fn push_backward(steps: [Int], radii: [Int], length: Int) -> List<Int> {
   require steps.size == radii.size
+  proved require can_fit(radii, length), are_below(steps, 1 << 40)
 
+  claim are_below(result, 1 << 43)
   claim is_at_most(result, steps)
   claim every other: Placement {
     if is_spaced(other.steps, radii, length) {
@@ -130,6 +150,8 @@ pub fn push_backward(steps: [Int], radii: [Int], length: Int) -> List<Int> {
 }
 
 fn mirrored(steps: [Int]) -> List<Int> {
+  proved require are_below(steps, 1 << 43)
+
   claim is_mirror(result, steps)
 
   List.filled_by(steps.size, i => -steps[steps.size - 1 - i])
@@ -156,37 +178,29 @@ proof fn mirror_keeps_spacing(
 // collide give way equally, unless one of them has reached its limit.
 pub fn spread(wishes: [Int], low: [Int], high: [Int], radii: [Int], length: Int) -> List<Int> {
   require wishes.size == radii.size, low.size == radii.size, high.size == radii.size
-
-  claim every other: Placement {
-    if is_within(other.steps, low, high) and is_spaced(other.steps, radii, length) {
-      is_within(result, low, high) and is_spaced(result, radii, length)
-    }
+  proved require can_fit(radii, length), are_below(low, 1 << 40), are_below(high, 1 << 40)
+  proved require any known: Placement {
+    is_within(known.steps, low, high) and is_spaced(known.steps, radii, length)
   }
 
+  claim is_within(result, low, high) and is_spaced(result, radii, length)
+
+  // Every placement that works lies between the earliest and the latest.
   earliest = push_forward(low, radii, length)
   latest = push_backward(high, radii, length)
+  prove is_spaced(earliest, radii, length) and is_spaced(latest, radii, length)
+  prove is_at_most(earliest, latest)
+
   possible = List.filled_by(wishes.size, i => min(max(wishes[i], earliest[i]), latest[i]))
+  prove is_at_most(earliest, possible) and is_at_most(possible, latest)
 
   // Both of these are spaced, and so the points halfway between them are too.
   forward = push_forward(possible, radii, length)
   backward = push_backward(possible, radii, length)
-  halfway = List.filled_by(wishes.size, i => (forward[i] + backward[i]).floor_div(2))
+  prove is_spaced(forward, radii, length) and is_at_most(forward, latest)
+  prove is_spaced(backward, radii, length) and is_at_most(earliest, backward)
 
-  prove every other: Placement {
-    if is_within(other.steps, low, high) and is_spaced(other.steps, radii, length) {
-      is_within(halfway, low, high) and is_spaced(halfway, radii, length)
-    }
-  } by {
-    prove is_spaced(earliest, radii, length) and is_at_most(earliest, other.steps)
-
-    // Every placement that works lies between the earliest and the latest.
-    prove is_spaced(latest, radii, length) and is_at_most(other.steps, latest)
-    prove is_at_most(earliest, possible) and is_at_most(possible, latest)
-    prove is_spaced(forward, radii, length) and is_at_most(forward, latest)
-    prove is_spaced(backward, radii, length) and is_at_most(earliest, backward)
-  }
-
-  halfway
+  List.filled_by(wishes.size, i => (forward[i] + backward[i]).floor_div(2))
 }
 
 pub spec fn is_within(steps: [Int], low: [Int], high: [Int]) -> Bool {
