@@ -52,7 +52,7 @@ pub fn gather(
   for done, target in ranked {
     invariant ring.length == rim.length() and ring.radius == rim.radius
     invariant members.size == ring.spots.size
-    invariant leaders.size == ring.spots.size
+    invariant leaders.size == ring.spots.size and are_in_order(leaders, rim)
     invariant every leader in leaders { ring.spots.has(leader.spot) }
     invariant every _, leader in homes { ring.spots.has(leader.spot) }
     invariant every spot in ring.spots { openings.allows(spot) }
@@ -115,6 +115,30 @@ fn seat(
   proved require leaders.is_empty() == ring.spots.is_empty(),
     candidate.spot.low <= candidate.spot.high
 
+  proved require are_in_order(leaders, rim), 0 <= candidate.aim < rim.length()
+
+  // A marker is never added within the merge distance of another.
+  claim if result is :leads(_) {
+    every leader in leaders {
+      rim.distance(candidate.aim, leader.aim) > style.merge_distance
+    }
+  }
+
+  // Only stickiness can keep a target from the nearest marker.
+  claim if result is :joins(host) {
+    every leader in leaders {
+      rim.distance(candidate.aim, host.aim)
+        <= max(rim.distance(candidate.aim, leader.aim), style.merge_distance) + style.stickiness
+    }
+  }
+
+  // A member stays with its old group until it's the whole stickiness past the merge distance.
+  claim if home is some(mate) and mate.old_group == candidate.old_group {
+    if rim.distance(candidate.aim, mate.aim) <= style.merge_distance + style.stickiness {
+      result is :joins(host) and host == mate
+    }
+  }
+
   aim = candidate.aim
   if home is some(host) {
     reach = style.merge_distance + pull_of(host, candidate, style)
@@ -143,8 +167,23 @@ fn pull_of(leader: Leader, member: Leader, style: Style) -> Length {
   if leader.old_group == member.old_group { style.stickiness } else { style.stickiness / 2 }
 }
 
-// The leaders are in the order of their aims. A tie goes to the one that's counterclockwise.
+spec fn are_in_order(leaders: [Leader], rim: Rim) -> Bool {
+  every j in 0..leaders.size {
+    0 <= leaders[j].aim < rim.length() and every i in 0..j { leaders[i].aim <= leaders[j].aim }
+  }
+}
+
+// A tie goes to the one that's counterclockwise.
 fn nearest_leader(leaders: [Leader], rim: Rim, aim: Offset) -> Leader? {
+  proved require are_in_order(leaders, rim), 0 <= aim < rim.length()
+
+  claim (result is none) == leaders.is_empty()
+  claim if result is some(nearest) {
+    leaders.has(nearest) and every leader in leaders {
+      rim.distance(aim, nearest.aim) <= rim.distance(aim, leader.aim)
+    }
+  }
+
   if leaders.is_empty() { return none }
   next = leaders.partition_point(leader => leader.aim < aim)
   behind = leaders[if next == 0 { leaders.size - 1 } else { next - 1 }]
