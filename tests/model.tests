@@ -217,6 +217,7 @@ fn next_frame(all: Scene, edit rng: random.Rng) -> Scene {
 test "targets are grouped and placed as the model says, frame after frame" (seed: u32) {
   var rng = random.new(seed)
   var scene = random_scene(edit rng), layout = Layout.empty()
+  scene.style.stickiness = rng.below(24)
   var model = Model(scene)
 
   // If the only opening lies between two steps then there's one marker, which scenes.tests covers.
