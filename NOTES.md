@@ -19,7 +19,7 @@
 - Targets get markers from the most important down, so one never loses its marker to a less important one. A target that gets none joins the nearest marker of a more important one.
 - Markers that collide give way equally, whatever their priorities.
 - Room is judged as if every marker had the larger size, since any of them may become a group. So an opening that only fits the smaller size isn't used.
-- Near a corner, markers stand on about every second pixel. An opening that lies between two of those is only used if there's no other, and then one marker holds every target.
+- Near a corner, markers stand on about every second pixel. An opening that lies between two of those is only used if there's no other, and then one marker holds every target, and nothing is sticky in the next frame.
 - Sliding out of a blocked stretch doesn't count toward `max_slide`. Targets behind one stretch queue at its nearer end while there's room, and then merge.
 - A blocked stretch covers the band along its side that's as deep as the margin plus the larger size, so one that reaches a corner also blocks the start of the next side.
 - A blocked area or stretch with no size blocks nothing.

@@ -63,17 +63,31 @@ The last three are measured along the rim, where pixels within a marker's width 
 | `angle` | From `center` to the leader, in radians. 0 is to the right, and it grows clockwise. |
 | `distance` | How far the leader is beyond the viewport's edge. |
 
-`place` fails with `:duplicate_id(id)`, `:not_finite(id)`, or `:no_room` if a marker is needed and the rim is all blocked, or the viewport is less than about two markers wide or high.
+`place` fails with `:duplicate_id(id)`, `:not_finite(id)`, or `:no_room` if a marker is needed and either the rim has no opening for one of the larger size, or the viewport inside its margin is less than about two markers wide or high.
 
 On a 4K screen with the default style, a frame takes about 0.1 ms for 100 targets, and 20 ms for 100,000. The time also grows with the square of the number of markers: 5,000 tiny ones take about 170 ms.
 
 ## What's proved
-Whenever `place` returns a layout, whatever the previous one was:
+For any input, whatever the previous layout was:
+- `place` never panics, and always ends. Running out of memory isn't covered.
+- It fails exactly when an id is repeated, a position isn't finite, or a marker is needed and there's no room, and the reason that it gives is true. There's room if the viewport is large enough, and a marker of the larger size would be clear of everything that's blocked at any one pixel of the rim.
+
+Whenever it returns a layout:
 - Each off-screen target is in exactly one marker, and nothing else is in any.
 - Markers have the style's sizes. They are at least `gap` away from one another and from everything that's blocked, corners included, and at least `margin` inside the viewport.
-- No member has a higher priority than its marker's leader, and the angle is the `atan2` from the marker's final center to that leader.
+- Markers are on the rim, and are listed in clockwise order. The proof doesn't say which comes first.
+- Members are in order of priority, and a tie goes to the lower id.
+- The angle is the `atan2` from the marker's final center to its leader, and the distance is the `hypot` from the viewport's nearest point to that leader. The proofs stop at those formulas, and say nothing about their rounding.
+
+Three rules about merging are proved of the step that seats one target, given where it and the more important ones were projected. They don't cover the projection, or how its old group is remembered.
+- It never gets a marker of its own within `merge_distance` of a more important one's.
+- A marker that it joins is no more than `stickiness` farther away than the nearest one, or than `merge_distance` if that's more.
+- It stays with its old group while that group is led by one of its own, within `merge_distance` plus `stickiness`.
 
 ## What's only tested
-- That `place` fails only for the reasons above, and never panics. Its indexes and sums are checked at run time.
-- Where a target is projected, which end of a blocked stretch it takes, how far markers slide, which targets merge, the order of markers and members, and the distances.
-- That placing the same frame again changes nothing, that small movements don't undo a merge or a split, and that the order of the input doesn't matter.
+- Where a target is projected, which end of a blocked stretch it takes, when there's room for another marker, how far markers slide, and so which groups come out. Whole layouts are compared with [a plain model](tests/model.tests), on random scenes over several frames.
+- That placing the same frame again changes nothing, that groups settle while their targets tremble, and that the order of the input doesn't matter.
+- That a step back of up to two pixels doesn't undo a merge or a split, with a `stickiness` of 12 or more. There's one known exception: if that step causes some new merge or split, less important targets may have to change back to make way. See [NOTES.md](NOTES.md).
+
+## What's checked on every call
+A marker is only added after checking that all of them can still be spaced, and the proof that they don't overlap rests on that check. That it never turns down a marker that would fit is only tested.
