@@ -130,7 +130,6 @@ pub fn place(
 
   check_targets(targets)
   ranked = rank_off_screen(targets, viewport)
-  prove is_marker_needed == (ranked.size > 0)
   if ranked.is_empty() { return Layout.empty() }
 
   rim = rim_in(viewport, style) else fail :no_room
@@ -170,11 +169,7 @@ fn check_targets(targets: [Target]) fails Problem {
 
   var ids = Set<Int>()
   for done, target in targets {
-    invariant every each: Target { targets[..done].count_of(each) <= Int(ids.has(each.id)) }
     invariant are_valid(targets[..done])
-    invariant every id: Int {
-      ids.has(id) == any each in targets[..done] { each.id == id }
-    }
 
     invariant every id: Int {
       targets[..done].count(each => each.id == id) == Int(ids.has(id))
@@ -223,6 +218,8 @@ fn arrange(groups: Groups, openings: Openings, viewport: Rect, style: Style) -> 
     }
   } by {
     all_pairs_are_spaced(steps, radii, rim.length(), i, j)
+
+    // Being apart on the loop is enough, even around a corner.
     apart_on_screen(rim, steps[i], steps[j], radii[i] + radii[j])
   }
 
@@ -233,8 +230,7 @@ fn arrange(groups: Groups, openings: Openings, viewport: Rect, style: Style) -> 
       }
     }
   } by {
-    all_pairs_are_spaced(steps, radii, rim.length(), i, j)
-    all_pairs_are_spaced(steps, radii, rim.length(), j, k)
+    // The steps rise, and the last is less than a lap past the first.
     all_pairs_are_spaced(steps, radii, rim.length(), i, k)
     clockwise_on_screen(rim, steps[i], steps[j], steps[k])
   }

@@ -91,7 +91,8 @@ fn open_x(track: Bounds, zones: [Bounds], y: Offset) -> Int? {
   var open = track.left
   while open <= track.right {
     decreases track.right - open
-    invariant open >= track.left
+
+    // Everything that's been skipped was inside a zone.
     invariant every x in track.left..open {
       any zone in zones { zone.surrounds(Pixel { x, y }) }
     }
@@ -112,11 +113,7 @@ fn without(runs: [Span], cut: Span) -> List<Span> {
   }
 
   var parts = List<Span>()
-  for done, run in runs {
-    invariant every step: Int {
-      if is_in_any(step, runs[..done]) and not cut.has(step) { is_in_any(step, parts) }
-    }
-
+  for run in runs {
     if cut.start >= cut.end {
       if run.start < run.end { parts.push(run) }
       continue
@@ -195,10 +192,6 @@ fn Openings.spot_in(self, run: Span, anchor: Offset, detour: Offset, slide: Leng
   // The part of the run that's in another lap wraps into the first run or the last.
   prove every step in -length..2 * length {
     if is_clear(@rim, @zones, @rim.wrap(step)) { is_clear(@rim, @zones, step) }
-  }
-
-  prove every step in start..end {
-    run.has(@rim.wrap(step)) or first.has(@rim.wrap(step)) or last.has(@rim.wrap(step))
   }
 
   Spot { anchor, detour, low: max(anchor - slide, start), high: min(anchor + slide, end - 1) }

@@ -165,10 +165,6 @@ pub proof fn clockwise_on_screen(rim: Rim, a: Int, b: Int, c: Int) {
 
   later_is_farther(rim, a, b)
   later_is_farther(rim, b, c)
-  later_is_farther(rim, c, a)
-  later_is_farther(rim, b, a)
-  later_is_farther(rim, c, b)
-  later_is_farther(rim, a, c)
 }
 
 proof fn later_is_farther(rim: Rim, a: Int, b: Int) {

@@ -71,7 +71,6 @@ fn sweep(steps: [Int], radii: [Int], start: Int, limit: ProofOnly<Int>) -> List<
   var swept: List<Int> = [start]
   for i in 1..steps.size {
     invariant swept.size == i and swept[i - 1] + radii[i - 1] <= limit + 2 * radii[..i].sum()
-    invariant are_below(swept, limit + (1 << 40))
 
     swept.push(max(steps[i], swept[i - 1] + radii[i - 1] + radii[i]))
   }
@@ -141,7 +140,6 @@ pub fn push_backward(steps: [Int], radii: [Int], length: Int) -> List<Int> {
   } by {
     spec image = Placement { steps: other.steps.reversed().map(step => -step) }
     mirror_keeps_spacing(image.steps, other.steps, radii, flipped, length)
-    prove is_spaced(pushed, flipped, length)
     mirror_keeps_spacing(back, pushed, flipped, radii, length)
     prove if is_at_most(other.steps, steps) { is_at_most(start, image.steps) }
   }
@@ -188,8 +186,6 @@ pub fn spread(wishes: [Int], low: [Int], high: [Int], radii: [Int], length: Int)
   // Every placement that works lies between the earliest and the latest.
   earliest = push_forward(low, radii, length)
   latest = push_backward(high, radii, length)
-  prove is_spaced(earliest, radii, length) and is_spaced(latest, radii, length)
-  prove is_at_most(earliest, latest)
 
   possible = List.filled_by(wishes.size, i => min(max(wishes[i], earliest[i]), latest[i]))
   prove is_at_most(earliest, possible) and is_at_most(possible, latest)
