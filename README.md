@@ -69,7 +69,7 @@ On a 4K screen with the default style, a frame takes about 0.1 ms for 100 target
 
 ## What's proved
 For any input, whatever the previous layout was:
-- `place` never panics, and always ends. Running out of memory isn't covered.
+- `place` never panics, and always ends. Running out of memory isn't covered. A function of yours that calls it can prove `claim never panics`, but Stet doesn't yet accept the call in a file that says `must not panic`.
 - It fails exactly when an id is repeated, a position isn't finite, or a marker is needed and there's no room, and the reason that it gives is true. There's room if the viewport is large enough, and a marker of the larger size would be clear of everything that's blocked at any one pixel of the rim.
 
 Whenever it returns a layout:

@@ -78,6 +78,7 @@ pub fn place(
   spec is_marker_needed = any target in targets { not is_in_view(target, viewport) }
   spec is_stuck = is_marker_needed and not has_room(viewport, style, blocked)
 
+  claim never panics
   claim terminates
 
   // It fails exactly when it has to, and the reason that it gives is true.
