@@ -184,6 +184,18 @@ test "a member that's left over between two markers takes the nearer, and keeps 
   expect layouts[1].ids() == [[2, 4], [1, 3]] and layouts[2].ids() == layouts[1].ids()
 }
 
+test "a group in a thin viewport doesn't flicker while the view trembles by a pixel" {
+  // Each pixel that target 1 moves down is 21 along the top of the rim.
+  strip = Rect { width: 1_920, height: 120 }
+  var layout = Layout.empty()
+  for down in [0.0, 1.0, 0.0, 1.0] {
+    near = Target { id: 1, x: 1_930.0, y: 20.0 + down }
+    far = Target { id: 2, x: 9_060.0, y: -280.0 + down }
+    layout = place([near, far], strip, previous: layout)
+    expect layout.ids() == [[1, 2]]
+  }
+}
+
 test "a group stays together when its leader comes into view, or flies off" {
   before = place([above(1, 400), above(2, 385), above(3, 415)], screen)
   followers = [above(2, 385), above(3, 415)]
