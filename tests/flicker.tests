@@ -1,8 +1,8 @@
 // Makes merges and splits in random scenes, and then takes a small step back.
 
-import offscreen { Layout }
+import offscreen { Layout, Rect, Target }
 import random
-import ./helpers { Scene, box_of, random_scene }
+import ./helpers { Scene, box_of, ids, random_scene }
 
 // Moves each target far out, in line with the point that's `ways[id]` pixels around the rim.
 fn Scene.aimed_at(self, ways: [F64]) -> Scene {
@@ -73,4 +73,61 @@ test "a small step back doesn't undo a merge or a split, in a crowd" (seed: u32)
 test "a step back keeps a member that had to choose between two other groups" {
   var rng = random.new(4_242_234_283)
   drift_and_step_back(edit rng, 80, 2_400.0)
+}
+
+// The viewport may be a strip, across or down, that's only just large enough for its markers.
+fn scene_of_any_shape(edit rng: random.Rng) -> Scene {
+  var scene = random_scene(edit rng)
+  scene.style.stickiness = rng.below(24)
+  thin = 2 * (scene.style.margin + scene.larger_size()) + scene.style.gap + rng.below(40)
+  scene.viewport = match rng.below(3) {
+    0 => Rect { ..scene.viewport, width: 1_300, height: thin }
+    1 => Rect { ..scene.viewport, width: thin, height: 1_000 }
+    else => scene.viewport
+  }
+
+  if scene.has_room() { scene } else { scene_of_any_shape(edit rng) }
+}
+
+// The camera moves by up to two pixels on each axis. Its user may move the targets to match, or
+// else the viewport.
+fn Scene.panned(self, edit rng: random.Rng) -> Scene {
+  (across, down) = (rng.below(5) - 2, rng.below(5) - 2)
+  var scene = copy self
+  if rng.below(2) == 0 {
+    scene.targets = @targets.map(t => Target { ..t, x: t.x - F64(across), y: t.y - F64(down) })
+    return scene
+  }
+
+  scene.viewport = Rect { ..@viewport, x: @viewport.x + across, y: @viewport.y + down }
+  for edit blocked in scene.blocked {
+    match edit blocked {
+      :area(rect) => rect = Rect { ..rect, x: rect.x + across, y: rect.y + down }
+      :stretch(stretch) => stretch.start += if stretch.side is :top | :bottom {
+        across
+      } else {
+        down
+      }
+    }
+  }
+
+  scene
+}
+
+// A target that steps across the edge has to gain or lose its marker, so those are left out.
+fn Scene.clear_of_edge(self) -> Scene {
+  view = box_of(@viewport).grown(2.0)
+  Scene { ..self, targets: @targets.filter(target => not view.holds(target.x, target.y)) }
+}
+
+test "a step back of two pixels on the screen changes no group, in any viewport" (seed: u32) {
+  var rng = random.new(seed)
+  var scene = scene_of_any_shape(edit rng), layout = Layout.empty()
+  for _ in 0..20 {
+    scene = scene.clear_of_edge()
+    next = if rng.below(2) == 0 { scene.panned(edit rng) } else { scene.shaken(edit rng, 2.0) }
+    layout = next.place(scene.place(layout))
+    expect ids(scene.place(layout)) == ids(layout)
+    scene = next
+  }
 }
