@@ -15,7 +15,7 @@
 5. Markers don't flicker: if nothing moves then nothing changes, and a small movement doesn't undo a merge or a split.
 
 ## Other rules
-- A target is projected along the line from the viewport's middle. A group sits where its leader is projected, and not at its members' average.
+- A target is projected along the line from the viewport's middle, from a point that trails it by up to a pixel on each axis. Arrows and distances use its true position. A group sits where its leader is projected, and not at its members' average.
 - Targets get markers from the most important down, so one never loses its marker to a less important one. A target that gets none joins the nearest marker of a more important one.
 - Markers that collide give way equally, whatever their priorities.
 - Room is judged as if every marker had the larger size, since any of them may become a group. So an opening that only fits the smaller size isn't used.

@@ -136,11 +136,14 @@ test "a rim that's all blocked has no room" {
   expect place([above(1, 400)], screen, blocked: [:area(screen)]) fails :no_room
 }
 
+// Like `above`, but so far out that a pixel of its own movement doesn't show on the rim.
+fn far_above(id: Int, x: Int) -> Target { Target { id, x: F64(400 + 20 * (x - 400)), y: -5_180.0 } }
+
 // Each frame has the x of every target above the screen, from id 1 up. Returns each frame's layout.
 fn play(frames: List<List<Int>>, style: Style = Style {}, blocked: [Blocked] = []) -> List<Layout> {
   var layouts = List<Layout>(), previous = Layout.empty()
   for xs in frames {
-    targets = List.filled_by(xs.size, i => above(i + 1, xs[i]))
+    targets = List.filled_by(xs.size, i => far_above(i + 1, xs[i]))
     previous = place(targets, screen, style, blocked, previous)
     layouts.push(previous)
   }
@@ -193,6 +196,15 @@ test "a group in a thin viewport doesn't flicker while the view trembles by a pi
     far = Target { id: 2, x: 9_060.0, y: -280.0 + down }
     layout = place([near, far], strip, previous: layout)
     expect layout.ids() == [[1, 2]]
+  }
+}
+
+test "a marker trails its target by a pixel, but its arrow doesn't" {
+  var layout = Layout.empty()
+  for (x, center) in [(400, 400), (401, 400), (410, 408), (408, 408), (400, 401)] {
+    layout = place([Target { id: 1, x: F64(x), y: -1.0 }], screen, previous: layout)
+    expect layout.centers() == [(center, 26)]
+    expect layout.markers[0].angle == F64(-27.0).atan2(F64(x - center))
   }
 }
 

@@ -5,13 +5,14 @@
 
 import ./geometry { Length, Offset }
 import ./openings { Openings, Spot }
-import ./rim { Rim }
+import ./rim { Point, Rim }
 import ./ring { Ring }
 import ./style { Style }
 import ./target { Target, is_ranked }
 
-// What the next frame needs to know about a target: its leader's id, and its spot's detour.
-pub data Past { leader: Int, detour: Int }
+// What the next frame needs to know about a target: its leader's id, the point that it was
+// projected from, and its spot's detour.
+pub data Past { leader: Int, point: Point, detour: Int }
 
 // The members of the marker at ring.spots[i] are members[i]. The memory's keys are targets' ids.
 pub data Groups { ring: Ring, members: List<List<Target>>, memory: Map<Int, Past> }
@@ -68,10 +69,12 @@ pub fn gather(
     }
 
     past = previous.get(target.id)
+    position = rim.from_middle(target.x, target.y)
+    point = trail(past?.point else position, position)
 
     // Moving a step changes both ways out of a stretch, so the difference changes by two.
     lean = 2 * style.stickiness * (past?.detour else 0).sign()
-    aim = rim.project(target.x, target.y)
+    aim = rim.project(point)
     spot = openings.spot_near(aim, style.max_slide, lean)
     candidate = Leader { id: target.id, aim, spot, old_group: past?.leader }
     home = if past is some(was) { homes.get(was.leader) } else { none }
@@ -88,11 +91,21 @@ pub fn gather(
       }
     }
 
-    memory[target.id] = Past { leader: leader.id, detour: spot.detour }
+    memory[target.id] = Past { leader: leader.id, point, detour: spot.detour }
     if past is some(was) and home is none { homes[was.leader] = leader }
   }
 
   Groups { ring, members, memory }
+}
+
+// Drags a point along behind its target, by no more than it takes to stay within a pixel on each
+// axis. A step back of two pixels then leaves the point where it is, and so changes nothing.
+// Stickiness can't do that, since in a thin viewport one pixel may be dozens along the rim.
+fn trail(point: Point, target: Point) -> Point {
+  Point {
+    x: point.x.clamp(target.x - 1.0, target.x + 1.0),
+    y: point.y.clamp(target.y - 1.0, target.y + 1.0),
+  }
 }
 
 // A target that has a marker, or may get one. Its aim is the step that it was projected to.

@@ -12,6 +12,10 @@ pub data Span { start: Offset, end: Offset }
 
 pub spec fn Span.has(self, step: Int) -> Bool { @start <= step < @end }
 
+// A position that's measured from the middle of the rim, so it doesn't matter whether a camera's
+// user moves the targets or the viewport.
+pub data Point { x: F64, y: F64 }
+
 // One side of the rim. Its first and last `corner` steps are the long ones.
 type Leg { pixels: Length, corner: Length } where 1 <= corner <= pixels / 2
 
@@ -91,17 +95,24 @@ pub fn Rim.pixel_at(self, step: Int) -> Pixel {
   }
 }
 
+pub fn Rim.from_middle(self, x: F64, y: F64) -> Point {
+  Point {
+    x: x - F64(@track.left + @track.right) / 2.0,
+    y: y - F64(@track.top + @track.bottom) / 2.0,
+  }
+}
+
 // Returns the step where a line from the middle of the rim toward a point crosses the rim. The
 // middle itself has no direction, so any step will do for it.
-pub fn Rim.project(self, x: F64, y: F64) -> Int {
+pub fn Rim.project(self, point: Point) -> Int {
   claim 0 <= result < @length()
 
   across = @across()
   down = @down()
 
   // These are scaled so that the rim's sides are at -1 and 1.
-  dx = (x - F64(@track.left + @track.right) / 2.0) / (F64(across.pixels) / 2.0)
-  dy = (y - F64(@track.top + @track.bottom) / 2.0) / (F64(down.pixels) / 2.0)
+  dx = point.x / (F64(across.pixels) / 2.0)
+  dy = point.y / (F64(down.pixels) / 2.0)
 
   half_lap = across.steps() + down.steps()
   step = if dy.abs() >= dx.abs() {

@@ -3,7 +3,7 @@ fn rim_of(width: Int, height: Int, radius: Int) -> Rim {
 }
 
 fn Rim.pixel_toward(self, x: F64, y: F64) -> (Int, Int) {
-  pixel = @pixel_at(@project(x, y))
+  pixel = @pixel_at(@project(@from_middle(x, y)))
   (pixel.x, pixel.y)
 }
 
@@ -43,7 +43,7 @@ test "the loop has no jumps, and each step is projected onto itself" {
 
     // A short leg with an odd length has one step of three pixels.
     expect 1 <= (here.x - next.x).abs() + (here.y - next.y).abs() <= 3
-    expect rim.project(F64(here.x), F64(here.y)) == step
+    expect rim.project(rim.from_middle(F64(here.x), F64(here.y))) == step
   }
 }
 
@@ -55,5 +55,5 @@ test "distance is measured the shorter way around" {
 
 test "the middle, which has no direction, is still projected onto the rim" {
   rim = rim_of(400, 200, 10)
-  expect 0 <= rim.project(200.0, 100.0) < rim.length()
+  expect 0 <= rim.project(rim.from_middle(200.0, 100.0)) < rim.length()
 }

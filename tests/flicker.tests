@@ -120,14 +120,20 @@ fn Scene.clear_of_edge(self) -> Scene {
   Scene { ..self, targets: @targets.filter(target => not view.holds(target.x, target.y)) }
 }
 
-test "a step back of two pixels on the screen changes no group, in any viewport" (seed: u32) {
+fn centers_in(layout: Layout, viewport: Rect) -> List<(Int, Int)> {
+  layout.markers.map(marker => (marker.center.x - viewport.x, marker.center.y - viewport.y))
+}
+
+test "a step back of two pixels on the screen changes no group and moves no marker" (seed: u32) {
   var rng = random.new(seed)
   var scene = scene_of_any_shape(edit rng), layout = Layout.empty()
   for _ in 0..20 {
     scene = scene.clear_of_edge()
     next = if rng.below(2) == 0 { scene.panned(edit rng) } else { scene.shaken(edit rng, 2.0) }
     layout = next.place(scene.place(layout))
-    expect ids(scene.place(layout)) == ids(layout)
+    back = scene.place(layout)
+    expect ids(back) == ids(layout)
+    expect centers_in(back, scene.viewport) == centers_in(layout, next.viewport)
     scene = next
   }
 }

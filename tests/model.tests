@@ -8,7 +8,7 @@ import ./helpers { Scene, box_of, random_scene }
 // Where a target is projected, the open step that it goes to, and how far it may slide from there.
 data Spot { aim: Int, anchor: Int, detour: Int, low: Int, high: Int }
 data Group { spot: Spot, members: List<Target> }
-data History { leader: Int, detour: Int }
+data History { leader: Int, detour: Int, stand_in: Target }
 
 // `steps` has the pixels that a marker may stand on, clockwise from the top left corner.
 data Model {
@@ -144,6 +144,14 @@ fn Model.group_for(self, spot: Spot, mates: [Target]) -> Int? {
   host
 }
 
+// A target is projected by way of a stand-in, which only moves when it's more than a pixel behind.
+fn dragged(stand_in: Target, target: Target) -> Target {
+  (dx, dy) = (target.x - stand_in.x, target.y - stand_in.y)
+  x = if dx > 1.0 { target.x - 1.0 } else if dx < -1.0 { target.x + 1.0 } else { stand_in.x }
+  y = if dy > 1.0 { target.y - 1.0 } else if dy < -1.0 { target.y + 1.0 } else { stand_in.y }
+  Target { ..target, x, y }
+}
+
 fn Model.place(edit self, targets: [Target]) {
   view = box_of(@scene.viewport)
   hidden = targets.filter(target => not view.holds(target.x, target.y))
@@ -153,7 +161,8 @@ fn Model.place(edit self, targets: [Target]) {
   var placed = List<Target>()
   for target in hidden.sorted_by(each => (-each.priority, each.id)) {
     past = previous.get(target.id)
-    spot = @spot_of(target, past?.detour else 0)
+    stand_in = if past is some(was) { dragged(was.stand_in, target) } else { target }
+    spot = @spot_of(stand_in, past?.detour else 0)
     mates = placed.filter(each => past is some(was) and previous.get(each.id)?.leader == was.leader)
 
     var leader = target.id
@@ -164,7 +173,7 @@ fn Model.place(edit self, targets: [Target]) {
       @groups.insert(@place_in_order(spot), Group { spot, members: [target] })
     }
 
-    @history[target.id] = History { leader, detour: spot.detour }
+    @history[target.id] = History { leader, detour: spot.detour, stand_in }
     placed.push(target)
   }
 }
