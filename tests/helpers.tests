@@ -150,13 +150,19 @@ pub fn expect_rules(scene: Scene, layout: Layout) {
     expect marker.members == marker.members.sorted_by(member => (-i128(member.priority), member.id))
   }
 
-  expect_clockwise(layout.markers, view)
+  expect_clockwise(layout.markers, scene.track())
 }
 
-// Seen from the middle, each marker is farther around than the last, except once in the lap.
-fn expect_clockwise(markers: [Marker], view: Box) {
-  (x, y) = ((view.left + view.right) / 2.0, (view.top + view.bottom) / 2.0)
-  bearings = markers.map(marker => (F64(marker.center.y) - y).atan2(F64(marker.center.x) - x))
+// Seen from the middle, each marker is farther around than the last, except once in the lap. The
+// track is scaled to a square, or neighbors on a long, thin one would round to the same bearing.
+fn expect_clockwise(markers: [Marker], track: Box) {
+  (x, y) = ((track.left + track.right) / 2.0, (track.top + track.bottom) / 2.0)
+  bearings = markers.map(marker => {
+    across = (F64(marker.center.x) - x) / (track.right - x)
+    down = (F64(marker.center.y) - y) / (track.bottom - y)
+    down.atan2(across)
+  })
+
   var seams = 0
   for at, bearing in bearings {
     if bearings[(at + 1) % bearings.size] <= bearing { seams += 1 }

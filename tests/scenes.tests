@@ -72,6 +72,27 @@ test "any input is placed by the rules, or refused for a true reason" (scene: Sc
   expect_rules(scene, layout)
 }
 
+test "markers are in clockwise order on a very long, thin rim" {
+  scene = Scene {
+    targets: [Target { id: 0, x: 0.0, y: 0.0 }, Target { id: 1, x: 0.0, y: 1.0 }],
+    viewport: Rect { y: 2, width: 494_809_349, height: 12 },
+    style: Style {
+      single_size: 1,
+      group_size: 1,
+      gap: 2,
+      margin: 1,
+      merge_distance: 0,
+      max_slide: 4,
+    },
+    blocked: [
+      :stretch(Stretch { side: :top, start: 0, length: 247_404_673 }),
+      :area(Rect { y: 9, width: 1, height: 1 }),
+    ],
+  }
+
+  expect_rules(scene, scene.place())
+}
+
 test "there's no room only once the last opening is blocked" (seed: u32) {
   var rng = random.new(seed)
   var scene = any_scene(edit rng)
