@@ -229,6 +229,17 @@ test "a marker doesn't jump back and forth across a blocked area" {
   expect layouts.map(layout => layout.markers[0].center.x) == [278, 278, 278, 522, 522, 522, 278]
 }
 
+test "a marker that moves on to another blocked area takes its nearer end" {
+  // Markers' centers have to stay out of 178 < x < 322, and 324 < x < 388.
+  buttons = [
+    Blocked.area(Rect { x: 200, width: 100, height: 40 }),
+    Blocked.area(Rect { x: 346, width: 20, height: 40 }),
+  ]
+
+  layouts = play([[315], [346]], blocked: buttons)
+  expect layouts.map(layout => layout.markers[0].center.x) == [322, 324]
+}
+
 test "a group crosses a blocked area in one piece" {
   layouts = play(List.filled_by(300, i => [250 + i, 265 + i, 235 + i]), blocked: [toolbar])
   expect layouts.all(layout => layout.ids() == [[1, 2, 3]])
