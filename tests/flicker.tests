@@ -137,3 +137,18 @@ test "a step back of two pixels on the screen changes no group and moves no mark
     scene = next
   }
 }
+
+test "stickiness may keep a lone marker where it was, but sends it nowhere else" (seed: u32) {
+  var rng = random.new(seed)
+  var scene = random_scene(edit rng), layout = Layout.empty()
+  scene.targets = [Target { id: 0, x: 0.0, y: 0.0 }]
+  scene.style.stickiness = rng.below(200)
+  var way = 0
+  for _ in 0..100 {
+    way += [rng.below(61) - 30, rng.below(2_400)][rng.below(2)]
+    frame = scene.aimed_at([F64(way)])
+    allowed = centers_in(layout, scene.viewport) + centers_in(frame.place(), scene.viewport)
+    layout = frame.place(layout)
+    expect allowed.has(centers_in(layout, scene.viewport)[0])
+  }
+}
