@@ -21,6 +21,7 @@
 - Room is judged as if every marker had the larger size, since any of them may become a group. So an opening that only fits the smaller size isn't used.
 - Near a corner, markers stand on about every second pixel. An opening that lies between two of those is only used if there's no other, and then one marker holds every target, and nothing is sticky in the next frame.
 - Sliding out of a blocked stretch doesn't count toward `max_slide`. Targets behind one stretch queue at its nearer end while there's room, and then merge.
+- A marker only sticks to its end of a blocked stretch while its target stays behind that same stretch.
 - A blocked stretch covers the band along its side that's as deep as the margin plus the larger size, so one that reaches a corner also blocks the start of the next side.
 - A blocked area or stretch with no size blocks nothing.
 - When a group's leader is removed or comes into view, its most important remaining member takes over, and the others stick to that one.

@@ -71,10 +71,8 @@ pub fn gather(
     past = previous.get(target.id)
     position = rim.from_middle(target.x, target.y)
     point = trail(past?.point else position, position)
-
-    // Moving a step changes both ways out of a stretch, so the difference changes by two.
-    lean = 2 * style.stickiness * (past?.detour else 0).sign()
     aim = rim.project(point)
+    lean = if past is some(was) { lean_of(was, aim, openings, style) } else { 0 }
     spot = openings.spot_near(aim, style.max_slide, lean)
     candidate = Leader { id: target.id, aim, spot, old_group: past?.leader }
     home = if past is some(was) { homes.get(was.leader) } else { none }
@@ -106,6 +104,15 @@ fn trail(point: Point, target: Point) -> Point {
     x: point.x.clamp(target.x - 1.0, target.x + 1.0),
     y: point.y.clamp(target.y - 1.0, target.y + 1.0),
   }
+}
+
+// A target favors the way out that it took last time, while it's behind the same blocked stretch.
+fn lean_of(past: Past, aim: Int, openings: Openings, style: Style) -> Offset {
+  if past.detour == 0 { return 0 }
+  if not openings.are_in_one_stretch(openings.rim.project(past.point), aim) { return 0 }
+
+  // Moving a step changes both ways out of a stretch, so the difference changes by two.
+  2 * style.stickiness * past.detour.sign()
 }
 
 // A target that has a marker, or may get one. Its aim is the step that it was projected to.

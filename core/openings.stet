@@ -155,6 +155,17 @@ pub spec fn Openings.allows(self, spot: Spot) -> Bool {
     and every step in spot.low..=spot.high { is_clear(@rim, @zones, step) }
 }
 
+// Whether two steps are both blocked, with no opening between them.
+pub fn Openings.are_in_one_stretch(self, a: Int, b: Int) -> Bool {
+  @stretch_at(a) is some(stretch) and @stretch_at(b) == stretch
+}
+
+// A blocked stretch goes by the index of the run that follows it. Returns none for an open step.
+fn Openings.stretch_at(self, step: Int) -> Int? {
+  next = @runs.partition_point(run => run.end <= step)
+  if next == @runs.size { 0 } else if step < @runs[next].start { next } else { none }
+}
+
 // Returns the open spot that's nearest to `aim`, with up to `slide` steps of room on each side. The
 // clockwise way out of a blocked stretch counts as `lean` steps shorter than it is.
 pub fn Openings.spot_near(self, aim: Int, slide: Length, lean: Offset) -> Spot {

@@ -69,15 +69,21 @@ fn is_between(pixel: Pixel, a: Pixel, b: Pixel) -> Bool {
   min(a.x, b.x) <= pixel.x <= max(a.x, b.x) and min(a.y, b.y) <= pixel.y <= max(a.y, b.y)
 }
 
-fn Model.spot_of(self, target: Target, last_detour: Int) -> Spot {
+fn Model.spot_of(self, target: Target, past: History?) -> Spot {
   style = @scene.style
   aim = @aim_of(target)
   var ahead = 0, behind = 0
   while not @is_open_at(aim + ahead) { ahead += 1 }
   while not @is_open_at(aim - behind) { behind += 1 }
 
-  // The choice is made as if the target were `stickiness` nearer to the end that it took last time.
-  shift = style.stickiness * last_detour.sign()
+  // If the target was behind this stretch last time, then the choice is made as if it were
+  // `stickiness` nearer to the end that it took.
+  var shift = 0
+  if past is some(was) {
+    moved = (@aim_of(was.stand_in) - aim).floor_mod(@lap())
+    if moved < ahead or @lap() - moved < behind { shift = style.stickiness * was.detour.sign() }
+  }
+
   detour = if ahead - shift <= behind + shift { ahead } else { -behind }
   anchor = (aim + detour).floor_mod(@lap())
 
@@ -162,7 +168,7 @@ fn Model.place(edit self, targets: [Target]) {
   for target in hidden.sorted_by(each => (-each.priority, each.id)) {
     past = previous.get(target.id)
     stand_in = if past is some(was) { dragged(was.stand_in, target) } else { target }
-    spot = @spot_of(stand_in, past?.detour else 0)
+    spot = @spot_of(stand_in, past)
     mates = placed.filter(each => past is some(was) and previous.get(each.id)?.leader == was.leader)
 
     var leader = target.id
