@@ -162,6 +162,20 @@ test "a group that formed for lack of room lasts until there's room to spare" {
   expect layouts.map(layout => layout.markers.size) == [2, 1, 1, 1, 2, 2]
 }
 
+test "a group that formed on a full rim lasts while the viewport trembles in size" {
+  targets = List.filled_by(16, id => {
+    turn = pi * F64(id) / 8.0
+    Target { id, x: 10_000.0 * turn.cos(), y: 10_000.0 * turn.sin() }
+  })
+
+  // At a width of 252, the rim is just long enough for 16 markers.
+  var layout = Layout.empty()
+  for (width, count) in [(252, 16), (251, 15), (252, 15), (251, 15), (300, 16)] {
+    layout = place(targets, Rect { width, height: 252 }, previous: layout)
+    expect layout.markers.size == count
+  }
+}
+
 test "a member doesn't flit between two markers" {
   frames: List<List<Int>> = [319, 321, 332, 333, 319].map(x => [300, 340, x])
   in_first: List<List<Int>> = [[1, 3], [2]]
