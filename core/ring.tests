@@ -30,16 +30,17 @@ test "markers that leave a stretch by the same end keep the order of their aims"
   expect ring.spread([5, 5]) == [40, 50]
 }
 
-// Tries every step for the first marker, and packs the others in behind it.
-fn can_be_spaced(spots: [Spot], length: Int, pitch: Int) -> Bool {
+// Tries every step for the first marker, and packs the others in behind it. Marker i has to be
+// pitches[i] steps before the next.
+fn can_be_spaced(spots: [Spot], length: Int, pitches: [Int]) -> Bool {
   for first in spots[0].low..=spots[0].high {
     var step = first, fits = true
-    for spot in spots[1..] {
-      step = max(step + pitch, spot.low)
+    for i, spot in spots[1..] {
+      step = max(step + pitches[i], spot.low)
       if step > spot.high { fits = false }
     }
 
-    if fits and step + pitch <= first + length { return true }
+    if fits and step + pitches[spots.size - 1] <= first + length { return true }
   }
 
   false
@@ -56,6 +57,25 @@ test "a marker is turned down only if there's no way to fit it" (
     spot = Spot { anchor, detour: 0, low: anchor - back, high: anchor + forth }
     var spots = copy ring.spots
     spots.insert(ring.index_of(spot), spot)
-    expect (ring.admit(spot, 0) is not none) == can_be_spaced(spots, 60, 10)
+    expect (ring.admit(spot, 0) is not none) == can_be_spaced(spots, 60, spots.map(_ => 10))
+  }
+}
+
+type Spare = Int where 0 <= it <= 8
+
+test "a marker gets in with room to spare exactly if there's a way to leave it that much" (
+  wanted: List<(Anchor, Slide, Slide, Spare)>,
+) {
+  var ring = Ring.new(60, 5)
+  for (anchor, back, forth, spare) in wanted {
+    spot = Spot { anchor, detour: 0, low: anchor - back, high: anchor + forth }
+    at = ring.index_of(spot)
+    var spots = copy ring.spots
+    spots.insert(at, spot)
+    pitches = List.filled_by(spots.size, i => {
+      if i == at or (i + 1) % spots.size == at { 10 + spare } else { 10 }
+    })
+
+    expect (ring.admit(spot, spare) is not none) == can_be_spaced(spots, 60, pitches)
   }
 }
