@@ -25,6 +25,7 @@
 - A blocked stretch covers the band along its side that's as deep as the margin plus the larger size, so one that reaches a corner also blocks the start of the next side.
 - A blocked area or stretch with no size blocks nothing.
 - When a group's leader is removed or comes into view, its most important remaining member takes over, and the others stick to that one.
+- A member only splits off if its marker would have `stickiness` to spare on both sides. So where an opening, or the whole rim, is only just long enough for another marker, a group stays together.
 - A member is drawn to a leader from outside its old group, such as one that its own leader has just joined, by only half of `stickiness`. Whether it joins that one or gets its own marker, it takes a move of the other half to undo that.
 - A target's history ends when it's visible or left out for a frame.
 - Duplicate ids and positions that aren't finite are refused even for visible targets.

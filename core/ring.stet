@@ -80,7 +80,7 @@ fn Ring.has_room(self, at: Int, spot: Spot, spare: Length) -> Bool {
 
   count = @spots.size
   if count == 0 { return true }
-  if (count + 1) * 2 * @radius > @length { return false }
+  if (count + 1) * 2 * @radius + 2 * spare > @length { return false }
 
   behind = if at == 0 { @earliest[count - 1] - @length } else { @earliest[at - 1] }
   ahead = if at == count { @latest[0] + @length } else { @latest[at] }

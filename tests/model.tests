@@ -113,7 +113,7 @@ fn Model.place_in_order(self, spot: Spot) -> Int {
 // Unrolls the loop, and packs in a lap of markers, the new one, and then the same lap again.
 fn Model.has_room(self, spot: Spot, spare: Int) -> Bool {
   pitch = pitch_of(@scene, @scene.larger_size())
-  if (@groups.size + 1) * pitch > @lap() { return false }
+  if (@groups.size + 1) * pitch + 2 * spare > @lap() { return false }
 
   at = @place_in_order(spot)
   limits = @groups.map(group => (group.spot.low, group.spot.high))
