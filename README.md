@@ -51,26 +51,26 @@ camera 200: 1 at (26, 300), 180 degrees toward 3
 | `max_slide` | 48 | How far neighbors may push a marker, before markers merge instead. |
 | `stickiness` | 12 | How much farther a target has to move to undo a merge, or to change which end of a blocked stretch its marker is at. |
 
-The last three are measured along the rim, where pixels within a marker's width of a corner count as half.
+The last three are measured along the rim, where pixels within a marker's width of a corner count as half. In a thin viewport, a target near a long side can travel dozens of pixels along the rim for each one that it moves, so raise `stickiness` there.
 
 ## What you get
 `layout.markers` is in clockwise order. Each `Marker` has:
 
 | | |
 |-|-|
-| `center`, `size` | The square to draw in. |
+| `center`, `size` | The square to draw in. To keep it steady, it follows its leader from up to a pixel behind. |
 | `members`, `leader()` | Its targets, most important first, and the first of them. The leader's id makes a good key for animating the marker. |
 | `angle` | From `center` to the leader, in radians. 0 is to the right, and it grows clockwise. |
 | `distance` | How far the leader is beyond the viewport's edge. |
 
-`place` fails with `:duplicate_id(id)`, `:not_finite(id)`, or `:no_room` if a marker is needed and either the rim has no opening for one of the larger size, or the viewport inside its margin is less than about two markers wide or high.
+`place` fails with `:duplicate_id(id)`, `:not_finite(id)`, or `:no_room` if a marker is needed and either the rim has no opening for one of the larger size, or the viewport inside its margin is less than about two markers wide or high. With the default style, the viewport has to be at least 92 pixels each way.
 
 On a 4K screen with the default style, a frame takes about 0.1 ms for 100 targets, and 20 ms for 100,000. The time also grows with the square of the number of markers: 5,000 tiny ones take about 170 ms.
 
 ## What's proved
 For any input, whatever the previous layout was:
 - `place` never panics, and always ends. Running out of memory isn't covered. A function of yours that calls it can prove `claim never panics`, but Stet doesn't yet accept the call in a file that says `must not panic`.
-- It fails exactly when an id is repeated, a position isn't finite, or a marker is needed and there's no room, and the reason that it gives is true. There's room if the viewport is large enough, and a marker of the larger size would be clear of everything that's blocked at any one pixel of the rim.
+- It fails exactly when an id is repeated, a position isn't finite, or a marker is needed and there's no room, and the reason that it gives is true. "No room" means what it does above, so it's also the answer in some viewports that could hold one marker.
 
 Whenever it returns a layout:
 - Each off-screen target is in exactly one marker, and nothing else is in any.
@@ -79,15 +79,18 @@ Whenever it returns a layout:
 - Members are in order of priority, and a tie goes to the lower id.
 - The angle is the `atan2` from the marker's final center to its leader, and the distance is the `hypot` from the viewport's nearest point to that leader. The proofs stop at those formulas, and say nothing about their rounding.
 
-Three rules about merging are proved of the step that seats one target, given where it and the more important ones were projected. They don't cover the projection, or how its old group is remembered.
-- It never gets a marker of its own within `merge_distance` of a more important one's.
-- A marker that it joins is no more than `stickiness` farther away than the nearest one, or than `merge_distance` if that's more.
-- It stays with its old group while that group is led by one of its own, within `merge_distance` plus `stickiness`.
+No proof says that a marker is on its leader's side of the screen, or that targets that are far apart get separate markers. Those are only tested.
+
+Three rules about merging are proved of the step that seats one target. Their distances are along the rim, between where targets were projected, and not between markers that have slid aside. Projecting, measuring along the rim and remembering old groups are only tested.
+- A target never gets its own marker within `merge_distance` of a more important leader.
+- A leader that it joins is no more than `stickiness` farther away than the nearest more important one, or than `merge_distance` if that's more.
+- It stays with the most important member of its old group, if their leader is from that group too, and is within `merge_distance` plus `stickiness`.
 
 ## What's only tested
 - Where a target is projected, which end of a blocked stretch it takes, when there's room for another marker, how far markers slide, and so which groups come out. Whole layouts are compared with [a plain model](tests/model.tests), on random scenes over several frames.
 - That placing the same frame again changes nothing, that groups settle while their targets tremble, and that the order of the input doesn't matter.
-- That a step back of up to two pixels doesn't undo a merge or a split, with a `stickiness` of 12 or more. There's one known exception: if that step causes some new merge or split, less important targets may have to change back to make way. See [NOTES.md](NOTES.md).
+- That a step back of up to two pixels on the screen changes no group and moves no marker, in any viewport and with any style, unless a target crosses the edge.
+- That a longer step back doesn't undo a merge or a split if it's within two pixels along the rim, with a `stickiness` of 12 or more. But if that step causes some new merge or split, less important targets may have to change back to make way. [NOTES.md](NOTES.md) says what else can still flicker.
 
 ## What's checked on every call
 A marker is only added after checking that all of them can still be spaced, and the proof that they don't overlap rests on that check. That it never turns down a marker that would fit is only tested.
