@@ -3,7 +3,7 @@
 //
 // A step is usually one pixel. But two squares on either side of a corner can overlap even though
 // they're a full width apart along the path, so near a corner each step is two pixels. That makes
-// it enough to keep markers apart on the loop, and no other module has to know about corners.
+// it enough to keep plain markers apart on the loop. course.stet deals with larger ones.
 
 import ./geometry { Bounds, Length, Offset, Pixel, Rect, are_apart, bounds_of }
 
@@ -158,6 +158,61 @@ pub fn Rim.steps_inside(self, zone: Bounds) -> [Span; 4] {
 // The number of steps between two steps of one lap, going the shorter way around.
 pub fn Rim.distance(self, a: Offset, b: Offset) -> Int {
   min((a - b).abs(), @length() - (a - b).abs())
+}
+
+// A step that's counted on through the laps before and after the first. The range holds 32 laps of
+// the largest rim.
+pub type Step = Int where -(1 << 38) <= it <= 1 << 38
+
+pub type Way = clockwise | counterclockwise
+
+pub fn Way.moved(self, from: Int, amount: Offset) -> Int {
+  require -(1 << 42) <= from <= 1 << 42
+
+  if self is :clockwise { from + amount } else { from - amount }
+}
+
+pub fn Way.farther(self, a: Int, b: Int) -> Int {
+  if self is :clockwise { max(a, b) } else { min(a, b) }
+}
+
+// One side of the rim in some lap, from the step at its first corner. Its pixels count clockwise.
+pub type Straight { pub readonly start: Offset, pub readonly is_across: Bool, leg: Leg }
+
+// A corner belongs to the side that it starts.
+pub fn Rim.side_at(self, step: Int) -> Straight {
+  require -(1 << 39) <= step <= 1 << 39
+
+  claim result.start <= step < result.end()
+
+  across = @across()
+  into_half = step.floor_mod(across.steps() + @down().steps())
+  start = step - into_half
+  if into_half < across.steps() { return Straight { start, is_across: true, leg: across } }
+  Straight { start: start + across.steps(), is_across: false, leg: @down() }
+}
+
+pub fn Straight.end(self) -> Int { @start + @leg.steps() }
+
+pub fn Straight.pixels(self) -> Length { @leg.pixels }
+
+// A step that's around a corner is level with that corner.
+pub fn Straight.pixel_at(self, step: Offset) -> Length {
+  if step <= @start {
+    0
+  } else if step >= @end() {
+    @leg.pixels
+  } else {
+    @leg.pixel_at(step - @start)
+  }
+}
+
+// Returns the first step that's at a pixel or past it, going one way along the side.
+pub fn Straight.step_from(self, pixel: Length, way: Way) -> Int {
+  claim @start - 1 <= result <= @end()
+
+  if way is :clockwise { return @start + @leg.step_from(pixel) }
+  if pixel >= @leg.pixels { @end() } else { @start + @leg.step_from(pixel + 1) - 1 }
 }
 
 // Steps that are apart both ways around the loop are as far apart on the screen.

@@ -4,10 +4,21 @@ import ./geometry { Length }
 
 pub type MarkerSize = Int where 1 <= it <= 2_147_483_647
 
+// The size of a marker that needn't be square.
+pub data Extent { width: MarkerSize, height: MarkerSize }
+
+pub fn Extent.square(size: MarkerSize) -> Extent { Extent { width: size, height: size } }
+
+pub fn Extent.at_least(self, size: MarkerSize) -> Extent {
+  Extent { width: max(@width, size), height: max(@height, size) }
+}
+
+pub fn Extent.longer_side(self) -> MarkerSize { max(@width, @height) }
+
 // Everything is in pixels. Distances along the rim stretch a little at the corners, where the
 // pixels within a marker's width count as half.
 pub data Style {
-  // Markers are squares. These are the widths of one with a single member, and one with more.
+  // A plain marker is a square. These are its widths with a single member, and with more.
   single_size: MarkerSize = 28,
   group_size: MarkerSize = 36,
 

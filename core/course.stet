@@ -1,0 +1,66 @@
+// How markers that are larger than a plain one travel around the rim.
+//
+// A marker's room is its size, raised to the style's larger size each way. Every marker has a step
+// on the rim, and a large one stands inward of that step's pixel, by what it takes to keep its
+// margin. So at a corner it waits while its step goes around, and then leaves by the next side.
+
+import ./geometry { Length, Offset }
+import ./rim { Rim, Step, Straight, Way }
+import ./style { Extent, MarkerSize, Style }
+
+pub data Course { rim: Rim, style: Style }
+
+pub fn Course.is_large(self, room: Extent) -> Bool { room.longer_side() > @style.largest_size() }
+
+// How much farther from the viewport's edge than a plain marker's center this one's has to be.
+fn Course.overhang(self, size: MarkerSize) -> Length {
+  max(size.ceil_div(2) - @style.largest_size().ceil_div(2), 0)
+}
+
+fn length_along(side: Straight, room: Extent) -> MarkerSize {
+  if side.is_across { room.width } else { room.height }
+}
+
+// The least distance between two markers' centers, in the direction of a side.
+pub fn Course.pitch(self, side: Straight, a: Extent, b: Extent) -> Int {
+  (length_along(side, a) + length_along(side, b)).ceil_div(2) + @style.gap
+}
+
+// How far along a side a marker's center is, if its step is on that side or on one next to it.
+pub fn Course.position(self, side: Straight, room: Extent, step: Offset) -> Int {
+  overhang = @overhang(length_along(side, room))
+  max(min(side.pixel_at(step), side.pixels() - overhang), overhang)
+}
+
+// Going one way, returns the step that brings a marker's center to a position along a side, or just
+// past it. Returns none if the margin keeps it from there.
+pub fn Course.step_to(self, side: Straight, room: Extent, position: Int, way: Way) -> Int? {
+  overhang = @overhang(length_along(side, room))
+  if overhang <= position <= side.pixels() - overhang {
+    side.step_from(position, way)
+  } else {
+    none
+  }
+}
+
+// Going one way from a marker at `step`, returns the first step where another is clear of it, with
+// `spare` pixels left over. It stays clear from there up to the opposite side, which is where this
+// stops looking.
+pub fn Course.step_past(
+  self,
+  step: Step,
+  standing: Extent,
+  moving: Extent,
+  spare: Length,
+  way: Way,
+) -> Offset {
+  is_clockwise = way is :clockwise
+  own = @rim.side_at(if is_clockwise { step - 1 } else { step })
+  next = @rim.side_at(if is_clockwise { own.end() } else { own.start - 1 })
+  for side in [own, next] {
+    clear = way.moved(@position(side, standing, step), @pitch(side, standing, moving) + spare)
+    if @step_to(side, moving, clear, way) is some(found) { return found }
+  }
+
+  if is_clockwise { next.end() } else { next.start }
+}
