@@ -1,0 +1,147 @@
+// Pushes markers of any size apart, keeping their order. It does for them what spacing.stet does
+// for plain ones, but here the steps that two markers need between them depend on where they are.
+
+import ./course { Course }
+import ./geometry { Length }
+import ./rim { Step, Way }
+import ./style { Extent }
+
+// What a marker needs on the rim. It would like to be at `wish`, and may be from `low` to `high`.
+pub data Berth {
+  room: Extent,
+  wish: Step,
+  low: Step,
+  high: Step,
+
+  // The steps that it needs on each side, as a plain marker does, however large it is.
+  radius: Length,
+
+  // How much more than that, and more than the gap, the others have to leave it.
+  spare: Length = 0,
+}
+
+// The berths are in clockwise order.
+pub data Convoy { course: Course, berths: List<Berth> }
+
+// Two laps settle the markers, and a third finds that they have. If they still move, then the push
+// has gone all the way around, and the rim is too full unless turning them frees room at a corner.
+const most_laps = 8
+
+// Moves each marker one way, by as little as it takes to clear those behind it. Returns none if
+// they don't settle.
+pub fn Convoy.pushed(self, take steps: List<Step>, way: Way) -> List<Step>? {
+  require steps.size == @berths.size
+
+  claim if result is some(settled) { settled.size == @berths.size }
+
+  count = @berths.size
+  for _ in 0..most_laps {
+    var is_settled = true
+    for turn in 0..count {
+      at = if way is :clockwise { turn } else { count - 1 - turn }
+      step = try @cleared(@berths[at], steps[at], steps, way.moved(at, -1), way)
+      if step != steps[at] { is_settled = false }
+      steps[at] = step
+    }
+
+    if is_settled { return steps }
+  }
+
+  none
+}
+
+// Moves one marker on from a step until it's clear of those behind it, which stand at `steps`.
+// `nearest` is the index of the first of them, and may be one past either end of the list.
+pub fn Convoy.cleared(
+  self,
+  berth: Berth,
+  from: Step,
+  steps: [Step],
+  nearest: Int,
+  way: Way,
+) -> Step? {
+  require steps.size == @berths.size, -1 <= nearest <= steps.size
+
+  (count, lap) = (steps.size, @course.rim.length())
+  var step: Int = from, at = nearest, is_past_seam = false
+  for behind in 0..count {
+    if at < 0 or at >= count {
+      at = if at < 0 { count - 1 } else { 0 }
+      is_past_seam = true
+    }
+
+    other = @berths[at]
+    standing = try Step.of(way.moved(steps[at], if is_past_seam { -lap } else { 0 }))
+    spare = max(berth.spare, other.spare)
+    if behind == 0 {
+      step = way.farther(step, way.moved(standing, other.radius + berth.radius + spare))
+    }
+
+    if @course.is_large(other.room) or (behind == 0 and @course.is_large(berth.room)) {
+      step = way.farther(step, @course.step_past(standing, other.room, berth.room, spare, way))
+    }
+
+    // Two markers can meet across a corner, past a smaller one that's in it. But whatever a marker
+    // of at least this size has cleared, this one has too.
+    if other.room.width >= berth.room.width and other.room.height >= berth.room.height { break }
+    at = way.moved(at, -1)
+  }
+
+  Step.of(step)
+}
+
+// Spaces the markers near their wishes. Those that collide give way equally, within their limits.
+pub fn Convoy.spread(self) -> List<Step>? {
+  claim if result is some(steps) { steps.size == @berths.size }
+
+  earliest = try @pushed(@berths.map(berth => berth.low), :clockwise)
+  latest = try @pushed(@berths.map(berth => berth.high), :counterclockwise)
+  possible: List<Step> =
+    List.filled_by(@berths.size, i => { min(max(@berths[i].wish, earliest[i]), latest[i]) })
+
+  backward = @pushed(possible, :counterclockwise) else earliest
+  forward = @pushed(possible, :clockwise) else latest
+  @meet(possible, backward, forward)
+}
+
+// Each marker belongs between where pushing them all backward leaves it, and where pushing them
+// forward does. Halfway could be in another's way at a corner. So both pushes are tried again from
+// some way back, searching for the head start at which they bring the marker to the same step.
+//
+// If two placements are spaced, then so is taking the lesser step for every marker, or the greater.
+// That keeps `least` spaced throughout.
+fn Convoy.meet(self, wishes: [Step], take least: List<Step>, take most: List<Step>) -> List<Step> {
+  require wishes.size == @berths.size, least.size == wishes.size, most.size == wishes.size
+
+  claim result.size == @berths.size
+
+  for at, apart in List.filled_by(wishes.size, i => most[i] - least[i]) {
+    var too_short = 0, too_long = apart + 1
+    while most[at] - least[at] > 1 and too_long - too_short > 1 {
+      decreases too_long - too_short
+
+      back = (too_short + too_long) / 2
+      forward = @pushed_from(wishes, back, :clockwise) else break
+      backward = @pushed_from(wishes, back, :counterclockwise) else break
+      for i in 0..wishes.size {
+        least[i] = max(least[i], min(forward[i], backward[i]))
+        most[i] = min(most[i], max(forward[i], backward[i]))
+      }
+
+      if forward[at] > backward[at] { too_short = back } else { too_long = back }
+    }
+  }
+
+  least
+}
+
+// Pushes the markers one way, starting `back` steps behind their wishes.
+fn Convoy.pushed_from(self, wishes: [Step], back: Int, way: Way) -> List<Step>? {
+  require wishes.size == @berths.size, 0 <= back <= 1 << 40
+
+  claim if result is some(steps) { steps.size == @berths.size }
+
+  var starts = List<Step>()
+  for wish in wishes { starts.push(try Step.of(way.moved(wish, -back))) }
+  @pushed(starts, way)
+}
