@@ -6,7 +6,7 @@ pub module
 // This is called on every frame, so a panic would end the user's program.
 must not panic
 
-import ./core/blocked as blocking { zones_around }
+import ./core/blocked as blocking { is_unblocked, zones_around }
 import ./core/geometry { Bounds, are_apart }
 import ./core/grouping { Groups, Past, gather }
 import ./core/openings { Openings, any_open_pixel, is_open }
@@ -17,6 +17,7 @@ import ./core/target as targeting { rank_off_screen }
 
 pub type Blocked = blocking.Blocked
 pub type Coordinate = geometry.Coordinate
+pub type Extent = styles.Extent
 pub type Length = geometry.Length
 pub type MarkerSize = styles.MarkerSize
 pub type Pixel = geometry.Pixel
@@ -26,9 +27,11 @@ pub type Stretch = blocking.Stretch
 pub type Style = styles.Style
 pub type Target = targeting.Target
 
-// A square to draw, with an arrow that points at its leader.
+// A rectangle to draw, with an arrow that points at its leader.
 pub data Marker {
   center: Pixel,
+
+  // The width of the largest square that fits in the marker, which is all of a plain one.
   size: Int,
 
   // From the center to the leader, in radians. 0 is to the right, and it grows clockwise.
@@ -39,7 +42,17 @@ pub data Marker {
 
   // The most important comes first.
   members: List<Target>,
+
+  // The size that the marker has from its leader, or none if it's a plain square.
+  own_size: Extent? = none,
+
+  // Whether it's a plain square because the size that its leader asked for didn't fit.
+  is_shrunk: Bool = false,
 } where members.size > 0
+
+pub fn Marker.width(self) -> Int { @own_size?.width else @size }
+
+pub fn Marker.height(self) -> Int { @own_size?.height else @size }
 
 // The marker's most important member.
 pub fn Marker.leader(self) -> Target { @members[0] }
@@ -99,16 +112,12 @@ pub fn place(
 
   // Markers have the sizes that were asked for, and at those sizes they overlap nothing.
   claim if succeeds {
-    every marker in result.markers {
-      marker.size == if marker.members.size == 1 { style.single_size } else { style.group_size }
-    }
+    every marker in result.markers { has_right_size(marker, style) }
   }
 
   claim if succeeds { are_all_apart(result.markers, style.gap) }
   claim if succeeds {
-    every marker in result.markers {
-      every each in blocked { avoids(marker.center, marker.size, each, viewport, style) }
-    }
+    every marker in result.markers { avoids_all(marker, blocked, viewport, style) }
   }
 
   claim if succeeds {
@@ -117,7 +126,7 @@ pub fn place(
 
   // Markers stay on the rim, and are listed in the order that they're met going around it.
   claim if succeeds {
-    every marker in result.markers { is_on_rim(marker.center, viewport, style) }
+    every marker in result.markers { stands_on_rim(marker, viewport, style) }
   }
 
   claim if succeeds { are_clockwise(result.markers, viewport, style) }
@@ -148,12 +157,14 @@ pub fn place(
 
   openings = Openings.new(rim, zones) else {
     // If the only opening is too tight for the rim's steps to land in, one marker takes everything.
-    center = any_open_pixel(rim.track, zones) else fail :no_room
-    return Layout { markers: [marker_at(center, ranked, viewport, style)], memory: Map() }
+    pixel = any_open_pixel(rim.track, zones) else fail :no_room
+    fits = fits_at(pixel, style.room_for(ranked[0].size), viewport, style, blocked)
+    return Layout { markers: [marker_at(pixel, ranked, fits, viewport, style)], memory: Map() }
   }
 
   groups = gather(ranked, openings, style, previous.memory)
-  Layout { markers: arrange(groups, openings, viewport, style), memory: groups.memory }
+  sized = arrange_sized(groups, rim, viewport, style, blocked)
+  Layout { markers: sized else arrange(groups, openings, viewport, style), memory: groups.memory }
 }
 
 fn check_targets(targets: [Target]) fails Problem {
@@ -188,7 +199,8 @@ fn rim_in(viewport: Rect, style: Style) -> Rim? {
   Rim.new(viewport, style.margin + size.ceil_div(2), style.radius_for(size))
 }
 
-// Spreads the groups along the rim, and then aims each one's arrow from where it ended up.
+// Spreads the groups along the rim as plain squares, and then aims each one's arrow from where it
+// ended up.
 fn arrange(groups: Groups, openings: Openings, viewport: Rect, style: Style) -> List<Marker> {
   spec rim = openings.rim
 
@@ -210,7 +222,7 @@ fn arrange(groups: Groups, openings: Openings, viewport: Rect, style: Style) -> 
   radii = groups.members.map(members => style.radius_for(style.size_for(members.size)))
   steps = groups.ring.spread(radii)
   markers = List.filled_by(steps.size, i => {
-    marker_at(openings.rim.pixel_at(steps[i]), groups.members[i], viewport, style)
+    marker_at(openings.rim.pixel_at(steps[i]), groups.members[i], false, viewport, style)
   })
 
   prove every j in 0..markers.size {
@@ -239,15 +251,86 @@ fn arrange(groups: Groups, openings: Openings, viewport: Rect, style: Style) -> 
   markers
 }
 
-fn marker_at(center: Pixel, members: [Target], viewport: Rect, style: Style) -> Marker {
+// Arranges the groups at their own sizes, or returns none if no target has one. The search for
+// their places isn't proved, so its answer is checked here. If it broke a rule, then every marker
+// would shrink to the plain square, which the ring has kept room for.
+fn arrange_sized(
+  groups: Groups,
+  rim: Rim,
+  viewport: Rect,
+  style: Style,
+  blocked: [Blocked],
+) -> List<Marker>? {
+  stands = try (try groups.sizing).spread(groups.members)
+  steps = stands.map(stand => stand.step)
+  if not rim.is_one_lap(steps) { return none }
+
+  for at, stand in stands {
+    room = style.room_for(if stand.is_shrunk { none } else { groups.members[at][0].size })
+    if not fits_at(rim.pixel_at(stand.step), room, viewport, style, blocked) { return none }
+  }
+
+  markers = List.filled_by(stands.size, at => {
+    marker_at(
+      rim.pixel_at(steps[at]),
+      groups.members[at],
+      not stands[at].is_shrunk,
+      viewport,
+      style,
+    )
+  })
+
+  if keep_their_gaps(markers, style.gap) { markers } else { none }
+}
+
+// Whether a marker that stands by a pixel of the rim keeps its margin, and avoids what's blocked.
+fn fits_at(pixel: Pixel, size: Extent, viewport: Rect, style: Style, blocked: [Blocked]) -> Bool {
+  size.width.round_up(2) + 2 * style.margin <= viewport.width
+    and size.height.round_up(2) + 2 * style.margin <= viewport.height
+    and is_unblocked(moved_inward(pixel, size, viewport, style), size, blocked, viewport, style)
+}
+
+fn moved_inward(pixel: Pixel, size: Extent, viewport: Rect, style: Style) -> Pixel {
+  (across, down) = (style.margin + size.width.ceil_div(2), style.margin + size.height.ceil_div(2))
+  Pixel {
+    x: min(max(pixel.x, viewport.x + across), viewport.x + viewport.width - across),
+    y: min(max(pixel.y, viewport.y + down), viewport.y + viewport.height - down),
+  }
+}
+
+fn keep_their_gaps(markers: [Marker], gap: Length) -> Bool {
+  for at, a in markers {
+    for b in markers[..at] {
+      is_beside = 2 * (a.center.x - b.center.x).abs() >= a.width() + b.width() + 2 * gap
+      is_above = 2 * (a.center.y - b.center.y).abs() >= a.height() + b.height() + 2 * gap
+      if not (is_beside or is_above) { return false }
+    }
+  }
+
+  true
+}
+
+// The marker stands by a pixel of the rim. It only has its leader's size if that fits.
+fn marker_at(pixel: Pixel, members: [Target], fits: Bool, viewport: Rect, style: Style) -> Marker {
   require members.size > 0
+
+  leader = members[0]
+  var center = pixel, size = style.size_for(members.size), own_size: Extent? = none
+  if fits and leader.size is some(asked) {
+    own = if members.size > 1 { asked.at_least(style.group_size) } else { asked }
+    center = moved_inward(pixel, own, viewport, style)
+    size = min(own.width, own.height)
+    own_size = own
+  }
 
   Marker {
     center,
-    size: style.size_for(members.size),
-    angle: members[0].angle_from(center),
-    distance: members[0].distance_from(viewport),
+    size,
+    angle: leader.angle_from(center),
+    distance: leader.distance_from(viewport),
     members: copy members,
+    own_size,
+    is_shrunk: leader.size is not none and not fits,
   }
 }
 
@@ -292,15 +375,46 @@ pub spec fn is_on_rim(center: Pixel, viewport: Rect, style: Style) -> Bool {
   track_in(viewport, style).has_on_edge(center)
 }
 
-pub spec fn are_clockwise(markers: [Marker], viewport: Rect, style: Style) -> Bool {
-  track = track_in(viewport, style)
-  every k in 0..markers.size {
-    every j in 0..k {
-      every i in 0..j {
-        track.is_clockwise(markers[i].center, markers[j].center, markers[k].center)
-      }
-    }
+pub spec fn has_right_size(marker: Marker, style: Style) -> Bool {
+  is_group = marker.members.size > 1
+  plain = if is_group { style.group_size } else { style.single_size }
+  least = if is_group { style.group_size } else { 1 }
+  (width, height) = (marker.width(), marker.height())
+  marker.size == min(width, height) and match marker.members[0].size {
+    some(asked) if not marker.is_shrunk =>
+      width == max(asked.width, least) and height == max(asked.height, least)
+    some(_) => width == plain and height == plain
+    none => width == plain and height == plain and not marker.is_shrunk
   }
+}
+
+// The marker's center is a pixel of the rim, moved inward by the fewest that keep its margin. A
+// plain marker doesn't have to move.
+pub spec fn stands_by(marker: Marker, pixel: Pixel, viewport: Rect, style: Style) -> Bool {
+  across = style.margin + marker.width().ceil_div(2)
+  down = style.margin + marker.height().ceil_div(2)
+  is_on_rim(pixel, viewport, style)
+    and marker.center.x
+      == min(max(pixel.x, viewport.x + across), viewport.x + viewport.width - across)
+    and marker.center.y == min(max(pixel.y, viewport.y + down), viewport.y + viewport.height - down)
+}
+
+pub spec fn stands_on_rim(marker: Marker, viewport: Rect, style: Style) -> Bool {
+  any pixel: Pixel { stands_by(marker, pixel, viewport, style) }
+}
+
+// Stands for any choice of a pixel for each marker.
+pub spec data Footing { pixels: List<Pixel> }
+
+// The markers stand by pixels of the rim that are in clockwise order.
+pub spec fn are_clockwise(markers: [Marker], viewport: Rect, style: Style) -> Bool {
+  any footing: Footing { stand_in_order(markers, footing.pixels, viewport, style) }
+}
+
+spec fn stand_in_order(markers: [Marker], pixels: [Pixel], viewport: Rect, style: Style) -> Bool {
+  pixels.size == markers.size
+    and (every i in 0..pixels.size { stands_by(markers[i], pixels[i], viewport, style) })
+    and track_in(viewport, style).are_clockwise(pixels)
 }
 
 pub spec fn are_all_apart(markers: [Marker], gap: Int) -> Bool {
@@ -310,15 +424,21 @@ pub spec fn are_all_apart(markers: [Marker], gap: Int) -> Bool {
 }
 
 pub spec fn is_apart(a: Marker, b: Marker, gap: Int) -> Bool {
-  needed = a.size + b.size + 2 * gap
-  2 * (a.center.x - b.center.x).abs() >= needed or 2 * (a.center.y - b.center.y).abs() >= needed
+  2 * (a.center.x - b.center.x).abs() >= a.width() + b.width() + 2 * gap
+    or 2 * (a.center.y - b.center.y).abs() >= a.height() + b.height() + 2 * gap
 }
 
 pub spec fn is_inside(marker: Marker, viewport: Rect, margin: Int) -> Bool {
-  2 * marker.center.x - marker.size >= 2 * (viewport.x + margin)
-    and 2 * marker.center.y - marker.size >= 2 * (viewport.y + margin)
-    and 2 * marker.center.x + marker.size <= 2 * (viewport.x + viewport.width - margin)
-    and 2 * marker.center.y + marker.size <= 2 * (viewport.y + viewport.height - margin)
+  2 * marker.center.x - marker.width() >= 2 * (viewport.x + margin)
+    and 2 * marker.center.y - marker.height() >= 2 * (viewport.y + margin)
+    and 2 * marker.center.x + marker.width() <= 2 * (viewport.x + viewport.width - margin)
+    and 2 * marker.center.y + marker.height() <= 2 * (viewport.y + viewport.height - margin)
+}
+
+pub spec fn avoids_all(marker: Marker, blocked: [Blocked], viewport: Rect, style: Style) -> Bool {
+  every each in blocked {
+    rect_avoids(marker.center, marker.width(), marker.height(), each, viewport, style)
+  }
 }
 
 pub spec fn avoids(
@@ -328,19 +448,31 @@ pub spec fn avoids(
   viewport: Rect,
   style: Style,
 ) -> Bool {
+  rect_avoids(center, size, size, blocked, viewport, style)
+}
+
+pub spec fn rect_avoids(
+  center: Pixel,
+  width: Int,
+  height: Int,
+  blocked: Blocked,
+  viewport: Rect,
+  style: Style,
+) -> Bool {
   x = center.x
   y = center.y
-  reach = size + 2 * style.gap
+  across = width + 2 * style.gap
+  down = height + 2 * style.gap
   depth = style.margin + max(style.single_size, style.group_size)
   match blocked {
-    :area(rect) => misses(x, reach, rect.x, rect.width) or misses(y, reach, rect.y, rect.height)
+    :area(rect) => misses(x, across, rect.x, rect.width) or misses(y, down, rect.y, rect.height)
     :stretch(Stretch { side, start, length }) => match side {
-      :top => misses(x, reach, start, length) or misses(y, reach, viewport.y, depth)
-      :left => misses(y, reach, start, length) or misses(x, reach, viewport.x, depth)
-      :bottom => misses(x, reach, start, length)
-        or misses(y, reach, viewport.y + viewport.height - depth, depth)
-      :right => misses(y, reach, start, length)
-        or misses(x, reach, viewport.x + viewport.width - depth, depth)
+      :top => misses(x, across, start, length) or misses(y, down, viewport.y, depth)
+      :left => misses(y, down, start, length) or misses(x, across, viewport.x, depth)
+      :bottom => misses(x, across, start, length)
+        or misses(y, down, viewport.y + viewport.height - depth, depth)
+      :right => misses(y, down, start, length)
+        or misses(x, across, viewport.x + viewport.width - depth, depth)
     }
   }
 }

@@ -1,7 +1,7 @@
 // The places where markers mustn't go.
 
-import ./geometry { Bounds, Coordinate, Length, Rect, bounds_of }
-import ./style { Style }
+import ./geometry { Bounds, Coordinate, Length, Pixel, Rect, bounds_of }
+import ./style { Extent, Style }
 
 pub type Side = top | right | bottom | left
 
@@ -20,6 +20,22 @@ pub fn zones_around(blocked: [Blocked], viewport: Rect, style: Style) -> List<Bo
   blocked.filter_map(each => {
     area = area_of(each, viewport, style)
     if area.left < area.right and area.top < area.bottom { area.grown(clearance) } else { none }
+  })
+}
+
+// Whether a marker is at least the gap away from everything that's blocked.
+pub fn is_unblocked(
+  center: Pixel,
+  size: Extent,
+  blocked: [Blocked],
+  viewport: Rect,
+  style: Style,
+) -> Bool {
+  (across, down) = (size.width.ceil_div(2) + style.gap, size.height.ceil_div(2) + style.gap)
+  blocked.all(each => {
+    Bounds { left, top, right, bottom } = area_of(each, viewport, style)
+    is_near = left - across < center.x < right + across and top - down < center.y < bottom + down
+    not is_near or left == right or top == bottom
   })
 }
 

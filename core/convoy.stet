@@ -9,6 +9,7 @@ import ./style { Extent }
 // What a marker needs on the rim. It would like to be at `wish`, and may be from `low` to `high`.
 pub data Berth {
   room: Extent,
+  is_shrunk: Bool = false,
   wish: Step,
   low: Step,
   high: Step,

@@ -1,8 +1,8 @@
 // How markers that are larger than a plain one travel around the rim.
 //
-// A marker's room is its size, raised to the style's larger size each way. Every marker has a step
-// on the rim, and a large one stands inward of that step's pixel, by what it takes to keep its
-// margin. So at a corner it waits while its step goes around, and then leaves by the next side.
+// Every marker has a step on the rim, and a large one stands inward of that step's pixel, by what
+// it takes to keep its margin. So at a corner it waits while its step goes around, and then leaves
+// by the next side.
 
 import ./geometry { Length, Offset }
 import ./rim { Rim, Step, Straight, Way }
@@ -15,6 +15,12 @@ pub fn Course.is_large(self, room: Extent) -> Bool { room.longer_side() > @style
 // How much farther from the viewport's edge than a plain marker's center this one's has to be.
 fn Course.overhang(self, size: MarkerSize) -> Length {
   max(size.ceil_div(2) - @style.largest_size().ceil_div(2), 0)
+}
+
+// Whether a marker fits inside the viewport's margin at all, with its center on a whole pixel.
+pub fn Course.holds(self, room: Extent) -> Bool {
+  2 * @overhang(room.width) <= @rim.track.right - @rim.track.left
+    and 2 * @overhang(room.height) <= @rim.track.bottom - @rim.track.top
 }
 
 fn length_along(side: Straight, room: Extent) -> MarkerSize {

@@ -64,3 +64,11 @@ pub spec fn Bounds.is_clockwise(self, a: Pixel, b: Pixel, c: Pixel) -> Bool {
   (to_a, to_b, to_c) = (@way_to(a), @way_to(b), @way_to(c))
   to_a < to_b < to_c or to_b < to_c < to_a or to_c < to_a < to_b
 }
+
+pub spec fn Bounds.are_clockwise(self, pixels: [Pixel]) -> Bool {
+  every k in 0..pixels.size {
+    every j in 0..k {
+      every i in 0..j { @is_clockwise(pixels[i], pixels[j], pixels[k]) }
+    }
+  }
+}

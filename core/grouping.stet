@@ -7,6 +7,7 @@ import ./geometry { Length, Offset }
 import ./openings { Openings, Spot }
 import ./rim { Point, Rim }
 import ./ring { Ring }
+import ./sizing { Sizing }
 import ./style { Style }
 import ./target { Target, is_ranked }
 
@@ -15,14 +16,20 @@ import ./target { Target, is_ranked }
 pub data Past { leader: Int, point: Point, detour: Int }
 
 // The members of the marker at ring.spots[i] are members[i]. The memory's keys are targets' ids.
-pub data Groups { ring: Ring, members: List<List<Target>>, memory: Map<Int, Past> }
+// There's only a sizing if some target has a size.
+pub data Groups { ring: Ring, sizing: Sizing?, members: List<List<Target>>, memory: Map<Int, Past> }
 
 pub spec fn Groups.is_sound(self, openings: Openings) -> Bool {
   @ring.length == openings.rim.length()
     and @ring.radius == openings.rim.radius
     and @members.size == @ring.spots.size
+    and are_in_step(@ring, @sizing)
     and (every spot in @ring.spots { openings.allows(spot) })
     and every group in @members { group.size > 0 and is_ranked(group) }
+}
+
+spec fn are_in_step(ring: Ring, sizing: Sizing?) -> Bool {
+  if sizing is some(sized) { sized.count() == ring.spots.size } else { true }
 }
 
 pub fn gather(
@@ -41,6 +48,8 @@ pub fn gather(
   rim = openings.rim
   var ring = Ring.new(rim.length(), rim.radius), members = List<List<Target>>()
   var memory = Map<Int, Past>()
+  has_sizes = ranked.any(target => target.size is not none)
+  var sizing: Sizing? = if has_sizes { Sizing(openings, style) } else { none }
 
   // These are in the order of their aims. The ring's order can differ, where two have crossed
   // behind a blocked stretch and kept to their own ends of it.
@@ -52,7 +61,7 @@ pub fn gather(
 
   for done, target in ranked {
     invariant ring.length == rim.length() and ring.radius == rim.radius
-    invariant members.size == ring.spots.size
+    invariant members.size == ring.spots.size and are_in_step(ring, sizing)
     invariant leaders.size == ring.spots.size and are_in_order(leaders, rim)
     invariant every leader in leaders { ring.spots.has(leader.spot) }
     invariant every _, leader in homes { ring.spots.has(leader.spot) }
@@ -77,7 +86,7 @@ pub fn gather(
     candidate = Leader { id: target.id, aim, spot, old_group: past?.leader }
     home = if past is some(was) { homes.get(was.leader) } else { none }
 
-    leader = match seat(edit ring, rim, candidate, leaders, home, style) {
+    leader = match seat(edit ring, edit sizing, rim, target, candidate, leaders, home, style) {
       :leads(at) => {
         members.insert(at, [target])
         leaders.insert(leaders.partition_point(other => other.aim < aim), candidate)
@@ -93,7 +102,7 @@ pub fn gather(
     if past is some(was) and home is none { homes[was.leader] = leader }
   }
 
-  Groups { ring, members, memory }
+  Groups { ring, sizing, members, memory }
 }
 
 // Drags a point along behind its target, by no more than it takes to stay within a pixel on each
@@ -126,7 +135,9 @@ type Seat = leads(Int) | joins(Leader)
 // `home` leads the marker that the target's old group has, if it has one yet.
 fn seat(
   edit ring: Ring,
+  edit sizing: Sizing?,
   rim: Rim,
+  target: Target,
   candidate: Leader,
   leaders: [Leader],
   home: Leader?,
@@ -165,8 +176,8 @@ fn seat(
     if rim.distance(aim, host.aim) <= reach { return :joins(host) }
   }
 
-  nearest =
-    nearest_leader(leaders, rim, aim) else return :leads(ring.admit(candidate.spot, 0) else never)
+  nearest = nearest_leader(leaders, rim, aim)
+    else return :leads(admit(edit ring, edit sizing, target, candidate.spot, 0) else never)
 
   least = rim.distance(aim, nearest.aim)
   var host = nearest
@@ -176,8 +187,13 @@ fn seat(
 
   spare = if home is none { 0 } else { pull_of(host, candidate, style) }
   is_crowded = least <= style.merge_distance + spare
-  if not is_crowded and ring.admit(candidate.spot, spare) is some(at) { return :leads(at) }
-  :joins(host)
+  if is_crowded { return :joins(host) }
+  :leads(admit(edit ring, edit sizing, target, candidate.spot, spare) else return :joins(host))
+}
+
+fn admit(edit ring: Ring, edit sizing: Sizing?, target: Target, spot: Spot, spare: Length) -> Int? {
+  if edit sizing is some(sized) { return sized.admit(edit ring, target, spot, spare) }
+  ring.admit(spot, spare)
 }
 
 // How much more loosely a member of an old group is held to a leader than a new target would be.

@@ -164,6 +164,16 @@ pub fn Rim.distance(self, a: Offset, b: Offset) -> Int {
 // the largest rim.
 pub type Step = Int where -(1 << 38) <= it <= 1 << 38
 
+// Whether the steps all have pixels, and rise through less than a lap.
+pub fn Rim.is_one_lap(self, steps: [Step]) -> Bool {
+  for at, step in steps {
+    if not (-@length() <= step < min(2 * @length(), steps[0] + @length())) { return false }
+    if at > 0 and step <= steps[at - 1] { return false }
+  }
+
+  true
+}
+
 pub type Way = clockwise | counterclockwise
 
 pub fn Way.moved(self, from: Int, amount: Offset) -> Int {

@@ -45,5 +45,10 @@ pub fn Style.size_for(self, members: Int) -> MarkerSize {
   if members > 1 { @group_size } else { @single_size }
 }
 
+// Any marker may become a group, so it takes at least the larger size each way.
+pub fn Style.room_for(self, size: Extent?) -> Extent {
+  if size is some(own) { own.at_least(@largest_size()) } else { Extent.square(@largest_size()) }
+}
+
 // The room that a marker needs on each side of its center, with its half of the gap.
 pub fn Style.radius_for(self, size: MarkerSize) -> Length { (size + @gap).ceil_div(2) }

@@ -1,10 +1,12 @@
 // The things that markers point at.
 
 import ./geometry { Pixel, Rect, bounds_of }
+import ./style { Extent }
 
 // x and y are in the viewport's pixels, and may be any distance outside it. The id has to stay the
-// same from one frame to the next. A higher priority is more important.
-pub data Target { id: Int, x: F64, y: F64, priority: Int = 0 }
+// same from one frame to the next. A higher priority is more important. The size is that of any
+// marker that the target leads, which is otherwise a plain square.
+pub data Target { id: Int, x: F64, y: F64, priority: Int = 0, size: Extent? = none }
 
 // A tie goes to the lower id. Going by distance would make an arrow flip as two targets pass.
 pub fn Target.outranks(self, other: Target) -> Bool {

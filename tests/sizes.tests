@@ -1,0 +1,81 @@
+// Examples of markers that have sizes of their own.
+
+import offscreen { Extent, Layout, Marker, Pixel, Rect, Style, Target, place }
+
+const screen = Rect { width: 800, height: 600 }
+const label = Extent { width: 120, height: 24 }
+const rigid = Style { max_slide: 0 }
+
+// The first target is the most important.
+fn targets_at(places: [(Int, Int, Extent?)]) -> List<Target> {
+  List.filled_by(places.size, id => {
+    (x, y, size) = places[id]
+    Target { id, x: F64(x), y: F64(y), size }
+  })
+}
+
+// The most important marker comes first.
+fn drawn(layout: Layout) -> List<Text> {
+  layout.markers.sorted_by(marker => marker.leader().id).map(marker => {
+    note = if marker.is_shrunk { ", shrunk" } else { "" }
+    "{marker.width()}x{marker.height()} at ({marker.center.x}, {marker.center.y}){note}"
+  })
+}
+
+test "a marker has its target's size, and moves inward to keep its margin" {
+  targets = targets_at([(400, -200, Extent.square(64)), (1_200, 300, label), (-200, 300, none)])
+  layout = place(targets, screen)
+  expect drawn(layout) == ["64x64 at (400, 40)", "120x24 at (732, 300)", "28x28 at (26, 300)"]
+  expect layout.markers[1].angle == 0.0 and layout.markers[1].distance == 400.0
+  expect layout.markers.map(marker => marker.size) == [64, 24, 28]
+}
+
+test "a small marker stays on the rim, and an odd one moves by whole pixels" {
+  targets = targets_at([(400, -200, Extent.square(1)), (1_200, 300, Extent.square(37))])
+  expect drawn(place(targets, screen)) == ["1x1 at (400, 26)", "37x37 at (773, 300)"]
+}
+
+test "a group has its leader's size, raised to the group size" {
+  banner = Extent { width: 200, height: 60 }
+  targets = targets_at([(1_200, 300, label), (1_300, 300, banner)])
+  layout = place(targets, screen)
+  expect drawn(layout) == ["120x36 at (732, 300)"]
+  expect drawn(place(targets[1..], screen, previous: layout)) == ["200x60 at (692, 300)"]
+
+  led_by_plain = targets_at([(1_200, 300, none), (1_300, 300, banner)])
+  expect drawn(place(led_by_plain, screen)) == ["36x36 at (774, 300)"]
+}
+
+test "labels take their height down a side, and their width along the top" {
+  down = targets_at([(1_148, 200, label), (1_148, 300, label), (1_148, 400, label)])
+  expect drawn(place(down, screen))
+    == ["120x24 at (732, 250)", "120x24 at (732, 300)", "120x24 at (732, 350)"]
+
+  across = targets_at([(320, -248, label), (480, -248, label)])
+  expect drawn(place(across, screen)) == ["120x24 at (338, 26)", "120x24 at (462, 26)"]
+}
+
+test "a marker shrinks before it merges" {
+  near = targets_at([(400, -248, label), (580, -248, label)])
+  expect drawn(place(near, screen, rigid)) == ["120x24 at (400, 26)", "28x28 at (490, 26), shrunk"]
+
+  nearer = targets_at([(400, -248, label), (520, -248, label)])
+  expect drawn(place(nearer, screen, rigid)) == ["120x36 at (400, 26)"]
+}
+
+test "a marker that's too large for the viewport shrinks" {
+  (width, expected) = each(
+    (784, "784x24 at (400, 26)"),
+    (785, "28x28 at (400, 26), shrunk"),
+    (900, "28x28 at (400, 26), shrunk"),
+    (2_147_483_647, "28x28 at (400, 26), shrunk"),
+  )
+
+  expect drawn(place(targets_at([(400, -200, Extent { width, height: 24 })]), screen)) == [expected]
+}
+
+test "a marker that's built without a size of its own is a plain square" {
+  members = targets_at([(0, 0, none)])
+  marker = Marker { center: Pixel { x: 0, y: 0 }, size: 28, angle: 0.0, distance: 1.0, members }
+  expect marker.width() == 28 and marker.height() == 28 and not marker.is_shrunk
+}
