@@ -4,7 +4,7 @@
 // it takes to keep its margin. So at a corner it waits while its step goes around, and then leaves
 // by the next side.
 
-import ./geometry { Length, Offset }
+import ./geometry { Bounds, Length, Offset }
 import ./rim { Rim, Step, Straight, Way }
 import ./style { Extent, MarkerSize, Style }
 
@@ -21,6 +21,31 @@ fn Course.overhang(self, size: MarkerSize) -> Length {
 pub fn Course.holds(self, room: Extent) -> Bool {
   2 * @overhang(room.width) <= @rim.track.right - @rim.track.left
     and 2 * @overhang(room.height) <= @rim.track.bottom - @rim.track.top
+}
+
+// Takes a zone that a plain marker's center has to stay out of, and returns the one that a larger
+// marker's step has to. If it's blocked while it stands against the margin, then the zone goes on
+// out to the rim.
+pub fn Course.zone_for(self, room: Extent, zone: Bounds) -> Bounds {
+  track = @rim.track
+  (across, down) = (@overhang(room.width), @overhang(room.height))
+  Bounds {
+    left: widened(zone.left, track.left, track.right, across),
+    top: widened(zone.top, track.top, track.bottom, down),
+    right: -widened(-zone.right, -track.right, -track.left, across),
+    bottom: -widened(-zone.bottom, -track.bottom, -track.top, down),
+  }
+}
+
+// Moves a zone's near edge, on an axis where the track runs from `start` to `end`.
+fn widened(edge: Offset, start: Offset, end: Offset, overhang: Length) -> Offset {
+  if edge >= end {
+    edge
+  } else if edge - overhang < start + overhang {
+    start - 1
+  } else {
+    edge - overhang
+  }
 }
 
 fn length_along(side: Straight, room: Extent) -> MarkerSize {

@@ -33,6 +33,12 @@ pub fn Bounds.grown(self, amount: Offset) -> Bounds {
   }
 }
 
+// Whether a pixel is within a distance of the bounds, both across and down.
+pub fn Bounds.is_near(self, pixel: Pixel, distance: Offset) -> Bool {
+  @left - distance <= pixel.x <= @right + distance
+    and @top - distance <= pixel.y <= @bottom + distance
+}
+
 // Swaps x and y.
 pub fn Bounds.transposed(self) -> Bounds {
   Bounds { left: @top, top: @left, right: @bottom, bottom: @right }

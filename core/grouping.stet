@@ -3,6 +3,7 @@
 // Targets are taken from the most important down, so a marker's first member is its leader, and a
 // target never loses its marker to a less important one.
 
+import ./dodging { reach_of }
 import ./geometry { Length, Offset }
 import ./openings { Openings, Spot }
 import ./rim { Point, Rim }
@@ -82,7 +83,8 @@ pub fn gather(
     point = trail(past?.point else position, position)
     aim = rim.project(point)
     lean = if past is some(was) { lean_of(was, aim, openings, style) } else { 0 }
-    spot = openings.spot_near(aim, style.max_slide, lean)
+    reach = if target.size is some(size) { reach_of(size) } else { 0 }
+    spot = openings.spot_near(aim, style.max_slide + reach, lean)
     candidate = Leader { id: target.id, aim, spot, old_group: past?.leader }
     home = if past is some(was) { homes.get(was.leader) } else { none }
 

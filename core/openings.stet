@@ -168,8 +168,8 @@ fn Openings.stretch_at(self, step: Int) -> Int? {
 
 // Returns the open spot that's nearest to `aim`, with up to `slide` steps of room on each side. The
 // clockwise way out of a blocked stretch counts as `lean` steps shorter than it is.
-pub fn Openings.spot_near(self, aim: Int, slide: Length, lean: Offset) -> Spot {
-  require 0 <= aim < @rim.length()
+pub fn Openings.spot_near(self, aim: Int, slide: Offset, lean: Offset) -> Spot {
+  require 0 <= aim < @rim.length(), slide >= 0
 
   claim @allows(result)
 
@@ -189,8 +189,8 @@ pub fn Openings.spot_near(self, aim: Int, slide: Length, lean: Offset) -> Spot {
   }
 }
 
-fn Openings.spot_in(self, run: Span, anchor: Offset, detour: Offset, slide: Length) -> Spot {
-  proved require @runs.has(run), run.has(anchor)
+fn Openings.spot_in(self, run: Span, anchor: Offset, detour: Offset, slide: Offset) -> Spot {
+  proved require @runs.has(run), run.has(anchor), slide >= 0
 
   claim @allows(result)
 

@@ -3,6 +3,7 @@
 
 import ./convoy { Berth }
 import ./course { Course }
+import ./dodging { dodge }
 import ./geometry { Length }
 import ./openings { Openings, Spot }
 import ./packing { Packing }
@@ -11,11 +12,11 @@ import ./ring { Ring }
 import ./style { Extent, Style }
 import ./target { Target }
 
-pub type Sizing { course: Course, packing: Packing }
+pub type Sizing { course: Course, openings: Openings, packing: Packing }
 
 pub fn Sizing.new(openings: Openings, style: Style) -> Sizing {
   course = Course { rim: openings.rim, style }
-  Sizing { course, packing: Packing(course) }
+  Sizing { course, openings, packing: Packing(course) }
 }
 
 pub fn Sizing.count(self) -> Int { @packing.count() }
@@ -28,7 +29,8 @@ pub fn Sizing.admit(edit self, edit ring: Ring, target: Target, spot: Spot, spar
 
   room = @course.style.room_for(target.size)
   is_large = @course.is_large(room)
-  plain = Berth { ..@berth_at(spot, @course.style.room_for(none)), is_shrunk: is_large }
+  limits = @openings.spot_near(spot.anchor, @course.style.max_slide, 0)
+  plain = Berth { ..@berth_at(limits, @course.style.room_for(none)), is_shrunk: is_large }
   full = if is_large { @at_full_size(at, room, spot, spare) } else { none }
   packing = try (full else @packing.admitting(at, plain, spare))
 
@@ -38,8 +40,8 @@ pub fn Sizing.admit(edit self, edit ring: Ring, target: Target, spot: Spot, spar
 }
 
 fn Sizing.at_full_size(self, at: Int, room: Extent, spot: Spot, spare: Length) -> Packing? {
-  if not @course.holds(room) { return none }
-  @packing.admitting(at, @berth_at(spot, room), spare)
+  clear = try dodge(@course, @openings, room, spot.anchor)
+  @packing.admitting(at, @berth_at(clear, room), spare)
 }
 
 fn Sizing.berth_at(self, spot: Spot, room: Extent) -> Berth {

@@ -1,6 +1,6 @@
 // Examples of markers that have sizes of their own.
 
-import offscreen { Extent, Layout, Marker, Pixel, Rect, Style, Target, place }
+import offscreen { Blocked, Extent, Layout, Marker, Pixel, Rect, Stretch, Style, Target, place }
 
 const screen = Rect { width: 800, height: 600 }
 const label = Extent { width: 120, height: 24 }
@@ -78,4 +78,61 @@ test "a marker that's built without a size of its own is a plain square" {
   members = targets_at([(0, 0, none)])
   marker = Marker { center: Pixel { x: 0, y: 0 }, size: 28, angle: 0.0, distance: 1.0, members }
   expect marker.width() == 28 and marker.height() == 28 and not marker.is_shrunk
+}
+
+test "a large marker goes farther than a plain one, to clear a blocked area" {
+  minimap = Blocked.area(Rect { x: 650, y: 0, width: 150, height: 150 })
+  layout = place(targets_at([(1_200, -100, Extent.square(64))]), screen, blocked: [minimap])
+  expect drawn(layout) == ["64x64 at (760, 186)"]
+  expect layout.markers[0].angle.to_degrees().round() == -33.0
+}
+
+fn top_but_for(start: Int, end: Int) -> List<Blocked> {
+  [
+    :stretch(Stretch { side: :top, start: 0, length: start }),
+    :stretch(Stretch { side: :top, start: end, length: 800 - end }),
+  ]
+}
+
+test "a marker shrinks if its opening is too narrow, and doesn't look for another" {
+  (end, expected) = each(
+    (430, "28x28 at (400, 26), shrunk"),
+    (497, "28x28 at (400, 26), shrunk"),
+    (498, "120x24 at (434, 26)"),
+  )
+
+  layout = place(targets_at([(400, -200, label)]), screen, blocked: top_but_for(370, end))
+  expect drawn(layout) == [expected]
+}
+
+// A plain marker passes outside this panel, on the right side. A label has to go `way_out` pixels
+// up or down from the middle.
+fn inner_panel(way_out: Int) -> Blocked {
+  :area(Rect { x: 600, y: 322 - way_out, width: 100, height: 2 * way_out - 44 })
+}
+
+test "a marker goes up to half its longer side to clear a blocked area" {
+  targets = targets_at([(1_200, 300, label)])
+  expect drawn(place(targets, screen, blocked: [inner_panel(60)])) == ["120x24 at (732, 360)"]
+  expect drawn(place(targets, screen, blocked: [inner_panel(61)]))
+    == ["28x28 at (774, 300), shrunk"]
+}
+
+test "a marker takes the longer way out, if the shorter leaves its opening" {
+  post = Blocked.stretch(Stretch { side: :right, start: 322, length: 1 })
+  panel = Blocked.area(Rect { x: 600, y: 270, width: 100, height: 20 })
+  layout = place(targets_at([(1_200, 300, label)]), screen, blocked: [post, panel])
+  expect drawn(layout) == ["120x24 at (732, 248)"]
+}
+
+test "a marker has its size in an opening that lies between two steps, if it fits" {
+  (size, expected) = each(
+    (Extent { width: 30, height: 80 }, "30x80 at (27, 48)"),
+    (Extent { width: 30, height: 90 }, "28x28 at (27, 26), shrunk"),
+    (label, "28x28 at (27, 26), shrunk"),
+  )
+
+  areas = [Rect { ..screen, width: 5 }, Rect { ..screen, x: 49 }, Rect { ..screen, y: 100 }]
+  blocked = areas.map(area => Blocked.area(area))
+  expect drawn(place(targets_at([(400, -200, size)]), screen, blocked: blocked)) == [expected]
 }
