@@ -14,11 +14,23 @@ pub data Berth {
   low: Step,
   high: Step,
 
+  // A step within `bearing_lag` of its wish, which decides how it passes a marker that faces it.
+  bearing: Step,
+
   // The steps that it needs on each side, as a plain marker does, however large it is.
   radius: Length,
 
   // How much more than that, and more than the gap, the others have to leave it.
   spare: Length = 0,
+}
+
+pub const bearing_lag = 3
+
+// Keeps the marker from going past a step. Returns none if that leaves it nowhere to be.
+pub fn Berth.limited(self, step: Int, way: Way) -> Berth? {
+  low = if way is :clockwise { @low } else { max(@low, step) }
+  high = if way is :clockwise { min(@high, step) } else { @high }
+  if low <= high { Berth { ..self, low, high } } else { none }
 }
 
 // The berths are in clockwise order.

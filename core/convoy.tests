@@ -10,7 +10,7 @@ const plain = Extent.square(36)
 fn spread_of(markers: [(Step, Extent)], slide: Length = 200) -> List<Step> {
   rim = Rim.new(Rect { width: 800, height: 600 }, 26, 20) else panic("the rim is too small")
   berths = markers.map(((wish, room)) => {
-    Berth { room, wish, low: wish - slide, high: wish + slide, radius: 20 }
+    Berth { room, wish, low: wish - slide, high: wish + slide, bearing: wish, radius: 20 }
   })
 
   Convoy { course: Course { rim, style: Style {} }, berths }.spread() else panic("they don't fit")

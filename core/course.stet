@@ -23,6 +23,13 @@ pub fn Course.holds(self, room: Extent) -> Bool {
     and 2 * @overhang(room.height) <= @rim.track.bottom - @rim.track.top
 }
 
+// Whether two markers on opposite sides, which run across or else down, can pass each other.
+pub fn Course.can_pass(self, a: Extent, b: Extent, spare: Length, is_across: Bool) -> Bool {
+  between = @rim.side_near(0, not is_across)
+  apart = @position(between, a, between.end()) - @position(between, b, between.start)
+  apart >= @pitch(between, a, b) + spare
+}
+
 // Takes a zone that a plain marker's center has to stay out of, and returns the one that a larger
 // marker's step has to. If it's blocked while it stands against the margin, then the zone goes on
 // out to the rim.

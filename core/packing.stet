@@ -3,6 +3,7 @@
 
 import ./convoy { Berth, Convoy }
 import ./course { Course }
+import ./facing { fenced }
 import ./geometry { Length }
 import ./rim { Step }
 
@@ -49,7 +50,12 @@ fn Packing.adding(self, at: Int, berth: Berth) -> Packing? {
 
   var convoy = copy @convoy
   convoy.berths.insert(at, berth)
-  packed(convoy)
+  var free = List.filled_by(@count(), i => {
+    Berth { ..@convoy.berths[i], low: @earliest[i], high: @latest[i] }
+  })
+
+  free.insert(at, Berth { ..berth, low: first, high: last })
+  packed(try fenced(convoy, at, free))
 }
 
 fn packed(take convoy: Convoy) -> Packing? {

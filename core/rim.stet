@@ -176,6 +176,10 @@ pub fn Rim.is_one_lap(self, steps: [Step]) -> Bool {
 
 pub type Way = clockwise | counterclockwise
 
+pub fn Way.reversed(self) -> Way {
+  if self is :clockwise { :counterclockwise } else { :clockwise }
+}
+
 pub fn Way.moved(self, from: Int, amount: Offset) -> Int {
   require -(1 << 42) <= from <= 1 << 42
 
@@ -200,6 +204,17 @@ pub fn Rim.side_at(self, step: Int) -> Straight {
   start = step - into_half
   if into_half < across.steps() { return Straight { start, is_across: true, leg: across } }
   Straight { start: start + across.steps(), is_across: false, leg: @down() }
+}
+
+// Of the sides that run across, or of those that run down, returns the one that's nearest a step.
+pub fn Rim.side_near(self, step: Step, is_across: Bool) -> Straight {
+  side = @side_at(step)
+  if side.is_across == is_across { return side }
+  @side_at(if step - side.start < side.end() - step { side.start - 1 } else { side.end() })
+}
+
+pub fn Rim.is_same_side(self, a: Straight, b: Straight) -> Bool {
+  (a.start - b.start) % @length() == 0
 }
 
 pub fn Straight.end(self) -> Int { @start + @leg.steps() }

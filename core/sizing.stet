@@ -45,7 +45,14 @@ fn Sizing.at_full_size(self, at: Int, room: Extent, spot: Spot, spare: Length) -
 }
 
 fn Sizing.berth_at(self, spot: Spot, room: Extent) -> Berth {
-  Berth { room, wish: spot.anchor, low: spot.low, high: spot.high, radius: @course.rim.radius }
+  Berth {
+    room,
+    wish: spot.anchor,
+    low: spot.low,
+    high: spot.high,
+    bearing: spot.anchor,
+    radius: @course.rim.radius,
+  }
 }
 
 pub data Stand { step: Step, is_shrunk: Bool }

@@ -136,3 +136,27 @@ test "a marker has its size in an opening that lies between two steps, if it fit
   blocked = areas.map(area => Blocked.area(area))
   expect drawn(place(targets_at([(400, -200, size)]), screen, blocked: blocked)) == [expected]
 }
+
+const narrow = Rect { width: 240, height: 600 }
+
+test "a marker shrinks if one on the opposite side is in its way, and they can't slide" {
+  targets = targets_at([(-200, 300, label), (500, 300, label)])
+  expect drawn(place(targets, narrow, rigid))
+    == ["120x24 at (68, 300)", "28x28 at (214, 300), shrunk"]
+  expect drawn(place(targets, Rect { ..narrow, width: 260 }, rigid))
+    == ["120x24 at (68, 300)", "120x24 at (192, 300)"]
+}
+
+test "markers on opposite sides give way equally" {
+  targets = targets_at([(-68, 290, label), (308, 310, label)])
+  expect drawn(place(targets, narrow)) == ["120x24 at (68, 280)", "120x24 at (172, 320)"]
+
+  strip = Rect { width: 1_200, height: 120 }
+  stacked = targets_at([(610, -8, Extent.square(80)), (590, 128, none)])
+  expect drawn(place(stacked, strip)) == ["80x80 at (631, 48)", "28x28 at (569, 94)"]
+}
+
+test "a marker that fits nowhere beside the one that faces it merges" {
+  targets = targets_at([(-200, 300, Extent { width: 200, height: 24 }), (500, 300, none)])
+  expect drawn(place(targets, narrow, rigid)) == ["200x36 at (108, 300)"]
+}
