@@ -11,6 +11,7 @@ import ./core/geometry { Bounds, are_apart }
 import ./core/grouping { Groups, Past, gather }
 import ./core/openings { Openings, any_open_pixel, is_open }
 import ./core/rim { Rim, apart_on_screen, clockwise_on_screen }
+import ./core/sizing { SizePast }
 import ./core/spacing { all_pairs_are_spaced }
 import ./core/style as styles
 import ./core/target as targeting { rank_off_screen }
@@ -58,7 +59,11 @@ pub fn Marker.height(self) -> Int { @own_size?.height else @size }
 pub fn Marker.leader(self) -> Target { @members[0] }
 
 // The markers are in clockwise order, starting near the top left corner.
-pub type Layout { pub readonly markers: List<Marker>, memory: Map<Int, Past> }
+pub type Layout {
+  pub readonly markers: List<Marker>,
+  memory: Map<Int, Past>,
+  size_memory: Map<Int, SizePast> = Map(),
+}
 
 // The layout to start from, before the first frame.
 pub fn Layout.empty() -> Layout { Layout { markers: [], memory: Map() } }
@@ -162,9 +167,13 @@ pub fn place(
     return Layout { markers: [marker_at(pixel, ranked, fits, viewport, style)], memory: Map() }
   }
 
-  groups = gather(ranked, openings, style, previous.memory)
+  groups = gather(ranked, openings, style, previous.memory, previous.size_memory)
   sized = arrange_sized(groups, rim, viewport, style, blocked)
-  Layout { markers: sized else arrange(groups, openings, viewport, style), memory: groups.memory }
+  Layout {
+    markers: sized else arrange(groups, openings, viewport, style),
+    memory: groups.memory,
+    size_memory: groups.sizing?.memory else Map(),
+  }
 }
 
 fn check_targets(targets: [Target]) fails Problem {

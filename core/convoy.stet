@@ -2,7 +2,7 @@
 // for plain ones, but here the steps that two markers need between them depend on where they are.
 
 import ./course { Course }
-import ./geometry { Length }
+import ./geometry { Length, Offset }
 import ./rim { Step, Way }
 import ./style { Extent }
 
@@ -134,8 +134,8 @@ fn Convoy.meet(self, wishes: [Step], take least: List<Step>, take most: List<Ste
       decreases too_long - too_short
 
       back = (too_short + too_long) / 2
-      forward = @pushed_from(wishes, back, :clockwise) else break
-      backward = @pushed_from(wishes, back, :counterclockwise) else break
+      forward = @pushed_from(wishes, -back, :clockwise) else break
+      backward = @pushed_from(wishes, -back, :counterclockwise) else break
       for i in 0..wishes.size {
         least[i] = max(least[i], min(forward[i], backward[i]))
         most[i] = min(most[i], max(forward[i], backward[i]))
@@ -148,13 +148,13 @@ fn Convoy.meet(self, wishes: [Step], take least: List<Step>, take most: List<Ste
   least
 }
 
-// Pushes the markers one way, starting `back` steps behind their wishes.
-fn Convoy.pushed_from(self, wishes: [Step], back: Int, way: Way) -> List<Step>? {
-  require wishes.size == @berths.size, 0 <= back <= 1 << 40
+// Pushes the markers one way, starting `ahead` steps on from their wishes.
+pub fn Convoy.pushed_from(self, wishes: [Step], ahead: Offset, way: Way) -> List<Step>? {
+  require wishes.size == @berths.size
 
   claim if result is some(steps) { steps.size == @berths.size }
 
   var starts = List<Step>()
-  for wish in wishes { starts.push(try Step.of(way.moved(wish, -back))) }
+  for wish in wishes { starts.push(try Step.of(way.moved(wish, ahead))) }
   @pushed(starts, way)
 }

@@ -1,36 +1,55 @@
 // Moves a large marker clear of what's blocked, from where a plain one would stand.
 
+import arrays
 import ./course { Course }
 import ./geometry { Length, Offset }
 import ./openings { Openings, Spot }
-import ./style { Extent }
+import ./style { Extent, Style }
 
 // How many steps a marker may go to get clear.
 pub fn reach_of(size: Extent) -> Length { size.longer_side() / 2 }
 
-// Returns the nearest spot that's within reach of `anchor` and in the same opening, and has room
-// for the marker. Its steps are counted on from there, so they may all be in the next lap or the
-// last.
-pub fn dodge(course: Course, openings: Openings, room: Extent, anchor: Offset) -> Spot? {
+// The spot's steps are counted on from where a plain marker would stand, so they may all be in the
+// next lap or the last. `leeway` is how far that place could move before the spot's opening was out
+// of reach, up to the stickiness.
+pub data Dodge { spot: Spot, leeway: Int }
+
+// Where a plain marker would have stood, and how many steps a large one went from there.
+pub data WayOut { anchor: Offset, detour: Offset }
+
+// Finds the nearest spot with room for the marker that's within reach of `anchor`, and in the same
+// opening. It favors the way out that it took last time, while it's behind the same stretch.
+pub fn dodge(
+  course: Course,
+  openings: Openings,
+  room: Extent,
+  anchor: Offset,
+  last: WayOut?,
+) -> Dodge? {
   require 0 <= anchor < openings.rim.length()
 
   if not course.holds(room) { return none }
-  slide = course.style.max_slide
-  own = try openings_near(course, openings, room, anchor, reach_of(room) + slide)
-  in_reach = openings.spot_near(anchor, reach_of(room), 0)
+  Style { max_slide, stickiness, .. } = course.style
+  (lap, reach) = (openings.rim.length(), reach_of(room))
+  own = try openings_near(course, openings, room, anchor, reach + max(max_slide, stickiness))
 
-  // If the nearer way out won't do, the other may. A lean of a whole lap forces each in turn.
-  lap = openings.rim.length()
-  for lean in [0, lap, -lap] {
-    spot = own.spot_near(anchor, slide, lean)
-    clear = anchor + spot.detour
-    if in_reach.low <= clear <= in_reach.high {
-      laps = clear - spot.anchor
-      return Spot { ..spot, anchor: clear, low: spot.low + laps, high: spot.high + laps }
-    }
+  var lean = 0
+  if last is some(was) and was.anchor < lap and own.are_in_one_stretch(was.anchor, anchor) {
+    lean = 2 * stickiness * was.detour.sign()
   }
 
-  none
+  // If that way out won't do, the other may. A lean of a whole lap forces each in turn.
+  in_reach = openings.spot_near(anchor, reach, 0)
+  spots = arrays.map([lean, lap, -lap], each => own.spot_near(anchor, max_slide, each))
+  spot = try spots.first_where(each => in_reach.low <= anchor + each.detour <= in_reach.high)
+  laps = anchor + spot.detour - spot.anchor
+
+  var leeway: Int = stickiness
+  drift = openings.spot_near(anchor, stickiness, 0)
+  run = own.spot_near(spot.anchor, stickiness, 0).shifted(laps)
+  if drift.low < run.low - reach { leeway = anchor - (run.low - reach) }
+  if drift.high > run.high + reach { leeway = min(leeway, run.high + reach - anchor) }
+  Dodge { spot: spot.shifted(laps), leeway }
 }
 
 // The openings that a large marker has. To save time, they're only right within `steps` of

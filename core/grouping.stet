@@ -8,7 +8,7 @@ import ./geometry { Length, Offset }
 import ./openings { Openings, Spot }
 import ./rim { Point, Rim }
 import ./ring { Ring }
-import ./sizing { Sizing }
+import ./sizing { SizePast, Sizing }
 import ./style { Style }
 import ./target { Target, is_ranked }
 
@@ -38,6 +38,7 @@ pub fn gather(
   openings: Openings,
   style: Style,
   previous: Map<Int, Past>,
+  previous_sizes: Map<Int, SizePast> = Map(),
 ) -> Groups {
   proved require is_ranked(ranked)
 
@@ -50,7 +51,7 @@ pub fn gather(
   var ring = Ring.new(rim.length(), rim.radius), members = List<List<Target>>()
   var memory = Map<Int, Past>()
   has_sizes = ranked.any(target => target.size is not none)
-  var sizing: Sizing? = if has_sizes { Sizing(openings, style) } else { none }
+  var sizing: Sizing? = if has_sizes { Sizing(openings, style, previous_sizes) } else { none }
 
   // These are in the order of their aims. The ring's order can differ, where two have crossed
   // behind a blocked stretch and kept to their own ends of it.

@@ -149,6 +149,12 @@ pub data Spot {
   high: Offset,
 }
 
+pub fn Spot.shifted(self, steps: Offset) -> Spot {
+  require [@anchor, @low, @high, steps].all(each => -(1 << 39) <= each <= 1 << 39)
+
+  Spot { ..self, anchor: @anchor + steps, low: @low + steps, high: @high + steps }
+}
+
 pub spec fn Openings.allows(self, spot: Spot) -> Bool {
   0 <= spot.anchor < @rim.length()
     and -@rim.length() <= spot.low <= spot.anchor <= spot.high < 2 * @rim.length()

@@ -34,8 +34,37 @@ pub fn Packing.admitting(self, at: Int, berth: Berth, spare: Length) -> Packing?
     return Packing { convoy, earliest: [berth.low], latest: [berth.high] }
   }
 
-  if spare > 0 and @adding(at, Berth { ..berth, spare }) is none { return none }
+  // A marker that's turned down with half the stickiness may be tried with all of it in the next
+  // frame. Asking for both makes sure that it's turned down again, if nothing has moved.
+  half = @convoy.course.style.stickiness / 2
+  if spare > 0 and not @has_spare(at, berth, spare) { return none }
+  if spare > half > 0 and not @has_spare(at, berth, half) { return none }
   @adding(at, berth)
+}
+
+// Room to spare beside the marker isn't enough. If a neighbor moves by a pixel, the next one may no
+// longer fit before a corner, and have to go all the way around it. So the marker also has to fit
+// with half that much to spare, once the others have used the other half to close in.
+fn Packing.has_spare(self, at: Int, berth: Berth, spare: Length) -> Bool {
+  require 0 <= at <= @count()
+
+  if @adding(at, Berth { ..berth, spare }) is none { return false }
+
+  lows = @convoy.berths.map(each => each.low)
+  highs = @convoy.berths.map(each => each.high)
+  earliest = @convoy.pushed_from(lows, spare / 2, :clockwise) else return false
+  latest = @convoy.pushed_from(highs, spare / 2, :counterclockwise) else return false
+  closed_in = Packing { ..self, earliest, latest }
+  closed_in.between_neighbors(at, Berth { ..berth, spare: spare - spare / 2 }) is not none
+}
+
+// Cuts a new marker's limits to what the others can leave it.
+fn Packing.between_neighbors(self, at: Int, berth: Berth) -> Berth? {
+  require 0 <= at <= @count()
+
+  low = try @convoy.cleared(berth, berth.low, @earliest, at - 1, :clockwise)
+  high = try @convoy.cleared(berth, berth.high, @latest, at, :counterclockwise)
+  if low <= high { Berth { ..berth, low, high } } else { none }
 }
 
 fn Packing.adding(self, at: Int, berth: Berth) -> Packing? {
@@ -44,9 +73,7 @@ fn Packing.adding(self, at: Int, berth: Berth) -> Packing? {
   claim if result is some(packing) { packing.count() == @count() + 1 }
 
   // This is the quick way to turn most markers down.
-  first = try @convoy.cleared(berth, berth.low, @earliest, at - 1, :clockwise)
-  last = try @convoy.cleared(berth, berth.high, @latest, at, :counterclockwise)
-  if first > last { return none }
+  squeezed = try @between_neighbors(at, berth)
 
   var convoy = copy @convoy
   convoy.berths.insert(at, berth)
@@ -54,7 +81,7 @@ fn Packing.adding(self, at: Int, berth: Berth) -> Packing? {
     Berth { ..@convoy.berths[i], low: @earliest[i], high: @latest[i] }
   })
 
-  free.insert(at, Berth { ..berth, low: first, high: last })
+  free.insert(at, squeezed)
   packed(try fenced(convoy, at, free))
 }
 

@@ -1,10 +1,10 @@
 // Decides whether a marker has the size that its leader asks for, or shrinks to the plain square.
 // A frame where no target has a size doesn't need this.
 
-import ./convoy { Berth }
+import ./convoy { Berth, bearing_lag }
 import ./course { Course }
-import ./dodging { dodge }
-import ./geometry { Length }
+import ./dodging { WayOut, dodge }
+import ./geometry { Length, Offset }
 import ./openings { Openings, Spot }
 import ./packing { Packing }
 import ./rim { Step }
@@ -12,11 +12,23 @@ import ./ring { Ring }
 import ./style { Extent, Style }
 import ./target { Target }
 
-pub type Sizing { course: Course, openings: Openings, packing: Packing }
+pub type Fit = full | blocked | crowded
 
-pub fn Sizing.new(openings: Openings, style: Style) -> Sizing {
+// What the next frame needs to know about a target that asked for a marker of its own.
+pub data SizePast { fit: Fit, way_out: WayOut, bearing: Step }
+
+// The maps' keys are targets' ids.
+pub type Sizing {
+  course: Course,
+  openings: Openings,
+  packing: Packing,
+  previous: Map<Int, SizePast>,
+  pub readonly memory: Map<Int, SizePast>,
+}
+
+pub fn Sizing.new(openings: Openings, style: Style, previous: Map<Int, SizePast>) -> Sizing {
   course = Course { rim: openings.rim, style }
-  Sizing { course, openings, packing: Packing(course) }
+  Sizing { course, openings, packing: Packing(course), previous, memory: Map() }
 }
 
 pub fn Sizing.count(self) -> Int { @packing.count() }
@@ -25,32 +37,65 @@ pub fn Sizing.count(self) -> Int { @packing.count() }
 // goes in the ring too, which keeps the markers' order and a plain square's room for each.
 pub fn Sizing.admit(edit self, edit ring: Ring, target: Target, spot: Spot, spare: Length) -> Int? {
   at = ring.index_of(spot)
-  if not ring.has_room(at, spot, spare) { return none }
+  style = @course.style
+  room = style.room_for(target.size)
+  past = @previous.get(target.id)
+  way_out = WayOut { anchor: spot.anchor, detour: 0 }
+  var now = SizePast { fit: :full, way_out, bearing: @bearing_toward(spot.anchor, past) }
 
-  room = @course.style.room_for(target.size)
-  is_large = @course.is_large(room)
-  limits = @openings.spot_near(spot.anchor, @course.style.max_slide, 0)
-  plain = Berth { ..@berth_at(limits, @course.style.room_for(none)), is_shrunk: is_large }
-  full = if is_large { @at_full_size(at, room, spot, spare) } else { none }
-  packing = try (full else @packing.admitting(at, plain, spare))
+  var packing: Packing? = none
+  if @course.is_large(room) {
+    needed = if past is some(was) and @is_held_small(room, was) { style.stickiness } else { spare }
+    now.fit = :blocked
+    if dodge(@course, @openings, room, spot.anchor, past?.way_out) is some(clear) {
+      now.way_out.detour = clear.spot.detour
+      if clear.leeway >= needed {
+        packing = @packing.admitting(at, @berth_at(clear.spot, room, now), needed)
+        now.fit = if packing is none { :crowded } else { :full }
+      }
+    }
+  }
 
+  if packing is none {
+    limits = @openings.spot_near(spot.anchor, style.max_slide, 0)
+    plain = @berth_at(limits, style.room_for(none), now)
+    packing = @packing.admitting(at, Berth { ..plain, is_shrunk: now.fit != :full }, spare)
+  }
+
+  @memory[target.id] = now
+  fitted = try packing
   admitted = try ring.admit(spot, spare)
-  @packing = packing
+  @packing = fitted
   admitted
 }
 
-fn Sizing.at_full_size(self, at: Int, room: Extent, spot: Spot, spare: Length) -> Packing? {
-  clear = try dodge(@course, @openings, room, spot.anchor)
-  @packing.admitting(at, @berth_at(clear, room), spare)
+// Whether a marker needs the stickiness to spare before it grows. Openings aren't sticky, so one
+// that was blocked doesn't if there's now room for it where it stood.
+fn Sizing.is_held_small(self, room: Extent, past: SizePast) -> Bool {
+  if past.fit != :blocked { return past.fit == :crowded }
+
+  anchor = past.way_out.anchor
+  if not (0 <= anchor < @openings.rim.length()) { return false }
+  clear = dodge(@course, @openings, room, anchor, past.way_out) else return true
+  clear.leeway < @course.style.stickiness
 }
 
-fn Sizing.berth_at(self, spot: Spot, room: Extent) -> Berth {
+// Drags a marker's bearing along behind it. Then a short step back doesn't change which way it
+// passes a marker that faces it, which could take the room that another has just been given.
+fn Sizing.bearing_toward(self, anchor: Offset, past: SizePast?) -> Step {
+  lap = @course.rim.length()
+  behind = ((past?.bearing else anchor) - anchor + lap / 2).floor_mod(lap) - lap / 2
+  anchor + behind.clamp(-bearing_lag, bearing_lag)
+}
+
+fn Sizing.berth_at(self, spot: Spot, room: Extent, now: SizePast) -> Berth {
+  bearing = if spot.detour == 0 { now.bearing } else { spot.anchor }
   Berth {
     room,
     wish: spot.anchor,
     low: spot.low,
     high: spot.high,
-    bearing: spot.anchor,
+    bearing,
     radius: @course.rim.radius,
   }
 }

@@ -160,3 +160,64 @@ test "a marker that fits nowhere beside the one that faces it merges" {
   targets = targets_at([(-200, 300, Extent { width: 200, height: 24 }), (500, 300, none)])
   expect drawn(place(targets, narrow, rigid)) == ["200x36 at (108, 300)"]
 }
+
+// Returns how the last target is drawn in each frame, given the one before.
+fn play(frames: [List<Target>], blocked: [Blocked] = []) -> List<Text> {
+  var layout = Layout.empty(), shown = List<Text>()
+  for targets in frames {
+    layout = place(targets, screen, rigid, blocked, layout)
+    expect layout.markers.all(
+      marker => marker.leader().id == targets.size - 1 or not marker.is_shrunk
+    )
+    shown.push(drawn(layout)[targets.size - 1])
+  }
+
+  shown
+}
+
+fn two_labels(x: Int) -> List<Target> { targets_at([(400, -248, label), (x, -248, label)]) }
+
+test "a marker that a neighbor made shrink only grows back with room to spare" {
+  frames = [660, 640, 652, 680].map(two_labels)
+  expect play(frames).map(shown => shown.ends_with("shrunk")) == [false, true, true, false]
+  expect play([two_labels(652)]) == ["120x24 at (526, 26)"]
+  expect play([640, 671, 673].map(two_labels))[1..]
+    == ["28x28 at (535, 26), shrunk", "120x24 at (536, 26)"]
+}
+
+test "a marker stays shrunk while the viewport trembles around an exact fit" {
+  targets = targets_at([(-200, 300, label), (500, 300, label)])
+  var layout = Layout.empty()
+  for (width, shrunk) in [(260, 0), (259, 1), (260, 1), (271, 1), (272, 0), (260, 0)] {
+    layout = place(targets, Rect { ..narrow, width }, rigid, previous: layout)
+    expect layout.markers.count(marker => marker.is_shrunk) == shrunk
+  }
+}
+
+test "a marker grows as soon as its opening is wide enough" {
+  post = Blocked.stretch(Stretch { side: :top, start: 464, length: 1 })
+  tight = place(two_labels(652), screen, rigid, top_but_for(0, 592) + [post])
+  expect drawn(tight)[1] == "28x28 at (526, 26), shrunk"
+
+  wider = place(two_labels(652), screen, rigid, top_but_for(0, 593) + [post], tight)
+  expect drawn(wider)[1] == "120x24 at (529, 26)"
+}
+
+// A label that's projected onto the right side at y, from too far out for it to trail.
+fn label_beside(y: Int) -> List<Target> { targets_at([(7_880, 300 + 20 * (y - 300), label)]) }
+
+test "a marker doesn't flicker at the end of its reach" {
+  expect play([280, 281, 280, 269, 268].map(label_beside), [inner_panel(80)]) == [
+    "120x24 at (732, 220)",
+    "28x28 at (774, 281), shrunk",
+    "28x28 at (774, 280), shrunk",
+    "28x28 at (774, 269), shrunk",
+    "120x24 at (732, 220)",
+  ]
+}
+
+test "a large marker doesn't jump back and forth across an area that only blocks it" {
+  (above, below) = ("120x24 at (732, 260)", "120x24 at (732, 340)")
+  expect play([299, 311, 312, 288, 287].map(label_beside), [inner_panel(40)])
+    == [above, above, below, below, above]
+}
