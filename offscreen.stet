@@ -270,7 +270,7 @@ fn arrange_sized(
   style: Style,
   blocked: [Blocked],
 ) -> List<Marker>? {
-  stands = try (try groups.sizing).spread(groups.members)
+  stands = (try groups.sizing).spread(groups.members)
   steps = stands.map(stand => stand.step)
   if not rim.is_one_lap(steps) { return none }
 

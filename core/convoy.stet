@@ -26,11 +26,12 @@ pub data Berth {
 
 pub const bearing_lag = 3
 
-// Keeps the marker from going past a step. Returns none if that leaves it nowhere to be.
+// Keeps the marker from going past a step. Returns none if it has to be past it.
 pub fn Berth.limited(self, step: Int, way: Way) -> Berth? {
-  low = if way is :clockwise { @low } else { max(@low, step) }
-  high = if way is :clockwise { min(@high, step) } else { @high }
-  if low <= high { Berth { ..self, low, high } } else { none }
+  match way {
+    :clockwise => if step < @low { none } else { Berth { ..self, high: min(@high, step) } }
+    :counterclockwise => if step > @high { none } else { Berth { ..self, low: max(@low, step) } }
+  }
 }
 
 // The berths are in clockwise order.
@@ -104,11 +105,14 @@ pub fn Convoy.cleared(
 }
 
 // Spaces the markers near their wishes. Those that collide give way equally, within their limits.
-pub fn Convoy.spread(self) -> List<Step>? {
-  claim if result is some(steps) { steps.size == @berths.size }
+// `known` is any way of spacing them, which stands in for a push that doesn't settle.
+pub fn Convoy.spread(self, known: List<Step>) -> List<Step> {
+  require known.size == @berths.size
 
-  earliest = try @pushed(@berths.map(berth => berth.low), :clockwise)
-  latest = try @pushed(@berths.map(berth => berth.high), :counterclockwise)
+  claim result.size == @berths.size
+
+  earliest = @pushed(@berths.map(berth => berth.low), :clockwise) else known
+  latest = @pushed(@berths.map(berth => berth.high), :counterclockwise) else known
   possible: List<Step> =
     List.filled_by(@berths.size, i => { min(max(@berths[i].wish, earliest[i]), latest[i]) })
 

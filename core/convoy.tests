@@ -13,7 +13,9 @@ fn spread_of(markers: [(Step, Extent)], slide: Length = 200) -> List<Step> {
     Berth { room, wish, low: wish - slide, high: wish + slide, bearing: wish, radius: 20 }
   })
 
-  Convoy { course: Course { rim, style: Style {} }, berths }.spread() else panic("they don't fit")
+  convoy = Convoy { course: Course { rim, style: Style {} }, berths }
+  earliest = convoy.pushed(berths.map(berth => berth.low), :clockwise) else panic("they don't fit")
+  convoy.spread(earliest)
 }
 
 test "labels take their width along the top, and their height down a side" {

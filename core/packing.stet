@@ -11,7 +11,7 @@ pub type Packing {
   pub readonly convoy: Convoy,
 
   // How far each marker can go counterclockwise and clockwise, if it pushes the others along.
-  earliest: List<Step>,
+  pub readonly earliest: List<Step>,
   latest: List<Step>,
 }
   claim @earliest.size == @convoy.berths.size and @latest.size == @convoy.berths.size
@@ -55,16 +55,7 @@ fn Packing.has_spare(self, at: Int, berth: Berth, spare: Length) -> Bool {
   earliest = @convoy.pushed_from(lows, spare / 2, :clockwise) else return false
   latest = @convoy.pushed_from(highs, spare / 2, :counterclockwise) else return false
   closed_in = Packing { ..self, earliest, latest }
-  closed_in.between_neighbors(at, Berth { ..berth, spare: spare - spare / 2 }) is not none
-}
-
-// Cuts a new marker's limits to what the others can leave it.
-fn Packing.between_neighbors(self, at: Int, berth: Berth) -> Berth? {
-  require 0 <= at <= @count()
-
-  low = try @convoy.cleared(berth, berth.low, @earliest, at - 1, :clockwise)
-  high = try @convoy.cleared(berth, berth.high, @latest, at, :counterclockwise)
-  if low <= high { Berth { ..berth, low, high } } else { none }
+  closed_in.adding(at, Berth { ..berth, spare: spare - spare / 2 }) is not none
 }
 
 fn Packing.adding(self, at: Int, berth: Berth) -> Packing? {
@@ -73,7 +64,9 @@ fn Packing.adding(self, at: Int, berth: Berth) -> Packing? {
   claim if result is some(packing) { packing.count() == @count() + 1 }
 
   // This is the quick way to turn most markers down.
-  squeezed = try @between_neighbors(at, berth)
+  low = try @convoy.cleared(berth, berth.low, @earliest, at - 1, :clockwise)
+  high = try @convoy.cleared(berth, berth.high, @latest, at, :counterclockwise)
+  if low > high { return none }
 
   var convoy = copy @convoy
   convoy.berths.insert(at, berth)
@@ -81,7 +74,7 @@ fn Packing.adding(self, at: Int, berth: Berth) -> Packing? {
     Berth { ..@convoy.berths[i], low: @earliest[i], high: @latest[i] }
   })
 
-  free.insert(at, squeezed)
+  free.insert(at, Berth { ..berth, low, high })
   packed(try fenced(convoy, at, free))
 }
 

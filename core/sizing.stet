@@ -12,10 +12,10 @@ import ./ring { Ring }
 import ./style { Extent, Style }
 import ./target { Target }
 
-pub type Fit = full | blocked | crowded
+pub type Cause = blocked | crowded
 
 // What the next frame needs to know about a target that asked for a marker of its own.
-pub data SizePast { fit: Fit, way_out: WayOut, bearing: Step }
+pub data SizePast { shrunk_by: Cause?, way_out: WayOut, bearing: Step }
 
 // The maps' keys are targets' ids.
 pub type Sizing {
@@ -28,7 +28,7 @@ pub type Sizing {
 
 pub fn Sizing.new(openings: Openings, style: Style, previous: Map<Int, SizePast>) -> Sizing {
   course = Course { rim: openings.rim, style }
-  Sizing { course, openings, packing: Packing(course), previous, memory: Map() }
+  Sizing { course, openings, packing: Packing(course), previous: copy previous, memory: Map() }
 }
 
 pub fn Sizing.count(self) -> Int { @packing.count() }
@@ -36,43 +36,73 @@ pub fn Sizing.count(self) -> Int { @packing.count() }
 // Adds a marker and returns its index, if it fits at its own size or else as a plain square. It
 // goes in the ring too, which keeps the markers' order and a plain square's room for each.
 pub fn Sizing.admit(edit self, edit ring: Ring, target: Target, spot: Spot, spare: Length) -> Int? {
-  at = ring.index_of(spot)
   style = @course.style
   room = style.room_for(target.size)
   past = @previous.get(target.id)
   way_out = WayOut { anchor: spot.anchor, detour: 0 }
-  var now = SizePast { fit: :full, way_out, bearing: @bearing_toward(spot.anchor, past) }
+  var now = SizePast { shrunk_by: none, way_out, bearing: @bearing_toward(spot.anchor, past) }
 
   var packing: Packing? = none
   if @course.is_large(room) {
-    needed = if past is some(was) and @is_held_small(room, was) { style.stickiness } else { spare }
-    now.fit = :blocked
-    if dodge(@course, @openings, room, spot.anchor, past?.way_out) is some(clear) {
-      now.way_out.detour = clear.spot.detour
-      if clear.leeway >= needed {
-        packing = @packing.admitting(at, @berth_at(clear.spot, room, now), needed)
-        now.fit = if packing is none { :crowded } else { :full }
-      }
-    }
+    packing = @at_full_size(ring, spot, room, spare, past, edit now)
   }
 
   if packing is none {
     limits = @openings.spot_near(spot.anchor, style.max_slide, 0)
-    plain = @berth_at(limits, style.room_for(none), now)
-    packing = @packing.admitting(at, Berth { ..plain, is_shrunk: now.fit != :full }, spare)
+    packing =
+      @packing.admitting(ring.index_of(spot), @berth_at(limits, style.room_for(none), now), spare)
   }
 
-  @memory[target.id] = now
+  @memory[target.id] = if packing is none { SizePast { ..now, shrunk_by: none } } else { now }
   fitted = try packing
-  admitted = try ring.admit(spot, spare)
+  at = try ring.admit(spot, spare)
   @packing = fitted
-  admitted
+  at
+}
+
+// Returns the packing with a large marker added, or else notes in `now` why it has to shrink.
+fn Sizing.at_full_size(
+  self,
+  ring: Ring,
+  spot: Spot,
+  room: Extent,
+  spare: Length,
+  past: SizePast?,
+  edit now: SizePast,
+) -> Packing? {
+  needed = if past is some(was) and @is_held_small(room, was) {
+    @course.style.stickiness
+  } else {
+    spare
+  }
+
+  found = dodge(@course, @openings, room, spot.anchor, past?.way_out)
+  now.way_out.detour = found?.spot.detour else 0
+  if found is some(clear) and clear.leeway >= needed {
+    packing = @packing.admitting(ring.index_of(spot), @berth_at(clear.spot, room, now), needed)
+    if packing is not none and not @is_passing(ring, spot, needed) { return packing }
+    now.shrunk_by = :crowded
+  } else {
+    now.shrunk_by = :blocked
+  }
+
+  none
+}
+
+// With little or no merge distance, two markers can change places without merging. One that only
+// fits on one side of the other waits to grow until a short step back wouldn't swap them again.
+fn Sizing.is_passing(self, ring: Ring, spot: Spot, spare: Length) -> Bool {
+  rim = @course.rim
+  aim = rim.wrap(spot.anchor - spot.detour)
+  ring.spots.any(other => {
+    rim.distance(aim, rim.wrap(other.anchor - other.detour)) < min(spare, 2 * bearing_lag)
+  })
 }
 
 // Whether a marker needs the stickiness to spare before it grows. Openings aren't sticky, so one
 // that was blocked doesn't if there's now room for it where it stood.
 fn Sizing.is_held_small(self, room: Extent, past: SizePast) -> Bool {
-  if past.fit != :blocked { return past.fit == :crowded }
+  if past.shrunk_by != :blocked { return past.shrunk_by == :crowded }
 
   anchor = past.way_out.anchor
   if not (0 <= anchor < @openings.rim.length()) { return false }
@@ -92,6 +122,7 @@ fn Sizing.berth_at(self, spot: Spot, room: Extent, now: SizePast) -> Berth {
   bearing = if spot.detour == 0 { now.bearing } else { spot.anchor }
   Berth {
     room,
+    is_shrunk: now.shrunk_by is not none,
     wish: spot.anchor,
     low: spot.low,
     high: spot.high,
@@ -104,10 +135,10 @@ pub data Stand { step: Step, is_shrunk: Bool }
 
 // Returns where each group's marker ends up. Two plain squares may close up to the sizes that they
 // turned out to have, and any other marker keeps its whole room.
-pub fn Sizing.spread(self, groups: [List<Target>]) -> List<Stand>? {
+pub fn Sizing.spread(self, groups: [List<Target>]) -> List<Stand> {
   require groups.size == @count()
 
-  claim if result is some(stands) { stands.size == groups.size }
+  claim result.size == groups.size
 
   style = @course.style
   var convoy = copy @packing.convoy
@@ -117,7 +148,7 @@ pub fn Sizing.spread(self, groups: [List<Target>]) -> List<Stand>? {
     }
   }
 
-  steps = try convoy.spread()
+  steps = convoy.spread(@packing.earliest)
   List.filled_by(steps.size, at => Stand {
     step: steps[at],
     is_shrunk: convoy.berths[at].is_shrunk,

@@ -221,3 +221,14 @@ test "a large marker doesn't jump back and forth across an area that only blocks
   expect play([299, 311, 312, 288, 287].map(label_beside), [inner_panel(40)])
     == [above, above, below, below, above]
 }
+
+test "a marker doesn't flicker as it changes places with a neighbor" {
+  // Beside the toolbar, the label only fits if it's on the far side of the plain marker.
+  toolbar = Blocked.stretch(Stretch { side: :top, start: 470, length: 100 })
+  var layout = Layout.empty()
+  for (x, shrunk) in [(398, 0), (402, 1), (398, 1), (402, 1), (394, 0), (398, 0)] {
+    targets = targets_at([(400, -5_180, none), (400 + 20 * (x - 400), -5_180, label)])
+    layout = place(targets, screen, Style { merge_distance: 0 }, [toolbar], layout)
+    expect layout.markers.size == 2 and layout.markers.count(marker => marker.is_shrunk) == shrunk
+  }
+}
