@@ -127,25 +127,31 @@ pub fn Convoy.spread(self, known: List<Step>) -> List<Step> {
 //
 // If two placements are spaced, then so is taking the lesser step for every marker, or the greater.
 // That keeps `least` spaced throughout.
-fn Convoy.meet(self, wishes: [Step], take least: List<Step>, take most: List<Step>) -> List<Step> {
+fn Convoy.meet(self, wishes: [Step], take least: List<Step>, most: [Step]) -> List<Step> {
   require wishes.size == @berths.size, least.size == wishes.size, most.size == wishes.size
 
   claim result.size == @berths.size
 
-  for at, apart in List.filled_by(wishes.size, i => most[i] - least[i]) {
-    var too_short = 0, too_long = apart + 1
-    while most[at] - least[at] > 1 and too_long - too_short > 1 {
-      decreases too_long - too_short
+  apart = List.filled_by(wishes.size, i => most[i] - least[i])
+  farthest = apart.max() else 0
+  var too_short = List.filled(wishes.size, 0)
+  var too_long = apart.map(steps => if steps > 0 { farthest + 1 } else { 0 })
 
-      back = (too_short + too_long) / 2
+  for at in 0..wishes.size {
+    while too_long[at] - too_short[at] > 1 {
+      decreases too_long[at] - too_short[at]
+
+      back = (too_short[at] + too_long[at]) / 2
       forward = @pushed_from(wishes, -back, :clockwise) else break
       backward = @pushed_from(wishes, -back, :counterclockwise) else break
       for i in 0..wishes.size {
         least[i] = max(least[i], min(forward[i], backward[i]))
-        most[i] = min(most[i], max(forward[i], backward[i]))
+        if forward[i] > backward[i] {
+          too_short[i] = max(too_short[i], back)
+        } else {
+          too_long[i] = min(too_long[i], back)
+        }
       }
-
-      if forward[at] > backward[at] { too_short = back } else { too_long = back }
     }
   }
 

@@ -12,7 +12,8 @@ pub fn reach_of(size: Extent) -> Length { size.longer_side() / 2 }
 // The spot's steps are counted on from where a plain marker would stand, so they may all be in the
 // next lap or the last. `leeway` is how far that place could move before the spot's opening was out
 // of reach, up to the stickiness.
-pub data Dodge { spot: Spot, leeway: Int }
+// `has_turned` is true if the marker was at the other end of the same stretch last time.
+pub data Dodge { spot: Spot, leeway: Int, has_turned: Bool }
 
 // Where a plain marker would have stood, and how many steps a large one went from there.
 pub data WayOut { anchor: Offset, detour: Offset }
@@ -49,7 +50,7 @@ pub fn dodge(
   run = own.spot_near(spot.anchor, stickiness, 0).shifted(laps)
   if drift.low < run.low - reach { leeway = anchor - (run.low - reach) }
   if drift.high > run.high + reach { leeway = min(leeway, run.high + reach - anchor) }
-  Dodge { spot: spot.shifted(laps), leeway }
+  Dodge { spot: spot.shifted(laps), leeway, has_turned: lean.sign() * spot.detour.sign() < 0 }
 }
 
 // The openings that a large marker has. To save time, they're only right within `steps` of

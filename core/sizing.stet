@@ -70,15 +70,14 @@ fn Sizing.at_full_size(
   past: SizePast?,
   edit now: SizePast,
 ) -> Packing? {
-  needed = if past is some(was) and @is_held_small(room, was) {
-    @course.style.stickiness
-  } else {
-    spare
-  }
-
+  stickiness = @course.style.stickiness
+  needed = if past is some(was) and @is_held_small(room, was) { stickiness } else { spare }
   found = dodge(@course, @openings, room, spot.anchor, past?.way_out)
   now.way_out.detour = found?.spot.detour else 0
-  if found is some(clear) and clear.leeway >= needed {
+
+  // A marker shrinks instead of jumping to an end of a stretch that a step back would put out of
+  // reach.
+  if found is some(clear) and clear.leeway >= (if clear.has_turned { stickiness } else { needed }) {
     packing = @packing.admitting(ring.index_of(spot), @berth_at(clear.spot, room, now), needed)
     if packing is not none and not @is_passing(ring, spot, needed) { return packing }
     now.shrunk_by = :crowded

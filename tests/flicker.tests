@@ -2,7 +2,7 @@
 
 import offscreen { Layout, Rect, Target }
 import random
-import ./helpers { Scene, box_of, ids, random_scene }
+import ./helpers { Scene, box_of, ids, random_scene, shrunk_ids }
 
 // Moves each target far out, in line with the point that's `ways[id]` pixels around the rim.
 fn Scene.aimed_at(self, ways: [F64]) -> Scene {
@@ -28,10 +28,19 @@ fn leaders_in(layout: Layout) -> Map<Int, Int> {
 }
 
 // Targets drift along the rim by up to two pixels a frame, starting within `spread` of one another.
-// Whenever that changes a group, they're also tried back where they were a frame ago.
-fn drift_and_step_back(edit rng: random.Rng, count: Int, spread: F64) {
-  var scene = random_scene(edit rng)
+// Whenever that changes a group or a size, they're also tried back where they were a frame ago.
+fn drift_and_step_back(edit rng: random.Rng, count: Int, spread: F64, has_sizes: Bool = false) {
+  var scene = random_scene(edit rng, has_sizes)
   scene.targets.truncate(count)
+
+  // These steps are far more than two pixels on the screen. NOTES.md says what they can still undo
+  // where sized markers face each other, change places without merging, or turn a whole full rim.
+  if has_sizes {
+    scene = scene.with_room_to_pass()
+    scene.style.merge_distance = max(scene.style.merge_distance, 6)
+    scene.style.max_slide = min(scene.style.max_slide, 100)
+  }
+
   ranked = scene.targets.sorted_by(target => (-target.priority, target.id)).map(target => target.id)
   start = 2_400.0 * rng.float()
   speeds = scene.targets.map(_ => 4.0 * rng.float() - 2.0)
@@ -40,15 +49,16 @@ fn drift_and_step_back(edit rng: random.Rng, count: Int, spread: F64) {
 
   for _ in 0..30 {
     last_frame = scene.aimed_at(ways)
-    before = leaders_in(layout)
+    (before, shrunk_before) = (leaders_in(layout), shrunk_ids(layout))
     for id, speed in speeds { ways[id] += speed }
     layout = scene.aimed_at(ways).place(layout)
-    after = leaders_in(layout)
-    if after == before { continue }
+    (after, shrunk_after) = (leaders_in(layout), shrunk_ids(layout))
+    if after == before and shrunk_after == shrunk_before { continue }
 
-    // The step back may cause some new merge or split, and less important targets have to make way
+    // The step back may cause some new change, and less important targets have to make way
     // for that (see NOTES.md). But the most important target to change has no such excuse.
-    back = leaders_in(last_frame.place(layout))
+    stepped_back = last_frame.place(layout)
+    (back, shrunk_back) = (leaders_in(stepped_back), shrunk_ids(stepped_back))
     for id in ranked {
       (old_leader, new_leader) = (before[id], after[id])
       has_merged = before[new_leader] != old_leader
@@ -56,6 +66,10 @@ fn drift_and_step_back(edit rng: random.Rng, count: Int, spread: F64) {
       expect not has_merged or back[id] == back[new_leader]
       expect not has_split or back[id] != back[old_leader]
       if back[id] != new_leader { break }
+
+      if shrunk_back.has(id) == shrunk_after.has(id) { continue }
+      expect old_leader != id or shrunk_before.has(id) == shrunk_after.has(id)
+      break
     }
   }
 }
@@ -68,6 +82,16 @@ test "a small step back doesn't undo a merge or a split, among a few targets" (s
 test "a small step back doesn't undo a merge or a split, in a crowd" (seed: u32) {
   var rng = random.new(seed)
   drift_and_step_back(edit rng, 80, 2_400.0)
+}
+
+test "a small step back doesn't undo any change, among a few targets with sizes" (seed: u32) {
+  var rng = random.new(seed)
+  for count in 2..=8 { drift_and_step_back(edit rng, count, 400.0, true) }
+}
+
+test "a small step back doesn't undo any change, in a crowd with sizes" (seed: u32) {
+  var rng = random.new(seed)
+  drift_and_step_back(edit rng, 40, 2_400.0, true)
 }
 
 test "a step back keeps a member that had to choose between two other groups" {
@@ -127,12 +151,13 @@ fn centers_in(layout: Layout, viewport: Rect) -> List<(Int, Int)> {
 test "a step back of two pixels on the screen changes no group and moves no marker" (seed: u32) {
   var rng = random.new(seed)
   var scene = scene_of_any_shape(edit rng), layout = Layout.empty()
+  if each(false, true) { scene = scene.with_sizes(edit rng) }
   for _ in 0..20 {
     scene = scene.clear_of_edge()
     next = if rng.below(2) == 0 { scene.panned(edit rng) } else { scene.shaken(edit rng, 2.0) }
     layout = next.place(scene.place(layout))
     back = scene.place(layout)
-    expect ids(back) == ids(layout)
+    expect ids(back) == ids(layout) and shrunk_ids(back) == shrunk_ids(layout)
     expect centers_in(back, scene.viewport) == centers_in(layout, next.viewport)
     scene = next
   }

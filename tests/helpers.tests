@@ -1,6 +1,8 @@
 // Random scenes, and the rules that every layout has to keep, through the public interface alone.
 
-import offscreen { Blocked, Layout, Marker, Rect, Side, Stretch, Style, Target, place }
+import offscreen {
+  Blocked, Extent, Layout, Marker, Pixel, Rect, Side, Stretch, Style, Target, place,
+}
 import random
 
 pub data Scene { targets: List<Target>, viewport: Rect, style: Style, blocked: List<Blocked> }
@@ -10,11 +12,43 @@ pub fn Scene.place(self, previous: Layout = Layout.empty()) -> Layout {
 }
 
 // Returns a scene that has room for a marker.
-pub fn random_scene(edit rng: random.Rng) -> Scene {
+pub fn random_scene(edit rng: random.Rng, has_sizes: Bool = false) -> Scene {
   loop {
     scene = any_scene(edit rng)
-    if scene.has_room() { return scene }
+    if scene.has_room() {
+      return if has_sizes { scene.with_sizes(edit rng) } else { scene }
+    }
   }
+}
+
+// Gives a size to a few of the targets, or to most. Some may not even fit in the viewport.
+pub fn Scene.with_sizes(self, edit rng: random.Rng) -> Scene {
+  (share, widest, tallest) = (1 + rng.below(8), 40 << rng.below(4), 30 << rng.below(4))
+  targets = @targets.map(target => {
+    size = Extent { width: 1 + rng.below(widest), height: 1 + rng.below(tallest) }
+    Target { ..target, size: if rng.below(8) < share { size } else { none } }
+  })
+
+  Scene { ..self, targets }
+}
+
+// Cuts the sizes down until any two markers on opposite sides can pass, with the stickiness to
+// spare.
+pub fn Scene.with_room_to_pass(self) -> Scene {
+  taken = 2 * @style.margin + @style.gap + @style.stickiness + 2
+  (widest, tallest) =
+    (max((@viewport.width - taken) / 2, 1), max((@viewport.height - taken) / 2, 1))
+  targets = @targets.map(target => {
+    if min(widest, tallest) < @larger_size() { return Target { ..target, size: none } }
+    size = target.size.map(own => Extent {
+      width: min(own.width, widest),
+      height: min(own.height, tallest),
+    })
+
+    Target { ..target, size }
+  })
+
+  Scene { ..self, targets }
 }
 
 // Its targets are all around the viewport, and in it.
@@ -63,6 +97,10 @@ pub fn ids(layout: Layout) -> List<List<Int>> {
   layout.markers.map(marker => marker.members.map(member => member.id)).sorted()
 }
 
+pub fn shrunk_ids(layout: Layout) -> List<Int> {
+  layout.markers.filter(marker => marker.is_shrunk).map(marker => marker.leader().id).sorted()
+}
+
 pub data Box { left: F64, top: F64, right: F64, bottom: F64 }
 
 pub fn box_of(rect: Rect) -> Box {
@@ -74,12 +112,14 @@ pub fn box_of(rect: Rect) -> Box {
   }
 }
 
-fn square_of(marker: Marker) -> Box {
-  (x, y, half) = (F64(marker.center.x), F64(marker.center.y), F64(marker.size) / 2.0)
-  Box { left: x - half, top: y - half, right: x + half, bottom: y + half }
+fn outline_of(marker: Marker) -> Box { box_around(marker.center, marker.width(), marker.height()) }
+
+pub fn box_around(center: Pixel, width: Int, height: Int) -> Box {
+  (x, y, across, down) = (F64(center.x), F64(center.y), F64(width) / 2.0, F64(height) / 2.0)
+  Box { left: x - across, top: y - down, right: x + across, bottom: y + down }
 }
 
-fn Box.overlaps(self, other: Box) -> Bool {
+pub fn Box.overlaps(self, other: Box) -> Bool {
   max(@left, other.left) < min(@right, other.right)
     and max(@top, other.top) < min(@bottom, other.bottom)
 }
@@ -95,6 +135,30 @@ pub fn Scene.larger_size(self) -> Int { max(@style.single_size, @style.group_siz
 // The rectangle that markers' centers are on.
 pub fn Scene.track(self) -> Box {
   box_of(@viewport).grown(-F64(@style.margin + @larger_size().ceil_div(2)))
+}
+
+pub fn Scene.room_for(self, size: Extent?) -> Extent {
+  least = @larger_size()
+  Extent { width: max(size?.width else 1, least), height: max(size?.height else 1, least) }
+}
+
+// Moves a marker inward from a pixel of the rim to keep its margin. Returns none if it's too large.
+pub fn Scene.moved_inward(self, from: Pixel, size: Extent) -> Pixel? {
+  inner = box_of(@viewport).grown(-F64(@style.margin))
+  at = box_around(from, size.width, size.height)
+  across = max(inner.left - at.left, 0.0).ceil() - max(at.right - inner.right, 0.0).ceil()
+  down = max(inner.top - at.top, 0.0).ceil() - max(at.bottom - inner.bottom, 0.0).ceil()
+  center = Pixel { x: from.x + across.to_int_clamped(), y: from.y + down.to_int_clamped() }
+  moved = box_around(center, size.width, size.height)
+  if inner.holds(moved.left, moved.top) and inner.holds(moved.right, moved.bottom) {
+    center
+  } else {
+    none
+  }
+}
+
+pub fn Scene.is_unblocked(self, outline: Box) -> Bool {
+  not @blocked.any(each => @covered_by(each).overlaps(outline.grown(F64(@style.gap))))
 }
 
 fn Scene.covered_by(self, blocked: Blocked) -> Box {
@@ -115,9 +179,7 @@ fn Scene.covered_by(self, blocked: Blocked) -> Box {
 
 // Whether a marker of the larger size would be clear of all that's blocked, with its center here.
 pub fn Scene.is_open_at(self, x: F64, y: F64) -> Bool {
-  reach = F64(@larger_size()) / 2.0 + F64(@style.gap)
-  needed = Box { left: x, top: y, right: x, bottom: y }.grown(reach)
-  not @blocked.any(each => @covered_by(each).overlaps(needed))
+  @is_unblocked(Box { left: x, top: y, right: x, bottom: y }.grown(F64(@larger_size()) / 2.0))
 }
 
 pub fn Scene.has_room(self) -> Bool {
@@ -139,18 +201,36 @@ pub fn expect_rules(scene: Scene, layout: Layout) {
   hidden = scene.targets.filter(target => not view.holds(target.x, target.y))
   expect ids(layout).flat_map(group => group).sorted() == hidden.map(target => target.id).sorted()
 
+  inner = view.grown(-F64(scene.style.margin))
   for at, marker in layout.markers {
-    square = square_of(marker)
-    expect view.holds(square.left, square.top) and view.holds(square.right, square.bottom)
-    expect layout.markers[..at].all(other => not square_of(other).overlaps(square))
-    expect scene.blocked.all(each => not scene.covered_by(each).overlaps(square))
+    outline = outline_of(marker)
+    with_gap = outline.grown(F64(scene.style.gap))
+    expect inner.holds(outline.left, outline.top) and inner.holds(outline.right, outline.bottom)
+    expect layout.markers[..at].all(other => not outline_of(other).overlaps(with_gap))
+    expect scene.blocked.all(each => not scene.covered_by(each).overlaps(with_gap))
 
+    expect_size(marker, scene.style)
     expect_arrow(marker)
     expect_distance(marker, view)
     expect marker.members == marker.members.sorted_by(member => (-i128(member.priority), member.id))
   }
 
-  expect_clockwise(layout.markers, scene.track())
+  // A larger marker has moved inward, which changes its bearing. The model checks its place in
+  // order.
+  on_track = layout.markers.filter(each => max(each.width(), each.height()) <= scene.larger_size())
+  expect_clockwise(on_track, scene.track())
+}
+
+fn expect_size(marker: Marker, style: Style) {
+  is_group = marker.members.size > 1
+  expect marker.leader().size is not none or not marker.is_shrunk
+  if marker.leader().size is some(asked) and not marker.is_shrunk {
+    least = if is_group { style.group_size } else { 1 }
+    expect marker.width() == max(asked.width, least) and marker.height() == max(asked.height, least)
+  } else {
+    plain = if is_group { style.group_size } else { style.single_size }
+    expect marker.width() == plain and marker.height() == plain and marker.size == plain
+  }
 }
 
 // Seen from the middle, each marker is farther around than the last, except once in the lap. The

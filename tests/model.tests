@@ -1,22 +1,33 @@
 // Compares whole layouts with a slow, plain model that shares no code with the package. The model
 // lists every step of the rim, and walks or searches where the package calculates.
 
-import offscreen { Layout, Pixel, Target }
+import arrays
+import offscreen { Extent, Layout, Pixel, Target }
 import random
-import ./helpers { Scene, box_of, random_scene }
+import ./helpers { Box, Scene, box_around, box_of, random_scene }
 
 // Where a target is projected, the open step that it goes to, and how far it may slide from there.
 data Spot { aim: Int, anchor: Int, detour: Int, low: Int, high: Int }
-data Group { spot: Spot, members: List<Target> }
+data Group { spot: Spot, members: List<Target>, stand: Stand, is_shrunk: Bool }
+
+// The room that a marker takes, the step that it would like, and how far it may slide. Others have
+// to leave it `spare` more than usual.
+data Stand { room: Extent, radius: Int, wish: Int, low: Int, high: Int, spare: Int = 0 }
 data History { leader: Int, detour: Int, stand_in: Target }
+
+// How a large marker fared: where a plain one would have stood, and how far it went from there.
+type Outcome = unshrunk | blocked | crowded
+data Attempt { anchor: Int, detour: Int, outcome: Outcome }
 
 // `steps` has the pixels that a marker may stand on, clockwise from the top left corner.
 data Model {
   scene: Scene,
   steps: List<Pixel>,
   is_open: List<Bool>,
+  corners: [Int; 4],
   groups: List<Group> = [],
   history: Map<Int, History> = Map(),
+  attempts: Map<Int, Attempt> = Map(),
 }
 
 fn pitch_of(scene: Scene, size: Int) -> Int { (size + scene.style.gap).round_up(2) }
@@ -31,7 +42,8 @@ fn Model.new(scene: Scene) -> Model {
     + down.map(n => Pixel { x: right, y: top + n })
     + across.map(n => Pixel { x: right - n, y: bottom })
     + down.map(n => Pixel { x: left, y: bottom - n })
-  Model { scene, steps, is_open: steps.map(at => scene.is_open_at(F64(at.x), F64(at.y))) }
+  corners = [0, across.size, steps.size / 2, steps.size - down.size]
+  Model { scene, steps, corners, is_open: steps.map(at => scene.is_open_at(F64(at.x), F64(at.y))) }
 }
 
 // Within a marker's width of a corner, only every second pixel is a step.
@@ -129,25 +141,181 @@ fn Model.has_room(self, spot: Spot, spare: Int) -> Bool {
   true
 }
 
-// Returns the group that a target joins, or none if it gets a marker of its own. `mates` are those
-// from its old group that have been placed already, most important first.
-fn Model.group_for(self, spot: Spot, mates: [Target]) -> Int? {
-  style = @scene.style
-  nearest = try @nearest(spot)
-  least = @separation(spot, nearest)
-  first_mate = mates.first() else {
-    return if least > style.merge_distance and @has_room(spot, 0) { none } else { nearest }
+fn Model.center_at(self, room: Extent, step: Int) -> Pixel? {
+  @scene.moved_inward(@steps[step.floor_mod(@lap())], room)
+}
+
+fn Model.outline_at(self, room: Extent, step: Int) -> Box? {
+  box_around(try @center_at(room, step), room.width, room.height)
+}
+
+// Counts the steps that a marker can take one way, up to a limit, before it's blocked.
+fn Model.walk(self, room: Extent, from: Int, way: Int, limit: Int) -> Int {
+  var taken = 0
+  while taken < min(limit, @lap()) and @fits_at(room, from + way * (taken + 1)) { taken += 1 }
+  taken
+}
+
+fn Model.fits_at(self, room: Extent, step: Int) -> Bool {
+  @outline_at(room, step) is some(outline) and @scene.is_unblocked(outline)
+}
+
+// Returns 1 or -1 if the marker left the same blocked stretch last time, and otherwise 0.
+fn Model.last_way_out(self, room: Extent, anchor: Int, last: Attempt?) -> Int {
+  was = last else return 0
+  is_same = [1, -1].any(
+    way => (way * (was.anchor - anchor)).floor_mod(@lap()) < @steps_out(room, anchor, way)
+  )
+  if is_same { was.detour.sign() } else { 0 }
+}
+
+fn Model.steps_out(self, room: Extent, from: Int, way: Int) -> Int {
+  var steps = 0
+  while steps < @lap() and not @fits_at(room, from + way * steps) { steps += 1 }
+  steps
+}
+
+// The steps from a plain marker's anchor to where a large one fits, if that's in reach.
+fn Model.detour_for(self, room: Extent, anchor: Int, last: Attempt?) -> Int? {
+  reach = max(room.width, room.height) / 2
+  (ahead, behind) = (@steps_out(room, anchor, 1), @steps_out(room, anchor, -1))
+  shift = @scene.style.stickiness * @last_way_out(room, anchor, last)
+  plain = @scene.room_for(none)
+  choices = if ahead - shift <= behind + shift { [ahead, -behind] } else { [-behind, ahead] }
+  choices
+    .filter(detour => {
+      @fits_at(room, anchor + detour) and detour.abs() <= @walk(plain, anchor, detour.sign(), reach)
+    })
+    .first()
+}
+
+// Whether the marker's opening would still be in reach, if its anchor moved `spare` either way.
+fn Model.is_in_easy_reach(self, room: Extent, anchor: Int, detour: Int, spare: Int) -> Bool {
+  [1, -1].all(way => {
+    drifted = @walk(@scene.room_for(none), anchor, way, spare)
+    followed = way * detour + @walk(room, anchor + detour, way, spare)
+    drifted - followed <= max(room.width, room.height) / 2
+  })
+}
+
+// Counts the corners from step 0 up to a step, so 0 is the top, 1 is the right, and 4 the top
+// again.
+fn Model.side_of(self, step: Int) -> Int {
+  4 * step.floor_div(@lap()) + @corners.count(corner => corner <= step.floor_mod(@lap())) - 1
+}
+
+// Whether the second marker is clear of the first, on its clockwise side. The model's scenes leave
+// room for those on opposite sides to pass.
+fn Model.is_ahead(self, a: Stand, a_step: Int, b: Stand, b_step: Int) -> Bool {
+  spare = a.spare + b.spare
+  if b_step - a_step < a.radius + b.radius + spare { return false }
+  if a.room == @scene.room_for(none) and b.room == a.room { return true }
+
+  (first, last) = (@side_of(a_step - 1), @side_of(b_step))
+  if last - first >= 2 { return true }
+  behind = @outline_at(a.room, a_step) else panic("a marker is too large")
+  ahead = @outline_at(b.room, b_step) else panic("a marker is too large")
+  spaces = [
+    ahead.left - behind.right,
+    ahead.top - behind.bottom,
+    behind.left - ahead.right,
+    behind.top - ahead.bottom,
+  ]
+  max(spaces[first.floor_mod(4)], spaces[last.floor_mod(4)]) >= F64(@scene.style.gap + spare)
+}
+
+// Whether all the markers fit with a new one, and still do if half of its spare room is used to
+// bring the others' limits toward it.
+fn Model.has_room_for(self, spot: Spot, stand: Stand) -> Bool {
+  if @groups.is_empty() { return true }
+  (at, others) = (@place_in_order(spot), @groups.map(group => group.stand))
+  stands = others[..at] + [stand] + others[at..]
+  if stands.all(each => each.room == @scene.room_for(none)) { return @has_room(spot, stand.spare) }
+
+  earliest = @pushed(stands, stands.map(each => each.low), true) else return false
+  for i, each in stands {
+    if earliest[i] > each.high { return false }
   }
+
+  half = stand.spare / 2
+  eased = Stand { ..stand, spare: stand.spare - half }
+  behind = @pushed(others, others.map(each => each.low + half), true) else return false
+  ahead = @pushed(others, others.map(each => each.high - half), false) else return false
+  var step = stand.low
+  for i, other in others {
+    while not @is_ahead(other, behind[i] - @lap() * Int(i >= at), eased, step) { step += 1 }
+  }
+
+  step <= stand.high and List.filled_by(others.size, i => i).all(i => {
+    @is_ahead(eased, step, others[i], ahead[i] + @lap() * Int(i < at))
+  })
+}
+
+// Returns the group that a target would start, at its own size or shrunk, if there's room for one.
+fn Model.new_group(edit self, target: Target, spot: Spot, spare: Int, last: Attempt?) -> Group? {
+  (style, room) = (@scene.style, @scene.room_for(target.size))
+  radius = pitch_of(@scene, @scene.larger_size()) / 2
+  plain = Stand {
+    room: @scene.room_for(none),
+    radius,
+    wish: spot.anchor,
+    low: spot.low,
+    high: spot.high,
+  }
+
+  has_plain_room = @has_room_for(spot, Stand { ..plain, spare })
+  group = Group { spot, members: [target], stand: plain, is_shrunk: room != plain.room }
+  fallback: Group? = if has_plain_room { group } else { none }
+  if room == plain.room { return fallback }
+
+  needed = if last is some(was) and @must_wait(room, was) { style.stickiness } else { spare }
+  detour = @detour_for(room, spot.anchor, last)
+  var attempt = Attempt { anchor: spot.anchor, detour: detour else 0, outcome: :unshrunk }
+  @attempts[target.id] = attempt
+
+  attempt.outcome = :blocked
+  has_turned = attempt.detour * @last_way_out(room, spot.anchor, last) < 0
+  ease = if has_turned { style.stickiness } else { needed }
+  is_passing = @nearest(spot) is some(other) and @separation(spot, other) < min(needed, 6)
+  if detour is some(steps) and @is_in_easy_reach(room, spot.anchor, steps, ease) {
+    wish = spot.anchor + steps
+    (back, forth) = (@walk(room, wish, -1, style.max_slide), @walk(room, wish, 1, style.max_slide))
+    stand = Stand { room, radius, wish, low: wish - back, high: wish + forth }
+    if not is_passing and @has_room_for(spot, Stand { ..stand, spare: needed }) {
+      return Group { ..group, stand, is_shrunk: false }
+    }
+
+    attempt.outcome = :crowded
+  }
+
+  if has_plain_room { @attempts[target.id] = attempt }
+  fallback
+}
+
+// A shrunk marker needs the stickiness to spare, unless what blocked it has gone.
+fn Model.must_wait(self, room: Extent, last: Attempt) -> Bool {
+  if last.outcome != :blocked { return last.outcome == :crowded }
+  detour = @detour_for(room, last.anchor, last) else return true
+  not @is_in_easy_reach(room, last.anchor, detour, @scene.style.stickiness)
+}
+
+// Returns the group that a target would join, if there is one. Unless it's too close to that, this
+// also returns the room that it needs to spare, to get a marker of its own.
+fn Model.choices_for(self, spot: Spot, mates: [Target]) -> (Int?, Int?) {
+  style = @scene.style
+  nearest = @nearest(spot) else return (none, 0)
+  least = @separation(spot, nearest)
+  first_mate =
+    mates.first() else return (nearest, if least > style.merge_distance { 0 } else { none })
 
   pulls = @groups.map(group => style.stickiness / if mates.has(group.members[0]) { 1 } else { 2 })
   home = @groups.find_where(group => group.members.has(first_mate)) else panic("a mate was lost")
-  if @separation(spot, home) <= style.merge_distance + pulls[home] { return home }
+  if @separation(spot, home) <= style.merge_distance + pulls[home] { return (home, none) }
 
   is_led_by_mate = mates.has(@groups[home].members[0])
   is_held = is_led_by_mate and @separation(spot, home) <= least + style.stickiness
   host = if is_held { home } else { nearest }
-  if least > style.merge_distance + pulls[host] and @has_room(spot, pulls[host]) { return none }
-  host
+  (host, if least > style.merge_distance + pulls[host] { pulls[host] } else { none })
 }
 
 // A target is projected by way of a stand-in, which only moves when it's more than a pixel behind.
@@ -162,6 +330,7 @@ fn Model.place(edit self, targets: [Target]) {
   view = box_of(@scene.viewport)
   hidden = targets.filter(target => not view.holds(target.x, target.y))
   previous = replace(edit @history, Map())
+  last_attempts = replace(edit @attempts, Map())
   @groups = []
 
   var placed = List<Target>()
@@ -172,11 +341,14 @@ fn Model.place(edit self, targets: [Target]) {
     mates = placed.filter(each => past is some(was) and previous.get(each.id)?.leader == was.leader)
 
     var leader = target.id
-    if @group_for(spot, mates) is some(group) {
+    (host, spare) = @choices_for(spot, mates)
+    last = last_attempts.get(target.id)
+    if spare is some(needed) and @new_group(target, spot, needed, last) is some(group) {
+      @groups.insert(@place_in_order(spot), group)
+    } else {
+      group = host else panic("the first marker didn't fit")
       @groups[group].members.push(target)
       leader = @groups[group].members[0].id
-    } else {
-      @groups.insert(@place_in_order(spot), Group { spot, members: [target] })
     }
 
     @history[target.id] = History { leader, detour: spot.detour, stand_in }
@@ -184,39 +356,62 @@ fn Model.place(edit self, targets: [Target]) {
   }
 }
 
-// Nudges markers one way, clockwise or not, until none is too close to its neighbor.
-fn Model.pushed(self, steps: [Int], is_clockwise: Bool) -> List<Int> {
-  style = @scene.style
-  radii = @groups.map(group => {
-    pitch_of(@scene, if group.members.size == 1 { style.single_size } else { style.group_size }) / 2
-  })
-
+// Nudges markers one way, clockwise or not, until none is too close to another. Returns none if one
+// has to go three laps, since they're then chasing one another around the rim.
+fn Model.pushed(self, stands: [Stand], steps: [Int], is_clockwise: Bool) -> List<Int>? {
   var pushed = copy steps, is_settled = false
   while not is_settled {
     is_settled = true
-    for i in 0..pushed.size {
-      next = (i + 1) % pushed.size
-      space = pushed[next] - pushed[i] + if next == 0 { @lap() } else { 0 }
-      overlap = radii[i] + radii[next] - space
-      if overlap <= 0 { continue }
-      if is_clockwise { pushed[next] += overlap } else { pushed[i] -= overlap }
-      is_settled = false
+    for i, a in stands {
+      for j, b in stands {
+        while i != j and not @is_ahead(a, pushed[i], b, pushed[j] + @lap() * Int(j < i)) {
+          if is_clockwise { pushed[j] += 1 } else { pushed[i] -= 1 }
+          if max(pushed[j] - steps[j], steps[i] - pushed[i]) > 3 * @lap() { return none }
+          is_settled = false
+        }
+      }
     }
   }
 
   pushed
 }
 
-// Markers end up halfway between all giving way clockwise and all giving way counterclockwise.
+// Markers end up where all giving way clockwise meets all giving way counterclockwise, as both
+// start from farther and farther back. Among plain markers, that's halfway between the two.
 fn Model.centers(self) -> List<Pixel> {
-  earliest = @pushed(@groups.map(group => group.spot.low), true)
-  latest = @pushed(@groups.map(group => group.spot.high), false)
-  wishes = List.filled_by(@groups.size, i => @groups[i].spot.anchor.clamp(earliest[i], latest[i]))
-  (forward, backward) = (@pushed(wishes, true), @pushed(wishes, false))
+  style = @scene.style
+  stands = @groups.map(group => {
+    if group.members[0].size is not none and not group.is_shrunk { return group.stand }
+    size = if group.members.size == 1 { style.single_size } else { style.group_size }
+    Stand { ..group.stand, radius: pitch_of(@scene, size) / 2 }
+  })
+
+  earliest = @settled(stands, stands.map(stand => stand.low), true)
+  latest = @settled(stands, stands.map(stand => stand.high), false)
+  wishes = List.filled_by(stands.size, i => stands[i].wish.clamp(earliest[i], latest[i]))
+  var steps = @settled(stands, wishes, false), back = 0, have_met = false
+  while not have_met {
+    forward = @settled(stands, wishes.map(wish => wish - back), true)
+    backward = @settled(stands, wishes.map(wish => wish + back), false)
+    (have_met, back) = (true, back + 1)
+    for i in 0..steps.size {
+      if stands.all(stand => stand.room == @scene.room_for(none)) {
+        steps[i] = (forward[i] + backward[i]).floor_div(2)
+      } else {
+        steps[i] = max(steps[i], min(forward[i], backward[i]))
+        if forward[i] > backward[i] { have_met = false }
+      }
+    }
+  }
+
   List.filled_by(
-    @groups.size,
-    i => @steps[(forward[i] + backward[i]).floor_div(2).floor_mod(@lap())],
+    steps.size,
+    i => @center_at(stands[i].room, steps[i]) else panic("a marker is too large"),
   )
+}
+
+fn Model.settled(self, stands: [Stand], steps: [Int], is_clockwise: Bool) -> List<Int> {
+  @pushed(stands, steps, is_clockwise) else panic("the markers don't fit")
 }
 
 // Targets move, near or far, and some leave, come back or change their priority.
@@ -231,9 +426,24 @@ fn next_frame(all: Scene, edit rng: random.Rng) -> Scene {
 
 test "targets are grouped and placed as the model says, frame after frame" (seed: u32) {
   var rng = random.new(seed)
-  var scene = random_scene(edit rng), layout = Layout.empty()
+  var scene = random_scene(edit rng)
   scene.style.stickiness = rng.below(24)
-  var model = Model(scene)
+  expect_as_modeled(scene, edit rng)
+}
+
+test "targets with sizes are grouped, shrunk and placed as the model says" (seed: u32) {
+  var rng = random.new(seed)
+  var scene = random_scene(edit rng, true)
+  scene.style.stickiness = rng.below(24)
+
+  // The model takes a step at a time, so these keep it quick.
+  scene.style.max_slide = rng.below(60)
+  scene.targets.truncate(12)
+  expect_as_modeled(scene.with_room_to_pass(), edit rng)
+}
+
+fn expect_as_modeled(take scene: Scene, edit rng: random.Rng) {
+  var model = Model(scene), layout = Layout.empty()
 
   // If the only opening lies between two steps then there's one marker, which scenes.tests covers.
   if not model.is_open.has(true) { return }
@@ -245,6 +455,8 @@ test "targets are grouped and placed as the model says, frame after frame" (seed
     model.place(targets)
     expect layout.markers.map(marker => marker.members.map(member => member.id))
       == model.groups.map(group => group.members.map(member => member.id))
+    expect layout.markers.map(marker => marker.is_shrunk)
+      == model.groups.map(group => group.is_shrunk)
     expect layout.markers.map(marker => marker.center) == model.centers()
   }
 }

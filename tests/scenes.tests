@@ -1,12 +1,14 @@
 // Tries the rules on random scenes.
 
-import offscreen { Blocked, Layout, Rect, Side, Stretch, Style, Target }
+import offscreen { Blocked, Extent, Layout, Pixel, Rect, Side, Stretch, Style, Target }
 import random
-import ./helpers { Box, Scene, any_scene, box_of, expect_rules, ids, random_scene }
+import ./helpers {
+  Box, Scene, any_scene, box_around, box_of, expect_rules, ids, random_scene, shrunk_ids,
+}
 
 test "the rules hold as targets move, and placing a frame again changes nothing" (seed: u32) {
   var rng = random.new(seed)
-  var scene = random_scene(edit rng), layout = Layout.empty()
+  var scene = random_scene(edit rng, each(false, true)), layout = Layout.empty()
   for _ in 0..4 {
     scene = scene.shaken(edit rng, 40.0)
     layout = scene.place(layout)
@@ -17,14 +19,15 @@ test "the rules hold as targets move, and placing a frame again changes nothing"
 
 test "another scene's layout does no harm as the previous one" (seed: u32) {
   var rng = random.new(seed)
-  previous = random_scene(edit rng).place()
-  scene = random_scene(edit rng)
+  has_sizes = each(false, true)
+  previous = random_scene(edit rng, has_sizes).place()
+  scene = random_scene(edit rng, has_sizes)
   expect_rules(scene, scene.place(previous))
 }
 
 test "the order of the targets and of the blocked areas doesn't matter" (seed: u32) {
   var rng = random.new(seed)
-  scene = random_scene(edit rng)
+  scene = random_scene(edit rng, each(false, true))
   var shuffled = copy scene
   rng.shuffle(edit shuffled.targets)
   rng.shuffle(edit shuffled.blocked)
@@ -33,7 +36,7 @@ test "the order of the targets and of the blocked areas doesn't matter" (seed: u
 
 test "groups settle while their targets tremble" (seed: u32) {
   var rng = random.new(seed)
-  var still = random_scene(edit rng)
+  var still = random_scene(edit rng, each(false, true))
 
   // A target that trembles across the edge has to gain and lose its marker.
   view = box_of(still.viewport)
@@ -50,10 +53,10 @@ test "groups settle while their targets tremble" (seed: u32) {
   var layout = Layout.empty()
   for frame in 0..8 { layout = frames[frame % 2].place(layout) }
 
-  settled = ids(layout)
+  settled = (ids(layout), shrunk_ids(layout))
   for frame in frames {
     layout = frame.place(layout)
-    expect ids(layout) == settled
+    expect (ids(layout), shrunk_ids(layout)) == settled
   }
 }
 
@@ -143,11 +146,13 @@ test "the largest numbers don't overflow" {
   most = 2_147_483_647
   (corner, amount) = (each(most, -most - 1), each(0, most))
   far = F64.max_value()
+  size: Extent? =
+    each(none, Extent { width: most / 2 + 9, height: most / 2 - 9 }, Extent.square(most))
   scene = Scene {
     targets: [
-      Target { id: Int.max_value(), x: far, y: -far },
-      Target { id: Int.min_value(), x: -far, y: 0.0 },
-      Target { id: 0, x: 1e10, y: 1e10 },
+      Target { id: Int.max_value(), x: far, y: -far, size },
+      Target { id: Int.min_value(), x: -far, y: 0.0, size },
+      Target { id: 0, x: 1e10, y: 1e10, size },
     ],
     viewport: Rect { x: corner, y: corner, width: most, height: most },
     style: Style {
@@ -160,4 +165,78 @@ test "the largest numbers don't overflow" {
   }
 
   expect_rules(scene, scene.place(scene.place()))
+}
+
+test "no target loses its marker or its size to a less important one" (seed: u32) {
+  var rng = random.new(seed)
+  before = random_scene(edit rng, true)
+  previous = before.place()
+  scene = before.shaken(edit rng, 40.0)
+  all = scene.place(previous)
+
+  ranked = scene.targets.sorted_by(target => (-target.priority, target.id))
+  for count in [1, 3, 9, 27] {
+    targets = copy ranked.first_items(count)
+    expect leaders_of(Scene { ..scene, targets }.place(previous))
+      == leaders_of(all).filter(((id, _)) => targets.any(target => target.id == id))
+  }
+}
+
+// Each leader's id, and whether it's shrunk.
+fn leaders_of(layout: Layout) -> List<(Int, Bool)> {
+  layout.markers.map(marker => (marker.leader().id, marker.is_shrunk)).sorted()
+}
+
+test "the sizes of members that lead nothing change nothing" (seed: u32) {
+  var rng = random.new(seed)
+  var scene = random_scene(edit rng), plain = Layout.empty(), sized = Layout.empty()
+  for _ in 0..4 {
+    scene = scene.shaken(edit rng, 40.0)
+    plain = scene.place(plain)
+    var with_sizes = scene.with_sizes(edit rng)
+    for edit target in with_sizes.targets {
+      if plain.markers.any(marker => marker.leader().id == target.id) { target.size = none }
+    }
+
+    // A large marker can find room that a plain one lacks, by going farther from a blocked area.
+    sized = with_sizes.place(sized)
+    leads = sized.markers.any(each => max(each.width(), each.height()) > scene.larger_size())
+    if leads and not scene.blocked.is_empty() { return }
+
+    expect ids(sized) == ids(plain)
+    expect sized.markers.map(each => (each.center, each.size))
+      == plain.markers.map(each => (each.center, each.size))
+  }
+}
+
+test "markers whose rooms don't collide have their own sizes, and stand where they would alone" (
+  seed: u32,
+) {
+  var rng = random.new(seed)
+  var scene = random_scene(edit rng, true)
+  scene.style.merge_distance = 0
+  (gap, pitch) = (F64(scene.style.gap), (scene.larger_size() + scene.style.gap).round_up(2))
+
+  var kept = List<Target>(), expected = Map<Int, (Pixel, Pixel, Box)>()
+  for target in scene.targets {
+    [alone] =
+      Scene { ..scene, targets: [Target { ..target, size: none }] }.place().markers else continue
+    room = scene.room_for(target.size)
+    center = scene.moved_inward(alone.center, room) else continue
+    outline = box_around(center, room.width, room.height)
+
+    // Near a corner, even plain markers keep up to twice their distance.
+    is_clear = expected.all((_, (on_rim, _, other)) => {
+      on_screen = (on_rim.x - alone.center.x).abs() + (on_rim.y - alone.center.y).abs()
+      on_screen > 2 * pitch + 1 and not other.overlaps(outline.grown(gap))
+    })
+
+    if not (is_clear and scene.is_unblocked(outline)) { continue }
+    kept.push(target)
+    expected[target.id] = (alone.center, center, outline)
+  }
+
+  layout = Scene { ..scene, targets: kept }.place()
+  expect layout.markers.size == kept.size and shrunk_ids(layout) == []
+  for marker in layout.markers { expect marker.center == expected[marker.leader().id].1 }
 }

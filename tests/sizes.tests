@@ -216,6 +216,11 @@ test "a marker doesn't flicker at the end of its reach" {
   ]
 }
 
+test "a marker doesn't jump between two ends that are both only just in reach" {
+  expect play([299, 301, 299].map(label_beside), [inner_panel(61)])
+    == ["120x24 at (732, 239)", "28x28 at (774, 301), shrunk", "28x28 at (774, 299), shrunk"]
+}
+
 test "a large marker doesn't jump back and forth across an area that only blocks it" {
   (above, below) = ("120x24 at (732, 260)", "120x24 at (732, 340)")
   expect play([299, 311, 312, 288, 287].map(label_beside), [inner_panel(40)])
