@@ -38,8 +38,9 @@ pub fn Berth.limited(self, step: Int, way: Way) -> Berth? {
 pub data Convoy { course: Course, berths: List<Berth> }
 
 // Two laps settle the markers, and a third finds that they have. If they still move, then the push
-// has gone all the way around, and the rim is too full unless turning them frees room at a corner.
-const most_laps = 8
+// has gone all the way around. Turning a full rim may yet free room at a corner, but that can take
+// a lap for each step, so it's only given this many more moves.
+const moves_to_turn = 2_048
 
 // Moves each marker one way, by as little as it takes to clear those behind it. Returns none if
 // they don't settle.
@@ -49,7 +50,7 @@ pub fn Convoy.pushed(self, take steps: List<Step>, way: Way) -> List<Step>? {
   claim if result is some(settled) { settled.size == @berths.size }
 
   count = @berths.size
-  for _ in 0..most_laps {
+  for _ in 0..3 + moves_to_turn / max(count, 1) {
     var is_settled = true
     for turn in 0..count {
       at = if way is :clockwise { turn } else { count - 1 - turn }
@@ -86,7 +87,7 @@ pub fn Convoy.cleared(
 
     other = @berths[at]
     standing = try Step.of(way.moved(steps[at], if is_past_seam { -lap } else { 0 }))
-    spare = max(berth.spare, other.spare)
+    spare = if behind == 0 { max(berth.spare, other.spare) } else { berth.spare }
     if behind == 0 {
       step = way.farther(step, way.moved(standing, other.radius + berth.radius + spare))
     }

@@ -204,10 +204,11 @@ fn Model.side_of(self, step: Int) -> Int {
   4 * step.floor_div(@lap()) + @corners.count(corner => corner <= step.floor_mod(@lap())) - 1
 }
 
-// Whether the second marker is clear of the first, on its clockwise side. The model's scenes leave
-// room for those on opposite sides to pass.
-fn Model.is_ahead(self, a: Stand, a_step: Int, b: Stand, b_step: Int) -> Bool {
-  spare = a.spare + b.spare
+// Whether marker j is clear of marker i, on its clockwise side. The model's scenes leave room for
+// those on opposite sides to pass.
+fn Model.is_ahead(self, stands: [Stand], steps: [Int], i: Int, j: Int) -> Bool {
+  (a, a_step, b, b_step) = (stands[i], steps[i], stands[j], steps[j] + @lap() * Int(j < i))
+  spare = spare_between(stands, i, j)
   if b_step - a_step < a.radius + b.radius + spare { return false }
   if a.room == @scene.room_for(none) and b.room == a.room { return true }
 
@@ -224,6 +225,18 @@ fn Model.is_ahead(self, a: Stand, a_step: Int, b: Stand, b_step: Int) -> Bool {
   max(spaces[first.floor_mod(4)], spaces[last.floor_mod(4)]) >= F64(@scene.style.gap + spare)
 }
 
+// A marker needs no room to spare from one that's beyond another of at least its own size.
+fn spare_between(stands: [Stand], i: Int, j: Int) -> Int {
+  Stand { room, spare, .. } = if stands[i].spare > 0 { stands[i] } else { stands[j] }
+  if spare == 0 { return 0 }
+  between = if i < j { copy stands[i + 1..j] } else { stands[i + 1..] + stands[..j] }
+  if between.any(each => each.room.width >= room.width and each.room.height >= room.height) {
+    0
+  } else {
+    spare
+  }
+}
+
 // Whether all the markers fit with a new one, and still do if half of its spare room is used to
 // bring the others' limits toward it.
 fn Model.has_room_for(self, spot: Spot, stand: Stand) -> Bool {
@@ -238,16 +251,13 @@ fn Model.has_room_for(self, spot: Spot, stand: Stand) -> Bool {
   }
 
   half = stand.spare / 2
-  eased = Stand { ..stand, spare: stand.spare - half }
+  eased = others[..at] + [Stand { ..stand, spare: stand.spare - half }] + others[at..]
   behind = @pushed(others, others.map(each => each.low + half), true) else return false
   ahead = @pushed(others, others.map(each => each.high - half), false) else return false
-  var step = stand.low
-  for i, other in others {
-    while not @is_ahead(other, behind[i] - @lap() * Int(i >= at), eased, step) { step += 1 }
-  }
-
-  step <= stand.high and List.filled_by(others.size, i => i).all(i => {
-    @is_ahead(eased, step, others[i], ahead[i] + @lap() * Int(i < at))
+  indexes = List.filled_by(stands.size, i => i).filter(i => i != at)
+  List.filled_by(stand.high - stand.low + 1, n => stand.low + n).any(step => {
+    indexes.all(i => @is_ahead(eased, behind[..at] + [step] + behind[at..], i, at))
+      and indexes.all(i => @is_ahead(eased, ahead[..at] + [step] + ahead[at..], at, i))
   })
 }
 
@@ -364,7 +374,7 @@ fn Model.pushed(self, stands: [Stand], steps: [Int], is_clockwise: Bool) -> List
     is_settled = true
     for i, a in stands {
       for j, b in stands {
-        while i != j and not @is_ahead(a, pushed[i], b, pushed[j] + @lap() * Int(j < i)) {
+        while i != j and not @is_ahead(stands, pushed, i, j) {
           if is_clockwise { pushed[j] += 1 } else { pushed[i] -= 1 }
           if max(pushed[j] - steps[j], steps[i] - pushed[i]) > 3 * @lap() { return none }
           is_settled = false
@@ -432,6 +442,18 @@ test "targets are grouped and placed as the model says, frame after frame" (seed
 }
 
 test "targets with sizes are grouped, shrunk and placed as the model says" (seed: u32) {
+  expect_sizes_as_modeled(seed)
+}
+
+test "a marker gets into a full rim, if turning the others makes room at a corner" {
+  expect_sizes_as_modeled(1_627_083_320)
+}
+
+test "a marker needs no room to spare from one that a larger neighbor holds off" {
+  expect_sizes_as_modeled(208_199_060)
+}
+
+fn expect_sizes_as_modeled(seed: u32) {
   var rng = random.new(seed)
   var scene = random_scene(edit rng, true)
   scene.style.stickiness = rng.below(24)
