@@ -167,13 +167,11 @@ pub fn place(
     return Layout { markers: [marker_at(pixel, ranked, fits, viewport, style)], memory: Map() }
   }
 
-  groups = gather(ranked, openings, style, previous.memory, previous.size_memory)
+  var groups = gather(ranked, openings, style, previous.memory, previous.size_memory)
+  memory = replace(edit groups.memory, Map())
+  size_memory = groups.sizing?.memory else Map()
   sized = arrange_sized(groups, rim, viewport, style, blocked)
-  Layout {
-    markers: sized else arrange(groups, openings, viewport, style),
-    memory: groups.memory,
-    size_memory: groups.sizing?.memory else Map(),
-  }
+  Layout { markers: sized else arrange(groups, openings, viewport, style), memory, size_memory }
 }
 
 fn check_targets(targets: [Target]) fails Problem {
@@ -189,6 +187,7 @@ fn check_targets(targets: [Target]) fails Problem {
   }
 
   var ids = Set<Int>()
+  ids.reserve(targets.size)
   for done, target in targets {
     invariant are_valid(targets[..done])
 
@@ -210,15 +209,15 @@ fn rim_in(viewport: Rect, style: Style) -> Rim? {
 
 // Spreads the groups along the rim as plain squares, and then aims each one's arrow from where it
 // ended up.
-fn arrange(groups: Groups, openings: Openings, viewport: Rect, style: Style) -> List<Marker> {
+fn arrange(take groups: Groups, openings: Openings, viewport: Rect, style: Style) -> List<Marker> {
   spec rim = openings.rim
 
   proved require groups.is_sound(openings)
   proved require rim.track == track_in(viewport, style)
   proved require rim.radius == style.radius_for(style.largest_size())
 
-  claim result.size == groups.members.size
-  claim every i in 0..result.size { identical(result[i].members, groups.members[i]) }
+  claim result.size == (old groups).members.size
+  claim every i in 0..result.size { identical(result[i].members, (old groups).members[i]) }
   claim are_all_apart(result, style.gap)
   claim are_clockwise(result, viewport, style)
   claim every marker in result {
@@ -230,9 +229,10 @@ fn arrange(groups: Groups, openings: Openings, viewport: Rect, style: Style) -> 
 
   radii = groups.members.map(members => style.radius_for(style.size_for(members.size)))
   steps = groups.ring.spread(radii)
-  markers = List.filled_by(steps.size, i => {
-    marker_at(openings.rim.pixel_at(steps[i]), groups.members[i], false, viewport, style)
-  })
+  var markers = List<Marker>()
+  for at, members in take groups.members {
+    markers.push(marker_at(openings.rim.pixel_at(steps[at]), members, false, viewport, style))
+  }
 
   prove every j in 0..markers.size {
     every i in 0..j {
@@ -320,7 +320,13 @@ fn keep_their_gaps(markers: [Marker], gap: Length) -> Bool {
 }
 
 // The marker stands by a pixel of the rim. It only has its leader's size if that fits.
-fn marker_at(pixel: Pixel, members: [Target], fits: Bool, viewport: Rect, style: Style) -> Marker {
+fn marker_at(
+  pixel: Pixel,
+  take members: List<Target>,
+  fits: Bool,
+  viewport: Rect,
+  style: Style,
+) -> Marker {
   require members.size > 0
 
   leader = members[0]
@@ -337,7 +343,7 @@ fn marker_at(pixel: Pixel, members: [Target], fits: Bool, viewport: Rect, style:
     size,
     angle: leader.angle_from(center),
     distance: leader.distance_from(viewport),
-    members: copy members,
+    members,
     own_size,
     is_shrunk: leader.size is not none and not fits,
   }

@@ -50,6 +50,8 @@ pub fn gather(
   rim = openings.rim
   var ring = Ring.new(rim.length(), rim.radius), members = List<List<Target>>()
   var memory = Map<Int, Past>()
+  memory.reserve(ranked.size)
+
   has_sizes = ranked.any(target => target.size is not none)
   var sizing: Sizing? = if has_sizes { Sizing(openings, style, previous_sizes) } else { none }
 

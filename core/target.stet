@@ -39,7 +39,11 @@ pub fn rank_off_screen(targets: [Target], viewport: Rect) -> List<Target> {
   }
 
   var ranked = targets.filter(target => not target.is_visible_in(viewport))
-  ranked.sort_with((a, b) => a.outranks(b))
+
+  // The second sort keeps the first one's order in a tie. Its key can't overflow, as negating
+  // could.
+  ranked.sort_by_int(target => target.id)
+  ranked.sort_by_int(target => -1 - target.priority)
   ranked
 }
 

@@ -1,5 +1,5 @@
 // Places 100,000 targets around a 4K screen for a few frames, and prints how long a frame takes.
-import offscreen { Blocked, Layout, Rect, Target }
+import offscreen { Blocked, Extent, Layout, Rect, Target }
 import random
 
 const viewport = Rect { width: 3_840, height: 2_160 }
@@ -7,14 +7,17 @@ const frame_count = 10
 
 fn main() {
   blocked = List.filled_by(20, i => Blocked.area(Rect { x: 190 * i, width: 60, height: 40 }))
-  for count in [100, 1_000, 100_000] { pan_across(count, blocked) }
+  for has_labels in [false, true] {
+    for count in [100, 1_000, 100_000] { pan_across(count, has_labels, blocked) }
+  }
 }
 
-fn pan_across(count: Int, blocked: [Blocked]) {
+fn pan_across(count: Int, has_labels: Bool, blocked: [Blocked]) {
   var rng = random.new(1)
   var targets = List.filled_by(count, id => {
     (x, y) = (40_000.0 * (rng.float() - 0.5), 40_000.0 * (rng.float() - 0.5))
-    Target { id, x, y, priority: rng.below(10) }
+    size: Extent? = if has_labels { Extent { width: 80 + rng.below(80), height: 24 } } else { none }
+    Target { id, x, y, priority: rng.below(10), size }
   })
 
   var layout = Layout.empty()
@@ -25,8 +28,10 @@ fn pan_across(count: Int, blocked: [Blocked]) {
   }
 
   each_frame = (Clock.monotonic() - start) / frame_count
-  Console.print("{count} targets, {layout.markers.size} markers: {each_frame} a frame")
+  kind = if has_labels { "labels" } else { "targets" }
+  Console.print("{count} {kind}, {layout.markers.size} markers: {each_frame} a frame")
 
   off_screen = targets.count(target => not target.is_visible_in(viewport))
   if layout.markers.sum(marker => marker.members.size) != off_screen { panic("a target was lost") }
+  if layout.markers.all(marker => marker.is_shrunk) { panic("every marker shrank") }
 }
