@@ -14,7 +14,7 @@ import ./core/rim { Rim, apart_on_screen, clockwise_on_screen }
 import ./core/sizing { SizePast }
 import ./core/spacing { all_pairs_are_spaced }
 import ./core/style as styles
-import ./core/target as targeting { rank_off_screen }
+import ./core/target as targeting { is_ranked, rank_off_screen }
 
 pub type Blocked = blocking.Blocked
 pub type Coordinate = geometry.Coordinate
@@ -163,9 +163,11 @@ pub fn place(
   openings = Openings.new(rim, zones) else {
     // If the only opening is too tight for the rim's steps to land in, one marker takes everything.
     pixel = any_open_pixel(rim.track, zones) else fail :no_room
-    fits = fits_at(pixel, style.room_for(ranked[0].size), viewport, style, blocked)
-    return Layout { markers: [marker_at(pixel, ranked, fits, viewport, style)], memory: Map() }
+    return Layout { markers: arrange_one(pixel, ranked, viewport, style, blocked), memory: Map() }
   }
+
+  prove is_open(rim.pixel_at(openings.spot_near(0, 0, 0).anchor), rim.track, zones)
+  prove has_room(viewport, style, blocked)
 
   var groups = gather(ranked, openings, style, previous.memory, previous.size_memory)
   memory = replace(edit groups.memory, Map())
@@ -221,16 +223,25 @@ fn arrange(take groups: Groups, openings: Openings, viewport: Rect, style: Style
   claim are_all_apart(result, style.gap)
   claim are_clockwise(result, viewport, style)
   claim every marker in result {
-    marker.size == style.size_for(marker.members.size)
+    is_well_formed(marker, viewport, style)
+      and max(marker.width(), marker.height()) <= style.largest_size()
       and openings.has_center(marker.center)
-      and points_at_leader(marker)
-      and measures_to_leader(marker, viewport)
   }
 
   radii = groups.members.map(members => style.radius_for(style.size_for(members.size)))
   steps = groups.ring.spread(radii)
   var markers = List<Marker>()
   for at, members in take groups.members {
+    invariant markers.size == at and every i in 0..at {
+      identical(markers[i].members, (old groups).members[i])
+        and markers[i].center == rim.pixel_at(steps[i])
+        and markers[i].own_size is none
+        and style.radius_for(style.size_for(markers[i].members.size)) == radii[i]
+        and markers[i].size == style.size_for(markers[i].members.size)
+        and is_well_formed(markers[i], viewport, style)
+        and stands_by(markers[i], rim.pixel_at(steps[i]), viewport, style)
+    }
+
     markers.push(marker_at(openings.rim.pixel_at(steps[at]), members, false, viewport, style))
   }
 
@@ -245,19 +256,39 @@ fn arrange(take groups: Groups, openings: Openings, viewport: Rect, style: Style
     apart_on_screen(rim, steps[i], steps[j], radii[i] + radii[j])
   }
 
-  prove every k in 0..markers.size {
+  // The steps rise, and the last is less than a lap past the first.
+  prove every j in 0..steps.size {
+    every i in 0..j { 0 < steps[j] - steps[i] < rim.length() }
+  } by {
+    all_pairs_are_spaced(steps, radii, rim.length(), i, j)
+  }
+
+  proof listed_clockwise(markers, steps, rim, viewport, style)
+  markers
+}
+
+proof fn listed_clockwise(markers: [Marker], steps: [Int], rim: Rim, viewport: Rect, style: Style) {
+  require rim.track == track_in(viewport, style),
+    steps.size == markers.size,
+    rim.are_in_one_lap(steps)
+  require every i in 0..steps.size {
+    stands_by(markers[i], rim.pixel_at(steps[i]), viewport, style)
+  }
+
+  claim are_clockwise(markers, viewport, style)
+
+  footing = Footing { pixels: steps.map(step => rim.pixel_at(step)) }
+  prove every k in 0..steps.size {
     every j in 0..k {
       every i in 0..j {
-        rim.track.is_clockwise(markers[i].center, markers[j].center, markers[k].center)
+        rim.track.is_clockwise(footing.pixels[i], footing.pixels[j], footing.pixels[k])
       }
     }
   } by {
-    // The steps rise, and the last is less than a lap past the first.
-    all_pairs_are_spaced(steps, radii, rim.length(), i, k)
     clockwise_on_screen(rim, steps[i], steps[j], steps[k])
   }
 
-  markers
+  prove stand_in_order(markers, footing.pixels, viewport, style)
 }
 
 // Arranges the groups at their own sizes, or returns none if no target has one. The search for
@@ -270,33 +301,98 @@ fn arrange_sized(
   style: Style,
   blocked: [Blocked],
 ) -> List<Marker>? {
-  stands = (try groups.sizing).spread(groups.members)
-  steps = stands.map(stand => stand.step)
-  if not rim.is_one_lap(steps) { return none }
+  proved require rim.track == track_in(viewport, style), groups.is_complete()
 
-  for at, stand in stands {
-    room = style.room_for(if stand.is_shrunk { none } else { groups.members[at][0].size })
-    if not fits_at(rim.pixel_at(stand.step), room, viewport, style, blocked) { return none }
+  claim if result is some(markers) {
+    markers.size == groups.members.size
+      and every i in 0..markers.size { identical(markers[i].members, groups.members[i]) }
   }
 
-  markers = List.filled_by(stands.size, at => {
-    marker_at(
-      rim.pixel_at(steps[at]),
-      groups.members[at],
-      not stands[at].is_shrunk,
-      viewport,
-      style,
-    )
-  })
+  claim if result is some(markers) { keep_the_rules(markers, viewport, style, blocked) }
 
-  if keep_their_gaps(markers, style.gap) { markers } else { none }
+  (steps, shrunk) = (try groups.sizing).spread(groups.members)
+  if not rim.is_one_lap(steps) { return none }
+
+  var markers = List<Marker>()
+  for at, members in groups.members {
+    invariant markers.size == at and are_all_apart(markers, style.gap)
+    invariant every i in 0..at {
+      identical(markers[i].members, groups.members[i])
+        and is_well_formed(markers[i], viewport, style)
+        and avoids_all(markers[i], blocked, viewport, style)
+        and stands_by(markers[i], rim.pixel_at(steps[i]), viewport, style)
+    }
+
+    marker =
+      try checked_marker(rim.pixel_at(steps[at]), members, not shrunk[at], viewport, style, blocked)
+    if not markers.all(other => keeps_gap(other, marker, style.gap)) { return none }
+    markers.push(marker)
+  }
+
+  proof listed_clockwise(markers, steps, rim, viewport, style)
+  markers
 }
 
-// Whether a marker that stands by a pixel of the rim keeps its margin, and avoids what's blocked.
-fn fits_at(pixel: Pixel, size: Extent, viewport: Rect, style: Style, blocked: [Blocked]) -> Bool {
+// Puts every target in one marker, by a pixel where a plain one has room.
+fn arrange_one(
+  pixel: Pixel,
+  members: [Target],
+  viewport: Rect,
+  style: Style,
+  blocked: [Blocked],
+) -> List<Marker> {
+  proved require members.size > 0, is_ranked(members), is_on_rim(pixel, viewport, style)
+  proved require every each in blocked {
+    avoids(pixel, style.largest_size(), each, viewport, style)
+  }
+
+  claim result.size == 1 and identical(result[0].members, members)
+  claim keep_the_rules(result, viewport, style, blocked)
+
+  full = checked_marker(pixel, members, true, viewport, style, blocked)
+  markers: List<Marker> = [full else marker_at(pixel, copy members, false, viewport, style)]
+
+  spec footing = Footing { pixels: [pixel] }
+  prove stand_in_order(markers, footing.pixels, viewport, style)
+  markers
+}
+
+// Returns the marker that stands by a pixel, if its room keeps the margin and avoids what's
+// blocked.
+fn checked_marker(
+  pixel: Pixel,
+  members: [Target],
+  is_full: Bool,
+  viewport: Rect,
+  style: Style,
+  blocked: [Blocked],
+) -> Marker? {
+  proved require members.size > 0, is_ranked(members), is_on_rim(pixel, viewport, style)
+
+  claim if result is some(marker) {
+    identical(marker.members, members)
+      and is_well_formed(marker, viewport, style)
+      and stands_by(marker, pixel, viewport, style)
+      and avoids_all(marker, blocked, viewport, style)
+  }
+
+  room = style.room_for(if is_full { members[0].size } else { none })
+  center = moved_inward(pixel, room, viewport, style)
+  if not (can_hold(viewport, room, style)
+      and is_unblocked(center, room, blocked, viewport, style)) {
+    return none
+  }
+
+  prove every each in blocked {
+    rect_avoids(center, room.width, room.height, each, viewport, style)
+  }
+
+  marker_at(pixel, copy members, is_full, viewport, style)
+}
+
+fn can_hold(viewport: Rect, size: Extent, style: Style) -> Bool {
   size.width.round_up(2) + 2 * style.margin <= viewport.width
     and size.height.round_up(2) + 2 * style.margin <= viewport.height
-    and is_unblocked(moved_inward(pixel, size, viewport, style), size, blocked, viewport, style)
 }
 
 fn moved_inward(pixel: Pixel, size: Extent, viewport: Rect, style: Style) -> Pixel {
@@ -307,31 +403,42 @@ fn moved_inward(pixel: Pixel, size: Extent, viewport: Rect, style: Style) -> Pix
   }
 }
 
-fn keep_their_gaps(markers: [Marker], gap: Length) -> Bool {
-  for at, a in markers {
-    for b in markers[..at] {
-      is_beside = 2 * (a.center.x - b.center.x).abs() >= a.width() + b.width() + 2 * gap
-      is_above = 2 * (a.center.y - b.center.y).abs() >= a.height() + b.height() + 2 * gap
-      if not (is_beside or is_above) { return false }
-    }
-  }
+fn keeps_gap(a: Marker, b: Marker, gap: Length) -> Bool {
+  claim result == is_apart(a, b, gap)
 
-  true
+  is_clear_on_axis(a.center.x, a.width(), b.center.x, b.width(), gap)
+    or is_clear_on_axis(a.center.y, a.height(), b.center.y, b.height(), gap)
 }
 
-// The marker stands by a pixel of the rim. It only has its leader's size if that fits.
+fn is_clear_on_axis(a: Int, a_size: Int, b: Int, b_size: Int, gap: Length) -> Bool {
+  2 * (i128(max(a, b)) - min(a, b)) >= i128(a_size) + b_size + 2 * gap
+}
+
+// The marker stands by a pixel of the rim. Unless it's full, it's a plain square.
 fn marker_at(
   pixel: Pixel,
   take members: List<Target>,
-  fits: Bool,
+  is_full: Bool,
   viewport: Rect,
   style: Style,
 ) -> Marker {
   require members.size > 0
+  proved require is_ranked(members), is_on_rim(pixel, viewport, style)
+  proved require not is_full or can_hold(viewport, style.room_for(members[0].size), style)
+
+  claim identical(result.members, old members)
+  claim stands_by(result, pixel, viewport, style)
+  claim is_well_formed(result, viewport, style)
+  claim result.is_shrunk == (not is_full and result.members[0].size is not none)
+  claim if not is_full {
+    result.center == pixel
+      and result.own_size is none
+      and result.size == style.size_for(result.members.size)
+  }
 
   leader = members[0]
   var center = pixel, size = style.size_for(members.size), own_size: Extent? = none
-  if fits and leader.size is some(asked) {
+  if is_full and leader.size is some(asked) {
     own = if members.size > 1 { asked.at_least(style.group_size) } else { asked }
     center = moved_inward(pixel, own, viewport, style)
     size = min(own.width, own.height)
@@ -345,7 +452,7 @@ fn marker_at(
     distance: leader.distance_from(viewport),
     members,
     own_size,
-    is_shrunk: leader.size is not none and not fits,
+    is_shrunk: leader.size is not none and not is_full,
   }
 }
 
@@ -388,6 +495,28 @@ spec fn track_in(viewport: Rect, style: Style) -> Bounds {
 
 pub spec fn is_on_rim(center: Pixel, viewport: Rect, style: Style) -> Bool {
   track_in(viewport, style).has_on_edge(center)
+}
+
+// The rules that a marker has to keep, whatever else is on the screen.
+spec fn is_well_formed(marker: Marker, viewport: Rect, style: Style) -> Bool {
+  has_right_size(marker, style)
+    and is_inside(marker, viewport, style.margin)
+    and stands_on_rim(marker, viewport, style)
+    and points_at_leader(marker)
+    and measures_to_leader(marker, viewport)
+}
+
+spec fn keep_the_rules(
+  markers: [Marker],
+  viewport: Rect,
+  style: Style,
+  blocked: [Blocked],
+) -> Bool {
+  are_all_apart(markers, style.gap)
+    and are_clockwise(markers, viewport, style)
+    and every marker in markers {
+      is_well_formed(marker, viewport, style) and avoids_all(marker, blocked, viewport, style)
+    }
 }
 
 pub spec fn has_right_size(marker: Marker, style: Style) -> Bool {

@@ -133,10 +133,10 @@ fn Convoy.meet(self, wishes: [Step], take least: List<Step>, most: [Step]) -> Li
 
   claim result.size == @berths.size
 
-  apart = List.filled_by(wishes.size, i => most[i] - least[i])
-  farthest = apart.max() else 0
-  var too_short = List.filled(wishes.size, 0)
-  var too_long = apart.map(steps => if steps > 0 { farthest + 1 } else { 0 })
+  farthest = List.filled_by(wishes.size, i => Offset(most[i] - least[i] + 1)).max() else 0
+  var too_short = List.filled(wishes.size, Offset(0))
+  var too_long =
+    List.filled_by(wishes.size, i => Offset(if most[i] > least[i] { farthest } else { 0 }))
 
   for at in 0..wishes.size {
     while too_long[at] - too_short[at] > 1 {

@@ -46,6 +46,8 @@ pub fn Course.zone_for(self, room: Extent, zone: Bounds) -> Bounds {
 
 // Moves a zone's near edge, on an axis where the track runs from `start` to `end`.
 fn widened(edge: Offset, start: Offset, end: Offset, overhang: Length) -> Offset {
+  proved require start.abs() <= 1 << 34
+
   if edge >= end {
     edge
   } else if edge - overhang < start + overhang {

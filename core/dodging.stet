@@ -29,6 +29,8 @@ pub fn dodge(
 ) -> Dodge? {
   require 0 <= anchor < openings.rim.length()
 
+  claim if result is some(found) { found.spot.is_below(1 << 38) }
+
   if not course.holds(room) { return none }
   Style { max_slide, stickiness, .. } = course.style
   (lap, reach) = (openings.rim.length(), reach_of(room))
@@ -63,6 +65,8 @@ fn openings_near(
   steps: Int,
 ) -> Openings? {
   require 0 <= anchor < openings.rim.length(), 0 <= steps <= 1 << 34
+
+  claim if result is some(own) { own.rim == openings.rim }
 
   // No step is more than three pixels.
   pixel = openings.rim.pixel_at(anchor)

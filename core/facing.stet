@@ -22,7 +22,11 @@ pub fn fenced(take convoy: Convoy, at: Int, take free: List<Berth>) -> Convoy? {
   course = convoy.course
   var meetings = List<Meeting>()
   for other in 0..free.size {
+    invariant every meeting in meetings { 0 <= meeting.other < free.size }
+
     for is_across in [true, false] {
+      invariant every meeting in meetings { 0 <= meeting.other < free.size }
+
       if other == at { continue }
       (own, theirs) = (convoy.berths[at], convoy.berths[other])
       (own_side, other_side) = sides_to_keep(course, own, theirs, is_across) else continue
@@ -78,6 +82,8 @@ fn sides_to_keep(course: Course, a: Berth, b: Berth, is_across: Bool) -> (Straig
 
 // Cuts a marker's limits so that it can't slide as far as the opposite side.
 fn kept_to(course: Course, berth: Berth, side: Straight) -> Berth? {
+  proved require side.start.abs() <= (1 << 38) + (1 << 33)
+
   before = course.rim.side_at(side.start - 1)
   after = course.rim.side_at(side.end())
   (try berth.limited(before.start + 1, :counterclockwise)).limited(after.end() - 1, :clockwise)

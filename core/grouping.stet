@@ -23,9 +23,14 @@ pub data Groups { ring: Ring, sizing: Sizing?, members: List<List<Target>>, memo
 pub spec fn Groups.is_sound(self, openings: Openings) -> Bool {
   @ring.length == openings.rim.length()
     and @ring.radius == openings.rim.radius
-    and @members.size == @ring.spots.size
-    and are_in_step(@ring, @sizing)
     and (every spot in @ring.spots { openings.allows(spot) })
+    and @is_complete()
+}
+
+// Each marker has its members, in order, and its place in the sizing.
+pub spec fn Groups.is_complete(self) -> Bool {
+  @members.size == @ring.spots.size
+    and are_in_step(@ring, @sizing)
     and every group in @members { group.size > 0 and is_ranked(group) }
 }
 
@@ -66,6 +71,7 @@ pub fn gather(
   for done, target in ranked {
     invariant ring.length == rim.length() and ring.radius == rim.radius
     invariant members.size == ring.spots.size and are_in_step(ring, sizing)
+    invariant sizing is none or sizing?.openings.rim == rim
     invariant leaders.size == ring.spots.size and are_in_order(leaders, rim)
     invariant every leader in leaders { ring.spots.has(leader.spot) }
     invariant every _, leader in homes { ring.spots.has(leader.spot) }
@@ -152,6 +158,7 @@ fn seat(
     candidate.spot.low <= candidate.spot.high
 
   proved require are_in_order(leaders, rim), 0 <= candidate.aim < rim.length()
+  proved require can_try(ring, sizing, candidate.spot)
 
   // A marker is never added within the merge distance of another.
   claim if result is :leads(_) {
@@ -196,7 +203,14 @@ fn seat(
   :leads(admit(edit ring, edit sizing, target, candidate.spot, spare) else return :joins(host))
 }
 
+spec fn can_try(ring: Ring, sizing: Sizing?, spot: Spot) -> Bool {
+  are_in_step(ring, sizing)
+    and if sizing is some(sized) { 0 <= spot.anchor < sized.openings.rim.length() } else { true }
+}
+
 fn admit(edit ring: Ring, edit sizing: Sizing?, target: Target, spot: Spot, spare: Length) -> Int? {
+  proved require can_try(ring, sizing, spot)
+
   if edit sizing is some(sized) { return sized.admit(edit ring, target, spot, spare) }
   ring.admit(spot, spare)
 }

@@ -149,8 +149,12 @@ pub data Spot {
   high: Offset,
 }
 
-pub fn Spot.shifted(self, steps: Offset) -> Spot {
-  require [@anchor, @low, @high, steps].all(each => -(1 << 39) <= each <= 1 << 39)
+pub spec fn Spot.is_below(self, limit: Int) -> Bool {
+  @anchor.abs() <= limit and @low.abs() <= limit and @high.abs() <= limit
+}
+
+pub fn Spot.shifted(self, steps: Int) -> Spot {
+  proved require @is_below(1 << 39), steps.abs() <= 1 << 39
 
   Spot { ..self, anchor: @anchor + steps, low: @low + steps, high: @high + steps }
 }

@@ -47,7 +47,7 @@ fn Leg.steps_between(self, low: Int, high: Int, first: Int) -> Span {
 }
 
 pub type Rim { pub readonly track: Bounds, pub readonly radius: Length }
-  claim @radius >= 1
+  claim @radius >= 1 and @track.left.abs() <= 1 << 33 and @track.top.abs() <= 1 << 33
   claim 2 * @radius <= @track.right - @track.left < 1 << 31
   claim 2 * @radius <= @track.bottom - @track.top < 1 << 31
 
@@ -164,11 +164,22 @@ pub fn Rim.distance(self, a: Offset, b: Offset) -> Int {
 // the largest rim.
 pub type Step = Int where -(1 << 38) <= it <= 1 << 38
 
-// Whether the steps all have pixels, and rise through less than a lap.
-pub fn Rim.is_one_lap(self, steps: [Step]) -> Bool {
+// The steps all have pixels, and rise through less than a lap.
+pub spec fn Rim.are_in_one_lap(self, steps: [Int]) -> Bool {
+  every j in 0..steps.size {
+    -@length() <= steps[j] < 2 * @length()
+      and every i in 0..j { 0 < steps[j] - steps[i] < @length() }
+  }
+}
+
+pub fn Rim.is_one_lap(self, steps: [Int]) -> Bool {
+  claim if result { @are_in_one_lap(steps) }
+
   for at, step in steps {
-    if not (-@length() <= step < min(2 * @length(), steps[0] + @length())) { return false }
-    if at > 0 and step <= steps[at - 1] { return false }
+    invariant @are_in_one_lap(steps[..at])
+
+    if not (-@length() <= step < 2 * @length()) { return false }
+    if at > 0 and not (steps[at - 1] < step < steps[0] + @length()) { return false }
   }
 
   true
@@ -181,7 +192,7 @@ pub fn Way.reversed(self) -> Way {
 }
 
 pub fn Way.moved(self, from: Int, amount: Offset) -> Int {
-  require -(1 << 42) <= from <= 1 << 42
+  require -(1 << 60) <= from <= 1 << 60
 
   if self is :clockwise { from + amount } else { from - amount }
 }
@@ -208,6 +219,8 @@ pub fn Rim.side_at(self, step: Int) -> Straight {
 
 // Of the sides that run across, or of those that run down, returns the one that's nearest a step.
 pub fn Rim.side_near(self, step: Step, is_across: Bool) -> Straight {
+  claim step - (1 << 33) <= result.start <= step + (1 << 33)
+
   side = @side_at(step)
   if side.is_across == is_across { return side }
   @side_at(if step - side.start < side.end() - step { side.start - 1 } else { side.end() })

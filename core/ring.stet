@@ -73,7 +73,7 @@ pub fn Ring.admit(edit self, spot: Spot, spare: Length) -> Int? {
   at
 }
 
-pub fn Ring.has_room(self, at: Int, spot: Spot, spare: Length) -> Bool {
+fn Ring.has_room(self, at: Int, spot: Spot, spare: Length) -> Bool {
   require 0 <= at <= @spots.size
 
   claim if result { (@spots.size + 1) * 2 * @radius <= @length }

@@ -20,7 +20,7 @@ pub data SizePast { shrunk_by: Cause?, way_out: WayOut, bearing: Step }
 // The maps' keys are targets' ids.
 pub type Sizing {
   course: Course,
-  openings: Openings,
+  pub readonly openings: Openings,
   packing: Packing,
   previous: Map<Int, SizePast>,
   pub readonly memory: Map<Int, SizePast>,
@@ -36,6 +36,18 @@ pub fn Sizing.count(self) -> Int { @packing.count() }
 // Adds a marker and returns its index, if it fits at its own size or else as a plain square. It
 // goes in the ring too, which keeps the markers' order and a plain square's room for each.
 pub fn Sizing.admit(edit self, edit ring: Ring, target: Target, spot: Spot, spare: Length) -> Int? {
+  proved require @count() == ring.spots.size, 0 <= spot.anchor < @openings.rim.length()
+
+  claim @count() == ring.spots.size and @openings.rim == old @openings.rim
+  claim if old ring.spots.size == 0 and spot.low <= spot.high { result is not none }
+  claim ring.length == old ring.length and ring.radius == old ring.radius
+  claim if result is some(at) {
+    0 <= at <= old ring.spots.size
+      and ring.spots == (old ring.spots)[..at] + [spot] + (old ring.spots)[at..]
+  } else {
+    ring.spots == old ring.spots
+  }
+
   style = @course.style
   room = style.room_for(target.size)
   past = @previous.get(target.id)
@@ -70,6 +82,10 @@ fn Sizing.at_full_size(
   past: SizePast?,
   edit now: SizePast,
 ) -> Packing? {
+  proved require @count() == ring.spots.size, 0 <= spot.anchor < @openings.rim.length()
+
+  claim if result is some(packing) { packing.count() == @count() + 1 }
+
   stickiness = @course.style.stickiness
   needed = if past is some(was) and @is_held_small(room, was) { stickiness } else { spare }
   found = dodge(@course, @openings, room, spot.anchor, past?.way_out)
@@ -91,10 +107,10 @@ fn Sizing.at_full_size(
 // With little or no merge distance, two markers can change places without merging. One that only
 // fits on one side of the other waits to grow until a short step back wouldn't swap them again.
 fn Sizing.is_passing(self, ring: Ring, spot: Spot, spare: Length) -> Bool {
-  rim = @course.rim
-  aim = rim.wrap(spot.anchor - spot.detour)
+  lap = @course.rim.length()
   ring.spots.any(other => {
-    rim.distance(aim, rim.wrap(other.anchor - other.detour)) < min(spare, 2 * bearing_lag)
+    ahead = ((other.anchor - other.detour) - (spot.anchor - spot.detour)).floor_mod(lap)
+    min(ahead, lap - ahead) < min(spare, 2 * bearing_lag)
   })
 }
 
@@ -111,13 +127,17 @@ fn Sizing.is_held_small(self, room: Extent, past: SizePast) -> Bool {
 
 // Drags a marker's bearing along behind it. Then a short step back doesn't change which way it
 // passes a marker that faces it, which could take the room that another has just been given.
-fn Sizing.bearing_toward(self, anchor: Offset, past: SizePast?) -> Step {
+fn Sizing.bearing_toward(self, anchor: Step, past: SizePast?) -> Step {
+  proved require 0 <= anchor < @openings.rim.length()
+
   lap = @course.rim.length()
   behind = ((past?.bearing else anchor) - anchor + lap / 2).floor_mod(lap) - lap / 2
   anchor + behind.clamp(-bearing_lag, bearing_lag)
 }
 
 fn Sizing.berth_at(self, spot: Spot, room: Extent, now: SizePast) -> Berth {
+  proved require spot.is_below(1 << 38)
+
   bearing = if spot.detour == 0 { now.bearing } else { spot.anchor }
   Berth {
     room,
@@ -130,14 +150,12 @@ fn Sizing.berth_at(self, spot: Spot, room: Extent, now: SizePast) -> Berth {
   }
 }
 
-pub data Stand { step: Step, is_shrunk: Bool }
+// Returns each marker's final step, and whether it's shrunk. Two plain squares may close up to the
+// sizes that they turned out to have, and any other marker keeps its whole room.
+pub fn Sizing.spread(self, groups: [List<Target>]) -> (List<Int>, List<Bool>) {
+  proved require groups.size == @count(), every members in groups { members.size > 0 }
 
-// Returns where each group's marker ends up. Two plain squares may close up to the sizes that they
-// turned out to have, and any other marker keeps its whole room.
-pub fn Sizing.spread(self, groups: [List<Target>]) -> List<Stand> {
-  require groups.size == @count()
-
-  claim result.size == groups.size
+  claim result.0.size == groups.size and result.1.size == groups.size
 
   style = @course.style
   var convoy = copy @packing.convoy
@@ -148,8 +166,5 @@ pub fn Sizing.spread(self, groups: [List<Target>]) -> List<Stand> {
   }
 
   steps = convoy.spread(@packing.earliest)
-  List.filled_by(steps.size, at => Stand {
-    step: steps[at],
-    is_shrunk: convoy.berths[at].is_shrunk,
-  })
+  (steps.map(step => Int(step)), convoy.berths.map(berth => berth.is_shrunk))
 }
