@@ -166,6 +166,7 @@ pub fn place(
     return Layout { markers: arrange_one(pixel, ranked, viewport, style, blocked), memory: Map() }
   }
 
+  // Any open step shows that there's room.
   prove is_open(rim.pixel_at(openings.spot_near(0, 0, 0).anchor), rim.track, zones)
   prove has_room(viewport, style, blocked)
 
@@ -288,6 +289,7 @@ proof fn listed_clockwise(markers: [Marker], steps: [Int], rim: Rim, viewport: R
     clockwise_on_screen(rim, steps[i], steps[j], steps[k])
   }
 
+  // So these pixels are the ones that the claim says there are.
   prove stand_in_order(markers, footing.pixels, viewport, style)
 }
 

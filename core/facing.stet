@@ -25,8 +25,6 @@ pub fn fenced(take convoy: Convoy, at: Int, take free: List<Berth>) -> Convoy? {
     invariant every meeting in meetings { 0 <= meeting.other < free.size }
 
     for is_across in [true, false] {
-      invariant every meeting in meetings { 0 <= meeting.other < free.size }
-
       if other == at { continue }
       (own, theirs) = (convoy.berths[at], convoy.berths[other])
       (own_side, other_side) = sides_to_keep(course, own, theirs, is_across) else continue
