@@ -1,5 +1,6 @@
 // Examples of markers that have sizes of their own.
 
+import math { tau }
 import offscreen { Blocked, Extent, Layout, Marker, Pixel, Rect, Stretch, Style, Target, place }
 
 const screen = Rect { width: 800, height: 600 }
@@ -235,5 +236,20 @@ test "a marker doesn't flicker as it changes places with a neighbor" {
     targets = targets_at([(400, -5_180, none), (400 + 20 * (x - 400), -5_180, label)])
     layout = place(targets, screen, Style { merge_distance: 0 }, [toolbar], layout)
     expect layout.markers.size == 2 and layout.markers.count(marker => marker.is_shrunk) == shrunk
+  }
+}
+
+test "a lone marker goes around the corners without leaping" {
+  size = each(label, Extent.square(64), Extent { width: 401, height: 333 })
+  centers = List.filled_by(4_001, i => {
+    turn = tau * F64(i) / 4_000.0
+    target = Target { id: 0, x: 400.0 + 900.0 * turn.cos(), y: 300.0 + 900.0 * turn.sin(), size }
+    marker = place([target], screen).markers[0]
+    expect not marker.is_shrunk
+    marker.center
+  })
+
+  for i in 1..centers.size {
+    expect (centers[i].x - centers[i - 1].x).abs() + (centers[i].y - centers[i - 1].y).abs() <= 4
   }
 }
