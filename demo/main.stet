@@ -2,7 +2,7 @@
 // its frames as one SVG picture.
 import markup
 import math { tau }
-import offscreen { Blocked, Layout, Marker, Rect, Target }
+import offscreen { Blocked, Extent, Layout, Marker, Rect, Target }
 
 const viewport = Rect { width: 720, height: 480 }
 const toolbar = Rect { x: 250, y: 0, width: 220, height: 44 }
@@ -10,22 +10,24 @@ const minimap = Rect { x: 580, y: 370, width: 140, height: 110 }
 const frame_count = 240
 const frames_per_shot = 40
 const border = 20
+const name_label = Extent { width: 120, height: 24 }
+const quest = Extent { width: 64, height: 64 }
 
-data Place { name: Text, x: F64, y: F64, priority: Int }
+data Place { name: Text, x: F64, y: F64, priority: Int, size: Extent? = none }
 
 // A place's index is its target's id.
 const places: List<Place> = [
-  Place { name: "Castle", x: 300.0, y: -520.0, priority: 3 },
-  Place { name: "Bakery", x: 390.0, y: -560.0, priority: 0 },
+  Place { name: "Castle", x: 300.0, y: -520.0, priority: 3, size: quest },
+  Place { name: "Bakery", x: 390.0, y: -560.0, priority: 0, size: name_label },
   Place { name: "Well", x: 240.0, y: -600.0, priority: 0 },
-  Place { name: "Harbor", x: 1_050.0, y: 420.0, priority: 2 },
-  Place { name: "Lighthouse", x: 1_300.0, y: 620.0, priority: 1 },
-  Place { name: "Ferry", x: 980.0, y: 560.0, priority: 0 },
-  Place { name: "Mill", x: -260.0, y: 200.0, priority: 1 },
-  Place { name: "Orchard", x: -420.0, y: 290.0, priority: 0 },
+  Place { name: "Harbor", x: 1_050.0, y: 420.0, priority: 2, size: name_label },
+  Place { name: "Lighthouse", x: 1_300.0, y: 620.0, priority: 1, size: name_label },
+  Place { name: "Ferry", x: 980.0, y: 560.0, priority: 0, size: name_label },
+  Place { name: "Mill", x: -260.0, y: 200.0, priority: 1, size: name_label },
+  Place { name: "Orchard", x: -420.0, y: 290.0, priority: 0, size: name_label },
   Place { name: "Tower", x: -700.0, y: -500.0, priority: 2 },
   Place { name: "Inn", x: 380.0, y: 250.0, priority: 1 },
-  Place { name: "Quarry", x: 200.0, y: 900.0, priority: 0 },
+  Place { name: "Quarry", x: 200.0, y: 900.0, priority: 0, size: name_label },
 ]
 
 fn main() {
@@ -52,7 +54,13 @@ fn targets_in_frame(frame: Int) -> List<Target> {
   (camera_x, camera_y) = (480.0 * turn.sin(), 380.0 * turn.cos() - 260.0)
   List.filled_by(places.size, id => {
     place = places[id]
-    Target { id, x: place.x - camera_x, y: place.y - camera_y, priority: place.priority }
+    Target {
+      id,
+      x: place.x - camera_x,
+      y: place.y - camera_y,
+      priority: place.priority,
+      size: place.size,
+    }
   })
 }
 
@@ -77,19 +85,50 @@ fn draw_place(target: Target) -> Html {
     """
 }
 
-// The arrow stays inside the marker's square whichever way it turns. A lone marker shows its
-// place's initial, and a group shows how many it holds.
 fn draw_marker(marker: Marker) -> Html {
   name = places[marker.leader().id].name
-  count = marker.members.size
-  label: Text = if count == 1 { name.first_bytes(1) } else { "{count}" }
-  color = if count == 1 { "#b5452f" } else { "#28527a" }
-  tip = marker.size / 2
+  color = if marker.is_shrunk {
+    "#6b6b6b"
+  } else if marker.members.size == 1 {
+    "#b5452f"
+  } else {
+    "#28527a"
+  }
+
+  note = if marker.is_shrunk { " (shrunk)" } else { "" }
+  body = if marker.width() > marker.height() {
+    draw_label(marker, name)
+  } else {
+    draw_icon(marker, name)
+  }
+
   """
     <g transform="translate({marker.center.x} {marker.center.y})" fill="{color}">
-    <title>{name}, {marker.distance.round()} pixels away</title>
+    <title>{name}, {marker.distance.round()} pixels away{note}</title>
+    {body}</g>
+    """
+}
+
+// The arrow stays inside the marker's square whichever way it turns. A lone marker shows its
+// place's initial, and a group shows how many it holds.
+fn draw_icon(marker: Marker, name: Str) -> Html {
+  count = marker.members.size
+  label: Text = if count == 1 { name.first_bytes(1) } else { "{count}" }
+  tip = marker.size / 2
+  """
     <polygon points="{tip},0 {tip - 8},-6 {tip - 8},6" transform="rotate({marker.angle.to_degrees().to_fixed(1)})"/>
-    <circle r="{tip - 5}"/><text y="4" fill="white">{label}</text></g>
+    <circle r="{tip - 5}"/><text y="4" fill="white">{label}</text>
+    """
+}
+
+// A label has its arrow at its left end, and says how many more places it holds.
+fn draw_label(marker: Marker, name: Str) -> Html {
+  (width, height, others) = (marker.width(), marker.height(), marker.members.size - 1)
+  label: Text = if others == 0 { name } else { "{name} +{others}" }
+  """
+    <rect x="{-width / 2}" y="{-height / 2}" width="{width}" height="{height}" rx="12"/>
+    <polygon points="8,0 -6,-5 -6,5" fill="white" transform="translate({14 - width / 2} 0) rotate({marker.angle.to_degrees().to_fixed(1)})"/>
+    <text x="8" y="4" fill="white">{label}</text>
     """
 }
 

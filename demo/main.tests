@@ -7,4 +7,8 @@ test "the demo draws six frames, with a marker for the castle" {
   expect code == 0 and picture.starts_with("<svg ") and picture.ends_with("</svg>\n")
   expect picture.count(">Toolbar<") == 6
   expect picture.contains("<title>Castle, 640 pixels away</title>")
+
+  // It has a label, the castle's large marker, and one that had to shrink.
+  expect picture.contains(`width="120" height="24"`) and picture.contains(`<circle r="27"/>`)
+  expect picture.contains("(shrunk)</title>")
 }
