@@ -2,6 +2,12 @@
 
 ## Open questions about the spec
 - **Does "compile unchanged" cover a pattern that lists every field?** Stet refuses `Target { id, x, y, priority } = target` once a `Target` has another field, and the same goes for a `Marker`. Such a pattern needs a `..`. Building either record, and reading its fields, compile as before.
+- **Is it enough that sizes are steady for a small movement?** Rule 5 holds with any sizes. But a longer step back, of two pixels along the rim, undid about 1 change in 15,000 in random scenes with sizes. Mostly a more important marker hops and takes the room back, which I took to be importance winning.
+  - Two markers are too large to pass on opposite sides, and one is pushed around a corner.
+  - `merge_distance` is under 6, so two markers change places without merging.
+  - `max_slide` is in the hundreds or more, and the rim is full. All the markers may then turn far around the rim to fit one more, and jump when that changes.
+  - About once in a million, it happened to a single marker among blocked areas. It seems to be a target that crosses into another opening.
+- **Does a sized marker keep all of its room when markers give way?** It does, so two labels down a side stand 40 apart, and don't move when one becomes a group. Plain squares still close up to their actual sizes.
 
 ## Rules that must always hold
 1. Each off-screen target belongs to exactly one marker, and a visible target to none.
@@ -32,7 +38,10 @@
 - A member is drawn to a leader from outside its old group, such as one that its own leader has just joined, by only half of `stickiness`. Whether it joins that one or gets its own marker, it takes a move of the other half to undo that.
 - A target's history ends when it's visible or left out for a frame.
 - Duplicate ids and positions that aren't finite are refused even for visible targets.
-- A sized marker stands where a plain one would, moved inward by the fewest whole pixels that keep its margin.
-- To clear a blocked area, a sized marker may go up to half its longer side beyond where a plain one would stand, in the same opening.
-- A marker that can't have its own size takes the plain square, and only merges for want of room if that doesn't fit either.
-- A marker that neighbors made shrink only grows back with `stickiness` to spare from them.
+- A size that's within the style's larger size both ways is never shrunk, since the plain square takes the same room.
+- A marker's center is a whole pixel, so an odd width or height that exactly fills the space inside the margin is shrunk.
+- A member that splits off needs the same room to spare for its own size as for the split. Otherwise it splits off shrunk.
+- A marker that a blocked area made shrink grows back as soon as the area leaves room for it. If it's the target that moves, it has to come `stickiness` inside the marker's reach, and have that much to spare from neighbors.
+- A sized marker sticks to its end of an area that only blocks it, too. If that end goes out of reach, it shrinks unless the other is `stickiness` inside its reach.
+- Where two markers are too large to pass on opposite sides, they keep the order of their targets, and swap a few pixels after those cross. They won't take the other order to find room, and less important markers can't push either past the point where they'd meet, or around to the far side.
+- A marker doesn't grow back within 6 pixels of changing places with another.

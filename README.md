@@ -33,23 +33,23 @@ camera 200: 2 at (774, 172), -50 degrees toward 1
 camera 200: 1 at (26, 300), 180 degrees toward 3
 ```
 
-[demo/main.stet](demo/main.stet) draws its markers as SVG. To see them, run `stet build demo/main.stet -o tmp/demo && tmp/demo > tmp/demo.svg`, and open that file.
+[demo/main.stet](demo/main.stet) draws its markers as SVG, with name labels, a large marker, and shrunk ones in gray. To see them, run `stet build demo/main.stet -o tmp/demo && tmp/demo > tmp/demo.svg`, and open that file.
 
 ## What you pass
 `place(targets, viewport, style, blocked, previous)` needs only the first two. Everything is in the screen's pixels, with y growing downward. Targets' positions are floats, and the rest are whole numbers.
 
-- **A `Target`** has an `id` that stays the same between frames, `x`, `y` and a `priority`. A higher priority is more important, and a tie goes to the lower id.
+- **A `Target`** has an `id` that stays the same between frames, `x`, `y` and a `priority`. A higher priority is more important, and a tie goes to the lower id. It may also give its marker's [`size`](#sizes).
 - **A `Blocked`** is `:area(Rect { x, y, width, height })` for something on the screen, or `:stretch(Stretch { side: :top, start, length })` for part of one side. They may overlap.
 - **`previous`** is the last frame's result. Without it, nothing is sticky.
 
 | `Style` field | Default | Meaning |
 |-|-:|-|
-| `single_size`, `group_size` | 28, 36 | The width of a square marker with one member, and with more. Leave room in it for the arrow. |
+| `single_size`, `group_size` | 28, 36 | The width of a plain, square marker with one member, and with more. Leave room in it for the arrow. |
 | `gap` | 4 | The least space from another marker or a blocked area. |
 | `margin` | 8 | The least space from the viewport's edge. |
 | `merge_distance` | 20 | Targets that are this close along the rim share a marker. |
 | `max_slide` | 48 | How far neighbors may push a marker, before markers merge instead. |
-| `stickiness` | 12 | How much farther a target has to move to undo a merge, or to change which end of a blocked stretch its marker is at. |
+| `stickiness` | 12 | How much farther a target has to move to undo a merge or a shrinking, or to change which end of a blocked stretch its marker is at. |
 
 The last three are measured along the rim, where pixels within a marker's width of a corner count as half. In a thin viewport, a target near a long side can travel dozens of pixels along the rim for each one that it moves, so raise `stickiness` there.
 
@@ -58,7 +58,10 @@ The last three are measured along the rim, where pixels within a marker's width 
 
 | | |
 |-|-|
-| `center`, `size` | The square to draw in. To keep it steady, it follows its leader from up to a pixel behind. |
+| `center`, `width()`, `height()` | The rectangle to draw in. To keep it steady, it follows its leader from up to a pixel behind. |
+| `size` | The lesser of its width and height, which is all that a plain square needs. |
+| `own_size` | The width and height that it has from its leader, or none if it's a plain square. |
+| `is_shrunk` | Whether it's a plain square because its leader's size didn't fit. Draw an icon instead. |
 | `members`, `leader()` | Its targets, most important first, and the first of them. The leader's id makes a good key for animating the marker. |
 | `angle` | From `center` to the leader, in radians. 0 is to the right, and it grows clockwise. |
 | `distance` | How far the leader is beyond the viewport's edge. |
@@ -67,19 +70,33 @@ The last three are measured along the rim, where pixels within a marker's width 
 
 On a 4K screen with the default style, a frame takes about 0.1 ms for 100 targets, and 20 ms for 100,000. The time also grows with the square of the number of markers: 5,000 tiny ones take about 170 ms.
 
+## Sizes
+A target may give its marker's width and height, in whole pixels from 1 up, and may change them between frames. For a name label, import `Extent` and write `Target { id, x, y, size: Extent { width: 120, height: 24 } }`.
+
+- **Alone,** a marker has exactly that size. A group has its leader's size, raised to `group_size` each way. A leader that gives no size has the plain square.
+- **It stands** where a plain marker would, moved inward by the fewest pixels that keep its margin. That place on the rim is what counts for merging, sliding and the clockwise order.
+- **Its room** is its size, and at least the style's larger size each way. So a label takes 120 pixels along the top, and 36 down a side. Markers whose rooms collide give way equally, within `max_slide`, even around a corner or from opposite sides.
+- **To clear a blocked area,** it may go up to half its longer side farther along the rim than a plain marker, in the same opening.
+- **If it doesn't fit,** it shrinks to the plain square, and only merges if that doesn't fit either. It never loses its size to a less important target, and sizes never cause `no_room`. If neighbors made it shrink, it grows back once it has `stickiness` to spare from them.
+
+**Near a corner,** any two markers' places are kept up to twice the larger size and gap apart along the rim, which is 80 pixels with the default style. Sizes add no spare room to that, beyond rounding to every second pixel. But a large marker waits in the corner while its place goes around, for 42 pixels along the top in a label's case, and that counts toward `max_slide`.
+
+A frame with sizes takes longer: about 0.1 ms for 20 labels at 1280 by 720, and on a 4K screen 2 ms for 100, 10 ms for 1,000 and 80 ms for 100,000. Avoid a `max_slide` of thousands if there are enough targets to fill the whole rim, since 1,000 labels then take 200 ms.
+
 ## What's proved
 For any input, whatever the previous layout was:
 - `place` never panics, and always ends. Running out of memory isn't covered. A function of yours that calls it can prove `claim never panics`, but Stet doesn't yet accept the call in a file that says `must not panic`.
-- It fails exactly when an id is repeated, a position isn't finite, or a marker is needed and there's no room, and the reason that it gives is true. "No room" means what it does above, so it's also the answer in some viewports that could hold one marker.
+- It fails exactly when an id is repeated, a position isn't finite, or a marker is needed and there's no room, and the reason that it gives is true. "No room" means what it does above, so it's also the answer in some viewports that could hold one marker. Targets' sizes play no part in it.
 
 Whenever it returns a layout:
 - Each off-screen target is in exactly one marker, and nothing else is in any.
-- Markers have the style's sizes. They are at least `gap` away from one another and from everything that's blocked, corners included, and at least `margin` inside the viewport.
-- Markers are on the rim, and are listed in clockwise order. The proof doesn't say which comes first.
+- Each marker has the size that its leader asks for, or is a plain square that says it was shrunk. One whose leader gives no size is a plain square that isn't shrunk.
+- At those sizes, markers are at least `gap` away from one another and from everything that's blocked, around corners and on opposite sides too, and at least `margin` inside the viewport.
+- Each marker is at a place on the rim, moved inward by the fewest pixels that keep its margin, and those places are in clockwise order. The proof doesn't say which comes first.
 - Members are in order of priority, and a tie goes to the lower id.
 - The angle is the `atan2` from the marker's final center to its leader, and the distance is the `hypot` from the viewport's nearest point to that leader. The proofs stop at those formulas, and say nothing about their rounding.
 
-No proof says that a marker is on its leader's side of the screen, or that targets that are far apart get separate markers. Those are only tested.
+No proof says that a marker is on its leader's side of the screen, that targets that are far apart get separate markers, or that a marker only shrinks when it has to. Those are only tested. In a frame with sizes, the gaps, the margin and the order rest on a check that's made on every call, as described below.
 
 Three rules about merging are proved of the step that seats one target. Their distances are along the rim, between where targets were projected, and not between markers that have slid aside. Projecting, measuring along the rim and remembering old groups are only tested.
 - A target never gets its own marker within `merge_distance` of a more important leader.
@@ -88,9 +105,13 @@ Three rules about merging are proved of the step that seats one target. Their di
 
 ## What's only tested
 - Where a target is projected, which end of a blocked stretch it takes, when there's room for another marker, how far markers slide, and so which groups come out. Whole layouts are compared with [a plain model](tests/model.tests), on random scenes over several frames.
-- That placing the same frame again changes nothing, that groups settle while their targets tremble, and that the order of the input doesn't matter.
-- That a step back of up to two pixels on the screen changes no group and moves no marker, in any viewport and with any style, unless a target crosses the edge.
-- That a longer step back doesn't undo a merge or a split if it's within two pixels along the rim, with a `stickiness` of 12 or more. But if that step causes some new merge or split, less important targets may have to change back to make way. [NOTES.md](NOTES.md) says what else can still flicker.
+- When a marker shrinks or grows back, how it clears a blocked area, and how sized markers give way. The model covers those too, except for markers that are too large to pass on opposite sides. Those have examples, and are in the random scenes for the next three points.
+- That no target loses its marker or its size to a less important one, and that markers whose rooms don't collide keep their sizes and places.
+- That placing the same frame again changes nothing, that groups and sizes settle while their targets tremble, and that the order of the input doesn't matter.
+- That a step back of up to two pixels on the screen changes no group or size and moves no marker, in any viewport and with any style, unless a target crosses the edge.
+- That a longer step back doesn't undo a merge, a split, a shrinking or a growing if it's within two pixels along the rim, with a `stickiness` of 12 or more. With sizes, that takes markers that can pass on opposite sides, a `merge_distance` of 6 or more and a `max_slide` up to 100. And if that step causes some new change, less important targets may have to change back to make way. [NOTES.md](NOTES.md) says what else can still flicker.
 
 ## What's checked on every call
 A marker is only added after checking that all of them can still be spaced, and the proof that they don't overlap rests on that check. That it never turns down a marker that would fit is only tested.
+
+In a frame with sizes, the search for the markers' places isn't proved. Its answer is checked for the gaps, the margin and the clockwise order. If that check failed, every marker would be a plain square for that frame, and those that asked for a size would say that they were shrunk. That it passes is only tested.
