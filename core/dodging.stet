@@ -1,6 +1,5 @@
 // Moves a large marker clear of what's blocked, from where a plain one would stand.
 
-import arrays
 import ./course { Course }
 import ./geometry { Length, Offset }
 import ./openings { Openings, Spot }
@@ -43,7 +42,7 @@ pub fn dodge(
 
   // If that way out won't do, the other may. A lean of a whole lap forces each in turn.
   in_reach = openings.spot_near(anchor, reach, 0)
-  spots = arrays.map([lean, lap, -lap], each => own.spot_near(anchor, max_slide, each))
+  spots = [lean, lap, -lap].map(each => own.spot_near(anchor, max_slide, each))
   spot = try spots.first_where(each => in_reach.low <= anchor + each.detour <= in_reach.high)
   laps = anchor + spot.detour - spot.anchor
 

@@ -1,7 +1,6 @@
 // Compares whole layouts with a slow, plain model that shares no code with the package. The model
 // lists every step of the rim, and walks or searches where the package calculates.
 
-import arrays
 import offscreen { Extent, Layout, Pixel, Target }
 import random
 import ./helpers { Box, Scene, box_around, box_of, random_scene }
