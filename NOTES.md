@@ -1,13 +1,8 @@
 # Notes
 
 ## Open questions about the spec
-- **Does "compile unchanged" cover a pattern that lists every field?** Stet refuses `Target { id, x, y, priority } = target` once a `Target` has another field, and the same goes for a `Marker`. Such a pattern needs a `..`. Building either record, and reading its fields, compile as before.
-- **Is it enough that sizes are steady for a small movement?** Rule 5 holds with any sizes. But a longer step back, of two pixels along the rim, undid about 1 change in 15,000 in random scenes with sizes. Mostly a more important marker hops and takes the room back, which I took to be importance winning.
-  - Two markers are too large to pass on opposite sides, and one is pushed around a corner.
-  - `merge_distance` is under 6, so two markers change places without merging.
-  - `max_slide` is in the hundreds or more, and the rim is full. All the markers may then turn far around the rim to fit one more, and jump when that changes.
-  - About once in a million, it happened to a single marker among blocked areas. It seems to be a target that crosses into another opening.
-- **Does a sized marker keep all of its room when markers give way?** It does, so two labels down a side stand 40 apart, and don't move when one becomes a group. Plain squares still close up to their actual sizes.
+- **Is a held center kept on the screen, or in the caller's coordinates?** A viewport that moves and keeps its size is taken for a camera, so the held marker moves with it and stays under the pointer. If the viewport changes size, the center keeps its coordinates.
+- **What if a held marker's size changes?** It keeps its center. So one that gets smaller may stand inward of the rim, and one that would grow past the margin or into a blocked area is shrunk until it's let go. Letting it move would suit a label that opens under the pointer, but the ticket says that the center stays.
 
 ## Rules that must always hold
 1. Each off-screen target belongs to exactly one marker, and a visible target to none.
@@ -17,6 +12,8 @@
 5. Markers don't flicker: if nothing moves then nothing changes, and a step back of up to two pixels on the screen doesn't undo a merge, a split, a shrinking or a growing, unless a target crosses the edge.
 6. Whatever the sizes, the call fails exactly when it would without them.
 7. A marker has the size that its leader asks for, raised to `group_size` each way if it's a group, or else it's a plain square that says it was shrunk. A leader that asks for none has a plain square that isn't shrunk.
+8. A held marker stays under the pointer: it keeps its center for as long as its target is named and leads it. Only rule 3, or more important markers that can't give way enough, can move it, and then the whole frame is placed as if nothing were held.
+9. A call that holds nothing gets the answer that it did before there was holding, as fast.
 
 ## Other rules
 - With nowhere to put a marker, the call fails with `no_room`. It also does if the viewport is less than two plain markers wide or high, or if the only opening fits just the style's smaller size, even for one target.
@@ -26,7 +23,8 @@
 - A target behind a blocked area is visible. Only the viewport decides, and its edge counts as inside.
 - A target is projected along the line from the viewport's middle, from a point that trails it by up to a pixel on each axis. Arrows and distances use its true position. A group sits where its leader is projected, and not at its members' average.
 - Targets get markers from the most important down, so one never loses its marker or its size to a less important one. A target that gets none joins the nearest marker of a more important one.
-- Markers that collide give way equally, whatever their priorities.
+- Markers that collide give way equally, whatever their priorities, unless one is held.
+- A sized marker keeps all of its room when markers give way, so two labels down a side stand 40 apart, and don't move when one becomes a group. Plain squares close up to their actual sizes.
 - Room is judged as if every marker had at least the style's larger size each way, since any of them may become a group.
 - Near a corner, markers stand on about every second pixel. An opening that lies between two of those is only used if there's no other, and then one marker holds every target, and nothing is sticky in the next frame. If there are several, it takes the first that it finds, even on the side away from its leader.
 - Sliding out of a blocked stretch doesn't count toward `max_slide`. Targets behind one stretch queue at its nearer end while there's room, and then merge.
@@ -45,3 +43,14 @@
 - A sized marker sticks to its end of an area that only blocks it, too. If that end goes out of reach, it shrinks unless the other is `stickiness` inside its reach.
 - Where two markers are too large to pass on opposite sides, they keep the order of their targets, and swap a few pixels after those cross. They won't take the other order to find room, and less important markers can't push either past the point where they'd meet, or around to the far side.
 - A marker doesn't grow back within 6 pixels of changing places with another.
+- A held marker that had to move is held at its new center in the next frame, and doesn't go back.
+- A held marker doesn't shrink to make way for a more important one. It's let go instead. One that was already shrunk grows if its size fits around the same center, with `stickiness` to spare.
+- A held marker is let go if a plain marker's room around its center is blocked, or crosses the margin.
+
+## Limits
+- A pattern that lists every field of a `Target` or a `Marker` may need a `..` when a field is added. That doesn't count against "compile unchanged".
+- Sizes only have to be steady for a step back of two pixels on the screen. A longer one, of two pixels along the rim, undoes about 1 change in 15,000 in random scenes with sizes, mostly because a more important marker hops and takes the room back. It has been seen where:
+  - Two markers are too large to pass on opposite sides, and one is pushed around a corner.
+  - `merge_distance` is under 6, so two markers change places without merging.
+  - `max_slide` is in the hundreds or more, and the rim is full. All the markers may then turn far around the rim to fit one more, and jump when that changes.
+  - About once in a million, a single marker is among blocked areas. It seems to be a target that crosses into another opening.
