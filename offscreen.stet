@@ -7,8 +7,10 @@ pub module
 must not panic
 
 import ./core/blocked as blocking { is_unblocked, zones_around }
+import ./core/course { Course }
 import ./core/geometry { Bounds, are_apart }
 import ./core/grouping { Groups, Past, gather }
+import ./core/holding { Hold, Pin, Stand }
 import ./core/openings { Openings, any_open_pixel, is_open }
 import ./core/rim { Rim, apart_on_screen, clockwise_on_screen }
 import ./core/sizing { SizePast }
@@ -63,10 +65,25 @@ pub type Layout {
   pub readonly markers: List<Marker>,
   memory: Map<Int, Past>,
   size_memory: Map<Int, SizePast> = Map(),
+
+  // There's one for each marker.
+  stands: List<Stand> = [],
 }
+  claim @stands.size == @markers.size
 
 // The layout to start from, before the first frame.
 pub fn Layout.empty() -> Layout { Layout { markers: [], memory: Map() } }
+
+fn Layout.index_led_by(self, id: Int) -> Int? {
+  @markers.find_where(marker => marker.leader().id == id)
+}
+
+// Returns none unless the target leads one of the markers.
+fn Layout.hold_on(self, id: Int, style: Style) -> Hold? {
+  at = try @index_led_by(id)
+  Marker { center, own_size, is_shrunk, .. } = @markers[at]
+  Hold { id, center, room: style.room_for(own_size), is_shrunk, stand: @stands[at] }
+}
 
 // The first two hold a target's id.
 pub type Problem = duplicate_id(Int) | not_finite(Int) | no_room
@@ -84,6 +101,9 @@ Problem is Shown {
 // Returns markers for the targets that are outside the viewport. Pass the last frame's result as
 // `previous`, or groups will flicker as their targets move.
 //
+// If the target whose id is `held` led a marker in `previous` and still leads one, then that marker
+// keeps its center, unless something blocks it or more important markers can't give way enough.
+//
 // It fails with `no_room` if there is such a target, and either the whole rim is blocked or the
 // viewport inside its margin is less than about two markers wide or high.
 pub fn place(
@@ -92,6 +112,7 @@ pub fn place(
   style: Style = Style {},
   blocked: [Blocked] = [],
   previous: Layout = Layout.empty(),
+  held: Int? = none,
 ) -> Layout fails Problem {
   spec is_marker_needed = any target in targets { not is_in_view(target, viewport) }
   spec is_stuck = is_marker_needed and not has_room(viewport, style, blocked)
@@ -147,7 +168,21 @@ pub fn place(
   ranked = rank_off_screen(targets, viewport)
   if ranked.is_empty() { return Layout.empty() }
 
-  rim = rim_in(viewport, style) else fail :no_room
+  unheld = lay_out(ranked, viewport, style, blocked, previous) else fail :no_room
+  id = held else return unheld
+  hold = previous.hold_on(id, style) else return unheld
+  lay_out_held(ranked, viewport, style, blocked, previous, hold) else unheld
+}
+
+// Places the markers with nothing held. Returns none if there's no room for one.
+fn lay_out(
+  ranked: [Target],
+  viewport: Rect,
+  style: Style,
+  blocked: [Blocked],
+  previous: Layout,
+) -> Layout? {
+  rim = try rim_in(viewport, style)
   zones = zones_around(blocked, viewport, style)
 
   // The zones rule out all of the places where a marker would be blocked, and no others.
@@ -162,8 +197,9 @@ pub fn place(
 
   openings = Openings.new(rim, zones) else {
     // If the only opening is too tight for the rim's steps to land in, one marker takes everything.
-    pixel = any_open_pixel(rim.track, zones) else fail :no_room
-    return Layout { markers: arrange_one(pixel, ranked, viewport, style, blocked), memory: Map() }
+    pixel = try any_open_pixel(rim.track, zones)
+    markers = arrange_one(pixel, ranked, viewport, style, blocked)
+    return Layout { markers, memory: Map(), stands: [Stand { foot: pixel }] }
   }
 
   // Any open step shows that there's room.
@@ -174,7 +210,29 @@ pub fn place(
   memory = replace(edit groups.memory, Map())
   size_memory = groups.sizing?.memory else Map()
   sized = arrange_sized(groups, rim, viewport, style, blocked)
-  Layout { markers: sized else arrange(groups, openings, viewport, style), memory, size_memory }
+  (markers, stands) = sized else arrange(groups, openings, viewport, style)
+  Layout { markers, memory, size_memory, stands }
+}
+
+// Places the markers around one that's held. Returns none if it can't be, or is no longer a marker.
+fn lay_out_held(
+  ranked: [Target],
+  viewport: Rect,
+  style: Style,
+  blocked: [Blocked],
+  previous: Layout,
+  hold: Hold,
+) -> Layout? {
+  rim = try rim_in(viewport, style)
+  openings = try Openings.new(rim, zones_around(blocked, viewport, style))
+  target = try ranked.first_where(each => each.id == hold.id)
+  pin = try Pin.new(hold, target, Course { rim, style }, viewport, blocked)
+
+  var groups = gather(ranked, openings, style, previous.memory, previous.size_memory, pin)
+  if not groups.members.any(members => members[0].id == hold.id) { return none }
+  memory = replace(edit groups.memory, Map())
+  (markers, stands) = try arrange_sized(groups, rim, viewport, style, blocked)
+  Layout { markers, memory, size_memory: (try groups.sizing).memory, stands }
 }
 
 fn check_targets(targets: [Target]) fails Problem {
@@ -212,18 +270,23 @@ fn rim_in(viewport: Rect, style: Style) -> Rim? {
 
 // Spreads the groups along the rim as plain squares, and then aims each one's arrow from where it
 // ended up.
-fn arrange(take groups: Groups, openings: Openings, viewport: Rect, style: Style) -> List<Marker> {
+fn arrange(
+  take groups: Groups,
+  openings: Openings,
+  viewport: Rect,
+  style: Style,
+) -> (List<Marker>, List<Stand>) {
   spec rim = openings.rim
 
   proved require groups.is_sound(openings)
   proved require rim.track == track_in(viewport, style)
   proved require rim.radius == style.radius_for(style.largest_size())
 
-  claim result.size == (old groups).members.size
-  claim every i in 0..result.size { identical(result[i].members, (old groups).members[i]) }
-  claim are_all_apart(result, style.gap)
-  claim are_clockwise(result, viewport, style)
-  claim every marker in result {
+  claim result.0.size == (old groups).members.size and result.1.size == result.0.size
+  claim every i in 0..result.0.size { identical(result.0[i].members, (old groups).members[i]) }
+  claim are_all_apart(result.0, style.gap)
+  claim are_clockwise(result.0, viewport, style)
+  claim every marker in result.0 {
     is_well_formed(marker, viewport, style)
       and max(marker.width(), marker.height()) <= style.largest_size()
       and openings.has_center(marker.center)
@@ -265,7 +328,7 @@ fn arrange(take groups: Groups, openings: Openings, viewport: Rect, style: Style
   }
 
   proof listed_clockwise(markers, steps, rim, viewport, style)
-  markers
+  (markers, steps.map(step => Stand { foot: openings.rim.pixel_at(step) }))
 }
 
 proof fn listed_clockwise(markers: [Marker], steps: [Int], rim: Rim, viewport: Rect, style: Style) {
@@ -302,15 +365,16 @@ fn arrange_sized(
   viewport: Rect,
   style: Style,
   blocked: [Blocked],
-) -> List<Marker>? {
+) -> (List<Marker>, List<Stand>)? {
   proved require rim.track == track_in(viewport, style), groups.is_complete()
 
-  claim if result is some(markers) {
+  claim if result is some((markers, stands)) {
     markers.size == groups.members.size
+      and stands.size == markers.size
       and every i in 0..markers.size { identical(markers[i].members, groups.members[i]) }
   }
 
-  claim if result is some(markers) { keep_the_rules(markers, viewport, style, blocked) }
+  claim if result is some((markers, _)) { keep_the_rules(markers, viewport, style, blocked) }
 
   (steps, shrunk) = (try groups.sizing).spread(groups.members)
   if not rim.is_one_lap(steps) { return none }
@@ -332,7 +396,7 @@ fn arrange_sized(
   }
 
   proof listed_clockwise(markers, steps, rim, viewport, style)
-  markers
+  (markers, steps.map(step => Stand { foot: rim.pixel_at(step) }))
 }
 
 // Puts every target in one marker, by a pixel where a plain one has room.

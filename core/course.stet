@@ -13,7 +13,7 @@ pub data Course { rim: Rim, style: Style }
 pub fn Course.is_large(self, room: Extent) -> Bool { room.longer_side() > @style.largest_size() }
 
 // How much farther from the viewport's edge than a plain marker's center this one's has to be.
-fn Course.overhang(self, size: MarkerSize) -> Length {
+pub fn Course.overhang(self, size: MarkerSize) -> Length {
   max(size.ceil_div(2) - @style.largest_size().ceil_div(2), 0)
 }
 

@@ -5,6 +5,7 @@
 
 import ./dodging { reach_of }
 import ./geometry { Length, Offset }
+import ./holding { Pin }
 import ./openings { Openings, Spot }
 import ./rim { Point, Rim }
 import ./ring { Ring }
@@ -17,7 +18,7 @@ import ./target { Target, is_ranked }
 pub data Past { leader: Int, point: Point, detour: Int }
 
 // The members of the marker at ring.spots[i] are members[i]. The memory's keys are targets' ids.
-// There's only a sizing if some target has a size.
+// There's only a sizing if some target has a size, or is held.
 pub data Groups { ring: Ring, sizing: Sizing?, members: List<List<Target>>, memory: Map<Int, Past> }
 
 pub spec fn Groups.is_sound(self, openings: Openings) -> Bool {
@@ -44,6 +45,7 @@ pub fn gather(
   style: Style,
   previous: Map<Int, Past>,
   previous_sizes: Map<Int, SizePast> = Map(),
+  pin: Pin? = none,
 ) -> Groups {
   proved require is_ranked(ranked)
 
@@ -57,8 +59,12 @@ pub fn gather(
   var memory = Map<Int, Past>()
   memory.reserve(ranked.size)
 
-  has_sizes = ranked.any(target => target.size is not none)
-  var sizing: Sizing? = if has_sizes { Sizing(openings, style, previous_sizes) } else { none }
+  needs_sizing = pin is not none or ranked.any(target => target.size is not none)
+  var sizing: Sizing? = if needs_sizing {
+    Sizing(openings, style, previous_sizes, pin)
+  } else {
+    none
+  }
 
   // These are in the order of their aims. The ring's order can differ, where two have crossed
   // behind a blocked stretch and kept to their own ends of it.
@@ -94,7 +100,8 @@ pub fn gather(
     lean = if past is some(was) { lean_of(was, aim, openings, style) } else { 0 }
     reach = if target.size is some(size) { reach_of(size) } else { 0 }
     spot = openings.spot_near(aim, style.max_slide + reach, lean)
-    candidate = Leader { id: target.id, aim, spot, old_group: past?.leader }
+    var candidate = Leader { id: target.id, aim, spot, old_group: past?.leader }
+    if pin is some(held) and held.id == target.id { candidate.spot = held.spot(openings) }
     home = if past is some(was) { homes.get(was.leader) } else { none }
 
     leader = match seat(edit ring, edit sizing, rim, target, candidate, leaders, home, style) {

@@ -160,6 +160,11 @@ pub fn Rim.distance(self, a: Offset, b: Offset) -> Int {
   min((a - b).abs(), @length() - (a - b).abs())
 }
 
+// The steps from one step to another in any lap, going the shorter way. Clockwise is positive.
+pub fn Rim.offset(self, from: Offset, to: Offset) -> Int {
+  (to - from + @length() / 2).floor_mod(@length()) - @length() / 2
+}
+
 // A step that's counted on through the laps before and after the first. The range holds 32 laps of
 // the largest rim.
 pub type Step = Int where -(1 << 38) <= it <= 1 << 38

@@ -1,10 +1,11 @@
 // Decides whether a marker has the size that its leader asks for, or shrinks to the plain square.
-// A frame where no target has a size doesn't need this.
+// It also keeps a held marker still. A frame with no sizes and nothing held doesn't need this.
 
 import ./convoy { Berth, bearing_lag }
 import ./course { Course }
 import ./dodging { WayOut, dodge }
 import ./geometry { Length, Offset }
+import ./holding { Fit, Pin }
 import ./openings { Openings, Spot }
 import ./packing { Packing }
 import ./rim { Step }
@@ -22,13 +23,19 @@ pub type Sizing {
   course: Course,
   pub readonly openings: Openings,
   packing: Packing,
+  pin: Pin?,
   previous: Map<Int, SizePast>,
   pub readonly memory: Map<Int, SizePast>,
 }
 
-pub fn Sizing.new(openings: Openings, style: Style, previous: Map<Int, SizePast>) -> Sizing {
+pub fn Sizing.new(
+  openings: Openings,
+  style: Style,
+  previous: Map<Int, SizePast>,
+  pin: Pin?,
+) -> Sizing {
   course = Course { rim: openings.rim, style }
-  Sizing { course, openings, packing: Packing(course), previous: copy previous, memory: Map() }
+  Sizing { course, openings, packing: Packing(course), pin, previous: copy previous, memory: Map() }
 }
 
 pub fn Sizing.count(self) -> Int { @packing.count() }
@@ -48,6 +55,55 @@ pub fn Sizing.admit(edit self, edit ring: Ring, target: Target, spot: Spot, spar
     ring.spots == old ring.spots
   }
 
+  is_held = @pin?.id == target.id
+  fitted = try if is_held {
+    @with_held(ring, spot)
+  } else {
+    @with_target(ring, target, spot, spare)
+  }
+
+  at = try ring.admit(spot, if is_held { 0 } else { spare })
+  @packing = fitted
+  at
+}
+
+// Returns the packing with the held marker added, if the others can give way enough.
+fn Sizing.with_held(self, ring: Ring, spot: Spot) -> Packing? {
+  proved require @count() == ring.spots.size
+
+  pin = try @pin
+  at = ring.index_of(spot)
+  if pin.grown is some(fit) and @pinning(at, pin, fit, spot) is some(packing) { return packing }
+  @pinning(at, pin, pin.least, spot)
+}
+
+fn Sizing.pinning(self, at: Int, pin: Pin, fit: Fit, spot: Spot) -> Packing? {
+  Fit { room, is_shrunk, spare } = fit
+  rim = @course.rim
+  step = spot.anchor + rim.offset(spot.anchor, pin.step)
+  berth = Berth {
+    room,
+    is_shrunk,
+    wish: step,
+    low: step,
+    high: step,
+    bearing: step,
+    radius: rim.radius,
+  }
+
+  @packing.admitting(at, berth, spare)
+}
+
+// Returns the packing with a target's marker added, and remembers how that fared.
+fn Sizing.with_target(
+  edit self,
+  ring: Ring,
+  target: Target,
+  spot: Spot,
+  spare: Length,
+) -> Packing? {
+  proved require @count() == ring.spots.size, 0 <= spot.anchor < @openings.rim.length()
+
   style = @course.style
   room = style.room_for(target.size)
   past = @previous.get(target.id)
@@ -66,10 +122,7 @@ pub fn Sizing.admit(edit self, edit ring: Ring, target: Target, spot: Spot, spar
   }
 
   @memory[target.id] = if packing is none { SizePast { ..now, shrunk_by: none } } else { now }
-  fitted = try packing
-  at = try ring.admit(spot, spare)
-  @packing = fitted
-  at
+  packing
 }
 
 // Returns the packing with a large marker added, or else notes in `now` why it has to shrink.
@@ -130,8 +183,7 @@ fn Sizing.is_held_small(self, room: Extent, past: SizePast) -> Bool {
 fn Sizing.bearing_toward(self, anchor: Step, past: SizePast?) -> Step {
   proved require 0 <= anchor < @openings.rim.length()
 
-  lap = @course.rim.length()
-  behind = ((past?.bearing else anchor) - anchor + lap / 2).floor_mod(lap) - lap / 2
+  behind = @course.rim.offset(anchor, past?.bearing else anchor)
   anchor + behind.clamp(-bearing_lag, bearing_lag)
 }
 

@@ -1,0 +1,143 @@
+// Examples of a marker that's held still.
+
+import offscreen { Blocked, Extent, Layout, Rect, Style, Target, place }
+
+const screen = Rect { width: 800, height: 600 }
+const label = Extent { width: 120, height: 24 }
+
+// A lower id is more important.
+const a = 1
+const b = 2
+
+fn at(id: Int, x: Int, y: Int, size: Extent? = none) -> Target {
+  Target { id, x: F64(x), y: F64(y), size }
+}
+
+fn Layout.then(
+  self,
+  targets: [Target],
+  held: Int?,
+  style: Style = Style {},
+  blocked: [Blocked] = [],
+) -> Layout {
+  place(targets, screen, style, blocked, self, held)
+}
+
+// In the order of their leaders' ids.
+fn Layout.drawn(self) -> List<Text> {
+  @markers.sorted_by(marker => marker.leader().id).map(marker => {
+    note = if marker.is_shrunk { ", shrunk" } else { "" }
+    "{marker.width()}x{marker.height()} at ({marker.center.x}, {marker.center.y}){note}"
+  })
+}
+
+fn Layout.arrow(self) -> F64 { @markers[0].angle.to_degrees().round() }
+
+test "a held marker keeps its center, while its arrow and distance follow its target" {
+  first = place([at(a, 1_148, 300)], screen)
+  expect first.drawn() == ["28x28 at (774, 300)"]
+
+  second = first.then([at(a, 1_148, 501)], a)
+  expect second.drawn() == ["28x28 at (774, 300)"]
+  expect second.arrow() == 28.0 and second.markers[0].distance == 348.0
+
+  third = second.then([at(a, -200, 300)], a)
+  expect third.drawn() == ["28x28 at (774, 300)"]
+  expect third.arrow() == 180.0 and third.markers[0].distance == 200.0
+}
+
+test "a marker that's let go goes straight to where it belongs" {
+  held = place([at(a, 1_148, 300)], screen).then([at(a, 1_148, 501)], a)
+  expect held.then([at(a, 1_148, 501)], none).drawn() == ["28x28 at (774, 400)"]
+}
+
+test "a held label keeps its center when its target goes to another side" {
+  first = place([at(a, 1_148, 300, label)], screen)
+  second = first.then([at(a, 400, -248, label)], a)
+  expect first.drawn() == ["120x24 at (732, 300)"] and second.drawn() == first.drawn()
+  expect second.arrow() == -121.0
+}
+
+test "a neighbor does all of the giving way, whatever its priority" {
+  priority = each(-1, 1)
+  first = place([Target { ..at(a, 1_148, 300), priority }, at(b, 1_148, 500)], screen)
+  targets = [Target { ..at(a, 1_148, 300), priority }, at(b, 1_148, 347)]
+  expect first.then(targets, a).drawn() == ["28x28 at (774, 300)", "28x28 at (774, 332)"]
+  expect first.then(targets, none).drawn() == ["28x28 at (774, 296)", "28x28 at (774, 328)"]
+}
+
+test "a marker that was pushed aside is held there, even once its neighbor has gone" {
+  targets = [at(a, 1_148, 300), at(b, 1_148, 348)]
+  first = place(targets, screen)
+  expect first.drawn() == ["28x28 at (774, 296)", "28x28 at (774, 328)"]
+
+  second = first.then(targets, a)
+  expect second.drawn() == first.drawn()
+  expect second.then(targets[..1], a).drawn() == ["28x28 at (774, 296)"]
+}
+
+test "a held target keeps its group, and naming a member or an unknown id holds nothing" {
+  first = place([at(a, 1_148, 300), at(b, 1_300, 300)], screen)
+  expect first.drawn() == ["36x36 at (774, 300)"]
+
+  moved = [at(a, 1_148, 501), at(b, 1_300, 501)]
+  expect first.then(moved, a).drawn() == ["36x36 at (774, 300)"]
+  expect first.then(moved, each(b, 99)).drawn() == ["36x36 at (774, 400)"]
+}
+
+test "a marker is let go if a more important one can't give way" {
+  rigid = Style { max_slide: 0 }
+  first = place([at(a, 1_148, 100), at(b, 1_148, 300)], screen, rigid)
+  second = first.then([at(a, 1_148, 301), at(b, 1_148, 501)], b, rigid)
+  expect second.drawn() == ["28x28 at (774, 300)", "28x28 at (774, 400)"]
+
+  // From then on, it's held at its new center.
+  expect second.then([at(b, 1_148, 100)], b, rigid).drawn() == ["28x28 at (774, 400)"]
+}
+
+test "a held target can still join a more important one" {
+  first = place([at(a, 1_148, 100), at(b, 1_148, 300)], screen)
+  second = first.then([at(a, 1_148, 281), at(b, 1_148, 300)], b)
+  expect second.drawn() == ["36x36 at (774, 290)"] and second.markers[0].leader().id == a
+}
+
+test "naming a target that has come into view, or has just left it, holds nothing" {
+  first = place([at(a, 1_148, 300), at(b, 1_300, 300)], screen)
+  second = first.then([at(a, 700, 300), at(b, 1_148, 501)], a)
+  expect second.drawn() == ["28x28 at (774, 400)"]
+  expect second.then([at(a, -200, 300)], a).drawn() == ["28x28 at (26, 300)"]
+}
+
+test "a less important neighbor that doesn't fit shrinks, and then merges" {
+  rigid = Style { max_slide: 0 }
+  first = place([at(a, 400, -248, label)], screen, rigid)
+  expect first.then([at(a, 1_148, 300, label), at(b, 580, -248, label)], a, rigid).drawn()
+    == ["120x24 at (400, 26)", "28x28 at (490, 26), shrunk"]
+  expect first.then([at(a, 1_148, 300, label), at(b, 520, -248, label)], a, rigid).drawn()
+    == ["120x36 at (400, 26)"]
+}
+
+test "a held label is let go, and isn't shrunk, to make way for a more important marker" {
+  rigid = Style { max_slide: 0 }
+  first = place([at(b, 400, -248, label)], screen, rigid)
+  expect first.then([at(a, 520, -248), at(b, 1_148, 301, label)], b, rigid).drawn()
+    == ["28x28 at (460, 26)", "120x24 at (732, 300)"]
+}
+
+test "a held marker that was shrunk only grows if its center can stay" {
+  rigid = Style { max_slide: 0 }
+  on_top = place([at(a, 400, -248, label), at(b, 580, -248, label)], screen, rigid)
+  expect on_top.then([at(b, 1_148, 300, label)], b, rigid).drawn() == ["120x24 at (490, 26)"]
+
+  square = Extent.square(100)
+  on_right = place([at(a, 1_148, 300, square), at(b, 1_148, 460, square)], screen, rigid)
+  alone = on_right.then([at(b, 1_148, 460, square)], b, rigid)
+  expect alone.drawn() == ["28x28 at (774, 380), shrunk"]
+  expect alone.then([at(b, 1_148, 460, square)], none, rigid).drawn() == ["100x100 at (742, 380)"]
+}
+
+test "a held marker leaves an area that's blocked" {
+  panel = Blocked.area(Rect { x: 700, y: 250, width: 100, height: 100 })
+  first = place([at(a, 1_148, 300)], screen)
+  expect first.then([at(a, 1_148, 501)], a, blocked: [panel]).drawn() == ["28x28 at (774, 400)"]
+}
