@@ -68,6 +68,9 @@ pub type Layout {
 
   // There's one for each marker.
   stands: List<Stand> = [],
+
+  // The id of the target whose marker had to be pinned to hold it, if there is one.
+  pinned: Int? = none,
 }
   claim @stands.size == @markers.size
 
@@ -83,6 +86,11 @@ fn Layout.hold_on(self, id: Int, style: Style) -> Hold? {
   at = try @index_led_by(id)
   Marker { center, own_size, is_shrunk, .. } = @markers[at]
   Hold { id, center, room: style.room_for(own_size), is_shrunk, stand: @stands[at] }
+}
+
+fn Layout.keeps(self, hold: Hold) -> Bool {
+  at = @index_led_by(hold.id) else return false
+  @markers[at].center == hold.center and @markers[at].is_shrunk == hold.is_shrunk
 }
 
 // The first two hold a target's id.
@@ -171,6 +179,10 @@ pub fn place(
   unheld = lay_out(ranked, viewport, style, blocked, previous) else fail :no_room
   id = held else return unheld
   hold = previous.hold_on(id, style) else return unheld
+
+  // Pinning a marker can shift its neighbors, which mustn't happen if nothing has moved. So it's
+  // only pinned once it would move, and it then stays pinned, for the same reason.
+  if previous.pinned != id and unheld.keeps(hold) { return unheld }
   lay_out_held(ranked, viewport, style, blocked, previous, hold) else unheld
 }
 
@@ -232,7 +244,7 @@ fn lay_out_held(
   if not groups.members.any(members => members[0].id == hold.id) { return none }
   memory = replace(edit groups.memory, Map())
   (markers, stands) = try arrange_sized(groups, rim, viewport, style, blocked)
-  Layout { markers, memory, size_memory: (try groups.sizing).memory, stands }
+  Layout { markers, memory, size_memory: (try groups.sizing).memory, stands, pinned: hold.id }
 }
 
 fn check_targets(targets: [Target]) fails Problem {

@@ -2,7 +2,7 @@
 
 import offscreen { Layout, Rect, Target }
 import random
-import ./helpers { Scene, box_of, ids, random_scene, shrunk_ids }
+import ./helpers { Scene, box_of, ids, next_held, random_scene, shrunk_ids }
 
 // Moves each target far out, in line with the point that's `ways[id]` pixels around the rim.
 fn Scene.aimed_at(self, ways: [F64]) -> Scene {
@@ -157,6 +157,22 @@ test "a step back of two pixels on the screen changes no group and moves no mark
     next = if rng.below(2) == 0 { scene.panned(edit rng) } else { scene.shaken(edit rng, 2.0) }
     layout = next.place(scene.place(layout))
     back = scene.place(layout)
+    expect ids(back) == ids(layout) and shrunk_ids(back) == shrunk_ids(layout)
+    expect centers_in(back, scene.viewport) == centers_in(layout, next.viewport)
+    scene = next
+  }
+}
+
+test "nor does it while a marker is held" (seed: u32) {
+  var rng = random.new(seed)
+  var scene = scene_of_any_shape(edit rng), layout = Layout.empty(), held: Int? = none
+  if each(false, true) { scene = scene.with_sizes(edit rng) }
+  for _ in 0..10 {
+    held = next_held(held, layout, edit rng)
+    scene = scene.shaken(edit rng, 15.0).clear_of_edge()
+    next = scene.shaken(edit rng, 2.0)
+    layout = next.place(scene.place(layout, held), held)
+    back = scene.place(layout, held)
     expect ids(back) == ids(layout) and shrunk_ids(back) == shrunk_ids(layout)
     expect centers_in(back, scene.viewport) == centers_in(layout, next.viewport)
     scene = next

@@ -7,8 +7,18 @@ import random
 
 pub data Scene { targets: List<Target>, viewport: Rect, style: Style, blocked: List<Blocked> }
 
-pub fn Scene.place(self, previous: Layout = Layout.empty()) -> Layout {
-  place(@targets, @viewport, @style, @blocked, previous)
+pub fn Scene.place(self, previous: Layout = Layout.empty(), held: Int? = none) -> Layout {
+  place(@targets, @viewport, @style, @blocked, previous, held)
+}
+
+// Returns the id that's held in the next frame. It's usually the same, or else some leader's.
+pub fn next_held(held: Int?, layout: Layout, edit rng: random.Rng) -> Int? {
+  if held is not none and rng.below(4) > 0 { return held }
+  rng.choice(layout.markers.map(marker => marker.leader().id))
+}
+
+pub fn marker_led_by(layout: Layout, id: Int?) -> Marker? {
+  layout.markers.filter(marker => marker.leader().id == id).first()
 }
 
 // Returns a scene that has room for a marker.

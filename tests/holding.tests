@@ -8,6 +8,7 @@ const label = Extent { width: 120, height: 24 }
 // A lower id is more important.
 const a = 1
 const b = 2
+const c = 3
 
 fn at(id: Int, x: Int, y: Int, size: Extent? = none) -> Target {
   Target { id, x: F64(x), y: F64(y), size }
@@ -140,4 +141,12 @@ test "a held marker leaves an area that's blocked" {
   panel = Blocked.area(Rect { x: 700, y: 250, width: 100, height: 100 })
   first = place([at(a, 1_148, 300)], screen)
   expect first.then([at(a, 1_148, 501)], a, blocked: [panel]).drawn() == ["28x28 at (774, 400)"]
+}
+
+test "taking hold of a marker changes nothing, even if its neighbors are at their limits" {
+  style = Style { max_slide: each(8, 48) }
+  targets = [at(a, 1_148, 300), at(b, 1_148, 348), at(c, 1_148, 428)]
+  first = place(targets, screen, style)
+  expect first.markers.size == 3
+  expect first.then(targets, each(a, b, c), style).markers == first.markers
 }

@@ -1,0 +1,45 @@
+// Tries the rules of holding on random scenes.
+
+import offscreen { Layout }
+import random
+import ./helpers { expect_rules, marker_led_by, next_held, random_scene }
+
+test "a held marker keeps its center, or else the frame is placed as if it weren't held" (
+  seed: u32,
+) {
+  var rng = random.new(seed)
+  var scene = random_scene(edit rng, each(false, true))
+  var layout = scene.place(), held: Int? = none
+  for _ in 0..6 {
+    held = next_held(held, layout, edit rng)
+    scene = scene.shaken(edit rng, [3.0, 15.0, 60.0][rng.below(3)])
+    next = scene.place(layout, held)
+    expect_rules(scene, next)
+
+    center = marker_led_by(layout, held)?.center
+    is_still = center is not none and marker_led_by(next, held)?.center == center
+    expect is_still or next.markers == scene.place(layout).markers
+    expect scene.place(next, held).markers == next.markers
+    layout = next
+  }
+}
+
+test "if nothing moves, taking hold of a marker changes nothing" (seed: u32) {
+  var rng = random.new(seed)
+  scene = random_scene(edit rng, each(false, true))
+  layout = scene.place()
+  expect scene.place(layout, next_held(none, layout, edit rng)).markers == layout.markers
+}
+
+test "holding costs no more important target its marker or its size" (seed: u32) {
+  var rng = random.new(seed)
+  before = random_scene(edit rng, each(false, true))
+  previous = before.place()
+  held = marker_led_by(previous, next_held(none, previous, edit rng))?.leader() else return
+  scene = before.shaken(edit rng, 40.0)
+  (holding, unheld) = (scene.place(previous, held.id), scene.place(previous))
+  for target in scene.targets.filter(each => each.outranks(held)) {
+    expect marker_led_by(holding, target.id)?.is_shrunk
+      == marker_led_by(unheld, target.id)?.is_shrunk
+  }
+}
