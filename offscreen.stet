@@ -183,7 +183,14 @@ pub fn place(
   // Pinning a marker can shift its neighbors, which mustn't happen if nothing has moved. So it's
   // only pinned once it would move, and it then stays pinned, for the same reason.
   if previous.pinned != id and unheld.keeps(hold) { return unheld }
-  lay_out_held(ranked, viewport, style, blocked, previous, hold) else unheld
+  if lay_out_held(ranked, viewport, style, blocked, previous, hold) is some(layout) {
+    return layout
+  }
+
+  // The neighbors may have used room that the marker needs, so it asks for all of that.
+  if hold.stand.give == 0 { return unheld }
+  firm = Hold { ..hold, stand: Stand { ..hold.stand, give: 0 } }
+  lay_out_held(ranked, viewport, style, blocked, previous, firm) else unheld
 }
 
 // Places the markers with nothing held. Returns none if there's no room for one.
@@ -306,6 +313,10 @@ fn arrange(
 
   radii = groups.members.map(members => style.radius_for(style.size_for(members.size)))
   steps = groups.ring.spread(radii)
+  stands = List.filled_by(
+    steps.size,
+    i => Stand(openings.rim, steps[i], groups.ring.earliest[i], groups.ring.latest[i]),
+  )
   var markers = List<Marker>()
   for at, members in take groups.members {
     invariant markers.size == at and every i in 0..at {
@@ -340,7 +351,7 @@ fn arrange(
   }
 
   proof listed_clockwise(markers, steps, rim, viewport, style)
-  (markers, steps.map(step => Stand { foot: openings.rim.pixel_at(step) }))
+  (markers, stands)
 }
 
 proof fn listed_clockwise(markers: [Marker], steps: [Int], rim: Rim, viewport: Rect, style: Style) {
@@ -388,7 +399,8 @@ fn arrange_sized(
 
   claim if result is some((markers, _)) { keep_the_rules(markers, viewport, style, blocked) }
 
-  (steps, shrunk) = (try groups.sizing).spread(groups.members)
+  sizing = try groups.sizing
+  (steps, shrunk) = try sizing.spread(groups.members)
   if not rim.is_one_lap(steps) { return none }
 
   var markers = List<Marker>()
@@ -408,7 +420,7 @@ fn arrange_sized(
   }
 
   proof listed_clockwise(markers, steps, rim, viewport, style)
-  (markers, steps.map(step => Stand { foot: rim.pixel_at(step) }))
+  (markers, sizing.stands(groups.members, steps))
 }
 
 // Puts every target in one marker, by a pixel where a plain one has room.

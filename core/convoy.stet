@@ -105,6 +105,16 @@ pub fn Convoy.cleared(
   Step.of(step)
 }
 
+pub fn Convoy.is_within_limits(self, steps: [Step]) -> Bool {
+  require steps.size == @berths.size
+
+  for at, berth in @berths {
+    if not (berth.low <= steps[at] <= berth.high) { return false }
+  }
+
+  true
+}
+
 // Spaces the markers near their wishes. Those that collide give way equally, within their limits.
 // `known` is any way of spacing them, which stands in for a push that doesn't settle.
 pub fn Convoy.spread(self, known: List<Step>) -> List<Step> {

@@ -4,13 +4,24 @@ import ./blocked { Blocked, is_unblocked }
 import ./course { Course }
 import ./geometry { Length, Offset, Pixel, Rect }
 import ./openings { Openings, Spot }
-import ./rim { Step }
+import ./rim { Rim, Step }
 import ./style { Extent, MarkerSize }
 import ./target { Target }
 
 // What the next frame needs to know about a marker to hold it. `foot` is the pixel of the rim that
 // it stood by.
-pub data Stand { foot: Pixel }
+pub data Stand {
+  foot: Pixel,
+
+  // The steps from there to its room. Plain squares close up once they all have room, so a marker
+  // in a crowd can stand where its neighbors couldn't leave it the whole of that.
+  give: Step = 0,
+}
+
+// Returns the stand of a marker at `step`, whose room could be from `earliest` to `latest`.
+pub fn Stand.new(rim: Rim, step: Int, earliest: Int, latest: Int) -> Stand {
+  Stand { foot: rim.pixel_at(step), give: min(max(step, earliest), latest) - step }
+}
 
 // The marker that the held target led in the previous frame.
 pub data Hold { id: Int, center: Pixel, room: Extent, is_shrunk: Bool, stand: Stand }
@@ -20,7 +31,7 @@ pub data Fit { room: Extent, is_shrunk: Bool = false, spare: Length = 0 }
 
 // A held marker, fixed at a step. If `least` doesn't get in then it isn't held. It's only `grown`
 // if that gets in too.
-pub data Pin { id: Int, step: Step, least: Fit, grown: Fit? = none }
+pub data Pin { id: Int, step: Step, stand: Stand, least: Fit, grown: Fit? = none }
 
 // Returns none if not even a plain square may have the center that's held.
 pub fn Pin.new(
@@ -43,11 +54,13 @@ pub fn Pin.new(
 
   // A marker that has its size never gives any of it up to make way.
   has_grown = asked.width > hold.room.width or asked.height > hold.room.height
-  if full is some(room) and not has_grown { return Pin { id: hold.id, step, least: Fit { room } } }
+  if full is some(room) and not has_grown {
+    return Pin { id: hold.id, step, stand: hold.stand, least: Fit { room } }
+  }
 
   spare = if hold.is_shrunk { style.stickiness } else { 0 }
   least = Fit { room: try plain, is_shrunk: true }
-  Pin { id: hold.id, step, least, grown: full.map(room => Fit { room, spare }) }
+  Pin { id: hold.id, step, stand: hold.stand, least, grown: full.map(room => Fit { room, spare }) }
 }
 
 // Returns the room, if a marker that has it and stands by `foot` has this center.

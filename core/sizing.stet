@@ -5,7 +5,7 @@ import ./convoy { Berth, bearing_lag }
 import ./course { Course }
 import ./dodging { WayOut, dodge }
 import ./geometry { Length, Offset }
-import ./holding { Fit, Pin }
+import ./holding { Fit, Pin, Stand }
 import ./openings { Openings, Spot }
 import ./packing { Packing }
 import ./rim { Step }
@@ -85,8 +85,8 @@ fn Sizing.pinning(self, at: Int, pin: Pin, fit: Fit, spot: Spot) -> Packing? {
     room,
     is_shrunk,
     wish: step,
-    low: step,
-    high: step,
+    low: step + min(pin.stand.give, 0),
+    high: step + max(pin.stand.give, 0),
     bearing: step,
     radius: rim.radius,
   }
@@ -203,11 +203,14 @@ fn Sizing.berth_at(self, spot: Spot, room: Extent, now: SizePast) -> Berth {
 }
 
 // Returns each marker's final step, and whether it's shrunk. Two plain squares may close up to the
-// sizes that they turned out to have, and any other marker keeps its whole room.
-pub fn Sizing.spread(self, groups: [List<Target>]) -> (List<Int>, List<Bool>) {
+// sizes that they turned out to have, and any other marker keeps its whole room. Returns none if
+// that doesn't leave a held marker its step.
+pub fn Sizing.spread(self, groups: [List<Target>]) -> (List<Int>, List<Bool>)? {
   proved require groups.size == @count(), every members in groups { members.size > 0 }
 
-  claim result.0.size == groups.size and result.1.size == groups.size
+  claim if result is some((steps, shrunk)) {
+    steps.size == groups.size and shrunk.size == groups.size
+  }
 
   style = @course.style
   var convoy = copy @packing.convoy
@@ -215,8 +218,22 @@ pub fn Sizing.spread(self, groups: [List<Target>]) -> (List<Int>, List<Bool>) {
     if convoy.berths[at].is_shrunk or members[0].size is none {
       convoy.berths[at].radius = style.radius_for(style.size_for(members.size))
     }
+
+    if @pin?.id == members[0].id {
+      edit berth = convoy.berths[at]
+      (berth.low, berth.high) = (berth.wish, berth.wish)
+    }
   }
 
   steps = convoy.spread(@packing.earliest)
+  if @pin is not none and not convoy.is_within_limits(steps) { return none }
   (steps.map(step => Int(step)), convoy.berths.map(berth => berth.is_shrunk))
+}
+
+// A held marker keeps the stand that it had.
+pub fn Sizing.stands(self, groups: [List<Target>], steps: [Int]) -> List<Stand> {
+  List.filled_by(steps.size, i => {
+    if @pin is some(pin) and pin.id == groups[i][0].id { return pin.stand }
+    Stand(@course.rim, steps[i], @packing.earliest[i], @packing.latest[i])
+  })
 }

@@ -150,3 +150,20 @@ test "taking hold of a marker changes nothing, even if its neighbors are at thei
   expect first.markers.size == 3
   expect first.then(targets, each(a, b, c), style).markers == first.markers
 }
+
+// With a `max_slide` of 8, these only just have room, and then close up to 296 and 328.
+const tight = Style { max_slide: 8 }
+
+test "neighbors that were close enough before don't have to give way any more" {
+  first = place([at(a, 1_148, 300), at(b, 1_148, 348)], screen, tight)
+  expect first.then([at(a, -200, 300), at(b, 1_148, 348)], a, tight).drawn() == first.drawn()
+  expect first.then([at(a, 1_148, 300), at(b, -200, 300)], b, tight).drawn() == first.drawn()
+}
+
+test "a neighbor merges if it was only close enough as a single marker" {
+  first = place([at(a, 1_148, 300), at(b, 1_148, 348)], screen, tight)
+  targets = [at(a, 1_148, 200), at(b, 1_148, 348), at(c, 1_148, 200), at(4, 1_148, 348)]
+  expect first.then(targets[..3], a, tight).drawn()
+    == ["36x36 at (774, 296)", "28x28 at (774, 332)"]
+  expect first.then(targets, a, tight).drawn() == ["36x36 at (774, 296)"]
+}
