@@ -10,9 +10,10 @@ import ./core/blocked as blocking { is_unblocked, zones_around }
 import ./core/course { Course }
 import ./core/geometry { Bounds, are_apart }
 import ./core/grouping { Groups, Past, gather }
-import ./core/holding { Hold, Pin, Stand }
+import ./core/holding { Hold, Pin }
 import ./core/openings { Openings, any_open_pixel, is_open }
 import ./core/rim { Rim, apart_on_screen, clockwise_on_screen }
+import ./core/seating { Place, Seating, Stand }
 import ./core/sizing { SizePast }
 import ./core/spacing { all_pairs_are_spaced }
 import ./core/style as styles
@@ -66,13 +67,13 @@ pub type Layout {
   memory: Map<Int, Past>,
   size_memory: Map<Int, SizePast> = Map(),
 
-  // There's one for each marker.
-  stands: List<Stand> = [],
+  // There's none if the markers aren't at steps of the rim.
+  seating: Seating? = none,
 
-  // The id of the target whose marker had to be pinned to hold it, if there is one.
-  pinned: Int? = none,
+  // The marker that had to be pinned to hold it, if there is one.
+  pin: Pin? = none,
 }
-  claim @stands.size == @markers.size
+  claim if @seating is some(seating) { seating.steps.size == @markers.size }
 
 // The layout to start from, before the first frame.
 pub fn Layout.empty() -> Layout { Layout { markers: [], memory: Map() } }
@@ -85,7 +86,15 @@ fn Layout.index_led_by(self, id: Int) -> Int? {
 fn Layout.hold_on(self, id: Int, style: Style) -> Hold? {
   at = try @index_led_by(id)
   Marker { center, own_size, is_shrunk, .. } = @markers[at]
-  Hold { id, center, room: style.room_for(own_size), is_shrunk, stand: @stands[at] }
+  stand = if @pin is some(pin) and pin.id == id {
+    pin.stand
+  } else if @seating is some(seating) {
+    seating.stand_of(at)
+  } else {
+    Stand { foot: center }
+  }
+
+  Hold { id, center, room: style.room_for(own_size), is_shrunk, stand }
 }
 
 fn Layout.keeps(self, hold: Hold) -> Bool {
@@ -182,14 +191,14 @@ pub fn place(
 
   // Pinning a marker can shift its neighbors, which mustn't happen if nothing has moved. So it's
   // only pinned once it would move, and it then stays pinned, for the same reason.
-  if previous.pinned != id and unheld.keeps(hold) { return unheld }
+  if previous.pin?.id != id and unheld.keeps(hold) { return unheld }
   if lay_out_held(ranked, viewport, style, blocked, previous, hold) is some(layout) {
     return layout
   }
 
   // The neighbors may have used room that the marker needs, so it asks for all of that.
-  if hold.stand.give == 0 { return unheld }
-  firm = Hold { ..hold, stand: Stand { ..hold.stand, give: 0 } }
+  firm = Hold { ..hold, stand: hold.stand.firm() }
+  if firm == hold { return unheld }
   lay_out_held(ranked, viewport, style, blocked, previous, firm) else unheld
 }
 
@@ -217,8 +226,7 @@ fn lay_out(
   openings = Openings.new(rim, zones) else {
     // If the only opening is too tight for the rim's steps to land in, one marker takes everything.
     pixel = try any_open_pixel(rim.track, zones)
-    markers = arrange_one(pixel, ranked, viewport, style, blocked)
-    return Layout { markers, memory: Map(), stands: [Stand { foot: pixel }] }
+    return Layout { markers: arrange_one(pixel, ranked, viewport, style, blocked), memory: Map() }
   }
 
   // Any open step shows that there's room.
@@ -229,8 +237,8 @@ fn lay_out(
   memory = replace(edit groups.memory, Map())
   size_memory = groups.sizing?.memory else Map()
   sized = arrange_sized(groups, rim, viewport, style, blocked)
-  (markers, stands) = sized else arrange(groups, openings, viewport, style)
-  Layout { markers, memory, size_memory, stands }
+  (markers, seating) = sized else arrange(groups, openings, viewport, style)
+  Layout { markers, memory, size_memory, seating }
 }
 
 // Places the markers around one that's held. Returns none if it can't be, or is no longer a marker.
@@ -245,13 +253,17 @@ fn lay_out_held(
   rim = try rim_in(viewport, style)
   openings = try Openings.new(rim, zones_around(blocked, viewport, style))
   target = try ranked.first_where(each => each.id == hold.id)
-  pin = try Pin.new(hold, target, Course { rim, style }, viewport, blocked)
+  var pin = try Pin.new(hold, target, Course { rim, style }, viewport, blocked)
 
   var groups = gather(ranked, openings, style, previous.memory, previous.size_memory, pin)
-  if not groups.members.any(members => members[0].id == hold.id) { return none }
+  at = try groups.members.find_where(members => members[0].id == hold.id)
+
+  // It may have had to change its place in the order, and keeps the new one.
+  spot = groups.ring.spots[at]
+  pin.stand.place = Place { ahead: rim.offset(pin.step, spot.anchor), detour: spot.detour }
   memory = replace(edit groups.memory, Map())
-  (markers, stands) = try arrange_sized(groups, rim, viewport, style, blocked)
-  Layout { markers, memory, size_memory: (try groups.sizing).memory, stands, pinned: hold.id }
+  (markers, seating) = try arrange_sized(groups, rim, viewport, style, blocked)
+  Layout { markers, memory, size_memory: (try groups.sizing).memory, seating, pin }
 }
 
 fn check_targets(targets: [Target]) fails Problem {
@@ -294,14 +306,14 @@ fn arrange(
   openings: Openings,
   viewport: Rect,
   style: Style,
-) -> (List<Marker>, List<Stand>) {
+) -> (List<Marker>, Seating) {
   spec rim = openings.rim
 
   proved require groups.is_sound(openings)
   proved require rim.track == track_in(viewport, style)
   proved require rim.radius == style.radius_for(style.largest_size())
 
-  claim result.0.size == (old groups).members.size and result.1.size == result.0.size
+  claim result.0.size == (old groups).members.size and result.1.steps.size == result.0.size
   claim every i in 0..result.0.size { identical(result.0[i].members, (old groups).members[i]) }
   claim are_all_apart(result.0, style.gap)
   claim are_clockwise(result.0, viewport, style)
@@ -313,10 +325,7 @@ fn arrange(
 
   radii = groups.members.map(members => style.radius_for(style.size_for(members.size)))
   steps = groups.ring.spread(radii)
-  stands = List.filled_by(
-    steps.size,
-    i => Stand(openings.rim, steps[i], groups.ring.earliest[i], groups.ring.latest[i]),
-  )
+  seating = Seating.plain(Course { rim: openings.rim, style }, groups.ring.spots, steps)
   var markers = List<Marker>()
   for at, members in take groups.members {
     invariant markers.size == at and every i in 0..at {
@@ -351,7 +360,7 @@ fn arrange(
   }
 
   proof listed_clockwise(markers, steps, rim, viewport, style)
-  (markers, stands)
+  (markers, seating)
 }
 
 proof fn listed_clockwise(markers: [Marker], steps: [Int], rim: Rim, viewport: Rect, style: Style) {
@@ -388,12 +397,12 @@ fn arrange_sized(
   viewport: Rect,
   style: Style,
   blocked: [Blocked],
-) -> (List<Marker>, List<Stand>)? {
+) -> (List<Marker>, Seating)? {
   proved require rim.track == track_in(viewport, style), groups.is_complete()
 
-  claim if result is some((markers, stands)) {
+  claim if result is some((markers, seating)) {
     markers.size == groups.members.size
-      and stands.size == markers.size
+      and seating.steps.size == markers.size
       and every i in 0..markers.size { identical(markers[i].members, groups.members[i]) }
   }
 
@@ -420,7 +429,7 @@ fn arrange_sized(
   }
 
   proof listed_clockwise(markers, steps, rim, viewport, style)
-  (markers, sizing.stands(groups.members, steps))
+  (markers, sizing.seating(groups.ring, steps))
 }
 
 // Puts every target in one marker, by a pixel where a plain one has room.

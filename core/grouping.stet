@@ -101,7 +101,7 @@ pub fn gather(
     reach = if target.size is some(size) { reach_of(size) } else { 0 }
     spot = openings.spot_near(aim, style.max_slide + reach, lean)
     var candidate = Leader { id: target.id, aim, spot, old_group: past?.leader }
-    if pin is some(held) and held.id == target.id { candidate.spot = held.spot(openings) }
+    if sizing is some(sized) { candidate.spot = sized.spot_for(ring, target.id, spot) }
     home = if past is some(was) { homes.get(was.leader) } else { none }
 
     leader = match seat(edit ring, edit sizing, rim, target, candidate, leaders, home, style) {
@@ -111,7 +111,10 @@ pub fn gather(
         candidate
       }
       :joins(host) => {
-        members[ring.index_of(host.spot)].push(target)
+        // A held marker's spot is the only one that can tie with another in the ring's order.
+        var at = ring.index_of(host.spot)
+        if pin is not none and members[at][0].id != host.id and at + 1 < members.size { at += 1 }
+        members[at].push(target)
         host
       }
     }

@@ -4,24 +4,10 @@ import ./blocked { Blocked, is_unblocked }
 import ./course { Course }
 import ./geometry { Length, Offset, Pixel, Rect }
 import ./openings { Openings, Spot }
-import ./rim { Rim, Step }
+import ./rim { Step }
+import ./seating { Place, Stand }
 import ./style { Extent, MarkerSize }
 import ./target { Target }
-
-// What the next frame needs to know about a marker to hold it. `foot` is the pixel of the rim that
-// it stood by.
-pub data Stand {
-  foot: Pixel,
-
-  // The steps from there to its room. Plain squares close up once they all have room, so a marker
-  // in a crowd can stand where its neighbors couldn't leave it the whole of that.
-  give: Step = 0,
-}
-
-// Returns the stand of a marker at `step`, whose room could be from `earliest` to `latest`.
-pub fn Stand.new(rim: Rim, step: Int, earliest: Int, latest: Int) -> Stand {
-  Stand { foot: rim.pixel_at(step), give: min(max(step, earliest), latest) - step }
-}
 
 // The marker that the held target led in the previous frame.
 pub data Hold { id: Int, center: Pixel, room: Extent, is_shrunk: Bool, stand: Stand }
@@ -86,9 +72,42 @@ fn size_around(
   if center == foot.clamp(start + overhang, end - overhang) { size } else { none }
 }
 
-// The marker's spot in the ring only gives its place in the order, since it's the packing that
-// keeps it still. No detour is a whole lap, so no other spot ties with it.
-pub fn Pin.spot(self, openings: Openings) -> Spot {
-  lap = openings.rim.length()
-  Spot { ..openings.spot_near(@step.floor_mod(lap), lap, 0), detour: lap }
+// Returns the spots that a held marker may have among the others, with the best first. That's the
+// one that keeps its place in the order. The rest have markers give way to its other side.
+pub fn Pin.spots(self, openings: Openings, others: [Spot]) -> List<Spot> {
+  rim = openings.rim
+  var places: List<Place> = [Place { ahead: 0, detour: rim.length() }]
+  for other in others {
+    ahead = rim.offset(@step, other.anchor)
+    places.push(Place { ahead, detour: other.detour })
+    places.push(Place { ahead, detour: other.detour - 1 })
+  }
+
+  places.sort_by_int(place => place.ahead.abs())
+  places.insert(0, @kept_place(openings))
+  places.map(place => @spot_at(place, openings))
+}
+
+// If no marker fits between this one and the end of its opening, then they all go on the open side.
+fn Pin.kept_place(self, openings: Openings) -> Place {
+  (lap, pitch) = (openings.rim.length(), 2 * openings.rim.radius)
+  Spot { anchor, low, high, .. } = openings.spot_near(@step, lap, 0)
+  if anchor + min(@stand.give, 0) + pitch > high {
+    return Place { ahead: high - anchor, detour: -lap }
+  }
+
+  if anchor + max(@stand.give, 0) - pitch < low {
+    return Place { ahead: low - anchor, detour: lap }
+  }
+
+  @stand.place
+}
+
+// The spot only gives the marker's place in the ring's order, since it's the packing that keeps it
+// still. So it may slide through the whole opening.
+fn Pin.spot_at(self, place: Place, openings: Openings) -> Spot {
+  (rim, lap) = (openings.rim, openings.rim.length())
+  Spot { anchor, low, high, .. } = openings.spot_near(@step, lap, 0)
+  step = (anchor + rim.offset(anchor, @step + place.ahead)).clamp(low, high)
+  Spot { ..openings.spot_near(step.floor_mod(lap), lap, 0), detour: place.detour }
 }

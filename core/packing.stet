@@ -12,7 +12,7 @@ pub type Packing {
 
   // How far each marker can go counterclockwise and clockwise, if it pushes the others along.
   pub readonly earliest: List<Step>,
-  pub readonly latest: List<Step>,
+  latest: List<Step>,
 }
   claim @earliest.size == @convoy.berths.size and @latest.size == @convoy.berths.size
 

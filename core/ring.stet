@@ -14,8 +14,8 @@ pub type Ring {
   pub readonly spots: List<Spot>,
 
   // How far each marker can go counterclockwise and clockwise, if it pushes the others along.
-  pub readonly earliest: List<Int>,
-  pub readonly latest: List<Int>,
+  earliest: List<Int>,
+  latest: List<Int>,
 }
   claim 2 * @radius <= @length and @spots.size * 2 * @radius <= @length and @radius >= 1
   claim every j in 0..@spots.size {

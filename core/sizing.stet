@@ -5,11 +5,12 @@ import ./convoy { Berth, bearing_lag }
 import ./course { Course }
 import ./dodging { WayOut, dodge }
 import ./geometry { Length, Offset }
-import ./holding { Fit, Pin, Stand }
+import ./holding { Fit, Pin }
 import ./openings { Openings, Spot }
 import ./packing { Packing }
 import ./rim { Step }
 import ./ring { Ring }
+import ./seating { Seating }
 import ./style { Extent, Style }
 import ./target { Target }
 
@@ -67,6 +68,18 @@ pub fn Sizing.admit(edit self, edit ring: Ring, target: Target, spot: Spot, spar
   at
 }
 
+// Returns the spot that a target's marker would have in the ring, which is its own unless it's
+// held.
+pub fn Sizing.spot_for(self, ring: Ring, id: Int, own: Spot) -> Spot {
+  proved require @count() == ring.spots.size
+
+  pin = @pin else return own
+  if pin.id != id { return own }
+  spots = pin.spots(@openings, ring.spots)
+  spots.first_where(spot => @pinning(ring.index_of(spot), pin, pin.least, spot) is not none)
+    else spots[0]
+}
+
 // Returns the packing with the held marker added, if the others can give way enough.
 fn Sizing.with_held(self, ring: Ring, spot: Spot) -> Packing? {
   proved require @count() == ring.spots.size
@@ -87,7 +100,7 @@ fn Sizing.pinning(self, at: Int, pin: Pin, fit: Fit, spot: Spot) -> Packing? {
     wish: step,
     low: step + min(pin.stand.give, 0),
     high: step + max(pin.stand.give, 0),
-    bearing: step,
+    bearing: step + pin.stand.bearing,
     radius: rim.radius,
   }
 
@@ -230,10 +243,7 @@ pub fn Sizing.spread(self, groups: [List<Target>]) -> (List<Int>, List<Bool>)? {
   (steps.map(step => Int(step)), convoy.berths.map(berth => berth.is_shrunk))
 }
 
-// A held marker keeps the stand that it had.
-pub fn Sizing.stands(self, groups: [List<Target>], steps: [Int]) -> List<Stand> {
-  List.filled_by(steps.size, i => {
-    if @pin is some(pin) and pin.id == groups[i][0].id { return pin.stand }
-    Stand(@course.rim, steps[i], @packing.earliest[i], @packing.latest[i])
-  })
+// Returns how the markers stand, if they're at these steps.
+pub fn Sizing.seating(self, ring: Ring, steps: [Int]) -> Seating {
+  Seating { convoy: @packing.convoy, spots: ring.spots, steps: steps.map(step => Step(step)) }
 }

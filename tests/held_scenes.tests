@@ -2,7 +2,7 @@
 
 import offscreen { Layout }
 import random
-import ./helpers { expect_rules, marker_led_by, next_held, random_scene }
+import ./helpers { expect_rules, ids, marker_led_by, next_held, random_scene }
 
 test "a held marker keeps its center, or else the frame is placed as if it weren't held" (
   seed: u32,
@@ -41,5 +41,35 @@ test "holding costs no more important target its marker or its size" (seed: u32)
   for target in scene.targets.filter(each => each.outranks(held)) {
     expect marker_led_by(holding, target.id)?.is_shrunk
       == marker_led_by(unheld, target.id)?.is_shrunk
+  }
+}
+
+test "a held marker stays while only its own target moves, however far" (seed: u32) {
+  move_only_the_held_target(seed, each(false, true))
+}
+
+test "a held marker stays on a full rim, and beside one that faces it" {
+  move_only_the_held_target(each(15_373, 2_990, 20_362), true)
+}
+
+fn move_only_the_held_target(seed: u32, has_sizes: Bool) {
+  var rng = random.new(seed)
+  var scene = random_scene(edit rng, has_sizes), layout = scene.place()
+  held = next_held(none, layout, edit rng)
+  center = marker_led_by(layout, held)?.center else return
+  for _ in 0..4 {
+    moved = scene.shaken(edit rng, [3.0, 30.0, 600.0][rng.below(3)])
+    scene.targets = List.filled_by(scene.targets.size, id => {
+      if id == held { moved.targets[id] } else { scene.targets[id] }
+    })
+
+    groups = ids(layout)
+    layout = scene.place(layout, held)
+
+    // If the groups change then a marker may grow, and more important ones may not have the room.
+    if marker_led_by(layout, held)?.center != center {
+      expect ids(layout) != groups
+      return
+    }
   }
 }

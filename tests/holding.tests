@@ -167,3 +167,54 @@ test "a neighbor merges if it was only close enough as a single marker" {
     == ["36x36 at (774, 296)", "28x28 at (774, 332)"]
   expect first.then(targets, a, tight).drawn() == ["36x36 at (774, 296)"]
 }
+
+test "a held marker is let go if it becomes a group, and a more important one has no room for that" {
+  first = place([at(a, 1_148, 300), at(b, 1_148, 348)], screen, tight)
+  targets = [at(a, 1_148, 300), at(b, -200, 300), at(c, -200, 300), at(4, 1_148, 300)]
+  expect first.then(targets[..3], b, tight).drawn()
+    == ["28x28 at (774, 292)", "36x36 at (774, 328)"]
+  expect first.then(targets, b, tight).drawn() == ["36x36 at (774, 300)", "36x36 at (26, 301)"]
+}
+
+// Markers' centers have to stay out of 278 < x < 522. A target at y = -248 is projected onto the
+// top of the rim, half as far from the middle.
+const toolbar = Blocked.area(Rect { x: 300, y: 0, width: 200, height: 40 })
+
+test "targets behind a blocked area queue on the open side of a marker that's held at its end" {
+  (x, behind, end, next) = each((300, 220, 278, 246), (500, 580, 522, 554))
+  (held, other) = each((a, b), (b, a))
+  first = place([at(held, x, -248)], screen, blocked: [toolbar])
+  second = first.then([at(held, 1_148, 300), at(other, behind, -248)], held, blocked: [toolbar])
+  expect second.drawn()[held - 1] == "28x28 at ({end}, 26)"
+  expect second.drawn()[other - 1] == "28x28 at ({next}, 26)"
+}
+
+test "the markers in a queue keep their order when one is held" {
+  loose = Style { max_slide: 100 }
+  targets = [at(a, 180, -248), at(b, 260, -248), at(c, 340, -248)]
+  first = place(targets, screen, loose, [toolbar])
+  expect first.drawn() == ["28x28 at (214, 26)", "28x28 at (246, 26)", "28x28 at (278, 26)"]
+
+  held = each(a, b, c)
+  moved = targets.map(target => if target.id == held { at(held, 1_148, 300) } else { target })
+  expect first.then(moved, held, loose, [toolbar]).drawn() == first.drawn()
+}
+
+test "a target joins the right marker, when one has taken a held marker's place in a queue" {
+  loose = Style { max_slide: 150 }
+  first = place([at(a, 180, -248), at(b, 260, -248), at(c, 340, -248)], screen, loose, [toolbar])
+  x = each(258..=264)
+  targets = [at(b, 1_148, 300), at(c, x, -248), at(4, 1_148, 300), at(5, x, -248)]
+  second = first.then(targets, b, loose, [toolbar])
+  expect second.markers.map(marker => marker.members.map(member => member.id)).sorted()
+    == [[b, 4], [c, 5]]
+}
+
+test "a more important marker gives way to the other side, if there's no room on the nearer" {
+  first = place([at(c, 1_148, 300)], screen)
+
+  // B is projected just below the held marker, and A can't leave it room there.
+  panel = Blocked.area(Rect { x: 700, y: 372, width: 100, height: 100 })
+  second = first.then([at(a, 1_148, 400), at(b, 1_148, 308), at(c, -200, 300)], c, blocked: [panel])
+  expect second.drawn() == ["28x28 at (774, 350)", "28x28 at (774, 268)", "28x28 at (774, 300)"]
+}

@@ -1,0 +1,84 @@
+// Remembers how a frame's markers stood on the rim, so that the next frame can hold one of them
+// without upsetting its neighbors.
+
+import ./convoy { Berth, Convoy }
+import ./course { Course }
+import ./geometry { Offset, Pixel }
+import ./openings { Spot }
+import ./rim { Step, Way }
+
+// A marker that has the ring's spots[i] had room in the convoy's berths[i], and ended up at
+// steps[i].
+pub data Seating { convoy: Convoy, spots: List<Spot>, steps: List<Step> }
+  where spots.size == steps.size and convoy.berths.size == steps.size
+
+// Returns the seating of a frame that has no sizes.
+pub fn Seating.plain(course: Course, spots: [Spot], steps: [Int]) -> Seating {
+  berths = spots.map(spot => Berth {
+    room: course.style.room_for(none),
+    wish: spot.anchor,
+    low: spot.low,
+    high: spot.high,
+    bearing: spot.anchor,
+    radius: course.rim.radius,
+  })
+
+  Seating { convoy: Convoy { course, berths }, spots, steps: steps.map(step => Step(step)) }
+}
+
+// How one marker stood. `foot` is the pixel of the rim that it stood by.
+pub data Stand {
+  foot: Pixel,
+
+  // The steps from there to its room. Plain squares close up once they all have room, so a marker
+  // in a crowd can stand where its neighbors couldn't leave it the whole of that.
+  give: Step = 0,
+
+  // The steps to its bearing, so that it keeps its order with a marker that faces it.
+  bearing: Step = 0,
+  place: Place = Place { ahead: 0, detour: 0 },
+}
+
+// Where a held marker comes in the order of the others. It's as if its spot had this detour, and an
+// anchor that's `ahead` of its step. A detour of a whole lap puts it before any others that have
+// that anchor, or after them if it's negative.
+pub data Place { ahead: Step, detour: Offset }
+
+// Returns the same stand, for a marker that needs all of its room just where it is.
+pub fn Stand.firm(self) -> Stand { Stand { ..self, give: 0, bearing: 0 } }
+
+pub fn Seating.stand_of(self, at: Int) -> Stand {
+  require 0 <= at < @steps.size
+
+  (rim, step) = (@convoy.course.rim, @steps[at])
+  gives = Way.all.filter_map(way => @room_from(at, way)).map(room => rim.offset(step, room))
+  Stand {
+    foot: rim.pixel_at(step.floor_mod(rim.length())),
+    give: gives.min_by(give => give.abs()) else 0,
+    bearing: rim.offset(step, @convoy.berths[at].bearing),
+    place: @place_of(at),
+  }
+}
+
+// Going one way from a marker, returns the first step where the others could leave it its room.
+fn Seating.room_from(self, at: Int, way: Way) -> Step? {
+  require 0 <= at < @steps.size
+
+  var starts = @convoy.berths.map(berth => if way is :clockwise { berth.low } else { berth.high })
+  starts[at] = @steps[at]
+  pushed = try @convoy.pushed(starts, way)
+  if @convoy.is_within_limits(pushed) { pushed[at] } else { none }
+}
+
+// A marker may have been pushed past a neighbor's anchor, and has to stay on the same side of it.
+fn Seating.place_of(self, at: Int) -> Place {
+  require 0 <= at < @steps.size
+
+  (rim, step, last) = (@convoy.course.rim, @steps[at], @steps.size - 1)
+  lap = rim.length()
+  before = if at == 0 { @spots[last].anchor - lap } else { @spots[at - 1].anchor }
+  after = if at == last { @spots[0].anchor + lap } else { @spots[at + 1].anchor }
+  anchor = min(max(step, before), after)
+  detour = if before == after { @spots[at].detour } else if anchor == before { -lap } else { lap }
+  Place { ahead: rim.offset(step, anchor.floor_mod(lap)), detour }
+}
