@@ -64,6 +64,7 @@ pub fn Marker.leader(self) -> Target { @members[0] }
 // The markers are in clockwise order, starting near the top left corner.
 pub type Layout {
   pub readonly markers: List<Marker>,
+  viewport: Rect = Rect { width: 0, height: 0 },
   memory: Map<Int, Past>,
   size_memory: Map<Int, SizePast> = Map(),
 
@@ -83,10 +84,10 @@ fn Layout.index_led_by(self, id: Int) -> Int? {
 }
 
 // Returns none unless the target leads one of the markers.
-fn Layout.hold_on(self, id: Int, style: Style) -> Hold? {
+fn Layout.hold_on(self, id: Int, viewport: Rect, style: Style) -> Hold? {
   at = try @index_led_by(id)
   Marker { center, own_size, is_shrunk, .. } = @markers[at]
-  stand = if @pin is some(pin) and pin.id == id {
+  var stand = if @pin is some(pin) and pin.id == id {
     pin.stand
   } else if @seating is some(seating) {
     seating.stand_of(at)
@@ -94,7 +95,20 @@ fn Layout.hold_on(self, id: Int, style: Style) -> Hold? {
     Stand { foot: center }
   }
 
-  Hold { id, center, room: style.room_for(own_size), is_shrunk, stand }
+  stand.foot = carried(stand.foot, @viewport, viewport)
+  Hold {
+    id,
+    center: carried(center, @viewport, viewport),
+    room: style.room_for(own_size),
+    is_shrunk,
+    stand,
+  }
+}
+
+// A viewport that moves and keeps its size is a camera, so the screen and the pointer move with it.
+fn carried(pixel: Pixel, from: Rect, to: Rect) -> Pixel {
+  if from.width != to.width or from.height != to.height { return pixel }
+  Pixel { x: pixel.x - from.x + to.x, y: pixel.y - from.y + to.y }
 }
 
 fn Layout.keeps(self, hold: Hold) -> Bool {
@@ -187,7 +201,7 @@ pub fn place(
 
   unheld = lay_out(ranked, viewport, style, blocked, previous) else fail :no_room
   id = held else return unheld
-  hold = previous.hold_on(id, style) else return unheld
+  hold = previous.hold_on(id, viewport, style) else return unheld
 
   // Pinning a marker can shift its neighbors, which mustn't happen if nothing has moved. So it's
   // only pinned once it would move, and it then stays pinned, for the same reason.
@@ -226,7 +240,8 @@ fn lay_out(
   openings = Openings.new(rim, zones) else {
     // If the only opening is too tight for the rim's steps to land in, one marker takes everything.
     pixel = try any_open_pixel(rim.track, zones)
-    return Layout { markers: arrange_one(pixel, ranked, viewport, style, blocked), memory: Map() }
+    markers = arrange_one(pixel, ranked, viewport, style, blocked)
+    return Layout { markers, viewport, memory: Map() }
   }
 
   // Any open step shows that there's room.
@@ -238,7 +253,7 @@ fn lay_out(
   size_memory = groups.sizing?.memory else Map()
   sized = arrange_sized(groups, rim, viewport, style, blocked)
   (markers, seating) = sized else arrange(groups, openings, viewport, style)
-  Layout { markers, memory, size_memory, seating }
+  Layout { markers, viewport, memory, size_memory, seating }
 }
 
 // Places the markers around one that's held. Returns none if it can't be, or is no longer a marker.
@@ -251,9 +266,15 @@ fn lay_out_held(
   hold: Hold,
 ) -> Layout? {
   rim = try rim_in(viewport, style)
-  openings = try Openings.new(rim, zones_around(blocked, viewport, style))
   target = try ranked.first_where(each => each.id == hold.id)
   var pin = try Pin.new(hold, target, Course { rim, style }, viewport, blocked)
+  openings = Openings.new(rim, zones_around(blocked, viewport, style)) else {
+    // As when nothing is held, one marker takes everything.
+    if ranked[0].id != hold.id { return none }
+    is_full = pin.grown is not none or not pin.least.is_shrunk
+    marker = try held_marker(hold.center, ranked, is_full, viewport, style, blocked)
+    return Layout { markers: [marker], viewport, memory: Map() }
+  }
 
   var groups = gather(ranked, openings, style, previous.memory, previous.size_memory, pin)
   at = try groups.members.find_where(members => members[0].id == hold.id)
@@ -262,8 +283,8 @@ fn lay_out_held(
   spot = groups.ring.spots[at]
   pin.stand.place = Place { ahead: rim.offset(pin.step, spot.anchor), detour: spot.detour }
   memory = replace(edit groups.memory, Map())
-  (markers, seating) = try arrange_sized(groups, rim, viewport, style, blocked)
-  Layout { markers, memory, size_memory: (try groups.sizing).memory, seating, pin }
+  (markers, seating) = try arrange_sized(groups, rim, viewport, style, blocked, hold)
+  Layout { markers, viewport, memory, size_memory: (try groups.sizing).memory, seating, pin }
 }
 
 fn check_targets(targets: [Target]) fails Problem {
@@ -397,6 +418,7 @@ fn arrange_sized(
   viewport: Rect,
   style: Style,
   blocked: [Blocked],
+  hold: Hold? = none,
 ) -> (List<Marker>, Seating)? {
   proved require rim.track == track_in(viewport, style), groups.is_complete()
 
@@ -422,8 +444,12 @@ fn arrange_sized(
         and stands_by(markers[i], rim.pixel_at(steps[i]), viewport, style)
     }
 
-    marker =
-      try checked_marker(rim.pixel_at(steps[at]), members, not shrunk[at], viewport, style, blocked)
+    marker = try if hold is some(held) and held.id == members[0].id {
+      held_marker(held.center, members, not shrunk[at], viewport, style, blocked)
+    } else {
+      checked_marker(rim.pixel_at(steps[at]), members, not shrunk[at], viewport, style, blocked)
+    }
+
     if not markers.all(other => keeps_gap(other, marker, style.gap)) { return none }
     markers.push(marker)
   }
@@ -489,6 +515,27 @@ fn checked_marker(
   marker_at(pixel, copy members, is_full, viewport, style)
 }
 
+// The same for a marker whose center is held, and so needn't be by any pixel of the rim.
+fn held_marker(
+  center: Pixel,
+  members: [Target],
+  is_full: Bool,
+  viewport: Rect,
+  style: Style,
+  blocked: [Blocked],
+) -> Marker? {
+  proved require members.size > 0, is_ranked(members)
+
+  room = style.room_for(if is_full { members[0].size } else { none })
+  if not (can_hold(viewport, room, style)
+      and moved_inward(center, room, viewport, style) == center
+      and is_unblocked(center, room, blocked, viewport, style)) {
+    return none
+  }
+
+  marker_around(center, copy members, is_full, viewport, style)
+}
+
 fn can_hold(viewport: Rect, size: Extent, style: Style) -> Bool {
   size.width.round_up(2) + 2 * style.margin <= viewport.width
     and size.height.round_up(2) + 2 * style.margin <= viewport.height
@@ -535,11 +582,29 @@ fn marker_at(
       and result.size == style.size_for(result.members.size)
   }
 
+  // Its room only reaches past a plain marker's where its own size does.
+  center = if is_full {
+    moved_inward(pixel, style.room_for(members[0].size), viewport, style)
+  } else {
+    pixel
+  }
+
+  marker_around(center, members, is_full, viewport, style)
+}
+
+fn marker_around(
+  center: Pixel,
+  take members: List<Target>,
+  is_full: Bool,
+  viewport: Rect,
+  style: Style,
+) -> Marker {
+  require members.size > 0
+
   leader = members[0]
-  var center = pixel, size = style.size_for(members.size), own_size: Extent? = none
+  var size = style.size_for(members.size), own_size: Extent? = none
   if is_full and leader.size is some(asked) {
     own = if members.size > 1 { asked.at_least(style.group_size) } else { asked }
-    center = moved_inward(pixel, own, viewport, style)
     size = min(own.width, own.height)
     own_size = own
   }

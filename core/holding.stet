@@ -28,7 +28,7 @@ pub fn Pin.new(
   blocked: [Blocked],
 ) -> Pin? {
   Course { rim, style } = course
-  step = rim.project(rim.from_middle(F64(hold.stand.foot.x), F64(hold.stand.foot.y)))
+  step = rim.step_near(hold.stand.foot)
   asked = style.room_for(target.size)
   [full, plain] = [asked, style.room_for(none)].map(room => {
     if is_unblocked(hold.center, room, blocked, viewport, style) {
@@ -49,7 +49,9 @@ pub fn Pin.new(
   Pin { id: hold.id, step, stand: hold.stand, least, grown: full.map(room => Fit { room, spare }) }
 }
 
-// Returns the room, if a marker that has it and stands by `foot` has this center.
+// Returns the room that a marker has to take by `foot`, to cover its own room around its center.
+// The two only differ if its size or the viewport has changed while it was held. Returns none if
+// its own room crosses the margin.
 fn room_around(center: Pixel, room: Extent, foot: Pixel, course: Course) -> Extent? {
   track = course.rim.track
   Extent {
@@ -69,7 +71,13 @@ fn size_around(
 ) -> MarkerSize? {
   overhang = course.overhang(size)
   if not (start + overhang <= center <= end - overhang) { return none }
-  if center == foot.clamp(start + overhang, end - overhang) { size } else { none }
+  usual = foot.clamp(start + overhang, end - overhang)
+  if center == usual { return size }
+
+  // It grows both ways from its usual center until it meets the margin, and then only inward.
+  from_edge = if usual < center { center - start } else { end - center }
+  needed = min(overhang + (center - usual).abs(), (from_edge + overhang).ceil_div(2))
+  MarkerSize.of(2 * (course.style.largest_size().ceil_div(2) + needed))
 }
 
 // Returns the spots that a held marker may have among the others, with the best first. That's the

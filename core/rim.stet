@@ -124,6 +124,28 @@ pub fn Rim.project(self, point: Point) -> Int {
   @wrap(step)
 }
 
+// Returns the step that's level with a pixel, on the side that's nearest to it.
+pub fn Rim.step_near(self, pixel: Pixel) -> Int {
+  claim 0 <= result < @length()
+
+  Bounds { left, top, right, bottom } = @track
+  (x, y) = (pixel.x.clamp(left, right), pixel.y.clamp(top, bottom))
+  (across, down) = (@across(), @down())
+  half_lap = across.steps() + down.steps()
+  nearest = min(min(x - left, right - x), min(y - top, bottom - y))
+  step = if nearest == y - top {
+    across.step_from(x - left)
+  } else if nearest == right - x {
+    across.steps() + down.step_from(y - top)
+  } else if nearest == bottom - y {
+    half_lap + across.step_from(right - x)
+  } else {
+    half_lap + across.steps() + down.step_from(bottom - y)
+  }
+
+  @wrap(step)
+}
+
 // The offset runs from -1 at the leg's start to 1 at its end.
 fn Leg.step_at_offset(self, offset: F64) -> Int {
   pixel = ((offset + 1.0) / 2.0 * F64(@pixels)).round()

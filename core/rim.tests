@@ -57,3 +57,9 @@ test "the middle, which has no direction, is still projected onto the rim" {
   rim = rim_of(400, 200, 10)
   expect 0 <= rim.project(rim.from_middle(200.0, 100.0)) < rim.length()
 }
+
+test "the step that's near a step's own pixel is that step" {
+  rim = Rim.new(Rect { x: -7, y: 3, width: each(92, 131, 200), height: each(93, 160) }, 26, 20)
+    else panic("the rim is too small")
+  for step in 0..rim.length() { expect rim.step_near(rim.pixel_at(step)) == step }
+}

@@ -1,8 +1,8 @@
 // Tries the rules of holding on random scenes.
 
-import offscreen { Layout }
+import offscreen { Layout, Pixel, Rect }
 import random
-import ./helpers { expect_rules, ids, marker_led_by, next_held, random_scene }
+import ./helpers { Scene, box_around, expect_rules, ids, marker_led_by, next_held, random_scene }
 
 test "a held marker keeps its center, or else the frame is placed as if it weren't held" (
   seed: u32,
@@ -71,5 +71,55 @@ fn move_only_the_held_target(seed: u32, has_sizes: Bool) {
       expect ids(layout) != groups
       return
     }
+  }
+}
+
+// The sizes, what's blocked, the viewport's size or the style may change too.
+fn upset(scene: Scene, edit rng: random.Rng) -> Scene {
+  var next = scene.shaken(edit rng, 15.0)
+  other = random_scene(edit rng)
+  match rng.below(5) {
+    0 | 1 => next = next.with_sizes(edit rng)
+    2 => next.blocked = other.blocked
+    3 => {
+      next.viewport.width = max(scene.viewport.width + rng.below(81) - 30, 0)
+      next.viewport.height = max(scene.viewport.height + rng.below(81) - 30, 0)
+    }
+    else => next.style = other.style
+  }
+
+  if next.has_room() { next } else { scene }
+}
+
+// Whether a plain marker's room around a center is inside the margin, and clear of what's blocked.
+fn Scene.allows(self, center: Pixel) -> Bool {
+  @track().holds(F64(center.x), F64(center.y)) and @is_open_at(F64(center.x), F64(center.y))
+}
+
+test "whatever changes, the rules hold, and the most important marker stays if its center may" (
+  seed: u32,
+) {
+  var rng = random.new(seed)
+  var scene = random_scene(edit rng, each(false, true))
+  var layout = scene.place(), held: Int? = none
+  for _ in 0..6 {
+    held = next_held(held, layout, edit rng)
+    if held is some(id) and rng.below(2) == 0 { scene.targets[id].priority = 9 }
+    scene = upset(scene, edit rng)
+    next = scene.place(layout, held)
+    expect_rules(scene, next, held)
+    expect scene.place(next, held).markers == next.markers
+
+    center = marker_led_by(layout, held)?.center
+    if center is none or marker_led_by(next, held)?.center != center {
+      expect next.markers == scene.place(layout).markers
+    }
+
+    if center is some(was) and scene.allows(was) and marker_led_by(next, held) is some(marker) {
+      is_outranked = next.markers.any(other => other.leader().outranks(marker.leader()))
+      expect is_outranked or marker.center == was
+    }
+
+    layout = next
   }
 }

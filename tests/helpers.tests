@@ -206,7 +206,7 @@ pub fn Scene.has_room(self) -> Bool {
   centers.any(((x, y)) => track.holds(x, y) and @is_open_at(x, y))
 }
 
-pub fn expect_rules(scene: Scene, layout: Layout) {
+pub fn expect_rules(scene: Scene, layout: Layout, held: Int? = none) {
   view = box_of(scene.viewport)
   hidden = scene.targets.filter(target => not view.holds(target.x, target.y))
   expect ids(layout).flat_map(group => group).sorted() == hidden.map(target => target.id).sorted()
@@ -226,8 +226,11 @@ pub fn expect_rules(scene: Scene, layout: Layout) {
   }
 
   // A larger marker has moved inward, which changes its bearing. The model checks its place in
-  // order.
-  on_track = layout.markers.filter(each => max(each.width(), each.height()) <= scene.larger_size())
+  // order. Pass `held` if that marker may be off the track, since its size or the viewport changed.
+  on_track = layout.markers.filter(each => {
+    max(each.width(), each.height()) <= scene.larger_size() and each.leader().id != held
+  })
+
   expect_clockwise(on_track, scene.track())
 }
 

@@ -218,3 +218,65 @@ test "a more important marker gives way to the other side, if there's no room on
   second = first.then([at(a, 1_148, 400), at(b, 1_148, 308), at(c, -200, 300)], c, blocked: [panel])
   expect second.drawn() == ["28x28 at (774, 350)", "28x28 at (774, 268)", "28x28 at (774, 300)"]
 }
+
+test "a held marker that gets smaller keeps its center, and its neighbors stay clear of it" {
+  first = place([at(a, 1_148, 300, label)], screen)
+  second = first.then([at(a, 1_148, 300), at(b, 1_148, 347, label)], a)
+  expect second.drawn() == ["28x28 at (732, 300)", "120x24 at (732, 340)"]
+  expect second.then([at(a, 1_148, 300, label)], a).drawn() == ["120x24 at (732, 300)"]
+  expect second.then([at(a, 1_148, 300)], none).drawn() == ["28x28 at (774, 300)"]
+}
+
+test "a held marker gets larger around its center, or shrinks if that would cross the margin" {
+  first = place([at(a, 400, -248), at(b, 1_148, 300)], screen)
+  targets = [at(a, 400, -248, label), at(b, 1_148, 300, label)]
+  expect first.then(targets, a).drawn() == ["120x24 at (400, 26)", "120x24 at (732, 300)"]
+  expect first.then(targets, b).drawn() == ["120x24 at (400, 26)", "28x28 at (774, 300), shrunk"]
+}
+
+test "a held label shrinks in place while an area blocks just its end" {
+  panel = Blocked.area(Rect { x: 600, y: 0, width: 90, height: 600 })
+  targets = [at(a, 1_148, 300, label)]
+  second = place(targets, screen).then(targets, a, blocked: [panel])
+  expect second.drawn() == ["28x28 at (732, 300), shrunk"]
+  expect second.then(targets, a).drawn() == ["120x24 at (732, 300)"]
+}
+
+test "a held marker stays on the same part of the screen, if the camera moves the viewport" {
+  targets = [at(a, 1_148, 300, each(none, label))]
+  first = place(targets, screen)
+  (x, y) = each((0, 90), (25, 0), (-3_000, -40))
+  second = place(targets, Rect { ..screen, x, y }, previous: first, held: a)
+  expect second.markers[0].center.x - x == first.markers[0].center.x
+  expect second.markers[0].center.y - y == first.markers[0].center.y
+}
+
+test "a held marker keeps its center when the viewport changes size, unless it's left no margin" {
+  targets = [at(a, 2_000, 300)]
+  first = place(targets, screen)
+  (viewport, expected) = each(
+    (Rect { ..screen, height: 500 }, "28x28 at (774, 300)"),
+    (Rect { ..screen, x: 200, width: 600 }, "28x28 at (774, 300)"),
+    (Rect { ..screen, width: 1_000 }, "28x28 at (774, 300)"),
+    (Rect { ..screen, width: 700 }, "28x28 at (674, 300)"),
+  )
+
+  expect place(targets, viewport, previous: first, held: a).drawn() == [expected]
+}
+
+test "a marker is held in an opening that lies between two steps, when a second one opens" {
+  // Each notch in the top is just wide enough for a marker, at x = 31 and at x = 769.
+  rest = Blocked.area(Rect { ..screen, y: 48 })
+  middle = Blocked.area(Rect { ..screen, x: 53, width: 694 })
+  right = Blocked.area(Rect { ..screen, x: 791 })
+  targets = [at(a, 1_148, -200)]
+  first =
+    place(targets, screen, blocked: [rest, middle, right, :area(Rect { ..screen, width: 53 })])
+  expect first.drawn() == ["28x28 at (769, 26)"]
+
+  left = Blocked.area(Rect { ..screen, width: 9 })
+  expect first.then(targets, none, blocked: [rest, middle, right, left]).drawn()
+    == ["28x28 at (31, 26)"]
+  expect first.then(targets, a, blocked: [rest, middle, right, left]).drawn() == first.drawn()
+  expect first.then(targets, a).drawn() == first.drawn()
+}
