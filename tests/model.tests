@@ -3,7 +3,7 @@
 
 import offscreen { Extent, Layout, Pixel, Target }
 import random
-import ./helpers { Box, Scene, box_around, box_of, random_scene }
+import ./helpers { Box, Scene, box_around, box_of, next_held, random_scene }
 
 // Where a target is projected, the open step that it goes to, and how far it may slide from there.
 data Spot { aim: Int, anchor: Int, detour: Int, low: Int, high: Int }
@@ -18,6 +18,10 @@ data History { leader: Int, detour: Int, stand_in: Target }
 type Outcome = unshrunk | blocked | crowded
 data Attempt { anchor: Int, detour: Int, outcome: Outcome }
 
+// A held marker stays at `step`, though its room may be up to `give` away. It comes in the order as
+// if it had an anchor that's `ahead` of that step, and this detour.
+data Pin { id: Int, step: Int, give: Int, ahead: Int, detour: Int, is_shrunk: Bool }
+
 // `steps` has the pixels that a marker may stand on, clockwise from the top left corner.
 data Model {
   scene: Scene,
@@ -27,6 +31,7 @@ data Model {
   groups: List<Group> = [],
   history: Map<Int, History> = Map(),
   attempts: Map<Int, Attempt> = Map(),
+  pin: Pin? = none,
 }
 
 fn pitch_of(scene: Scene, size: Int) -> Int { (size + scene.style.gap).round_up(2) }
@@ -335,6 +340,117 @@ fn dragged(stand_in: Target, target: Target) -> Target {
   Target { ..target, x, y }
 }
 
+fn Model.shorter_way(self, from: Int, to: Int) -> Int {
+  ahead = (to - from).floor_mod(@lap())
+  if ahead < @lap() / 2 { ahead } else { ahead - @lap() }
+}
+
+fn Model.can_all_fit(self, stands: [Stand]) -> Bool {
+  earliest = @pushed(stands, stands.map(stand => stand.low), true) else return false
+  List.filled_by(stands.size, i => earliest[i] <= stands[i].high).all(fits => fits)
+}
+
+// Pins a marker where it is. Its room is at the nearest step where the others could leave it that,
+// and it stays between the same two neighbors.
+fn Model.pin_for(self, at: Int) -> Pin {
+  Group { spot, members, stand, is_shrunk } = @groups[at]
+  step = @final_steps()[at]
+  var stands = @groups.map(group => group.stand), give = 0
+  loop {
+    stands[at] = Stand { ..stand, low: step + give, high: step + give }
+    if stand.low <= step + give <= stand.high and @can_all_fit(stands) { break }
+    give = if give > 0 { -give } else { 1 - give }
+  }
+
+  anchors = [-1, 0, 1].flat_map(laps => @groups.map(group => group.spot.anchor + laps * @lap()))
+  (before, after) = (anchors[@groups.size + at - 1], anchors[@groups.size + at + 1])
+  detour = if before == after { spot.detour } else if step <= before { -@lap() } else { @lap() }
+  Pin { id: members[0].id, step, give, ahead: step.clamp(before, after) - step, detour, is_shrunk }
+}
+
+// Returns the group that a held target leads, if the more important ones can give way. They go to
+// its other side if they have to.
+fn Model.held_group(self, target: Target, aim: Int, pin: Pin) -> Group? {
+  (plain, own) = (@scene.room_for(none), @scene.room_for(target.size))
+  pitch = pitch_of(@scene, @scene.larger_size())
+  (back, forth) = (@walk(plain, pin.step, -1, @lap()), @walk(plain, pin.step, 1, @lap()))
+  kept = if forth < pitch + min(pin.give, 0) {
+    (forth, -@lap())
+  } else if back < pitch - max(pin.give, 0) {
+    (-back, @lap())
+  } else {
+    (pin.ahead, pin.detour)
+  }
+
+  others = @groups.flat_map(group => {
+    [0, 1].map(less => (@shorter_way(pin.step, group.spot.anchor), group.spot.detour - less))
+  })
+
+  for (ahead, detour) in [kept] + ([(0, @lap())] + others).sorted_by(each => each.0.abs()) {
+    anchor = (pin.step + @shorter_way(0, ahead).clamp(-back, forth)).floor_mod(@lap())
+    wish = anchor + @shorter_way(anchor, pin.step)
+    (low, high) = (wish + min(pin.give, 0), wish + max(pin.give, 0))
+    spot = Spot { aim, anchor, detour, low, high }
+    stand = Stand {
+      room: if pin.is_shrunk { plain } else { own },
+      radius: pitch / 2,
+      wish,
+      low,
+      high,
+    }
+
+    if not @has_room_for(spot, stand) { continue }
+
+    grows = pin.is_shrunk
+      and @center_at(own, wish) == @center_at(plain, wish)
+      and @fits_at(own, wish)
+      and @has_room_for(spot, Stand { ..stand, room: own, spare: @scene.style.stickiness })
+    if grows {
+      return Group {
+        spot,
+        members: [target],
+        stand: Stand { ..stand, room: own },
+        is_shrunk: false,
+      }
+    }
+
+    return Group { spot, members: [target], stand, is_shrunk: pin.is_shrunk }
+  }
+
+  none
+}
+
+fn Model.group_led_by(self, id: Int?) -> Int? {
+  @groups.find_where(group => group.members[0].id == id)
+}
+
+// The center of the marker that a target leads, and whether it's shrunk.
+fn Model.looks_of(self, id: Int?) -> (Pixel, Bool)? {
+  at = try @group_led_by(id)
+  (@centers()[at], @groups[at].is_shrunk)
+}
+
+// Returns the next frame.
+fn Model.then(self, targets: [Target], held: Int?) -> Model {
+  var unheld = Model { ..self, pin: none }
+  unheld.place(targets)
+  at = @group_led_by(held) else return unheld
+  if @pin?.id != held and unheld.looks_of(held) == @looks_of(held) { return unheld }
+
+  pin = if @pin is some(kept) and kept.id == held { kept } else { @pin_for(at) }
+  for give in [pin.give, 0] {
+    var next = Model { ..self, pin: Pin { ..pin, give } }
+    next.place(targets)
+    Group { spot, is_shrunk, .. } = next.groups[next.group_led_by(held) else continue]
+    if not next.can_all_fit(next.closed_up()) { continue }
+    ahead = @shorter_way(pin.step, spot.anchor)
+    next.pin = Pin { ..pin, give, ahead, detour: spot.detour, is_shrunk }
+    return next
+  }
+
+  unheld
+}
+
 fn Model.place(edit self, targets: [Target]) {
   view = box_of(@scene.viewport)
   hidden = targets.filter(target => not view.holds(target.x, target.y))
@@ -352,8 +468,17 @@ fn Model.place(edit self, targets: [Target]) {
     var leader = target.id
     (host, spare) = @choices_for(spot, mates)
     last = last_attempts.get(target.id)
-    if spare is some(needed) and @new_group(target, spot, needed, last) is some(group) {
-      @groups.insert(@place_in_order(spot), group)
+    var led: Group? = none
+    if spare is some(needed) {
+      led = if @pin is some(pin) and pin.id == target.id {
+        @held_group(target, spot.aim, pin)
+      } else {
+        @new_group(target, spot, needed, last)
+      }
+    }
+
+    if led is some(group) {
+      @groups.insert(@place_in_order(group.spot), group)
     } else {
       group = host else panic("the first marker didn't fit")
       @groups[group].members.push(target)
@@ -385,16 +510,25 @@ fn Model.pushed(self, stands: [Stand], steps: [Int], is_clockwise: Bool) -> List
   pushed
 }
 
+// Plain squares close up to their actual sizes, and a held marker no longer has any give.
+fn Model.closed_up(self) -> List<Stand> {
+  style = @scene.style
+  @groups.map(group => {
+    var stand = group.stand
+    if @pin?.id == group.members[0].id {
+      stand = Stand { ..stand, low: stand.wish, high: stand.wish }
+    }
+
+    if group.members[0].size is not none and not group.is_shrunk { return stand }
+    size = if group.members.size == 1 { style.single_size } else { style.group_size }
+    Stand { ..stand, radius: pitch_of(@scene, size) / 2 }
+  })
+}
+
 // Markers end up where all giving way clockwise meets all giving way counterclockwise, as both
 // start from farther and farther back. Among plain markers, that's halfway between the two.
-fn Model.centers(self) -> List<Pixel> {
-  style = @scene.style
-  stands = @groups.map(group => {
-    if group.members[0].size is not none and not group.is_shrunk { return group.stand }
-    size = if group.members.size == 1 { style.single_size } else { style.group_size }
-    Stand { ..group.stand, radius: pitch_of(@scene, size) / 2 }
-  })
-
+fn Model.final_steps(self) -> List<Int> {
+  stands = @closed_up()
   earliest = @settled(stands, stands.map(stand => stand.low), true)
   latest = @settled(stands, stands.map(stand => stand.high), false)
   wishes = List.filled_by(stands.size, i => stands[i].wish.clamp(earliest[i], latest[i]))
@@ -413,9 +547,14 @@ fn Model.centers(self) -> List<Pixel> {
     }
   }
 
+  steps
+}
+
+fn Model.centers(self) -> List<Pixel> {
+  steps = @final_steps()
   List.filled_by(
     steps.size,
-    i => @center_at(stands[i].room, steps[i]) else panic("a marker is too large"),
+    i => @center_at(@groups[i].stand.room, steps[i]) else panic("a marker is too large"),
   )
 }
 
@@ -452,7 +591,19 @@ test "a marker needs no room to spare from one that a larger neighbor holds off"
   expect_sizes_as_modeled(208_199_060)
 }
 
-fn expect_sizes_as_modeled(seed: u32) {
+test "a held marker and its neighbors are placed as the model says" (seed: u32) {
+  var rng = random.new(seed)
+  var scene = random_scene(edit rng)
+  scene.style.stickiness = rng.below(24)
+  scene.targets.truncate(30)
+  expect_as_modeled(scene, edit rng, true)
+}
+
+test "a held marker among sized ones is placed as the model says" (seed: u32) {
+  expect_sizes_as_modeled(seed, true)
+}
+
+fn expect_sizes_as_modeled(seed: u32, holds: Bool = false) {
   var rng = random.new(seed)
   var scene = random_scene(edit rng, true)
   scene.style.stickiness = rng.below(24)
@@ -460,11 +611,11 @@ fn expect_sizes_as_modeled(seed: u32) {
   // The model takes a step at a time, so these keep it quick.
   scene.style.max_slide = rng.below(60)
   scene.targets.truncate(12)
-  expect_as_modeled(scene.with_room_to_pass(), edit rng)
+  expect_as_modeled(scene.with_room_to_pass(), edit rng, holds)
 }
 
-fn expect_as_modeled(take scene: Scene, edit rng: random.Rng) {
-  var model = Model(scene), layout = Layout.empty()
+fn expect_as_modeled(take scene: Scene, edit rng: random.Rng, holds: Bool = false) {
+  var model = Model(scene), layout = Layout.empty(), held: Int? = none
 
   // If the only opening lies between two steps then there's one marker, which scenes.tests covers.
   if not model.is_open.has(true) { return }
@@ -472,8 +623,9 @@ fn expect_as_modeled(take scene: Scene, edit rng: random.Rng) {
   for _ in 0..5 {
     scene = next_frame(scene, edit rng)
     targets = scene.targets.filter(_ => rng.below(20) > 0)
-    layout = Scene { ..scene, targets }.place(layout)
-    model.place(targets)
+    if holds { held = next_held(held, layout, edit rng) }
+    layout = Scene { ..scene, targets }.place(layout, held)
+    model = model.then(targets, held)
     expect layout.markers.map(marker => marker.members.map(member => member.id))
       == model.groups.map(group => group.members.map(member => member.id))
     expect layout.markers.map(marker => marker.is_shrunk)
