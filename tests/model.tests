@@ -290,7 +290,12 @@ fn Model.new_group(edit self, target: Target, spot: Spot, spare: Int, last: Atte
   attempt.outcome = :blocked
   has_turned = attempt.detour * @last_way_out(room, spot.anchor, last) < 0
   ease = if has_turned { style.stickiness } else { needed }
-  is_passing = @nearest(spot) is some(other) and @separation(spot, other) < min(needed, 6)
+
+  // It would pass a held marker where that stands in the order, and not where its target is.
+  is_passing = @groups.any(other => {
+    @shorter_way(other.spot.anchor - other.spot.detour, spot.aim).abs() < min(needed, 6)
+  })
+
   if detour is some(steps) and @is_in_easy_reach(room, spot.anchor, steps, ease) {
     wish = spot.anchor + steps
     (back, forth) = (@walk(room, wish, -1, style.max_slide), @walk(room, wish, 1, style.max_slide))
@@ -601,6 +606,10 @@ test "a held marker and its neighbors are placed as the model says" (seed: u32) 
 
 test "a held marker among sized ones is placed as the model says" (seed: u32) {
   expect_sizes_as_modeled(seed, true)
+}
+
+test "a marker doesn't grow while it's passing a held one" {
+  expect_sizes_as_modeled(23_000_107, true)
 }
 
 fn expect_sizes_as_modeled(seed: u32, holds: Bool = false) {
