@@ -8,7 +8,7 @@ must not panic
 
 import ./core/blocked as blocking { is_unblocked, zones_around }
 import ./core/course { Course }
-import ./core/geometry { Bounds, are_apart }
+import ./core/geometry { Bounds, are_apart, is_near_origin }
 import ./core/grouping { Groups, Past, gather }
 import ./core/holding { Hold, Pin }
 import ./core/openings { Openings, any_open_pixel, is_open }
@@ -75,6 +75,7 @@ pub type Layout {
   pin: Pin? = none,
 }
   claim if @seating is some(seating) { seating.steps.size == @markers.size }
+  claim every marker in @markers { is_near_origin(marker.center, 1 << 33) }
 
 // The layout to start from, before the first frame.
 pub fn Layout.empty() -> Layout { Layout { markers: [], memory: Map() } }
@@ -85,17 +86,20 @@ fn Layout.index_led_by(self, id: Int) -> Int? {
 
 // Returns none unless the target leads one of the markers.
 fn Layout.hold_on(self, id: Int, viewport: Rect, style: Style) -> Hold? {
-  at = try @index_led_by(id)
-  Marker { center, own_size, is_shrunk, .. } = @markers[at]
-  var stand = if @pin is some(pin) and pin.id == id {
-    pin.stand
-  } else if @seating is some(seating) {
-    seating.stand_of(at)
-  } else {
-    Stand { foot: center }
+  claim if result is some(hold) {
+    hold.id == id and @had_under_pointer(id, hold.center, viewport)
   }
 
-  stand.foot = carried(stand.foot, @viewport, viewport)
+  at = try @index_led_by(id)
+  Marker { center, own_size, is_shrunk, .. } = @markers[at]
+  stand = if @pin is some(pin) and pin.id == id {
+    pin.stand
+  } else if @seating is some(seating) {
+    seating.stand_of(at, center)
+  } else {
+    Stand {}
+  }
+
   Hold {
     id,
     center: carried(center, @viewport, viewport),
@@ -107,6 +111,8 @@ fn Layout.hold_on(self, id: Int, viewport: Rect, style: Style) -> Hold? {
 
 // A viewport that moves and keeps its size is a camera, so the screen and the pointer move with it.
 fn carried(pixel: Pixel, from: Rect, to: Rect) -> Pixel {
+  proved require is_near_origin(pixel, 1 << 33)
+
   if from.width != to.width or from.height != to.height { return pixel }
   Pixel { x: pixel.x - from.x + to.x, y: pixel.y - from.y + to.y }
 }
@@ -181,12 +187,20 @@ pub fn place(
     every marker in result.markers { is_inside(marker, viewport, style.margin) }
   }
 
-  // Markers stay on the rim, and are listed in the order that they're met going around it.
+  // Markers stay on the rim, and are listed in the order that they're met going around it. One
+  // that's held still may have left the rim, if its size or the viewport has changed.
   claim if succeeds {
-    every marker in result.markers { stands_on_rim(marker, viewport, style) }
+    every marker in result.markers {
+      stands_on_rim(marker, viewport, style) or is_held_still(marker, held, previous, viewport)
+    }
   }
 
-  claim if succeeds { are_clockwise(result.markers, viewport, style) }
+  claim if succeeds {
+    are_clockwise(result.markers, viewport, style)
+      or (holds_still(result, held, previous, viewport)
+        and are_clockwise_but(result.markers, viewport, style, held))
+  }
+
   claim if succeeds {
     every marker in result.markers {
       is_most_important_first(marker.members)
@@ -194,6 +208,9 @@ pub fn place(
         and measures_to_leader(marker, viewport)
     }
   }
+
+  // The next frame compares its viewport with this one.
+  claim if succeeds { result.markers.is_empty() or result.was_placed_in(viewport) }
 
   check_targets(targets)
   ranked = rank_off_screen(targets, viewport)
@@ -216,6 +233,21 @@ pub fn place(
   lay_out_held(ranked, viewport, style, blocked, previous, firm) else unheld
 }
 
+// A held marker keeps its center, or else the call gives just what it would with nothing held.
+pub proof fn holds_or_changes_nothing(
+  targets: [Target],
+  viewport: Rect,
+  style: Style,
+  blocked: [Blocked],
+  previous: Layout,
+  held: Int?,
+) {
+  claim if place(targets, viewport, style, blocked, previous, held) returns layout {
+    holds_still(layout, held, previous, viewport)
+      or identical(layout, place(targets, viewport, style, blocked, previous))
+  }
+}
+
 // Places the markers with nothing held. Returns none if there's no room for one.
 fn lay_out(
   ranked: [Target],
@@ -224,6 +256,16 @@ fn lay_out(
   blocked: [Blocked],
   previous: Layout,
 ) -> Layout? {
+  proved require ranked.size > 0, is_ranked(ranked)
+
+  claim (result is not none) == has_room(viewport, style, blocked)
+  claim if result is some(layout) {
+    layout.was_placed_in(viewport)
+      and keep_the_rules(layout.markers, viewport, style, blocked, none)
+  }
+
+  claim if result is some(layout) { have_all(layout.markers, ranked) }
+
   rim = try rim_in(viewport, style)
   zones = zones_around(blocked, viewport, style)
 
@@ -265,6 +307,21 @@ fn lay_out_held(
   previous: Layout,
   hold: Hold,
 ) -> Layout? {
+  proved require ranked.size > 0, is_ranked(ranked)
+
+  claim if result is some(layout) {
+    layout.was_placed_in(viewport)
+      and keep_the_rules(layout.markers, viewport, style, blocked, hold.id)
+  }
+
+  claim if result is some(layout) { have_all(layout.markers, ranked) }
+  claim if result is some(layout) {
+    (any marker in layout.markers { is_led_by(marker, hold.id) })
+      and every marker in layout.markers {
+        not is_led_by(marker, hold.id) or marker.center == hold.center
+      }
+  }
+
   rim = try rim_in(viewport, style)
   target = try ranked.first_where(each => each.id == hold.id)
   var pin = try Pin.new(hold, target, Course { rim, style }, viewport, blocked)
@@ -273,7 +330,9 @@ fn lay_out_held(
     if ranked[0].id != hold.id { return none }
     is_full = pin.grown is not none or not pin.least.is_shrunk
     marker = try held_marker(hold.center, ranked, is_full, viewport, style, blocked)
-    return Layout { markers: [marker], viewport, memory: Map() }
+    markers: List<Marker> = [marker]
+    proof listed_clockwise(markers, [0], rim, viewport, style, hold.id)
+    return Layout { markers, viewport, memory: Map() }
   }
 
   var groups = gather(ranked, openings, style, previous.memory, previous.size_memory, pin)
@@ -380,19 +439,26 @@ fn arrange(
     all_pairs_are_spaced(steps, radii, rim.length(), i, j)
   }
 
-  proof listed_clockwise(markers, steps, rim, viewport, style)
+  proof listed_clockwise(markers, steps, rim, viewport, style, none)
   (markers, seating)
 }
 
-proof fn listed_clockwise(markers: [Marker], steps: [Int], rim: Rim, viewport: Rect, style: Style) {
+proof fn listed_clockwise(
+  markers: [Marker],
+  steps: [Int],
+  rim: Rim,
+  viewport: Rect,
+  style: Style,
+  held: Int?,
+) {
   require rim.track == track_in(viewport, style),
     steps.size == markers.size,
     rim.are_in_one_lap(steps)
   require every i in 0..steps.size {
-    stands_by(markers[i], rim.pixel_at(steps[i]), viewport, style)
+    is_led_by(markers[i], held) or stands_by(markers[i], rim.pixel_at(steps[i]), viewport, style)
   }
 
-  claim are_clockwise(markers, viewport, style)
+  claim are_clockwise_but(markers, viewport, style, held)
 
   footing = Footing { pixels: steps.map(step => rim.pixel_at(step)) }
   prove every k in 0..steps.size {
@@ -406,7 +472,7 @@ proof fn listed_clockwise(markers: [Marker], steps: [Int], rim: Rim, viewport: R
   }
 
   // So these pixels are the ones that the claim says there are.
-  prove stand_in_order(markers, footing.pixels, viewport, style)
+  prove stand_in_order(markers, footing.pixels, viewport, style, held)
 }
 
 // Arranges the groups at their own sizes, or returns none if no target has one. The search for
@@ -428,7 +494,15 @@ fn arrange_sized(
       and every i in 0..markers.size { identical(markers[i].members, groups.members[i]) }
   }
 
-  claim if result is some((markers, _)) { keep_the_rules(markers, viewport, style, blocked) }
+  claim if result is some((markers, _)) {
+    keep_the_rules(markers, viewport, style, blocked, hold?.id)
+  }
+
+  claim if result is some((markers, _)) {
+    every marker in markers {
+      not is_led_by(marker, hold?.id) or marker.center == hold?.center
+    }
+  }
 
   sizing = try groups.sizing
   (steps, shrunk) = try sizing.spread(groups.members)
@@ -441,7 +515,11 @@ fn arrange_sized(
       identical(markers[i].members, groups.members[i])
         and is_well_formed(markers[i], viewport, style)
         and avoids_all(markers[i], blocked, viewport, style)
-        and stands_by(markers[i], rim.pixel_at(steps[i]), viewport, style)
+        and if is_led_by(markers[i], hold?.id) {
+          markers[i].center == hold?.center
+        } else {
+          stands_by(markers[i], rim.pixel_at(steps[i]), viewport, style)
+        }
     }
 
     marker = try if hold is some(held) and held.id == members[0].id {
@@ -454,7 +532,7 @@ fn arrange_sized(
     markers.push(marker)
   }
 
-  proof listed_clockwise(markers, steps, rim, viewport, style)
+  proof listed_clockwise(markers, steps, rim, viewport, style, hold?.id)
   (markers, sizing.seating(groups.ring, steps))
 }
 
@@ -472,13 +550,13 @@ fn arrange_one(
   }
 
   claim result.size == 1 and identical(result[0].members, members)
-  claim keep_the_rules(result, viewport, style, blocked)
+  claim keep_the_rules(result, viewport, style, blocked, none)
 
   full = checked_marker(pixel, members, true, viewport, style, blocked)
   markers: List<Marker> = [full else marker_at(pixel, copy members, false, viewport, style)]
 
   spec footing = Footing { pixels: [pixel] }
-  prove stand_in_order(markers, footing.pixels, viewport, style)
+  prove stand_in_order(markers, footing.pixels, viewport, style, none)
   markers
 }
 
@@ -526,11 +604,22 @@ fn held_marker(
 ) -> Marker? {
   proved require members.size > 0, is_ranked(members)
 
+  claim if result is some(marker) {
+    identical(marker.members, members)
+      and marker.center == center
+      and is_well_formed(marker, viewport, style)
+      and avoids_all(marker, blocked, viewport, style)
+  }
+
   room = style.room_for(if is_full { members[0].size } else { none })
   if not (can_hold(viewport, room, style)
       and moved_inward(center, room, viewport, style) == center
       and is_unblocked(center, room, blocked, viewport, style)) {
     return none
+  }
+
+  prove every each in blocked {
+    rect_avoids(center, room.width, room.height, each, viewport, style)
   }
 
   marker_around(center, copy members, is_full, viewport, style)
@@ -665,7 +754,6 @@ pub spec fn is_on_rim(center: Pixel, viewport: Rect, style: Style) -> Bool {
 spec fn is_well_formed(marker: Marker, viewport: Rect, style: Style) -> Bool {
   has_right_size(marker, style)
     and is_inside(marker, viewport, style.margin)
-    and stands_on_rim(marker, viewport, style)
     and points_at_leader(marker)
     and measures_to_leader(marker, viewport)
 }
@@ -675,12 +763,46 @@ spec fn keep_the_rules(
   viewport: Rect,
   style: Style,
   blocked: [Blocked],
+  held: Int?,
 ) -> Bool {
   are_all_apart(markers, style.gap)
-    and are_clockwise(markers, viewport, style)
+    and are_clockwise_but(markers, viewport, style, held)
     and every marker in markers {
       is_well_formed(marker, viewport, style) and avoids_all(marker, blocked, viewport, style)
     }
+}
+
+// Each of the targets is in one marker, in order, and nothing else is in any.
+spec fn have_all(markers: [Marker], ranked: [Target]) -> Bool {
+  (every marker in markers { is_ranked(marker.members) }) and every target: Target {
+    markers.sum(marker => marker.members.count_of(target)) == ranked.count_of(target)
+  }
+}
+
+pub spec fn is_led_by(marker: Marker, id: Int?) -> Bool { id == marker.members[0].id }
+
+pub spec fn Layout.was_placed_in(self, viewport: Rect) -> Bool { @viewport == viewport }
+
+// Whether the target led a marker whose center was at the same place on the screen as this one. The
+// screen moves with a viewport that keeps its size.
+pub spec fn Layout.had_under_pointer(self, id: Int?, center: Pixel, viewport: Rect) -> Bool {
+  any marker in @markers {
+    is_led_by(marker, id)
+      and if viewport.width == @viewport.width and viewport.height == @viewport.height {
+        center.x - viewport.x == marker.center.x - @viewport.x
+          and center.y - viewport.y == marker.center.y - @viewport.y
+      } else {
+        center == marker.center
+      }
+  }
+}
+
+pub spec fn is_held_still(marker: Marker, held: Int?, previous: Layout, viewport: Rect) -> Bool {
+  is_led_by(marker, held) and previous.had_under_pointer(held, marker.center, viewport)
+}
+
+pub spec fn holds_still(layout: Layout, held: Int?, previous: Layout, viewport: Rect) -> Bool {
+  any marker in layout.markers { is_held_still(marker, held, previous, viewport) }
 }
 
 pub spec fn has_right_size(marker: Marker, style: Style) -> Bool {
@@ -716,12 +838,27 @@ pub spec data Footing { pixels: List<Pixel> }
 
 // The markers stand by pixels of the rim that are in clockwise order.
 pub spec fn are_clockwise(markers: [Marker], viewport: Rect, style: Style) -> Bool {
-  any footing: Footing { stand_in_order(markers, footing.pixels, viewport, style) }
+  are_clockwise_but(markers, viewport, style, none)
 }
 
-spec fn stand_in_order(markers: [Marker], pixels: [Pixel], viewport: Rect, style: Style) -> Bool {
+// The same, except that it says nothing of one that `held` leads.
+pub spec fn are_clockwise_but(markers: [Marker], viewport: Rect, style: Style, held: Int?) -> Bool {
+  any footing: Footing {
+    stand_in_order(markers, footing.pixels, viewport, style, held)
+  }
+}
+
+spec fn stand_in_order(
+  markers: [Marker],
+  pixels: [Pixel],
+  viewport: Rect,
+  style: Style,
+  held: Int?,
+) -> Bool {
   pixels.size == markers.size
-    and (every i in 0..pixels.size { stands_by(markers[i], pixels[i], viewport, style) })
+    and (every i in 0..pixels.size {
+      is_led_by(markers[i], held) or stands_by(markers[i], pixels[i], viewport, style)
+    })
     and track_in(viewport, style).are_clockwise(pixels)
 }
 

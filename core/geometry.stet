@@ -7,6 +7,10 @@ pub type Length = Int where 0 <= it <= 2_147_483_647
 
 pub data Pixel { x: Int, y: Int }
 
+pub fn is_near_origin(pixel: Pixel, limit: Offset) -> Bool {
+  -limit <= pixel.x <= limit and -limit <= pixel.y <= limit
+}
+
 // x and y are the top left corner.
 pub data Rect { x: Coordinate = 0, y: Coordinate = 0, width: Length, height: Length }
 

@@ -77,7 +77,7 @@ pub fn gather(
   for done, target in ranked {
     invariant ring.length == rim.length() and ring.radius == rim.radius
     invariant members.size == ring.spots.size and are_in_step(ring, sizing)
-    invariant sizing is none or sizing?.openings.rim == rim
+    invariant if sizing is some(sized) { identical(sized.openings, openings) }
     invariant leaders.size == ring.spots.size and are_in_order(leaders, rim)
     invariant every leader in leaders { ring.spots.has(leader.spot) }
     invariant every _, leader in homes { ring.spots.has(leader.spot) }

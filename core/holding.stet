@@ -2,7 +2,7 @@
 
 import ./blocked { Blocked, is_unblocked }
 import ./course { Course }
-import ./geometry { Length, Offset, Pixel, Rect }
+import ./geometry { Length, Offset, Pixel, Rect, is_near_origin }
 import ./openings { Openings, Spot }
 import ./rim { Step }
 import ./seating { Place, Stand }
@@ -11,6 +11,7 @@ import ./target { Target }
 
 // The marker that the held target led in the previous frame.
 pub data Hold { id: Int, center: Pixel, room: Extent, is_shrunk: Bool, stand: Stand }
+  where is_near_origin(center, 1 << 35)
 
 // One way for a held marker to stand: the room that it takes, and what it needs to spare.
 pub data Fit { room: Extent, is_shrunk: Bool = false, spare: Length = 0 }
@@ -28,7 +29,8 @@ pub fn Pin.new(
   blocked: [Blocked],
 ) -> Pin? {
   Course { rim, style } = course
-  step = rim.step_near(hold.stand.foot)
+  (across, down) = hold.stand.to_rim
+  step = rim.step_near(Pixel { x: hold.center.x + across, y: hold.center.y + down })
   asked = style.room_for(target.size)
   [full, plain] = [asked, style.room_for(none)].map(room => {
     if is_unblocked(hold.center, room, blocked, viewport, style) {
@@ -83,12 +85,14 @@ fn size_around(
 // Returns the spots that a held marker may have among the others, with the best first. That's the
 // one that keeps its place in the order. The rest have markers give way to its other side.
 pub fn Pin.spots(self, openings: Openings, others: [Spot]) -> List<Spot> {
+  claim result.size > 0 and every spot in result { openings.allows(spot) }
+
   rim = openings.rim
   var places: List<Place> = [Place { ahead: 0, detour: rim.length() }]
   for other in others {
     ahead = rim.offset(@step, other.anchor)
     places.push(Place { ahead, detour: other.detour })
-    places.push(Place { ahead, detour: other.detour - 1 })
+    places.push(Place { ahead, detour: max(other.detour - 1, -rim.length()) })
   }
 
   places.sort_by_int(place => place.ahead.abs())
@@ -96,10 +100,15 @@ pub fn Pin.spots(self, openings: Openings, others: [Spot]) -> List<Spot> {
   places.map(place => @spot_at(place, openings))
 }
 
+fn Pin.opening(self, openings: Openings) -> Spot {
+  lap = openings.rim.length()
+  openings.spot_near(@step.floor_mod(lap), lap, 0)
+}
+
 // If no marker fits between this one and the end of its opening, then they all go on the open side.
 fn Pin.kept_place(self, openings: Openings) -> Place {
   (lap, pitch) = (openings.rim.length(), 2 * openings.rim.radius)
-  Spot { anchor, low, high, .. } = openings.spot_near(@step, lap, 0)
+  Spot { anchor, low, high, .. } = @opening(openings)
   if anchor + min(@stand.give, 0) + pitch > high {
     return Place { ahead: high - anchor, detour: -lap }
   }
@@ -114,8 +123,10 @@ fn Pin.kept_place(self, openings: Openings) -> Place {
 // The spot only gives the marker's place in the ring's order, since it's the packing that keeps it
 // still. So it may slide through the whole opening.
 fn Pin.spot_at(self, place: Place, openings: Openings) -> Spot {
+  claim openings.allows(result)
+
   (rim, lap) = (openings.rim, openings.rim.length())
-  Spot { anchor, low, high, .. } = openings.spot_near(@step, lap, 0)
+  Spot { anchor, low, high, .. } = @opening(openings)
   step = (anchor + rim.offset(anchor, @step + place.ahead)).clamp(low, high)
   Spot { ..openings.spot_near(step.floor_mod(lap), lap, 0), detour: place.detour }
 }

@@ -3,9 +3,10 @@
 
 import ./convoy { Berth, Convoy }
 import ./course { Course }
-import ./geometry { Offset, Pixel }
+import ./geometry { Offset, Pixel, is_near_origin }
 import ./openings { Spot }
 import ./rim { Step, Way }
+import ./spacing { are_below }
 
 // A marker that has the ring's spots[i] had room in the convoy's berths[i], and ended up at
 // steps[i].
@@ -14,6 +15,11 @@ pub data Seating { convoy: Convoy, spots: List<Spot>, steps: List<Step> }
 
 // Returns the seating of a frame that has no sizes.
 pub fn Seating.plain(course: Course, spots: [Spot], steps: [Int]) -> Seating {
+  proved require spots.size == steps.size, are_below(steps, 1 << 38)
+  proved require every spot in spots { spot.is_below(1 << 38) }
+
+  claim result.steps.size == steps.size
+
   berths = spots.map(spot => Berth {
     room: course.style.room_for(none),
     wish: spot.anchor,
@@ -26,34 +32,40 @@ pub fn Seating.plain(course: Course, spots: [Spot], steps: [Int]) -> Seating {
   Seating { convoy: Convoy { course, berths }, spots, steps: steps.map(step => Step(step)) }
 }
 
-// How one marker stood. `foot` is the pixel of the rim that it stood by.
+// A number of steps, up to a lap of the largest rim either way.
+pub type Shift = Int where -(1 << 33) <= it <= 1 << 33
+
+// How one marker stood.
 pub data Stand {
-  foot: Pixel,
+  // The pixels across and down from its center to the pixel of the rim that it stood by.
+  to_rim: (Offset, Offset) = (0, 0),
 
   // The steps from there to its room. Plain squares close up once they all have room, so a marker
   // in a crowd can stand where its neighbors couldn't leave it the whole of that.
-  give: Step = 0,
+  give: Shift = 0,
 
   // The steps to its bearing, so that it keeps its order with a marker that faces it.
-  bearing: Step = 0,
+  bearing: Shift = 0,
   place: Place = Place { ahead: 0, detour: 0 },
 }
 
 // Where a held marker comes in the order of the others. It's as if its spot had this detour, and an
 // anchor that's `ahead` of its step. A detour of a whole lap puts it before any others that have
 // that anchor, or after them if it's negative.
-pub data Place { ahead: Step, detour: Offset }
+pub data Place { ahead: Shift, detour: Offset }
 
 // Returns the same stand, for a marker that needs all of its room just where it is.
 pub fn Stand.firm(self) -> Stand { Stand { ..self, give: 0, bearing: 0 } }
 
-pub fn Seating.stand_of(self, at: Int) -> Stand {
+pub fn Seating.stand_of(self, at: Int, center: Pixel) -> Stand {
   require 0 <= at < @steps.size
+  proved require is_near_origin(center, 1 << 33)
 
   (rim, step) = (@convoy.course.rim, @steps[at])
   gives = Way.all.filter_map(way => @room_from(at, way)).map(room => rim.offset(step, room))
+  foot = rim.pixel_at(step.floor_mod(rim.length()))
   Stand {
-    foot: rim.pixel_at(step.floor_mod(rim.length())),
+    to_rim: (foot.x - center.x, foot.y - center.y),
     give: gives.min_by(give => give.abs()) else 0,
     bearing: rim.offset(step, @convoy.berths[at].bearing),
     place: @place_of(at),

@@ -11,6 +11,7 @@ import ./packing { Packing }
 import ./rim { Step }
 import ./ring { Ring }
 import ./seating { Seating }
+import ./spacing { are_below }
 import ./style { Extent, Style }
 import ./target { Target }
 
@@ -46,7 +47,7 @@ pub fn Sizing.count(self) -> Int { @packing.count() }
 pub fn Sizing.admit(edit self, edit ring: Ring, target: Target, spot: Spot, spare: Length) -> Int? {
   proved require @count() == ring.spots.size, 0 <= spot.anchor < @openings.rim.length()
 
-  claim @count() == ring.spots.size and @openings.rim == old @openings.rim
+  claim @count() == ring.spots.size and identical(@openings, old @openings)
   claim if old ring.spots.size == 0 and spot.low <= spot.high { result is not none }
   claim ring.length == old ring.length and ring.radius == old ring.radius
   claim if result is some(at) {
@@ -57,8 +58,8 @@ pub fn Sizing.admit(edit self, edit ring: Ring, target: Target, spot: Spot, spar
   }
 
   is_held = @pin?.id == target.id
-  fitted = try if is_held {
-    @with_held(ring, spot)
+  fitted = try if @pin is some(pin) and is_held {
+    @with_held(ring, pin, spot)
   } else {
     @with_target(ring, target, spot, spare)
   }
@@ -71,7 +72,9 @@ pub fn Sizing.admit(edit self, edit ring: Ring, target: Target, spot: Spot, spar
 // Returns the spot that a target's marker would have in the ring, which is its own unless it's
 // held.
 pub fn Sizing.spot_for(self, ring: Ring, id: Int, own: Spot) -> Spot {
-  proved require @count() == ring.spots.size
+  proved require @count() == ring.spots.size, @openings.allows(own)
+
+  claim @openings.allows(result)
 
   pin = @pin else return own
   if pin.id != id { return own }
@@ -81,16 +84,20 @@ pub fn Sizing.spot_for(self, ring: Ring, id: Int, own: Spot) -> Spot {
 }
 
 // Returns the packing with the held marker added, if the others can give way enough.
-fn Sizing.with_held(self, ring: Ring, spot: Spot) -> Packing? {
-  proved require @count() == ring.spots.size
+fn Sizing.with_held(self, ring: Ring, pin: Pin, spot: Spot) -> Packing? {
+  proved require @count() == ring.spots.size, 0 <= spot.anchor < @openings.rim.length()
 
-  pin = try @pin
+  claim if @count() == 0 { result is not none }
+  claim if result is some(packing) { packing.count() == @count() + 1 }
+
   at = ring.index_of(spot)
   if pin.grown is some(fit) and @pinning(at, pin, fit, spot) is some(packing) { return packing }
   @pinning(at, pin, pin.least, spot)
 }
 
 fn Sizing.pinning(self, at: Int, pin: Pin, fit: Fit, spot: Spot) -> Packing? {
+  proved require 0 <= at <= @count(), 0 <= spot.anchor < @openings.rim.length()
+
   Fit { room, is_shrunk, spare } = fit
   rim = @course.rim
   step = spot.anchor + rim.offset(spot.anchor, pin.step)
@@ -116,6 +123,10 @@ fn Sizing.with_target(
   spare: Length,
 ) -> Packing? {
   proved require @count() == ring.spots.size, 0 <= spot.anchor < @openings.rim.length()
+
+  claim @count() == old @count() and identical(@openings, old @openings)
+  claim if @count() == 0 { result is not none }
+  claim if result is some(packing) { packing.count() == @count() + 1 }
 
   style = @course.style
   room = style.room_for(target.size)
@@ -245,5 +256,9 @@ pub fn Sizing.spread(self, groups: [List<Target>]) -> (List<Int>, List<Bool>)? {
 
 // Returns how the markers stand, if they're at these steps.
 pub fn Sizing.seating(self, ring: Ring, steps: [Int]) -> Seating {
+  proved require ring.spots.size == @count(), steps.size == @count(), are_below(steps, 1 << 38)
+
+  claim result.steps.size == steps.size
+
   Seating { convoy: @packing.convoy, spots: ring.spots, steps: steps.map(step => Step(step)) }
 }
