@@ -170,7 +170,7 @@ test "nor does it while a marker is held" (seed: u32) {
   for _ in 0..10 {
     held = next_held(held, layout, edit rng)
     scene = scene.shaken(edit rng, 15.0).clear_of_edge()
-    next = scene.shaken(edit rng, 2.0)
+    next = if rng.below(2) == 0 { scene.panned(edit rng) } else { scene.shaken(edit rng, 2.0) }
     layout = next.place(scene.place(layout, held), held)
     back = scene.place(layout, held)
     expect ids(back) == ids(layout) and shrunk_ids(back) == shrunk_ids(layout)

@@ -3,7 +3,7 @@
 import offscreen { Blocked, Extent, Layout, Pixel, Rect, Side, Stretch, Style, Target }
 import random
 import ./helpers {
-  Box, Scene, any_scene, box_around, box_of, expect_rules, ids, random_scene, shrunk_ids,
+  Box, Scene, any_scene, box_around, box_of, expect_rules, ids, next_held, random_scene, shrunk_ids,
 }
 
 test "the rules hold as targets move, and placing a frame again changes nothing" (seed: u32) {
@@ -23,6 +23,9 @@ test "another scene's layout does no harm as the previous one" (seed: u32) {
   previous = random_scene(edit rng, has_sizes).place()
   scene = random_scene(edit rng, has_sizes)
   expect_rules(scene, scene.place(previous))
+
+  held = next_held(none, previous, edit rng)
+  expect_rules(scene, scene.place(previous, held), held)
 }
 
 test "the order of the targets and of the blocked areas doesn't matter" (seed: u32) {
@@ -164,7 +167,12 @@ test "the largest numbers don't overflow" {
     blocked: [:stretch(Stretch { side: :top, start: corner, length: most })],
   }
 
-  expect_rules(scene, scene.place(scene.place()))
+  first = scene.place()
+  expect_rules(scene, scene.place(first))
+
+  held = first.markers[0].leader().id
+  turned = Scene { ..scene, targets: scene.targets.map(each => Target { ..each, x: -each.x }) }
+  expect_rules(turned, turned.place(first, held))
 }
 
 test "no target loses its marker or its size to a less important one" (seed: u32) {
