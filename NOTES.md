@@ -12,7 +12,7 @@
 5. Markers don't flicker: if nothing moves then nothing changes, and a step back of up to two pixels on the screen doesn't undo a merge, a split, a shrinking or a growing, unless a target crosses the edge.
 6. Whatever the sizes, the call fails exactly when it would without them.
 7. A marker has the size that its leader asks for, raised to `group_size` each way if it's a group, or else it's a plain square that says it was shrunk. A leader that asks for none has a plain square that isn't shrunk.
-8. A held marker stays under the pointer: it keeps its center for as long as its target is named and leads it. Only rule 3, or more important markers that can't give way enough, can move it, and then the whole frame is placed as if nothing were held.
+8. A held marker stays under the pointer: it keeps its center for as long as its target is named and leads it. It only moves if its room there would break rule 3, or more important markers can't give way enough, and then the whole frame is placed as if nothing were held.
 9. A call that holds nothing gets the answer that it did before there was holding, as fast.
 
 ## Other rules
@@ -43,9 +43,11 @@
 - A sized marker sticks to its end of an area that only blocks it, too. If that end goes out of reach, it shrinks unless the other is `stickiness` inside its reach.
 - Where two markers are too large to pass on opposite sides, they keep the order of their targets, and swap a few pixels after those cross. They won't take the other order to find room, and less important markers can't push either past the point where they'd meet, or around to the far side.
 - A marker doesn't grow back within 6 pixels of changing places with another.
-- A held marker that had to move is held at its new center in the next frame, and doesn't go back.
 - A held marker doesn't shrink to make way for a more important one. It's let go instead. One that was already shrunk grows if its size fits around the same center, with `stickiness` to spare.
-- A held marker is let go if a plain marker's room around its center is blocked, or crosses the margin.
+- A held marker shrinks in place if an area comes to block only its larger size.
+- Plain squares that had closed up around a marker needn't leave it any more room once it's held. If one of them, or the held one, then becomes a group and there's no room for that, less important ones merge, or else it's let go.
+- A neighbor takes the side of a held marker that its own place is on, except that those that had been pushed past it keep their side, and nobody goes between it and a blocked area that's too close. A more important neighbor takes the other side if it has to, but a less important one shrinks or merges.
+- A held marker that stands inward of the rim keeps the room between it and the rim too.
 
 ## Limits
 - A pattern that lists every field of a `Target` or a `Marker` may need a `..` when a field is added. That doesn't count against "compile unchanged".

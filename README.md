@@ -36,11 +36,12 @@ camera 200: 1 at (26, 300), 180 degrees toward 3
 [demo/main.stet](demo/main.stet) draws its markers as SVG, with name labels, a large marker, and shrunk ones in gray. To see them, run `stet build demo/main.stet -o tmp/demo && tmp/demo > tmp/demo.svg`, and open that file.
 
 ## What you pass
-`place(targets, viewport, style, blocked, previous)` needs only the first two. Everything is in the screen's pixels, with y growing downward. Targets' positions are floats, and the rest are whole numbers.
+`place(targets, viewport, style, blocked, previous, held)` needs only the first two. Everything is in the screen's pixels, with y growing downward. Targets' positions are floats, and the rest are whole numbers.
 
 - **A `Target`** has an `id` that stays the same between frames, `x`, `y` and a `priority`. A higher priority is more important, and a tie goes to the lower id. It may also give its marker's [`size`](#sizes).
 - **A `Blocked`** is `:area(Rect { x, y, width, height })` for something on the screen, or `:stretch(Stretch { side: :top, start, length })` for part of one side. They may overlap.
 - **`previous`** is the last frame's result. Without it, nothing is sticky.
+- **`held`** is the id of a target whose marker should [keep still](#holding-a-marker).
 
 | `Style` field | Default | Meaning |
 |-|-:|-|
@@ -83,20 +84,55 @@ A target may give its marker's width and height, in whole pixels from 1 up, and 
 
 A frame with sizes takes longer: about 0.1 ms for 20 labels at 1280 by 720, and on a 4K screen 2 ms for 100, 10 ms for 1,000 and 80 ms for 100,000. Avoid a `max_slide` of thousands if there are enough targets to fill the whole rim, since 1,000 labels then take 200 ms.
 
+## Holding a marker
+To keep a marker from sliding out from under the pointer, pass its leader's id as `held` for as long as the pointer is over it:
+
+```stet
+import ui/offscreen { Layout, Rect, Target }
+
+fn main() {
+  viewport = Rect { width: 800, height: 600 }
+  frames: List<(F64, Int?)> = [(300.0, none), (501.0, 1), (501.0, none)]
+
+  var layout = Layout.empty()
+  for (y, hovered) in frames {
+    targets = [Target { id: 1, x: 1148.0, y }]
+    layout = offscreen.place(targets, viewport, previous: layout, held: hovered)
+    marker = layout.markers[0]
+    Console.print("({marker.center.x}, {marker.center.y}), {marker.angle.to_degrees().round()} degrees")
+  }
+}
+```
+```
+(774, 300), 0 degrees
+(774, 300), 28 degrees
+(774, 400), 15 degrees
+```
+
+- **It keeps its center** if the target led a marker in `previous` and still leads one, however far the target moves. The arrow and the distance go on following the target. In the first frame that doesn't name it, the marker goes straight to where it belongs. Any other id, such as a mere member's, holds nothing.
+- **Its neighbors do all of the giving way,** within `max_slide`, whatever their priorities. Less important ones that then don't fit shrink or merge.
+- **Importance still wins.** If more important markers can't give way enough, the frame is placed as if nothing were held, and the marker is then held at its new center. The same goes if a plain marker's room there is blocked, or crosses the margin.
+- **Merging goes by where targets are projected,** so a held target keeps its group, and can still join a more important one.
+- **If its size changes,** it still keeps its center. So it may stand inward of the rim, or be shrunk because the new size doesn't fit there.
+- **If the viewport moves** and keeps its size, that's taken for a camera, and the center moves with it, to stay at the same place on the screen.
+
+A frame with a marker held takes about twice as long, or up to ten times if no target has a size: 0.7 ms for 100 targets on a 4K screen, 6 ms for 1,000 and 60 ms for 100,000.
+
 ## What's proved
 For any input, whatever the previous layout was:
 - `place` never panics, and always ends. Running out of memory isn't covered. A function of yours that calls it can prove `claim never panics`, but Stet doesn't yet accept the call in a file that says `must not panic`.
-- It fails exactly when an id is repeated, a position isn't finite, or a marker is needed and there's no room, and the reason that it gives is true. "No room" means what it does above, so it's also the answer in some viewports that could hold one marker. Targets' sizes play no part in it.
+- It fails exactly when an id is repeated, a position isn't finite, or a marker is needed and there's no room, and the reason that it gives is true. "No room" means what it does above, so it's also the answer in some viewports that could hold one marker. Targets' sizes and holding play no part in it.
 
 Whenever it returns a layout:
 - Each off-screen target is in exactly one marker, and nothing else is in any.
 - Each marker has the size that its leader asks for, or is a plain square that says it was shrunk. One whose leader gives no size is a plain square that isn't shrunk.
 - At those sizes, markers are at least `gap` away from one another and from everything that's blocked, around corners and on opposite sides too, and at least `margin` inside the viewport.
-- Each marker is at a place on the rim, moved inward by the fewest pixels that keep its margin, and those places are in clockwise order. The proof doesn't say which comes first.
+- Each marker is at a place on the rim, moved inward by the fewest pixels that keep its margin, and those places are in clockwise order. The proof doesn't say which comes first, and leaves out a marker that's being held still.
+- Either the held target led a marker before and leads one with the same center now (moved with the viewport, if that kept its size), or the layout is exactly what it would be with nothing held. Which of the two you get is only tested.
 - Members are in order of priority, and a tie goes to the lower id.
 - The angle is the `atan2` from the marker's final center to its leader, and the distance is the `hypot` from the viewport's nearest point to that leader. The proofs stop at those formulas, and say nothing about their rounding.
 
-No proof says that a marker is on its leader's side of the screen, that targets that are far apart get separate markers, or that a marker only shrinks when it has to. Those are only tested. In a frame with sizes, the gaps, the margin and the order rest on a check that's made on every call, as described below.
+No proof says that a marker is on its leader's side of the screen, that targets that are far apart get separate markers, or that a marker only shrinks when it has to. Those are only tested. In a frame with sizes or a held marker, the gaps, the margin and the order rest on a check that's made on every call, as described below.
 
 Three rules about merging are proved of the step that seats one target. Their distances are along the rim, between where targets were projected, and not between markers that have slid aside. Projecting, measuring along the rim and remembering old groups are only tested.
 - A target never gets its own marker within `merge_distance` of a more important leader.
@@ -107,11 +143,15 @@ Three rules about merging are proved of the step that seats one target. Their di
 - Where a target is projected, which end of a blocked stretch it takes, when there's room for another marker, how far markers slide, and so which groups come out. Whole layouts are compared with [a plain model](tests/model.tests), on random scenes over several frames.
 - When a marker shrinks or grows back, how it clears a blocked area, and how sized markers give way. The model covers those too, except for markers that are too large to pass on opposite sides. Those have examples, and are in the random scenes for the next three points.
 - That no target loses its marker or its size to a less important one, and that markers whose rooms don't collide keep their sizes and places.
+- When a marker is held and when it's let go, and how its neighbors give way. The model covers those while the sizes, the viewport and what's blocked stay the same. As those change, examples and random scenes test that the most important marker stays wherever it may.
+- That taking hold of a marker changes nothing if nothing moves, that it stays while only its own target moves and no group changes, and that it costs no more important target its marker or its size.
 - That placing the same frame again changes nothing, that groups and sizes settle while their targets tremble, and that the order of the input doesn't matter.
-- That a step back of up to two pixels on the screen changes no group or size and moves no marker, in any viewport and with any style, unless a target crosses the edge.
+- That a step back of up to two pixels on the screen changes no group or size and moves no marker, in any viewport and with any style, held or not, unless a target crosses the edge.
 - That a longer step back doesn't undo a merge, a split, a shrinking or a growing if it's within two pixels along the rim, with a `stickiness` of 12 or more. With sizes, that takes markers that can pass on opposite sides, a `merge_distance` of 6 or more and a `max_slide` up to 100. And if that step causes some new change, less important targets may have to change back to make way. [NOTES.md](NOTES.md) says what else can still flicker.
 
 ## What's checked on every call
 A marker is only added after checking that all of them can still be spaced, and the proof that they don't overlap rests on that check. That it never turns down a marker that would fit is only tested.
 
 In a frame with sizes, the search for the markers' places isn't proved. Its answer is checked for the gaps, the margin and the clockwise order. If that check failed, every marker would be a plain square for that frame, and those that asked for a size would say that they were shrunk. That it passes is only tested.
+
+The places around a held marker are found and checked in the same way. If that check failed, the frame would be placed as if nothing were held.
