@@ -511,6 +511,8 @@ fn arrange_sized(
   var markers = List<Marker>()
   for at, members in groups.members {
     invariant markers.size == at and are_all_apart(markers, style.gap)
+
+    // Each marker so far has passed its check, at its step or else at the center that's held.
     invariant every i in 0..at {
       identical(markers[i].members, groups.members[i])
         and is_well_formed(markers[i], viewport, style)
@@ -616,10 +618,6 @@ fn held_marker(
       and moved_inward(center, room, viewport, style) == center
       and is_unblocked(center, room, blocked, viewport, style)) {
     return none
-  }
-
-  prove every each in blocked {
-    rect_avoids(center, room.width, room.height, each, viewport, style)
   }
 
   marker_around(center, copy members, is_full, viewport, style)
