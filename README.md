@@ -121,23 +121,25 @@ A frame with a marker held takes about twice as long, or up to ten times if no t
 ## What's proved
 For any input, whatever the previous layout was:
 - `place` never panics, and always ends. Running out of memory isn't covered. A function of yours that calls it can prove `claim never panics`, but Stet doesn't yet accept the call in a file that says `must not panic`.
-- It fails exactly when an id is repeated, a position isn't finite, or a marker is needed and there's no room, and the reason that it gives is true. "No room" means what it does above, so it's also the answer in some viewports that could hold one marker. Targets' sizes and holding play no part in it.
+- It fails exactly when an id is repeated, a position isn't finite, or a marker is needed and there's no room, and the reason that it gives is true. "No room" includes a viewport that's less than about two markers wide or high, even if one marker would fit. Targets' sizes and holding play no part in it.
 
 Whenever it returns a layout:
 - Each off-screen target is in exactly one marker, and nothing else is in any.
-- Each marker has the size that its leader asks for, or is a plain square that says it was shrunk. One whose leader gives no size is a plain square that isn't shrunk.
+- Each marker has the size that its leader asks for (raised to `group_size` for a group), or is a plain square that says it was shrunk. One whose leader gives no size is a plain square that isn't shrunk.
 - At those sizes, markers are at least `gap` away from one another and from everything that's blocked, around corners and on opposite sides too, and at least `margin` inside the viewport.
-- Each marker is at a place on the rim, moved inward by the fewest pixels that keep its margin, and those places are in clockwise order. The proof doesn't say which comes first, and leaves out a marker that's being held still.
-- Either the held target led a marker before and leads one with the same center now (moved with the viewport, if that kept its size), or the layout is exactly what it would be with nothing held. Which of the two you get is only tested.
+- Each marker is at a place on the rim, moved inward by the fewest pixels that keep its margin, and those places are in clockwise order. This leaves out a marker that's being held still, and doesn't say where on the rim the list starts.
+- Either the held marker keeps its center (moved with the viewport, if that kept its size), or the layout is exactly what it would be with nothing held. When it's held and when it's let go is only tested.
 - Members are in order of priority, and a tie goes to the lower id.
 - The angle is the `atan2` from the marker's final center to its leader, and the distance is the `hypot` from the viewport's nearest point to that leader. The proofs stop at those formulas, and say nothing about their rounding.
 
-No proof says that a marker is on its leader's side of the screen, that targets that are far apart get separate markers, or that a marker only shrinks when it has to. Those are only tested. In a frame with sizes or a held marker, the gaps, the margin and the order rest on a check that's made on every call, as described below.
+No proof says that a marker is on its leader's side of the screen, that targets that are far apart get separate markers, or that a marker only slides or shrinks when it has to. Those are only tested, and [REVIEWS.md](REVIEWS.md) has cases where the last two fail.
 
-Three rules about merging are proved of the step that seats one target. Their distances are along the rim, between where targets were projected, and not between markers that have slid aside. Projecting, measuring along the rim and remembering old groups are only tested.
+The gaps between markers rest on [a check that's made on every call](#whats-checked-on-every-call). In a frame with sizes or a held marker, so do the gaps from what's blocked, the margin and the order.
+
+Three rules about merging are proved only of the step that decides whether a target leads a marker or which one it joins, and not of the finished layout. Projecting, measuring along the rim, keeping track of leaders and old groups, and putting the target in the chosen marker are only tested. Distances here are along the rim, between where targets are projected, so a marker that has slid aside or is held may be nearer or farther.
 - A target never gets its own marker within `merge_distance` of a more important leader.
-- A leader that it joins is no more than `stickiness` farther away than the nearest more important one, or than `merge_distance` if that's more.
-- It stays with the most important member of its old group, if their leader is from that group too, and is within `merge_distance` plus `stickiness`.
+- If it merges, it joins the nearest more important leader, or one that's at most `stickiness` farther away, or one within `merge_distance` plus `stickiness`.
+- It stays with the most important remaining member of its old group, if that one leads a marker and is within `merge_distance` plus `stickiness`.
 
 ## What's only tested
 - Where a target is projected, which end of a blocked stretch it takes, when there's room for another marker, how far markers slide, and so which groups come out. Whole layouts are compared with [a plain model](tests/model.tests), on random scenes over several frames.
