@@ -234,6 +234,50 @@ test "a held marker gets larger around its center, or shrinks if that would cros
   expect first.then(targets, b).drawn() == ["120x24 at (400, 26)", "28x28 at (774, 300), shrunk"]
 }
 
+test "a held marker that grows moves in from the margin, and is then held there" {
+  larger = Extent { width: 132, height: 28 }
+  grown = place([at(a, 1_148, 300, label)], screen).then([at(a, 1_148, 300, larger)], a)
+  expect grown.drawn() == ["132x28 at (726, 300)"]
+
+  moved = grown.then([at(a, 1_148, 501, larger)], a)
+  expect moved.drawn() == ["132x28 at (726, 300)"]
+  expect moved.then([at(a, 1_148, 501, label)], a).drawn() == ["120x24 at (726, 300)"]
+}
+
+test "a held marker grows out of a corner, or down from the top" {
+  in_corner = place([at(a, 1_148, -248)], screen)
+  expect in_corner.drawn() == ["28x28 at (774, 26)"]
+  expect in_corner.then([at(a, 1_148, -248, label)], a).drawn() == ["120x24 at (732, 26)"]
+
+  on_top = place([at(a, 400, -248, Extent.square(48))], screen)
+  expect on_top.drawn() == ["48x48 at (400, 32)"]
+  expect on_top.then([at(a, 400, -248, Extent.square(56))], a).drawn() == ["56x56 at (400, 36)"]
+}
+
+test "a held marker grows away from a blocked area, or shrinks in place between two" {
+  (narrow, wide) = ([at(a, 580, -248, label)], [at(a, 580, -248, Extent { ..label, width: 132 })])
+  first = place(narrow, screen, blocked: [toolbar])
+  expect first.drawn() == ["120x24 at (564, 26)"]
+  expect first.then(wide, a, blocked: [toolbar]).drawn() == ["132x24 at (570, 26)"]
+
+  both = [toolbar, Blocked.area(Rect { x: 630, y: 0, width: 170, height: 40 })]
+  expect place(narrow, screen, blocked: both).then(wide, a, blocked: both).drawn()
+    == ["28x28 at (564, 26), shrunk"]
+}
+
+test "a held marker only moves to grow if more important ones can give way" {
+  before = [at(a, 976, -248, label), at(b, 580, -248, label)]
+  after = [before[0], at(b, 580, -248, Extent { ..label, width: 132 })]
+  (max_slide, neighbor, held) = each(
+    (12, "120x24 at (700, 26)", "132x24 at (570, 26)"),
+    (11, "120x24 at (688, 26)", "28x28 at (564, 26), shrunk"),
+  )
+
+  style = Style { max_slide }
+  first = place(before, screen, style, [toolbar])
+  expect first.then(after, b, style, [toolbar]).drawn() == [neighbor, held]
+}
+
 test "a held label shrinks in place while an area blocks just its end" {
   panel = Blocked.area(Rect { x: 600, y: 0, width: 90, height: 600 })
   targets = [at(a, 1_148, 300, label)]
