@@ -1,8 +1,10 @@
 // Tries the rules of holding on random scenes.
 
-import offscreen { Layout, Pixel, Rect }
+import offscreen { Extent, Layout, Pixel, Rect }
 import random
-import ./helpers { Scene, box_around, expect_rules, ids, marker_led_by, next_held, random_scene }
+import ./helpers {
+  Scene, box_around, box_of, expect_rules, ids, marker_led_by, next_held, random_scene,
+}
 
 test "a held marker keeps its center, or else the frame is placed as if it weren't held" (
   seed: u32,
@@ -121,5 +123,66 @@ test "whatever changes, the rules hold, and the most important marker stays if i
     }
 
     layout = next
+  }
+}
+
+fn Scene.fits(self, center: Pixel, room: Extent) -> Bool {
+  inner = box_of(@viewport).grown(-F64(@style.margin))
+  outline = box_around(center, room.width, room.height)
+  inner.holds(outline.left, outline.top)
+    and inner.holds(outline.right, outline.bottom)
+    and @is_unblocked(outline)
+}
+
+// How far a marker whose room grows may move across and down, and still cover its old place.
+fn leeway_between(before: Extent, after: Extent) -> (Int, Int) {
+  (max(after.width - before.width + 1, 0) / 2, max(after.height - before.height + 1, 0) / 2)
+}
+
+// Tries every center that a held marker may move to, and returns the shortest move that fits.
+fn Scene.least_move(self, from: Pixel, before: Extent, after: Extent) -> Int? {
+  (across, down) = leeway_between(before, after)
+  var moves = List<Int>()
+  for dx in -across..=across {
+    for dy in -down..=down {
+      if @fits(Pixel { x: from.x + dx, y: from.y + dy }, after) { moves.push(dx.abs() + dy.abs()) }
+    }
+  }
+
+  moves.min()
+}
+
+test "a held marker that grows moves as little as it can, and only shrinks if it has to" (
+  seed: u32,
+) {
+  var rng = random.new(seed)
+  var scene = random_scene(edit rng, true)
+  scene.targets.truncate(1 + rng.below(12))
+  var layout = scene.place(), held: Int? = none
+  for _ in 0..6 {
+    held = next_held(held, layout, edit rng)
+    was = marker_led_by(layout, held) else continue
+    if was.is_shrunk { continue }
+
+    before = scene.room_for(was.own_size)
+    size = Extent {
+      width: max(before.width + rng.below(50) - 10, 1),
+      height: max(before.height + rng.below(30) - 10, 1),
+    }
+
+    scene.targets[was.leader().id].size = size
+    layout = scene.place(layout, held)
+    expect_rules(scene, layout, held)
+    expect scene.place(layout, held).markers == layout.markers
+
+    // A more important marker may not be able to give way.
+    marker = marker_led_by(layout, held) else continue
+    if layout.markers.any(other => other.leader().outranks(marker.leader())) { continue }
+
+    least = scene.least_move(was.center, before, scene.room_for(size))
+    (across, down) = leeway_between(before, scene.room_for(size))
+    (dx, dy) = ((marker.center.x - was.center.x).abs(), (marker.center.y - was.center.y).abs())
+    expect marker.is_shrunk == (least is none)
+    expect dx + dy == (least else 0) and dx <= across and dy <= down
   }
 }
