@@ -1,8 +1,7 @@
 # Notes
 
 ## Open questions about the spec
-- **Is a held center kept on the screen, or in the caller's coordinates?** A viewport that moves and keeps its size is taken for a camera, so the held marker moves with it and stays under the pointer. If the viewport changes size, the center keeps its coordinates.
-- **What if a held marker's size changes?** It keeps its center. So one that gets smaller may stand inward of the rim, and one that would grow past the margin or into a blocked area is shrunk until it's let go. Letting it move would suit a label that opens under the pointer, but the ticket says that the center stays.
+None.
 
 ## Rules that must always hold
 1. Each off-screen target belongs to exactly one marker, and a visible target to none.
@@ -12,8 +11,8 @@
 5. Markers don't flicker: if nothing moves then nothing changes, and a step back of up to two pixels on the screen doesn't undo a merge, a split, a shrinking or a growing, unless a target crosses the edge.
 6. Whatever the sizes, the call fails exactly when it would without them.
 7. A marker has the size that its leader asks for, raised to `group_size` each way if it's a group, or else it's a plain square that says it was shrunk. A leader that asks for none has a plain square that isn't shrunk.
-8. A held marker stays under the pointer: it keeps its center for as long as its target is named and leads it. It only moves if its room there would break rule 3, or more important markers can't give way enough, and then the whole frame is placed as if nothing were held.
-9. A call that holds nothing gets the answer that it did before there was holding, as fast.
+8. A held marker stays under the pointer: it keeps its center for as long as its target is named and leads it. To grow, it may move on each axis by up to half of what its room grew, rounded up. Otherwise it only moves if its room there would break rule 3, or more important markers can't give way enough, and then the whole frame is placed as if nothing were held.
+9. Holding costs a call that holds nothing no time.
 
 ## Other rules
 - With nowhere to put a marker, the call fails with `no_room`. It also does if the viewport is less than two plain markers wide or high, or if the only opening fits just the style's smaller size, even for one target.
@@ -44,7 +43,7 @@
 - Where two markers are too large to pass on opposite sides, they keep the order of their targets, and swap a few pixels after those cross. They won't take the other order to find room, and less important markers can't push either past the point where they'd meet, or around to the far side.
 - A marker doesn't grow back within 6 pixels of changing places with another.
 - A held marker doesn't shrink to make way for a more important one. It's let go instead. One that was already shrunk grows if its size fits around the same center, with `stickiness` to spare.
-- A held marker shrinks in place if an area comes to block only its larger size.
+- A held marker shrinks in place if an area comes to block only its larger size. It only moves in the frame in which it asks for more room.
 - Plain squares that had closed up around a marker needn't leave it any more room once it's held. If one of them, or the held one, then becomes a group and there's no room for that, less important ones merge, or else it's let go.
 - A neighbor takes the side of a held marker that its own place is on, except that those that had been pushed past it keep their side, and nobody goes between it and a blocked area that's too close. A more important neighbor takes the other side if it has to, but a less important one shrinks or merges.
 - A held marker that stands inward of the rim keeps the room between it and the rim too.

@@ -113,7 +113,8 @@ fn main() {
 - **Its neighbors do all of the giving way,** within `max_slide`, whatever their priorities. Less important ones that then don't fit shrink or merge.
 - **Importance still wins.** If more important markers can't give way enough, the frame is placed as if nothing were held, and the marker is then held at its new center. The same goes if a plain marker's room there is blocked, or crosses the margin.
 - **Merging goes by where targets are projected,** so a held target keeps its group, and can still join a more important one.
-- **If its size changes,** it still keeps its center. So it may stand inward of the rim, or be shrunk because the new size doesn't fit there.
+- **If it asks for more room,** and the margin or something blocked is in the way, it moves by the fewest pixels (across plus down) that make it fit, and is then held there. On each axis it moves by at most half of what its room grew, rounded up, so it still covers its old place. If no such center fits, or more important markers can't give way enough, it shrinks in place. One that's already shrunk doesn't move.
+- **If it gets smaller,** it keeps its center, so it may stand inward of the rim.
 - **If the viewport moves** and keeps its size, that's taken for a camera, and the center moves with it, to stay at the same place on the screen.
 
 A frame with a marker held takes about twice as long, or up to ten times if no target has a size: 0.7 ms for 100 targets on a 4K screen, 6 ms for 1,000 and 60 ms for 100,000.
@@ -128,7 +129,7 @@ Whenever it returns a layout:
 - Each marker has the size that its leader asks for (raised to `group_size` for a group), or is a plain square that says it was shrunk. One whose leader gives no size is a plain square that isn't shrunk.
 - At those sizes, markers are at least `gap` away from one another and from everything that's blocked, around corners and on opposite sides too, and at least `margin` inside the viewport.
 - Each marker is at a place on the rim, moved inward by the fewest pixels that keep its margin, and those places are in clockwise order. This leaves out a marker that's being held still, and doesn't say where on the rim the list starts.
-- Either the held marker keeps its center (moved with the viewport, if that kept its size), or the layout is exactly what it would be with nothing held. When it's held and when it's let go is only tested.
+- Either the held marker stays in place, or the layout is exactly what it would be with nothing held. In place means at the same center (moved with the viewport, if that kept its size), or within half of what its room grew on each axis, rounded up, if it isn't shrunk and wasn't before. When it's held and when it's let go is only tested, and so is that it moves no farther than it has to.
 - Members are in order of priority, and a tie goes to the lower id.
 - The angle is the `atan2` from the marker's final center to its leader, and the distance is the `hypot` from the viewport's nearest point to that leader. The proofs stop at those formulas, and say nothing about their rounding.
 

@@ -86,9 +86,7 @@ fn Layout.index_led_by(self, id: Int) -> Int? {
 
 // Returns none unless the target leads one of the markers.
 fn Layout.hold_on(self, id: Int, viewport: Rect, style: Style) -> Hold? {
-  claim if result is some(hold) {
-    hold.id == id and @had_under_pointer(id, hold.center, viewport)
-  }
+  claim if result is some(hold) { hold.id == id and @had(hold, viewport, style) }
 
   at = try @index_led_by(id)
   Marker { center, own_size, is_shrunk, .. } = @markers[at]
@@ -139,7 +137,8 @@ Problem is Shown {
 // `previous`, or groups will flicker as their targets move.
 //
 // If the target whose id is `held` led a marker in `previous` and still leads one, then that marker
-// keeps its center, unless something blocks it or more important markers can't give way enough.
+// keeps its center, unless something blocks it or more important markers can't give way enough. If
+// it asks for more room than there is, it may move by up to half of what it grew.
 //
 // It fails with `no_room` if there is such a target, and either the whole rim is blocked or the
 // viewport inside its margin is less than about two markers wide or high.
@@ -191,13 +190,14 @@ pub fn place(
   // that's held still may have left the rim, if its size or the viewport has changed.
   claim if succeeds {
     every marker in result.markers {
-      stands_on_rim(marker, viewport, style) or is_held_still(marker, held, previous, viewport)
+      stands_on_rim(marker, viewport, style)
+        or is_held_still(marker, held, previous, viewport, style)
     }
   }
 
   claim if succeeds {
     are_clockwise(result.markers, viewport, style)
-      or (holds_still(result, held, previous, viewport)
+      or (holds_still(result, held, previous, viewport, style)
         and are_clockwise_but(result.markers, viewport, style, held))
   }
 
@@ -218,22 +218,11 @@ pub fn place(
 
   unheld = lay_out(ranked, viewport, style, blocked, previous) else fail :no_room
   id = held else return unheld
-  hold = previous.hold_on(id, viewport, style) else return unheld
-
-  // Pinning a marker can shift its neighbors, which mustn't happen if nothing has moved. So it's
-  // only pinned once it would move, and it then stays pinned, for the same reason.
-  if previous.pin?.id != id and unheld.keeps(hold) { return unheld }
-  if lay_out_held(ranked, viewport, style, blocked, previous, hold) is some(layout) {
-    return layout
-  }
-
-  // The neighbors may have used room that the marker needs, so it asks for all of that.
-  firm = Hold { ..hold, stand: hold.stand.firm() }
-  if firm == hold { return unheld }
-  lay_out_held(ranked, viewport, style, blocked, previous, firm) else unheld
+  lay_out_holding(ranked, viewport, style, blocked, previous, id, unheld) else unheld
 }
 
-// A held marker keeps its center, or else the call gives just what it would with nothing held.
+// A held marker stays under the pointer, or else the call gives just what it would with nothing
+// held.
 pub proof fn holds_or_changes_nothing(
   targets: [Target],
   viewport: Rect,
@@ -243,7 +232,7 @@ pub proof fn holds_or_changes_nothing(
   held: Int?,
 ) {
   claim if place(targets, viewport, style, blocked, previous, held) returns layout {
-    holds_still(layout, held, previous, viewport)
+    holds_still(layout, held, previous, viewport, style)
       or identical(layout, place(targets, viewport, style, blocked, previous))
   }
 }
@@ -298,6 +287,66 @@ fn lay_out(
   Layout { markers, viewport, memory, size_memory, seating }
 }
 
+// Returns none if the frame is to be `unheld`, since the marker can't be held or needs no holding.
+fn lay_out_holding(
+  ranked: [Target],
+  viewport: Rect,
+  style: Style,
+  blocked: [Blocked],
+  previous: Layout,
+  id: Int,
+  unheld: Layout,
+) -> Layout? {
+  proved require ranked.size > 0, is_ranked(ranked)
+
+  claim if result is some(layout) {
+    layout.is_sound(ranked, viewport, style, blocked, id) and every marker in layout.markers {
+      not is_led_by(marker, id) or is_held_still(marker, id, previous, viewport, style)
+    }
+  }
+
+  hold = try previous.hold_on(id, viewport, style)
+  if lay_out_grown(ranked, viewport, style, blocked, previous, hold) is some(layout) {
+    return layout
+  }
+
+  // Pinning a marker can shift its neighbors, which mustn't happen if nothing has moved. So it's
+  // only pinned once it would move, and it then stays pinned, for the same reason.
+  if previous.pin?.id != id and unheld.keeps(hold) { return none }
+  lay_out_held(ranked, viewport, style, blocked, previous, hold)
+}
+
+// Places the markers around a held one that has to move, to have the room that it now asks for.
+// Returns none if it needn't, or if it can't have its whole size even then.
+fn lay_out_grown(
+  ranked: [Target],
+  viewport: Rect,
+  style: Style,
+  blocked: [Blocked],
+  previous: Layout,
+  hold: Hold,
+) -> Layout? {
+  proved require ranked.size > 0, is_ranked(ranked), previous.had(hold, viewport, style)
+
+  claim if result is some(layout) {
+    layout.is_sound(ranked, viewport, style, blocked, hold.id) and every marker in layout.markers {
+      not is_led_by(marker, hold.id) or is_held_still(marker, hold.id, previous, viewport, style)
+    }
+  }
+
+  course = Course { rim: try rim_in(viewport, style), style }
+  target = try ranked.first_where(each => each.id == hold.id)
+  room = style.room_for(target.size)
+  moved = try hold.moved_to_fit(room, course, zones_around(blocked, viewport, style))
+  layout = try lay_out_held(ranked, viewport, style, blocked, previous, moved)
+  has_grown = layout.markers.all(marker => {
+    marker.leader().id != hold.id
+      or (not marker.is_shrunk and style.room_for(marker.own_size) == room)
+  })
+
+  if has_grown { layout } else { none }
+}
+
 // Places the markers around one that's held. Returns none if it can't be, or is no longer a marker.
 fn lay_out_held(
   ranked: [Target],
@@ -310,16 +359,31 @@ fn lay_out_held(
   proved require ranked.size > 0, is_ranked(ranked)
 
   claim if result is some(layout) {
-    layout.was_placed_in(viewport)
-      and keep_the_rules(layout.markers, viewport, style, blocked, hold.id)
+    layout.is_sound(ranked, viewport, style, blocked, hold.id) and layout.has_center_of(hold)
   }
 
-  claim if result is some(layout) { have_all(layout.markers, ranked) }
+  if lay_out_pinned(ranked, viewport, style, blocked, previous, hold) is some(layout) {
+    return layout
+  }
+
+  // The neighbors may have used room that the marker needs, so it asks for all of that.
+  firm = Hold { ..hold, stand: hold.stand.firm() }
+  if firm == hold { return none }
+  lay_out_pinned(ranked, viewport, style, blocked, previous, firm)
+}
+
+fn lay_out_pinned(
+  ranked: [Target],
+  viewport: Rect,
+  style: Style,
+  blocked: [Blocked],
+  previous: Layout,
+  hold: Hold,
+) -> Layout? {
+  proved require ranked.size > 0, is_ranked(ranked)
+
   claim if result is some(layout) {
-    (any marker in layout.markers { is_led_by(marker, hold.id) })
-      and every marker in layout.markers {
-        not is_led_by(marker, hold.id) or marker.center == hold.center
-      }
+    layout.is_sound(ranked, viewport, style, blocked, hold.id) and layout.has_center_of(hold)
   }
 
   rim = try rim_in(viewport, style)
@@ -777,30 +841,86 @@ spec fn have_all(markers: [Marker], ranked: [Target]) -> Bool {
   }
 }
 
+// The layout keeps the rules, and the held target leads a marker in it.
+spec fn Layout.is_sound(
+  self,
+  ranked: [Target],
+  viewport: Rect,
+  style: Style,
+  blocked: [Blocked],
+  held: Int,
+) -> Bool {
+  @was_placed_in(viewport)
+    and keep_the_rules(@markers, viewport, style, blocked, held)
+    and have_all(@markers, ranked)
+    and any marker in @markers { is_led_by(marker, held) }
+}
+
+spec fn Layout.has_center_of(self, hold: Hold) -> Bool {
+  every marker in @markers {
+    not is_led_by(marker, hold.id) or marker.center == hold.center
+  }
+}
+
+// The hold is on one of this layout's markers, at the same place on the screen.
+spec fn Layout.had(self, hold: Hold, viewport: Rect, style: Style) -> Bool {
+  any was in @markers {
+    is_led_by(was, hold.id)
+      and @shift_from(was, hold.center, viewport) == (0, 0)
+      and hold.is_shrunk == was.is_shrunk
+      and hold.room == style.room_for(was.own_size)
+  }
+}
+
 pub spec fn is_led_by(marker: Marker, id: Int?) -> Bool { id == marker.members[0].id }
 
 pub spec fn Layout.was_placed_in(self, viewport: Rect) -> Bool { @viewport == viewport }
 
-// Whether the target led a marker whose center was at the same place on the screen as this one. The
+// How far across and down the screen a center is from that of one of this layout's markers. The
 // screen moves with a viewport that keeps its size.
-pub spec fn Layout.had_under_pointer(self, id: Int?, center: Pixel, viewport: Rect) -> Bool {
-  any marker in @markers {
-    is_led_by(marker, id)
-      and if viewport.width == @viewport.width and viewport.height == @viewport.height {
-        center.x - viewport.x == marker.center.x - @viewport.x
-          and center.y - viewport.y == marker.center.y - @viewport.y
-      } else {
-        center == marker.center
-      }
+pub spec fn Layout.shift_from(self, was: Marker, center: Pixel, viewport: Rect) -> (Int, Int) {
+  (across, down) = (center.x - was.center.x, center.y - was.center.y)
+  if viewport.width == @viewport.width and viewport.height == @viewport.height {
+    (across - (viewport.x - @viewport.x), down - (viewport.y - @viewport.y))
+  } else {
+    (across, down)
   }
 }
 
-pub spec fn is_held_still(marker: Marker, held: Int?, previous: Layout, viewport: Rect) -> Bool {
-  is_led_by(marker, held) and previous.had_under_pointer(held, marker.center, viewport)
+// How much wider and higher a marker's room has become. It's nothing if it is or was shrunk.
+pub spec fn growth_of(was: Marker, marker: Marker, style: Style) -> (Int, Int) {
+  if was.is_shrunk or marker.is_shrunk { return (0, 0) }
+  plain = max(style.single_size, style.group_size)
+  (
+    max(marker.width() - max(was.own_size?.width else plain, plain), 0),
+    max(marker.height() - max(was.own_size?.height else plain, plain), 0),
+  )
 }
 
-pub spec fn holds_still(layout: Layout, held: Int?, previous: Layout, viewport: Rect) -> Bool {
-  any marker in layout.markers { is_held_still(marker, held, previous, viewport) }
+// The marker still covers the place that it had. Its center is the same, or has moved on each axis
+// by no more than half of what its room grew, rounded up.
+pub spec fn is_held_still(
+  marker: Marker,
+  held: Int?,
+  previous: Layout,
+  viewport: Rect,
+  style: Style,
+) -> Bool {
+  is_led_by(marker, held) and any was in previous.markers {
+    (across, down) = previous.shift_from(was, marker.center, viewport)
+    (wider, higher) = growth_of(was, marker, style)
+    is_led_by(was, held) and 2 * across.abs() <= wider + 1 and 2 * down.abs() <= higher + 1
+  }
+}
+
+pub spec fn holds_still(
+  layout: Layout,
+  held: Int?,
+  previous: Layout,
+  viewport: Rect,
+  style: Style,
+) -> Bool {
+  any marker in layout.markers { is_held_still(marker, held, previous, viewport, style) }
 }
 
 pub spec fn has_right_size(marker: Marker, style: Style) -> Bool {

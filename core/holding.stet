@@ -2,9 +2,10 @@
 
 import ./blocked { Blocked, is_unblocked }
 import ./course { Course }
-import ./geometry { Length, Offset, Pixel, Rect, is_near_origin }
+import ./geometry { Bounds, Length, Offset, Pixel, Rect, is_near_origin }
+import ./growing { center_to_grow }
 import ./openings { Openings, Spot }
-import ./rim { Step }
+import ./rim { Rim, Step }
 import ./seating { Place, Stand }
 import ./style { Extent, MarkerSize }
 import ./target { Target }
@@ -12,6 +13,41 @@ import ./target { Target }
 // The marker that the held target led in the previous frame.
 pub data Hold { id: Int, center: Pixel, room: Extent, is_shrunk: Bool, stand: Stand }
   where is_near_origin(center, 1 << 35)
+
+// The step of the rim that it stands by.
+fn Hold.step(self, rim: Rim) -> Step {
+  (across, down) = @stand.to_rim
+  rim.step_near(Pixel { x: @center.x + across, y: @center.y + down })
+}
+
+// If the marker has to move to have the room that it now asks for, returns the hold on it at its
+// new center. It keeps its place in the order of the others.
+pub fn Hold.moved_to_fit(self, room: Extent, course: Course, zones: [Bounds]) -> Hold? {
+  if @is_shrunk or not room.exceeds(@room) { return none }
+  center = try center_to_grow(@center, @room, room, course, zones)
+  if center == @center { return none }
+
+  (rim, track) = (course.rim, course.rim.track)
+  foot = rim.pixel_at(@step(rim))
+  (across, down) = (course.overhang(room.width), course.overhang(room.height))
+  to_rim = (
+    way_to_rim(foot.x, @center.x, center.x, track.left + across, track.right - across),
+    way_to_rim(foot.y, @center.y, center.y, track.top + down, track.bottom - down),
+  )
+
+  var moved = Hold { ..self, center, stand: Stand { ..@stand, to_rim } }
+  moved.stand.bearing = rim.offset(moved.step(rim), @step(rim) + @stand.bearing)
+  moved.stand.place.ahead = rim.offset(moved.step(rim), @step(rim) + @stand.place.ahead)
+  moved
+}
+
+// On one axis, where the margin keeps a marker's center from `least` to `most`. It stands by the
+// same pixel, `foot`, unless something other than the margin has moved it.
+fn way_to_rim(foot: Offset, from: Int, to: Offset, least: Int, most: Int) -> Offset {
+  proved require foot.abs() <= 1 << 35, to.abs() <= 1 << 35
+
+  if to == from or to == min(max(foot, least), most) { foot - to } else { 0 }
+}
 
 // One way for a held marker to stand: the room that it takes, and what it needs to spare.
 pub data Fit { room: Extent, is_shrunk: Bool = false, spare: Length = 0 }
@@ -29,8 +65,7 @@ pub fn Pin.new(
   blocked: [Blocked],
 ) -> Pin? {
   Course { rim, style } = course
-  (across, down) = hold.stand.to_rim
-  step = rim.step_near(Pixel { x: hold.center.x + across, y: hold.center.y + down })
+  step = hold.step(rim)
   asked = style.room_for(target.size)
   [full, plain] = [asked, style.room_for(none)].map(room => {
     if is_unblocked(hold.center, room, blocked, viewport, style) {
@@ -41,8 +76,7 @@ pub fn Pin.new(
   }) else return none
 
   // A marker that has its size never gives any of it up to make way.
-  has_grown = asked.width > hold.room.width or asked.height > hold.room.height
-  if full is some(room) and not has_grown {
+  if full is some(room) and not asked.exceeds(hold.room) {
     return Pin { id: hold.id, step, stand: hold.stand, least: Fit { room } }
   }
 

@@ -13,6 +13,10 @@ pub fn Extent.at_least(self, size: MarkerSize) -> Extent {
   Extent { width: max(@width, size), height: max(@height, size) }
 }
 
+pub fn Extent.exceeds(self, other: Extent) -> Bool {
+  @width > other.width or @height > other.height
+}
+
 pub fn Extent.longer_side(self) -> MarkerSize { max(@width, @height) }
 
 // Everything is in pixels. Distances along the rim stretch a little at the corners, where the

@@ -1,6 +1,6 @@
 // Tries the rules of holding on random scenes.
 
-import offscreen { Extent, Layout, Pixel, Rect }
+import offscreen { Extent, Layout, Marker, Pixel, Rect }
 import random
 import ./helpers {
   Scene, box_around, box_of, expect_rules, ids, marker_led_by, next_held, random_scene,
@@ -98,6 +98,13 @@ fn Scene.allows(self, center: Pixel) -> Bool {
   @track().holds(F64(center.x), F64(center.y)) and @is_open_at(F64(center.x), F64(center.y))
 }
 
+// Whether a held marker has the same center, or has only moved as far as its growth allows.
+fn Scene.is_in_place(self, was: Marker, now: Marker) -> Bool {
+  if was.is_shrunk or now.is_shrunk { return now.center == was.center }
+  (across, down) = leeway_between(@room_for(was.own_size), @room_for(now.own_size))
+  (now.center.x - was.center.x).abs() <= across and (now.center.y - was.center.y).abs() <= down
+}
+
 test "whatever changes, the rules hold, and the most important marker stays if its center may" (
   seed: u32,
 ) {
@@ -112,14 +119,12 @@ test "whatever changes, the rules hold, and the most important marker stays if i
     expect_rules(scene, next, held)
     expect scene.place(next, held).markers == next.markers
 
-    center = marker_led_by(layout, held)?.center
-    if center is none or marker_led_by(next, held)?.center != center {
-      expect next.markers == scene.place(layout).markers
-    }
+    (was, now) = (marker_led_by(layout, held), marker_led_by(next, held))
+    is_still = was is some(before) and now is some(after) and scene.is_in_place(before, after)
+    expect is_still or next.markers == scene.place(layout).markers
 
-    if center is some(was) and scene.allows(was) and marker_led_by(next, held) is some(marker) {
-      is_outranked = next.markers.any(other => other.leader().outranks(marker.leader()))
-      expect is_outranked or marker.center == was
+    if was is some(before) and scene.allows(before.center) and now is some(marker) {
+      expect is_still or next.markers.any(other => other.leader().outranks(marker.leader()))
     }
 
     layout = next

@@ -227,11 +227,11 @@ test "a held marker that gets smaller keeps its center, and its neighbors stay c
   expect second.then([at(a, 1_148, 300)], none).drawn() == ["28x28 at (774, 300)"]
 }
 
-test "a held marker gets larger around its center, or shrinks if that would cross the margin" {
+test "a held marker gets larger around its center, or moves if that would cross the margin" {
   first = place([at(a, 400, -248), at(b, 1_148, 300)], screen)
   targets = [at(a, 400, -248, label), at(b, 1_148, 300, label)]
   expect first.then(targets, a).drawn() == ["120x24 at (400, 26)", "120x24 at (732, 300)"]
-  expect first.then(targets, b).drawn() == ["120x24 at (400, 26)", "28x28 at (774, 300), shrunk"]
+  expect first.then(targets, b).drawn() == ["120x24 at (400, 26)", "120x24 at (732, 300)"]
 }
 
 test "a held marker that grows moves in from the margin, and is then held there" {
