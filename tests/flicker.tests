@@ -4,24 +4,6 @@ import offscreen { Layout, Rect, Target }
 import random
 import ./helpers { Scene, box_of, ids, next_held, random_scene, shrunk_ids }
 
-// Moves each target far out, in line with the point that's `ways[id]` pixels around the rim.
-fn Scene.aimed_at(self, ways: [F64]) -> Scene {
-  (track, view) = (@track(), box_of(@viewport))
-  (width, height) = (track.right - track.left, track.bottom - track.top)
-  lap = 2.0 * (width + height)
-  far = view.right - view.left + view.bottom - view.top
-  var scene = copy self
-  for edit target in scene.targets {
-    way = ways[target.id] - (ways[target.id] / lap).floor() * lap
-    x = way.clamp(0.0, width) - (way - width - height).clamp(0.0, width)
-    y = (way - width).clamp(0.0, height) - (way - 2.0 * width - height).clamp(0.0, height)
-    target.x = track.left + width / 2.0 + (x - width / 2.0) * far
-    target.y = track.top + height / 2.0 + (y - height / 2.0) * far
-  }
-
-  scene
-}
-
 // From each target's id to its leader's.
 fn leaders_in(layout: Layout) -> Map<Int, Int> {
   Map.of_pairs(layout.markers.flat_map(m => m.members.map(member => (member.id, m.leader().id))))

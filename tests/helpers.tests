@@ -103,6 +103,24 @@ pub fn Scene.shaken(self, edit rng: random.Rng, amount: F64) -> Scene {
   Scene { ..self, targets }
 }
 
+// Moves each target far out, in line with the point that's `ways[id]` pixels around the rim.
+pub fn Scene.aimed_at(self, ways: [F64]) -> Scene {
+  (track, view) = (@track(), box_of(@viewport))
+  (width, height) = (track.right - track.left, track.bottom - track.top)
+  lap = 2.0 * (width + height)
+  far = view.right - view.left + view.bottom - view.top
+  var scene = copy self
+  for edit target in scene.targets {
+    way = ways[target.id] - (ways[target.id] / lap).floor() * lap
+    x = way.clamp(0.0, width) - (way - width - height).clamp(0.0, width)
+    y = (way - width).clamp(0.0, height) - (way - 2.0 * width - height).clamp(0.0, height)
+    target.x = track.left + width / 2.0 + (x - width / 2.0) * far
+    target.y = track.top + height / 2.0 + (y - height / 2.0) * far
+  }
+
+  scene
+}
+
 pub fn ids(layout: Layout) -> List<List<Int>> {
   layout.markers.map(marker => marker.members.map(member => member.id)).sorted()
 }
@@ -282,4 +300,20 @@ fn expect_arrow(marker: Marker) {
   length = (dx / scale).hypot(dy / scale)
   expect marker.angle.cos().is_near(dx / scale / length, 1e-9)
   expect marker.angle.sin().is_near(dy / scale / length, 1e-9)
+}
+
+// The first target is the most important.
+pub fn targets_at(places: [(Int, Int, Extent?)]) -> List<Target> {
+  List.filled_by(places.size, id => {
+    (x, y, size) = places[id]
+    Target { id, x: F64(x), y: F64(y), size }
+  })
+}
+
+// The most important marker comes first.
+pub fn drawn(layout: Layout) -> List<Text> {
+  layout.markers.sorted_by(marker => marker.leader().id).map(marker => {
+    note = if marker.is_shrunk { ", shrunk" } else { "" }
+    "{marker.width()}x{marker.height()} at ({marker.center.x}, {marker.center.y}){note}"
+  })
 }

@@ -2,26 +2,11 @@
 
 import math { tau }
 import offscreen { Blocked, Extent, Layout, Marker, Pixel, Rect, Stretch, Style, Target, place }
+import ./helpers { drawn, targets_at }
 
 const screen = Rect { width: 800, height: 600 }
 const label = Extent { width: 120, height: 24 }
 const rigid = Style { max_slide: 0 }
-
-// The first target is the most important.
-fn targets_at(places: [(Int, Int, Extent?)]) -> List<Target> {
-  List.filled_by(places.size, id => {
-    (x, y, size) = places[id]
-    Target { id, x: F64(x), y: F64(y), size }
-  })
-}
-
-// The most important marker comes first.
-fn drawn(layout: Layout) -> List<Text> {
-  layout.markers.sorted_by(marker => marker.leader().id).map(marker => {
-    note = if marker.is_shrunk { ", shrunk" } else { "" }
-    "{marker.width()}x{marker.height()} at ({marker.center.x}, {marker.center.y}){note}"
-  })
-}
 
 test "a marker has its target's size, and moves inward to keep its margin" {
   targets = targets_at([(400, -200, Extent.square(64)), (1_200, 300, label), (-200, 300, none)])
