@@ -189,6 +189,17 @@ test "targets behind a blocked area queue on the open side of a marker that's he
   expect second.drawn()[other - 1] == "28x28 at ({next}, 26)"
 }
 
+test "a held group behind a blocked area splits, from either place in the queue" {
+  (together, apart) = ([at(a, 600, -248), at(b, 600, -248)], [at(a, 600, -248), at(b, 460, -248)])
+  expect place(together, screen, blocked: [toolbar]).then(apart, a, blocked: [toolbar]).drawn()
+    == ["28x28 at (522, 26)", "28x28 at (554, 26)"]
+
+  merged = place(apart, screen, blocked: [toolbar]).then(together, a, blocked: [toolbar])
+  expect merged.drawn() == ["36x36 at (554, 26)"]
+  expect merged.then(apart, a, blocked: [toolbar]).drawn()
+    == ["28x28 at (554, 26)", "28x28 at (522, 26)"]
+}
+
 test "the markers in a queue keep their order when one is held" {
   loose = Style { max_slide: 100 }
   targets = [at(a, 180, -248), at(b, 260, -248), at(c, 340, -248)]
