@@ -125,6 +125,11 @@ pub fn ids(layout: Layout) -> List<List<Int>> {
   layout.markers.map(marker => marker.members.map(member => member.id)).sorted()
 }
 
+// Each leader's id, and whether it's shrunk.
+pub fn leaders_of(layout: Layout) -> List<(Int, Bool)> {
+  layout.markers.map(marker => (marker.leader().id, marker.is_shrunk)).sorted()
+}
+
 pub fn shrunk_ids(layout: Layout) -> List<Int> {
   layout.markers.filter(marker => marker.is_shrunk).map(marker => marker.leader().id).sorted()
 }

@@ -3,7 +3,8 @@
 import offscreen { Blocked, Extent, Layout, Pixel, Rect, Side, Stretch, Style, Target }
 import random
 import ./helpers {
-  Box, Scene, any_scene, box_around, box_of, expect_rules, ids, next_held, random_scene, shrunk_ids,
+  Box, Scene, any_scene, box_around, box_of, expect_rules, ids, leaders_of, next_held, random_scene,
+  shrunk_ids,
 }
 
 test "the rules hold as targets move, and placing a frame again changes nothing" (seed: u32) {
@@ -188,11 +189,6 @@ test "no target loses its marker or its size to a less important one" (seed: u32
     expect leaders_of(Scene { ..scene, targets }.place(previous))
       == leaders_of(all).filter(((id, _)) => targets.any(target => target.id == id))
   }
-}
-
-// Each leader's id, and whether it's shrunk.
-fn leaders_of(layout: Layout) -> List<(Int, Bool)> {
-  layout.markers.map(marker => (marker.leader().id, marker.is_shrunk)).sorted()
 }
 
 test "the sizes of members that lead nothing change nothing" (seed: u32) {

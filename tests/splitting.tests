@@ -1,7 +1,8 @@
 // A member that has gone far enough from its group, and has room, gets its own marker.
 
-import offscreen { Blocked, Extent, Layout, Rect, place }
-import ./helpers { drawn, targets_at }
+import offscreen { Blocked, Extent, Layout, Rect, Side, Stretch, Target, place }
+import random
+import ./helpers { any_scene, drawn, leaders_of, targets_at }
 
 const screen = Rect { width: 800, height: 600 }
 
@@ -27,4 +28,26 @@ test "a group behind a whole side splits, and queues on the next" {
   bottom = Rect { x: 0, y: 550, width: 800, height: 50 }
   expect drawn(play_below([[1_100, 1_100], [1_100, 460]], bottom))
     == ["28x28 at (774, 496)", "28x28 at (774, 528)"]
+}
+
+test "members that spread out behind one end of a stretch get the markers that new targets would" (
+  seed: u32,
+) {
+  var rng = random.new(seed)
+  var scene = any_scene(edit rng)
+  scene.viewport = Rect { width: 2_000, height: 2_000 }
+  scene.targets = List.filled_by(2 + rng.below(4), id => Target { id, x: 0.0, y: 0.0 })
+  if each(false, true) { scene = scene.with_sizes(edit rng) }
+
+  side = rng.below(4)
+  scene.blocked = [:stretch(Stretch { side: Side.all[side], start: 400, length: 1_200 })]
+  middle = (F64(side) + 0.5) * (scene.track().right - scene.track().left)
+  split = F64(scene.style.merge_distance + scene.style.stickiness + 2 + rng.below(30))
+  apart = each(split, -split)
+  var ways = scene.targets.map(target => middle + F64(target.id + 1) * apart)
+  rng.shuffle(edit ways)
+
+  together = scene.aimed_at(ways.map(_ => ways[0])).place()
+  spread = scene.aimed_at(ways)
+  expect leaders_of(spread.place(together)) == leaders_of(spread.place())
 }
