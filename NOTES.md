@@ -32,6 +32,7 @@ None.
 - A blocked area or stretch with no size blocks nothing.
 - When a group's leader is removed or comes into view, its most important remaining member takes over, and the others stick to that one. If the leader jumps far away instead, the others only stick to whichever of them is their nearest marker.
 - A member only splits off if its marker would have `stickiness` to spare on both sides (or half of it, as below). So where an opening, or the whole rim, is only just long enough for another marker, a group stays together.
+- The exception is a member that takes the same end of a blocked stretch as its leader, or as the leader that it would join. It needs no room to spare from the markers whose targets take that end, held or not, but the queue as a whole needs it from the rest, including a marker that faces it. This takes a `max_slide` of 2 or more, or a step back could undo the split.
 - A member is drawn to a leader from outside its old group, such as one that its own leader has just joined, by only half of `stickiness`. Whether it joins that one or gets its own marker, it takes a move of the other half to undo that.
 - A target's history ends when it's visible or left out for a frame.
 - Duplicate ids and positions that aren't finite are refused even for visible targets.

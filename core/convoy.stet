@@ -3,6 +3,7 @@
 
 import ./course { Course }
 import ./geometry { Length, Offset }
+import ./openings { Queue, Spare }
 import ./rim { Step, Way }
 import ./style { Extent }
 
@@ -21,10 +22,19 @@ pub data Berth {
   radius: Length,
 
   // How much more than that, and more than the gap, the others have to leave it.
-  spare: Length = 0,
+  spare: Spare = Spare {},
+  queue: Queue? = none,
+}
+
+pub fn Berth.spare_from(self, other: Berth) -> Length {
+  if @spare.excuses(other.queue) { 0 } else { @spare.steps }
 }
 
 pub const bearing_lag = 3
+
+pub fn Berth.limit(self, way: Way) -> Step {
+  if way is :clockwise { @high } else { @low }
+}
 
 // Keeps the marker from going past a step. Returns none if it has to be past it.
 pub fn Berth.limited(self, step: Int, way: Way) -> Berth? {
@@ -87,7 +97,7 @@ pub fn Convoy.cleared(
 
     other = @berths[at]
     standing = try Step.of(way.moved(steps[at], if is_past_seam { -lap } else { 0 }))
-    spare = if behind == 0 { max(berth.spare, other.spare) } else { berth.spare }
+    spare = max(berth.spare_from(other), if behind == 0 { other.spare_from(berth) } else { 0 })
     if behind == 0 {
       step = way.farther(step, way.moved(standing, other.radius + berth.radius + spare))
     }

@@ -36,7 +36,7 @@ pub fn fenced(take convoy: Convoy, at: Int, take free: List<Berth>) -> Convoy? {
       if course.rim.is_same_side(own_side, other_side) { continue }
       has_passed = own.bearing - own_side.start > other_side.end() - theirs.bearing
       way: Way = if has_passed { :counterclockwise } else { :clockwise }
-      pitch = course.pitch(own_side, own.room, theirs.room) + own.spare
+      pitch = course.pitch(own_side, own.room, theirs.room) + own.spare_from(theirs)
       total = way.moved(own_side.pixels(), -pitch)
       meetings.push(Meeting { other, own_side, other_side, way, total })
     }
@@ -51,7 +51,14 @@ pub fn fenced(take convoy: Convoy, at: Int, take free: List<Berth>) -> Convoy? {
   for meeting in meetings {
     Meeting { other, own_side, other_side, way, total } = meeting
     line = line_between(course, free[at], free[other], meeting)
+    is_fixed = free[at].queue is not none and free[other].queue is not none
     for (index, side, position) in [(at, own_side, line), (other, other_side, total - line)] {
+      // A marker that's stopped by a line that follows a target is no longer as steady as a queue.
+      limit = way.moved(advance(course, convoy.berths[index], side, way), bearing_lag)
+      if not is_fixed and way.farther(limit, position) != position {
+        convoy.berths[index].queue = none
+      }
+
       convoy.berths[index] = try stopped(course, convoy.berths[index], side, position, way)
       free[index] = try stopped(course, free[index], side, position, way)
     }
@@ -64,7 +71,7 @@ pub fn fenced(take convoy: Convoy, at: Int, take free: List<Berth>) -> Convoy? {
 // the one of those that each is nearer to.
 fn sides_to_keep(course: Course, a: Berth, b: Berth, is_across: Bool) -> (Straight, Straight)? {
   if not (course.is_large(a.room) or course.is_large(b.room)) { return none }
-  if course.can_pass(a.room, b.room, a.spare, is_across) { return none }
+  if course.can_pass(a.room, b.room, a.spare_from(b), is_across) { return none }
 
   rim = course.rim
   (a_side, b_side) = (rim.side_near(a.bearing, is_across), rim.side_near(b.bearing, is_across))
@@ -74,7 +81,7 @@ fn sides_to_keep(course: Course, a: Berth, b: Berth, is_across: Bool) -> (Straig
 
   // In pixels, allowing for the long steps at both ends of a side.
   slide = course.style.max_slide + bearing_lag + 2 * rim.radius + 1
-  reach = course.pitch(a_side, a.room, b.room) + a.spare + 2 * slide
+  reach = course.pitch(a_side, a.room, b.room) + a.spare_from(b) + 2 * slide
   if (a_position - level).abs() < reach { (a_side, b_side) } else { none }
 }
 
@@ -94,7 +101,7 @@ fn stopped(course: Course, berth: Berth, side: Straight, position: Int, way: Way
 }
 
 fn advance(course: Course, berth: Berth, side: Straight, way: Way) -> Int {
-  course.position(side, berth.room, if way is :clockwise { berth.high } else { berth.low })
+  course.position(side, berth.room, berth.limit(way))
 }
 
 fn retreat(course: Course, berth: Berth, side: Straight, way: Way) -> Int {

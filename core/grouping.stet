@@ -6,7 +6,7 @@
 import ./dodging { reach_of }
 import ./geometry { Length, Offset }
 import ./holding { Pin }
-import ./openings { Openings, Spot }
+import ./openings { Openings, Queue, Spare, Spot }
 import ./rim { Point, Rim }
 import ./ring { Ring }
 import ./sizing { SizePast, Sizing }
@@ -100,13 +100,20 @@ pub fn gather(
     lean = if past is some(was) { lean_of(was, aim, openings, style) } else { 0 }
     reach = if target.size is some(size) { reach_of(size) } else { 0 }
     spot = openings.spot_near(aim, style.max_slide + reach, lean)
-    var candidate = Leader { id: target.id, aim, spot, old_group: past?.leader }
-    if sizing is some(sized) { candidate.spot = sized.spot_for(ring, target.id, spot) }
+    var candidate = Leader {
+      id: target.id,
+      aim,
+      spot,
+      queue: spot.queue(),
+      old_group: past?.leader,
+    }
+
     home = if past is some(was) { homes.get(was.leader) } else { none }
 
     leader = match seat(edit ring, edit sizing, rim, target, candidate, leaders, home, style) {
       :leads(at) => {
         members.insert(at, [target])
+        candidate.spot = ring.spots[at]
         leaders.insert(leaders.partition_point(other => other.aim < aim), candidate)
         candidate
       }
@@ -147,8 +154,9 @@ fn lean_of(past: Past, aim: Int, openings: Openings, style: Style) -> Offset {
 
 // A target that has a marker, or may get one. Its aim is the step that it was projected to.
 // Nearness goes by aims and not by anchors, or all the targets behind a wide toolbar would count as
-// being in one place. `old_group` is the id of its leader in the previous frame.
-data Leader { id: Int, aim: Offset, spot: Spot, old_group: Int? }
+// being in one place. `old_group` is the id of its leader in the previous frame. Once it leads, its
+// spot is the one that it has in the ring.
+data Leader { id: Int, aim: Offset, spot: Spot, queue: Queue?, old_group: Int? }
 
 // A target that leads has its marker's index in the ring.
 type Seat = leads(Int) | joins(Leader)
@@ -199,7 +207,7 @@ fn seat(
   }
 
   nearest = nearest_leader(leaders, rim, aim)
-    else return :leads(admit(edit ring, edit sizing, target, candidate.spot, 0) else never)
+    else return :leads(admit(edit ring, edit sizing, target, candidate.spot, Spare {}) else never)
 
   least = rim.distance(aim, nearest.aim)
   var host = nearest
@@ -207,18 +215,28 @@ fn seat(
     if rim.distance(aim, mate.aim) <= least + style.stickiness { host = mate }
   }
 
-  spare = if home is none { 0 } else { pull_of(host, candidate, style) }
-  is_crowded = least <= style.merge_distance + spare
+  var spare = Spare { steps: if home is none { 0 } else { pull_of(host, candidate, style) } }
+  is_crowded = least <= style.merge_distance + spare.steps
   if is_crowded { return :joins(host) }
+
+  // Markers in a queue don't follow their targets, so a step back can't take the room that they
+  // leave, as long as they can slide by that much. The host counts too, since it would be the
+  // member's leader in the next frame.
+  if home is some(mate)
+      and style.max_slide >= 2
+      and (mate.queue == candidate.queue or host.queue == candidate.queue) {
+    spare.unless_in = candidate.queue
+  }
+
   :leads(admit(edit ring, edit sizing, target, candidate.spot, spare) else return :joins(host))
 }
 
 spec fn can_try(ring: Ring, sizing: Sizing?, spot: Spot) -> Bool {
   are_in_step(ring, sizing)
-    and if sizing is some(sized) { 0 <= spot.anchor < sized.openings.rim.length() } else { true }
+    and if sizing is some(sized) { sized.openings.allows(spot) } else { true }
 }
 
-fn admit(edit ring: Ring, edit sizing: Sizing?, target: Target, spot: Spot, spare: Length) -> Int? {
+fn admit(edit ring: Ring, edit sizing: Sizing?, target: Target, spot: Spot, spare: Spare) -> Int? {
   proved require can_try(ring, sizing, spot)
 
   if edit sizing is some(sized) { return sized.admit(edit ring, target, spot, spare) }

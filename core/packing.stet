@@ -4,8 +4,8 @@
 import ./convoy { Berth, Convoy }
 import ./course { Course }
 import ./facing { fenced }
-import ./geometry { Length }
-import ./rim { Step }
+import ./openings { Spare }
+import ./rim { Step, Way }
 
 pub type Packing {
   pub readonly convoy: Convoy,
@@ -23,7 +23,7 @@ pub fn Packing.new(course: Course) -> Packing {
 pub fn Packing.count(self) -> Int { @convoy.berths.size }
 
 // Returns the packing with one more marker, if that fits with `spare` left over on each side.
-pub fn Packing.admitting(self, at: Int, berth: Berth, spare: Length) -> Packing? {
+pub fn Packing.admitting(self, at: Int, berth: Berth, spare: Spare) -> Packing? {
   require 0 <= at <= @count()
 
   claim if @count() == 0 { result is not none }
@@ -37,25 +37,40 @@ pub fn Packing.admitting(self, at: Int, berth: Berth, spare: Length) -> Packing?
   // A marker that's turned down with half the stickiness may be tried with all of it in the next
   // frame. Asking for both makes sure that it's turned down again, if nothing has moved.
   half = @convoy.course.style.stickiness / 2
-  if spare > 0 and not @has_spare(at, berth, spare) { return none }
-  if spare > half > 0 and not @has_spare(at, berth, half) { return none }
+  if spare.steps > 0 and not @has_spare(at, berth, spare) { return none }
+  if spare.steps > half > 0 and not @has_spare(at, berth, Spare { ..spare, steps: half }) {
+    return none
+  }
+
   @adding(at, berth)
 }
 
 // Room to spare beside the marker isn't enough. If a neighbor moves by a pixel, the next one may no
 // longer fit before a corner, and have to go all the way around it. So the marker also has to fit
 // with half that much to spare, once the others have used the other half to close in.
-fn Packing.has_spare(self, at: Int, berth: Berth, spare: Length) -> Bool {
+fn Packing.has_spare(self, at: Int, berth: Berth, spare: Spare) -> Bool {
   require 0 <= at <= @count()
 
   if @adding(at, Berth { ..berth, spare }) is none { return false }
 
-  lows = @convoy.berths.map(each => each.low)
-  highs = @convoy.berths.map(each => each.high)
-  earliest = @convoy.pushed_from(lows, spare / 2, :clockwise) else return false
-  latest = @convoy.pushed_from(highs, spare / 2, :counterclockwise) else return false
-  closed_in = Packing { ..self, earliest, latest }
-  closed_in.adding(at, Berth { ..berth, spare: spare - spare / 2 }) is not none
+  earliest = @closed_in(spare, :clockwise) else return false
+  latest = @closed_in(spare, :counterclockwise) else return false
+  rest = Spare { ..spare, steps: spare.steps - spare.steps / 2 }
+  Packing { ..self, earliest, latest }.adding(at, Berth { ..berth, spare: rest }) is not none
+}
+
+// Returns how far back each marker could go, if their targets came one way by half of `spare`.
+// Those in a queue stay at its end, wherever their targets go.
+fn Packing.closed_in(self, spare: Spare, way: Way) -> List<Step>? {
+  claim if result is some(steps) { steps.size == @count() }
+
+  var starts = List<Step>()
+  for berth in @convoy.berths {
+    drift = if spare.excuses(berth.queue) { 0 } else { spare.steps / 2 }
+    starts.push(try Step.of(way.moved(berth.limit(way.reversed()), drift)))
+  }
+
+  @convoy.pushed(starts, way)
 }
 
 fn Packing.adding(self, at: Int, berth: Berth) -> Packing? {
@@ -64,8 +79,8 @@ fn Packing.adding(self, at: Int, berth: Berth) -> Packing? {
   claim if result is some(packing) { packing.count() == @count() + 1 }
 
   // This is the quick way to turn most markers down.
-  low = try @convoy.cleared(berth, berth.low, @earliest, at - 1, :clockwise)
-  high = try @convoy.cleared(berth, berth.high, @latest, at, :counterclockwise)
+  low = try @first_free(berth, berth.low, @earliest, at - 1, :clockwise)
+  high = try @first_free(berth, berth.high, @latest, at, :counterclockwise)
   if low > high { return none }
 
   var convoy = copy @convoy
@@ -76,6 +91,37 @@ fn Packing.adding(self, at: Int, berth: Berth) -> Packing? {
 
   free.insert(at, Berth { ..berth, low, high })
   packed(try fenced(convoy, at, free))
+}
+
+// Moves a new marker on from a step until it's clear of those behind it. If the nearest of them are
+// excused from leaving it room to spare, then the rest have to leave that room to them instead.
+fn Packing.first_free(
+  self,
+  berth: Berth,
+  from: Step,
+  steps: [Step],
+  nearest: Int,
+  way: Way,
+) -> Step? {
+  require steps.size == @count(), -1 <= nearest <= steps.size
+
+  var queued = List<Int>()
+  for behind in 0..steps.size {
+    invariant every at in queued { 0 <= at < steps.size }
+
+    at = way.moved(nearest, -behind).floor_mod(steps.size)
+    if not berth.spare.excuses(@convoy.berths[at].queue) { break }
+    queued.push(at)
+  }
+
+  if queued.is_empty() { return @convoy.cleared(berth, from, steps, nearest, way) }
+  var moved = copy steps
+  for at in reverse queued {
+    proxy = Berth { ..@convoy.berths[at], spare: berth.spare }
+    moved[at] = try @convoy.cleared(proxy, moved[at], moved, way.moved(at, -1), way)
+  }
+
+  @convoy.cleared(berth, from, moved, nearest, way)
 }
 
 fn packed(take convoy: Convoy) -> Packing? {

@@ -2,7 +2,7 @@
 // still be spaced without any of them leaving its spot's limits.
 
 import ./geometry { Length, Offset }
-import ./openings { Spot }
+import ./openings { Spare, Spot }
 import ./spacing { Placement, are_below, is_spaced, is_within, push_backward, push_forward }
 
 // Each marker is given room for the largest radius, since it may yet become a group.
@@ -44,8 +44,8 @@ pub fn Ring.index_of(self, spot: Spot) -> Int {
 // Markers that leave a blocked stretch by the same end are in the order of their aims.
 pub fn comes_before(a: Spot, b: Spot) -> Bool { (a.anchor, -a.detour) < (b.anchor, -b.detour) }
 
-// Adds a marker and returns its index, if it fits with `spare` steps left over on each side.
-pub fn Ring.admit(edit self, spot: Spot, spare: Length) -> Int? {
+// Adds a marker and returns its index, if it fits with `spare` left over on each side.
+pub fn Ring.admit(edit self, spot: Spot, spare: Spare) -> Int? {
   claim if old @spots.size == 0 and spot.low <= spot.high { result is not none }
   claim @length == old @length and @radius == old @radius
   claim if result is some(at) {
@@ -73,19 +73,40 @@ pub fn Ring.admit(edit self, spot: Spot, spare: Length) -> Int? {
   at
 }
 
-fn Ring.has_room(self, at: Int, spot: Spot, spare: Length) -> Bool {
+fn Ring.has_room(self, at: Int, spot: Spot, spare: Spare) -> Bool {
   require 0 <= at <= @spots.size
 
   claim if result { (@spots.size + 1) * 2 * @radius <= @length }
 
-  count = @spots.size
+  (count, pitch) = (@spots.size, 2 * @radius)
   if count == 0 { return true }
-  if (count + 1) * 2 * @radius + 2 * spare > @length { return false }
+  if (count + 1) * pitch > @length { return false }
 
-  behind = if at == 0 { @earliest[count - 1] - @length } else { @earliest[at - 1] }
-  ahead = if at == count { @latest[0] + @length } else { @latest[at] }
-  clearance = 2 * @radius + spare
-  max(spot.low, behind + clearance) <= min(spot.high, ahead - clearance)
+  // Those from `first` up to `end` are excused, so the room to spare has to be beyond them.
+  var first = at, end = at
+  while first > 0 and spare.excuses(@spots[first - 1].queue()) { first -= 1 }
+  while end < count and spare.excuses(@spots[end].queue()) { end += 1 }
+
+  low = max(spot.low, @earliest_before(at) + pitch)
+  high = min(spot.high, @latest_from(at) - pitch)
+  if end - first == count { return low <= high }
+
+  behind = @earliest_before(first) + (at - first + 1) * pitch + spare.steps
+  ahead = @latest_from(end) - (end - at + 1) * pitch - spare.steps
+  open_sides = Int(first == at) + Int(end == at)
+  max(low, behind) <= min(high, ahead) and (count + 1) * pitch + open_sides * spare.steps <= @length
+}
+
+fn Ring.earliest_before(self, at: Int) -> Int {
+  require 0 <= at <= @spots.size, @spots.size > 0
+
+  if at == 0 { @earliest[@spots.size - 1] - @length } else { @earliest[at - 1] }
+}
+
+fn Ring.latest_from(self, at: Int) -> Int {
+  require 0 <= at <= @spots.size, @spots.size > 0
+
+  if at == @spots.size { @latest[0] + @length } else { @latest[at] }
 }
 
 // Returns each marker's final step, given the radius that it turned out to need.

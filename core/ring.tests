@@ -4,29 +4,29 @@ fn spot_at(anchor: Int, slide: Int) -> Spot {
 
 test "markers are kept in clockwise order" {
   var ring = Ring.new(100, 5)
-  expect [60, 20, 40].map(anchor => ring.admit(spot_at(anchor, 0), 0)) == [0, 0, 1]
+  expect [60, 20, 40].map(anchor => ring.admit(spot_at(anchor, 0), Spare {})) == [0, 0, 1]
   expect ring.spread([5, 5, 5]) == [20, 40, 60]
 }
 
 test "a marker gets in only if its neighbors can make way" {
   var ring = Ring.new(100, 5)
-  expect ring.admit(spot_at(99, 3), 0) == 0
-  expect ring.admit(spot_at(2, 3), 0) is none
-  expect ring.admit(spot_at(3, 3), 1) is none
-  expect ring.admit(spot_at(3, 3), 0) == 0
+  expect ring.admit(spot_at(99, 3), Spare {}) == 0
+  expect ring.admit(spot_at(2, 3), Spare {}) is none
+  expect ring.admit(spot_at(3, 3), Spare { steps: 1 }) is none
+  expect ring.admit(spot_at(3, 3), Spare {}) == 0
   expect ring.spread([5, 5]) == [6, 96]
   expect ring.spread([3, 3]) == [4, 98]
 }
 
 test "a full loop takes no more, however far its markers may slide" {
   var ring = Ring.new(39, 5)
-  expect [0, 1, 2, 3].map(anchor => ring.admit(spot_at(anchor, 39), 0)) == [0, 1, 2, none]
+  expect [0, 1, 2, 3].map(anchor => ring.admit(spot_at(anchor, 39), Spare {})) == [0, 1, 2, none]
 }
 
 test "markers that leave a stretch by the same end keep the order of their aims" {
   var ring = Ring.new(100, 5)
-  expect ring.admit(Spot { anchor: 50, detour: -2, low: 20, high: 50 }, 0) == 0
-  expect ring.admit(Spot { anchor: 50, detour: -9, low: 20, high: 50 }, 0) == 1
+  expect ring.admit(Spot { anchor: 50, detour: -2, low: 20, high: 50 }, Spare {}) == 0
+  expect ring.admit(Spot { anchor: 50, detour: -9, low: 20, high: 50 }, Spare {}) == 1
   expect ring.spread([5, 5]) == [40, 50]
 }
 
@@ -57,14 +57,14 @@ test "a marker is turned down only if there's no way to fit it" (
     spot = Spot { anchor, detour: 0, low: anchor - back, high: anchor + forth }
     var spots = copy ring.spots
     spots.insert(ring.index_of(spot), spot)
-    expect (ring.admit(spot, 0) is not none) == can_be_spaced(spots, 60, spots.map(_ => 10))
+    expect (ring.admit(spot, Spare {}) is not none) == can_be_spaced(spots, 60, spots.map(_ => 10))
   }
 }
 
-type Spare = Int where 0 <= it <= 8
+type Steps = Int where 0 <= it <= 8
 
 test "a marker gets in with room to spare exactly if there's a way to leave it that much" (
-  wanted: List<(Anchor, Slide, Slide, Spare)>,
+  wanted: List<(Anchor, Slide, Slide, Steps)>,
 ) {
   var ring = Ring.new(60, 5)
   for (anchor, back, forth, spare) in wanted {
@@ -76,6 +76,7 @@ test "a marker gets in with room to spare exactly if there's a way to leave it t
       if i == at or (i + 1) % spots.size == at { 10 + spare } else { 10 }
     })
 
-    expect (ring.admit(spot, spare) is not none) == can_be_spaced(spots, 60, pitches)
+    expect (ring.admit(spot, Spare { steps: spare }) is not none)
+      == can_be_spaced(spots, 60, pitches)
   }
 }

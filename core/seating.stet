@@ -76,7 +76,7 @@ pub fn Seating.stand_of(self, at: Int, center: Pixel) -> Stand {
 fn Seating.room_from(self, at: Int, way: Way) -> Step? {
   require 0 <= at < @steps.size
 
-  var starts = @convoy.berths.map(berth => if way is :clockwise { berth.low } else { berth.high })
+  var starts = @convoy.berths.map(berth => berth.limit(way.reversed()))
   starts[at] = @steps[at]
   pushed = try @convoy.pushed(starts, way)
   if @convoy.is_within_limits(pushed) { pushed[at] } else { none }

@@ -6,7 +6,7 @@ import ./course { Course }
 import ./dodging { WayOut, dodge }
 import ./geometry { Length, Offset }
 import ./holding { Fit, Pin }
-import ./openings { Openings, Spot }
+import ./openings { Openings, Queue, Spare, Spot }
 import ./packing { Packing }
 import ./rim { Step }
 import ./ring { Ring }
@@ -44,34 +44,38 @@ pub fn Sizing.count(self) -> Int { @packing.count() }
 
 // Adds a marker and returns its index, if it fits at its own size or else as a plain square. It
 // goes in the ring too, which keeps the markers' order and a plain square's room for each.
-pub fn Sizing.admit(edit self, edit ring: Ring, target: Target, spot: Spot, spare: Length) -> Int? {
-  proved require @count() == ring.spots.size, 0 <= spot.anchor < @openings.rim.length()
+pub fn Sizing.admit(edit self, edit ring: Ring, target: Target, own: Spot, spare: Spare) -> Int? {
+  proved require @count() == ring.spots.size, @openings.allows(own)
 
   claim @count() == ring.spots.size and identical(@openings, old @openings)
-  claim if old ring.spots.size == 0 and spot.low <= spot.high { result is not none }
+  claim if old ring.spots.size == 0 { result is not none }
   claim ring.length == old ring.length and ring.radius == old ring.radius
   claim if result is some(at) {
     0 <= at <= old ring.spots.size
-      and ring.spots == (old ring.spots)[..at] + [spot] + (old ring.spots)[at..]
+      and ring.spots.size == old ring.spots.size + 1
+      and ring.spots == (old ring.spots)[..at] + [ring.spots[at]] + (old ring.spots)[at..]
+      and @openings.allows(ring.spots[at])
   } else {
     ring.spots == old ring.spots
   }
 
   is_held = @pin?.id == target.id
+  spot = @spot_for(ring, target.id, own)
   fitted = try if @pin is some(pin) and is_held {
-    @with_held(ring, pin, spot)
+    @with_held(ring, pin, spot, own.queue())
   } else {
     @with_target(ring, target, spot, spare)
   }
 
-  at = try ring.admit(spot, if is_held { 0 } else { spare })
+  // Only the packing knows which queue a held marker is in.
+  at = try ring.admit(spot, if is_held or spare.unless_in is not none { Spare {} } else { spare })
   @packing = fitted
   at
 }
 
 // Returns the spot that a target's marker would have in the ring, which is its own unless it's
 // held.
-pub fn Sizing.spot_for(self, ring: Ring, id: Int, own: Spot) -> Spot {
+fn Sizing.spot_for(self, ring: Ring, id: Int, own: Spot) -> Spot {
   proved require @count() == ring.spots.size, @openings.allows(own)
 
   claim @openings.allows(result)
@@ -79,23 +83,26 @@ pub fn Sizing.spot_for(self, ring: Ring, id: Int, own: Spot) -> Spot {
   pin = @pin else return own
   if pin.id != id { return own }
   spots = pin.spots(@openings, ring.spots)
-  spots.first_where(spot => @pinning(ring.index_of(spot), pin, pin.least, spot) is not none)
+  spots.first_where(spot => @pinning(ring.index_of(spot), pin, pin.least, spot, none) is not none)
     else spots[0]
 }
 
 // Returns the packing with the held marker added, if the others can give way enough.
-fn Sizing.with_held(self, ring: Ring, pin: Pin, spot: Spot) -> Packing? {
+fn Sizing.with_held(self, ring: Ring, pin: Pin, spot: Spot, queue: Queue?) -> Packing? {
   proved require @count() == ring.spots.size, 0 <= spot.anchor < @openings.rim.length()
 
   claim if @count() == 0 { result is not none }
   claim if result is some(packing) { packing.count() == @count() + 1 }
 
   at = ring.index_of(spot)
-  if pin.grown is some(fit) and @pinning(at, pin, fit, spot) is some(packing) { return packing }
-  @pinning(at, pin, pin.least, spot)
+  if pin.grown is some(fit) and @pinning(at, pin, fit, spot, queue) is some(packing) {
+    return packing
+  }
+
+  @pinning(at, pin, pin.least, spot, queue)
 }
 
-fn Sizing.pinning(self, at: Int, pin: Pin, fit: Fit, spot: Spot) -> Packing? {
+fn Sizing.pinning(self, at: Int, pin: Pin, fit: Fit, spot: Spot, queue: Queue?) -> Packing? {
   proved require 0 <= at <= @count(), 0 <= spot.anchor < @openings.rim.length()
 
   Fit { room, is_shrunk, spare } = fit
@@ -109,19 +116,14 @@ fn Sizing.pinning(self, at: Int, pin: Pin, fit: Fit, spot: Spot) -> Packing? {
     high: step + max(pin.stand.give, 0),
     bearing: step + pin.stand.bearing,
     radius: rim.radius,
+    queue,
   }
 
-  @packing.admitting(at, berth, spare)
+  @packing.admitting(at, berth, Spare { steps: spare })
 }
 
 // Returns the packing with a target's marker added, and remembers how that fared.
-fn Sizing.with_target(
-  edit self,
-  ring: Ring,
-  target: Target,
-  spot: Spot,
-  spare: Length,
-) -> Packing? {
+fn Sizing.with_target(edit self, ring: Ring, target: Target, spot: Spot, spare: Spare) -> Packing? {
   proved require @count() == ring.spots.size, 0 <= spot.anchor < @openings.rim.length()
 
   claim @count() == old @count() and identical(@openings, old @openings)
@@ -141,8 +143,11 @@ fn Sizing.with_target(
 
   if packing is none {
     limits = @openings.spot_near(spot.anchor, style.max_slide, 0)
-    packing =
-      @packing.admitting(ring.index_of(spot), @berth_at(limits, style.room_for(none), now), spare)
+    packing = @packing.admitting(
+      ring.index_of(spot),
+      @berth_at(limits, style.room_for(none), now, spot.queue()),
+      spare,
+    )
   }
 
   @memory[target.id] = if packing is none { SizePast { ..now, shrunk_by: none } } else { now }
@@ -155,7 +160,7 @@ fn Sizing.at_full_size(
   ring: Ring,
   spot: Spot,
   room: Extent,
-  spare: Length,
+  spare: Spare,
   past: SizePast?,
   edit now: SizePast,
 ) -> Packing? {
@@ -164,15 +169,25 @@ fn Sizing.at_full_size(
   claim if result is some(packing) { packing.count() == @count() + 1 }
 
   stickiness = @course.style.stickiness
-  needed = if past is some(was) and @is_held_small(room, was) { stickiness } else { spare }
+  needed = if past is some(was) and @is_held_small(room, was) {
+    Spare { ..spare, steps: stickiness }
+  } else {
+    spare
+  }
+
   found = dodge(@course, @openings, room, spot.anchor, past?.way_out)
   now.way_out.detour = found?.spot.detour else 0
 
   // A marker shrinks instead of jumping to an end of a stretch that a step back would put out of
   // reach.
-  if found is some(clear) and clear.leeway >= (if clear.has_turned { stickiness } else { needed }) {
-    packing = @packing.admitting(ring.index_of(spot), @berth_at(clear.spot, room, now), needed)
-    if packing is not none and not @is_passing(ring, spot, needed) { return packing }
+  if found is some(clear)
+      and clear.leeway >= (if clear.has_turned { stickiness } else { needed.steps }) {
+    packing = @packing.admitting(
+      ring.index_of(spot),
+      @berth_at(clear.spot, room, now, spot.queue()),
+      needed,
+    )
+    if packing is not none and not @is_passing(ring, spot, needed.steps) { return packing }
     now.shrunk_by = :crowded
   } else {
     now.shrunk_by = :blocked
@@ -211,7 +226,7 @@ fn Sizing.bearing_toward(self, anchor: Step, past: SizePast?) -> Step {
   anchor + behind.clamp(-bearing_lag, bearing_lag)
 }
 
-fn Sizing.berth_at(self, spot: Spot, room: Extent, now: SizePast) -> Berth {
+fn Sizing.berth_at(self, spot: Spot, room: Extent, now: SizePast, queue: Queue?) -> Berth {
   proved require spot.is_below(1 << 38)
 
   bearing = if spot.detour == 0 { now.bearing } else { spot.anchor }
@@ -223,6 +238,7 @@ fn Sizing.berth_at(self, spot: Spot, room: Extent, now: SizePast) -> Berth {
     high: spot.high,
     bearing,
     radius: @course.rim.radius,
+    queue,
   }
 }
 

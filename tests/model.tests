@@ -10,8 +10,27 @@ data Spot { aim: Int, anchor: Int, detour: Int, low: Int, high: Int }
 data Group { spot: Spot, members: List<Target>, stand: Stand, is_shrunk: Bool }
 
 // The room that a marker takes, the step that it would like, and how far it may slide. Others have
-// to leave it `spare` more than usual.
-data Stand { room: Extent, radius: Int, wish: Int, low: Int, high: Int, spare: Int = 0 }
+// to leave it `spare` more than usual, unless it's splitting off in a queue that they're in too.
+data Stand {
+  room: Extent,
+  radius: Int,
+  wish: Int,
+  low: Int,
+  high: Int,
+  queue: Queue?,
+  spare: Int = 0,
+  splits_in_queue: Bool = false,
+}
+
+// The end of a blocked stretch that a target takes: its step, and 1 or -1 for the way there.
+type Queue = (Int, Int)
+
+fn Spot.queue(self) -> Queue? {
+  if @detour == 0 { none } else { (@anchor, @detour.sign()) }
+}
+
+fn Stand.excuses(self, other: Stand) -> Bool { @splits_in_queue and other.queue == @queue }
+
 data History { leader: Int, detour: Int, stand_in: Target }
 
 // How a large marker fared: where a plain one would have stood, and how far it went from there.
@@ -232,7 +251,7 @@ fn Model.is_ahead(self, stands: [Stand], steps: [Int], i: Int, j: Int) -> Bool {
 // A marker needs no room to spare from one that's beyond another of at least its own size.
 fn spare_between(stands: [Stand], i: Int, j: Int) -> Int {
   Stand { room, spare, .. } = if stands[i].spare > 0 { stands[i] } else { stands[j] }
-  if spare == 0 { return 0 }
+  if spare == 0 or stands[i].excuses(stands[j]) or stands[j].excuses(stands[i]) { return 0 }
   between = if i < j { copy stands[i + 1..j] } else { stands[i + 1..] + stands[..j] }
   if between.any(each => each.room.width >= room.width and each.room.height >= room.height) {
     0
@@ -247,26 +266,66 @@ fn Model.has_room_for(self, spot: Spot, stand: Stand) -> Bool {
   if @groups.is_empty() { return true }
   (at, others) = (@place_in_order(spot), @groups.map(group => group.stand))
   stands = others[..at] + [stand] + others[at..]
-  if stands.all(each => each.room == @scene.room_for(none)) { return @has_room(spot, stand.spare) }
+  if not stand.splits_in_queue and stands.all(each => each.room == @scene.room_for(none)) {
+    return @has_room(spot, stand.spare)
+  }
 
   earliest = @pushed(stands, stands.map(each => each.low), true) else return false
   for i, each in stands {
     if earliest[i] > each.high { return false }
   }
 
-  half = stand.spare / 2
-  eased = others[..at] + [Stand { ..stand, spare: stand.spare - half }] + others[at..]
-  behind = @pushed(others, others.map(each => each.low + half), true) else return false
-  ahead = @pushed(others, others.map(each => each.high - half), false) else return false
-  indexes = List.filled_by(stands.size, i => i).filter(i => i != at)
+  @fits_once_closed_in(at, stand, 0) and @fits_once_closed_in(at, stand, stand.spare / 2)
+}
+
+fn Model.fits_once_closed_in(self, at: Int, stand: Stand, drift: Int) -> Bool {
+  others = @groups.map(group => group.stand)
+  eased = others[..at] + [Stand { ..stand, spare: stand.spare - drift }] + others[at..]
+  behind = @closed_in(at, eased[at], drift, 1) else return false
+  ahead = @closed_in(at, eased[at], drift, -1) else return false
+  indexes = List.filled_by(eased.size, i => i).filter(i => i != at)
   List.filled_by(stand.high - stand.low + 1, n => stand.low + n).any(step => {
     indexes.all(i => @is_ahead(eased, behind[..at] + [step] + behind[at..], i, at))
       and indexes.all(i => @is_ahead(eased, ahead[..at] + [step] + ahead[at..], at, i))
   })
 }
 
+// How far the others can back away from a new marker, once their limits have come `drift` steps one
+// way. Those beside it in its queue don't drift, but keep its spare room from the rest.
+fn Model.closed_in(self, at: Int, stand: Stand, drift: Int, way: Int) -> List<Int>? {
+  others = @groups.map(group => group.stand)
+  starts = others.map(each => {
+    (if way > 0 { each.low } else { each.high }) + if stand.excuses(each) { 0 } else { way * drift }
+  })
+
+  var steps = try @pushed(others, starts, way > 0)
+  by_nearness =
+    List.filled_by(others.size, n => (at - way * n - Int(way > 0)).floor_mod(others.size))
+  queued = by_nearness.find_where(i => not stand.excuses(others[i])) else others.size
+  for i in reverse by_nearness[..queued] {
+    var stands = copy others
+    stands[i] = Stand { ..others[i], spare: stand.spare, splits_in_queue: true }
+    while not @is_past_all(stands, steps, i, way) { steps[i] += way }
+  }
+
+  steps
+}
+
+fn Model.is_past_all(self, stands: [Stand], steps: [Int], i: Int, way: Int) -> Bool {
+  List.filled_by(stands.size, j => j).all(j => {
+    j == i or if way > 0 { @is_ahead(stands, steps, j, i) } else { @is_ahead(stands, steps, i, j) }
+  })
+}
+
 // Returns the group that a target would start, at its own size or shrunk, if there's room for one.
-fn Model.new_group(edit self, target: Target, spot: Spot, spare: Int, last: Attempt?) -> Group? {
+fn Model.new_group(
+  edit self,
+  target: Target,
+  spot: Spot,
+  spare: Int,
+  splits_in_queue: Bool,
+  last: Attempt?,
+) -> Group? {
   (style, room) = (@scene.style, @scene.room_for(target.size))
   radius = pitch_of(@scene, @scene.larger_size()) / 2
   plain = Stand {
@@ -275,6 +334,8 @@ fn Model.new_group(edit self, target: Target, spot: Spot, spare: Int, last: Atte
     wish: spot.anchor,
     low: spot.low,
     high: spot.high,
+    queue: spot.queue(),
+    splits_in_queue,
   }
 
   has_plain_room = @has_room_for(spot, Stand { ..plain, spare })
@@ -299,7 +360,7 @@ fn Model.new_group(edit self, target: Target, spot: Spot, spare: Int, last: Atte
   if detour is some(steps) and @is_in_easy_reach(room, spot.anchor, steps, ease) {
     wish = spot.anchor + steps
     (back, forth) = (@walk(room, wish, -1, style.max_slide), @walk(room, wish, 1, style.max_slide))
-    stand = Stand { room, radius, wish, low: wish - back, high: wish + forth }
+    stand = Stand { ..plain, room, wish, low: wish - back, high: wish + forth }
     if not is_passing and @has_room_for(spot, Stand { ..stand, spare: needed }) {
       return Group { ..group, stand, is_shrunk: false }
     }
@@ -335,6 +396,15 @@ fn Model.choices_for(self, spot: Spot, mates: [Target]) -> (Int?, Int?) {
   is_held = is_led_by_mate and @separation(spot, home) <= least + style.stickiness
   host = if is_held { home } else { nearest }
   (host, if least > style.merge_distance + pulls[host] { pulls[host] } else { none })
+}
+
+// Whether a member takes the same end of a stretch as its leader, or as the one that it would join.
+fn Model.splits_in_queue(self, spot: Spot, mates: [Target], host: Int?) -> Bool {
+  mate = mates.first() else return false
+  home = @groups.find_where(group => group.members.has(mate))
+  spot.detour != 0
+    and @scene.style.max_slide >= 2
+    and [home, host].any(each => each is some(at) and @groups[at].stand.queue == spot.queue())
 }
 
 // A target is projected by way of a stand-in, which only moves when it's more than a pixel behind.
@@ -375,7 +445,7 @@ fn Model.pin_for(self, at: Int) -> Pin {
 
 // Returns the group that a held target leads, if the more important ones can give way. They go to
 // its other side if they have to.
-fn Model.held_group(self, target: Target, aim: Int, pin: Pin) -> Group? {
+fn Model.held_group(self, target: Target, own_spot: Spot, pin: Pin) -> Group? {
   (plain, own) = (@scene.room_for(none), @scene.room_for(target.size))
   pitch = pitch_of(@scene, @scene.larger_size())
   (back, forth) = (@walk(plain, pin.step, -1, @lap()), @walk(plain, pin.step, 1, @lap()))
@@ -395,13 +465,14 @@ fn Model.held_group(self, target: Target, aim: Int, pin: Pin) -> Group? {
     anchor = (pin.step + @shorter_way(0, ahead).clamp(-back, forth)).floor_mod(@lap())
     wish = anchor + @shorter_way(anchor, pin.step)
     (low, high) = (wish + min(pin.give, 0), wish + max(pin.give, 0))
-    spot = Spot { aim, anchor, detour, low, high }
+    spot = Spot { ..own_spot, anchor, detour, low, high }
     stand = Stand {
       room: if pin.is_shrunk { plain } else { own },
       radius: pitch / 2,
       wish,
       low,
       high,
+      queue: own_spot.queue(),
     }
 
     if not @has_room_for(spot, stand) { continue }
@@ -476,9 +547,9 @@ fn Model.place(edit self, targets: [Target]) {
     var led: Group? = none
     if spare is some(needed) {
       led = if @pin is some(pin) and pin.id == target.id {
-        @held_group(target, spot.aim, pin)
+        @held_group(target, spot, pin)
       } else {
-        @new_group(target, spot, needed, last)
+        @new_group(target, spot, needed, @splits_in_queue(spot, mates, host), last)
       }
     }
 

@@ -51,3 +51,29 @@ test "members that spread out behind one end of a stretch get the markers that n
   spread = scene.aimed_at(ways)
   expect leaders_of(spread.place(together)) == leaders_of(spread.place())
 }
+
+test "a member in a queue still needs room to spare from a marker that's beyond it" {
+  // From x = 908, the second target's marker can slide just far enough for a queue of two.
+  toolbar = Rect { x: 200, y: 550, width: 400, height: 50 }
+  (x, count) = each((908, 2), (930, 2), (932, 3))
+  expect play_below([[760, x, 460]], toolbar).markers.size == 3
+  expect play_below([[760, x, 760], [760, x, 460]], toolbar).markers.size == count
+}
+
+test "a queue doesn't flicker while a label that faces it trembles" {
+  phone = Rect { width: 390, height: 844 }
+  bottom = Blocked.area(Rect { y: 700, width: 390, height: 144 })
+  label = Extent { width: 200, height: 24 }
+  var layout = Layout.empty(), counts = List<Int>()
+
+  // The second label is projected onto the left side at y, and the others queue on the right.
+  start = each(540..580)
+  for y in [start, start + 2, start, start + 2] {
+    targets =
+      targets_at([(500, 1_214, label), (-3_185, 422 + 20 * (y - 422), label), (300, 1_214, none)])
+    layout = place(targets, phone, blocked: [bottom], previous: layout)
+    counts.push(layout.markers.size)
+  }
+
+  expect counts[1] == counts[2] == counts[3]
+}
