@@ -77,3 +77,23 @@ test "a queue doesn't flicker while a label that faces it trembles" {
 
   expect counts[1] == counts[2] == counts[3]
 }
+
+// Two labels are at the top right corner. A third target starts with the second, and goes to `x`.
+fn leave_corner(labels: [Int; 2], label: Extent, size: Extent?, x: Int, stride: Int) -> List<Text> {
+  var layout = Layout.empty(), at = labels[1]
+  loop {
+    targets = targets_at([(labels[0], -248, label), (labels[1], -248, label), (at, -248, size)])
+    layout = place(targets, screen, previous: layout)
+    if at == x { return drawn(layout) }
+    at = max(at - stride, x)
+  }
+}
+
+test "beside two labels in a corner, a target splits off and has its size" {
+  (wide, narrow) = (Extent { width: 200, height: 24 }, Extent { width: 120, height: 24 })
+  stride = each(1_000, 4)
+  expect leave_corner([1_058, 1_016], wide, none, 420, stride)
+    == ["200x24 at (692, 66)", "200x24 at (692, 26)", "28x28 at (410, 26)"]
+  expect leave_corner([1_058, 1_016], wide, wide, 260, stride)[2] == "200x24 at (331, 26)"
+  expect leave_corner([1_062, 1_012], narrow, narrow, 654, stride)[2] == "120x24 at (527, 26)"
+}
