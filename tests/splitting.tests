@@ -1,8 +1,8 @@
 // A member that has gone far enough from its group, and has room, gets its own marker.
 
-import offscreen { Blocked, Extent, Layout, Rect, Side, Stretch, Target, place }
+import offscreen { Blocked, Extent, Layout, Marker, Rect, Side, Stretch, Style, Target, place }
 import random
-import ./helpers { any_scene, drawn, leaders_of, targets_at }
+import ./helpers { Box, Scene, any_scene, box_around, drawn, leaders_of, marker_led_by, targets_at }
 
 const screen = Rect { width: 800, height: 600 }
 
@@ -96,4 +96,43 @@ test "beside two labels in a corner, a target splits off and has its size" {
     == ["200x24 at (692, 66)", "200x24 at (692, 26)", "28x28 at (410, 26)"]
   expect leave_corner([1_058, 1_016], wide, wide, 260, stride)[2] == "200x24 at (331, 26)"
   expect leave_corner([1_062, 1_012], narrow, narrow, 654, stride)[2] == "120x24 at (527, 26)"
+}
+
+fn Scene.room_of(self, marker: Marker) -> Box {
+  room = @room_for(marker.own_size)
+  box_around(marker.center, room.width, room.height)
+}
+
+test "a target that leaves two labels near a corner has its size once it has room to spare" (
+  seed: u32,
+) {
+  var rng = random.new(seed)
+  for _ in 0..20 {
+    targets = List.filled_by(3, id => {
+      Target { id, x: 0.0, y: 0.0, size: Extent { width: 20 + rng.below(200), height: 24 } }
+    })
+
+    // The top of the rim is 1,548 pixels long, and the third target goes along it from either end.
+    scene = Scene {
+      targets,
+      viewport: Rect { ..screen, width: 1_600 },
+      style: Style {},
+      blocked: [],
+    }
+
+    (corner, way) = [(0.0, 1.0), (1_548.0, -1.0)][rng.below(2)]
+    ways = List.filled_by(2, _ => corner + way * F64(rng.below(160) - 60))
+    var layout = scene.aimed_at(ways + [ways[1]]).place()
+    labels = layout.markers.map(marker => scene.room_of(marker))
+    if marker_led_by(layout, 2) is not none { continue }
+
+    for along in 200..600 by 10 {
+      next = scene.aimed_at(ways + [corner + way * F64(along)])
+      layout = next.place(layout)
+      alone = Scene { ..next, targets: [next.targets[2]] }.place().markers[0]
+      needed = scene.room_of(alone).grown(F64(scene.style.gap + scene.style.stickiness))
+      if labels.any(label => label.overlaps(needed)) { continue }
+      expect marker_led_by(layout, 2)?.is_shrunk == false
+    }
+  }
 }
