@@ -39,6 +39,7 @@ None.
 - A size that's within the style's larger size both ways is never shrunk, since the plain square takes the same room.
 - A marker's center is a whole pixel, so an odd width or height that exactly fills the space inside the margin is shrunk.
 - A member that splits off needs the same room to spare for its own size as for the split. Otherwise it splits off shrunk.
+- To split off or grow back beside sized markers, a marker also has to fit, with half of `stickiness` to spare, if their targets came the other half closer and sent one of them around a corner. That only counts if they'd all still fit there.
 - A marker that a blocked area made shrink grows back as soon as the area leaves room for it. If it's the target that moves, it has to come `stickiness` inside the marker's reach, and have that much to spare from neighbors.
 - A sized marker sticks to its end of an area that only blocks it, too. If that end goes out of reach, it shrinks unless the other is `stickiness` inside its reach.
 - Where two markers are too large to pass on opposite sides, they keep the order of their targets, and swap a few pixels after those cross. They won't take the other order to find room, and less important markers can't push either past the point where they'd meet, or around to the far side.

@@ -75,6 +75,28 @@ pub fn Convoy.pushed(self, take steps: List<Step>, way: Way) -> List<Step>? {
   none
 }
 
+// The same, except that a marker stays at its start if the push would take it past its end.
+pub fn Convoy.pushed_up_to(self, starts: [Step], ends: [Step], way: Way) -> List<Step>? {
+  require starts.size == @berths.size, ends.size == @berths.size
+
+  claim if result is some(settled) { settled.size == @berths.size }
+
+  count = @berths.size
+  var steps = copy starts
+  for _ in 0..3 + moves_to_turn / max(count, 1) {
+    before = copy steps
+    for turn in 0..count {
+      at = if way is :clockwise { turn } else { count - 1 - turn }
+      step = try @cleared(@berths[at], starts[at], steps, way.moved(at, -1), way)
+      steps[at] = if way.farther(step, ends[at]) == ends[at] { step } else { starts[at] }
+    }
+
+    if steps == before { return steps }
+  }
+
+  none
+}
+
 // Moves one marker on from a step until it's clear of those behind it, which stand at `steps`.
 // `nearest` is the index of the first of them, and may be one past either end of the list.
 pub fn Convoy.cleared(
@@ -180,7 +202,7 @@ fn Convoy.meet(self, wishes: [Step], take least: List<Step>, most: [Step]) -> Li
 }
 
 // Pushes the markers one way, starting `ahead` steps on from their wishes.
-pub fn Convoy.pushed_from(self, wishes: [Step], ahead: Offset, way: Way) -> List<Step>? {
+fn Convoy.pushed_from(self, wishes: [Step], ahead: Offset, way: Way) -> List<Step>? {
   require wishes.size == @berths.size
 
   claim if result is some(steps) { steps.size == @berths.size }

@@ -59,18 +59,21 @@ fn Packing.has_spare(self, at: Int, berth: Berth, spare: Spare) -> Bool {
   Packing { ..self, earliest, latest }.adding(at, Berth { ..berth, spare: rest }) is not none
 }
 
-// Returns how far back each marker could go, if their targets came one way by half of `spare`.
-// Those in a queue stay at its end, wherever their targets go.
+// Returns how far back each marker could go, if their targets came one way by half of `spare`. A
+// push that leaves no room for the others doesn't count, since one would shrink or merge instead.
 fn Packing.closed_in(self, spare: Spare, way: Way) -> List<Step>? {
   claim if result is some(steps) { steps.size == @count() }
 
-  var starts = List<Step>()
-  for berth in @convoy.berths {
+  var starts = List<Step>(), ends = List<Step>()
+  for at, berth in @convoy.berths {
+    // Those in a queue stay at its end, wherever their targets go.
     drift = if spare.excuses(berth.queue) { 0 } else { spare.steps / 2 }
-    starts.push(try Step.of(way.moved(berth.limit(way.reversed()), drift)))
+    now = if way is :clockwise { @earliest[at] } else { @latest[at] }
+    starts.push(try Step.of(way.farther(now, way.moved(berth.limit(way.reversed()), drift))))
+    ends.push(try Step.of(way.moved(berth.limit(way), drift)))
   }
 
-  @convoy.pushed(starts, way)
+  @convoy.pushed_up_to(starts, try @convoy.pushed(ends, way.reversed()), way)
 }
 
 fn Packing.adding(self, at: Int, berth: Berth) -> Packing? {

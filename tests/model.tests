@@ -275,6 +275,12 @@ fn Model.has_room_for(self, spot: Spot, stand: Stand) -> Bool {
     if earliest[i] > each.high { return false }
   }
 
+  // It mustn't be a marker that would be turned down if it needed only half of the stickiness.
+  half = @scene.style.stickiness / 2
+  if stand.spare > half > 0 and not @has_room_for(spot, Stand { ..stand, spare: half }) {
+    return false
+  }
+
   @fits_once_closed_in(at, stand, 0) and @fits_once_closed_in(at, stand, stand.spare / 2)
 }
 
@@ -294,11 +300,8 @@ fn Model.fits_once_closed_in(self, at: Int, stand: Stand, drift: Int) -> Bool {
 // way. Those beside it in its queue don't drift, but keep its spare room from the rest.
 fn Model.closed_in(self, at: Int, stand: Stand, drift: Int, way: Int) -> List<Int>? {
   others = @groups.map(group => group.stand)
-  starts = others.map(each => {
-    (if way > 0 { each.low } else { each.high }) + if stand.excuses(each) { 0 } else { way * drift }
-  })
-
-  var steps = try @pushed(others, starts, way > 0)
+  drifts = others.map(each => if stand.excuses(each) { 0 } else { way * drift })
+  var steps = try @drifted(others, drifts, way)
   by_nearness =
     List.filled_by(others.size, n => (at - way * n - Int(way > 0)).floor_mod(others.size))
   queued = by_nearness.find_where(i => not stand.excuses(others[i])) else others.size
@@ -309,6 +312,30 @@ fn Model.closed_in(self, at: Int, stand: Stand, drift: Int, way: Int) -> List<In
   }
 
   steps
+}
+
+// Moves the markers' limits, and pushes the markers that way from the near ones. A marker ignores a
+// push that would take it where the others have no room.
+fn Model.drifted(self, stands: [Stand], drifts: [Int], way: Int) -> List<Int>? {
+  (lows, highs) = (stands.map(each => each.low), stands.map(each => each.high))
+  (near, far) = if way > 0 { (lows, highs) } else { (highs, lows) }
+  now = @settled(stands, near, way > 0)
+  starts = List.filled_by(stands.size, i => way * max(way * now[i], way * (near[i] + drifts[i])))
+  ends = try @pushed(stands, List.filled_by(stands.size, i => far[i] + drifts[i]), way < 0)
+
+  var steps = copy starts
+  for _ in 0..100 {
+    before = copy steps
+    for i in List.filled_by(stands.size, i => i).sorted_by(i => way * i) {
+      steps[i] = starts[i]
+      while not @is_past_all(stands, steps, i, way) { steps[i] += way }
+      if way * steps[i] > way * ends[i] { steps[i] = starts[i] }
+    }
+
+    if steps == before { return steps }
+  }
+
+  none
 }
 
 fn Model.is_past_all(self, stands: [Stand], steps: [Int], i: Int, way: Int) -> Bool {

@@ -93,7 +93,7 @@ test "beside two labels in a corner, a target splits off and has its size" {
   (wide, narrow) = (Extent { width: 200, height: 24 }, Extent { width: 120, height: 24 })
   stride = each(1_000, 4)
   expect leave_corner([1_058, 1_016], wide, none, 420, stride)
-    == ["200x24 at (692, 66)", "200x24 at (692, 26)", "28x28 at (410, 26)"]
+    == ["200x24 at (692, 66)", "200x24 at (692, 26)", "28x28 at (411, 26)"]
   expect leave_corner([1_058, 1_016], wide, wide, 260, stride)[2] == "200x24 at (331, 26)"
   expect leave_corner([1_062, 1_012], narrow, narrow, 654, stride)[2] == "120x24 at (527, 26)"
 }
