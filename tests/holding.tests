@@ -230,6 +230,21 @@ test "a more important marker gives way to the other side, if there's no room on
   expect second.drawn() == ["28x28 at (774, 350)", "28x28 at (774, 268)", "28x28 at (774, 300)"]
 }
 
+test "a neighbor that trembles across a held marker keeps its side, and nothing flickers" {
+  others: List<Target> = each([at(c, 468, -248), at(4, 538, -248)], [at(c, 520, -248, label)])
+  var layout = place([at(a, 400, -248)], screen), shown = Set<List<Text>>()
+  for x in [400, 397, 400, 397, 400] {
+    layout = layout.then([at(a, 300, -248), at(b, x, -248)] + others, a)
+    shown.add(layout.drawn())
+  }
+
+  expect shown.size == 1 and layout.drawn()[..2] == ["28x28 at (400, 26)", "28x28 at (432, 26)"]
+
+  // It changes sides once it's 4 pixels past along the rim.
+  expect layout.then([at(a, 300, -248), at(b, 391, -248)] + others, a).drawn()[1]
+    == "28x28 at (368, 26)"
+}
+
 test "a held marker that gets smaller keeps its center, and its neighbors stay clear of it" {
   first = place([at(a, 1_148, 300, label)], screen)
   second = first.then([at(a, 1_148, 300), at(b, 1_148, 347, label)], a)
