@@ -2,7 +2,7 @@
 
 import offscreen { Layout, Rect, Target }
 import random
-import ./helpers { Scene, box_of, ids, next_held, random_scene, shrunk_ids }
+import ./helpers { Scene, box_of, ids, marker_led_by, next_held, random_scene, shrunk_ids }
 
 // From each target's id to its leader's.
 fn leaders_in(layout: Layout) -> Map<Int, Int> {
@@ -79,6 +79,47 @@ test "a small step back doesn't undo any change, in a crowd with sizes" (seed: u
 test "a step back keeps a member that had to choose between two other groups" {
   var rng = random.new(4_242_234_283)
   drift_and_step_back(edit rng, 80, 2_400.0)
+}
+
+// Seen from the middle, whether a target's marker is clockwise from the held one.
+fn Scene.is_past(self, layout: Layout, id: Int, held: Int) -> Bool? {
+  (x, y) = (2 * @viewport.x + @viewport.width, 2 * @viewport.y + @viewport.height)
+  (from, to) = ((try marker_led_by(layout, held)).center, (try marker_led_by(layout, id)).center)
+  (2 * from.x - x) * (2 * to.y - y) > (2 * from.y - y) * (2 * to.x - x)
+}
+
+test "a small step back sends no neighbor back to the other side of a held marker" (seed: u32) {
+  var rng = random.new(seed)
+  var scene = random_scene(edit rng)
+  scene.viewport = Rect { width: 800, height: 600 }
+  scene.targets = List.filled_by(2 + rng.below(4), id => Target { id, x: 0.0, y: 0.0 })
+
+  // A more important neighbor has to change sides if it no longer fits, so that one gets room.
+  if each(false, true) {
+    scene.targets = [scene.targets[0], Target { ..scene.targets[1], priority: 1 }]
+    (scene.blocked, scene.style.max_slide) = ([], 100)
+  }
+
+  // The held target leaves its marker behind, and the others drift across that.
+  start = 2_400.0 * rng.float()
+  var layout = Scene { ..scene, targets: [scene.targets[0]] }.aimed_at([start]).place()
+  speeds = scene.targets.map(_ => 4.0 * rng.float() - 2.0)
+  var ways = speeds.map(speed => start - speed * 40.0 * rng.float())
+  ways[0] = start + 1_000.0
+  layout = scene.aimed_at(ways).place(layout, 0)
+  for _ in 0..40 {
+    last_frame = scene.aimed_at(ways)
+    for id, speed in speeds { ways[id] += speed }
+    next = scene.aimed_at(ways).place(layout, 0)
+    back = last_frame.place(next, 0)
+    for id in 1..speeds.size {
+      [before, after, again] =
+        [layout, next, back].filter_map(frame => scene.is_past(frame, id, 0)) else continue
+      expect before == after or again == after
+    }
+
+    layout = next
+  }
 }
 
 // The viewport may be a strip, across or down, that's only just large enough for its markers.
