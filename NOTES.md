@@ -48,6 +48,7 @@ None.
 - A held marker shrinks in place if an area comes to block only its larger size. It only moves in the frame in which it asks for more room.
 - Plain squares that had closed up around a marker needn't leave it any more room once it's held. If one of them, or the held one, then becomes a group and there's no room for that, less important ones merge, or else it's let go.
 - A neighbor takes the side of a held marker that its own place is on, except that those that had been pushed past it keep their side, and nobody goes between it and a blocked area that's too close. A more important neighbor takes the other side if it has to, but a less important one shrinks or merges.
+- A neighbor only changes sides once its place is more than 3 pixels along the rim past that point, unless its target has jumped there. So a less important one may shrink or merge first. A step back only sends one back if it's more important and no longer fits where it is.
 - A held marker that stands inward of the rim keeps the room between it and the rim too.
 
 ## Limits

@@ -5,7 +5,7 @@
 
 import ./dodging { reach_of }
 import ./geometry { Length, Offset }
-import ./holding { Pin }
+import ./holding { Pin, lag_behind }
 import ./openings { Openings, Queue, Spare, Spot }
 import ./rim { Point, Rim }
 import ./ring { Ring }
@@ -14,8 +14,8 @@ import ./style { Style }
 import ./target { Target, is_ranked }
 
 // What the next frame needs to know about a target: its leader's id, the point that it was
-// projected from, and its spot's detour.
-pub data Past { leader: Int, point: Point, detour: Int }
+// projected from, its spot's detour, and the aim that gave its place in the order.
+pub data Past { leader: Int, point: Point, detour: Int, lagging_aim: Offset }
 
 // The members of the marker at ring.spots[i] are members[i]. The memory's keys are targets' ids.
 // There's only a sizing if some target has a size, or is held.
@@ -100,9 +100,16 @@ pub fn gather(
     lean = if past is some(was) { lean_of(was, aim, openings, style) } else { 0 }
     reach = if target.size is some(size) { reach_of(size) } else { 0 }
     spot = openings.spot_near(aim, style.max_slide + reach, lean)
+    lag = if pin is not none and past is some(was) {
+      lag_behind(aim, was.lagging_aim, rim)
+    } else {
+      0
+    }
+
     var candidate = Leader {
       id: target.id,
       aim,
+      lag,
       spot,
       queue: spot.queue(),
       old_group: past?.leader,
@@ -118,15 +125,24 @@ pub fn gather(
         candidate
       }
       :joins(host) => {
-        // A held marker's spot is the only one that can tie with another in the ring's order.
+        // Only a sizing makes spots that tie in the ring's order.
         var at = ring.index_of(host.spot)
-        if pin is not none and members[at][0].id != host.id and at + 1 < members.size { at += 1 }
+        while sizing is not none and members[at][0].id != host.id and at + 1 < members.size {
+          at += 1
+        }
+
         members[at].push(target)
         host
       }
     }
 
-    memory[target.id] = Past { leader: leader.id, point, detour: spot.detour }
+    memory[target.id] = Past {
+      leader: leader.id,
+      point,
+      detour: spot.detour,
+      lagging_aim: aim + lag,
+    }
+
     if past is some(was) and home is none { homes[was.leader] = leader }
   }
 
@@ -156,7 +172,7 @@ fn lean_of(past: Past, aim: Int, openings: Openings, style: Style) -> Offset {
 // Nearness goes by aims and not by anchors, or all the targets behind a wide toolbar would count as
 // being in one place. `old_group` is the id of its leader in the previous frame. Once it leads, its
 // spot is the one that it has in the ring.
-data Leader { id: Int, aim: Offset, spot: Spot, queue: Queue?, old_group: Int? }
+data Leader { id: Int, aim: Offset, lag: Offset, spot: Spot, queue: Queue?, old_group: Int? }
 
 // A target that leads has its marker's index in the ring.
 type Seat = leads(Int) | joins(Leader)
@@ -207,7 +223,7 @@ fn seat(
   }
 
   nearest = nearest_leader(leaders, rim, aim)
-    else return :leads(admit(edit ring, edit sizing, target, candidate.spot, Spare {}) else never)
+    else return :leads(admit(edit ring, edit sizing, target, candidate, Spare {}) else never)
 
   least = rim.distance(aim, nearest.aim)
   var host = nearest
@@ -228,7 +244,7 @@ fn seat(
     spare.unless_in = candidate.queue
   }
 
-  :leads(admit(edit ring, edit sizing, target, candidate.spot, spare) else return :joins(host))
+  :leads(admit(edit ring, edit sizing, target, candidate, spare) else return :joins(host))
 }
 
 spec fn can_try(ring: Ring, sizing: Sizing?, spot: Spot) -> Bool {
@@ -236,11 +252,20 @@ spec fn can_try(ring: Ring, sizing: Sizing?, spot: Spot) -> Bool {
     and if sizing is some(sized) { sized.openings.allows(spot) } else { true }
 }
 
-fn admit(edit ring: Ring, edit sizing: Sizing?, target: Target, spot: Spot, spare: Spare) -> Int? {
-  proved require can_try(ring, sizing, spot)
+fn admit(
+  edit ring: Ring,
+  edit sizing: Sizing?,
+  target: Target,
+  candidate: Leader,
+  spare: Spare,
+) -> Int? {
+  proved require can_try(ring, sizing, candidate.spot)
 
-  if edit sizing is some(sized) { return sized.admit(edit ring, target, spot, spare) }
-  ring.admit(spot, spare)
+  if edit sizing is some(sized) {
+    return sized.admit(edit ring, target, candidate.spot, candidate.lag, spare)
+  }
+
+  ring.admit(candidate.spot, spare)
 }
 
 // How much more loosely a member of an old group is held to a leader than a new target would be.

@@ -1,6 +1,7 @@
 // Works out what a held marker needs on the rim, to keep the center that it had.
 
 import ./blocked { Blocked, is_unblocked }
+import ./convoy { bearing_lag }
 import ./course { Course }
 import ./geometry { Bounds, Length, Offset, Pixel, Rect, is_near_origin }
 import ./growing { center_to_grow }
@@ -114,6 +115,14 @@ fn size_around(
   from_edge = if usual < center { center - start } else { end - center }
   needed = min(overhang + (center - usual).abs(), (from_edge + overhang).ceil_div(2))
   MarkerSize.of(2 * (course.style.largest_size().ceil_div(2) + needed))
+}
+
+// Targets merge before they cross, but nothing stops one from crossing a held marker. So while one
+// is pinned, markers are ordered by a step that's dragged along behind each aim, which a short step
+// back doesn't move. Returns how far that is from the aim. A target that has jumped starts afresh.
+pub fn lag_behind(aim: Offset, lagging: Offset, rim: Rim) -> Offset {
+  behind = rim.offset(aim, lagging)
+  if behind.abs() > 3 * bearing_lag { 0 } else { behind.clamp(-bearing_lag, bearing_lag) }
 }
 
 // Returns the spots that a held marker may have among the others, with the best first. That's the

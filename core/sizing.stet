@@ -20,6 +20,15 @@ pub type Cause = blocked | crowded
 // What the next frame needs to know about a target that asked for a marker of its own.
 pub data SizePast { shrunk_by: Cause?, way_out: WayOut, bearing: Step }
 
+// A target that asks for a marker: its own spot, and the one that gives its place in the order.
+data Entrant { id: Int, own: Spot, ordered: Spot }
+
+spec fn Sizing.can_try(self, ring: Ring, entrant: Entrant) -> Bool {
+  @count() == ring.spots.size
+    and @openings.allows(entrant.own)
+    and @openings.allows(entrant.ordered)
+}
+
 // The maps' keys are targets' ids.
 pub type Sizing {
   course: Course,
@@ -44,7 +53,14 @@ pub fn Sizing.count(self) -> Int { @packing.count() }
 
 // Adds a marker and returns its index, if it fits at its own size or else as a plain square. It
 // goes in the ring too, which keeps the markers' order and a plain square's room for each.
-pub fn Sizing.admit(edit self, edit ring: Ring, target: Target, own: Spot, spare: Spare) -> Int? {
+pub fn Sizing.admit(
+  edit self,
+  edit ring: Ring,
+  target: Target,
+  own: Spot,
+  lag: Offset,
+  spare: Spare,
+) -> Int? {
   proved require @count() == ring.spots.size, @openings.allows(own)
 
   claim @count() == ring.spots.size and identical(@openings, old @openings)
@@ -60,28 +76,27 @@ pub fn Sizing.admit(edit self, edit ring: Ring, target: Target, own: Spot, spare
   }
 
   is_held = @pin?.id == target.id
-  spot = @spot_for(ring, target.id, own)
+  var entrant = Entrant { id: target.id, own, ordered: @openings.lagged(own, lag) }
   fitted = try if @pin is some(pin) and is_held {
-    @with_held(ring, pin, spot, own.queue())
+    entrant.ordered = @held_spot(ring, pin)
+    @with_held(ring, pin, entrant.ordered, own.queue())
   } else {
-    @with_target(ring, target, spot, spare)
+    @with_target(ring, entrant, @course.style.room_for(target.size), spare)
   }
 
   // Only the packing knows which queue a held marker is in.
-  at = try ring.admit(spot, if is_held or spare.unless_in is not none { Spare {} } else { spare })
+  in_ring = if is_held or spare.unless_in is not none { Spare {} } else { spare }
+  at = try ring.admit(entrant.ordered, in_ring)
   @packing = fitted
   at
 }
 
-// Returns the spot that a target's marker would have in the ring, which is its own unless it's
-// held.
-fn Sizing.spot_for(self, ring: Ring, id: Int, own: Spot) -> Spot {
-  proved require @count() == ring.spots.size, @openings.allows(own)
+// Returns the best place in the order at which the held marker fits.
+fn Sizing.held_spot(self, ring: Ring, pin: Pin) -> Spot {
+  proved require @count() == ring.spots.size
 
   claim @openings.allows(result)
 
-  pin = @pin else return own
-  if pin.id != id { return own }
   spots = pin.spots(@openings, ring.spots)
   spots.first_where(spot => @pinning(ring.index_of(spot), pin, pin.least, spot, none) is not none)
     else spots[0]
@@ -123,34 +138,36 @@ fn Sizing.pinning(self, at: Int, pin: Pin, fit: Fit, spot: Spot, queue: Queue?) 
 }
 
 // Returns the packing with a target's marker added, and remembers how that fared.
-fn Sizing.with_target(edit self, ring: Ring, target: Target, spot: Spot, spare: Spare) -> Packing? {
-  proved require @count() == ring.spots.size, 0 <= spot.anchor < @openings.rim.length()
+fn Sizing.with_target(
+  edit self,
+  ring: Ring,
+  entrant: Entrant,
+  room: Extent,
+  spare: Spare,
+) -> Packing? {
+  proved require @can_try(ring, entrant)
 
   claim @count() == old @count() and identical(@openings, old @openings)
   claim if @count() == 0 { result is not none }
   claim if result is some(packing) { packing.count() == @count() + 1 }
 
-  style = @course.style
-  room = style.room_for(target.size)
-  past = @previous.get(target.id)
-  way_out = WayOut { anchor: spot.anchor, detour: 0 }
-  var now = SizePast { shrunk_by: none, way_out, bearing: @bearing_toward(spot.anchor, past) }
+  (style, anchor) = (@course.style, entrant.own.anchor)
+  past = @previous.get(entrant.id)
+  way_out = WayOut { anchor, detour: 0 }
+  var now = SizePast { shrunk_by: none, way_out, bearing: @bearing_toward(anchor, past) }
 
   var packing: Packing? = none
   if @course.is_large(room) {
-    packing = @at_full_size(ring, spot, room, spare, past, edit now)
+    packing = @at_full_size(ring, entrant, room, spare, past, edit now)
   }
 
   if packing is none {
-    limits = @openings.spot_near(spot.anchor, style.max_slide, 0)
-    packing = @packing.admitting(
-      ring.index_of(spot),
-      @berth_at(limits, style.room_for(none), now, spot.queue()),
-      spare,
-    )
+    limits = @openings.spot_near(anchor, style.max_slide, 0)
+    berth = @berth_at(limits, entrant, style.room_for(none), now)
+    packing = @packing.admitting(ring.index_of(entrant.ordered), berth, spare)
   }
 
-  @memory[target.id] = if packing is none { SizePast { ..now, shrunk_by: none } } else { now }
+  @memory[entrant.id] = if packing is none { SizePast { ..now, shrunk_by: none } } else { now }
   packing
 }
 
@@ -158,13 +175,13 @@ fn Sizing.with_target(edit self, ring: Ring, target: Target, spot: Spot, spare: 
 fn Sizing.at_full_size(
   self,
   ring: Ring,
-  spot: Spot,
+  entrant: Entrant,
   room: Extent,
   spare: Spare,
   past: SizePast?,
   edit now: SizePast,
 ) -> Packing? {
-  proved require @count() == ring.spots.size, 0 <= spot.anchor < @openings.rim.length()
+  proved require @can_try(ring, entrant)
 
   claim if result is some(packing) { packing.count() == @count() + 1 }
 
@@ -175,19 +192,19 @@ fn Sizing.at_full_size(
     spare
   }
 
-  found = dodge(@course, @openings, room, spot.anchor, past?.way_out)
+  found = dodge(@course, @openings, room, entrant.own.anchor, past?.way_out)
   now.way_out.detour = found?.spot.detour else 0
 
   // A marker shrinks instead of jumping to an end of a stretch that a step back would put out of
   // reach.
   if found is some(clear)
       and clear.leeway >= (if clear.has_turned { stickiness } else { needed.steps }) {
-    packing = @packing.admitting(
-      ring.index_of(spot),
-      @berth_at(clear.spot, room, now, spot.queue()),
-      needed,
-    )
-    if packing is not none and not @is_passing(ring, spot, needed.steps) { return packing }
+    berth = @berth_at(clear.spot, entrant, room, now)
+    packing = @packing.admitting(ring.index_of(entrant.ordered), berth, needed)
+    if packing is not none and not @is_passing(ring, entrant.ordered, needed.steps) {
+      return packing
+    }
+
     now.shrunk_by = :crowded
   } else {
     now.shrunk_by = :blocked
@@ -226,19 +243,22 @@ fn Sizing.bearing_toward(self, anchor: Step, past: SizePast?) -> Step {
   anchor + behind.clamp(-bearing_lag, bearing_lag)
 }
 
-fn Sizing.berth_at(self, spot: Spot, room: Extent, now: SizePast, queue: Queue?) -> Berth {
-  proved require spot.is_below(1 << 38)
+fn Sizing.berth_at(self, spot: Spot, entrant: Entrant, room: Extent, now: SizePast) -> Berth {
+  proved require spot.is_below(1 << 37), now.bearing.abs() <= 1 << 37
+  proved require @openings.allows(entrant.own), @openings.allows(entrant.ordered)
 
-  bearing = if spot.detour == 0 { now.bearing } else { spot.anchor }
+  // Its place in the order may be on the other side of step 0.
+  Entrant { own, ordered, .. } = entrant
+  laps = ordered.anchor + @course.rim.offset(ordered.anchor, own.anchor) - own.anchor
   Berth {
     room,
     is_shrunk: now.shrunk_by is not none,
-    wish: spot.anchor,
-    low: spot.low,
-    high: spot.high,
-    bearing,
+    wish: spot.anchor + laps,
+    low: spot.low + laps,
+    high: spot.high + laps,
+    bearing: (if spot.detour == 0 { now.bearing } else { spot.anchor }) + laps,
     radius: @course.rim.radius,
-    queue,
+    queue: own.queue(),
   }
 }
 

@@ -6,7 +6,8 @@ import random
 import ./helpers { Box, Scene, box_around, box_of, next_held, random_scene }
 
 // Where a target is projected, the open step that it goes to, and how far it may slide from there.
-data Spot { aim: Int, anchor: Int, detour: Int, low: Int, high: Int }
+// It comes in the order as if its aim were `lag` steps on.
+data Spot { aim: Int, anchor: Int, detour: Int, low: Int, high: Int, lag: Int = 0 }
 data Group { spot: Spot, members: List<Target>, stand: Stand, is_shrunk: Bool }
 
 // The room that a marker takes, the step that it would like, and how far it may slide. Others have
@@ -31,7 +32,7 @@ fn Spot.queue(self) -> Queue? {
 
 fn Stand.excuses(self, other: Stand) -> Bool { @splits_in_queue and other.queue == @queue }
 
-data History { leader: Int, detour: Int, stand_in: Target }
+data History { leader: Int, detour: Int, stand_in: Target, lagging_aim: Int }
 
 // How a large marker fared: where a plain one would have stood, and how far it went from there.
 type Outcome = unshrunk | blocked | crowded
@@ -126,7 +127,23 @@ fn Model.spot_of(self, target: Target, past: History?) -> Spot {
   var low = anchor, high = anchor
   while anchor - low < slide and @is_open_at(low - 1) { low -= 1 }
   while high - anchor < slide and @is_open_at(high + 1) { high += 1 }
-  Spot { aim, anchor, detour, low, high }
+
+  // While a marker is pinned, the order lags by up to three steps, unless the target has jumped.
+  lag = if @pin is not none and past is some(was) { @shorter_way(aim, was.lagging_aim) } else { 0 }
+  Spot { aim, anchor, detour, low, high, lag: if lag.abs() > 9 { 0 } else { lag.clamp(-3, 3) } }
+}
+
+// Returns the spot with the anchor and detour that give its place in the order, and the steps that
+// have been added to its limits if that's in another lap.
+fn Model.lagged(self, spot: Spot) -> (Spot, Int) {
+  ahead = spot.lag - spot.detour
+  walked = ahead.sign() * @walk(@scene.room_for(none), spot.anchor, ahead.sign(), ahead.abs())
+  anchor = (spot.anchor + walked).floor_mod(@lap())
+  laps = anchor - spot.anchor - walked
+  (
+    Spot { ..spot, anchor, detour: walked - ahead, low: spot.low + laps, high: spot.high + laps },
+    laps,
+  )
 }
 
 fn Model.separation(self, spot: Spot, group: Int) -> Int {
@@ -348,20 +365,21 @@ fn Model.is_past_all(self, stands: [Stand], steps: [Int], i: Int, way: Int) -> B
 fn Model.new_group(
   edit self,
   target: Target,
-  spot: Spot,
+  own: Spot,
   spare: Int,
   splits_in_queue: Bool,
   last: Attempt?,
 ) -> Group? {
   (style, room) = (@scene.style, @scene.room_for(target.size))
   radius = pitch_of(@scene, @scene.larger_size()) / 2
+  (spot, laps) = @lagged(own)
   plain = Stand {
     room: @scene.room_for(none),
     radius,
-    wish: spot.anchor,
+    wish: own.anchor + laps,
     low: spot.low,
     high: spot.high,
-    queue: spot.queue(),
+    queue: own.queue(),
     splits_in_queue,
   }
 
@@ -371,21 +389,21 @@ fn Model.new_group(
   if room == plain.room { return fallback }
 
   needed = if last is some(was) and @must_wait(room, was) { style.stickiness } else { spare }
-  detour = @detour_for(room, spot.anchor, last)
-  var attempt = Attempt { anchor: spot.anchor, detour: detour else 0, outcome: :unshrunk }
+  detour = @detour_for(room, own.anchor, last)
+  var attempt = Attempt { anchor: own.anchor, detour: detour else 0, outcome: :unshrunk }
   @attempts[target.id] = attempt
 
   attempt.outcome = :blocked
-  has_turned = attempt.detour * @last_way_out(room, spot.anchor, last) < 0
+  has_turned = attempt.detour * @last_way_out(room, own.anchor, last) < 0
   ease = if has_turned { style.stickiness } else { needed }
 
   // It would pass a held marker where that stands in the order, and not where its target is.
   is_passing = @groups.any(other => {
-    @shorter_way(other.spot.anchor - other.spot.detour, spot.aim).abs() < min(needed, 6)
+    @shorter_way(other.spot.anchor - other.spot.detour, own.aim + own.lag).abs() < min(needed, 6)
   })
 
-  if detour is some(steps) and @is_in_easy_reach(room, spot.anchor, steps, ease) {
-    wish = spot.anchor + steps
+  if detour is some(steps) and @is_in_easy_reach(room, own.anchor, steps, ease) {
+    wish = plain.wish + steps
     (back, forth) = (@walk(room, wish, -1, style.max_slide), @walk(room, wish, 1, style.max_slide))
     stand = Stand { ..plain, room, wish, low: wish - back, high: wish + forth }
     if not is_passing and @has_room_for(spot, Stand { ..stand, spare: needed }) {
@@ -588,7 +606,13 @@ fn Model.place(edit self, targets: [Target]) {
       leader = @groups[group].members[0].id
     }
 
-    @history[target.id] = History { leader, detour: spot.detour, stand_in }
+    @history[target.id] = History {
+      leader,
+      detour: spot.detour,
+      stand_in,
+      lagging_aim: spot.aim + spot.lag,
+    }
+
     placed.push(target)
   }
 }
