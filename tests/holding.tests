@@ -245,6 +245,18 @@ test "a neighbor that trembles across a held marker keeps its side, and nothing 
     == "28x28 at (368, 26)"
 }
 
+test "a label that has gone around a panel stays past its neighbors, whichever is held" {
+  panel = Blocked.area(Rect { x: 60, y: 140, width: 100, height: 220 })
+  targets = [at(a, -348, 210, Extent { ..label, width: 300 }), at(b, -348, 370), at(c, -348, 270)]
+  first = place(targets[..2], screen, blocked: [panel])
+
+  held = each(a, b)
+  moved =
+    targets.map(target => if target.id == held { Target { ..target, x: 2e3 } } else { target })
+  expect first.then(moved, held, blocked: [panel]).drawn()
+    == ["300x24 at (158, 382)", "28x28 at (26, 335)", "28x28 at (26, 285)"]
+}
+
 test "a held marker that gets smaller keeps its center, and its neighbors stay clear of it" {
   first = place([at(a, 1_148, 300, label)], screen)
   second = first.then([at(a, 1_148, 300), at(b, 1_148, 347, label)], a)

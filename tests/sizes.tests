@@ -111,6 +111,28 @@ test "a marker takes the longer way out, if the shorter leaves its opening" {
   expect drawn(layout) == ["120x24 at (732, 248)"]
 }
 
+// A plain marker passes outside this panel, on the left side.
+const left_panel = Blocked.area(Rect { x: 60, y: 220, width: 100, height: 140 })
+const wide_label = Extent { width: 200, height: 24 }
+
+test "a label goes around a panel and past another marker, and each stands where it would alone" {
+  var targets = targets_at([(-348, 286, wide_label), (-348, 370, none)])
+  targets[1].priority = each(-1, 1)
+  layout = place(targets, screen, each(Style {}, rigid), [left_panel])
+  expect drawn(layout) == ["200x24 at (108, 382)", "28x28 at (26, 335)"]
+  expect layout.markers.map(marker => marker.leader().id) == [0, 1]
+}
+
+test "two markers that have passed each other give way in that order, if they then collide" {
+  var layout = Layout.empty()
+  for y in [370, 404, 404] {
+    targets = targets_at([(-348, 286, wide_label), (-348, y, none)])
+    layout = place(targets, screen, blocked: [left_panel], previous: layout)
+  }
+
+  expect drawn(layout) == ["200x24 at (108, 387)", "28x28 at (26, 347)"]
+}
+
 test "a marker has its size in an opening that lies between two steps, if it fits" {
   (size, expected) = each(
     (Extent { width: 30, height: 80 }, "30x80 at (27, 48)"),
