@@ -42,6 +42,22 @@ pub fn Scene.with_sizes(self, edit rng: random.Rng) -> Scene {
   Scene { ..self, targets }
 }
 
+// Adds areas that a plain marker just passes outside of, but that are in a larger one's way.
+pub fn Scene.with_panels(self, edit rng: random.Rng) -> Scene {
+  inset = @style.margin + @larger_size().round_up(2) + @style.gap
+  (across, down) = (@viewport.width - 2 * inset, @viewport.height - 2 * inset)
+  if min(across, down) < 1 { return self }
+
+  panels = List.filled_by(1 + rng.below(6), _ => {
+    (width, height) = (1 + rng.below(min(across, 150)), 1 + rng.below(min(down, 150)))
+    x = [0, across - width, rng.below(across - width + 1)][rng.below(3)]
+    y = [0, down - height, rng.below(down - height + 1)][rng.below(3)]
+    Blocked.area(Rect { x: @viewport.x + inset + x, y: @viewport.y + inset + y, width, height })
+  })
+
+  Scene { ..self, blocked: @blocked + panels }
+}
+
 // Cuts the sizes down until any two markers on opposite sides can pass, with the stickiness to
 // spare.
 pub fn Scene.with_room_to_pass(self) -> Scene {

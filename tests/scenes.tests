@@ -244,3 +244,33 @@ test "markers whose rooms don't collide have their own sizes, and stand where th
   expect layout.markers.size == kept.size and shrunk_ids(layout) == []
   for marker in layout.markers { expect marker.center == expected[marker.leader().id].1 }
 }
+
+test "the same goes for markers that have to go around panels, even past one another" (seed: u32) {
+  var rng = random.new(seed)
+  var scene = random_scene(edit rng, true).with_panels(edit rng)
+  scene.style.merge_distance = 0
+  (gap, pitch) = (F64(scene.style.gap), (scene.larger_size() + scene.style.gap).round_up(2))
+  track = scene.track()
+
+  var kept = List<Target>(), expected = Map<Int, (Pixel, Box)>(), aims = Set<Pixel>()
+  for target in scene.targets {
+    [alone] = Scene { ..scene, targets: [target] }.place().markers else continue
+    room = scene.room_for(target.size)
+    outline = box_around(alone.center, room.width, room.height)
+    around = outline.grown(F64(pitch))
+    is_near_corner =
+      [track.left, track.right].any(x => [track.top, track.bottom].any(y => around.holds(x, y)))
+    if alone.is_shrunk or is_near_corner { continue }
+    if expected.any((_, (_, other)) => other.overlaps(outline.grown(gap))) { continue }
+
+    // Two that are projected onto the same pixel would merge.
+    projected = Scene { ..scene, targets: [Target { ..target, size: none }], blocked: [] }.place()
+    if not aims.add(projected.markers[0].center) { continue }
+    kept.push(target)
+    expected[target.id] = (alone.center, outline)
+  }
+
+  layout = Scene { ..scene, targets: kept }.place()
+  expect layout.markers.size == kept.size and shrunk_ids(layout) == []
+  for marker in layout.markers { expect marker.center == expected[marker.leader().id].0 }
+}
