@@ -24,7 +24,7 @@ None.
 - Targets get markers from the most important down, so one never loses its marker or its size to a less important one. A target that gets none joins the nearest marker of a more important one.
 - Markers that collide give way equally, whatever their priorities, unless one is held.
 - A sized marker keeps all of its room when markers give way, so two labels down a side stand 40 apart, and don't move when one becomes a group. Plain squares close up to their actual sizes.
-- Room is judged as if every marker had at least the style's larger size each way, since any of them may become a group.
+- Room is judged as if every marker had at least the style's larger size each way, since any of them may become a group. That size plus `gap` is rounded up to an even number of pixels.
 - Near a corner, markers stand on about every second pixel. An opening that lies between two of those is only used if there's no other, and then one marker holds every target, and nothing is sticky in the next frame. If there are several, it takes the first that it finds, even on the side away from its leader.
 - Sliding out of a blocked stretch doesn't count toward `max_slide`. Targets behind one stretch queue at its nearer end while there's room, and then merge.
 - A marker only sticks to its end of a blocked stretch while its target stays behind that same stretch.
@@ -41,6 +41,7 @@ None.
 - A member that splits off needs the same room to spare for its own size as for the split. Otherwise it splits off shrunk.
 - To split off or grow back beside sized markers, a marker also has to fit, with half of `stickiness` to spare, if their targets came the other half closer and sent one of them around a corner. That only counts if they'd all still fit there.
 - A marker that a blocked area made shrink grows back as soon as the area leaves room for it. If it's the target that moves, it has to come `stickiness` inside the marker's reach, and have that much to spare from neighbors.
+- Going around an area only takes a marker past another if their rooms don't collide where each would stand alone. They then keep that order, and give way in it, until those places cross.
 - A sized marker sticks to its end of an area that only blocks it, too. If that end goes out of reach, it shrinks unless the other is `stickiness` inside its reach.
 - Where two markers are too large to pass on opposite sides, they keep the order of their targets, and swap a few pixels after those cross. They won't take the other order to find room, and less important markers can't push either past the point where they'd meet, or around to the far side.
 - A marker doesn't grow back within 6 pixels of changing places with another.

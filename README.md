@@ -77,7 +77,7 @@ A target may give its marker's width and height, in whole pixels from 1 up, and 
 - **Alone,** a marker has exactly that size. A group has its leader's size, raised to `group_size` each way. A leader that gives no size has the plain square.
 - **It stands** where a plain marker would, moved inward by the fewest pixels that keep its margin. That place on the rim is what counts for merging, sliding and the clockwise order.
 - **Its room** is its size, and at least the style's larger size each way. So a label takes 120 pixels along the top, and 36 down a side. Markers whose rooms collide give way equally, within `max_slide`, even around a corner or from opposite sides.
-- **To clear a blocked area,** it may go up to half its longer side farther along the rim than a plain marker, in the same opening.
+- **To clear a blocked area,** it may go up to half its longer side farther along the rim than a plain marker, in the same opening. That can take it past markers that it doesn't touch, and they're then listed as they stand.
 - **If it doesn't fit,** it shrinks to the plain square, and only merges if that doesn't fit either. It never loses its size to a less important target, and sizes never cause `no_room`. If neighbors made it shrink, it grows back once it has `stickiness` to spare from them.
 
 **Near a corner,** any two markers' places are kept up to twice the larger size and gap apart along the rim, which is 80 pixels with the default style. Sizes add no spare room to that, beyond rounding to every second pixel. But a large marker waits in the corner while its place goes around, for 42 pixels along the top in a label's case, and that counts toward `max_slide`.

@@ -14,7 +14,7 @@ import ./core/holding { Hold, Pin }
 import ./core/openings { Openings, any_open_pixel, is_open }
 import ./core/rim { Rim, apart_on_screen, clockwise_on_screen }
 import ./core/seating { Place, Seating, Stand }
-import ./core/sizing { SizePast }
+import ./core/sizing { SizeMemory }
 import ./core/spacing { all_pairs_are_spaced }
 import ./core/style as styles
 import ./core/target as targeting { is_ranked, rank_off_screen }
@@ -66,7 +66,7 @@ pub type Layout {
   pub readonly markers: List<Marker>,
   viewport: Rect = Rect { width: 0, height: 0 },
   memory: Map<Int, Past>,
-  size_memory: Map<Int, SizePast> = Map(),
+  size_memory: SizeMemory = SizeMemory {},
 
   // There's none if the markers aren't at steps of the rim.
   seating: Seating? = none,
@@ -281,7 +281,7 @@ fn lay_out(
 
   var groups = gather(ranked, openings, style, previous.memory, previous.size_memory)
   memory = replace(edit groups.memory, Map())
-  size_memory = groups.sizing?.memory else Map()
+  size_memory = groups.sizing?.memory else SizeMemory {}
   sized = arrange_sized(groups, rim, viewport, style, blocked)
   (markers, seating) = sized else arrange(groups, openings, viewport, style)
   Layout { markers, viewport, memory, size_memory, seating }
@@ -401,12 +401,12 @@ fn lay_out_pinned(
 
   var groups = gather(ranked, openings, style, previous.memory, previous.size_memory, pin)
   at = try groups.members.find_where(members => members[0].id == hold.id)
-
-  // It may have had to change its place in the order, and keeps the new one.
-  spot = groups.ring.spots[at]
-  pin.stand.place = Place { ahead: rim.offset(pin.step, spot.anchor), detour: spot.detour }
   memory = replace(edit groups.memory, Map())
   (markers, seating) = try arrange_sized(groups, rim, viewport, style, blocked, hold)
+
+  // It may have had to change its place in the order, and keeps the new one.
+  rank = seating.convoy.berths[at].rank
+  pin.stand.place = Place { ahead: rim.offset(pin.step, rank.anchor), detour: rank.detour }
   Layout { markers, viewport, memory, size_memory: (try groups.sizing).memory, seating, pin }
 }
 
@@ -599,7 +599,7 @@ fn arrange_sized(
   }
 
   proof listed_clockwise(markers, steps, rim, viewport, style, hold?.id)
-  (markers, sizing.seating(groups.ring, steps))
+  (markers, sizing.seating(steps))
 }
 
 // Puts every target in one marker, by a pixel where a plain one has room.

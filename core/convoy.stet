@@ -24,6 +24,31 @@ pub data Berth {
   // How much more than that, and more than the gap, the others have to leave it.
   spare: Spare = Spare {},
   queue: Queue? = none,
+
+  // These decide its order: its leader, its rank, and the steps that it went to clear an area.
+  id: Int = 0,
+  rank: Rank = Rank {},
+  dodge: Offset = 0,
+}
+
+// The anchor and the detour of the spot that gives a marker its place in the order.
+pub data Rank { anchor: Step = 0, detour: Offset = 0 }
+
+// The other's anchor counts as `laps` steps farther on.
+pub fn Rank.is_before(self, other: Rank, laps: Step) -> Bool {
+  (Int(@anchor), -@detour) < (other.anchor + laps, -other.detour)
+}
+
+// Returns the same berth in another lap.
+pub fn Berth.shifted(self, laps: Step) -> Berth? {
+  Berth {
+    ..self,
+    wish: try Step.of(@wish + laps),
+    low: try Step.of(@low + laps),
+    high: try Step.of(@high + laps),
+    bearing: try Step.of(@bearing + laps),
+    rank: Rank { ..@rank, anchor: try Step.of(@rank.anchor + laps) },
+  }
 }
 
 pub fn Berth.spare_from(self, other: Berth) -> Length {

@@ -9,7 +9,7 @@ import ./holding { Pin, lag_behind }
 import ./openings { Openings, Queue, Spare, Spot }
 import ./rim { Point, Rim }
 import ./ring { Ring }
-import ./sizing { SizePast, Sizing }
+import ./sizing { SizeMemory, Sizing }
 import ./style { Style }
 import ./target { Target, is_ranked }
 
@@ -44,7 +44,7 @@ pub fn gather(
   openings: Openings,
   style: Style,
   previous: Map<Int, Past>,
-  previous_sizes: Map<Int, SizePast> = Map(),
+  previous_sizes: SizeMemory = SizeMemory {},
   pin: Pin? = none,
 ) -> Groups {
   proved require is_ranked(ranked)

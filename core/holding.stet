@@ -1,7 +1,7 @@
 // Works out what a held marker needs on the rim, to keep the center that it had.
 
 import ./blocked { Blocked, is_unblocked }
-import ./convoy { bearing_lag }
+import ./convoy { Rank, bearing_lag }
 import ./course { Course }
 import ./geometry { Bounds, Length, Offset, Pixel, Rect, is_near_origin }
 import ./growing { center_to_grow }
@@ -127,7 +127,7 @@ pub fn lag_behind(aim: Offset, lagging: Offset, rim: Rim) -> Offset {
 
 // Returns the spots that a held marker may have among the others, with the best first. That's the
 // one that keeps its place in the order. The rest have markers give way to its other side.
-pub fn Pin.spots(self, openings: Openings, others: [Spot]) -> List<Spot> {
+pub fn Pin.spots(self, openings: Openings, others: [Rank]) -> List<Spot> {
   claim result.size > 0 and every spot in result { openings.allows(spot) }
 
   rim = openings.rim
@@ -163,13 +163,10 @@ fn Pin.kept_place(self, openings: Openings) -> Place {
   @stand.place
 }
 
-// The spot only gives the marker's place in the ring's order, since it's the packing that keeps it
-// still. So it may slide through the whole opening.
 fn Pin.spot_at(self, place: Place, openings: Openings) -> Spot {
   claim openings.allows(result)
 
-  (rim, lap) = (openings.rim, openings.rim.length())
   Spot { anchor, low, high, .. } = @opening(openings)
-  step = (anchor + rim.offset(anchor, @step + place.ahead)).clamp(low, high)
-  Spot { ..openings.spot_near(step.floor_mod(lap), lap, 0), detour: place.detour }
+  step = (anchor + openings.rim.offset(anchor, @step + place.ahead)).clamp(low, high)
+  openings.loose_spot(step, place.detour)
 }

@@ -213,18 +213,25 @@ pub fn Openings.spot_near(self, aim: Int, slide: Offset, lean: Offset) -> Spot {
 }
 
 // Returns the spot that comes in the order where this one would, if its aim were `lag` steps on and
-// it kept to the same opening. It's only for that order, so it may slide through the whole opening.
+// it kept to the same opening.
 pub fn Openings.lagged(self, spot: Spot, lag: Offset) -> Spot {
   proved require @allows(spot)
 
   claim @allows(result)
 
   if lag == 0 { return spot }
-  lap = @rim.length()
-  Spot { low, high, .. } = @spot_near(spot.anchor, lap, 0)
+  Spot { low, high, .. } = @spot_near(spot.anchor, @rim.length(), 0)
   aim = spot.anchor - spot.detour + lag
   anchor = aim.clamp(low, high)
-  Spot { ..@spot_near(anchor.floor_mod(lap), lap, 0), detour: anchor - aim }
+  @loose_spot(anchor, anchor - aim)
+}
+
+// Returns a spot that only gives a marker its place in the ring's order, since it's the packing
+// that limits it. So it may slide through the whole opening.
+pub fn Openings.loose_spot(self, anchor: Int, detour: Offset) -> Spot {
+  claim @allows(result)
+
+  Spot { ..@spot_near(anchor.floor_mod(@rim.length()), @rim.length(), 0), detour }
 }
 
 fn Openings.spot_in(self, run: Span, anchor: Offset, detour: Offset, slide: Offset) -> Spot {

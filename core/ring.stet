@@ -55,7 +55,20 @@ pub fn Ring.admit(edit self, spot: Spot, spare: Spare) -> Int? {
   }
 
   at = @index_of(spot)
-  if not @has_room(at, spot, spare) { return none }
+  if @admit_at(at, spot, spare) { at } else { none }
+}
+
+// The same, at an index that may be among spots that tie with it. Returns whether it got in.
+pub fn Ring.admit_at(edit self, at: Int, spot: Spot, spare: Spare) -> Bool {
+  require 0 <= at <= @spots.size
+
+  claim if old @spots.size == 0 and spot.low <= spot.high { result }
+  claim @length == old @length and @radius == old @radius
+  claim @spots == if result { (old @spots)[..at] + [spot] + (old @spots)[at..] } else { old @spots }
+
+  if not @has_room(at, spot, spare) { return false }
+  if at > 0 and comes_before(spot, @spots[at - 1]) { return false }
+  if at < @spots.size and comes_before(@spots[at], spot) { return false }
 
   var spots = copy @spots
   spots.insert(at, spot)
@@ -63,14 +76,14 @@ pub fn Ring.admit(edit self, spot: Spot, spare: Spare) -> Int? {
   earliest = push_forward(spots.map(each => each.low), radii, @length)
 
   // has_room is the quick way to turn most markers down, but it's these that the proof rests on.
-  if earliest[0] + @length - earliest[spots.size - 1] < 2 * @radius { return none }
+  if earliest[0] + @length - earliest[spots.size - 1] < 2 * @radius { return false }
   for i, each in spots {
-    if earliest[i] > each.high { return none }
+    if earliest[i] > each.high { return false }
   }
 
   latest = push_backward(spots.map(each => each.high), radii, @length)
   self = Ring { ..self, spots, earliest, latest }
-  at
+  true
 }
 
 fn Ring.has_room(self, at: Int, spot: Spot, spare: Spare) -> Bool {

@@ -1,17 +1,15 @@
 // Remembers how a frame's markers stood on the rim, so that the next frame can hold one of them
 // without upsetting its neighbors.
 
-import ./convoy { Berth, Convoy }
+import ./convoy { Berth, Convoy, Rank }
 import ./course { Course }
 import ./geometry { Offset, Pixel, is_near_origin }
 import ./openings { Spot }
 import ./rim { Step, Way }
 import ./spacing { are_below }
 
-// A marker that has the ring's spots[i] had room in the convoy's berths[i], and ended up at
-// steps[i].
-pub data Seating { convoy: Convoy, spots: List<Spot>, steps: List<Step> }
-  where spots.size == steps.size and convoy.berths.size == steps.size
+// The marker that had room in the convoy's berths[i] ended up at steps[i].
+pub data Seating { convoy: Convoy, steps: List<Step> } where convoy.berths.size == steps.size
 
 // Returns the seating of a frame that has no sizes.
 pub fn Seating.plain(course: Course, spots: [Spot], steps: [Int]) -> Seating {
@@ -27,9 +25,10 @@ pub fn Seating.plain(course: Course, spots: [Spot], steps: [Int]) -> Seating {
     high: spot.high,
     bearing: spot.anchor,
     radius: course.rim.radius,
+    rank: Rank { anchor: spot.anchor, detour: spot.detour },
   })
 
-  Seating { convoy: Convoy { course, berths }, spots, steps: steps.map(step => Step(step)) }
+  Seating { convoy: Convoy { course, berths }, steps: steps.map(step => Step(step)) }
 }
 
 // A number of steps, up to a lap of the largest rim either way.
@@ -86,11 +85,35 @@ fn Seating.room_from(self, at: Int, way: Way) -> Step? {
 fn Seating.place_of(self, at: Int) -> Place {
   require 0 <= at < @steps.size
 
-  (rim, step, last) = (@convoy.course.rim, @steps[at], @steps.size - 1)
+  (rim, step) = (@convoy.course.rim, @steps[at])
   lap = rim.length()
-  before = if at == 0 { @spots[last].anchor - lap } else { @spots[at - 1].anchor }
-  after = if at == last { @spots[0].anchor + lap } else { @spots[at + 1].anchor }
+  (before, after) = (@bound_on(at, :counterclockwise), @bound_on(at, :clockwise))
   anchor = min(max(step, before), after)
-  detour = if before == after { @spots[at].detour } else if anchor == before { -lap } else { lap }
+  detour = if before == after {
+    @convoy.berths[at].rank.detour
+  } else if anchor == before {
+    -lap
+  } else {
+    lap
+  }
+
   Place { ahead: rim.offset(step, anchor.floor_mod(lap)), detour }
+}
+
+// Going one way, returns the step that a marker's place mustn't go past, which is its neighbor's
+// anchor. If the neighbor went around an area to pass it, then it's the step that it went to.
+fn Seating.bound_on(self, at: Int, way: Way) -> Int {
+  require 0 <= at < @steps.size
+
+  (next, lap) = (way.moved(at, 1), @convoy.course.rim.length())
+  laps = if next < 0 { -lap } else if next == @steps.size { lap } else { 0 }
+  other = @convoy.berths[next.floor_mod(@steps.size)]
+  wish = other.wish + laps
+  has_passed =
+    other.dodge != 0 and other.rank.is_before(@convoy.berths[at].rank, -laps) == (way is :clockwise)
+  if has_passed and way.farther(@steps[at], wish) != @steps[at] {
+    wish
+  } else {
+    other.rank.anchor + laps
+  }
 }

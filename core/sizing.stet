@@ -1,13 +1,14 @@
 // Decides whether a marker has the size that its leader asks for, or shrinks to the plain square.
 // It also keeps a held marker still. A frame with no sizes and nothing held doesn't need this.
 
-import ./convoy { Berth, bearing_lag }
+import ./convoy { Berth, Rank, bearing_lag }
 import ./course { Course }
 import ./dodging { WayOut, dodge }
 import ./geometry { Length, Offset }
 import ./holding { Fit, Pin }
-import ./openings { Openings, Queue, Spare, Spot }
+import ./openings { Openings, Spare, Spot }
 import ./packing { Packing }
+import ./passing { Pass, count_passed }
 import ./rim { Step }
 import ./ring { Ring }
 import ./seating { Seating }
@@ -20,6 +21,9 @@ pub type Cause = blocked | crowded
 // What the next frame needs to know about a target that asked for a marker of its own.
 pub data SizePast { shrunk_by: Cause?, way_out: WayOut, bearing: Step }
 
+// The map's keys are targets' ids.
+pub data SizeMemory { targets: Map<Int, SizePast> = Map(), passes: Set<Pass> = Set() }
+
 // A target that asks for a marker: its own spot, and the one that gives its place in the order.
 data Entrant { id: Int, own: Spot, ordered: Spot }
 
@@ -29,24 +33,34 @@ spec fn Sizing.can_try(self, ring: Ring, entrant: Entrant) -> Bool {
     and @openings.allows(entrant.ordered)
 }
 
-// The maps' keys are targets' ids.
+// The packing with one more marker, which is to have this index and spot in the ring.
+data Entry { packing: Packing, at: Int, spot: Spot }
+
+spec fn Sizing.can_take(self, entry: Entry) -> Bool {
+  entry.packing.count() == @count() + 1
+    and 0 <= entry.at <= @count()
+    and @openings.allows(entry.spot)
+}
+
 pub type Sizing {
   course: Course,
   pub readonly openings: Openings,
   packing: Packing,
   pin: Pin?,
-  previous: Map<Int, SizePast>,
-  pub readonly memory: Map<Int, SizePast>,
+  previous: SizeMemory,
+  pub readonly memory: SizeMemory,
 }
 
-pub fn Sizing.new(
-  openings: Openings,
-  style: Style,
-  previous: Map<Int, SizePast>,
-  pin: Pin?,
-) -> Sizing {
+pub fn Sizing.new(openings: Openings, style: Style, previous: SizeMemory, pin: Pin?) -> Sizing {
   course = Course { rim: openings.rim, style }
-  Sizing { course, openings, packing: Packing(course), pin, previous: copy previous, memory: Map() }
+  Sizing {
+    course,
+    openings,
+    packing: Packing(course),
+    pin,
+    previous: copy previous,
+    memory: SizeMemory {},
+  }
 }
 
 pub fn Sizing.count(self) -> Int { @packing.count() }
@@ -76,122 +90,137 @@ pub fn Sizing.admit(
   }
 
   is_held = @pin?.id == target.id
-  var entrant = Entrant { id: target.id, own, ordered: @openings.lagged(own, lag) }
-  fitted = try if @pin is some(pin) and is_held {
-    entrant.ordered = @held_spot(ring, pin)
-    @with_held(ring, pin, entrant.ordered, own.queue())
+  entrant = Entrant { id: target.id, own, ordered: @openings.lagged(own, lag) }
+  entry = try if @pin is some(pin) and is_held {
+    @with_held(ring, entrant, pin)
   } else {
     @with_target(ring, entrant, @course.style.room_for(target.size), spare)
   }
 
   // Only the packing knows which queue a held marker is in.
   in_ring = if is_held or spare.unless_in is not none { Spare {} } else { spare }
-  at = try ring.admit(entrant.ordered, in_ring)
-  @packing = fitted
-  at
+  if not ring.admit_at(entry.at, entry.spot, in_ring) { return none }
+  @packing = entry.packing
+  entry.at
 }
 
-// Returns the best place in the order at which the held marker fits.
-fn Sizing.held_spot(self, ring: Ring, pin: Pin) -> Spot {
-  proved require @count() == ring.spots.size
-
-  claim @openings.allows(result)
-
-  spots = pin.spots(@openings, ring.spots)
-  spots.first_where(spot => @pinning(ring.index_of(spot), pin, pin.least, spot, none) is not none)
-    else spots[0]
-}
-
-// Returns the packing with the held marker added, if the others can give way enough.
-fn Sizing.with_held(self, ring: Ring, pin: Pin, spot: Spot, queue: Queue?) -> Packing? {
-  proved require @count() == ring.spots.size, 0 <= spot.anchor < @openings.rim.length()
+// Tries a marker at the place that its rank gives it, or beyond those that it passes from there.
+fn Sizing.entering(edit self, ring: Ring, spot: Spot, berth: Berth, spare: Spare) -> Entry? {
+  proved require @count() == ring.spots.size, @openings.allows(spot)
 
   claim if @count() == 0 { result is not none }
-  claim if result is some(packing) { packing.count() == @count() + 1 }
+  claim if result is some(entry) { @can_take(entry) }
 
-  at = ring.index_of(spot)
-  if pin.grown is some(fit) and @pinning(at, pin, fit, spot, queue) is some(packing) {
-    return packing
+  start = ring.index_of(spot)
+  passed = count_passed(@packing.convoy, start, berth, @previous.passes, edit @memory.passes)
+  if passed == 0 {
+    return Entry { packing: try @packing.admitting(start, berth, spare), at: start, spot }
   }
 
-  @pinning(at, pin, pin.least, spot, queue)
+  // In the ring, it ties with the last one that it passed, which may be in another lap.
+  (last, lap) = (start + passed - Int(passed > 0), @course.rim.length())
+  laps = if last < 0 { lap } else if last >= @count() { -lap } else { 0 }
+  index = last.floor_mod(@count())
+  at = index + Int(passed > 0)
+  packing = try @packing.admitting(at, try berth.shifted(laps), spare)
+  Entry {
+    packing,
+    at,
+    spot: @openings.loose_spot(ring.spots[index].anchor, ring.spots[index].detour),
+  }
 }
 
-fn Sizing.pinning(self, at: Int, pin: Pin, fit: Fit, spot: Spot, queue: Queue?) -> Packing? {
-  proved require 0 <= at <= @count(), 0 <= spot.anchor < @openings.rim.length()
+// Tries the held marker at the best place in the order where the others can give way enough.
+fn Sizing.with_held(edit self, ring: Ring, entrant: Entrant, pin: Pin) -> Entry? {
+  proved require @can_try(ring, entrant)
 
-  Fit { room, is_shrunk, spare } = fit
-  rim = @course.rim
+  claim if @count() == 0 { result is not none }
+  claim if result is some(entry) { @can_take(entry) }
+
+  for done, ordered in pin.spots(@openings, @packing.convoy.berths.map(berth => berth.rank)) {
+    invariant done == 0 or @count() > 0
+
+    placed = Entrant { ..entrant, ordered }
+    least = @pinning(ring, placed, pin, pin.least) else continue
+    if pin.grown is some(fit) and @pinning(ring, placed, pin, fit) is some(entry) { return entry }
+    return least
+  }
+
+  none
+}
+
+fn Sizing.pinning(edit self, ring: Ring, entrant: Entrant, pin: Pin, fit: Fit) -> Entry? {
+  proved require @can_try(ring, entrant)
+
+  (rim, spot) = (@course.rim, entrant.ordered)
   step = spot.anchor + rim.offset(spot.anchor, pin.step)
   berth = Berth {
-    room,
-    is_shrunk,
+    room: fit.room,
+    is_shrunk: fit.is_shrunk,
     wish: step,
     low: step + min(pin.stand.give, 0),
     high: step + max(pin.stand.give, 0),
     bearing: step + pin.stand.bearing,
     radius: rim.radius,
-    queue,
+    queue: entrant.own.queue(),
+    id: pin.id,
+    rank: Rank { anchor: spot.anchor, detour: spot.detour },
   }
 
-  @packing.admitting(at, berth, Spare { steps: spare })
+  @entering(ring, spot, berth, Spare { steps: fit.spare })
 }
 
-// Returns the packing with a target's marker added, and remembers how that fared.
+// Tries a target's marker at its own size and then as a plain square, and remembers how it fared.
 fn Sizing.with_target(
   edit self,
   ring: Ring,
   entrant: Entrant,
   room: Extent,
   spare: Spare,
-) -> Packing? {
+) -> Entry? {
   proved require @can_try(ring, entrant)
 
-  claim @count() == old @count() and identical(@openings, old @openings)
   claim if @count() == 0 { result is not none }
-  claim if result is some(packing) { packing.count() == @count() + 1 }
+  claim if result is some(entry) { @can_take(entry) }
 
   (style, anchor) = (@course.style, entrant.own.anchor)
-  past = @previous.get(entrant.id)
+  past: SizePast? = copy @previous.targets.get(entrant.id)
   way_out = WayOut { anchor, detour: 0 }
   var now = SizePast { shrunk_by: none, way_out, bearing: @bearing_toward(anchor, past) }
 
-  var packing: Packing? = none
+  var entry: Entry? = none
   if @course.is_large(room) {
-    packing = @at_full_size(ring, entrant, room, spare, past, edit now)
+    entry = @at_full_size(ring, entrant, room, spare, past, edit now)
   }
 
-  if packing is none {
+  if entry is none {
     limits = @openings.spot_near(anchor, style.max_slide, 0)
     berth = @berth_at(limits, entrant, style.room_for(none), now)
-    packing = @packing.admitting(ring.index_of(entrant.ordered), berth, spare)
+    entry = @entering(ring, entrant.ordered, berth, spare)
   }
 
-  @memory[entrant.id] = if packing is none { SizePast { ..now, shrunk_by: none } } else { now }
-  packing
+  if entry is none { now.shrunk_by = none }
+  @memory.targets[entrant.id] = now
+  entry
 }
 
-// Returns the packing with a large marker added, or else notes in `now` why it has to shrink.
+// Tries a large marker, and notes in `now` why it has to shrink, if it does.
 fn Sizing.at_full_size(
-  self,
+  edit self,
   ring: Ring,
   entrant: Entrant,
   room: Extent,
   spare: Spare,
   past: SizePast?,
   edit now: SizePast,
-) -> Packing? {
+) -> Entry? {
   proved require @can_try(ring, entrant)
 
-  claim if result is some(packing) { packing.count() == @count() + 1 }
+  claim if result is some(entry) { @can_take(entry) }
 
   stickiness = @course.style.stickiness
-  needed = if past is some(was) and @is_held_small(room, was) {
-    Spare { ..spare, steps: stickiness }
-  } else {
-    spare
-  }
-
+  var needed = spare
+  if past is some(was) and @is_held_small(room, was) { needed.steps = stickiness }
   found = dodge(@course, @openings, room, entrant.own.anchor, past?.way_out)
   now.way_out.detour = found?.spot.detour else 0
 
@@ -199,12 +228,8 @@ fn Sizing.at_full_size(
   // reach.
   if found is some(clear)
       and clear.leeway >= (if clear.has_turned { stickiness } else { needed.steps }) {
-    berth = @berth_at(clear.spot, entrant, room, now)
-    packing = @packing.admitting(ring.index_of(entrant.ordered), berth, needed)
-    if packing is not none and not @is_passing(ring, entrant.ordered, needed.steps) {
-      return packing
-    }
-
+    entry = @entering(ring, entrant.ordered, @berth_at(clear.spot, entrant, room, now), needed)
+    if entry is not none and not @is_passing(entrant.ordered, needed.steps) { return entry }
     now.shrunk_by = :crowded
   } else {
     now.shrunk_by = :blocked
@@ -215,10 +240,10 @@ fn Sizing.at_full_size(
 
 // With little or no merge distance, two markers can change places without merging. One that only
 // fits on one side of the other waits to grow until a short step back wouldn't swap them again.
-fn Sizing.is_passing(self, ring: Ring, spot: Spot, spare: Length) -> Bool {
+fn Sizing.is_passing(self, spot: Spot, spare: Length) -> Bool {
   lap = @course.rim.length()
-  ring.spots.any(other => {
-    ahead = ((other.anchor - other.detour) - (spot.anchor - spot.detour)).floor_mod(lap)
+  @packing.convoy.berths.any(other => {
+    ahead = ((other.rank.anchor - other.rank.detour) - (spot.anchor - spot.detour)).floor_mod(lap)
     min(ahead, lap - ahead) < min(spare, 2 * bearing_lag)
   })
 }
@@ -259,6 +284,9 @@ fn Sizing.berth_at(self, spot: Spot, entrant: Entrant, room: Extent, now: SizePa
     bearing: (if spot.detour == 0 { now.bearing } else { spot.anchor }) + laps,
     radius: @course.rim.radius,
     queue: own.queue(),
+    id: entrant.id,
+    rank: Rank { anchor: ordered.anchor, detour: ordered.detour },
+    dodge: spot.detour,
   }
 }
 
@@ -291,10 +319,10 @@ pub fn Sizing.spread(self, groups: [List<Target>]) -> (List<Int>, List<Bool>)? {
 }
 
 // Returns how the markers stand, if they're at these steps.
-pub fn Sizing.seating(self, ring: Ring, steps: [Int]) -> Seating {
-  proved require ring.spots.size == @count(), steps.size == @count(), are_below(steps, 1 << 38)
+pub fn Sizing.seating(self, steps: [Int]) -> Seating {
+  proved require steps.size == @count(), are_below(steps, 1 << 38)
 
   claim result.steps.size == steps.size
 
-  Seating { convoy: @packing.convoy, spots: ring.spots, steps: steps.map(step => Step(step)) }
+  Seating { convoy: @packing.convoy, steps: steps.map(step => Step(step)) }
 }

@@ -8,7 +8,25 @@ import ./helpers { Box, Scene, box_around, box_of, next_held, random_scene }
 // Where a target is projected, the open step that it goes to, and how far it may slide from there.
 // It comes in the order as if its aim were `lag` steps on.
 data Spot { aim: Int, anchor: Int, detour: Int, low: Int, high: Int, lag: Int = 0 }
-data Group { spot: Spot, members: List<Target>, stand: Stand, is_shrunk: Bool }
+
+// `dodge` is how far a large marker went to clear an area. If it came past others as it got in,
+// then later ones start looking for their places as if it had the `key` of the last of those.
+data Group {
+  spot: Spot,
+  members: List<Target>,
+  stand: Stand,
+  is_shrunk: Bool,
+  dodge: Int = 0,
+  key: (Int, Int) = (0, 0),
+}
+
+fn Spot.key(self) -> (Int, Int) { (@anchor, -@detour) }
+
+fn Group.shifted(self, steps: Int) -> Group {
+  Stand { wish, low, high, .. } = @stand
+  stand = Stand { ..@stand, wish: wish + steps, low: low + steps, high: high + steps }
+  Group { ..self, stand, spot: Spot { ..@spot, anchor: @spot.anchor + steps } }
+}
 
 // The room that a marker takes, the step that it would like, and how far it may slide. Others have
 // to leave it `spare` more than usual, unless it's splitting off in a queue that they're in too.
@@ -52,6 +70,10 @@ data Model {
   history: Map<Int, History> = Map(),
   attempts: Map<Int, Attempt> = Map(),
   pin: Pin? = none,
+
+  // Pairs of markers that have passed each other, by their leaders' ids and whether they're shrunk.
+  passes: Set<((Int, Bool), (Int, Bool))> = Set(),
+  last_passes: Set<((Int, Bool), (Int, Bool))> = Set(),
 }
 
 fn pitch_of(scene: Scene, size: Int) -> Int { (size + scene.style.gap).round_up(2) }
@@ -158,21 +180,59 @@ fn Model.nearest(self, spot: Spot) -> Int? {
   })
 }
 
-fn Model.place_in_order(self, spot: Spot) -> Int {
-  @groups.count(group => (group.spot.anchor, -group.spot.detour) < (spot.anchor, -spot.detour))
+// The index counts on through the laps before and after.
+fn Model.group_at(self, at: Int) -> Group {
+  @groups[at.floor_mod(@groups.size)].shifted(at.floor_div(@groups.size) * @lap())
+}
+
+// Whether a marker stands past one whose key comes later. Going around an area has to have taken it
+// clear of the other, now or in the frames since they last changed places.
+fn Model.has_passed(edit self, first: Group, second: Group) -> Bool {
+  if first.stand.wish <= second.stand.wish or max(first.dodge, -second.dodge) <= 0 { return false }
+
+  pair = ((first.members[0].id, first.is_shrunk), (second.members[0].id, second.is_shrunk))
+  rooms = [Stand { ..second.stand, radius: 0 }, Stand { ..first.stand, radius: 0 }]
+  is_past = @last_passes.has(pair) or @is_ahead(rooms, [second.stand.wish, first.stand.wish], 0, 1)
+  if is_past { @passes.add(pair) }
+  is_past
+}
+
+fn Model.stands_before(edit self, other: Group, new: Group) -> Bool {
+  if other.spot.key() < new.spot.key() {
+    not @has_passed(other, new)
+  } else {
+    @has_passed(new, other)
+  }
+}
+
+// Returns a new group and its index in the order, if there's room for it there.
+fn Model.entering(edit self, new: Group, spare: Int) -> (Int, Group)? {
+  (count, start) = (@groups.size, @groups.count(group => group.key < new.spot.key()))
+  var at = start
+  while at < start + count and @stands_before(@group_at(at), new) { at += 1 }
+  while start - count < at <= start and not @stands_before(@group_at(at - 1), new) { at -= 1 }
+
+  var group = Group { ..new, key: new.spot.key() }
+  if at != start {
+    last = at - Int(at > start)
+    laps = last.floor_div(count)
+    group = Group { ..new.shifted(-laps * @lap()), key: @group_at(last).key }
+    at -= laps * count
+  }
+
+  if @has_room_for(at, Stand { ..group.stand, spare }) { (at, group) } else { none }
 }
 
 // Unrolls the loop, and packs in a lap of markers, the new one, and then the same lap again.
-fn Model.has_room(self, spot: Spot, spare: Int) -> Bool {
-  pitch = pitch_of(@scene, @scene.larger_size())
+fn Model.has_room(self, at: Int, stand: Stand) -> Bool {
+  (pitch, spare) = (pitch_of(@scene, @scene.larger_size()), stand.spare)
   if (@groups.size + 1) * pitch + 2 * spare > @lap() { return false }
 
-  at = @place_in_order(spot)
-  limits = @groups.map(group => (group.spot.low, group.spot.high))
+  limits = @groups.map(group => (group.stand.low, group.stand.high))
   before = limits[at..].map(((low, high)) => (low - @lap(), high - @lap())) + limits[..at]
   after = limits[at..] + limits[..at].map(((low, high)) => (low + @lap(), high + @lap()))
   var step = -9 * @lap()
-  for i, (low, high) in before + [(spot.low, spot.high)] + after {
+  for i, (low, high) in before + [(stand.low, stand.high)] + after {
     is_beside_new = i == before.size or i == before.size + 1
     step = max(low, step + pitch + if is_beside_new and @groups.size > 0 { spare } else { 0 })
     if step > high { return false }
@@ -279,12 +339,12 @@ fn spare_between(stands: [Stand], i: Int, j: Int) -> Int {
 
 // Whether all the markers fit with a new one, and still do if half of its spare room is used to
 // bring the others' limits toward it.
-fn Model.has_room_for(self, spot: Spot, stand: Stand) -> Bool {
+fn Model.has_room_for(self, at: Int, stand: Stand) -> Bool {
   if @groups.is_empty() { return true }
-  (at, others) = (@place_in_order(spot), @groups.map(group => group.stand))
+  others = @groups.map(group => group.stand)
   stands = others[..at] + [stand] + others[at..]
   if not stand.splits_in_queue and stands.all(each => each.room == @scene.room_for(none)) {
-    return @has_room(spot, stand.spare)
+    return @has_room(at, stand)
   }
 
   earliest = @pushed(stands, stands.map(each => each.low), true) else return false
@@ -294,7 +354,7 @@ fn Model.has_room_for(self, spot: Spot, stand: Stand) -> Bool {
 
   // It mustn't be a marker that would be turned down if it needed only half of the stickiness.
   half = @scene.style.stickiness / 2
-  if stand.spare > half > 0 and not @has_room_for(spot, Stand { ..stand, spare: half }) {
+  if stand.spare > half > 0 and not @has_room_for(at, Stand { ..stand, spare: half }) {
     return false
   }
 
@@ -369,7 +429,7 @@ fn Model.new_group(
   spare: Int,
   splits_in_queue: Bool,
   last: Attempt?,
-) -> Group? {
+) -> (Int, Group)? {
   (style, room) = (@scene.style, @scene.room_for(target.size))
   radius = pitch_of(@scene, @scene.larger_size()) / 2
   (spot, laps) = @lagged(own)
@@ -383,10 +443,8 @@ fn Model.new_group(
     splits_in_queue,
   }
 
-  has_plain_room = @has_room_for(spot, Stand { ..plain, spare })
   group = Group { spot, members: [target], stand: plain, is_shrunk: room != plain.room }
-  fallback: Group? = if has_plain_room { group } else { none }
-  if room == plain.room { return fallback }
+  if room == plain.room { return @entering(group, spare) }
 
   needed = if last is some(was) and @must_wait(room, was) { style.stickiness } else { spare }
   detour = @detour_for(room, own.anchor, last)
@@ -406,14 +464,14 @@ fn Model.new_group(
     wish = plain.wish + steps
     (back, forth) = (@walk(room, wish, -1, style.max_slide), @walk(room, wish, 1, style.max_slide))
     stand = Stand { ..plain, room, wish, low: wish - back, high: wish + forth }
-    if not is_passing and @has_room_for(spot, Stand { ..stand, spare: needed }) {
-      return Group { ..group, stand, is_shrunk: false }
-    }
+    full = @entering(Group { ..group, stand, is_shrunk: false, dodge: steps }, needed)
+    if not is_passing and full is not none { return full }
 
     attempt.outcome = :crowded
   }
 
-  if has_plain_room { @attempts[target.id] = attempt }
+  fallback = @entering(group, spare)
+  if fallback is not none { @attempts[target.id] = attempt }
   fallback
 }
 
@@ -473,7 +531,7 @@ fn Model.can_all_fit(self, stands: [Stand]) -> Bool {
 // Pins a marker where it is. Its room is at the nearest step where the others could leave it that,
 // and it stays between the same two neighbors.
 fn Model.pin_for(self, at: Int) -> Pin {
-  Group { spot, members, stand, is_shrunk } = @groups[at]
+  Group { spot, members, stand, is_shrunk, .. } = @groups[at]
   step = @final_steps()[at]
   var stands = @groups.map(group => group.stand), give = 0
   loop {
@@ -482,15 +540,24 @@ fn Model.pin_for(self, at: Int) -> Pin {
     give = if give > 0 { -give } else { 1 - give }
   }
 
-  anchors = [-1, 0, 1].flat_map(laps => @groups.map(group => group.spot.anchor + laps * @lap()))
-  (before, after) = (anchors[@groups.size + at - 1], anchors[@groups.size + at + 1])
+  // A neighbor that went around an area to pass it counts from where it went.
+  [before, after] = [-1, 1].map(way => {
+    other = @group_at(at + way)
+    has_passed = other.dodge != 0 and (other.spot.key() < spot.key()) == (way > 0)
+    if has_passed and way * other.stand.wish > way * step {
+      other.stand.wish
+    } else {
+      other.spot.anchor
+    }
+  }) else panic("there are two ways")
+
   detour = if before == after { spot.detour } else if step <= before { -@lap() } else { @lap() }
   Pin { id: members[0].id, step, give, ahead: step.clamp(before, after) - step, detour, is_shrunk }
 }
 
 // Returns the group that a held target leads, if the more important ones can give way. They go to
 // its other side if they have to.
-fn Model.held_group(self, target: Target, own_spot: Spot, pin: Pin) -> Group? {
+fn Model.held_group(edit self, target: Target, own_spot: Spot, pin: Pin) -> (Int, Group)? {
   (plain, own) = (@scene.room_for(none), @scene.room_for(target.size))
   pitch = pitch_of(@scene, @scene.larger_size())
   (back, forth) = (@walk(plain, pin.step, -1, @lap()), @walk(plain, pin.step, 1, @lap()))
@@ -520,22 +587,14 @@ fn Model.held_group(self, target: Target, own_spot: Spot, pin: Pin) -> Group? {
       queue: own_spot.queue(),
     }
 
-    if not @has_room_for(spot, stand) { continue }
+    group = Group { spot, members: [target], stand, is_shrunk: pin.is_shrunk }
+    least = @entering(group, 0) else continue
+    may_grow =
+      pin.is_shrunk and @center_at(own, wish) == @center_at(plain, wish) and @fits_at(own, wish)
+    if not may_grow { return least }
 
-    grows = pin.is_shrunk
-      and @center_at(own, wish) == @center_at(plain, wish)
-      and @fits_at(own, wish)
-      and @has_room_for(spot, Stand { ..stand, room: own, spare: @scene.style.stickiness })
-    if grows {
-      return Group {
-        spot,
-        members: [target],
-        stand: Stand { ..stand, room: own },
-        is_shrunk: false,
-      }
-    }
-
-    return Group { spot, members: [target], stand, is_shrunk: pin.is_shrunk }
+    grown = Group { ..group, stand: Stand { ..stand, room: own }, is_shrunk: false }
+    return @entering(grown, @scene.style.stickiness) else least
   }
 
   none
@@ -577,6 +636,7 @@ fn Model.place(edit self, targets: [Target]) {
   hidden = targets.filter(target => not view.holds(target.x, target.y))
   previous = replace(edit @history, Map())
   last_attempts = replace(edit @attempts, Map())
+  @last_passes = replace(edit @passes, Set())
   @groups = []
 
   var placed = List<Target>()
@@ -589,7 +649,7 @@ fn Model.place(edit self, targets: [Target]) {
     var leader = target.id
     (host, spare) = @choices_for(spot, mates)
     last = last_attempts.get(target.id)
-    var led: Group? = none
+    var led: (Int, Group)? = none
     if spare is some(needed) {
       led = if @pin is some(pin) and pin.id == target.id {
         @held_group(target, spot, pin)
@@ -598,8 +658,8 @@ fn Model.place(edit self, targets: [Target]) {
       }
     }
 
-    if led is some(group) {
-      @groups.insert(@place_in_order(group.spot), group)
+    if led is some((at, group)) {
+      @groups.insert(at, group)
     } else {
       group = host else panic("the first marker didn't fit")
       @groups[group].members.push(target)
@@ -734,9 +794,14 @@ test "a marker doesn't grow while it's passing a held one" {
   expect_sizes_as_modeled(23_000_107, true)
 }
 
-fn expect_sizes_as_modeled(seed: u32, holds: Bool = false) {
+test "markers that go around panels are placed as the model says, held or not" (seed: u32) {
+  expect_sizes_as_modeled(seed, seed % 2 == 0, true)
+}
+
+fn expect_sizes_as_modeled(seed: u32, holds: Bool = false, has_panels: Bool = false) {
   var rng = random.new(seed)
   var scene = random_scene(edit rng, true)
+  if has_panels { scene = scene.with_panels(edit rng) }
   scene.style.stickiness = rng.below(24)
 
   // The model takes a step at a time, so these keep it quick.

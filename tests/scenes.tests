@@ -249,8 +249,10 @@ test "the same goes for markers that have to go around panels, even past one ano
   var rng = random.new(seed)
   var scene = random_scene(edit rng, true).with_panels(edit rng)
   scene.style.merge_distance = 0
-  (gap, pitch) = (F64(scene.style.gap), (scene.larger_size() + scene.style.gap).round_up(2))
-  track = scene.track()
+
+  // Two plain rooms are an even number of pixels apart, which can add one to the gap.
+  pitch = (scene.larger_size() + scene.style.gap).round_up(2)
+  (gap, track) = (F64(pitch - scene.larger_size()), scene.track())
 
   var kept = List<Target>(), expected = Map<Int, (Pixel, Box)>(), aims = Set<Pixel>()
   for target in scene.targets {
