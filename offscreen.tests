@@ -132,6 +132,27 @@ test "if only one marker fits, it holds every target" {
   expect layout.centers() == [(26, 26)] and layout.ids() == [[2, 1]]
 }
 
+test "of two exact fits near corners, the one marker takes the nearer" {
+  // There's room at x = 26, which is a step of the rim, and at x = 735, which is between two.
+  areas = [
+    Rect { ..screen, width: 4 },
+    Rect { ..screen, x: 48, width: 665 },
+    Rect { ..screen, x: 757, width: 43 },
+    Rect { ..screen, y: 48, height: 552 },
+  ]
+
+  blocked = areas.map(area => Blocked.area(area))
+  (right, left) = (Target { id: 1, x: 1_300.0, y: -300.0 }, Target { id: 1, x: -500.0, y: -300.0 })
+  first = place([right], screen, blocked: blocked)
+  expect first.centers() == [(735, 26)]
+  expect place([left], screen, blocked: blocked).centers() == [(26, 26)]
+  expect place([left], screen, Style {}, blocked, first, 1).centers() == [(735, 26)]
+
+  // It sticks to its opening, as it does to either end of any blocked stretch.
+  layouts = play([390, 392, 402, 403, 390, 378].map(x => [x]), blocked: blocked)
+  expect layouts.map(layout => layout.markers[0].center.x) == [26, 26, 26, 735, 735, 26]
+}
+
 test "a rim that's all blocked has no room" {
   expect place([above(1, 400)], screen, blocked: [:area(screen)]) fails :no_room
 }
