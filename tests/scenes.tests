@@ -146,6 +146,51 @@ fn all_but(viewport: Rect, side: Side, start: Int, width: Int) -> List<Blocked> 
   areas.map(area => Blocked.area(area))
 }
 
+// How far a center is around the rim of an 800 by 600 viewport, in half pixels. Those within 40 of
+// a corner count as half.
+fn way_around(center: Pixel) -> Int {
+  (x, y) = (center.x - 26, center.y - 26)
+  from_corner = x + (x - 40).clamp(0, 668) + y + (y - 40).clamp(0, 468)
+  if y == 0 or x == 748 { from_corner } else { 4_864 - from_corner }
+}
+
+test "where there are only exact fits near corners, the one marker takes the nearest" (seed: u32) {
+  var rng = random.new(seed), areas = List<Rect>(), open = List<Pixel>()
+
+  // A strip along each edge blocks that side, but for a notch at one end of some of them.
+  for side in Side.all {
+    (is_across, is_far) = (side is :top | :bottom, side is :right | :bottom)
+    (length, depth) = if is_across { (800, 600) } else { (600, 800) }
+    along = [27 + rng.below(39), length - 27 - rng.below(39)][rng.below(2)]
+    notch = if open.is_empty() or rng.below(3) > 0 { 22 } else { 0 }
+    (edge, level) = if is_far { (depth - 5, depth - 26) } else { (0, 26) }
+    if notch > 0 {
+      open.push(if is_across { Pixel { x: along, y: level } } else { Pixel { x: level, y: along } })
+    }
+
+    for start in [along - notch - length, along + notch] {
+      across = Rect { x: start, y: edge, width: length, height: 5 }
+      areas.push(
+        if is_across { across } else { Rect { x: edge, y: start, width: 5, height: length } }
+      )
+    }
+  }
+
+  targets: List<Target> = [Target { id: 0, x: 0.0, y: 0.0 }]
+  bare = Scene {
+    targets,
+    viewport: Rect { width: 800, height: 600 },
+    style: Style {},
+    blocked: [],
+  }.aimed_at([2_592.0 * rng.float()])
+
+  aim = way_around(bare.place().markers[0].center)
+  distances = open.map(pixel => ((way_around(pixel) - aim + 2_432).floor_mod(4_864) - 2_432).abs())
+
+  layout = Scene { ..bare, blocked: areas.map(area => Blocked.area(area)) }.place()
+  expect open.find(layout.markers[0].center).map(at => distances[at]) == distances.min()
+}
+
 test "the largest numbers don't overflow" {
   most = 2_147_483_647
   (corner, amount) = (each(most, -most - 1), each(0, most))
