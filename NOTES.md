@@ -25,7 +25,7 @@ None.
 - Markers that collide give way equally, whatever their priorities, unless one is held.
 - A sized marker keeps all of its room when markers give way, so two labels down a side stand 40 apart, and don't move when one becomes a group. Plain squares close up to their actual sizes.
 - Room is judged as if every marker had at least the style's larger size each way, since any of them may become a group. That size plus `gap` is rounded up to an even number of pixels.
-- Near a corner, markers stand on about every second pixel. An opening that lies between two of those is only used if there's no other, and then one marker holds every target, and nothing is sticky in the next frame. If there are several, it takes the first that it finds, even on the side away from its leader.
+- Near a corner, markers stand on about every second pixel. An opening that lies between two of those is only used if they all do, and then one marker holds every target, or if they're all exact fits and there would be just one marker anyway. That marker takes the opening that's nearest to its leader along the rim, and sticks to it as to the end of any stretch. If they all lie between, its group isn't sticky in the next frame.
 - Sliding out of a blocked stretch doesn't count toward `max_slide`. Targets behind one stretch queue at its nearer end while there's room, and then merge.
 - A marker only sticks to its end of a blocked stretch while its target stays behind that same stretch.
 - A blocked stretch covers the band along its side that's as deep as the margin plus the larger size, so one that reaches a corner also blocks the start of the next side.

@@ -9,9 +9,10 @@ must not panic
 import ./core/blocked as blocking { is_unblocked, zones_around }
 import ./core/course { Course }
 import ./core/geometry { Bounds, are_apart, is_near_origin }
-import ./core/grouping { Groups, Past, gather }
+import ./core/grouping { Groups, Past, gather, trail }
 import ./core/holding { Hold, Pin }
-import ./core/openings { Openings, any_open_pixel, is_open }
+import ./core/niches { Niche, exact_fits, nearest_pixel }
+import ./core/openings { Openings, is_open, open_pixels }
 import ./core/rim { Rim, apart_on_screen, clockwise_on_screen }
 import ./core/seating { Place, Seating, Stand }
 import ./core/sizing { SizeMemory }
@@ -73,6 +74,9 @@ pub type Layout {
 
   // The marker that had to be pinned to hold it, if there is one.
   pin: Pin? = none,
+
+  // Where the one marker stood, if it had to choose among exact fits.
+  niche: Niche? = none,
 }
   claim if @seating is some(seating) { seating.steps.size == @markers.size }
   claim every marker in @markers { is_near_origin(marker.center, 1 << 33) }
@@ -118,6 +122,17 @@ fn carried(pixel: Pixel, from: Rect, to: Rect) -> Pixel {
 fn Layout.keeps(self, hold: Hold) -> Bool {
   at = @index_led_by(hold.id) else return false
   @markers[at].center == hold.center and @markers[at].is_shrunk == hold.is_shrunk
+}
+
+// Chooses among open pixels for the next frame's one marker.
+fn Layout.niche_for(self, leader: Target, pixels: [Pixel], rim: Rim, style: Style) -> Niche? {
+  claim if result is some(niche) { pixels.has(niche.pixel) } else { pixels.is_empty() }
+
+  last = if @niche?.leader == leader.id { @niche } else { none }
+  position = rim.from_middle(leader.x, leader.y)
+  point = trail(last?.point else @memory.get(leader.id)?.point else position, position)
+  pixel = try nearest_pixel(pixels, point, last, rim, style.stickiness)
+  Niche { pixel, leader: leader.id, point }
 }
 
 // The first two hold a target's id.
@@ -269,10 +284,10 @@ fn lay_out(
     == any center: Pixel { is_open(center, rim.track, zones) }
 
   openings = Openings.new(rim, zones) else {
-    // If the only opening is too tight for the rim's steps to land in, one marker takes everything.
-    pixel = try any_open_pixel(rim.track, zones)
-    markers = arrange_one(pixel, ranked, viewport, style, blocked)
-    return Layout { markers, viewport, memory: Map() }
+    // If the openings are too tight for the rim's steps to land in, one marker takes everything.
+    niche = try previous.niche_for(ranked[0], open_pixels(rim.track, zones), rim, style)
+    markers = arrange_one(niche.pixel, ranked, viewport, style, blocked)
+    return Layout { markers, viewport, memory: Map(), niche }
   }
 
   // Any open step shows that there's room.
@@ -282,6 +297,12 @@ fn lay_out(
   var groups = gather(ranked, openings, style, previous.memory, previous.size_memory)
   memory = replace(edit groups.memory, Map())
   size_memory = groups.sizing?.memory else SizeMemory {}
+  if groups.members.size == 1
+      and previous.niche_for(ranked[0], exact_fits(openings), rim, style) is some(niche) {
+    markers = arrange_one(niche.pixel, ranked, viewport, style, blocked)
+    return Layout { markers, viewport, memory, size_memory, niche }
+  }
+
   sized = arrange_sized(groups, rim, viewport, style, blocked)
   (markers, seating) = sized else arrange(groups, openings, viewport, style)
   Layout { markers, viewport, memory, size_memory, seating }

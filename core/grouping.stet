@@ -152,7 +152,7 @@ pub fn gather(
 // Drags a point along behind its target, by no more than it takes to stay within a pixel on each
 // axis. A step back of two pixels then leaves the point where it is, and so changes nothing.
 // Stickiness can't do that, since in a thin viewport one pixel may be dozens along the rim.
-fn trail(point: Point, target: Point) -> Point {
+pub fn trail(point: Point, target: Point) -> Point {
   Point {
     x: point.x.clamp(target.x - 1.0, target.x + 1.0),
     y: point.y.clamp(target.y - 1.0, target.y + 1.0),

@@ -46,65 +46,66 @@ pub fn Openings.new(rim: Rim, take zones: List<Bounds>) -> Openings? {
 }
 
 // Near a corner the rim's steps skip pixels, so they can all miss an opening that's a tight fit.
-// This tries every pixel on the track's edge, and returns one that's outside all of the zones.
-pub fn any_open_pixel(track: Bounds, zones: [Bounds]) -> Pixel? {
+// This returns every pixel on the track's edge that's outside all of the zones, and may list a
+// corner twice.
+pub fn open_pixels(track: Bounds, zones: [Bounds]) -> List<Pixel> {
   proved require track.left <= track.right and track.top <= track.bottom
 
-  claim if result is some(pixel) {
-    is_open(pixel, track, zones)
-  } else {
+  claim every pixel in result { is_open(pixel, track, zones) }
+  claim if result.is_empty() {
     every pixel: Pixel { not is_open(pixel, track, zones) }
   }
 
-  if open_x(track, zones, track.top) is some(x) { return Pixel { x, y: track.top } }
-  if open_x(track, zones, track.bottom) is some(x) { return Pixel { x, y: track.bottom } }
-
   turned = zones.map(zone => zone.transposed())
-  if open_x(track.transposed(), turned, track.left) is some(y) { return Pixel { x: track.left, y } }
-  if open_x(track.transposed(), turned, track.right) is some(y) {
-    return Pixel { x: track.right, y }
-  }
-
   prove every pixel: Pixel {
     if is_open(pixel, track, zones) {
       every zone in turned { not zone.surrounds(Pixel { x: pixel.y, y: pixel.x }) }
     }
   }
 
-  none
+  open_xs(track, zones, track.top).map(x => Pixel { x, y: track.top })
+    + open_xs(track, zones, track.bottom).map(x => Pixel { x, y: track.bottom })
+    + open_xs(track.transposed(), turned, track.left).map(y => Pixel { x: track.left, y })
+    + open_xs(track.transposed(), turned, track.right).map(y => Pixel { x: track.right, y })
 }
 
 pub spec fn is_open(pixel: Pixel, track: Bounds, zones: [Bounds]) -> Bool {
   track.has_on_edge(pixel) and every zone in zones { not zone.surrounds(pixel) }
 }
 
-// Returns the first x across the track that's outside all of the zones, at this height.
-fn open_x(track: Bounds, zones: [Bounds], y: Offset) -> Int? {
-  claim if result is some(x) {
+// Returns each x across the track that's outside all of the zones, at this height.
+fn open_xs(track: Bounds, zones: [Bounds], y: Offset) -> List<Int> {
+  claim every x in result {
     track.left <= x <= track.right and every zone in zones { not zone.surrounds(Pixel { x, y }) }
-  } else {
+  }
+
+  claim if result.is_empty() {
     every x in track.left..=track.right {
       any zone in zones { zone.surrounds(Pixel { x, y }) }
     }
   }
 
-  var open = track.left
-  while open <= track.right {
-    decreases track.right - open
+  var xs = List<Int>(), next: Int = track.left
+  while next <= track.right {
+    decreases track.right - next
 
     // Everything that's been skipped was inside a zone.
-    invariant every x in track.left..open {
-      any zone in zones { zone.surrounds(Pixel { x, y }) }
+    invariant if xs.is_empty() {
+      every x in track.left..next {
+        any zone in zones { zone.surrounds(Pixel { x, y }) }
+      }
     }
 
-    in_the_way = zones.first_where(
-      zone => zone.left < open < zone.right and zone.top < y < zone.bottom
-    ) else return open
-    open = in_the_way.right
+    in_the_way =
+      zones.first_where(zone => zone.left < next < zone.right and zone.top < y < zone.bottom)
+    if in_the_way is none { xs.push(next) }
+    next = in_the_way?.right else (next + 1)
   }
 
-  none
+  xs
 }
+
+pub fn Openings.are_single_steps(self) -> Bool { @runs.all(run => run.end - run.start == 1) }
 
 fn without(runs: [Span], cut: Span) -> List<Span> {
   claim every part in result { is_remainder(part, runs, cut) }

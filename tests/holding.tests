@@ -351,7 +351,7 @@ test "a marker is held in an opening that lies between two steps, when a second 
   rest = Blocked.area(Rect { ..screen, y: 48 })
   middle = Blocked.area(Rect { ..screen, x: 53, width: 694 })
   right = Blocked.area(Rect { ..screen, x: 791 })
-  targets = [at(a, 1_148, -200)]
+  targets = [at(a, -348, -200)]
   first =
     place(targets, screen, blocked: [rest, middle, right, :area(Rect { ..screen, width: 53 })])
   expect first.drawn() == ["28x28 at (769, 26)"]
