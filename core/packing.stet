@@ -82,8 +82,15 @@ fn Packing.adding(self, at: Int, berth: Berth) -> Packing? {
   claim if result is some(packing) { packing.count() == @count() + 1 }
 
   // This is the quick way to turn most markers down.
-  low = try @first_free(berth, berth.low, @earliest, at - 1, :clockwise)
-  high = try @first_free(berth, berth.high, @latest, at, :counterclockwise)
+  var low = try @convoy.cleared(berth, berth.low, @earliest, at - 1, :clockwise)
+  if low > berth.high { return none }
+
+  var high = try @convoy.cleared(berth, berth.high, @latest, at, :counterclockwise)
+  if low <= high and berth.spare.unless_in is not none {
+    low = try @cleared_in_queue(berth, low, @earliest, at - 1, :clockwise)
+    high = try @cleared_in_queue(berth, high, @latest, at, :counterclockwise)
+  }
+
   if low > high { return none }
 
   var convoy = copy @convoy
@@ -98,33 +105,39 @@ fn Packing.adding(self, at: Int, berth: Berth) -> Packing? {
 
 // Moves a new marker on from a step until it's clear of those behind it. If the nearest of them are
 // excused from leaving it room to spare, then the rest have to leave that room to them instead.
-fn Packing.first_free(
+fn Packing.cleared_in_queue(
   self,
   berth: Berth,
   from: Step,
-  steps: [Step],
+  take steps: List<Step>,
   nearest: Int,
   way: Way,
 ) -> Step? {
   require steps.size == @count(), -1 <= nearest <= steps.size
 
-  var queued = List<Int>()
-  for behind in 0..steps.size {
-    invariant every at in queued { 0 <= at < steps.size }
+  count = @count()
+  var queued = 0
+  for behind in 0..count {
+    if not berth.spare.excuses(@convoy.berths[index_behind(nearest, behind, count, way)].queue) {
+      break
+    }
 
-    at = way.moved(nearest, -behind).floor_mod(steps.size)
-    if not berth.spare.excuses(@convoy.berths[at].queue) { break }
-    queued.push(at)
+    queued = behind + 1
   }
 
-  if queued.is_empty() { return @convoy.cleared(berth, from, steps, nearest, way) }
-  var moved = copy steps
-  for at in reverse queued {
+  for behind in reverse 0..queued {
+    at = index_behind(nearest, behind, count, way)
     proxy = Berth { ..@convoy.berths[at], spare: berth.spare }
-    moved[at] = try @convoy.cleared(proxy, moved[at], moved, way.moved(at, -1), way)
+    steps[at] = try @convoy.cleared(proxy, steps[at], steps, way.moved(at, -1), way)
   }
 
-  @convoy.cleared(berth, from, moved, nearest, way)
+  @convoy.cleared(berth, from, steps, nearest, way)
+}
+
+fn index_behind(from: Int, behind: Size, count: Size, way: Way) -> Int {
+  require -1 <= from <= count, count > 0
+
+  (if way is :clockwise { from - behind } else { from + behind }).floor_mod(count)
 }
 
 fn packed(take convoy: Convoy) -> Packing? {

@@ -238,7 +238,11 @@ pub fn Rim.side_at(self, step: Int) -> Straight {
   claim result.start <= step < result.end()
 
   across = @across()
-  into_half = step.floor_mod(across.steps() + @down().steps())
+
+  // Nearly every step is in the first lap, where this slow division isn't needed.
+  half = across.steps() + @down().steps()
+  near = if step >= half { step - half } else { step }
+  into_half = if 0 <= near < half { near } else { step.floor_mod(half) }
   start = step - into_half
   if into_half < across.steps() { return Straight { start, is_across: true, leg: across } }
   Straight { start: start + across.steps(), is_across: false, leg: @down() }
