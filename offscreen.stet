@@ -224,6 +224,17 @@ pub fn place(
     }
   }
 
+  // Unless a marker is held in place, the layout is the one that pays no attention to `held`.
+  claim if succeeds and not holds_still(result, held, previous, viewport, style) {
+    off_screen = rank_off_screen(targets, viewport)
+    if off_screen.is_empty() {
+      identical(result, Layout.empty())
+    } else {
+      lay_out(off_screen, viewport, style, blocked, previous) is some(free)
+        and identical(result, free)
+    }
+  }
+
   // The next frame compares its viewport with this one.
   claim if succeeds { result.markers.is_empty() or result.was_placed_in(viewport) }
 
@@ -421,11 +432,11 @@ fn lay_out_pinned(
   }
 
   var groups = gather(ranked, openings, style, previous.memory, previous.size_memory, pin)
-  at = try groups.members.find_where(members => members[0].id == hold.id)
   memory = replace(edit groups.memory, Map())
   (markers, seating) = try arrange_sized(groups, rim, viewport, style, blocked, hold)
 
   // It may have had to change its place in the order, and keeps the new one.
+  at = try markers.find_where(marker => marker.leader().id == hold.id)
   rank = seating.convoy.berths[at].rank
   pin.stand.place = Place { ahead: rim.offset(pin.step, rank.anchor), detour: rank.detour }
   Layout { markers, viewport, memory, size_memory: (try groups.sizing).memory, seating, pin }

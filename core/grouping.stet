@@ -6,7 +6,7 @@
 import ./dodging { reach_of }
 import ./geometry { Length, Offset }
 import ./holding { Pin, lag_behind }
-import ./openings { Openings, Queue, Spare, Spot }
+import ./openings { Lag, Openings, Queue, Spare, Spot }
 import ./rim { Point, Rim }
 import ./ring { Ring }
 import ./sizing { SizeMemory, Sizing }
@@ -172,7 +172,7 @@ fn lean_of(past: Past, aim: Int, openings: Openings, style: Style) -> Offset {
 // Nearness goes by aims and not by anchors, or all the targets behind a wide toolbar would count as
 // being in one place. `old_group` is the id of its leader in the previous frame. Once it leads, its
 // spot is the one that it has in the ring.
-data Leader { id: Int, aim: Offset, lag: Offset, spot: Spot, queue: Queue?, old_group: Int? }
+data Leader { id: Int, aim: Offset, lag: Lag, spot: Spot, queue: Queue?, old_group: Int? }
 
 // A target that leads has its marker's index in the ring.
 type Seat = leads(Int) | joins(Leader)
@@ -249,7 +249,11 @@ fn seat(
 
 spec fn can_try(ring: Ring, sizing: Sizing?, spot: Spot) -> Bool {
   are_in_step(ring, sizing)
-    and if sizing is some(sized) { sized.openings.allows(spot) } else { true }
+    and if sizing is some(sized) {
+      sized.openings.allows(spot) and spot.detour.abs() <= sized.openings.rim.length()
+    } else {
+      true
+    }
 }
 
 fn admit(

@@ -5,7 +5,7 @@ import ./convoy { Rank, bearing_lag }
 import ./course { Course }
 import ./geometry { Bounds, Length, Offset, Pixel, Rect, is_near_origin }
 import ./growing { center_to_grow }
-import ./openings { Openings, Spot }
+import ./openings { Lag, Openings, Spot }
 import ./rim { Rim, Step }
 import ./seating { Place, Stand }
 import ./style { Extent, MarkerSize }
@@ -120,7 +120,7 @@ fn size_around(
 // Targets merge before they cross, but nothing stops one from crossing a held marker. So while one
 // is pinned, markers are ordered by a step that's dragged along behind each aim, which a short step
 // back doesn't move. Returns how far that is from the aim. A target that has jumped starts afresh.
-pub fn lag_behind(aim: Offset, lagging: Offset, rim: Rim) -> Offset {
+pub fn lag_behind(aim: Offset, lagging: Offset, rim: Rim) -> Lag {
   behind = rim.offset(aim, lagging)
   if behind.abs() > 3 * bearing_lag { 0 } else { behind.clamp(-bearing_lag, bearing_lag) }
 }

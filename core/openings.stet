@@ -195,7 +195,7 @@ fn Openings.stretch_at(self, step: Int) -> Int? {
 pub fn Openings.spot_near(self, aim: Int, slide: Offset, lean: Offset) -> Spot {
   require 0 <= aim < @rim.length(), slide >= 0
 
-  claim @allows(result)
+  claim @allows(result) and result.detour.abs() <= @rim.length()
 
   next = @runs.partition_point(run => run.end <= aim)
   if next < @runs.size and @runs[next].start <= aim < @runs[next].end {
@@ -213,10 +213,13 @@ pub fn Openings.spot_near(self, aim: Int, slide: Offset, lean: Offset) -> Spot {
   }
 }
 
+// A few steps either way from an aim.
+pub type Lag = Int where -3 <= it <= 3
+
 // Returns the spot that comes in the order where this one would, if its aim were `lag` steps on and
 // it kept to the same opening.
-pub fn Openings.lagged(self, spot: Spot, lag: Offset) -> Spot {
-  proved require @allows(spot)
+pub fn Openings.lagged(self, spot: Spot, lag: Lag) -> Spot {
+  proved require @allows(spot), spot.detour.abs() <= @rim.length()
 
   claim @allows(result)
 

@@ -6,7 +6,7 @@ import ./course { Course }
 import ./dodging { WayOut, dodge }
 import ./geometry { Length, Offset }
 import ./holding { Fit, Pin }
-import ./openings { Openings, Spare, Spot }
+import ./openings { Lag, Openings, Spare, Spot }
 import ./packing { Packing }
 import ./passing { Pass, count_passed }
 import ./rim { Step }
@@ -72,10 +72,11 @@ pub fn Sizing.admit(
   edit ring: Ring,
   target: Target,
   own: Spot,
-  lag: Offset,
+  lag: Lag,
   spare: Spare,
 ) -> Int? {
   proved require @count() == ring.spots.size, @openings.allows(own)
+  proved require own.detour.abs() <= @openings.rim.length()
 
   claim @count() == ring.spots.size and identical(@openings, old @openings)
   claim if old ring.spots.size == 0 { result is not none }
@@ -214,7 +215,7 @@ fn Sizing.at_full_size(
   past: SizePast?,
   edit now: SizePast,
 ) -> Entry? {
-  proved require @can_try(ring, entrant)
+  proved require @can_try(ring, entrant), now.bearing.abs() <= 1 << 37
 
   claim if result is some(entry) { @can_take(entry) }
 
