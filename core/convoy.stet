@@ -3,7 +3,7 @@
 
 import ./course { Course }
 import ./geometry { Length, Offset }
-import ./openings { Queue, Spare }
+import ./openings { Queue, Spare, Spot }
 import ./rim { Step, Way }
 import ./style { Extent }
 
@@ -25,14 +25,22 @@ pub data Berth {
   spare: Spare = Spare {},
   queue: Queue? = none,
 
-  // These decide its order: its leader, its rank, and the steps that it went to clear an area.
+  // These decide its order: its leader, its rank, its rank with the lag that holding.stet gives it,
+  // and the steps that it went to clear an area.
   id: Int = 0,
   rank: Rank = Rank {},
+  lagged: Rank = Rank {},
   dodge: Offset = 0,
 }
 
 // The anchor and the detour of the spot that gives a marker its place in the order.
 pub data Rank { anchor: Step = 0, detour: Offset = 0 }
+
+pub fn Rank.new(spot: Spot) -> Rank {
+  proved require spot.is_below(1 << 38)
+
+  Rank { anchor: spot.anchor, detour: spot.detour }
+}
 
 // The other's anchor counts as `laps` steps farther on.
 pub fn Rank.is_before(self, other: Rank, laps: Step) -> Bool {
@@ -48,6 +56,7 @@ pub fn Berth.shifted(self, laps: Step) -> Berth? {
     high: try Step.of(@high + laps),
     bearing: try Step.of(@bearing + laps),
     rank: Rank { ..@rank, anchor: try Step.of(@rank.anchor + laps) },
+    lagged: Rank { ..@lagged, anchor: try Step.of(@lagged.anchor + laps) },
   }
 }
 

@@ -28,7 +28,7 @@ pub fn dodge(
 ) -> Dodge? {
   require 0 <= anchor < openings.rim.length()
 
-  claim if result is some(found) { found.spot.is_below(1 << 37) }
+  claim if result is some(found) { found.spot.is_below(1 << 38) }
 
   if not course.holds(room) { return none }
   Style { max_slide, stickiness, .. } = course.style

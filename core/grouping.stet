@@ -5,8 +5,8 @@
 
 import ./dodging { reach_of }
 import ./geometry { Length, Offset }
-import ./holding { Pin, lag_behind }
-import ./openings { Lag, Openings, Queue, Spare, Spot }
+import ./holding { Lag, Pin, lag_behind }
+import ./openings { Openings, Queue, Spare, Spot }
 import ./rim { Point, Rim }
 import ./ring { Ring }
 import ./sizing { SizeMemory, Sizing }

@@ -213,23 +213,6 @@ pub fn Openings.spot_near(self, aim: Int, slide: Offset, lean: Offset) -> Spot {
   }
 }
 
-// A few steps either way from an aim.
-pub type Lag = Int where -3 <= it <= 3
-
-// Returns the spot that comes in the order where this one would, if its aim were `lag` steps on and
-// it kept to the same opening.
-pub fn Openings.lagged(self, spot: Spot, lag: Lag) -> Spot {
-  proved require @allows(spot), spot.detour.abs() <= @rim.length()
-
-  claim @allows(result)
-
-  if lag == 0 { return spot }
-  Spot { low, high, .. } = @spot_near(spot.anchor, @rim.length(), 0)
-  aim = spot.anchor - spot.detour + lag
-  anchor = aim.clamp(low, high)
-  @loose_spot(anchor, anchor - aim)
-}
-
 // Returns a spot that only gives a marker its place in the ring's order, since it's the packing
 // that limits it. So it may slide through the whole opening.
 pub fn Openings.loose_spot(self, anchor: Int, detour: Offset) -> Spot {

@@ -18,6 +18,7 @@ pub fn count_passed(
   convoy: Convoy,
   start: Int,
   berth: Berth,
+  is_lagging: Bool,
   before: Set<Pass>,
   edit now: Set<Pass>,
 ) -> Int {
@@ -41,7 +42,13 @@ pub fn count_passed(
       }
 
       other = convoy.berths[index]
-      is_behind = if other.rank.is_before(berth.rank, -laps) {
+      (theirs, own) = if is_lagging {
+        (other.lagged, berth.lagged)
+      } else {
+        (other.rank, berth.rank)
+      }
+
+      is_behind = if theirs.is_before(own, -laps) {
         not passes(course, other, berth, -laps, before, edit now)
       } else {
         passes(course, berth, other, laps, before, edit now)

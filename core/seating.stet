@@ -25,7 +25,8 @@ pub fn Seating.plain(course: Course, spots: [Spot], steps: [Int]) -> Seating {
     high: spot.high,
     bearing: spot.anchor,
     radius: course.rim.radius,
-    rank: Rank { anchor: spot.anchor, detour: spot.detour },
+    rank: Rank(spot),
+    lagged: Rank(spot),
   })
 
   Seating { convoy: Convoy { course, berths }, steps: steps.map(step => Step(step)) }
@@ -90,7 +91,7 @@ fn Seating.place_of(self, at: Int) -> Place {
   (before, after) = (@bound_on(at, :counterclockwise), @bound_on(at, :clockwise))
   anchor = min(max(step, before), after)
   detour = if before == after {
-    @convoy.berths[at].rank.detour
+    @convoy.berths[at].lagged.detour
   } else if anchor == before {
     -lap
   } else {
@@ -109,11 +110,11 @@ fn Seating.bound_on(self, at: Int, way: Way) -> Int {
   laps = if next < 0 { -lap } else if next == @steps.size { lap } else { 0 }
   other = @convoy.berths[next.floor_mod(@steps.size)]
   wish = other.wish + laps
-  has_passed =
-    other.dodge != 0 and other.rank.is_before(@convoy.berths[at].rank, -laps) == (way is :clockwise)
+  has_passed = other.dodge != 0
+    and other.lagged.is_before(@convoy.berths[at].lagged, -laps) == (way is :clockwise)
   if has_passed and way.farther(@steps[at], wish) != @steps[at] {
     wish
   } else {
-    other.rank.anchor + laps
+    other.lagged.anchor + laps
   }
 }

@@ -5,8 +5,8 @@ import ./convoy { Berth, Rank, bearing_lag }
 import ./course { Course }
 import ./dodging { WayOut, dodge }
 import ./geometry { Length, Offset }
-import ./holding { Fit, Pin }
-import ./openings { Lag, Openings, Spare, Spot }
+import ./holding { Fit, Lag, Pin, lagged_rank }
+import ./openings { Openings, Queue, Spare, Spot }
 import ./packing { Packing }
 import ./passing { Pass, count_passed }
 import ./rim { Step }
@@ -24,13 +24,11 @@ pub data SizePast { shrunk_by: Cause?, way_out: WayOut, bearing: Step }
 // The map's keys are targets' ids.
 pub data SizeMemory { targets: Map<Int, SizePast> = Map(), passes: Set<Pass> = Set() }
 
-// A target that asks for a marker: its own spot, and the one that gives its place in the order.
-data Entrant { id: Int, own: Spot, ordered: Spot }
+// A target that asks for a marker.
+data Entrant { id: Int, spot: Spot, lagged: Rank }
 
 spec fn Sizing.can_try(self, ring: Ring, entrant: Entrant) -> Bool {
-  @count() == ring.spots.size
-    and @openings.allows(entrant.own)
-    and @openings.allows(entrant.ordered)
+  @count() == ring.spots.size and @openings.allows(entrant.spot)
 }
 
 // The packing with one more marker, which is to have this index and spot in the ring.
@@ -47,6 +45,10 @@ pub type Sizing {
   pub readonly openings: Openings,
   packing: Packing,
   pin: Pin?,
+
+  // Whether the held marker has had its turn. The more important ones are ordered without any lag,
+  // so that they get in just as they would with nothing held.
+  is_lagging: Bool = false,
   previous: SizeMemory,
   pub readonly memory: SizeMemory,
 }
@@ -91,9 +93,10 @@ pub fn Sizing.admit(
   }
 
   is_held = @pin?.id == target.id
-  entrant = Entrant { id: target.id, own, ordered: @openings.lagged(own, lag) }
+  entrant = Entrant { id: target.id, spot: own, lagged: lagged_rank(own, lag, @openings) }
   entry = try if @pin is some(pin) and is_held {
-    @with_held(ring, entrant, pin)
+    @is_lagging = true
+    @with_held(ring, pin, own.queue())
   } else {
     @with_target(ring, entrant, @course.style.room_for(target.size), spare)
   }
@@ -113,7 +116,8 @@ fn Sizing.entering(edit self, ring: Ring, spot: Spot, berth: Berth, spare: Spare
   claim if result is some(entry) { @can_take(entry) }
 
   start = ring.index_of(spot)
-  passed = count_passed(@packing.convoy, start, berth, @previous.passes, edit @memory.passes)
+  passed =
+    count_passed(@packing.convoy, start, berth, @is_lagging, @previous.passes, edit @memory.passes)
   if passed == 0 {
     return Entry { packing: try @packing.admitting(start, berth, spare), at: start, spot }
   }
@@ -132,28 +136,30 @@ fn Sizing.entering(edit self, ring: Ring, spot: Spot, berth: Berth, spare: Spare
 }
 
 // Tries the held marker at the best place in the order where the others can give way enough.
-fn Sizing.with_held(edit self, ring: Ring, entrant: Entrant, pin: Pin) -> Entry? {
-  proved require @can_try(ring, entrant)
+fn Sizing.with_held(edit self, ring: Ring, pin: Pin, queue: Queue?) -> Entry? {
+  proved require @count() == ring.spots.size
 
   claim if @count() == 0 { result is not none }
   claim if result is some(entry) { @can_take(entry) }
 
-  for done, ordered in pin.spots(@openings, @packing.convoy.berths.map(berth => berth.rank)) {
+  for done, spot in pin.spots(@openings, @packing.convoy.berths.map(berth => berth.lagged)) {
     invariant done == 0 or @count() > 0
 
-    placed = Entrant { ..entrant, ordered }
-    least = @pinning(ring, placed, pin, pin.least) else continue
-    if pin.grown is some(fit) and @pinning(ring, placed, pin, fit) is some(entry) { return entry }
+    least = @pinning(ring, spot, pin, pin.least, queue) else continue
+    if pin.grown is some(fit) and @pinning(ring, spot, pin, fit, queue) is some(entry) {
+      return entry
+    }
+
     return least
   }
 
   none
 }
 
-fn Sizing.pinning(edit self, ring: Ring, entrant: Entrant, pin: Pin, fit: Fit) -> Entry? {
-  proved require @can_try(ring, entrant)
+fn Sizing.pinning(edit self, ring: Ring, spot: Spot, pin: Pin, fit: Fit, queue: Queue?) -> Entry? {
+  proved require @count() == ring.spots.size, @openings.allows(spot)
 
-  (rim, spot) = (@course.rim, entrant.ordered)
+  (rim, rank) = (@course.rim, Rank(spot))
   step = spot.anchor + rim.offset(spot.anchor, pin.step)
   berth = Berth {
     room: fit.room,
@@ -163,9 +169,10 @@ fn Sizing.pinning(edit self, ring: Ring, entrant: Entrant, pin: Pin, fit: Fit) -
     high: step + max(pin.stand.give, 0),
     bearing: step + pin.stand.bearing,
     radius: rim.radius,
-    queue: entrant.own.queue(),
+    queue,
     id: pin.id,
-    rank: Rank { anchor: spot.anchor, detour: spot.detour },
+    rank,
+    lagged: rank,
   }
 
   @entering(ring, spot, berth, Spare { steps: fit.spare })
@@ -184,7 +191,7 @@ fn Sizing.with_target(
   claim if @count() == 0 { result is not none }
   claim if result is some(entry) { @can_take(entry) }
 
-  (style, anchor) = (@course.style, entrant.own.anchor)
+  (style, anchor) = (@course.style, entrant.spot.anchor)
   past: SizePast? = copy @previous.targets.get(entrant.id)
   way_out = WayOut { anchor, detour: 0 }
   var now = SizePast { shrunk_by: none, way_out, bearing: @bearing_toward(anchor, past) }
@@ -197,7 +204,7 @@ fn Sizing.with_target(
   if entry is none {
     limits = @openings.spot_near(anchor, style.max_slide, 0)
     berth = @berth_at(limits, entrant, style.room_for(none), now)
-    entry = @entering(ring, entrant.ordered, berth, spare)
+    entry = @entering(ring, entrant.spot, berth, spare)
   }
 
   if entry is none { now.shrunk_by = none }
@@ -215,22 +222,22 @@ fn Sizing.at_full_size(
   past: SizePast?,
   edit now: SizePast,
 ) -> Entry? {
-  proved require @can_try(ring, entrant), now.bearing.abs() <= 1 << 37
+  proved require @can_try(ring, entrant)
 
   claim if result is some(entry) { @can_take(entry) }
 
   stickiness = @course.style.stickiness
   var needed = spare
   if past is some(was) and @is_held_small(room, was) { needed.steps = stickiness }
-  found = dodge(@course, @openings, room, entrant.own.anchor, past?.way_out)
+  found = dodge(@course, @openings, room, entrant.spot.anchor, past?.way_out)
   now.way_out.detour = found?.spot.detour else 0
 
   // A marker shrinks instead of jumping to an end of a stretch that a step back would put out of
   // reach.
   if found is some(clear)
       and clear.leeway >= (if clear.has_turned { stickiness } else { needed.steps }) {
-    entry = @entering(ring, entrant.ordered, @berth_at(clear.spot, entrant, room, now), needed)
-    if entry is not none and not @is_passing(entrant.ordered, needed.steps) { return entry }
+    entry = @entering(ring, entrant.spot, @berth_at(clear.spot, entrant, room, now), needed)
+    if entry is not none and not @is_passing(entrant.spot, needed.steps) { return entry }
     now.shrunk_by = :crowded
   } else {
     now.shrunk_by = :blocked
@@ -270,23 +277,20 @@ fn Sizing.bearing_toward(self, anchor: Step, past: SizePast?) -> Step {
 }
 
 fn Sizing.berth_at(self, spot: Spot, entrant: Entrant, room: Extent, now: SizePast) -> Berth {
-  proved require spot.is_below(1 << 37), now.bearing.abs() <= 1 << 37
-  proved require @openings.allows(entrant.own), @openings.allows(entrant.ordered)
+  proved require spot.is_below(1 << 38), @openings.allows(entrant.spot)
 
-  // Its place in the order may be on the other side of step 0.
-  Entrant { own, ordered, .. } = entrant
-  laps = ordered.anchor + @course.rim.offset(ordered.anchor, own.anchor) - own.anchor
   Berth {
     room,
     is_shrunk: now.shrunk_by is not none,
-    wish: spot.anchor + laps,
-    low: spot.low + laps,
-    high: spot.high + laps,
-    bearing: (if spot.detour == 0 { now.bearing } else { spot.anchor }) + laps,
+    wish: spot.anchor,
+    low: spot.low,
+    high: spot.high,
+    bearing: if spot.detour == 0 { now.bearing } else { spot.anchor },
     radius: @course.rim.radius,
-    queue: own.queue(),
+    queue: entrant.spot.queue(),
     id: entrant.id,
-    rank: Rank { anchor: ordered.anchor, detour: ordered.detour },
+    rank: Rank(entrant.spot),
+    lagged: entrant.lagged,
     dodge: spot.detour,
   }
 }

@@ -34,8 +34,16 @@ test "if nothing moves, taking hold of a marker changes nothing" (seed: u32) {
 }
 
 test "holding costs no more important target its marker or its size" (seed: u32) {
+  compare_with_unheld(seed, each(false, true))
+}
+
+test "nor does it when two of those change places without merging" {
+  compare_with_unheld(3_091_724_118, true)
+}
+
+fn compare_with_unheld(seed: u32, has_sizes: Bool) {
   var rng = random.new(seed)
-  before = random_scene(edit rng, each(false, true))
+  before = random_scene(edit rng, has_sizes)
   previous = before.place()
   held = marker_led_by(previous, next_held(none, previous, edit rng))?.leader() else return
   scene = before.shaken(edit rng, 40.0)

@@ -155,17 +155,13 @@ fn Model.spot_of(self, target: Target, past: History?) -> Spot {
   Spot { aim, anchor, detour, low, high, lag: if lag.abs() > 9 { 0 } else { lag.clamp(-3, 3) } }
 }
 
-// Returns the spot with the anchor and detour that give its place in the order, and the steps that
-// have been added to its limits if that's in another lap.
-fn Model.lagged(self, spot: Spot) -> (Spot, Int) {
+// Returns the spot with the anchor and the detour that it would have, if its aim were `lag` steps
+// on.
+fn Model.lagged(self, spot: Spot) -> Spot {
+  if spot.lag == 0 { return spot }
   ahead = spot.lag - spot.detour
   walked = ahead.sign() * @walk(@scene.room_for(none), spot.anchor, ahead.sign(), ahead.abs())
-  anchor = (spot.anchor + walked).floor_mod(@lap())
-  laps = anchor - spot.anchor - walked
-  (
-    Spot { ..spot, anchor, detour: walked - ahead, low: spot.low + laps, high: spot.high + laps },
-    laps,
-  )
+  Spot { ..spot, anchor: spot.anchor + walked, detour: walked - ahead }
 }
 
 fn Model.separation(self, spot: Spot, group: Int) -> Int {
@@ -198,11 +194,10 @@ fn Model.has_passed(edit self, first: Group, second: Group) -> Bool {
 }
 
 fn Model.stands_before(edit self, other: Group, new: Group) -> Bool {
-  if other.spot.key() < new.spot.key() {
-    not @has_passed(other, new)
-  } else {
-    @has_passed(new, other)
-  }
+  // Markers that are more important than the held one are ordered as if it weren't.
+  lags = @pin?.id == new.members[0].id or @group_led_by(@pin?.id) is not none
+  keys = [other.spot, new.spot].map(spot => if lags { @lagged(spot).key() } else { spot.key() })
+  if keys[0] < keys[1] { not @has_passed(other, new) } else { @has_passed(new, other) }
 }
 
 // Returns a new group and its index in the order, if there's room for it there.
@@ -425,21 +420,20 @@ fn Model.is_past_all(self, stands: [Stand], steps: [Int], i: Int, way: Int) -> B
 fn Model.new_group(
   edit self,
   target: Target,
-  own: Spot,
+  spot: Spot,
   spare: Int,
   splits_in_queue: Bool,
   last: Attempt?,
 ) -> (Int, Group)? {
   (style, room) = (@scene.style, @scene.room_for(target.size))
   radius = pitch_of(@scene, @scene.larger_size()) / 2
-  (spot, laps) = @lagged(own)
   plain = Stand {
     room: @scene.room_for(none),
     radius,
-    wish: own.anchor + laps,
+    wish: spot.anchor,
     low: spot.low,
     high: spot.high,
-    queue: own.queue(),
+    queue: spot.queue(),
     splits_in_queue,
   }
 
@@ -447,20 +441,20 @@ fn Model.new_group(
   if room == plain.room { return @entering(group, spare) }
 
   needed = if last is some(was) and @must_wait(room, was) { style.stickiness } else { spare }
-  detour = @detour_for(room, own.anchor, last)
-  var attempt = Attempt { anchor: own.anchor, detour: detour else 0, outcome: :unshrunk }
+  detour = @detour_for(room, spot.anchor, last)
+  var attempt = Attempt { anchor: spot.anchor, detour: detour else 0, outcome: :unshrunk }
   @attempts[target.id] = attempt
 
   attempt.outcome = :blocked
-  has_turned = attempt.detour * @last_way_out(room, own.anchor, last) < 0
+  has_turned = attempt.detour * @last_way_out(room, spot.anchor, last) < 0
   ease = if has_turned { style.stickiness } else { needed }
 
   // It would pass a held marker where that stands in the order, and not where its target is.
   is_passing = @groups.any(other => {
-    @shorter_way(other.spot.anchor - other.spot.detour, own.aim + own.lag).abs() < min(needed, 6)
+    @shorter_way(other.spot.anchor - other.spot.detour, spot.aim).abs() < min(needed, 6)
   })
 
-  if detour is some(steps) and @is_in_easy_reach(room, own.anchor, steps, ease) {
+  if detour is some(steps) and @is_in_easy_reach(room, spot.anchor, steps, ease) {
     wish = plain.wish + steps
     (back, forth) = (@walk(room, wish, -1, style.max_slide), @walk(room, wish, 1, style.max_slide))
     stand = Stand { ..plain, room, wish, low: wish - back, high: wish + forth }
@@ -531,7 +525,8 @@ fn Model.can_all_fit(self, stands: [Stand]) -> Bool {
 // Pins a marker where it is. Its room is at the nearest step where the others could leave it that,
 // and it stays between the same two neighbors.
 fn Model.pin_for(self, at: Int) -> Pin {
-  Group { spot, members, stand, is_shrunk, .. } = @groups[at]
+  Group { members, stand, is_shrunk, .. } = @groups[at]
+  spot = @lagged(@groups[at].spot)
   step = @final_steps()[at]
   var stands = @groups.map(group => group.stand), give = 0
   loop {
@@ -543,11 +538,11 @@ fn Model.pin_for(self, at: Int) -> Pin {
   // A neighbor that went around an area to pass it counts from where it went.
   [before, after] = [-1, 1].map(way => {
     other = @group_at(at + way)
-    has_passed = other.dodge != 0 and (other.spot.key() < spot.key()) == (way > 0)
+    has_passed = other.dodge != 0 and (@lagged(other.spot).key() < spot.key()) == (way > 0)
     if has_passed and way * other.stand.wish > way * step {
       other.stand.wish
     } else {
-      other.spot.anchor
+      @lagged(other.spot).anchor
     }
   }) else panic("there are two ways")
 
@@ -570,14 +565,15 @@ fn Model.held_group(edit self, target: Target, own_spot: Spot, pin: Pin) -> (Int
   }
 
   others = @groups.flat_map(group => {
-    [0, 1].map(less => (@shorter_way(pin.step, group.spot.anchor), group.spot.detour - less))
+    spot = @lagged(group.spot)
+    [0, 1].map(less => (@shorter_way(pin.step, spot.anchor), spot.detour - less))
   })
 
   for (ahead, detour) in [kept] + ([(0, @lap())] + others).sorted_by(each => each.0.abs()) {
     anchor = (pin.step + @shorter_way(0, ahead).clamp(-back, forth)).floor_mod(@lap())
     wish = anchor + @shorter_way(anchor, pin.step)
     (low, high) = (wish + min(pin.give, 0), wish + max(pin.give, 0))
-    spot = Spot { ..own_spot, anchor, detour, low, high }
+    spot = Spot { ..own_spot, anchor, detour, low, high, lag: 0 }
     stand = Stand {
       room: if pin.is_shrunk { plain } else { own },
       radius: pitch / 2,
