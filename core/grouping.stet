@@ -238,9 +238,7 @@ fn seat(
   // Markers in a queue don't follow their targets, so a step back can't take the room that they
   // leave, as long as they can slide by that much. The host counts too, since it would be the
   // member's leader in the next frame.
-  if home is some(mate)
-      and style.max_slide >= 2
-      and (mate.queue == candidate.queue or host.queue == candidate.queue) {
+  if style.max_slide >= 2 and (home?.queue == candidate.queue or host.queue == candidate.queue) {
     spare.unless_in = candidate.queue
   }
 

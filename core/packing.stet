@@ -34,15 +34,21 @@ pub fn Packing.admitting(self, at: Int, berth: Berth, spare: Spare) -> Packing? 
     return Packing { convoy, earliest: [berth.low], latest: [berth.high] }
   }
 
-  // A marker that's turned down with half the stickiness may be tried with all of it in the next
-  // frame. Asking for both makes sure that it's turned down again, if nothing has moved.
-  half = @convoy.course.style.stickiness / 2
-  if spare.steps > 0 and not @has_spare(at, berth, spare) { return none }
-  if spare.steps > half > 0 and not @has_spare(at, berth, Spare { ..spare, steps: half }) {
-    return none
-  }
+  // Near a corner, a queue can lack room to spare that the marker itself has. Either will do.
+  is_steady = spare.steps == 0
+    or @is_steady(at, berth, spare)
+    or (spare.unless_in is not none and @is_steady(at, berth, Spare { steps: spare.steps }))
+  if is_steady { @adding(at, berth) } else { none }
+}
 
-  @adding(at, berth)
+// A marker that's turned down with half the stickiness may be tried with all of it in the next
+// frame. Asking for both makes sure that it's turned down again, if nothing has moved.
+fn Packing.is_steady(self, at: Int, berth: Berth, spare: Spare) -> Bool {
+  require 0 <= at <= @count()
+
+  half = Spare { ..spare, steps: @convoy.course.style.stickiness / 2 }
+  if not @has_spare(at, berth, spare) { return false }
+  not (spare.steps > half.steps > 0) or @has_spare(at, berth, half)
 }
 
 // Room to spare beside the marker isn't enough. If a neighbor moves by a pixel, the next one may no

@@ -198,13 +198,22 @@ fn Sizing.with_target(
 
   var entry: Entry? = none
   if @course.is_large(room) {
-    entry = @at_full_size(ring, entrant, room, spare, past, edit now)
+    // A queue only excuses a marker that's splitting off.
+    to_grow = if spare.steps == 0 { Spare {} } else { spare }
+    entry = @at_full_size(ring, entrant, room, to_grow, past, edit now)
   }
 
   if entry is none {
     limits = @openings.spot_near(anchor, style.max_slide, 0)
     berth = @berth_at(limits, entrant, style.room_for(none), now)
     entry = @entering(ring, entrant.spot, berth, spare)
+  }
+
+  // If a shrunk marker merged here, it might split off at its full size in the next frame.
+  was_shrunk = past?.shrunk_by is not none and @course.is_large(room)
+  if entry is none and was_shrunk and spare.unless_in is not none {
+    now.shrunk_by = none
+    entry = @at_full_size(ring, entrant, room, spare, past, edit now)
   }
 
   if entry is none { now.shrunk_by = none }

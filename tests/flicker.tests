@@ -36,6 +36,7 @@ fn drift_and_step_back(edit rng: random.Rng, count: Int, spread: F64, has_sizes:
     layout = scene.aimed_at(ways).place(layout)
     (after, shrunk_after) = (leaders_in(layout), shrunk_ids(layout))
     if after == before and shrunk_after == shrunk_before { continue }
+    expect scene.aimed_at(ways).place(layout).markers == layout.markers
 
     // The step back may cause some new change, and less important targets have to make way
     // for that (see NOTES.md). But the most important target to change has no such excuse.
@@ -79,6 +80,12 @@ test "a small step back doesn't undo any change, in a crowd with sizes" (seed: u
 test "a step back keeps a member that had to choose between two other groups" {
   var rng = random.new(4_242_234_283)
   drift_and_step_back(edit rng, 80, 2_400.0)
+}
+
+test "a member in a queue that's turned down isn't let in if nothing moves" {
+  (seed, count) = each((189_102, 6), (190_194, 6))
+  var rng = random.new(u32(seed))
+  drift_and_step_back(edit rng, count, 400.0, true)
 }
 
 // Seen from the middle, whether a target's marker is clockwise from the held one.

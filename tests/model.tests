@@ -215,7 +215,11 @@ fn Model.entering(edit self, new: Group, spare: Int) -> (Int, Group)? {
     at -= laps * count
   }
 
-  if @has_room_for(at, Stand { ..group.stand, spare }) { (at, group) } else { none }
+  // Being in a queue never asks more of a marker.
+  stand = Stand { ..group.stand, spare }
+  fits = @has_room_for(at, stand)
+    or (stand.splits_in_queue and @has_room_for(at, Stand { ..stand, splits_in_queue: false }))
+  if fits { (at, group) } else { none }
 }
 
 // Unrolls the loop, and packs in a lap of markers, the new one, and then the same lap again.
@@ -458,7 +462,12 @@ fn Model.new_group(
     wish = plain.wish + steps
     (back, forth) = (@walk(room, wish, -1, style.max_slide), @walk(room, wish, 1, style.max_slide))
     stand = Stand { ..plain, room, wish, low: wish - back, high: wish + forth }
-    full = @entering(Group { ..group, stand, is_shrunk: false, dodge: steps }, needed)
+    large = Group { ..group, stand, is_shrunk: false, dodge: steps }
+    unexcused = Group { ..large, stand: Stand { ..stand, splits_in_queue: false } }
+    var full = @entering(if spare > 0 { large } else { unexcused }, needed)
+
+    // One that would otherwise merge is treated as if it were splitting off.
+    if full is none and @entering(group, spare) is none { full = @entering(large, needed) }
     if not is_passing and full is not none { return full }
 
     attempt.outcome = :crowded
@@ -497,8 +506,7 @@ fn Model.choices_for(self, spot: Spot, mates: [Target]) -> (Int?, Int?) {
 
 // Whether a member takes the same end of a stretch as its leader, or as the one that it would join.
 fn Model.splits_in_queue(self, spot: Spot, mates: [Target], host: Int?) -> Bool {
-  mate = mates.first() else return false
-  home = @groups.find_where(group => group.members.has(mate))
+  home = @groups.find_where(group => mates.first() is some(mate) and group.members.has(mate))
   spot.detour != 0
     and @scene.style.max_slide >= 2
     and [home, host].any(each => each is some(at) and @groups[at].stand.queue == spot.queue())
