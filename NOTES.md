@@ -32,7 +32,7 @@ None.
 - A blocked area or stretch with no size blocks nothing.
 - When a group's leader is removed or comes into view, its most important remaining member takes over, and the others stick to that one. If the leader jumps far away instead, the others only stick to whichever of them is their nearest marker.
 - A member only splits off if its marker would have `stickiness` to spare on both sides (or half of it, as below). So where an opening, or the whole rim, is only just long enough for another marker, a group stays together.
-- The exception is a member that takes the same end of a blocked stretch as its leader, or as the leader that it would join. It needs no room to spare from the markers whose targets take that end, held or not, but the queue as a whole needs it from the rest, including a marker that faces it. This takes a `max_slide` of 2 or more, or a step back could undo the split.
+- The exception is a member that takes the same end of a blocked stretch as its leader, or as the leader that it would join. It needs no room to spare from the markers whose targets take that end, held or not, but the queue as a whole needs it from the rest, including a marker that faces it. So that a step back undoes nothing, this takes a `max_slide` of 2 or more, and a target that moves behind the stretch only counts once it's more than 2 pixels in.
 - A member is drawn to a leader from outside its old group, such as one that its own leader has just joined, by only half of `stickiness`. Whether it joins that one or gets its own marker, it takes a move of the other half to undo that.
 - A target's history ends when it's visible or left out for a frame.
 - Duplicate ids and positions that aren't finite are refused even for visible targets.
@@ -41,7 +41,7 @@ None.
 - A member that splits off needs the same room to spare for its own size as for the split. Otherwise it splits off shrunk.
 - To split off or grow back beside sized markers, a marker also has to fit, with half of `stickiness` to spare, if their targets came the other half closer and sent one of them around a corner. That only counts if they'd all still fit there.
 - A marker that a blocked area made shrink grows back as soon as the area leaves room for it. If it's the target that moves, it has to come `stickiness` inside the marker's reach, and have that much to spare from neighbors.
-- Going around an area only takes a marker past another if their rooms don't collide where each would stand alone. They then keep that order, and give way in it, until those places cross.
+- Going around an area only takes a marker past another if their rooms don't collide where each would stand alone. They then keep that order, and give way in it, until those places cross. One that's splitting off or growing back waits until it's 3 pixels clear.
 - A sized marker sticks to its end of an area that only blocks it, too. If that end goes out of reach, it shrinks unless the other is `stickiness` inside its reach.
 - Where two markers are too large to pass on opposite sides, they keep the order of their targets, and swap a few pixels after those cross. They won't take the other order to find room, and less important markers can't push either past the point where they'd meet, or around to the far side.
 - A marker doesn't grow back within 6 pixels of changing places with another.

@@ -13,9 +13,13 @@ import ./sizing { SizeMemory, Sizing }
 import ./style { Style }
 import ./target { Target, is_ranked }
 
+// A move of this many steps along the rim mustn't undo a merge or a split.
+const step_back = 2
+
 // What the next frame needs to know about a target: its leader's id, the point that it was
-// projected from, its spot's detour, and the aim that gave its place in the order.
-pub data Past { leader: Int, point: Point, detour: Int, lagging_aim: Offset }
+// projected from, the sign of its spot's detour, whether it counted as queued, and the aim that
+// gave its place in the order.
+pub data Past { leader: Int, point: Point, way_out: i8, is_queued: Bool, lagging_aim: Offset }
 
 // The members of the marker at ring.spots[i] are members[i]. The memory's keys are targets' ids.
 // There's only a sizing if some target has a size, or is held.
@@ -106,12 +110,15 @@ pub fn gather(
       0
     }
 
+    // A target that goes behind a stretch only counts as queued once a step back can't be the
+    // cause.
+    is_entering = past?.is_queued == false and spot.detour.abs() <= step_back
     var candidate = Leader {
       id: target.id,
       aim,
       lag,
       spot,
-      queue: spot.queue(),
+      queue: if is_entering { none } else { spot.queue() },
       old_group: past?.leader,
     }
 
@@ -139,7 +146,8 @@ pub fn gather(
     memory[target.id] = Past {
       leader: leader.id,
       point,
-      detour: spot.detour,
+      way_out: i8(spot.detour.sign()),
+      is_queued: candidate.queue is not none,
       lagging_aim: aim + lag,
     }
 
@@ -161,11 +169,11 @@ pub fn trail(point: Point, target: Point) -> Point {
 
 // A target favors the way out that it took last time, while it's behind the same blocked stretch.
 fn lean_of(past: Past, aim: Int, openings: Openings, style: Style) -> Offset {
-  if past.detour == 0 { return 0 }
+  if past.way_out == 0 { return 0 }
   if not openings.are_in_one_stretch(openings.rim.project(past.point), aim) { return 0 }
 
   // Moving a step changes both ways out of a stretch, so the difference changes by two.
-  2 * style.stickiness * past.detour.sign()
+  2 * style.stickiness * Int(past.way_out)
 }
 
 // A target that has a marker, or may get one. Its aim is the step that it was projected to.
@@ -238,7 +246,8 @@ fn seat(
   // Markers in a queue don't follow their targets, so a step back can't take the room that they
   // leave, as long as they can slide by that much. The host counts too, since it would be the
   // member's leader in the next frame.
-  if style.max_slide >= 2 and (home?.queue == candidate.queue or host.queue == candidate.queue) {
+  if style.max_slide >= step_back
+      and (home?.queue == candidate.queue or host.queue == candidate.queue) {
     spare.unless_in = candidate.queue
   }
 

@@ -6,6 +6,7 @@
 
 import ./convoy { Berth, Convoy }
 import ./course { Course }
+import ./geometry { Length }
 import ./rim { Step, Way }
 
 // One marker is clockwise from another, though it ranks first. Each goes by its leader's id and
@@ -14,17 +15,25 @@ pub data Pass { ahead: (Int, Bool), behind: (Int, Bool) }
 
 // Takes the index that a new marker would have by its rank, and returns how many others it passes
 // from there. It's negative for counterclockwise. `before` has the previous frame's passes.
+//
+// Returns none if it would start to pass one with less than `margin` to spare. A step back mustn't
+// let in a marker that has just been turned down in the other order.
 pub fn count_passed(
   convoy: Convoy,
   start: Int,
   berth: Berth,
   is_lagging: Bool,
+  margin: Length,
   before: Set<Pass>,
   edit now: Set<Pass>,
-) -> Int {
+) -> Int? {
   require 0 <= start <= convoy.berths.size
 
-  claim result.abs() <= convoy.berths.size
+  claim if result is some(passed) {
+    passed.abs() <= convoy.berths.size
+  } else {
+    convoy.berths.size > 0
+  }
 
   (course, count, lap) = (convoy.course, convoy.berths.size, convoy.course.rim.length())
   for way in Way.all {
@@ -49,9 +58,9 @@ pub fn count_passed(
       }
 
       is_behind = if theirs.is_before(own, -laps) {
-        not passes(course, other, berth, -laps, before, edit now)
+        not try passes(course, other, berth, -laps, margin, before, edit now)
       } else {
-        passes(course, berth, other, laps, before, edit now)
+        try passes(course, berth, other, laps, margin, before, edit now)
       }
 
       if is_behind != (way is :clockwise) { break }
@@ -72,15 +81,20 @@ fn passes(
   first: Berth,
   second: Berth,
   laps: Step,
+  margin: Length,
   before: Set<Pass>,
   edit now: Set<Pass>,
-) -> Bool {
+) -> Bool? {
   wish = first.wish - laps
   if wish <= second.wish or (first.dodge <= 0 and second.dodge >= 0) { return false }
 
   pass = Pass { ahead: (first.id, first.is_shrunk), behind: (second.id, second.is_shrunk) }
-  is_clear = wish >= course.step_past(second.wish, second.room, first.room, 0, :clockwise)
-  if not (is_clear or before.has(pass)) { return false }
+  if not before.has(pass) {
+    clearance = wish - course.step_past(second.wish, second.room, first.room, 0, :clockwise)
+    if clearance < 0 { return false }
+    if clearance < margin { return none }
+  }
+
   now.add(pass)
   true
 }

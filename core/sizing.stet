@@ -115,9 +115,16 @@ fn Sizing.entering(edit self, ring: Ring, spot: Spot, berth: Berth, spare: Spare
   claim if @count() == 0 { result is not none }
   claim if result is some(entry) { @can_take(entry) }
 
-  start = ring.index_of(spot)
-  passed =
-    count_passed(@packing.convoy, start, berth, @is_lagging, @previous.passes, edit @memory.passes)
+  (start, margin) = (ring.index_of(spot), min(spare.steps, bearing_lag))
+  passed = try count_passed(
+    @packing.convoy,
+    start,
+    berth,
+    @is_lagging,
+    margin,
+    @previous.passes,
+    edit @memory.passes,
+  )
   if passed == 0 {
     return Entry { packing: try @packing.admitting(start, berth, spare), at: start, spot }
   }

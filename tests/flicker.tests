@@ -29,7 +29,7 @@ fn drift_and_step_back(edit rng: random.Rng, count: Int, spread: F64, has_sizes:
   var ways = scene.targets.map(_ => start + spread * rng.float())
   var layout = scene.aimed_at(ways).place()
 
-  for _ in 0..30 {
+  for _ in 0..40 {
     last_frame = scene.aimed_at(ways)
     (before, shrunk_before) = (leaders_in(layout), shrunk_ids(layout))
     for id, speed in speeds { ways[id] += speed }
@@ -86,6 +86,11 @@ test "a member in a queue that's turned down isn't let in if nothing moves" {
   (seed, count) = each((189_102, 6), (190_194, 6))
   var rng = random.new(u32(seed))
   drift_and_step_back(edit rng, count, 400.0, true)
+}
+
+test "a step back behind a stretch doesn't undo a merge" {
+  var rng = random.new(126_625)
+  drift_and_step_back(edit rng, 4, 400.0, true)
 }
 
 // Seen from the middle, whether a target's marker is clockwise from the held one.

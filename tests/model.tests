@@ -7,7 +7,15 @@ import ./helpers { Box, Scene, box_around, box_of, next_held, random_scene }
 
 // Where a target is projected, the open step that it goes to, and how far it may slide from there.
 // It comes in the order as if its aim were `lag` steps on.
-data Spot { aim: Int, anchor: Int, detour: Int, low: Int, high: Int, lag: Int = 0 }
+data Spot {
+  aim: Int,
+  anchor: Int,
+  detour: Int,
+  low: Int,
+  high: Int,
+  lag: Int = 0,
+  is_queued: Bool = false,
+}
 
 // `dodge` is how far a large marker went to clear an area. If it came past others as it got in,
 // then later ones start looking for their places as if it had the `key` of the last of those.
@@ -50,7 +58,7 @@ fn Spot.queue(self) -> Queue? {
 
 fn Stand.excuses(self, other: Stand) -> Bool { @splits_in_queue and other.queue == @queue }
 
-data History { leader: Int, detour: Int, stand_in: Target, lagging_aim: Int }
+data History { leader: Int, detour: Int, stand_in: Target, lagging_aim: Int, is_queued: Bool }
 
 // How a large marker fared: where a plain one would have stood, and how far it went from there.
 type Outcome = unshrunk | blocked | crowded
@@ -152,7 +160,18 @@ fn Model.spot_of(self, target: Target, past: History?) -> Spot {
 
   // While a marker is pinned, the order lags by up to three steps, unless the target has jumped.
   lag = if @pin is not none and past is some(was) { @shorter_way(aim, was.lagging_aim) } else { 0 }
-  Spot { aim, anchor, detour, low, high, lag: if lag.abs() > 9 { 0 } else { lag.clamp(-3, 3) } }
+
+  // A target that goes behind a stretch has to be more than two steps in, to count as queued.
+  is_queued = detour.abs() > if past?.is_queued == false { 2 } else { 0 }
+  Spot {
+    aim,
+    anchor,
+    detour,
+    low,
+    high,
+    is_queued,
+    lag: if lag.abs() > 9 { 0 } else { lag.clamp(-3, 3) },
+  }
 }
 
 // Returns the spot with the anchor and the detour that it would have, if its aim were `lag` steps
@@ -182,30 +201,42 @@ fn Model.group_at(self, at: Int) -> Group {
 }
 
 // Whether a marker stands past one whose key comes later. Going around an area has to have taken it
-// clear of the other, now or in the frames since they last changed places.
-fn Model.has_passed(edit self, first: Group, second: Group) -> Bool {
+// clear of the other, now or in the frames since they last changed places. Returns none if it has
+// only just got clear, by less than `margin`.
+fn Model.has_passed(edit self, first: Group, second: Group, margin: Int) -> Bool? {
   if first.stand.wish <= second.stand.wish or max(first.dodge, -second.dodge) <= 0 { return false }
 
   pair = ((first.members[0].id, first.is_shrunk), (second.members[0].id, second.is_shrunk))
   rooms = [Stand { ..second.stand, radius: 0 }, Stand { ..first.stand, radius: 0 }]
-  is_past = @last_passes.has(pair) or @is_ahead(rooms, [second.stand.wish, first.stand.wish], 0, 1)
-  if is_past { @passes.add(pair) }
-  is_past
+  if not @last_passes.has(pair) {
+    if not @is_ahead(rooms, [second.stand.wish, first.stand.wish], 0, 1) { return false }
+    if not @is_ahead(rooms, [second.stand.wish, first.stand.wish - margin], 0, 1) { return none }
+  }
+
+  @passes.add(pair)
+  true
 }
 
-fn Model.stands_before(edit self, other: Group, new: Group) -> Bool {
+fn Model.stands_before(edit self, other: Group, new: Group, margin: Int) -> Bool? {
   // Markers that are more important than the held one are ordered as if it weren't.
   lags = @pin?.id == new.members[0].id or @group_led_by(@pin?.id) is not none
   keys = [other.spot, new.spot].map(spot => if lags { @lagged(spot).key() } else { spot.key() })
-  if keys[0] < keys[1] { not @has_passed(other, new) } else { @has_passed(new, other) }
+  if keys[0] < keys[1] {
+    not try @has_passed(other, new, margin)
+  } else {
+    @has_passed(new, other, margin)
+  }
 }
 
 // Returns a new group and its index in the order, if there's room for it there.
 fn Model.entering(edit self, new: Group, spare: Int) -> (Int, Group)? {
   (count, start) = (@groups.size, @groups.count(group => group.key < new.spot.key()))
   var at = start
-  while at < start + count and @stands_before(@group_at(at), new) { at += 1 }
-  while start - count < at <= start and not @stands_before(@group_at(at - 1), new) { at -= 1 }
+  while at < start + count and try @stands_before(@group_at(at), new, min(spare, 3)) { at += 1 }
+  while start - count < at <= start
+      and not try @stands_before(@group_at(at - 1), new, min(spare, 3)) {
+    at -= 1
+  }
 
   var group = Group { ..new, key: new.spot.key() }
   if at != start {
@@ -507,9 +538,13 @@ fn Model.choices_for(self, spot: Spot, mates: [Target]) -> (Int?, Int?) {
 // Whether a member takes the same end of a stretch as its leader, or as the one that it would join.
 fn Model.splits_in_queue(self, spot: Spot, mates: [Target], host: Int?) -> Bool {
   home = @groups.find_where(group => mates.first() is some(mate) and group.members.has(mate))
-  spot.detour != 0
+  spot.is_queued
     and @scene.style.max_slide >= 2
-    and [home, host].any(each => each is some(at) and @groups[at].stand.queue == spot.queue())
+    and [home, host].any(
+      each => each is some(at)
+        and @groups[at].spot.is_queued
+        and @groups[at].stand.queue == spot.queue()
+    )
 }
 
 // A target is projected by way of a stand-in, which only moves when it's more than a pixel behind.
@@ -675,6 +710,7 @@ fn Model.place(edit self, targets: [Target]) {
       detour: spot.detour,
       stand_in,
       lagging_aim: spot.aim + spot.lag,
+      is_queued: spot.is_queued,
     }
 
     placed.push(target)
