@@ -37,13 +37,14 @@ pub fn center_to_grow(
   var xs = own_zones.map(zone => zone.left) + own_zones.map(zone => zone.right)
   xs.push(from.x.clamp(allowed.left, allowed.right))
 
+  upward = own_zones.sorted_by(zone => -zone.bottom)
+  downward = own_zones.sorted_by(zone => zone.top)
   var centers = List<Pixel>()
   for x in xs {
     invariant every center in centers { allowed.is_near(center, 0) }
 
     if not (allowed.left <= x <= allowed.right) { continue }
-    in_column = own_zones.filter(zone => zone.left < x < zone.right)
-    for y in ways_out(in_column, from.y.clamp(allowed.top, allowed.bottom)) {
+    for y in ways_out(upward, downward, x, from.y.clamp(allowed.top, allowed.bottom)) {
       if allowed.top <= y <= allowed.bottom { centers.push(Pixel { x, y }) }
     }
   }
@@ -55,15 +56,16 @@ pub fn center_to_grow(
 // How far a marker can move on one axis, and still cover its old place.
 fn leeway(had: MarkerSize, size: MarkerSize) -> Length { max(size - had, 0).ceil_div(2) }
 
-// Going up from `y`, and going down, returns the first height that's outside all of the zones.
-fn ways_out(zones: [Bounds], y: Offset) -> [Offset; 2] {
+// Going up from a pixel, and going down, returns the first height that's outside all of the zones.
+// Each list has them in the order that they're met.
+fn ways_out(upward: [Bounds], downward: [Bounds], x: Offset, y: Offset) -> [Offset; 2] {
   var above = y, below = y
-  for zone in zones.sorted_by(each => -each.bottom) {
-    if zone.top < above < zone.bottom { above = zone.top }
+  for zone in upward {
+    if zone.left < x < zone.right and zone.top < above < zone.bottom { above = zone.top }
   }
 
-  for zone in zones.sorted_by(each => each.top) {
-    if zone.top < below < zone.bottom { below = zone.bottom }
+  for zone in downward {
+    if zone.left < x < zone.right and zone.top < below < zone.bottom { below = zone.bottom }
   }
 
   [above, below]

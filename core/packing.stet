@@ -36,8 +36,13 @@ pub fn Packing.admitting(self, at: Int, berth: Berth, spare: Spare) -> Packing? 
 
   // Near a corner, a queue can lack room to spare that the marker itself has. Either will do.
   is_steady = spare.steps == 0
-    or @is_steady(at, berth, spare)
-    or (spare.unless_in is not none and @is_steady(at, berth, Spare { steps: spare.steps }))
+    or if spare.unless_in is none {
+      @is_steady(at, berth, spare)
+    } else {
+      @gap_for(at, Berth { ..berth, spare }) is not none
+        and [spare, Spare { steps: spare.steps }].any(each => @is_steady(at, berth, each))
+    }
+
   if is_steady { @adding(at, berth) } else { none }
 }
 
@@ -82,17 +87,23 @@ fn Packing.closed_in(self, spare: Spare, way: Way) -> List<Step>? {
   @convoy.pushed_up_to(starts, try @convoy.pushed(ends, way.reversed()), way)
 }
 
+// The steps that a new marker's neighbors could leave it. This is the quick way to turn most down.
+fn Packing.gap_for(self, at: Int, berth: Berth) -> (Step, Step)? {
+  require 0 <= at <= @count()
+
+  low = try @convoy.cleared(berth, berth.low, @earliest, at - 1, :clockwise)
+  if low > berth.high { return none }
+  high = try @convoy.cleared(berth, berth.high, @latest, at, :counterclockwise)
+  if low > high { none } else { (low, high) }
+}
+
 fn Packing.adding(self, at: Int, berth: Berth) -> Packing? {
   require 0 <= at <= @count()
 
   claim if result is some(packing) { packing.count() == @count() + 1 }
 
-  // This is the quick way to turn most markers down.
-  var low = try @convoy.cleared(berth, berth.low, @earliest, at - 1, :clockwise)
-  if low > berth.high { return none }
-
-  var high = try @convoy.cleared(berth, berth.high, @latest, at, :counterclockwise)
-  if low <= high and berth.spare.unless_in is not none {
+  var (low, high) = try @gap_for(at, berth)
+  if berth.spare.unless_in is not none {
     low = try @cleared_in_queue(berth, low, @earliest, at - 1, :clockwise)
     high = try @cleared_in_queue(berth, high, @latest, at, :counterclockwise)
   }
