@@ -48,8 +48,8 @@ None.
 - A held marker doesn't shrink to make way for a more important one. It's let go instead. One that was already shrunk grows if its size fits around the same center, with `stickiness` to spare.
 - A held marker shrinks in place if an area comes to block only its larger size. It only moves in the frame in which it asks for more room.
 - Plain squares that had closed up around a marker needn't leave it any more room once it's held. If one of them, or the held one, then becomes a group and there's no room for that, less important ones merge, or else it's let go.
-- A neighbor takes the side of a held marker that its own place is on, except that those that had been pushed past it keep their side, and nobody goes between it and a blocked area that's too close. A more important neighbor takes the other side if it has to, but a less important one shrinks or merges.
-- A neighbor only changes sides once its place is more than 3 pixels along the rim past that point, unless its target has jumped there. So a less important one may shrink or merge first. A step back only sends one back if it's more important and no longer fits where it is.
+- A neighbor takes the side of a held marker that its own place is on, except that one that had been pushed past it changes sides at the place that it had then, and nobody goes between it and a blocked area that's too close. A more important neighbor takes the other side if it has to, but a less important one shrinks or merges.
+- A neighbor only changes sides once its place is more than 3 pixels along the rim past where it would, unless its target has jumped there. So a less important one may shrink or merge first. A step back only sends one back if it's more important and no longer fits where it is.
 - A held marker that stands inward of the rim keeps the room between it and the rim too.
 
 ## Limits
@@ -58,4 +58,15 @@ None.
   - Two markers are too large to pass on opposite sides, and one is pushed around a corner.
   - `merge_distance` is under 6, so two markers change places without merging.
   - `max_slide` is in the hundreds or more, and the rim is full. All the markers may then turn far around the rim to fit one more, and jump when that changes.
+  - A third marker joins or leaves a queue in the same frame as a member merges there.
   - About once in a million, a single marker is among blocked areas. It seems to be a target that crosses into another opening.
+- While a marker is held, a step back of two pixels along the rim undoes some change in about 1 in 40,000 random scenes, with sizes or without.
+- Among three or more exact fits, a marker that's between two steps goes to another opening if a second marker appears, and may shrink there.
+- A sized marker that collides with nothing can be moved by tens of pixels, if two near it collide.
+- Near a corner, a sized marker beside another can leap some 40 pixels back and forth on a tremble of 3.
+- A less important neighbor that had been pushed past a held marker can merge into it after moving 4 pixels toward it along the rim, although it still fits.
+- A less important target can take a held marker from under the pointer, if joining it would leave a more important neighbor no room.
+- A target that a held marker crowds out joins the leader that's projected nearest, which may be on another side.
+- Near a corner, a held marker can be let go although its room stays free, since places there are kept farther apart.
+- When the hold passes from one marker to its neighbor, the first goes back to where it belongs, and if it's the more important it can take the second's place under the pointer.
+- A thousand tiny markers of mixed sizes take about a second a frame, and several with one held.

@@ -1,5 +1,5 @@
 # offscreen
-A Stet package that places markers around a viewport's rim for the things that lie outside it, on a map, a shared canvas or a game. Markers slide around corners and reserved areas, merge when they crowd together, and don't flicker as the view moves. It works out where they go, and you draw them.
+A Stet package that places markers around a viewport's rim for the things that lie outside it, on a map, a shared canvas or a game. Markers slide around corners and reserved areas, merge when they crowd together, and resist flickering as the view moves. It works out where they go, and you draw them.
 
 Add it with `stet add PATH_TO_THIS_FOLDER ui/offscreen`, and call `place` once for each frame:
 
@@ -76,13 +76,13 @@ A target may give its marker's width and height, in whole pixels from 1 up, and 
 
 - **Alone,** a marker has exactly that size. A group has its leader's size, raised to `group_size` each way. A leader that gives no size has the plain square.
 - **It stands** where a plain marker would, moved inward by the fewest pixels that keep its margin. That place on the rim is what counts for merging, sliding and the clockwise order.
-- **Its room** is its size, and at least the style's larger size each way. So a label takes 120 pixels along the top, and 36 down a side. Markers whose rooms collide give way equally, within `max_slide`, even around a corner or from opposite sides.
+- **Its room** is its size, and at least the style's larger size each way. So a label takes 120 pixels along the top, and 36 down a side. Markers whose rooms collide give way equally, within `max_slide`, even around a corner or from opposite sides. That can also move one nearby that collides with neither.
 - **To clear a blocked area,** it may go up to half its longer side farther along the rim than a plain marker, in the same opening. That can take it past markers that it doesn't touch, and they're then listed as they stand.
-- **If it doesn't fit,** it shrinks to the plain square, and only merges if that doesn't fit either. It never loses its size to a less important target, and sizes never cause `no_room`. If neighbors made it shrink, it grows back once it has `stickiness` to spare from them.
+- **If it doesn't fit,** it shrinks to the plain square, and only merges if that doesn't fit either. It never gives up its size to make room for a less important target, and sizes never cause `no_room`. If neighbors made it shrink, it grows back once it has `stickiness` to spare from them. It needs more if one of them is about to be pushed around a corner toward it.
 
 **Near a corner,** any two markers' places are kept up to twice the larger size and gap apart along the rim, which is 80 pixels with the default style. Sizes add no spare room to that, beyond rounding to every second pixel. But a large marker waits in the corner while its place goes around, for 42 pixels along the top in a label's case, and that counts toward `max_slide`.
 
-A frame with sizes takes longer: about 0.1 ms for 20 labels at 1280 by 720, and on a 4K screen 2 ms for 100, 10 ms for 1,000 and 80 ms for 100,000. Avoid a `max_slide` of thousands if there are enough targets to fill the whole rim, since 1,000 labels then take 200 ms.
+A frame with sizes takes longer: about 0.1 ms for 20 labels at 1280 by 720, and on a 4K screen 2 ms for 100, 10 ms for 1,000 and 80 ms for 100,000. Avoid a `max_slide` of thousands if there are enough targets to fill the whole rim, since 1,000 labels then take 200 ms. A thousand tiny markers of mixed sizes take about a second, and several with one held.
 
 ## Holding a marker
 To keep a marker from sliding out from under the pointer, pass its leader's id as `held` for as long as the pointer is over it:
@@ -110,8 +110,8 @@ fn main() {
 ```
 
 - **It keeps its center** if the target led a marker in `previous` and still leads one, however far the target moves. The arrow and the distance go on following the target. In the first frame that doesn't name it, the marker goes straight to where it belongs. Any other id, such as a mere member's, holds nothing.
-- **Its neighbors do all of the giving way,** within `max_slide`, whatever their priorities. Less important ones that then don't fit shrink or merge.
-- **Importance still wins.** If more important markers can't give way enough, the frame is placed as if nothing were held, and the marker is then held at its new center. The same goes if a plain marker's room there is blocked, or crosses the margin.
+- **Its neighbors do all of the giving way,** within `max_slide`, whatever their priorities. Less important ones that then don't fit on their side of it shrink or merge. One whose target crosses it keeps its side for 3 more pixels along the rim.
+- **Importance still wins.** If more important markers can't give way enough, the frame is placed as if nothing were held, and the marker is then held at its new center. The same goes if a plain marker's room there is blocked, or crosses the margin. [NOTES.md](NOTES.md#limits) has a few cases where it's let go although there seems to be room.
 - **Merging goes by where targets are projected,** so a held target keeps its group, and can still join a more important one.
 - **If it asks for more room,** and the margin or something blocked is in the way, it moves by the fewest pixels (across plus down) that make it fit, and is then held there. On each axis it moves by at most half of what its room grew, rounded up, so it still covers its old place. If no such center fits, or more important markers can't give way enough, it shrinks in place. One that's already shrunk doesn't move.
 - **If it gets smaller,** it keeps its center, so it may stand inward of the rim.
@@ -133,7 +133,7 @@ Whenever it returns a layout:
 - Members are in order of priority, and a tie goes to the lower id.
 - The angle is the `atan2` from the marker's final center to its leader, and the distance is the `hypot` from the viewport's nearest point to that leader. The proofs stop at those formulas, and say nothing about their rounding.
 
-No proof says that a marker is on its leader's side of the screen, that targets that are far apart get separate markers, or that a marker only slides or shrinks when it has to. Those are only tested, and [REVIEWS.md](REVIEWS.md) has cases where the last two fail.
+No proof says that a marker is on its leader's side of the screen, that targets that are far apart get separate markers, or that a marker only slides or shrinks when it has to. Those are only tested, and [NOTES.md](NOTES.md#limits) has cases where the last two fail.
 
 The gaps between markers rest on [a check that's made on every call](#whats-checked-on-every-call). In a frame with sizes or a held marker, so do the gaps from what's blocked, the margin and the order.
 
@@ -145,12 +145,14 @@ Three rules about merging are proved only of the step that decides whether a tar
 ## What's only tested
 - Where a target is projected, which end of a blocked stretch it takes, when there's room for another marker, how far markers slide, and so which groups come out. Whole layouts are compared with [a plain model](tests/model.tests), on random scenes over several frames.
 - When a marker shrinks or grows back, how it clears a blocked area, and how sized markers give way. The model covers those too, except for markers that are too large to pass on opposite sides. Those have examples, and are in the random scenes for the next three points.
-- That no target loses its marker or its size to a less important one, and that markers whose rooms don't collide keep their sizes and places.
+- That no target loses its marker or its size to a less important one, and that if no two markers' rooms collide, they all keep the sizes and places that they'd have alone, even where one goes around an area and past another.
+- That members split off behind a blocked stretch, and beside labels in a corner, once there's room. And that among exact fits near corners, the one marker takes the nearest.
 - When a marker is held and when it's let go, and how its neighbors give way. The model covers those while the sizes, the viewport and what's blocked stay the same. As those change, examples and random scenes test that the most important marker stays wherever it may.
 - That taking hold of a marker changes nothing if nothing moves, that it stays while only its own target moves and no group changes, and that it costs no more important target its marker or its size.
-- That placing the same frame again changes nothing, that groups and sizes settle while their targets tremble, and that the order of the input doesn't matter.
+- That a step back of up to two pixels along the rim sends no neighbor back to the other side of a held marker, unless it's a more important one that no longer fits.
+- That placing the same frame again changes nothing, that groups and sizes settle while their targets tremble by under a pixel, and that the order of the input doesn't matter.
 - That a step back of up to two pixels on the screen changes no group or size and moves no marker, in any viewport and with any style, held or not, unless a target crosses the edge.
-- That a longer step back doesn't undo a merge, a split, a shrinking or a growing if it's within two pixels along the rim, with a `stickiness` of 12 or more. With sizes, that takes markers that can pass on opposite sides, a `merge_distance` of 6 or more and a `max_slide` up to 100. And if that step causes some new change, less important targets may have to change back to make way. [NOTES.md](NOTES.md) says what else can still flicker.
+- That a longer step back doesn't undo a merge, a split, a shrinking or a growing if it's within two pixels along the rim, with nothing held and a `stickiness` of 12 or more. With sizes, that takes markers that can pass on opposite sides, a `merge_distance` of 6 or more and a `max_slide` up to 100. And if that step causes some new change, less important targets may have to change back to make way. [NOTES.md](NOTES.md) says what else can still flicker.
 
 ## What's checked on every call
 A marker is only added after checking that all of them can still be spaced, and the proof that they don't overlap rests on that check. That it never turns down a marker that would fit is only tested.
