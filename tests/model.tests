@@ -250,6 +250,7 @@ fn Model.entering(edit self, new: Group, spare: Int) -> (Int, Group)? {
   stand = Stand { ..group.stand, spare }
   fits = @has_room_for(at, stand)
     or (stand.splits_in_queue and @has_room_for(at, Stand { ..stand, splits_in_queue: false }))
+  group.stand.splits_in_queue = false
   if fits { (at, group) } else { none }
 }
 
@@ -816,6 +817,10 @@ test "a marker gets into a full rim, if turning the others makes room at a corne
 
 test "a marker needs no room to spare from one that a larger neighbor holds off" {
   expect_sizes_as_modeled(208_199_060)
+}
+
+test "a marker that has got into a queue excuses no later one" {
+  expect_sizes_as_modeled(4_264_423_267)
 }
 
 test "a held marker and its neighbors are placed as the model says" (seed: u32) {
