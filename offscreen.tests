@@ -1,7 +1,5 @@
 import math { pi }
-
-// With the default style, markers' centers run from 26 to 774 across, and from 26 to 574 down.
-const screen = Rect { width: 800, height: 600 }
+import ./tests/examples { at, play, rigid, screen, top_toolbar, two_exact_fits }
 
 fn Layout.centers(self) -> List<(Int, Int)> { @markers.map(m => (m.center.x, m.center.y)) }
 
@@ -10,6 +8,12 @@ fn Layout.ids(self) -> List<List<Int>> { @markers.map(m => m.members.map(member 
 // Returns a target above the screen that's projected onto the top of the rim at x.
 fn above(id: Int, x: Int, priority: Int = 0) -> Target {
   Target { id, x: F64(2 * x - 400), y: -248.0, priority }
+}
+
+// Returns targets that are projected onto the top of the rim at each x, with ids from 1 up. They're
+// so far out that a pixel of their own movement doesn't show on the rim.
+fn far_above(xs: List<Int>) -> List<Target> {
+  List.filled_by(xs.size, i => Target { id: i + 1, x: F64(400 + 20 * (xs[i] - 400)), y: -5_180.0 })
 }
 
 test "a target gets a marker on its side, with an arrow and a distance" {
@@ -83,11 +87,8 @@ test "a viewport that's too small is only a problem if a marker is needed" {
   expect place([], Rect { width: 0, height: 0 }).ids() == []
 }
 
-// Markers' centers have to stay out of 278 < x < 522.
-const toolbar = Blocked.area(Rect { x: 300, y: 0, width: 200, height: 40 })
-
 test "a marker slides to the nearer end of a blocked area, and points back at its target" {
-  blocked = each(toolbar, Blocked.stretch(Stretch { side: :top, start: 300, length: 200 }))
+  blocked = each(top_toolbar, Blocked.stretch(Stretch { side: :top, start: 300, length: 200 }))
   expect place([above(1, 390)], screen, blocked: [blocked]).centers() == [(278, 26)]
 
   layout = place([above(1, 461)], screen, blocked: [blocked])
@@ -133,15 +134,7 @@ test "if only one marker fits, it holds every target" {
 }
 
 test "of two exact fits near corners, the one marker takes the nearer" {
-  // There's room at x = 26, which is a step of the rim, and at x = 735, which is between two.
-  areas = [
-    Rect { ..screen, width: 4 },
-    Rect { ..screen, x: 48, width: 665 },
-    Rect { ..screen, x: 757, width: 43 },
-    Rect { ..screen, y: 48, height: 552 },
-  ]
-
-  blocked = areas.map(area => Blocked.area(area))
+  blocked = two_exact_fits
   (right, left) = (Target { id: 1, x: 1_300.0, y: -300.0 }, Target { id: 1, x: -500.0, y: -300.0 })
   first = place([right], screen, blocked: blocked)
   expect first.centers() == [(735, 26)]
@@ -149,7 +142,7 @@ test "of two exact fits near corners, the one marker takes the nearer" {
   expect place([left], screen, Style {}, blocked, first, 1).centers() == [(735, 26)]
 
   // It sticks to its opening, as it does to either end of any blocked stretch.
-  layouts = play([390, 392, 402, 403, 390, 378].map(x => [x]), blocked: blocked)
+  layouts = play([390, 392, 402, 403, 390, 378].map(x => far_above([x])), blocked: blocked)
   expect layouts.map(layout => layout.markers[0].center.x) == [26, 26, 26, 735, 735, 26]
 }
 
@@ -157,29 +150,14 @@ test "a rim that's all blocked has no room" {
   expect place([above(1, 400)], screen, blocked: [:area(screen)]) fails :no_room
 }
 
-// Like `above`, but so far out that a pixel of its own movement doesn't show on the rim.
-fn far_above(id: Int, x: Int) -> Target { Target { id, x: F64(400 + 20 * (x - 400)), y: -5_180.0 } }
-
-// Each frame has the x of every target above the screen, from id 1 up. Returns each frame's layout.
-fn play(frames: List<List<Int>>, style: Style = Style {}, blocked: [Blocked] = []) -> List<Layout> {
-  var layouts = List<Layout>(), previous = Layout.empty()
-  for xs in frames {
-    targets = List.filled_by(xs.size, i => far_above(i + 1, xs[i]))
-    previous = place(targets, screen, style, blocked, previous)
-    layouts.push(previous)
-  }
-
-  layouts
-}
-
 test "a group forms at 20 pixels, and lasts until 32" {
-  layouts = play([21, 20, 21, 32, 33, 32, 21, 20].map(apart => [400, 400 + apart]))
+  layouts = play([21, 20, 21, 32, 33, 32, 21, 20].map(apart => far_above([400, 400 + apart])))
   expect layouts.map(layout => layout.markers.size) == [2, 1, 1, 1, 2, 2, 2, 1]
 }
 
 test "a group that formed for lack of room lasts until there's room to spare" {
-  frames: List<List<Int>> = [40, 39, 40, 51, 52, 40].map(apart => [400, 400 + apart])
-  layouts = play(frames, Style { max_slide: 0 })
+  frames = [40, 39, 40, 51, 52, 40].map(apart => far_above([400, 400 + apart]))
+  layouts = play(frames, rigid)
   expect layouts.map(layout => layout.markers.size) == [2, 1, 1, 1, 2, 2]
 }
 
@@ -198,7 +176,7 @@ test "a group that formed on a full rim lasts while the viewport trembles in siz
 }
 
 test "a member doesn't flit between two markers" {
-  frames: List<List<Int>> = [319, 321, 332, 333, 319].map(x => [300, 340, x])
+  frames = [319, 321, 332, 333, 319].map(x => far_above([300, 340, x]))
   in_first: List<List<Int>> = [[1, 3], [2]]
   in_second: List<List<Int>> = [[1], [2, 3]]
   expect play(frames).map(layout => layout.ids())
@@ -208,7 +186,7 @@ test "a member doesn't flit between two markers" {
 test "a member that's left over when its leader merges doesn't flicker" {
   // Target 1 comes a pixel nearer, takes in target 2, and goes back. Target 3 was with target 2.
   x = each(421..=440)
-  layouts = play([[399, 420, x], [400, 420, x], [399, 420, x]])
+  layouts = play([399, 400, 399].map(first => far_above([first, 420, x])))
   expect layouts[0].ids() == [[1], [2, 3]]
   expect layouts[1].ids() == if x <= 426 { [[1, 2, 3]] } else { [[1, 2], [3]] }
   expect layouts[2].ids() == layouts[1].ids()
@@ -217,7 +195,7 @@ test "a member that's left over when its leader merges doesn't flicker" {
 test "a member that's left over between two markers takes the nearer, and keeps to it" {
   // Target 3 loses its marker to target 1, and target 4 was with it.
   frames: List<List<Int>> = [[404, 352, 425, 425], [402, 350, 422, 374], [404, 352, 425, 372]]
-  layouts = play(frames)
+  layouts = play(frames.map(far_above))
   expect layouts[0].ids() == [[2], [1], [3, 4]]
   expect layouts[1].ids() == [[2, 4], [1, 3]] and layouts[2].ids() == layouts[1].ids()
 }
@@ -225,21 +203,16 @@ test "a member that's left over between two markers takes the nearer, and keeps 
 test "a group in a thin viewport doesn't flicker while the view trembles by a pixel" {
   // Each pixel that target 1 moves down is 21 along the top of the rim.
   strip = Rect { width: 1_920, height: 120 }
-  var layout = Layout.empty()
-  for down in [0.0, 1.0, 0.0, 1.0] {
-    near = Target { id: 1, x: 1_930.0, y: 20.0 + down }
-    far = Target { id: 2, x: 9_060.0, y: -280.0 + down }
-    layout = place([near, far], strip, previous: layout)
-    expect layout.ids() == [[1, 2]]
-  }
+  frames: List<List<Target>> =
+    [0, 1, 0, 1].map(down => [at(1, 1_930, 20 + down), at(2, 9_060, -280 + down)])
+  expect play(frames, viewport: strip).all(layout => layout.ids() == [[1, 2]])
 }
 
 test "a marker trails its target by a pixel, but its arrow doesn't" {
-  var layout = Layout.empty()
-  for (x, center) in [(400, 400), (401, 400), (410, 408), (408, 408), (400, 401)] {
-    layout = place([Target { id: 1, x: F64(x), y: -1.0 }], screen, previous: layout)
-    expect layout.centers() == [(center, 26)]
-    expect layout.markers[0].angle == F64(-27.0).atan2(F64(x - center))
+  (xs, centers) = ([400, 401, 410, 408, 400], [400, 400, 408, 408, 401])
+  for frame, layout in play(xs.map(x => [at(1, x, -1)])) {
+    expect layout.centers() == [(centers[frame], 26)]
+    expect layout.markers[0].angle == F64(-27.0).atan2(F64(xs[frame] - centers[frame]))
   }
 }
 
@@ -260,7 +233,8 @@ test "a group stays together when another member becomes its leader" {
 }
 
 test "a marker doesn't jump back and forth across a blocked area" {
-  layouts = play([399, 401, 411, 413, 399, 388, 387].map(x => [x]), blocked: [toolbar])
+  layouts =
+    play([399, 401, 411, 413, 399, 388, 387].map(x => far_above([x])), blocked: [top_toolbar])
   expect layouts.map(layout => layout.markers[0].center.x) == [278, 278, 278, 522, 522, 522, 278]
 }
 
@@ -271,18 +245,20 @@ test "a marker that moves on to another blocked area takes its nearer end" {
     Blocked.area(Rect { x: 346, width: 20, height: 40 }),
   ]
 
-  layouts = play([[315], [346]], blocked: buttons)
+  layouts = play([far_above([315]), far_above([346])], blocked: buttons)
   expect layouts.map(layout => layout.markers[0].center.x) == [322, 324]
 }
 
 test "a group crosses a blocked area in one piece" {
-  layouts = play(List.filled_by(300, i => [250 + i, 265 + i, 235 + i]), blocked: [toolbar])
+  layouts =
+    play(List.filled_by(300, i => far_above([250 + i, 265 + i, 235 + i])), blocked: [top_toolbar])
   expect layouts.all(layout => layout.ids() == [[1, 2, 3]])
 }
 
 test "close targets merge even if they took opposite ways out of a blocked area" {
   // Targets 3 and 4 pass each other behind the toolbar, and each keeps to the end that it had.
-  layouts = play([[700, 375, 398, 440], [700, 375, 411, 389]], blocked: [toolbar])
+  frames = [far_above([700, 375, 398, 440]), far_above([700, 375, 411, 389])]
+  layouts = play(frames, blocked: [top_toolbar])
   expect layouts[0].ids() == [[2], [3], [4], [1]]
   expect layouts[1].ids() == [[2, 4], [3], [1]]
 }

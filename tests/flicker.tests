@@ -2,6 +2,7 @@
 
 import offscreen { Layout, Rect, Target }
 import random
+import ./examples { screen }
 import ./helpers { Scene, box_of, ids, marker_led_by, next_held, random_scene, shrunk_ids }
 
 // From each target's id to its leader's.
@@ -103,7 +104,7 @@ fn Scene.is_past(self, layout: Layout, id: Int, held: Int) -> Bool? {
 test "a small step back sends no neighbor back to the other side of a held marker" (seed: u32) {
   var rng = random.new(seed)
   var scene = random_scene(edit rng)
-  scene.viewport = Rect { width: 800, height: 600 }
+  scene.viewport = screen
   scene.targets = List.filled_by(2 + rng.below(4), id => Target { id, x: 0.0, y: 0.0 })
 
   // A more important neighbor has to change sides if it no longer fits, so that one gets room.

@@ -322,19 +322,3 @@ fn expect_arrow(marker: Marker) {
   expect marker.angle.cos().is_near(dx / scale / length, 1e-9)
   expect marker.angle.sin().is_near(dy / scale / length, 1e-9)
 }
-
-// The first target is the most important.
-pub fn targets_at(places: [(Int, Int, Extent?)]) -> List<Target> {
-  List.filled_by(places.size, id => {
-    (x, y, size) = places[id]
-    Target { id, x: F64(x), y: F64(y), size }
-  })
-}
-
-// The most important marker comes first.
-pub fn drawn(layout: Layout) -> List<Text> {
-  layout.markers.sorted_by(marker => marker.leader().id).map(marker => {
-    note = if marker.is_shrunk { ", shrunk" } else { "" }
-    "{marker.width()}x{marker.height()} at ({marker.center.x}, {marker.center.y}){note}"
-  })
-}

@@ -2,6 +2,7 @@
 
 import offscreen { Blocked, Extent, Layout, Pixel, Rect, Side, Stretch, Style, Target }
 import random
+import ./examples { screen }
 import ./helpers {
   Box, Scene, any_scene, box_around, box_of, expect_rules, ids, leaders_of, next_held, random_scene,
   shrunk_ids,
@@ -177,12 +178,9 @@ test "where there are only exact fits near corners, the one marker takes the nea
   }
 
   targets: List<Target> = [Target { id: 0, x: 0.0, y: 0.0 }]
-  bare = Scene {
-    targets,
-    viewport: Rect { width: 800, height: 600 },
-    style: Style {},
-    blocked: [],
-  }.aimed_at([2_592.0 * rng.float()])
+  bare = Scene { targets, viewport: screen, style: Style {}, blocked: [] }.aimed_at([
+    2_592.0 * rng.float(),
+  ])
 
   aim = way_around(bare.place().markers[0].center)
   distances = open.map(pixel => ((way_around(pixel) - aim + 2_432).floor_mod(4_864) - 2_432).abs())

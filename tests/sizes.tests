@@ -2,11 +2,7 @@
 
 import math { tau }
 import offscreen { Blocked, Extent, Layout, Marker, Pixel, Rect, Stretch, Style, Target, place }
-import ./helpers { drawn, targets_at }
-
-const screen = Rect { width: 800, height: 600 }
-const label = Extent { width: 120, height: 24 }
-const rigid = Style { max_slide: 0 }
+import ./examples { drawn, drawn_last, label, minimap, play, rigid, screen, targets_at, wide_label }
 
 test "a marker has its target's size, and moves inward to keep its margin" {
   targets = targets_at([(400, -200, Extent.square(64)), (1_200, 300, label), (-200, 300, none)])
@@ -67,7 +63,6 @@ test "a marker that's built without a size of its own is a plain square" {
 }
 
 test "a large marker goes farther than a plain one, to clear a blocked area" {
-  minimap = Blocked.area(Rect { x: 650, y: 0, width: 150, height: 150 })
   layout = place(targets_at([(1_200, -100, Extent.square(64))]), screen, blocked: [minimap])
   expect drawn(layout) == ["64x64 at (760, 186)"]
   expect layout.markers[0].angle.to_degrees().round() == -33.0
@@ -113,7 +108,6 @@ test "a marker takes the longer way out, if the shorter leaves its opening" {
 
 // A plain marker passes outside this panel, on the left side.
 const left_panel = Blocked.area(Rect { x: 60, y: 220, width: 100, height: 140 })
-const wide_label = Extent { width: 200, height: 24 }
 
 test "a label goes around a panel and past another marker, and each stands where it would alone" {
   var targets = targets_at([(-348, 286, wide_label), (-348, 370, none)])
@@ -124,13 +118,9 @@ test "a label goes around a panel and past another marker, and each stands where
 }
 
 test "two markers that have passed each other give way in that order, if they then collide" {
-  var layout = Layout.empty()
-  for y in [370, 404, 404] {
-    targets = targets_at([(-348, 286, wide_label), (-348, y, none)])
-    layout = place(targets, screen, blocked: [left_panel], previous: layout)
-  }
-
-  expect drawn(layout) == ["200x24 at (108, 387)", "28x28 at (26, 347)"]
+  frames = [370, 404, 404].map(y => targets_at([(-348, 286, wide_label), (-348, y, none)]))
+  expect drawn_last(play(frames, blocked: [left_panel]))
+    == ["200x24 at (108, 387)", "28x28 at (26, 347)"]
 }
 
 test "a marker has its size in an opening that lies between two steps, if it fits" {
@@ -165,32 +155,22 @@ test "markers on opposite sides give way equally" {
 }
 
 test "a marker that fits nowhere beside the one that faces it merges" {
-  targets = targets_at([(-200, 300, Extent { width: 200, height: 24 }), (500, 300, none)])
+  targets = targets_at([(-200, 300, wide_label), (500, 300, none)])
   expect drawn(place(targets, narrow, rigid)) == ["200x36 at (108, 300)"]
-}
-
-// Returns how the last target is drawn in each frame, given the one before.
-fn play(frames: [List<Target>], blocked: [Blocked] = []) -> List<Text> {
-  var layout = Layout.empty(), shown = List<Text>()
-  for targets in frames {
-    layout = place(targets, screen, rigid, blocked, layout)
-    expect layout.markers.all(
-      marker => marker.leader().id == targets.size - 1 or not marker.is_shrunk
-    )
-    shown.push(drawn(layout)[targets.size - 1])
-  }
-
-  shown
 }
 
 fn two_labels(x: Int) -> List<Target> { targets_at([(400, -248, label), (x, -248, label)]) }
 
 test "a marker that a neighbor made shrink only grows back with room to spare" {
-  frames = [660, 640, 652, 680].map(two_labels)
-  expect play(frames).map(shown => shown.ends_with("shrunk")) == [false, true, true, false]
-  expect play([two_labels(652)]) == ["120x24 at (526, 26)"]
-  expect play([640, 671, 673].map(two_labels))[1..]
-    == ["28x28 at (535, 26), shrunk", "120x24 at (536, 26)"]
+  (first, full) = ("120x24 at (400, 26)", "120x24 at (526, 26)")
+  expect drawn(place(two_labels(652), screen, rigid)) == [first, full]
+
+  back_and_forth = play([660, 640, 652, 680].map(two_labels), rigid).map(drawn)
+  expect back_and_forth.map(shown => shown[1].ends_with("shrunk")) == [false, true, true, false]
+
+  leaving = play([640, 671, 673].map(two_labels), rigid).map(drawn)
+  expect leaving[1][1] == "28x28 at (535, 26), shrunk" and leaving[2][1] == "120x24 at (536, 26)"
+  expect (back_and_forth + leaving).all(shown => shown[0] == first)
 }
 
 test "a marker stays shrunk while the viewport trembles around an exact fit" {
@@ -211,11 +191,15 @@ test "a marker grows as soon as its opening is wide enough" {
   expect drawn(wider)[1] == "120x24 at (529, 26)"
 }
 
-// A label that's projected onto the right side at y, from too far out for it to trail.
-fn label_beside(y: Int) -> List<Target> { targets_at([(7_880, 300 + 20 * (y - 300), label)]) }
+// Returns how a label is drawn beside a panel, as it's projected onto the right side at each y in
+// turn, from too far out for it to trail.
+fn label_beside(panel: Blocked, ys: [Int]) -> List<Text> {
+  frames = ys.map(y => targets_at([(7_880, 300 + 20 * (y - 300), label)]))
+  play(frames, rigid, [panel]).flat_map(drawn)
+}
 
 test "a marker doesn't flicker at the end of its reach" {
-  expect play([280, 281, 280, 269, 268].map(label_beside), [inner_panel(80)]) == [
+  expect label_beside(inner_panel(80), [280, 281, 280, 269, 268]) == [
     "120x24 at (732, 220)",
     "28x28 at (774, 281), shrunk",
     "28x28 at (774, 280), shrunk",
@@ -225,25 +209,26 @@ test "a marker doesn't flicker at the end of its reach" {
 }
 
 test "a marker doesn't jump between two ends that are both only just in reach" {
-  expect play([299, 301, 299].map(label_beside), [inner_panel(61)])
+  expect label_beside(inner_panel(61), [299, 301, 299])
     == ["120x24 at (732, 239)", "28x28 at (774, 301), shrunk", "28x28 at (774, 299), shrunk"]
 }
 
 test "a large marker doesn't jump back and forth across an area that only blocks it" {
   (above, below) = ("120x24 at (732, 260)", "120x24 at (732, 340)")
-  expect play([299, 311, 312, 288, 287].map(label_beside), [inner_panel(40)])
+  expect label_beside(inner_panel(40), [299, 311, 312, 288, 287])
     == [above, above, below, below, above]
 }
 
 test "a marker doesn't flicker as it changes places with a neighbor" {
-  // Beside the toolbar, the label only fits if it's on the far side of the plain marker.
-  toolbar = Blocked.stretch(Stretch { side: :top, start: 470, length: 100 })
-  var layout = Layout.empty()
-  for (x, shrunk) in [(398, 0), (402, 1), (398, 1), (402, 1), (394, 0), (398, 0)] {
-    targets = targets_at([(400, -5_180, none), (400 + 20 * (x - 400), -5_180, label)])
-    layout = place(targets, screen, Style { merge_distance: 0 }, [toolbar], layout)
-    expect layout.markers.size == 2 and layout.markers.count(marker => marker.is_shrunk) == shrunk
-  }
+  // Beside the stretch, the label only fits if it's on the far side of the plain marker.
+  stretch = Blocked.stretch(Stretch { side: :top, start: 470, length: 100 })
+  frames = [398, 402, 398, 402, 394, 398].map(x => {
+    targets_at([(400, -5_180, none), (400 + 20 * (x - 400), -5_180, label)])
+  })
+
+  layouts = play(frames, Style { merge_distance: 0 }, [stretch])
+  expect layouts.all(layout => layout.markers.size == 2)
+  expect layouts.map(layout => layout.markers.count(each => each.is_shrunk)) == [0, 1, 1, 1, 0, 0]
 }
 
 test "a lone marker goes around the corners without leaping" {

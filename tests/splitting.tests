@@ -2,31 +2,24 @@
 
 import offscreen { Blocked, Extent, Layout, Marker, Rect, Side, Stretch, Style, Target, place }
 import random
-import ./helpers { Box, Scene, any_scene, box_around, drawn, leaders_of, marker_led_by, targets_at }
+import ./examples { bottom_toolbar, drawn, drawn_last, label, play, screen, targets_at, wide_label }
+import ./helpers { Box, Scene, any_scene, box_around, leaders_of, marker_led_by }
 
-const screen = Rect { width: 800, height: 600 }
-
-// Each frame has the x of every target, which are all below the screen. Returns the last layout.
-fn play_below(frames: [List<Int>], area: Rect) -> Layout {
-  var layout = Layout.empty()
-  for xs in frames {
-    places: List<(Int, Int, Extent?)> = xs.map(x => (x, 848, none))
-    layout = place(targets_at(places), screen, blocked: [Blocked.area(area)], previous: layout)
-  }
-
-  layout
+// Returns a target below the screen at each x.
+fn below(xs: List<Int>) -> List<Target> {
+  places: List<(Int, Int, Extent?)> = xs.map(x => (x, 848, none))
+  targets_at(places)
 }
 
 test "a group behind a toolbar splits as far apart as it would elsewhere" {
-  toolbar = Rect { x: 200, y: 550, width: 400, height: 50 }
-  frames: List<List<Int>> = [[760, 760], [760, 700], [760, 460]]
-  expect drawn(play_below(frames[..each(1, 2)], toolbar)) == ["36x36 at (622, 574)"]
-  expect drawn(play_below(frames, toolbar)) == ["28x28 at (654, 574)", "28x28 at (622, 574)"]
+  layouts = play([760, 700, 460].map(x => below([760, x])), blocked: [bottom_toolbar])
+  expect drawn(layouts[each(0, 1)]) == ["36x36 at (622, 574)"]
+  expect drawn(layouts[2]) == ["28x28 at (654, 574)", "28x28 at (622, 574)"]
 }
 
 test "a group behind a whole side splits, and queues on the next" {
-  bottom = Rect { x: 0, y: 550, width: 800, height: 50 }
-  expect drawn(play_below([[1_100, 1_100], [1_100, 460]], bottom))
+  bottom = Blocked.area(Rect { x: 0, y: 550, width: 800, height: 50 })
+  expect drawn_last(play([1_100, 460].map(x => below([1_100, x])), blocked: [bottom]))
     == ["28x28 at (774, 496)", "28x28 at (774, 528)"]
 }
 
@@ -54,48 +47,49 @@ test "members that spread out behind one end of a stretch get the markers that n
 
 test "a member in a queue still needs room to spare from a marker that's beyond it" {
   // From x = 908, the second target's marker can slide just far enough for a queue of two.
-  toolbar = Rect { x: 200, y: 550, width: 400, height: 50 }
   (x, count) = each((908, 2), (930, 2), (932, 3))
-  expect play_below([[760, x, 460]], toolbar).markers.size == 3
-  expect play_below([[760, x, 760], [760, x, 460]], toolbar).markers.size == count
+  (together, apart) = (below([760, x, 760]), below([760, x, 460]))
+  expect place(apart, screen, blocked: [bottom_toolbar]).markers.size == 3
+  expect play([together, apart], blocked: [bottom_toolbar])[1].markers.size == count
 }
 
 test "a queue doesn't flicker while a label that faces it trembles" {
   phone = Rect { width: 390, height: 844 }
   bottom = Blocked.area(Rect { y: 700, width: 390, height: 144 })
-  label = Extent { width: 200, height: 24 }
-  var layout = Layout.empty(), counts = List<Int>()
 
   // The second label is projected onto the left side at y, and the others queue on the right.
   start = each(540..580)
-  for y in [start, start + 2, start, start + 2] {
-    targets =
-      targets_at([(500, 1_214, label), (-3_185, 422 + 20 * (y - 422), label), (300, 1_214, none)])
-    layout = place(targets, phone, blocked: [bottom], previous: layout)
-    counts.push(layout.markers.size)
-  }
+  frames = [start, start + 2, start, start + 2].map(y => {
+    far_y = 422 + 20 * (y - 422)
+    targets_at([(500, 1_214, wide_label), (-3_185, far_y, wide_label), (300, 1_214, none)])
+  })
 
+  counts = play(frames, blocked: [bottom], viewport: phone).map(layout => layout.markers.size)
   expect counts[1] == counts[2] == counts[3]
 }
 
 // Two labels are at the top right corner. A third target starts with the second, and goes to `x`.
-fn leave_corner(labels: [Int; 2], label: Extent, size: Extent?, x: Int, stride: Int) -> List<Text> {
-  var layout = Layout.empty(), at = labels[1]
-  loop {
-    targets = targets_at([(labels[0], -248, label), (labels[1], -248, label), (at, -248, size)])
-    layout = place(targets, screen, previous: layout)
-    if at == x { return drawn(layout) }
-    at = max(at - stride, x)
-  }
+fn leaving(
+  labels: [Int; 2],
+  size: Extent,
+  own_size: Extent?,
+  x: Int,
+  stride: Int,
+) -> List<List<Target>> {
+  List.filled_by((labels[1] - x).ceil_div(stride) + 1, frame => {
+    own_x = max(labels[1] - frame * stride, x)
+    targets_at([(labels[0], -248, size), (labels[1], -248, size), (own_x, -248, own_size)])
+  })
 }
 
 test "beside two labels in a corner, a target splits off and has its size" {
-  (wide, narrow) = (Extent { width: 200, height: 24 }, Extent { width: 120, height: 24 })
   stride = each(1_000, 4)
-  expect leave_corner([1_058, 1_016], wide, none, 420, stride)
+  expect drawn_last(play(leaving([1_058, 1_016], wide_label, none, 420, stride)))
     == ["200x24 at (692, 66)", "200x24 at (692, 26)", "28x28 at (411, 26)"]
-  expect leave_corner([1_058, 1_016], wide, wide, 260, stride)[2] == "200x24 at (331, 26)"
-  expect leave_corner([1_062, 1_012], narrow, narrow, 654, stride)[2] == "120x24 at (527, 26)"
+  expect drawn_last(play(leaving([1_058, 1_016], wide_label, wide_label, 260, stride)))[2]
+    == "200x24 at (331, 26)"
+  expect drawn_last(play(leaving([1_062, 1_012], label, label, 654, stride)))[2]
+    == "120x24 at (527, 26)"
 }
 
 fn Scene.room_of(self, marker: Marker) -> Box {
@@ -123,7 +117,7 @@ test "a target that leaves two labels near a corner has its size once it has roo
     (corner, way) = [(0.0, 1.0), (1_548.0, -1.0)][rng.below(2)]
     ways = List.filled_by(2, _ => corner + way * F64(rng.below(160) - 60))
     var layout = scene.aimed_at(ways + [ways[1]]).place()
-    labels = layout.markers.map(marker => scene.room_of(marker))
+    rooms = layout.markers.map(marker => scene.room_of(marker))
     if marker_led_by(layout, 2) is not none { continue }
 
     for along in 200..600 by 10 {
@@ -131,7 +125,7 @@ test "a target that leaves two labels near a corner has its size once it has roo
       layout = next.place(layout)
       alone = Scene { ..next, targets: [next.targets[2]] }.place().markers[0]
       needed = scene.room_of(alone).grown(F64(scene.style.gap + scene.style.stickiness))
-      if labels.any(label => label.overlaps(needed)) { continue }
+      if rooms.any(room => room.overlaps(needed)) { continue }
       expect marker_led_by(layout, 2)?.is_shrunk == false
     }
   }
