@@ -136,7 +136,7 @@ test "a small step back sends no neighbor back to the other side of a held marke
 }
 
 // The viewport may be a strip, across or down, that's only just large enough for its markers.
-fn scene_of_any_shape(edit rng: random.Rng) -> Scene {
+fn scene_of_any_shape(edit rng: random.Rng, has_sizes: Bool) -> Scene {
   var scene = random_scene(edit rng)
   scene.style.stickiness = rng.below(24)
   thin = 2 * (scene.style.margin + scene.larger_size()) + scene.style.gap + rng.below(40)
@@ -146,7 +146,8 @@ fn scene_of_any_shape(edit rng: random.Rng) -> Scene {
     else => scene.viewport
   }
 
-  if scene.has_room() { scene } else { scene_of_any_shape(edit rng) }
+  if not scene.has_room() { return scene_of_any_shape(edit rng, has_sizes) }
+  if has_sizes { scene.with_sizes(edit rng) } else { scene }
 }
 
 // The camera moves by up to two pixels on each axis. Its user may move the targets to match, or
@@ -184,34 +185,39 @@ fn centers_in(layout: Layout, viewport: Rect) -> List<(Int, Int)> {
   layout.markers.map(marker => (marker.center.x - viewport.x, marker.center.y - viewport.y))
 }
 
+// Moves the targets or the camera by up to two pixels on the screen, and expects a step back to
+// change nothing. Returns the scene and the layout from before that step back.
+fn Scene.step_and_return(
+  self,
+  previous: Layout,
+  held: Int?,
+  edit rng: random.Rng,
+) -> (Scene, Layout) {
+  scene = @clear_of_edge()
+  next = if rng.below(2) == 0 { scene.panned(edit rng) } else { scene.shaken(edit rng, 2.0) }
+  layout = next.place(scene.place(previous, held), held)
+  back = scene.place(layout, held)
+  expect ids(back) == ids(layout) and shrunk_ids(back) == shrunk_ids(layout)
+  expect centers_in(back, scene.viewport) == centers_in(layout, next.viewport)
+  (next, layout)
+}
+
 test "a step back of two pixels on the screen changes no group and moves no marker" (seed: u32) {
   var rng = random.new(seed)
-  var scene = scene_of_any_shape(edit rng), layout = Layout.empty()
-  if each(false, true) { scene = scene.with_sizes(edit rng) }
+  var scene = scene_of_any_shape(edit rng, each(false, true)), layout = Layout.empty()
   for _ in 0..20 {
-    scene = scene.clear_of_edge()
-    next = if rng.below(2) == 0 { scene.panned(edit rng) } else { scene.shaken(edit rng, 2.0) }
-    layout = next.place(scene.place(layout))
-    back = scene.place(layout)
-    expect ids(back) == ids(layout) and shrunk_ids(back) == shrunk_ids(layout)
-    expect centers_in(back, scene.viewport) == centers_in(layout, next.viewport)
-    scene = next
+    (scene, layout) = scene.step_and_return(layout, none, edit rng)
   }
 }
 
-test "nor does it while a marker is held" (seed: u32) {
-  var rng = random.new(seed)
-  var scene = scene_of_any_shape(edit rng), layout = Layout.empty(), held: Int? = none
-  if each(false, true) { scene = scene.with_sizes(edit rng) }
+test "a step back of two pixels on the screen changes nothing while a marker is held" (seed: u32) {
+  var rng = random.new(seed), held: Int? = none
+  var scene = scene_of_any_shape(edit rng, each(false, true)), layout = Layout.empty()
   for _ in 0..10 {
     held = next_held(held, layout, edit rng)
-    scene = scene.shaken(edit rng, 15.0).clear_of_edge()
-    next = if rng.below(2) == 0 { scene.panned(edit rng) } else { scene.shaken(edit rng, 2.0) }
-    layout = next.place(scene.place(layout, held), held)
-    back = scene.place(layout, held)
-    expect ids(back) == ids(layout) and shrunk_ids(back) == shrunk_ids(layout)
-    expect centers_in(back, scene.viewport) == centers_in(layout, next.viewport)
-    scene = next
+
+    // The held target has to get away from its marker, or there would be nothing to hold.
+    (scene, layout) = scene.shaken(edit rng, 15.0).step_and_return(layout, held, edit rng)
   }
 }
 

@@ -37,7 +37,7 @@ test "holding costs no more important target its marker or its size" (seed: u32)
   compare_with_unheld(seed, each(false, true))
 }
 
-test "nor does it when two of those change places without merging" {
+test "holding costs no marker when two more important targets change places without merging" {
   compare_with_unheld(3_091_724_118, true)
 }
 

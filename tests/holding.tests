@@ -149,7 +149,7 @@ test "a neighbor merges if it was only close enough as a single marker" {
   expect drawn(first.then(targets, a, tight)) == ["36x36 at (774, 296)"]
 }
 
-test "a held marker is let go if it becomes a group, and a more important one has no room for that" {
+test "a held marker is let go if it becomes a group that a more important one has no room for" {
   first = place([at(a, 1_148, 300), at(b, 1_148, 348)], screen, tight)
   targets = [at(a, 1_148, 300), at(b, -200, 300), at(c, -200, 300), at(4, 1_148, 300)]
   expect drawn(first.then(targets[..3], b, tight)) == ["28x28 at (774, 292)", "36x36 at (774, 328)"]

@@ -288,7 +288,7 @@ test "markers whose rooms don't collide have their own sizes, and stand where th
   for marker in layout.markers { expect marker.center == expected[marker.leader().id].1 }
 }
 
-test "the same goes for markers that have to go around panels, even past one another" (seed: u32) {
+test "markers that go around panels without colliding stand where they would alone" (seed: u32) {
   var rng = random.new(seed)
   var scene = random_scene(edit rng, true).with_panels(edit rng)
   scene.style.merge_distance = 0
