@@ -1,5 +1,5 @@
 import math { pi }
-import ./tests/examples { at, play, rigid, screen, top_toolbar, two_exact_fits }
+import ./tests/examples { at, drawn, minimap, play, rigid, screen, top_toolbar, two_exact_fits }
 
 fn Layout.centers(self) -> List<(Int, Int)> { @markers.map(m => (m.center.x, m.center.y)) }
 
@@ -81,6 +81,12 @@ test "bad targets are refused, even if they're visible" {
   expect place([Target { ..visible, y: bad }], screen) fails :not_finite(3)
 }
 
+test "each failure has a message" {
+  expect "{Problem.duplicate_id(3)}" == "more than one target has the id 3"
+  expect "{Problem.not_finite(3)}" == "the position of target 3 isn't finite"
+  expect "{Problem.no_room}" == "the viewport's rim has no room for a marker"
+}
+
 test "a viewport that's too small is only a problem if a marker is needed" {
   expect place([above(1, 400)], Rect { width: 92, height: 92 }).ids() == [[1]]
   expect place([above(1, 400)], Rect { width: 92, height: 91 }) fails :no_room
@@ -125,6 +131,15 @@ test "an area that's empty or away from the rim blocks nothing" {
   expect place([above(1, 400)], screen, blocked: [:area(area)]).centers() == [(400, 26)]
 }
 
+test "a stretch with no length blocks nothing" {
+  stretch = Stretch { side: :top, start: 400, length: 0 }
+  expect place([above(1, 400)], screen, blocked: [:stretch(stretch)]).centers() == [(400, 26)]
+}
+
+test "a target behind a blocked area is visible" {
+  expect place([at(1, 700, 100)], screen, blocked: [minimap]).ids() == []
+}
+
 test "if only one marker fits, it holds every target" {
   blocked: List<Blocked> = [:area(Rect { ..screen, x: 48 }), :area(Rect { ..screen, y: 48 })]
 
@@ -144,6 +159,11 @@ test "of two exact fits near corners, the one marker takes the nearer" {
   // It sticks to its opening, as it does to either end of any blocked stretch.
   layouts = play([390, 392, 402, 403, 390, 378].map(x => far_above([x])), blocked: blocked)
   expect layouts.map(layout => layout.markers[0].center.x) == [26, 26, 26, 735, 735, 26]
+}
+
+test "a group among exact fits takes the one that's nearest to its leader" {
+  layout = place([at(1, 1_300, -300), at(2, -500, -300)], screen, blocked: two_exact_fits)
+  expect layout.ids() == [[1, 2]] and drawn(layout) == ["36x36 at (735, 26)"]
 }
 
 test "a rim that's all blocked has no room" {
@@ -261,4 +281,13 @@ test "close targets merge even if they took opposite ways out of a blocked area"
   layouts = play(frames, blocked: [top_toolbar])
   expect layouts[0].ids() == [[2], [3], [4], [1]]
   expect layouts[1].ids() == [[2, 4], [3], [1]]
+}
+
+test "a target's history ends when it's left out or visible for a frame" {
+  (together, apart) = ([above(1, 400), above(2, 400)], [above(1, 400), above(2, 428)])
+  expect play([together, apart]).map(layout => layout.markers.size) == [1, 1]
+
+  between: List<Target> = each([above(1, 400)], [above(1, 400), at(2, 456, 10)])
+  layout = play([together, between, apart])[2]
+  expect layout.ids() == [[1], [2]] and layout.centers() == [(398, 26), (430, 26)]
 }

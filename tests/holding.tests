@@ -260,6 +260,16 @@ test "a held marker that grows moves in from the margin, and is then held there"
   expect drawn(moved.then([at(a, 1_148, 501, label)], a)) == ["120x24 at (726, 300)"]
 }
 
+test "a held marker moves in from the margin if it gets a pixel wider, or wider but less high" {
+  (y, before, after, was, now) = each(
+    (300, label, Extent { ..label, width: 121 }, "120x24 at (732, 300)", "121x24 at (731, 300)"),
+    (-248, Extent.square(64), label, "64x64 at (760, 40)", "120x24 at (732, 40)"),
+  )
+
+  first = place([at(a, 1_148, y, before)], screen)
+  expect drawn(first) == [was] and drawn(first.then([at(a, 1_148, y, after)], a)) == [now]
+}
+
 test "a held marker grows out of a corner, or down from the top" {
   in_corner = place([at(a, 1_148, -248)], screen)
   expect drawn(in_corner) == ["28x28 at (774, 26)"]

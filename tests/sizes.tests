@@ -2,7 +2,9 @@
 
 import math { tau }
 import offscreen { Blocked, Extent, Layout, Marker, Pixel, Rect, Stretch, Style, Target, place }
-import ./examples { drawn, drawn_last, label, minimap, play, rigid, screen, targets_at, wide_label }
+import ./examples {
+  drawn, drawn_last, label, minimap, play, rigid, screen, targets_at, two_exact_fits, wide_label,
+}
 
 test "a marker has its target's size, and moves inward to keep its margin" {
   targets = targets_at([(400, -200, Extent.square(64)), (1_200, 300, label), (-200, 300, none)])
@@ -54,6 +56,22 @@ test "a marker that's too large for the viewport shrinks" {
   )
 
   expect drawn(place(targets_at([(400, -200, Extent { width, height: 24 })]), screen)) == [expected]
+}
+
+test "an odd width that exactly fills the space inside the margin shrinks" {
+  (width, expected) = each((784, "784x24 at (400, 26)"), (785, "28x28 at (400, 26), shrunk"))
+  targets = targets_at([(400, -248, Extent { ..label, width })])
+  expect drawn(place(targets, Rect { ..screen, width: 801 })) == [expected]
+}
+
+test "a group may be smaller than a single marker" {
+  style = Style { single_size: 40, group_size: 30 }
+  plain = targets_at([(400, -248, none), (400, -248, none)])
+  expect drawn(place(plain[..1], screen, style)) == ["40x40 at (400, 28)"]
+  expect drawn(place(plain, screen, style)) == ["30x30 at (400, 28)"]
+
+  led_by_label = targets_at([(400, -248, label), (400, -248, none)])
+  expect drawn(place(led_by_label, screen, style)) == ["120x30 at (400, 28)"]
 }
 
 test "a marker that's built without a size of its own is a plain square" {
@@ -133,6 +151,16 @@ test "a marker has its size in an opening that lies between two steps, if it fit
   areas = [Rect { ..screen, width: 5 }, Rect { ..screen, x: 49 }, Rect { ..screen, y: 100 }]
   blocked = areas.map(area => Blocked.area(area))
   expect drawn(place(targets_at([(400, -200, size)]), screen, blocked: blocked)) == [expected]
+}
+
+test "a marker among exact fits has its size in the nearest, or shrinks there" {
+  (size, expected) = each(
+    (Extent { width: 36, height: 30 }, "36x30 at (735, 26)"),
+    (label, "28x28 at (735, 26), shrunk"),
+  )
+
+  targets = targets_at([(1_300, -300, size)])
+  expect drawn(place(targets, screen, blocked: two_exact_fits)) == [expected]
 }
 
 const narrow = Rect { width: 240, height: 600 }

@@ -17,6 +17,14 @@ test "a group behind a toolbar splits as far apart as it would elsewhere" {
   expect drawn(layouts[2]) == ["28x28 at (654, 574)", "28x28 at (622, 574)"]
 }
 
+test "a group behind a toolbar only splits if its markers can slide far enough to queue" {
+  frames = [below([760, 760]), below([760, 460])]
+  expect drawn_last(play(frames, Style { max_slide: 40 }, [bottom_toolbar]))
+    == ["28x28 at (654, 574)", "28x28 at (622, 574)"]
+  expect drawn_last(play(frames, Style { max_slide: 39 }, [bottom_toolbar]))
+    == ["36x36 at (622, 574)"]
+}
+
 test "a group behind a whole side splits, and queues on the next" {
   bottom = Blocked.area(Rect { x: 0, y: 550, width: 800, height: 50 })
   expect drawn_last(play([1_100, 460].map(x => below([1_100, x])), blocked: [bottom]))
