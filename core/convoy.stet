@@ -15,7 +15,7 @@ pub data Berth {
   low: Step,
   high: Step,
 
-  // A step within `bearing_lag` of its wish, which decides how it passes a marker that faces it.
+  // A step within `max_lag` of its wish, which decides how it passes a marker that faces it.
   bearing: Step,
 
   // The steps that it needs on each side, as a plain marker does, however large it is.
@@ -63,8 +63,6 @@ pub fn Berth.shifted(self, laps: Step) -> Berth? {
 pub fn Berth.spare_from(self, other: Berth) -> Length {
   if @spare.excuses(other.queue) { 0 } else { @spare.steps }
 }
-
-pub const bearing_lag = 3
 
 pub fn Berth.limit(self, way: Way) -> Step {
   if way is :clockwise { @high } else { @low }

@@ -3,10 +3,11 @@
 // Their order on the rim says nothing about that. So when the second of them gets in, a line is
 // drawn between the two, and their limits are cut so that neither can slide across it.
 
-import ./convoy { Berth, Convoy, bearing_lag }
+import ./convoy { Berth, Convoy }
 import ./course { Course }
 import ./geometry { Offset }
 import ./rim { Straight, Way }
+import ./step_back { max_lag, safe_margin }
 
 // The two markers near each other by going the same way around the rim. They touch when their
 // positions along their own sides add up to `total`.
@@ -54,7 +55,7 @@ pub fn fenced(take convoy: Convoy, at: Int, take free: List<Berth>) -> Convoy? {
     is_fixed = free[at].queue is not none and free[other].queue is not none
     for (index, side, position) in [(at, own_side, line), (other, other_side, total - line)] {
       // A marker that's stopped by a line that follows a target is no longer as steady as a queue.
-      limit = way.moved(advance(course, convoy.berths[index], side, way), bearing_lag)
+      limit = way.moved(advance(course, convoy.berths[index], side, way), safe_margin)
       if not is_fixed and way.farther(limit, position) != position {
         convoy.berths[index].queue = none
       }
@@ -80,7 +81,7 @@ fn sides_to_keep(course: Course, a: Berth, b: Berth, is_across: Bool) -> (Straig
   level = if rim.is_same_side(a_side, b_side) { b_position } else { b_side.pixels() - b_position }
 
   // In pixels, allowing for the long steps at both ends of a side.
-  slide = course.style.max_slide + bearing_lag + 2 * rim.radius + 1
+  slide = course.style.max_slide + max_lag + 2 * rim.radius + 1
   reach = course.pitch(a_side, a.room, b.room) + a.spare_from(b) + 2 * slide
   if (a_position - level).abs() < reach { (a_side, b_side) } else { none }
 }

@@ -5,16 +5,14 @@
 
 import ./dodging { reach_of }
 import ./geometry { Length, Offset }
-import ./holding { Lag, Pin, lag_behind }
+import ./holding { Pin, lag_behind }
 import ./openings { Openings, Queue, Spare, Spot }
 import ./rim { Point, Rim }
 import ./ring { Ring }
 import ./sizing { SizeMemory, Sizing }
+import ./step_back { Lag, step_back }
 import ./style { Style }
 import ./target { Target, is_ranked }
-
-// A move of this many steps along the rim mustn't undo a merge or a split.
-const step_back = 2
 
 // What the next frame needs to know about a target: its leader's id, the point that it was
 // projected from, the sign of its spot's detour, whether it counted as queued, and the aim that

@@ -1,13 +1,14 @@
 // Works out what a held marker needs on the rim, to keep the center that it had.
 
 import ./blocked { Blocked, is_unblocked }
-import ./convoy { Rank, bearing_lag }
+import ./convoy { Rank }
 import ./course { Course }
 import ./geometry { Bounds, Length, Offset, Pixel, Rect, is_near_origin }
 import ./growing { center_to_grow }
 import ./openings { Openings, Spot }
 import ./rim { Rim, Step }
 import ./seating { Place, Stand }
+import ./step_back { Lag, dragged, jump, max_lag }
 import ./style { Extent, MarkerSize }
 import ./target { Target }
 
@@ -117,15 +118,12 @@ fn size_around(
   MarkerSize.of(2 * (course.style.largest_size().ceil_div(2) + needed))
 }
 
-// A few steps either way from an aim.
-pub type Lag = Int where -bearing_lag <= it <= bearing_lag
-
 // Targets merge before they cross, but nothing stops one from crossing a held marker. So while one
 // is pinned, markers are ordered by a step that's dragged along behind each aim, which a short step
 // back doesn't move. Returns how far that is from the aim. A target that has jumped starts afresh.
 pub fn lag_behind(aim: Offset, lagging: Offset, rim: Rim) -> Lag {
   behind = rim.offset(aim, lagging)
-  if behind.abs() > 3 * bearing_lag { 0 } else { behind.clamp(-bearing_lag, bearing_lag) }
+  if behind.abs() > jump { 0 } else { dragged(behind) }
 }
 
 // The rank that a spot would have, if its aim were `lag` steps on and it kept to the same opening.
@@ -133,7 +131,7 @@ pub fn lagged_rank(spot: Spot, lag: Lag, openings: Openings) -> Rank {
   proved require openings.allows(spot), spot.detour.abs() <= openings.rim.length()
 
   if lag == 0 { return Rank(spot) }
-  Spot { low, high, .. } = openings.spot_near(spot.anchor, bearing_lag, 0)
+  Spot { low, high, .. } = openings.spot_near(spot.anchor, max_lag, 0)
   aim = spot.anchor - spot.detour + lag
   anchor = aim.clamp(low, high)
   Rank { anchor, detour: anchor - aim }

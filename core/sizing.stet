@@ -1,11 +1,11 @@
 // Decides whether a marker has the size that its leader asks for, or shrinks to the plain square.
 // It also keeps a held marker still. A frame with no sizes and nothing held doesn't need this.
 
-import ./convoy { Berth, Rank, bearing_lag }
+import ./convoy { Berth, Rank }
 import ./course { Course }
 import ./dodging { WayOut, dodge }
 import ./geometry { Length, Offset }
-import ./holding { Fit, Lag, Pin, lagged_rank }
+import ./holding { Fit, Pin, lagged_rank }
 import ./openings { Openings, Queue, Spare, Spot }
 import ./packing { Packing }
 import ./passing { Pass, count_passed }
@@ -13,6 +13,7 @@ import ./rim { Step }
 import ./ring { Ring }
 import ./seating { Seating }
 import ./spacing { are_below }
+import ./step_back { Lag, dragged, safe_margin, safe_margin_for_two }
 import ./style { Extent, Style }
 import ./target { Target }
 
@@ -115,7 +116,7 @@ fn Sizing.entering(edit self, ring: Ring, spot: Spot, berth: Berth, spare: Spare
   claim if @count() == 0 { result is not none }
   claim if result is some(entry) { @can_take(entry) }
 
-  (start, margin) = (ring.index_of(spot), min(spare.steps, bearing_lag))
+  (start, margin) = (ring.index_of(spot), min(spare.steps, safe_margin))
   passed = try count_passed(
     @packing.convoy,
     start,
@@ -253,7 +254,7 @@ fn Sizing.at_full_size(
   if found is some(clear)
       and clear.leeway >= (if clear.has_turned { stickiness } else { needed.steps }) {
     entry = @entering(ring, entrant.spot, @berth_at(clear.spot, entrant, room, now), needed)
-    if entry is not none and not @is_passing(entrant.spot, needed.steps) { return entry }
+    if entry is not none and not @is_about_to_swap(entrant.spot, needed.steps) { return entry }
     now.shrunk_by = :crowded
   } else {
     now.shrunk_by = :blocked
@@ -264,11 +265,11 @@ fn Sizing.at_full_size(
 
 // With little or no merge distance, two markers can change places without merging. One that only
 // fits on one side of the other waits to grow until a short step back wouldn't swap them again.
-fn Sizing.is_passing(self, spot: Spot, spare: Length) -> Bool {
+fn Sizing.is_about_to_swap(self, spot: Spot, spare: Length) -> Bool {
   lap = @course.rim.length()
   @packing.convoy.berths.any(other => {
     ahead = ((other.rank.anchor - other.rank.detour) - (spot.anchor - spot.detour)).floor_mod(lap)
-    min(ahead, lap - ahead) < min(spare, 2 * bearing_lag)
+    min(ahead, lap - ahead) < min(spare, safe_margin_for_two)
   })
 }
 
@@ -288,8 +289,7 @@ fn Sizing.is_held_small(self, room: Extent, past: SizePast) -> Bool {
 fn Sizing.bearing_toward(self, anchor: Step, past: SizePast?) -> Step {
   proved require 0 <= anchor < @openings.rim.length()
 
-  behind = @course.rim.offset(anchor, past?.bearing else anchor)
-  anchor + behind.clamp(-bearing_lag, bearing_lag)
+  anchor + dragged(@course.rim.offset(anchor, past?.bearing else anchor))
 }
 
 fn Sizing.berth_at(self, spot: Spot, entrant: Entrant, room: Extent, now: SizePast) -> Berth {
