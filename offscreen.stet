@@ -14,7 +14,7 @@ import ./core/holding { Hold, Pin }
 import ./core/niches { Niche, exact_fits, nearest_pixel }
 import ./core/openings { Openings, is_open, open_pixels }
 import ./core/rim { Rim, apart_on_screen, clockwise_on_screen }
-import ./core/seating { Place, Seating, Stand }
+import ./core/seating { Seating, Stand }
 import ./core/sizing { SizeMemory }
 import ./core/spacing { all_pairs_are_spaced }
 import ./core/style as styles
@@ -94,7 +94,7 @@ fn Layout.hold_on(self, id: Int, viewport: Rect, style: Style) -> Hold? {
 
   at = try @index_led_by(id)
   Marker { center, own_size, is_shrunk, .. } = @markers[at]
-  stand = if @pin is some(pin) and pin.id == id {
+  stand = if @pin is some(pin) and pin.target.id == id {
     pin.stand
   } else if @seating is some(seating) {
     seating.stand_of(at, center)
@@ -344,7 +344,7 @@ fn lay_out_holding(
 
   // Pinning a marker can shift its neighbors, which mustn't happen if nothing has moved. So it's
   // only pinned once it would move, and it then stays pinned, for the same reason.
-  if previous.pin?.id != id and unheld.keeps(hold) { return none }
+  if previous.pin?.target.id != id and unheld.keeps(hold) { return none }
   lay_out_held(ranked, viewport, style, blocked, previous, hold)
 }
 
@@ -437,8 +437,7 @@ fn lay_out_pinned(
 
   // It may have had to change its place in the order, and keeps the new one.
   at = try markers.find_where(marker => marker.leader().id == hold.id)
-  rank = seating.convoy.berths[at].rank
-  pin.stand.place = Place { ahead: rim.offset(pin.step, rank.anchor), detour: rank.detour }
+  pin.stand.key = seating.convoy.berths[at].key.counted_from(pin.step, rim)
   Layout { markers, viewport, memory, size_memory: (try groups.sizing).memory, seating, pin }
 }
 

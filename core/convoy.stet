@@ -3,8 +3,10 @@
 
 import ./course { Course }
 import ./geometry { Length, Offset }
-import ./openings { Queue, Spare, Spot }
+import ./openings { Queue, Spare }
+import ./order { OrderKey }
 import ./rim { Step, Way }
+import ./step_back { Lag }
 import ./style { Extent }
 
 // What a marker needs on the rim. It would like to be at `wish`, and may be from `low` to `high`.
@@ -25,26 +27,15 @@ pub data Berth {
   spare: Spare = Spare {},
   queue: Queue? = none,
 
-  // These decide its order: its leader, its rank, its rank with the lag that holding.stet gives it,
-  // and the steps that it went to clear an area.
+  // The id of its leader, and the step that it aims at.
   id: Int = 0,
-  rank: Rank = Rank {},
-  lagged: Rank = Rank {},
+  aim: Offset = 0,
+
+  // These decide its order: its key, any lag that the key has yet to take, and the steps that it
+  // went to clear an area.
+  key: OrderKey = OrderKey { anchor: 0, detour: 0 },
+  lag: Lag = 0,
   dodge: Offset = 0,
-}
-
-// The anchor and the detour of the spot that gives a marker its place in the order.
-pub data Rank { anchor: Step = 0, detour: Offset = 0 }
-
-pub fn Rank.new(spot: Spot) -> Rank {
-  proved require spot.is_below(1 << 38)
-
-  Rank { anchor: spot.anchor, detour: spot.detour }
-}
-
-// The other's anchor counts as `laps` steps farther on.
-pub fn Rank.is_before(self, other: Rank, laps: Step) -> Bool {
-  (Int(@anchor), -@detour) < (other.anchor + laps, -other.detour)
 }
 
 // Returns the same berth in another lap.
@@ -55,8 +46,7 @@ pub fn Berth.shifted(self, laps: Step) -> Berth? {
     low: try Step.of(@low + laps),
     high: try Step.of(@high + laps),
     bearing: try Step.of(@bearing + laps),
-    rank: Rank { ..@rank, anchor: try Step.of(@rank.anchor + laps) },
-    lagged: Rank { ..@lagged, anchor: try Step.of(@lagged.anchor + laps) },
+    key: try @key.shifted(laps),
   }
 }
 
@@ -78,6 +68,17 @@ pub fn Berth.limited(self, step: Int, way: Way) -> Berth? {
 
 // The berths are in clockwise order.
 pub data Convoy { course: Course, berths: List<Berth> }
+
+// Takes an index that may be in the lap before or after. Returns the index in this lap, and the
+// steps to add to that berth's, to put it in the other.
+pub fn Convoy.wrapped(self, at: Int) -> (Int, Step) {
+  require -@berths.size <= at < 2 * @berths.size
+
+  claim 0 <= result.0 < @berths.size and result.1.abs() <= @course.rim.length()
+
+  (count, lap) = (@berths.size, @course.rim.length())
+  if at < 0 { (at + count, -lap) } else if at >= count { (at - count, lap) } else { (at, 0) }
+}
 
 // Two laps settle the markers, and a third finds that they have. If they still move, then the push
 // has gone all the way around. Turning a full rim may yet free room at a corner, but that can take

@@ -5,8 +5,9 @@
 
 import ./dodging { reach_of }
 import ./geometry { Length, Offset }
-import ./holding { Pin, lag_behind }
+import ./holding { Pin }
 import ./openings { Openings, Queue, Spare, Spot }
+import ./order { lag_behind }
 import ./rim { Point, Rim }
 import ./ring { Ring }
 import ./sizing { SizeMemory, Sizing }

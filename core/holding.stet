@@ -1,14 +1,13 @@
 // Works out what a held marker needs on the rim, to keep the center that it had.
 
 import ./blocked { Blocked, is_unblocked }
-import ./convoy { Rank }
 import ./course { Course }
 import ./geometry { Bounds, Length, Offset, Pixel, Rect, is_near_origin }
 import ./growing { center_to_grow }
 import ./openings { Openings, Spot }
+import ./order { OrderKey }
 import ./rim { Rim, Step }
-import ./seating { Place, Stand }
-import ./step_back { Lag, dragged, jump, max_lag }
+import ./seating { Stand }
 import ./style { Extent, MarkerSize }
 import ./target { Target }
 
@@ -39,7 +38,7 @@ pub fn Hold.moved_to_fit(self, room: Extent, course: Course, zones: [Bounds]) ->
 
   var moved = Hold { ..self, center, stand: Stand { ..@stand, to_rim } }
   moved.stand.bearing = rim.offset(moved.step(rim), @step(rim) + @stand.bearing)
-  moved.stand.place.ahead = rim.offset(moved.step(rim), @step(rim) + @stand.place.ahead)
+  moved.stand.key.anchor = rim.offset(moved.step(rim), @step(rim) + @stand.key.anchor)
   moved
 }
 
@@ -56,7 +55,7 @@ pub data Fit { room: Extent, is_shrunk: Bool = false, spare: Length = 0 }
 
 // A held marker, fixed at a step. If `least` doesn't get in then it isn't held. It's only `grown`
 // if that gets in too.
-pub data Pin { id: Int, step: Step, stand: Stand, least: Fit, grown: Fit? = none }
+pub data Pin { target: Target, step: Step, stand: Stand, least: Fit, grown: Fit? = none }
 
 // Returns none if not even a plain square may have the center that's held.
 pub fn Pin.new(
@@ -79,12 +78,12 @@ pub fn Pin.new(
 
   // A marker that has its size never gives any of it up to make way.
   if full is some(room) and not asked.exceeds(hold.room) {
-    return Pin { id: hold.id, step, stand: hold.stand, least: Fit { room } }
+    return Pin { target, step, stand: hold.stand, least: Fit { room } }
   }
 
   spare = if hold.is_shrunk { style.stickiness } else { 0 }
   least = Fit { room: try plain, is_shrunk: true }
-  Pin { id: hold.id, step, stand: hold.stand, least, grown: full.map(room => Fit { room, spare }) }
+  Pin { target, step, stand: hold.stand, least, grown: full.map(room => Fit { room, spare }) }
 }
 
 // Returns the room that a marker has to take by `foot`, to cover its own room around its center.
@@ -118,41 +117,21 @@ fn size_around(
   MarkerSize.of(2 * (course.style.largest_size().ceil_div(2) + needed))
 }
 
-// Targets merge before they cross, but nothing stops one from crossing a held marker. So while one
-// is pinned, markers are ordered by a step that's dragged along behind each aim, which a short step
-// back doesn't move. Returns how far that is from the aim. A target that has jumped starts afresh.
-pub fn lag_behind(aim: Offset, lagging: Offset, rim: Rim) -> Lag {
-  behind = rim.offset(aim, lagging)
-  if behind.abs() > jump { 0 } else { dragged(behind) }
-}
-
-// The rank that a spot would have, if its aim were `lag` steps on and it kept to the same opening.
-pub fn lagged_rank(spot: Spot, lag: Lag, openings: Openings) -> Rank {
-  proved require openings.allows(spot), spot.detour.abs() <= openings.rim.length()
-
-  if lag == 0 { return Rank(spot) }
-  Spot { low, high, .. } = openings.spot_near(spot.anchor, max_lag, 0)
-  aim = spot.anchor - spot.detour + lag
-  anchor = aim.clamp(low, high)
-  Rank { anchor, detour: anchor - aim }
-}
-
 // Returns the spots that a held marker may have among the others, with the best first. That's the
 // one that keeps its place in the order. The rest have markers give way to its other side.
-pub fn Pin.spots(self, openings: Openings, others: [Rank]) -> List<Spot> {
+pub fn Pin.spots(self, openings: Openings, others: [OrderKey]) -> List<Spot> {
   claim result.size > 0 and every spot in result { openings.allows(spot) }
 
   rim = openings.rim
-  var places: List<Place> = [Place { ahead: 0, detour: rim.length() }]
+  var keys: List<OrderKey> = [OrderKey.first_at(0, rim)]
   for other in others {
-    ahead = rim.offset(@step, other.anchor)
-    places.push(Place { ahead, detour: other.detour })
-    places.push(Place { ahead, detour: max(other.detour - 1, -rim.length()) })
+    key = other.counted_from(@step, rim)
+    keys.extend([key, key.next(rim)])
   }
 
-  places.sort_by_int(place => place.ahead.abs())
-  places.insert(0, @kept_place(openings))
-  places.map(place => @spot_at(place, openings))
+  keys.sort_by_int(key => key.anchor.abs())
+  keys.insert(0, @kept_key(openings))
+  keys.map(key => @spot_at(key, openings))
 }
 
 fn Pin.opening(self, openings: Openings) -> Spot {
@@ -161,24 +140,19 @@ fn Pin.opening(self, openings: Openings) -> Spot {
 }
 
 // If no marker fits between this one and the end of its opening, then they all go on the open side.
-fn Pin.kept_place(self, openings: Openings) -> Place {
-  (lap, pitch) = (openings.rim.length(), 2 * openings.rim.radius)
+fn Pin.kept_key(self, openings: Openings) -> OrderKey {
+  (rim, pitch) = (openings.rim, 2 * openings.rim.radius)
   Spot { anchor, low, high, .. } = @opening(openings)
-  if anchor + min(@stand.give, 0) + pitch > high {
-    return Place { ahead: high - anchor, detour: -lap }
-  }
-
-  if anchor + max(@stand.give, 0) - pitch < low {
-    return Place { ahead: low - anchor, detour: lap }
-  }
-
-  @stand.place
+  if anchor + min(@stand.give, 0) + pitch > high { return OrderKey.last_at(high - anchor, rim) }
+  if anchor + max(@stand.give, 0) - pitch < low { return OrderKey.first_at(low - anchor, rim) }
+  @stand.key
 }
 
-fn Pin.spot_at(self, place: Place, openings: Openings) -> Spot {
+// The key's anchor is counted from the marker's step.
+fn Pin.spot_at(self, key: OrderKey, openings: Openings) -> Spot {
   claim openings.allows(result)
 
   Spot { anchor, low, high, .. } = @opening(openings)
-  step = (anchor + openings.rim.offset(anchor, @step + place.ahead)).clamp(low, high)
-  openings.loose_spot(step, place.detour)
+  step = (anchor + openings.rim.offset(anchor, @step + key.anchor)).clamp(low, high)
+  openings.loose_spot(OrderKey { ..key, anchor: step })
 }

@@ -1,7 +1,8 @@
 // The parts of the rim that aren't blocked, and the way to them from a part that is.
 
 import ./geometry { Bounds, Length, Offset, Pixel }
-import ./rim { Rim, Span, Way }
+import ./order { OrderKey }
+import ./rim { Rim, Span, Step, Way }
 
 // The runs are in order, and one that would cross step 0 is kept as two.
 pub type Openings { pub readonly rim: Rim, pub readonly zones: List<Bounds>, runs: List<Span> }
@@ -142,10 +143,10 @@ spec fn is_remainder(part: Span, runs: [Span], cut: Span) -> Bool {
 // Where a marker would like to be, and the steps from `low` to `high` that it may slide to. Those
 // two may be in the laps before and after the anchor's.
 pub data Spot {
-  anchor: Offset,
+  anchor: Step,
 
   // The steps from the aim to the anchor. It's negative if the way out was counterclockwise.
-  detour: Offset,
+  detour: Step,
   low: Offset,
   high: Offset,
 }
@@ -168,7 +169,7 @@ pub spec fn Spot.is_below(self, limit: Int) -> Bool {
 }
 
 pub fn Spot.shifted(self, steps: Int) -> Spot {
-  proved require @is_below(1 << 39), steps.abs() <= 1 << 39
+  proved require @is_below(1 << 37), steps.abs() <= 1 << 37
 
   Spot { ..self, anchor: @anchor + steps, low: @low + steps, high: @high + steps }
 }
@@ -215,13 +216,13 @@ pub fn Openings.spot_near(self, aim: Int, slide: Offset, lean: Offset) -> Spot {
 
 // Returns a spot that only gives a marker its place in the ring's order, since it's the packing
 // that limits it. So it may slide through the whole opening.
-pub fn Openings.loose_spot(self, anchor: Int, detour: Offset) -> Spot {
+pub fn Openings.loose_spot(self, key: OrderKey) -> Spot {
   claim @allows(result)
 
-  Spot { ..@spot_near(anchor.floor_mod(@rim.length()), @rim.length(), 0), detour }
+  Spot { ..@spot_near(key.anchor.floor_mod(@rim.length()), @rim.length(), 0), detour: key.detour }
 }
 
-fn Openings.spot_in(self, run: Span, anchor: Offset, detour: Offset, slide: Offset) -> Spot {
+fn Openings.spot_in(self, run: Span, anchor: Step, detour: Step, slide: Offset) -> Spot {
   proved require @runs.has(run), run.has(anchor), slide >= 0
 
   claim @allows(result)

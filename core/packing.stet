@@ -4,7 +4,7 @@
 import ./convoy { Berth, Convoy }
 import ./course { Course }
 import ./facing { fenced }
-import ./openings { Spare }
+import ./openings { Openings, Spare }
 import ./rim { Step, Way }
 
 pub type Packing {
@@ -21,6 +21,18 @@ pub fn Packing.new(course: Course) -> Packing {
 }
 
 pub fn Packing.count(self) -> Int { @convoy.berths.size }
+
+// Has each marker's key take its lag. Returns false if that would put one out of range.
+pub fn Packing.apply_lags(edit self, openings: Openings) -> Bool {
+  claim @count() == old @count() and (result or @count() > 0)
+
+  for edit berth in @convoy.berths {
+    berth.key = berth.key.lagged(berth.lag, openings) else return false
+    berth.lag = 0
+  }
+
+  true
+}
 
 // Returns the packing with one more marker, if that fits with `spare` left over on each side.
 pub fn Packing.admitting(self, at: Int, berth: Berth, spare: Spare) -> Packing? {

@@ -1,6 +1,6 @@
 // Lets a marker that goes around a blocked area pass the ones that it doesn't touch.
 //
-// Markers are in the order of their ranks, which go by where plain ones would stand. Two change
+// Markers are in the order of their keys, which go by where plain ones would stand. Two change
 // places if one has gone right past the other. They then keep that order even if they collide,
 // until their wishes cross, so that a step back doesn't undo it.
 
@@ -9,11 +9,11 @@ import ./course { Course }
 import ./geometry { Length }
 import ./rim { Step, Way }
 
-// One marker is clockwise from another, though it ranks first. Each goes by its leader's id and
+// One marker is clockwise from another whose key comes later. Each goes by its leader's id and
 // whether it's shrunk, since a target is tried at both of its sizes.
 pub data Pass { ahead: (Int, Bool), behind: (Int, Bool) }
 
-// Takes the index that a new marker would have by its rank, and returns how many others it passes
+// Takes the index that a new marker would have by its key, and returns how many others it passes
 // from there. It's negative for counterclockwise. `before` has the previous frame's passes.
 //
 // Returns none if it would start to pass one with less than `margin` to spare. A step back mustn't
@@ -22,7 +22,6 @@ pub fn count_passed(
   convoy: Convoy,
   start: Int,
   berth: Berth,
-  is_lagging: Bool,
   margin: Length,
   before: Set<Pass>,
   edit now: Set<Pass>,
@@ -35,29 +34,16 @@ pub fn count_passed(
     convoy.berths.size > 0
   }
 
-  (course, count, lap) = (convoy.course, convoy.berths.size, convoy.course.rim.length())
+  (course, count) = (convoy.course, convoy.berths.size)
   for way in Way.all {
     var passed = 0
     while passed < count {
       decreases count - passed
 
-      at = if way is :clockwise { start + passed } else { start - 1 - passed }
-      (index, laps) = if at < 0 {
-        (at + count, -lap)
-      } else if at >= count {
-        (at - count, lap)
-      } else {
-        (at, 0)
-      }
-
-      other = convoy.berths[index]
-      (theirs, own) = if is_lagging {
-        (other.lagged, berth.lagged)
-      } else {
-        (other.rank, berth.rank)
-      }
-
-      is_behind = if theirs.is_before(own, -laps) {
+      next = if way is :clockwise { start + passed } else { start - 1 - passed }
+      (at, laps) = convoy.wrapped(next)
+      other = convoy.berths[at]
+      is_behind = if other.key.is_before(berth.key, -laps) {
         not try passes(course, other, berth, -laps, margin, before, edit now)
       } else {
         try passes(course, berth, other, laps, margin, before, edit now)
@@ -75,7 +61,7 @@ pub fn count_passed(
   0
 }
 
-// Whether the first marker by rank stands past the second, whose steps are all `laps` farther on.
+// Whether the first marker by key stands past the second, whose steps are all `laps` farther on.
 fn passes(
   course: Course,
   first: Berth,

@@ -3,6 +3,7 @@
 
 import ./geometry { Length, Offset }
 import ./openings { Spare, Spot }
+import ./order { OrderKey }
 import ./spacing { Placement, are_below, is_spaced, is_within, push_backward, push_forward }
 
 // Each marker is given room for the largest radius, since it may yet become a group.
@@ -41,8 +42,7 @@ pub fn Ring.index_of(self, spot: Spot) -> Int {
   @spots.partition_point(other => comes_before(other, spot))
 }
 
-// Markers that leave a blocked stretch by the same end are in the order of their aims.
-pub fn comes_before(a: Spot, b: Spot) -> Bool { (a.anchor, -a.detour) < (b.anchor, -b.detour) }
+fn comes_before(a: Spot, b: Spot) -> Bool { OrderKey(a).is_before(OrderKey(b)) }
 
 // Adds a marker and returns its index, if it fits with `spare` left over on each side.
 pub fn Ring.admit(edit self, spot: Spot, spare: Spare) -> Int? {

@@ -1,10 +1,11 @@
 // Remembers how a frame's markers stood on the rim, so that the next frame can hold one of them
 // without upsetting its neighbors.
 
-import ./convoy { Berth, Convoy, Rank }
+import ./convoy { Berth, Convoy }
 import ./course { Course }
 import ./geometry { Offset, Pixel, is_near_origin }
 import ./openings { Spot }
+import ./order { OrderKey }
 import ./rim { Step, Way }
 import ./spacing { are_below }
 
@@ -25,8 +26,7 @@ pub fn Seating.plain(course: Course, spots: [Spot], steps: [Int]) -> Seating {
     high: spot.high,
     bearing: spot.anchor,
     radius: course.rim.radius,
-    rank: Rank(spot),
-    lagged: Rank(spot),
+    key: OrderKey(spot),
   })
 
   Seating { convoy: Convoy { course, berths }, steps: steps.map(step => Step(step)) }
@@ -46,13 +46,10 @@ pub data Stand {
 
   // The steps to its bearing, so that it keeps its order with a marker that faces it.
   bearing: Shift = 0,
-  place: Place = Place { ahead: 0, detour: 0 },
-}
 
-// Where a held marker comes in the order of the others. It's as if its spot had this detour, and an
-// anchor that's `ahead` of its step. A detour of a whole lap puts it before any others that have
-// that anchor, or after them if it's negative.
-pub data Place { ahead: Shift, detour: Offset }
+  // Where it comes in the order of the others, with the anchor counted from its own step.
+  key: OrderKey = OrderKey { anchor: 0, detour: 0 },
+}
 
 // Returns the same stand, for a marker that needs all of its room just where it is.
 pub fn Stand.firm(self) -> Stand { Stand { ..self, give: 0, bearing: 0 } }
@@ -68,7 +65,7 @@ pub fn Seating.stand_of(self, at: Int, center: Pixel) -> Stand {
     to_rim: (foot.x - center.x, foot.y - center.y),
     give: gives.min_by(give => give.abs()) else 0,
     bearing: rim.offset(step, @convoy.berths[at].bearing),
-    place: @place_of(at),
+    key: @key_to_hold(at).counted_from(step, rim),
   }
 }
 
@@ -82,39 +79,37 @@ fn Seating.room_from(self, at: Int, way: Way) -> Step? {
   if @convoy.is_within_limits(pushed) { pushed[at] } else { none }
 }
 
-// A marker may have been pushed past a neighbor's anchor, and has to stay on the same side of it.
-fn Seating.place_of(self, at: Int) -> Place {
+// Returns a key that keeps a marker between the same neighbors. It may have been pushed past one's
+// anchor, and has to stay on the same side of that.
+fn Seating.key_to_hold(self, at: Int) -> OrderKey {
   require 0 <= at < @steps.size
 
-  (rim, step) = (@convoy.course.rim, @steps[at])
-  lap = rim.length()
+  rim = @convoy.course.rim
   (before, after) = (@bound_on(at, :counterclockwise), @bound_on(at, :clockwise))
-  anchor = min(max(step, before), after)
-  detour = if before == after {
-    @convoy.berths[at].lagged.detour
-  } else if anchor == before {
-    -lap
+  bounded = min(max(@steps[at], before), after)
+  anchor = bounded.floor_mod(rim.length())
+  if before == after {
+    OrderKey { ..@convoy.berths[at].key, anchor }
+  } else if bounded == before {
+    OrderKey.last_at(anchor, rim)
   } else {
-    lap
+    OrderKey.first_at(anchor, rim)
   }
-
-  Place { ahead: rim.offset(step, anchor.floor_mod(lap)), detour }
 }
 
-// Going one way, returns the step that a marker's place mustn't go past, which is its neighbor's
+// Going one way, returns the step that a marker's key mustn't go past, which is its neighbor's
 // anchor. If the neighbor went around an area to pass it, then it's the step that it went to.
 fn Seating.bound_on(self, at: Int, way: Way) -> Int {
   require 0 <= at < @steps.size
 
-  (next, lap) = (way.moved(at, 1), @convoy.course.rim.length())
-  laps = if next < 0 { -lap } else if next == @steps.size { lap } else { 0 }
-  other = @convoy.berths[next.floor_mod(@steps.size)]
+  (next, laps) = @convoy.wrapped(way.moved(at, 1))
+  other = @convoy.berths[next]
   wish = other.wish + laps
-  has_passed = other.dodge != 0
-    and other.lagged.is_before(@convoy.berths[at].lagged, -laps) == (way is :clockwise)
+  has_passed =
+    other.dodge != 0 and other.key.is_before(@convoy.berths[at].key, -laps) == (way is :clockwise)
   if has_passed and way.farther(@steps[at], wish) != @steps[at] {
     wish
   } else {
-    other.lagged.anchor + laps
+    other.key.anchor + laps
   }
 }

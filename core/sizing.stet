@@ -1,12 +1,13 @@
 // Decides whether a marker has the size that its leader asks for, or shrinks to the plain square.
 // It also keeps a held marker still. A frame with no sizes and nothing held doesn't need this.
 
-import ./convoy { Berth, Rank }
+import ./convoy { Berth }
 import ./course { Course }
 import ./dodging { WayOut, dodge }
 import ./geometry { Length, Offset }
-import ./holding { Fit, Pin, lagged_rank }
+import ./holding { Fit, Pin }
 import ./openings { Openings, Queue, Spare, Spot }
+import ./order { OrderKey }
 import ./packing { Packing }
 import ./passing { Pass, count_passed }
 import ./rim { Step }
@@ -26,7 +27,7 @@ pub data SizePast { shrunk_by: Cause?, way_out: WayOut, bearing: Step }
 pub data SizeMemory { targets: Map<Int, SizePast> = Map(), passes: Set<Pass> = Set() }
 
 // A target that asks for a marker.
-data Entrant { id: Int, spot: Spot, lagged: Rank }
+data Entrant { id: Int, spot: Spot, key: OrderKey, lag: Lag }
 
 spec fn Sizing.can_try(self, ring: Ring, entrant: Entrant) -> Bool {
   @count() == ring.spots.size and @openings.allows(entrant.spot)
@@ -46,10 +47,6 @@ pub type Sizing {
   pub readonly openings: Openings,
   packing: Packing,
   pin: Pin?,
-
-  // Whether the held marker has had its turn. The more important ones are ordered without any lag,
-  // so that they get in just as they would with nothing held.
-  is_lagging: Bool = false,
   previous: SizeMemory,
   pub readonly memory: SizeMemory,
 }
@@ -93,13 +90,12 @@ pub fn Sizing.admit(
     ring.spots == old ring.spots
   }
 
-  is_held = @pin?.id == target.id
-  entrant = Entrant { id: target.id, spot: own, lagged: lagged_rank(own, lag, @openings) }
+  is_held = @pin?.target.id == target.id
   entry = try if @pin is some(pin) and is_held {
-    @is_lagging = true
+    if not @packing.apply_lags(@openings) { return none }
     @with_held(ring, pin, own.queue())
   } else {
-    @with_target(ring, entrant, @course.style.room_for(target.size), spare)
+    @with_target(ring, try @entrant(target, own, lag), @course.style.room_for(target.size), spare)
   }
 
   // Only the packing knows which queue a held marker is in.
@@ -109,7 +105,17 @@ pub fn Sizing.admit(
   entry.at
 }
 
-// Tries a marker at the place that its rank gives it, or beyond those that it passes from there.
+// Markers that are more important than the held one have to get in just as they would with nothing
+// held, so their keys only take their lag when its turn comes.
+fn Sizing.entrant(self, target: Target, spot: Spot, lag: Lag) -> Entrant? {
+  if @pin is some(pin) and target.outranks(pin.target) {
+    return Entrant { id: target.id, spot, key: OrderKey(spot), lag }
+  }
+
+  Entrant { id: target.id, spot, key: try OrderKey(spot).lagged(lag, @openings), lag: 0 }
+}
+
+// Tries a marker at the place that its key gives it, or beyond those that it passes from there.
 fn Sizing.entering(edit self, ring: Ring, spot: Spot, berth: Berth, spare: Spare) -> Entry? {
   proved require @count() == ring.spots.size, @openings.allows(spot)
 
@@ -117,30 +123,17 @@ fn Sizing.entering(edit self, ring: Ring, spot: Spot, berth: Berth, spare: Spare
   claim if result is some(entry) { @can_take(entry) }
 
   (start, margin) = (ring.index_of(spot), min(spare.steps, safe_margin))
-  passed = try count_passed(
-    @packing.convoy,
-    start,
-    berth,
-    @is_lagging,
-    margin,
-    @previous.passes,
-    edit @memory.passes,
-  )
+  passed =
+    try count_passed(@packing.convoy, start, berth, margin, @previous.passes, edit @memory.passes)
   if passed == 0 {
     return Entry { packing: try @packing.admitting(start, berth, spare), at: start, spot }
   }
 
   // In the ring, it ties with the last one that it passed, which may be in another lap.
-  (last, lap) = (start + passed - Int(passed > 0), @course.rim.length())
-  laps = if last < 0 { lap } else if last >= @count() { -lap } else { 0 }
-  index = last.floor_mod(@count())
-  at = index + Int(passed > 0)
-  packing = try @packing.admitting(at, try berth.shifted(laps), spare)
-  Entry {
-    packing,
-    at,
-    spot: @openings.loose_spot(ring.spots[index].anchor, ring.spots[index].detour),
-  }
+  (last, laps) = @packing.convoy.wrapped(start + passed - Int(passed > 0))
+  at = last + Int(passed > 0)
+  packing = try @packing.admitting(at, try berth.shifted(-laps), spare)
+  Entry { packing, at, spot: @openings.loose_spot(OrderKey(ring.spots[last])) }
 }
 
 // Tries the held marker at the best place in the order where the others can give way enough.
@@ -150,7 +143,7 @@ fn Sizing.with_held(edit self, ring: Ring, pin: Pin, queue: Queue?) -> Entry? {
   claim if @count() == 0 { result is not none }
   claim if result is some(entry) { @can_take(entry) }
 
-  for done, spot in pin.spots(@openings, @packing.convoy.berths.map(berth => berth.lagged)) {
+  for done, spot in pin.spots(@openings, @packing.convoy.berths.map(berth => berth.key)) {
     invariant done == 0 or @count() > 0
 
     least = @pinning(ring, spot, pin, pin.least, queue) else continue
@@ -167,7 +160,7 @@ fn Sizing.with_held(edit self, ring: Ring, pin: Pin, queue: Queue?) -> Entry? {
 fn Sizing.pinning(edit self, ring: Ring, spot: Spot, pin: Pin, fit: Fit, queue: Queue?) -> Entry? {
   proved require @count() == ring.spots.size, @openings.allows(spot)
 
-  (rim, rank) = (@course.rim, Rank(spot))
+  (rim, key) = (@course.rim, OrderKey(spot))
   step = spot.anchor + rim.offset(spot.anchor, pin.step)
   berth = Berth {
     room: fit.room,
@@ -178,9 +171,9 @@ fn Sizing.pinning(edit self, ring: Ring, spot: Spot, pin: Pin, fit: Fit, queue: 
     bearing: step + pin.stand.bearing,
     radius: rim.radius,
     queue,
-    id: pin.id,
-    rank,
-    lagged: rank,
+    id: pin.target.id,
+    aim: key.aim(),
+    key,
   }
 
   @entering(ring, spot, berth, Spare { steps: fit.spare })
@@ -268,7 +261,7 @@ fn Sizing.at_full_size(
 fn Sizing.is_about_to_swap(self, spot: Spot, spare: Length) -> Bool {
   lap = @course.rim.length()
   @packing.convoy.berths.any(other => {
-    ahead = ((other.rank.anchor - other.rank.detour) - (spot.anchor - spot.detour)).floor_mod(lap)
+    ahead = (other.aim - OrderKey(spot).aim()).floor_mod(lap)
     min(ahead, lap - ahead) < min(spare, safe_margin_for_two)
   })
 }
@@ -305,8 +298,9 @@ fn Sizing.berth_at(self, spot: Spot, entrant: Entrant, room: Extent, now: SizePa
     radius: @course.rim.radius,
     queue: entrant.spot.queue(),
     id: entrant.id,
-    rank: Rank(entrant.spot),
-    lagged: entrant.lagged,
+    aim: OrderKey(entrant.spot).aim(),
+    key: entrant.key,
+    lag: entrant.lag,
     dodge: spot.detour,
   }
 }
@@ -328,7 +322,7 @@ pub fn Sizing.spread(self, groups: [List<Target>]) -> (List<Int>, List<Bool>)? {
       convoy.berths[at].radius = style.radius_for(style.size_for(members.size))
     }
 
-    if @pin?.id == members[0].id {
+    if @pin?.target.id == members[0].id {
       edit berth = convoy.berths[at]
       (berth.low, berth.high) = (berth.wish, berth.wish)
     }
