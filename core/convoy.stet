@@ -3,8 +3,8 @@
 
 import ./course { Course }
 import ./geometry { Length, Offset }
-import ./openings { Queue, Spare }
 import ./order { OrderKey }
+import ./queues { Queue, Spare }
 import ./rim { Step, Way }
 import ./step_back { Lag }
 import ./style { Extent }
@@ -50,9 +50,7 @@ pub fn Berth.shifted(self, laps: Step) -> Berth? {
   }
 }
 
-pub fn Berth.spare_from(self, other: Berth) -> Length {
-  if @spare.excuses(other.queue) { 0 } else { @spare.steps }
-}
+pub fn Berth.spare_from(self, other: Berth) -> Length { @spare.steps_from(other.queue) }
 
 pub fn Berth.limit(self, way: Way) -> Step {
   if way is :clockwise { @high } else { @low }

@@ -6,8 +6,9 @@
 import ./convoy { Berth, Convoy }
 import ./course { Course }
 import ./geometry { Offset }
+import ./queues { is_unsettled_by_line }
 import ./rim { Straight, Way }
-import ./step_back { max_lag, safe_margin }
+import ./step_back { max_lag }
 
 // The two markers near each other by going the same way around the rim. They touch when their
 // positions along their own sides add up to `total`.
@@ -52,11 +53,10 @@ pub fn fenced(take convoy: Convoy, at: Int, take free: List<Berth>) -> Convoy? {
   for meeting in meetings {
     Meeting { other, own_side, other_side, way, total } = meeting
     line = line_between(course, free[at], free[other], meeting)
-    is_fixed = free[at].queue is not none and free[other].queue is not none
+    are_both_queued = free[at].queue is not none and free[other].queue is not none
     for (index, side, position) in [(at, own_side, line), (other, other_side, total - line)] {
-      // A marker that's stopped by a line that follows a target is no longer as steady as a queue.
-      limit = way.moved(advance(course, convoy.berths[index], side, way), safe_margin)
-      if not is_fixed and way.farther(limit, position) != position {
+      reach = advance(course, convoy.berths[index], side, way)
+      if is_unsettled_by_line(position, reach, way, are_both_queued) {
         convoy.berths[index].queue = none
       }
 

@@ -6,12 +6,13 @@
 import ./dodging { reach_of }
 import ./geometry { Length, Offset }
 import ./holding { Pin }
-import ./openings { Openings, Queue, Spare, Spot }
+import ./openings { Openings, Spot }
 import ./order { lag_behind }
+import ./queues { Queue, Spare, queue_to_split_in, settled_queue }
 import ./rim { Point, Rim }
 import ./ring { Ring }
 import ./sizing { SizeMemory, Sizing }
-import ./step_back { Lag, step_back }
+import ./step_back { Lag }
 import ./style { Style }
 import ./target { Target, is_ranked }
 
@@ -109,15 +110,12 @@ pub fn gather(
       0
     }
 
-    // A target that goes behind a stretch only counts as queued once a step back can't be the
-    // cause.
-    is_entering = past?.is_queued == false and spot.detour.abs() <= step_back
     var candidate = Leader {
       id: target.id,
       aim,
       lag,
       spot,
-      queue: if is_entering { none } else { spot.queue() },
+      queue: settled_queue(spot, past?.is_queued),
       old_group: past?.leader,
     }
 
@@ -238,18 +236,12 @@ fn seat(
     if rim.distance(aim, mate.aim) <= least + style.stickiness { host = mate }
   }
 
-  var spare = Spare { steps: if home is none { 0 } else { pull_of(host, candidate, style) } }
-  is_crowded = least <= style.merge_distance + spare.steps
+  steps = if home is none { 0 } else { pull_of(host, candidate, style) }
+  is_crowded = least <= style.merge_distance + steps
   if is_crowded { return :joins(host) }
 
-  // Markers in a queue don't follow their targets, so a step back can't take the room that they
-  // leave, as long as they can slide by that much. The host counts too, since it would be the
-  // member's leader in the next frame.
-  if style.max_slide >= step_back
-      and (home?.queue == candidate.queue or host.queue == candidate.queue) {
-    spare.unless_in = candidate.queue
-  }
-
+  excused_queue = queue_to_split_in(candidate.queue, home?.queue, host.queue, style)
+  spare = Spare { steps, excused_queue }
   :leads(admit(edit ring, edit sizing, target, candidate, spare) else return :joins(host))
 }
 

@@ -1,8 +1,8 @@
 // The parts of the rim that aren't blocked, and the way to them from a part that is.
 
-import ./geometry { Bounds, Length, Offset, Pixel }
+import ./geometry { Bounds, Offset, Pixel }
 import ./order { OrderKey }
-import ./rim { Rim, Span, Step, Way }
+import ./rim { Rim, Span, Step }
 
 // The runs are in order, and one that would cross step 0 is kept as two.
 pub type Openings { pub readonly rim: Rim, pub readonly zones: List<Bounds>, runs: List<Span> }
@@ -150,19 +150,6 @@ pub data Spot {
   low: Offset,
   high: Offset,
 }
-
-// The markers that leave a blocked stretch by the same end.
-pub data Queue { end: Offset, way: Way }
-
-pub fn Spot.queue(self) -> Queue? {
-  if @detour == 0 { return none }
-  Queue { end: @anchor, way: if @detour > 0 { :clockwise } else { :counterclockwise } }
-}
-
-// The room that a marker needs to have left over, from all but those that are in a certain queue.
-pub data Spare { steps: Length = 0, unless_in: Queue? = none }
-
-pub fn Spare.excuses(self, queue: Queue?) -> Bool { @unless_in is not none and queue == @unless_in }
 
 pub spec fn Spot.is_below(self, limit: Int) -> Bool {
   @anchor.abs() <= limit and @low.abs() <= limit and @high.abs() <= limit

@@ -4,7 +4,8 @@
 import ./convoy { Berth, Convoy }
 import ./course { Course }
 import ./facing { fenced }
-import ./openings { Openings, Spare }
+import ./openings { Openings }
+import ./queues { Spare, cleared_in_queue }
 import ./rim { Step, Way }
 
 pub type Packing {
@@ -46,16 +47,15 @@ pub fn Packing.admitting(self, at: Int, berth: Berth, spare: Spare) -> Packing? 
     return Packing { convoy, earliest: [berth.low], latest: [berth.high] }
   }
 
-  // Near a corner, a queue can lack room to spare that the marker itself has. Either will do.
-  is_steady = spare.steps == 0
-    or if spare.unless_in is none {
-      @is_steady(at, berth, spare)
-    } else {
-      @gap_for(at, Berth { ..berth, spare }) is not none
-        and [spare, Spare { steps: spare.steps }].any(each => @is_steady(at, berth, each))
-    }
+  if spare.steps == 0 or @can_spare(at, berth, spare) { @adding(at, berth) } else { none }
+}
 
-  if is_steady { @adding(at, berth) } else { none }
+fn Packing.can_spare(self, at: Int, berth: Berth, spare: Spare) -> Bool {
+  require 0 <= at <= @count()
+
+  if not spare.excuses_any() { return @is_steady(at, berth, spare) }
+  @gap_for(at, Berth { ..berth, spare }) is not none
+    and spare.ways_to_meet().any(each => @is_steady(at, berth, each))
 }
 
 // A marker that's turned down with half the stickiness may be tried with all of it in the next
@@ -90,7 +90,7 @@ fn Packing.closed_in(self, spare: Spare, way: Way) -> List<Step>? {
   var starts = List<Step>(), ends = List<Step>()
   for at, berth in @convoy.berths {
     // Those in a queue stay at its end, wherever their targets go.
-    drift = if spare.excuses(berth.queue) { 0 } else { spare.steps / 2 }
+    drift = spare.steps_from(berth.queue) / 2
     now = if way is :clockwise { @earliest[at] } else { @latest[at] }
     starts.push(try Step.of(way.farther(now, way.moved(berth.limit(way.reversed()), drift))))
     ends.push(try Step.of(way.moved(berth.limit(way), drift)))
@@ -115,9 +115,9 @@ fn Packing.adding(self, at: Int, berth: Berth) -> Packing? {
   claim if result is some(packing) { packing.count() == @count() + 1 }
 
   var (low, high) = try @gap_for(at, berth)
-  if berth.spare.unless_in is not none {
-    low = try @cleared_in_queue(berth, low, @earliest, at - 1, :clockwise)
-    high = try @cleared_in_queue(berth, high, @latest, at, :counterclockwise)
+  if berth.spare.excuses_any() {
+    low = try cleared_in_queue(@convoy, berth, low, @earliest, at - 1, :clockwise)
+    high = try cleared_in_queue(@convoy, berth, high, @latest, at, :counterclockwise)
   }
 
   if low > high { return none }
@@ -130,43 +130,6 @@ fn Packing.adding(self, at: Int, berth: Berth) -> Packing? {
 
   free.insert(at, Berth { ..berth, low, high })
   packed(try fenced(convoy, at, free))
-}
-
-// Moves a new marker on from a step until it's clear of those behind it. If the nearest of them are
-// excused from leaving it room to spare, then the rest have to leave that room to them instead.
-fn Packing.cleared_in_queue(
-  self,
-  berth: Berth,
-  from: Step,
-  take steps: List<Step>,
-  nearest: Int,
-  way: Way,
-) -> Step? {
-  require steps.size == @count(), -1 <= nearest <= steps.size
-
-  count = @count()
-  var queued = 0
-  for behind in 0..count {
-    if not berth.spare.excuses(@convoy.berths[index_behind(nearest, behind, count, way)].queue) {
-      break
-    }
-
-    queued = behind + 1
-  }
-
-  for behind in reverse 0..queued {
-    at = index_behind(nearest, behind, count, way)
-    proxy = Berth { ..@convoy.berths[at], spare: berth.spare }
-    steps[at] = try @convoy.cleared(proxy, steps[at], steps, way.moved(at, -1), way)
-  }
-
-  @convoy.cleared(berth, from, steps, nearest, way)
-}
-
-fn index_behind(from: Int, behind: Size, count: Size, way: Way) -> Int {
-  require -1 <= from <= count, count > 0
-
-  (if way is :clockwise { from - behind } else { from + behind }).floor_mod(count)
 }
 
 fn packed(take convoy: Convoy) -> Packing? {

@@ -2,8 +2,9 @@
 // still be spaced without any of them leaving its spot's limits.
 
 import ./geometry { Length, Offset }
-import ./openings { Spare, Spot }
+import ./openings { Spot }
 import ./order { OrderKey }
+import ./queues { Spare, excused_around }
 import ./spacing { Placement, are_below, is_spaced, is_within, push_backward, push_forward }
 
 // Each marker is given room for the largest radius, since it may yet become a group.
@@ -95,11 +96,7 @@ fn Ring.has_room(self, at: Int, spot: Spot, spare: Spare) -> Bool {
   if count == 0 { return true }
   if (count + 1) * pitch > @length { return false }
 
-  // Those from `first` up to `end` are excused, so the room to spare has to be beyond them.
-  var first = at, end = at
-  while first > 0 and spare.excuses(@spots[first - 1].queue()) { first -= 1 }
-  while end < count and spare.excuses(@spots[end].queue()) { end += 1 }
-
+  (first, end) = excused_around(@spots, at, spare)
   low = max(spot.low, @earliest_before(at) + pitch)
   high = min(spot.high, @latest_from(at) - pitch)
   if end - first == count { return low <= high }

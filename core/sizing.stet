@@ -6,10 +6,11 @@ import ./course { Course }
 import ./dodging { WayOut, dodge }
 import ./geometry { Length, Offset }
 import ./holding { Fit, Pin }
-import ./openings { Openings, Queue, Spare, Spot }
+import ./openings { Openings, Spot }
 import ./order { OrderKey }
 import ./packing { Packing }
 import ./passing { Pass, count_passed }
+import ./queues { Queue, Spare, queue_at }
 import ./rim { Step }
 import ./ring { Ring }
 import ./seating { Seating }
@@ -93,13 +94,13 @@ pub fn Sizing.admit(
   is_held = @pin?.target.id == target.id
   entry = try if @pin is some(pin) and is_held {
     if not @packing.apply_lags(@openings) { return none }
-    @with_held(ring, pin, own.queue())
+    @with_held(ring, pin, queue_at(own))
   } else {
     @with_target(ring, try @entrant(target, own, lag), @course.style.room_for(target.size), spare)
   }
 
-  // Only the packing knows which queue a held marker is in.
-  in_ring = if is_held or spare.unless_in is not none { Spare {} } else { spare }
+  // A held marker has its place already, so it needs nothing to spare.
+  in_ring = if is_held { Spare {} } else { spare.asked_of_ring() }
   if not ring.admit_at(entry.at, entry.spot, in_ring) { return none }
   @packing = entry.packing
   entry.at
@@ -212,7 +213,7 @@ fn Sizing.with_target(
 
   // If a shrunk marker merged here, it might split off at its full size in the next frame.
   was_shrunk = past?.shrunk_by is not none and @course.is_large(room)
-  if entry is none and was_shrunk and spare.unless_in is not none {
+  if entry is none and was_shrunk and spare.excuses_any() {
     now.shrunk_by = none
     entry = @at_full_size(ring, entrant, room, spare, past, edit now)
   }
@@ -296,7 +297,7 @@ fn Sizing.berth_at(self, spot: Spot, entrant: Entrant, room: Extent, now: SizePa
     high: spot.high,
     bearing: if spot.detour == 0 { now.bearing } else { spot.anchor },
     radius: @course.rim.radius,
-    queue: entrant.spot.queue(),
+    queue: queue_at(entrant.spot),
     id: entrant.id,
     aim: OrderKey(entrant.spot).aim(),
     key: entrant.key,
