@@ -8,11 +8,24 @@ import ./style { Extent, Style }
 // How many steps a marker may go to get clear.
 pub fn reach_of(size: Extent) -> Length { size.longer_side() / 2 }
 
-// The spot's steps are counted on from where a plain marker would stand, so they may all be in the
-// next lap or the last. `leeway` is how far that place could move before the spot's opening was out
-// of reach, up to the stickiness.
-// `has_turned` is true if the marker was at the other end of the same stretch last time.
-pub data Dodge { spot: Spot, leeway: Int, has_turned: Bool }
+// Where a large marker goes, instead of where a plain one would stand.
+pub data Dodge {
+  // Its steps are counted on from the plain marker's, so they may all be in another lap.
+  spot: Spot,
+
+  // How far the plain marker's place could move before the spot's opening was out of reach, up to
+  // the stickiness.
+  reach_to_spare: Int,
+
+  // Whether the marker was at the other end of the same stretch last time.
+  has_turned: Bool,
+}
+
+// Whether the spot has `needed` steps of reach to spare. A marker shrinks instead of jumping to an
+// end of a stretch that a step back would put out of reach, so a jump needs the whole stickiness.
+pub fn Dodge.is_steady(self, needed: Length, stickiness: Length) -> Bool {
+  @reach_to_spare >= if @has_turned { stickiness } else { needed }
+}
 
 // Where a plain marker would have stood, and how many steps a large one went from there.
 pub data WayOut { anchor: Offset, detour: Offset }
@@ -46,12 +59,19 @@ pub fn dodge(
   spot = try spots.first_where(each => in_reach.low <= anchor + each.detour <= in_reach.high)
   laps = anchor + spot.detour - spot.anchor
 
-  var leeway: Int = stickiness
+  var reach_to_spare: Int = stickiness
   drift = openings.spot_near(anchor, stickiness, 0)
   run = own.spot_near(spot.anchor, stickiness, 0).shifted(laps)
-  if drift.low < run.low - reach { leeway = anchor - (run.low - reach) }
-  if drift.high > run.high + reach { leeway = min(leeway, run.high + reach - anchor) }
-  Dodge { spot: spot.shifted(laps), leeway, has_turned: lean.sign() * spot.detour.sign() < 0 }
+  if drift.low < run.low - reach { reach_to_spare = anchor - (run.low - reach) }
+  if drift.high > run.high + reach {
+    reach_to_spare = min(reach_to_spare, run.high + reach - anchor)
+  }
+
+  Dodge {
+    spot: spot.shifted(laps),
+    reach_to_spare,
+    has_turned: lean.sign() * spot.detour.sign() < 0,
+  }
 }
 
 // The openings that a large marker has. To save time, they're only right within `steps` of

@@ -6,8 +6,7 @@
 // splits off in a queue therefore needs none to spare from it. The queue as a whole needs that room
 // from the rest.
 //
-// The functions below are in the order that a target meets them. Only the rule for a marker that
-// was shrunk is elsewhere, in `Sizing.with_target`.
+// The functions below are in the order that a target meets them.
 
 import ./convoy { Berth, Convoy }
 import ./geometry { Length, Offset }
@@ -64,6 +63,12 @@ pub fn excused_around(spots: [Spot], at: Int, spare: Spare) -> (Int, Int) {
   while first > 0 and spare.excuses(queue_at(spots[first - 1])) { first -= 1 }
   while end < spots.size and spare.excuses(queue_at(spots[end])) { end += 1 }
   (first, end)
+}
+
+// Returns what a large marker needs for its full size, if that takes this many steps. A queue only
+// excuses one that's splitting off, and not one that's just growing back.
+pub fn Spare.to_grow(self, steps: Length) -> Spare {
+  if @steps == 0 { Spare { steps } } else { Spare { ..self, steps } }
 }
 
 // In a frame with sizes, both the packing and the ring are asked for room. Only the packing knows

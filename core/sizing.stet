@@ -27,8 +27,8 @@ pub data SizePast { shrunk_by: Cause?, way_out: WayOut, bearing: Step }
 // The map's keys are targets' ids.
 pub data SizeMemory { targets: Map<Int, SizePast> = Map(), passes: Set<Pass> = Set() }
 
-// A target that asks for a marker.
-data Entrant { id: Int, spot: Spot, key: OrderKey, lag: Lag }
+// A target that asks for a marker. The key, the lag and the bearing are those for its berth.
+data Entrant { id: Int, spot: Spot, key: OrderKey, lag: Lag, bearing: Step, past: SizePast? }
 
 spec fn Sizing.can_try(self, ring: Ring, entrant: Entrant) -> Bool {
   @count() == ring.spots.size and @openings.allows(entrant.spot)
@@ -106,14 +106,20 @@ pub fn Sizing.admit(
   entry.at
 }
 
-// Markers that are more important than the held one have to get in just as they would with nothing
-// held, so their keys only take their lag when its turn comes.
 fn Sizing.entrant(self, target: Target, spot: Spot, lag: Lag) -> Entrant? {
-  if @pin is some(pin) and target.outranks(pin.target) {
-    return Entrant { id: target.id, spot, key: OrderKey(spot), lag }
-  }
+  proved require @openings.allows(spot), spot.detour.abs() <= @openings.rim.length()
 
-  Entrant { id: target.id, spot, key: try OrderKey(spot).lagged(lag, @openings), lag: 0 }
+  claim result is some(entrant) and entrant.spot == spot
+
+  // Markers that are more important than the held one have to get in just as they would with
+  // nothing held, so their keys only take their lag when its turn comes.
+  is_early = @pin is some(pin) and target.outranks(pin.target)
+  (lag_now, lag_later) = if is_early { (0, lag) } else { (lag, 0) }
+  key = try OrderKey(spot).lagged(lag_now, @openings)
+
+  past: SizePast? = copy @previous.targets.get(target.id)
+  bearing = @bearing_toward(spot.anchor, past)
+  Entrant { id: target.id, spot, key, lag: lag_later, bearing, past }
 }
 
 // Tries a marker at the place that its key gives it, or beyond those that it passes from there.
@@ -180,7 +186,7 @@ fn Sizing.pinning(edit self, ring: Ring, spot: Spot, pin: Pin, fit: Fit, queue: 
   @entering(ring, spot, berth, Spare { steps: fit.spare })
 }
 
-// Tries a target's marker at its own size and then as a plain square, and remembers how it fared.
+// Tries a target's marker, and remembers how it fared.
 fn Sizing.with_target(
   edit self,
   ring: Ring,
@@ -193,68 +199,86 @@ fn Sizing.with_target(
   claim if @count() == 0 { result is not none }
   claim if result is some(entry) { @can_take(entry) }
 
-  (style, anchor) = (@course.style, entrant.spot.anchor)
-  past: SizePast? = copy @previous.targets.get(entrant.id)
-  way_out = WayOut { anchor, detour: 0 }
-  var now = SizePast { shrunk_by: none, way_out, bearing: @bearing_toward(anchor, past) }
-
-  var entry: Entry? = none
-  if @course.is_large(room) {
-    // A queue only excuses a marker that's splitting off.
-    to_grow = if spare.steps == 0 { Spare {} } else { spare }
-    entry = @at_full_size(ring, entrant, room, to_grow, past, edit now)
-  }
-
-  if entry is none {
-    limits = @openings.spot_near(anchor, style.max_slide, 0)
-    berth = @berth_at(limits, entrant, style.room_for(none), now)
-    entry = @entering(ring, entrant.spot, berth, spare)
-  }
-
-  // If a shrunk marker merged here, it might split off at its full size in the next frame.
-  was_shrunk = past?.shrunk_by is not none and @course.is_large(room)
-  if entry is none and was_shrunk and spare.excuses_any() {
-    now.shrunk_by = none
-    entry = @at_full_size(ring, entrant, room, spare, past, edit now)
-  }
-
-  if entry is none { now.shrunk_by = none }
-  @memory.targets[entrant.id] = now
-  entry
+  if @course.is_large(room) { return @with_large(ring, entrant, room, spare) }
+  @remember(entrant, none, 0)
+  @at_plain_size(ring, entrant, false, spare)
 }
 
-// Tries a large marker, and notes in `now` why it has to shrink, if it does.
-fn Sizing.at_full_size(
+// Tries a large marker at its full size, and then shrunk.
+fn Sizing.with_large(
   edit self,
   ring: Ring,
   entrant: Entrant,
   room: Extent,
   spare: Spare,
-  past: SizePast?,
-  edit now: SizePast,
+) -> Entry? {
+  proved require @can_try(ring, entrant)
+
+  claim if @count() == 0 { result is not none }
+  claim if result is some(entry) { @can_take(entry) }
+
+  (past, stickiness) = (entrant.past, @course.style.stickiness)
+  steps = if past is some(was) and @is_slow_to_grow(room, was) { stickiness } else { spare.steps }
+  found = dodge(@course, @openings, room, entrant.spot.anchor, past?.way_out)
+  full: Berth? = if found is some(clear) and clear.is_steady(steps, stickiness) {
+    @berth_at(clear.spot, entrant, room, false)
+  } else {
+    none
+  }
+
+  (to_grow, to_split) = (spare.to_grow(steps), Spare { ..spare, steps })
+  var entry =
+    @at_full_size(ring, entrant, full, to_grow) else @at_plain_size(ring, entrant, true, spare)
+
+  // If a shrunk marker merged in a queue, it might split off at its full size in the next frame. So
+  // it's excused now, as it would be then.
+  if entry is none and past?.shrunk_by is not none and to_split != to_grow {
+    entry = @at_full_size(ring, entrant, full, to_split)
+  }
+
+  is_shrunk = entry is some(taken) and taken.packing.convoy.berths[taken.at].is_shrunk
+  cause: Cause = if full is none { :blocked } else { :crowded }
+  @remember(entrant, if is_shrunk { cause } else { none }, found?.spot.detour else 0)
+  entry
+}
+
+// There's no berth if something blocked is in the marker's way.
+fn Sizing.at_full_size(
+  edit self,
+  ring: Ring,
+  entrant: Entrant,
+  berth: Berth?,
+  spare: Spare,
 ) -> Entry? {
   proved require @can_try(ring, entrant)
 
   claim if result is some(entry) { @can_take(entry) }
 
-  stickiness = @course.style.stickiness
-  var needed = spare
-  if past is some(was) and @is_held_small(room, was) { needed.steps = stickiness }
-  found = dodge(@course, @openings, room, entrant.spot.anchor, past?.way_out)
-  now.way_out.detour = found?.spot.detour else 0
+  entry = try @entering(ring, entrant.spot, try berth, spare)
+  if @is_about_to_swap(entrant.spot, spare.steps) { none } else { entry }
+}
 
-  // A marker shrinks instead of jumping to an end of a stretch that a step back would put out of
-  // reach.
-  if found is some(clear)
-      and clear.leeway >= (if clear.has_turned { stickiness } else { needed.steps }) {
-    entry = @entering(ring, entrant.spot, @berth_at(clear.spot, entrant, room, now), needed)
-    if entry is not none and not @is_about_to_swap(entrant.spot, needed.steps) { return entry }
-    now.shrunk_by = :crowded
-  } else {
-    now.shrunk_by = :blocked
-  }
+fn Sizing.at_plain_size(
+  edit self,
+  ring: Ring,
+  entrant: Entrant,
+  is_shrunk: Bool,
+  spare: Spare,
+) -> Entry? {
+  proved require @can_try(ring, entrant)
 
-  none
+  claim if @count() == 0 { result is not none }
+  claim if result is some(entry) { @can_take(entry) }
+
+  style = @course.style
+  limits = @openings.spot_near(entrant.spot.anchor, style.max_slide, 0)
+  @entering(ring, entrant.spot, @berth_at(limits, entrant, style.room_for(none), is_shrunk), spare)
+}
+
+// `detour` is how far a large marker had to go, to clear what's blocked.
+fn Sizing.remember(edit self, entrant: Entrant, shrunk_by: Cause?, detour: Offset) {
+  way_out = WayOut { anchor: entrant.spot.anchor, detour }
+  @memory.targets[entrant.id] = SizePast { shrunk_by, way_out, bearing: entrant.bearing }
 }
 
 // With little or no merge distance, two markers can change places without merging. One that only
@@ -269,13 +293,13 @@ fn Sizing.is_about_to_swap(self, spot: Spot, spare: Length) -> Bool {
 
 // Whether a marker needs the stickiness to spare before it grows. Openings aren't sticky, so one
 // that was blocked doesn't if there's now room for it where it stood.
-fn Sizing.is_held_small(self, room: Extent, past: SizePast) -> Bool {
+fn Sizing.is_slow_to_grow(self, room: Extent, past: SizePast) -> Bool {
   if past.shrunk_by != :blocked { return past.shrunk_by == :crowded }
 
   anchor = past.way_out.anchor
   if not (0 <= anchor < @openings.rim.length()) { return false }
   clear = dodge(@course, @openings, room, anchor, past.way_out) else return true
-  clear.leeway < @course.style.stickiness
+  clear.reach_to_spare < @course.style.stickiness
 }
 
 // Drags a marker's bearing along behind it. Then a short step back doesn't change which way it
@@ -286,16 +310,16 @@ fn Sizing.bearing_toward(self, anchor: Step, past: SizePast?) -> Step {
   anchor + dragged(@course.rim.offset(anchor, past?.bearing else anchor))
 }
 
-fn Sizing.berth_at(self, spot: Spot, entrant: Entrant, room: Extent, now: SizePast) -> Berth {
+fn Sizing.berth_at(self, spot: Spot, entrant: Entrant, room: Extent, is_shrunk: Bool) -> Berth {
   proved require spot.is_below(1 << 38), @openings.allows(entrant.spot)
 
   Berth {
     room,
-    is_shrunk: now.shrunk_by is not none,
+    is_shrunk,
     wish: spot.anchor,
     low: spot.low,
     high: spot.high,
-    bearing: if spot.detour == 0 { now.bearing } else { spot.anchor },
+    bearing: if spot.detour == 0 { entrant.bearing } else { spot.anchor },
     radius: @course.rim.radius,
     queue: queue_at(entrant.spot),
     id: entrant.id,
