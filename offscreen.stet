@@ -9,16 +9,16 @@ must not panic
 import ./core/blocked as blocking { is_unblocked, zones_around }
 import ./core/course { Course }
 import ./core/geometry { Bounds, are_apart, is_near_origin }
-import ./core/grouping { Groups, Past, gather, trail }
+import ./core/grouping { Groups, History, gather }
 import ./core/holding { Hold, Pin }
 import ./core/niches { Niche, exact_fits, nearest_pixel }
 import ./core/openings { Openings, is_open, open_pixels }
 import ./core/rim { Rim, apart_on_screen, clockwise_on_screen }
 import ./core/seating { Seating, Stand }
-import ./core/sizing { SizeMemory }
 import ./core/spacing { all_pairs_are_spaced }
 import ./core/style as styles
 import ./core/target as targeting { is_ranked, rank_off_screen }
+import ./core/tracking { trail }
 
 pub type Blocked = blocking.Blocked
 pub type Coordinate = geometry.Coordinate
@@ -65,24 +65,35 @@ pub fn Marker.leader(self) -> Target { @members[0] }
 // The markers are in clockwise order, starting near the top left corner.
 pub type Layout {
   pub readonly markers: List<Marker>,
+
+  // The rest is what the next frame needs to know about this one.
   viewport: Rect = Rect { width: 0, height: 0 },
-  memory: Map<Int, Past>,
-  size_memory: SizeMemory = SizeMemory {},
-
-  // There's none if the markers aren't at steps of the rim.
-  seating: Seating? = none,
-
-  // The marker that had to be pinned to hold it, if there is one.
-  pin: Pin? = none,
-
-  // Where the one marker stood, if it had to choose among exact fits.
-  niche: Niche? = none,
+  history: History = History {},
+  arrangement: Arrangement = :unseated,
 }
-  claim if @seating is some(seating) { seating.steps.size == @markers.size }
+  claim if @arrangement.seating() is some(seating) { seating.steps.size == @markers.size }
   claim every marker in @markers { is_near_origin(marker.center, 1 << 33) }
 
+// How a frame's markers came to stand where they do.
+type Arrangement =
+  // They're at steps of the rim.
+  | seated(Seating)
+  // They're at steps of the rim, around one that had to be pinned to hold it.
+  | pinned(Seating, Pin)
+  // There's one marker, which had to choose among exact fits.
+  | in_niche(Niche)
+  // There are no markers, or just one that's held where the rim has no open step.
+  | unseated
+
+spec fn Arrangement.seating(self) -> Seating? {
+  match self {
+    :seated(seating) | :pinned(seating, _) => seating
+    :in_niche(_) | :unseated => none
+  }
+}
+
 // The layout to start from, before the first frame.
-pub fn Layout.empty() -> Layout { Layout { markers: [], memory: Map() } }
+pub fn Layout.empty() -> Layout { Layout { markers: [] } }
 
 fn Layout.index_led_by(self, id: Int) -> Int? {
   @markers.find_where(marker => marker.leader().id == id)
@@ -94,12 +105,10 @@ fn Layout.hold_on(self, id: Int, viewport: Rect, style: Style) -> Hold? {
 
   at = try @index_led_by(id)
   Marker { center, own_size, is_shrunk, .. } = @markers[at]
-  stand = if @pin is some(pin) and pin.target.id == id {
-    pin.stand
-  } else if @seating is some(seating) {
-    seating.stand_of(at, center)
-  } else {
-    Stand {}
+  stand = match @arrangement {
+    :pinned(_, pin) if pin.target.id == id => pin.stand
+    :seated(seating) | :pinned(seating, _) => seating.stand_of(at, center)
+    :in_niche(_) | :unseated => Stand {}
   }
 
   Hold {
@@ -128,9 +137,9 @@ fn Layout.keeps(self, hold: Hold) -> Bool {
 fn Layout.niche_for(self, leader: Target, pixels: [Pixel], rim: Rim, style: Style) -> Niche? {
   claim if result is some(niche) { pixels.has(niche.pixel) } else { pixels.is_empty() }
 
-  last = if @niche?.leader == leader.id { @niche } else { none }
+  last: Niche? = if @arrangement is :in_niche(was) and was.leader == leader.id { was } else { none }
   position = rim.from_middle(leader.x, leader.y)
-  point = trail(last?.point else @memory.get(leader.id)?.point else position, position)
+  point = trail(last?.point else @history.targets.get(leader.id)?.point else position, position)
   pixel = try nearest_pixel(pixels, point, last, rim, style.stickiness)
   Niche { pixel, leader: leader.id, point }
 }
@@ -298,25 +307,23 @@ fn lay_out(
     // If the openings are too tight for the rim's steps to land in, one marker takes everything.
     niche = try previous.niche_for(ranked[0], open_pixels(rim.track, zones), rim, style)
     markers = arrange_one(niche.pixel, ranked, viewport, style, blocked)
-    return Layout { markers, viewport, memory: Map(), niche }
+    return Layout { markers, viewport, arrangement: :in_niche(niche) }
   }
 
   // Any open step shows that there's room.
   prove is_open(rim.pixel_at(openings.spot_near(0, 0, 0).anchor), rim.track, zones)
   prove has_room(viewport, style, blocked)
 
-  var groups = gather(ranked, openings, style, previous.memory, previous.size_memory)
-  memory = replace(edit groups.memory, Map())
-  size_memory = groups.sizing?.memory else SizeMemory {}
+  (groups, history) = gather(ranked, openings, style, previous.history)
   if groups.members.size == 1
       and previous.niche_for(ranked[0], exact_fits(openings), rim, style) is some(niche) {
     markers = arrange_one(niche.pixel, ranked, viewport, style, blocked)
-    return Layout { markers, viewport, memory, size_memory, niche }
+    return Layout { markers, viewport, history, arrangement: :in_niche(niche) }
   }
 
   sized = arrange_sized(groups, rim, viewport, style, blocked)
   (markers, seating) = sized else arrange(groups, openings, viewport, style)
-  Layout { markers, viewport, memory, size_memory, seating }
+  Layout { markers, viewport, history, arrangement: :seated(seating) }
 }
 
 // Returns none if the frame is to be `unheld`, since the marker can't be held or needs no holding.
@@ -344,7 +351,8 @@ fn lay_out_holding(
 
   // Pinning a marker can shift its neighbors, which mustn't happen if nothing has moved. So it's
   // only pinned once it would move, and it then stays pinned, for the same reason.
-  if previous.pin?.target.id != id and unheld.keeps(hold) { return none }
+  was_pinned = previous.arrangement is :pinned(_, pin) and pin.target.id == id
+  if not was_pinned and unheld.keeps(hold) { return none }
   lay_out_held(ranked, viewport, style, blocked, previous, hold)
 }
 
@@ -428,17 +436,16 @@ fn lay_out_pinned(
     marker = try held_marker(hold.center, ranked, is_full, viewport, style, blocked)
     markers: List<Marker> = [marker]
     proof listed_clockwise(markers, [0], rim, viewport, style, hold.id)
-    return Layout { markers, viewport, memory: Map() }
+    return Layout { markers, viewport }
   }
 
-  var groups = gather(ranked, openings, style, previous.memory, previous.size_memory, pin)
-  memory = replace(edit groups.memory, Map())
+  (groups, history) = gather(ranked, openings, style, previous.history, pin)
   (markers, seating) = try arrange_sized(groups, rim, viewport, style, blocked, hold)
 
   // It may have had to change its place in the order, and keeps the new one.
   at = try markers.find_where(marker => marker.leader().id == hold.id)
   pin.stand.key = seating.convoy.berths[at].key.counted_from(pin.step, rim)
-  Layout { markers, viewport, memory, size_memory: (try groups.sizing).memory, seating, pin }
+  Layout { markers, viewport, history, arrangement: :pinned(seating, pin) }
 }
 
 fn check_targets(targets: [Target]) fails Problem {

@@ -3,27 +3,24 @@
 // Targets are taken from the most important down, so a marker's first member is its leader, and a
 // target never loses its marker to a less important one.
 
-import ./dodging { reach_of }
 import ./geometry { Length, Offset }
 import ./holding { Pin }
 import ./openings { Openings, Spot }
-import ./order { lag_behind }
-import ./queues { Queue, Spare, queue_to_split_in, settled_queue }
-import ./rim { Point, Rim }
+import ./queues { Queue, Spare, queue_to_split_in }
+import ./rim { Rim }
 import ./ring { Ring }
 import ./sizing { SizeMemory, Sizing }
 import ./step_back { Lag }
 import ./style { Style }
 import ./target { Target, is_ranked }
+import ./tracking { Past, Sighting }
 
-// What the next frame needs to know about a target: its leader's id, the point that it was
-// projected from, the sign of its spot's detour, whether it counted as queued, and the aim that
-// gave its place in the order.
-pub data Past { leader: Int, point: Point, way_out: i8, is_queued: Bool, lagging_aim: Offset }
+// What a frame leaves for the next to know about its targets. The map's keys are their ids.
+pub data History { targets: Map<Int, Past> = Map(), sizes: SizeMemory = SizeMemory {} }
 
-// The members of the marker at ring.spots[i] are members[i]. The memory's keys are targets' ids.
-// There's only a sizing if some target has a size, or is held.
-pub data Groups { ring: Ring, sizing: Sizing?, members: List<List<Target>>, memory: Map<Int, Past> }
+// The members of the marker at ring.spots[i] are members[i]. There's only a sizing if some target
+// has a size, or is held.
+pub data Groups { ring: Ring, sizing: Sizing?, members: List<List<Target>> }
 
 pub spec fn Groups.is_sound(self, openings: Openings) -> Bool {
   @ring.length == openings.rim.length()
@@ -47,25 +44,24 @@ pub fn gather(
   ranked: [Target],
   openings: Openings,
   style: Style,
-  previous: Map<Int, Past>,
-  previous_sizes: SizeMemory = SizeMemory {},
+  previous: History,
   pin: Pin? = none,
-) -> Groups {
+) -> (Groups, History) {
   proved require is_ranked(ranked)
 
-  claim result.is_sound(openings)
+  claim result.0.is_sound(openings)
   claim every target: Target {
-    result.members.sum(group => group.count_of(target)) == ranked.count_of(target)
+    result.0.members.sum(group => group.count_of(target)) == ranked.count_of(target)
   }
 
   rim = openings.rim
   var ring = Ring.new(rim.length(), rim.radius), members = List<List<Target>>()
-  var memory = Map<Int, Past>()
-  memory.reserve(ranked.size)
+  var pasts = Map<Int, Past>()
+  pasts.reserve(ranked.size)
 
   needs_sizing = pin is not none or ranked.any(target => target.size is not none)
   var sizing: Sizing? = if needs_sizing {
-    Sizing(openings, style, previous_sizes, pin)
+    Sizing(openings, style, previous.sizes, pin)
   } else {
     none
   }
@@ -97,28 +93,10 @@ pub fn gather(
       members.sum(group => group.count_of(each)) == ranked[..done].count_of(each)
     }
 
-    past = previous.get(target.id)
-    position = rim.from_middle(target.x, target.y)
-    point = trail(past?.point else position, position)
-    aim = rim.project(point)
-    lean = if past is some(was) { lean_of(was, aim, openings, style) } else { 0 }
-    reach = if target.size is some(size) { reach_of(size) } else { 0 }
-    spot = openings.spot_near(aim, style.max_slide + reach, lean)
-    lag = if pin is not none and past is some(was) {
-      lag_behind(aim, was.lagging_aim, rim)
-    } else {
-      0
-    }
-
-    var candidate = Leader {
-      id: target.id,
-      aim,
-      lag,
-      spot,
-      queue: settled_queue(spot, past?.is_queued),
-      old_group: past?.leader,
-    }
-
+    past: Past? = copy previous.targets.get(target.id)
+    sighting = Sighting(target, past, openings, style, pin is not none)
+    Sighting { aim, lag, spot, queue, .. } = sighting
+    var candidate = Leader { id: target.id, aim, lag, spot, queue, old_group: past?.leader }
     home = if past is some(was) { homes.get(was.leader) } else { none }
 
     leader = match seat(edit ring, edit sizing, rim, target, candidate, leaders, home, style) {
@@ -129,48 +107,29 @@ pub fn gather(
         candidate
       }
       :joins(host) => {
-        // Only a sizing makes spots that tie in the ring's order.
-        var at = ring.index_of(host.spot)
-        while sizing is not none and members[at][0].id != host.id and at + 1 < members.size {
-          at += 1
-        }
-
-        members[at].push(target)
+        members[marker_of(host, ring, members, needs_sizing)].push(target)
         host
       }
     }
 
-    memory[target.id] = Past {
-      leader: leader.id,
-      point,
-      way_out: i8(spot.detour.sign()),
-      is_queued: candidate.queue is not none,
-      lagging_aim: aim + lag,
-    }
-
+    pasts[target.id] = sighting.remembered(leader.id)
     if past is some(was) and home is none { homes[was.leader] = leader }
   }
 
-  Groups { ring, sizing, members, memory }
+  history = History { targets: pasts, sizes: sizing?.memory else SizeMemory {} }
+  (Groups { ring, sizing, members }, history)
 }
 
-// Drags a point along behind its target, by no more than it takes to stay within a pixel on each
-// axis. A step back of two pixels then leaves the point where it is, and so changes nothing.
-// Stickiness can't do that, since in a thin viewport one pixel may be dozens along the rim.
-pub fn trail(point: Point, target: Point) -> Point {
-  Point {
-    x: point.x.clamp(target.x - 1.0, target.x + 1.0),
-    y: point.y.clamp(target.y - 1.0, target.y + 1.0),
-  }
-}
+// Returns the index of a leader's marker. Only a sizing makes spots that may tie in the order.
+fn marker_of(leader: Leader, ring: Ring, members: [List<Target>], may_tie: Bool) -> Int {
+  proved require ring.spots.has(leader.spot), members.size == ring.spots.size
+  proved require every group in members { group.size > 0 }
 
-// A target favors the way out that it took last time, while it's behind the same blocked stretch.
-fn lean_of(past: Past, aim: Int, openings: Openings, style: Style) -> Offset {
-  if past.way_out == 0 { return 0 }
-  if not openings.are_in_one_stretch(openings.rim.project(past.point), aim) { return 0 }
+  claim 0 <= result < members.size
 
-  // Moving a step changes both ways out of a stretch, so the difference changes by two.
-  2 * style.stickiness * Int(past.way_out)
+  var at = ring.index_of(leader.spot)
+  while may_tie and members[at][0].id != leader.id and at + 1 < members.size { at += 1 }
+  at
 }
 
 // A target that has a marker, or may get one. Its aim is the step that it was projected to.

@@ -6,7 +6,8 @@ fn groups_at(xs: [Int], style: Style = Style {}, zones: List<Bounds> = []) -> Li
   rim = Rim.new(Rect { width: 800, height: 600 }, 0, 20) else panic("the rim is too small")
   openings = Openings.new(rim, zones) else panic("the rim is all blocked")
   targets = List.filled_by(xs.size, id => Target { id, x: F64(xs[id]), y: 0.0 })
-  gather(targets, openings, style, Map()).members.map(group => group.map(member => member.id))
+  (groups, _) = gather(targets, openings, style, History {})
+  groups.members.map(group => group.map(member => member.id))
 }
 
 test "targets within the merge distance share a marker" {
