@@ -186,13 +186,16 @@ pub fn place(
     }
   }
 
-  // Unless a marker is held in place, the layout is the one that pays no attention to `held`.
+  // This is only here to prove `holds_or_changes_nothing`, which is the one for callers to use.
+  // That compares two calls of `place`, and the prover won't look inside a function this large. So
+  // it has to be told that unless a marker is held in place, the layout doesn't depend on `held`.
   claim if succeeds and not holds_still(result, held, previous, viewport, style) {
     off_screen = rank_off_screen(targets, viewport)
     if off_screen.is_empty() {
       identical(result, Layout.empty())
     } else {
-      lay_out(off_screen, viewport, style, blocked, previous) is some(free)
+      Frame.new(off_screen, viewport, style, blocked, previous) is some(same)
+        and same.lay_out() is some(free)
         and identical(result, free)
     }
   }
@@ -204,9 +207,10 @@ pub fn place(
   ranked = rank_off_screen(targets, viewport)
   if ranked.is_empty() { return Layout.empty() }
 
-  unheld = lay_out(ranked, viewport, style, blocked, previous) else fail :no_room
+  frame = Frame.new(ranked, viewport, style, blocked, previous) else fail :no_room
+  unheld = frame.lay_out() else fail :no_room
   id = held else return unheld
-  lay_out_holding(ranked, viewport, style, blocked, previous, id, unheld) else unheld
+  frame.hold(id, unheld) else unheld
 }
 
 // A held marker stays under the pointer, or else the call gives just what it would with nothing

@@ -8,12 +8,12 @@ import ./rim { Point, Rim }
 // The pixel that the marker took, its leader's id, and the point that that was projected from.
 pub data Niche { pixel: Pixel, leader: Int, point: Point }
 
-// Returns the pixels of all the openings, if each is an exact fit and the steps have missed some.
-// Otherwise it's empty.
-pub fn exact_fits(openings: Openings) -> List<Pixel> {
+// Returns the pixels of all the openings, if there's just one marker, each opening is an exact fit,
+// and the steps have missed some. Otherwise it's empty.
+pub fn exact_fits(openings: Openings, marker_count: Int) -> List<Pixel> {
   claim every pixel in result { openings.has_center(pixel) }
 
-  if not openings.are_single_steps() { return [] }
+  if marker_count != 1 or not openings.are_single_steps() { return [] }
   pixels = open_pixels(openings.rim.track, openings.zones)
   places = Set.of(pixels.map(pixel => half_step_at(pixel, openings.rim)))
   are_exact = places.all(place => not places.has((place + 1) % (2 * openings.rim.length())))

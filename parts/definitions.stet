@@ -71,19 +71,18 @@ spec fn have_all(markers: [Marker], ranked: [Target]) -> Bool {
   }
 }
 
-// The layout keeps the rules, and the held target leads a marker in it.
-spec fn Layout.is_sound(
-  self,
-  ranked: [Target],
-  viewport: Rect,
-  style: Style,
-  blocked: [Blocked],
-  held: Int,
-) -> Bool {
-  @was_placed_in(viewport)
-    and keep_the_rules(@markers, viewport, style, blocked, held)
-    and have_all(@markers, ranked)
-    and any marker in @markers { is_led_by(marker, held) }
+// The layout keeps the rules and has all of the frame's targets. If one is held, it leads a marker.
+spec fn Frame.is_met_by(self, layout: Layout, held: Int?) -> Bool {
+  layout.was_placed_in(@viewport)
+    and keep_the_rules(layout.markers, @viewport, @style, @blocked, held)
+    and have_all(layout.markers, @ranked)
+    and (held is none or any marker in layout.markers { is_led_by(marker, held) })
+}
+
+spec fn Frame.holds_still_in(self, layout: Layout, held: Int) -> Bool {
+  every marker in layout.markers {
+    not is_led_by(marker, held) or is_held_still(marker, held, @previous, @viewport, @style)
+  }
 }
 
 spec fn Layout.has_center_of(self, hold: Hold) -> Bool {
@@ -127,8 +126,8 @@ pub spec fn growth_of(was: Marker, marker: Marker, style: Style) -> (Int, Int) {
   )
 }
 
-// The marker still covers the place that it had. Its center is the same, or has moved on each axis
-// by no more than half of what its room grew, rounded up.
+// The marker's center is the same, or has moved on each axis by no more than half of what its room
+// grew, rounded up.
 pub spec fn is_held_still(
   marker: Marker,
   held: Int?,

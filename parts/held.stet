@@ -1,128 +1,69 @@
-// Lays out a frame around a marker that's held still.
+// Lays out a frame around a marker that's held still. Each function here returns none if it can't
+// keep the marker, and the frame is then placed as if nothing were held.
 
 part of offscreen
 
-// Returns none if the frame is to be `unheld`, since the marker can't be held or needs no holding.
-fn lay_out_holding(
-  ranked: [Target],
-  viewport: Rect,
-  style: Style,
-  blocked: [Blocked],
-  previous: Layout,
-  id: Int,
-  unheld: Layout,
-) -> Layout? {
-  proved require ranked.size > 0, is_ranked(ranked)
+// Decides how to hold the marker that a target led. It also returns none if `unheld` will do.
+fn Frame.hold(self, id: Int, unheld: Layout) -> Layout? {
+  claim if result is some(layout) { @is_met_by(layout, id) and @holds_still_in(layout, id) }
 
-  claim if result is some(layout) {
-    layout.is_sound(ranked, viewport, style, blocked, id) and every marker in layout.markers {
-      not is_led_by(marker, id) or is_held_still(marker, id, previous, viewport, style)
-    }
-  }
-
-  hold = try previous.hold_on(id, viewport, style)
-  if lay_out_grown(ranked, viewport, style, blocked, previous, hold) is some(layout) {
-    return layout
-  }
+  hold = try @previous.hold_on(id, @viewport, @style)
+  if @hold_where_it_can_grow(hold) is some(layout) { return layout }
 
   // Pinning a marker can shift its neighbors, which mustn't happen if nothing has moved. So it's
   // only pinned once it would move, and it then stays pinned, for the same reason.
-  was_pinned = previous.arrangement is :pinned(_, pin) and pin.target.id == id
+  was_pinned = @previous.arrangement is :pinned(_, pin) and pin.target.id == id
   if not was_pinned and unheld.keeps(hold) { return none }
-  lay_out_held(ranked, viewport, style, blocked, previous, hold)
+  @hold_at_center(hold)
 }
 
-// Places the markers around a held one that has to move, to have the room that it now asks for.
-// Returns none if it needn't, or if it can't have its whole size even then.
-fn lay_out_grown(
-  ranked: [Target],
-  viewport: Rect,
-  style: Style,
-  blocked: [Blocked],
-  previous: Layout,
-  hold: Hold,
-) -> Layout? {
-  proved require ranked.size > 0, is_ranked(ranked), previous.had(hold, viewport, style)
+// Moves the marker to where it has the room that it now asks for. It also returns none if there's
+// no need to move, or if the marker wouldn't have its whole size even then.
+fn Frame.hold_where_it_can_grow(self, hold: Hold) -> Layout? {
+  proved require @previous.had(hold, @viewport, @style)
 
   claim if result is some(layout) {
-    layout.is_sound(ranked, viewport, style, blocked, hold.id) and every marker in layout.markers {
-      not is_led_by(marker, hold.id) or is_held_still(marker, hold.id, previous, viewport, style)
-    }
+    @is_met_by(layout, hold.id) and @holds_still_in(layout, hold.id)
   }
 
-  course = Course { rim: try rim_in(viewport, style), style }
-  target = try ranked.first_where(each => each.id == hold.id)
-  room = style.room_for(target.size)
-  moved = try hold.moved_to_fit(room, course, zones_around(blocked, viewport, style))
-  layout = try lay_out_held(ranked, viewport, style, blocked, previous, moved)
+  room = @style.room_for((try @target_of(hold)).size)
+  layout = try @hold_at_center(try hold.moved_to_fit(room, @course(), @zones()))
   has_grown = layout.markers.all(marker => {
     marker.leader().id != hold.id
-      or (not marker.is_shrunk and style.room_for(marker.own_size) == room)
+      or (not marker.is_shrunk and @style.room_for(marker.own_size) == room)
   })
 
   if has_grown { layout } else { none }
 }
 
-// Places the markers around one that's held. Returns none if it can't be, or is no longer a marker.
-fn lay_out_held(
-  ranked: [Target],
-  viewport: Rect,
-  style: Style,
-  blocked: [Blocked],
-  previous: Layout,
-  hold: Hold,
-) -> Layout? {
-  proved require ranked.size > 0, is_ranked(ranked)
+// Keeps the marker at the hold's center. It first asks no more of its neighbors than they left it
+// before. They may have used room that it needs, so it then asks for all of that.
+fn Frame.hold_at_center(self, hold: Hold) -> Layout? {
+  claim if result is some(layout) { @is_met_by(layout, hold.id) and layout.has_center_of(hold) }
 
-  claim if result is some(layout) {
-    layout.is_sound(ranked, viewport, style, blocked, hold.id) and layout.has_center_of(hold)
-  }
-
-  if lay_out_pinned(ranked, viewport, style, blocked, previous, hold) is some(layout) {
-    return layout
-  }
-
-  // The neighbors may have used room that the marker needs, so it asks for all of that.
+  if @lay_out_around(hold) is some(layout) { return layout }
   firm = Hold { ..hold, stand: hold.stand.firm() }
   if firm == hold { return none }
-  lay_out_pinned(ranked, viewport, style, blocked, previous, firm)
+  @lay_out_around(firm)
 }
 
-fn lay_out_pinned(
-  ranked: [Target],
-  viewport: Rect,
-  style: Style,
-  blocked: [Blocked],
-  previous: Layout,
-  hold: Hold,
-) -> Layout? {
-  proved require ranked.size > 0, is_ranked(ranked)
+// Pins the marker just as the hold says, and makes one attempt to place the others around it.
+fn Frame.lay_out_around(self, hold: Hold) -> Layout? {
+  claim if result is some(layout) { @is_met_by(layout, hold.id) and layout.has_center_of(hold) }
 
-  claim if result is some(layout) {
-    layout.is_sound(ranked, viewport, style, blocked, hold.id) and layout.has_center_of(hold)
-  }
-
-  rim = try rim_in(viewport, style)
-  target = try ranked.first_where(each => each.id == hold.id)
-  var pin = try Pin.new(hold, target, Course { rim, style }, viewport, blocked)
-  openings = Openings.new(rim, zones_around(blocked, viewport, style)) else {
-    // As when nothing is held, one marker takes everything.
-    if ranked[0].id != hold.id { return none }
-    is_full = pin.grown is not none or not pin.least.is_shrunk
-    marker = try held_marker(hold.center, ranked, is_full, viewport, style, blocked)
-    markers: List<Marker> = [marker]
-    proof listed_clockwise(markers, [0], rim, viewport, style, hold.id)
-    return Layout { markers, viewport }
-  }
-
-  (groups, history) = gather(ranked, openings, style, previous.history, pin)
-  (markers, seating) = try arrange_sized(groups, rim, viewport, style, blocked, hold)
+  var pin = try Pin.new(hold, try @target_of(hold), @course(), @viewport, @blocked)
+  openings = Openings.new(@rim, @zones()) else return @hold_alone(hold, pin)
+  (groups, history) = gather(@ranked, openings, @style, @previous.history, pin)
+  (markers, seating) = try @arrange_sized(groups, hold)
 
   // It may have had to change its place in the order, and keeps the new one.
   at = try markers.find_where(marker => marker.leader().id == hold.id)
-  pin.stand.key = seating.convoy.berths[at].key.counted_from(pin.step, rim)
-  Layout { markers, viewport, history, arrangement: :pinned(seating, pin) }
+  pin.stand.key = seating.convoy.berths[at].key.counted_from(pin.step, @rim)
+  Layout { markers, viewport: @viewport, history, arrangement: :pinned(seating, pin) }
 }
+
+// Returns none if the held target is no longer off the screen.
+fn Frame.target_of(self, hold: Hold) -> Target? { @ranked.first_where(each => each.id == hold.id) }
 
 fn Layout.index_led_by(self, id: Int) -> Int? {
   @markers.find_where(marker => marker.leader().id == id)
