@@ -83,9 +83,14 @@ pub fn Convoy.wrapped(self, at: Int) -> (Int, Step) {
 // a lap for each step, so it's only given this many more moves.
 const moves_to_turn = 2_048
 
-// Moves each marker one way, by as little as it takes to clear those behind it. Returns none if
-// they don't settle.
-pub fn Convoy.pushed(self, take steps: List<Step>, way: Way) -> List<Step>? {
+// Goes around one way, moving each marker to the step that `next` gives it from where they all are,
+// until a lap moves none. Returns none if they don't settle.
+inline fn Convoy.settled(
+  self,
+  take steps: List<Step>,
+  way: Way,
+  next: fn(Int, [Step]) -> Step?,
+) -> List<Step>? {
   require steps.size == @berths.size
 
   claim if result is some(settled) { settled.size == @berths.size }
@@ -95,7 +100,7 @@ pub fn Convoy.pushed(self, take steps: List<Step>, way: Way) -> List<Step>? {
     var is_settled = true
     for turn in 0..count {
       at = if way is :clockwise { turn } else { count - 1 - turn }
-      step = try @cleared(@berths[at], steps[at], steps, way.moved(at, -1), way)
+      step = try next(at, steps)
       if step != steps[at] { is_settled = false }
       steps[at] = step
     }
@@ -106,26 +111,29 @@ pub fn Convoy.pushed(self, take steps: List<Step>, way: Way) -> List<Step>? {
   none
 }
 
-// The same, except that a marker stays at its start if the push would take it past its end.
+// Moves each marker one way, by as little as it takes to clear those behind it. Returns none if
+// they don't settle.
+pub fn Convoy.pushed(self, take steps: List<Step>, way: Way) -> List<Step>? {
+  require steps.size == @berths.size
+
+  claim if result is some(settled) { settled.size == @berths.size }
+
+  @settled(steps, way, (at, now) => @cleared(@berths[at], now[at], now, way.moved(at, -1), way))
+}
+
+// Pushes the markers one way, but leaves one at its start if the push would take it past its end.
+//
+// A later lap can send a marker back to its start like that, and those that it had pushed then have
+// to come back too. So each lap pushes a marker from its start, and not from where it had got to.
 pub fn Convoy.pushed_up_to(self, starts: [Step], ends: [Step], way: Way) -> List<Step>? {
   require starts.size == @berths.size, ends.size == @berths.size
 
   claim if result is some(settled) { settled.size == @berths.size }
 
-  count = @berths.size
-  var steps = copy starts
-  for _ in 0..3 + moves_to_turn / max(count, 1) {
-    before = copy steps
-    for turn in 0..count {
-      at = if way is :clockwise { turn } else { count - 1 - turn }
-      step = try @cleared(@berths[at], starts[at], steps, way.moved(at, -1), way)
-      steps[at] = if way.farther(step, ends[at]) == ends[at] { step } else { starts[at] }
-    }
-
-    if steps == before { return steps }
-  }
-
-  none
+  @settled(copy starts, way, (at, now) => {
+    step = try @cleared(@berths[at], starts[at], now, way.moved(at, -1), way)
+    if way.farther(step, ends[at]) == ends[at] { step } else { starts[at] }
+  })
 }
 
 // Moves one marker on from a step until it's clear of those behind it, which stand at `steps`.

@@ -17,12 +17,12 @@ pub fn center_to_grow(
 
   claim if result is some(center) {
     is_near_origin(center, 1 << 35)
-      and (center.x - from.x).abs() <= leeway(had.width, room.width)
-      and (center.y - from.y).abs() <= leeway(had.height, room.height)
+      and (center.x - from.x).abs() <= most_move(had.width, room.width)
+      and (center.y - from.y).abs() <= most_move(had.height, room.height)
   }
 
   track = course.rim.track
-  (across, down) = (leeway(had.width, room.width), leeway(had.height, room.height))
+  (across, down) = (most_move(had.width, room.width), most_move(had.height, room.height))
   allowed = Bounds {
     left: max(from.x - across, track.left + course.overhang(room.width)),
     top: max(from.y - down, track.top + course.overhang(room.height)),
@@ -53,8 +53,8 @@ pub fn center_to_grow(
   centers.min_by(to => ((to.x - from.x).abs() + (to.y - from.y).abs(), to.x, to.y))
 }
 
-// How far a marker can move on one axis, and still cover its old place.
-fn leeway(had: MarkerSize, size: MarkerSize) -> Length { max(size - had, 0).ceil_div(2) }
+// How far a marker can move on one axis, with its new room still reaching as far as the old did.
+fn most_move(had: MarkerSize, size: MarkerSize) -> Length { max(size - had, 0).ceil_div(2) }
 
 // Going up from a pixel, and going down, returns the first height that's outside all of the zones.
 // Each list has them in the order that they're met.

@@ -38,8 +38,8 @@ pub data Style {
   // How far a marker may be pushed by its neighbors. Past that, markers merge instead.
   max_slide: Length = 48,
 
-  // How much farther a target has to move to undo a merge, or to send its marker back to the other
-  // end of a blocked stretch.
+  // How much farther a target has to move to undo a merge or a shrinking, or to send its marker
+  // back to the other end of a blocked stretch.
   stickiness: Length = 12,
 }
 
