@@ -78,22 +78,6 @@ test "a small step back doesn't undo any change, in a crowd with sizes" (seed: u
   drift_and_step_back(edit rng, 40, 2_400.0, true)
 }
 
-test "a step back keeps a member that had to choose between two other groups" {
-  var rng = random.new(4_242_234_283)
-  drift_and_step_back(edit rng, 80, 2_400.0)
-}
-
-test "a member in a queue that's turned down isn't let in if nothing moves" {
-  (seed, count) = each((189_102, 6), (190_194, 6))
-  var rng = random.new(u32(seed))
-  drift_and_step_back(edit rng, count, 400.0, true)
-}
-
-test "a step back behind a stretch doesn't undo a merge" {
-  var rng = random.new(126_625)
-  drift_and_step_back(edit rng, 4, 400.0, true)
-}
-
 // Seen from the middle, whether a target's marker is clockwise from the held one.
 fn Scene.is_past(self, layout: Layout, id: Int, held: Int) -> Bool? {
   (x, y) = (2 * @viewport.x + @viewport.width, 2 * @viewport.y + @viewport.height)

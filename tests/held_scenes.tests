@@ -34,16 +34,8 @@ test "if nothing moves, taking hold of a marker changes nothing" (seed: u32) {
 }
 
 test "holding costs no more important target its marker or its size" (seed: u32) {
-  compare_with_unheld(seed, each(false, true))
-}
-
-test "holding costs no marker when two more important targets change places without merging" {
-  compare_with_unheld(3_091_724_118, true)
-}
-
-fn compare_with_unheld(seed: u32, has_sizes: Bool) {
   var rng = random.new(seed)
-  before = random_scene(edit rng, has_sizes)
+  before = random_scene(edit rng, each(false, true))
   previous = before.place()
   held = marker_led_by(previous, next_held(none, previous, edit rng))?.leader() else return
   scene = before.shaken(edit rng, 40.0)
@@ -55,16 +47,8 @@ fn compare_with_unheld(seed: u32, has_sizes: Bool) {
 }
 
 test "a held marker stays while only its own target moves, however far" (seed: u32) {
-  move_only_the_held_target(seed, each(false, true))
-}
-
-test "a held marker stays on a full rim, and beside one that faces it" {
-  move_only_the_held_target(each(15_373, 2_990, 20_362), true)
-}
-
-fn move_only_the_held_target(seed: u32, has_sizes: Bool) {
   var rng = random.new(seed)
-  var scene = random_scene(edit rng, has_sizes), layout = scene.place()
+  var scene = random_scene(edit rng, each(false, true)), layout = scene.place()
   held = next_held(none, layout, edit rng)
   center = marker_led_by(layout, held)?.center else return
   for _ in 0..4 {

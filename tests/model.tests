@@ -1,9 +1,10 @@
 // Compares whole layouts with a slow, plain model that shares no code with the package. The model
 // lists every step of the rim, and walks or searches where the package calculates.
 
-import offscreen { Extent, Layout, Pixel, Target }
+import offscreen { Extent, Layout, Pixel, Rect, Style, Target }
 import random
-import ./helpers { Box, Scene, box_around, box_of, next_held, random_scene }
+import ./examples
+import ./helpers { Box, Scene, box_around, box_of, ids, leaders_of, next_held, random_scene }
 
 // Where a target is projected, the open step that it goes to, and how far it may slide from there.
 // It comes in the order as if its aim were `lag` steps on.
@@ -811,18 +812,6 @@ test "targets with sizes are grouped, shrunk and placed as the model says" (seed
   expect_sizes_as_modeled(seed)
 }
 
-test "a marker gets into a full rim, if turning the others makes room at a corner" {
-  expect_sizes_as_modeled(1_627_083_320)
-}
-
-test "a marker needs no room to spare from one that a larger neighbor holds off" {
-  expect_sizes_as_modeled(208_199_060)
-}
-
-test "a marker that has got into a queue excuses no later one" {
-  expect_sizes_as_modeled(4_264_423_267)
-}
-
 test "a held marker and its neighbors are placed as the model says" (seed: u32) {
   var rng = random.new(seed)
   var scene = random_scene(edit rng)
@@ -833,10 +822,6 @@ test "a held marker and its neighbors are placed as the model says" (seed: u32) 
 
 test "a held marker among sized ones is placed as the model says" (seed: u32) {
   expect_sizes_as_modeled(seed, true)
-}
-
-test "a marker doesn't grow while it's passing a held one" {
-  expect_sizes_as_modeled(23_000_107, true)
 }
 
 test "markers that go around panels are placed as the model says, held or not" (seed: u32) {
@@ -867,10 +852,84 @@ fn expect_as_modeled(take scene: Scene, edit rng: random.Rng, holds: Bool = fals
     if holds { held = next_held(held, layout, edit rng) }
     layout = Scene { ..scene, targets }.place(layout, held)
     model = model.then(targets, held)
-    expect layout.markers.map(marker => marker.members.map(member => member.id))
-      == model.groups.map(group => group.members.map(member => member.id))
-    expect layout.markers.map(marker => marker.is_shrunk)
-      == model.groups.map(group => group.is_shrunk)
-    expect layout.markers.map(marker => marker.center) == model.centers()
+    model.expect_to_match(layout)
   }
+}
+
+fn Model.expect_to_match(self, layout: Layout) {
+  expect layout.markers.map(marker => marker.members.map(member => member.id))
+    == @groups.map(group => group.members.map(member => member.id))
+  expect layout.markers.map(marker => marker.is_shrunk) == @groups.map(group => group.is_shrunk)
+  expect layout.markers.map(marker => marker.center) == @centers()
+}
+
+// In the scenes below, long random runs once found that the package and the model disagreed. This
+// compares the two on a scene, and then on one more frame, whose layout it returns.
+fn modeled_after(first: Scene, targets: [Target], held: Int? = none) -> Layout {
+  (model, layout) = (Model(first).then(first.targets, none), first.place())
+  model.expect_to_match(layout)
+
+  next = Scene { ..first, targets: copy targets }.place(layout, held)
+  model.then(targets, held).expect_to_match(next)
+  next
+}
+
+test "a marker gets into a full rim, if turning the others makes room at a corner" {
+  targets = [
+    examples.at(0, 1_055, 630, Extent { width: 5, height: 66 }),
+    examples.at(1, 346, -406),
+    examples.at(2, 981, -86),
+    examples.at(3, -558, 456),
+    examples.at(4, -86, -518),
+    examples.at(5, 231, 650),
+    examples.at(6, -461, -51),
+  ]
+
+  viewport = Rect { width: 104, height: 208 }
+  empty = Scene { targets: [], viewport, style: Style { gap: 5, margin: 4 }, blocked: [] }
+  expect modeled_after(empty, targets).markers.size == 7
+}
+
+test "a marker needs no room to spare from one that a larger neighbor holds off" {
+  first = Scene {
+    targets: [examples.at(1, -50, 308), examples.at(2, -56, 311)],
+    viewport: Rect { width: 470, height: 352 },
+    style: Style { single_size: 22, group_size: 23, gap: 7, max_slide: 7, stickiness: 5 },
+    blocked: [],
+  }
+
+  tall = examples.at(0, -479, 757, Extent { width: 14, height: 161 })
+  expect ids(modeled_after(first, [tall, examples.at(1, -50, 308), examples.at(2, -59, 254)]))
+    == [[0], [1], [2]]
+}
+
+test "a marker that has got into a queue excuses no later one" {
+  first = Scene {
+    targets: [examples.at(2, 509, -303), examples.at(3, 474, -306)],
+    viewport: Rect { width: 293, height: 395 },
+    style: Style { single_size: 1, group_size: 8, gap: 6, merge_distance: 8 },
+    blocked: [:area(Rect { x: 97, y: -27, width: 280, height: 177 })],
+  }
+
+  targets = [
+    examples.at(0, 819, -557, Extent { width: 28, height: 49 }),
+    examples.at(1, 1_098, 366, Extent { width: 12, height: 36 }),
+    examples.at(2, 509, -303),
+    examples.at(3, 378, -224),
+  ]
+
+  expect ids(modeled_after(first, targets)) == [[0], [1], [2, 3]]
+}
+
+test "a marker doesn't grow while it's about to change places with a held one" {
+  tall = examples.at(1, -641, 357, Extent { width: 8, height: 60 })
+  first = Scene {
+    targets: [examples.at(0, -642, 365), tall],
+    viewport: Rect { width: 324, height: 142 },
+    style: Style { single_size: 3, group_size: 4, margin: 6, merge_distance: 0, stickiness: 4 },
+    blocked: [],
+  }
+
+  expect leaders_of(modeled_after(first, [examples.at(0, -623, 305), tall], 0))
+    == [(0, false), (1, true)]
 }
