@@ -117,7 +117,7 @@ Problem is Shown {
 // keeps its center, unless something blocks it or more important markers can't give way enough. If
 // it asks for more room than there is, it may move by up to half of what it grew.
 //
-// It fails with `no_room` if there is such a target, and either the whole rim is blocked or the
+// It fails with `no_room` if a marker is needed, and either the whole rim is blocked or the
 // viewport inside its margin is less than about two markers wide or high.
 pub fn place(
   targets: [Target],
