@@ -190,9 +190,10 @@ pub fn spread(wishes: [Int], low: [Int], high: [Int], radii: [Int], length: Int)
   possible = List.filled_by(wishes.size, i => min(max(wishes[i], earliest[i]), latest[i]))
   prove is_at_most(earliest, possible) and is_at_most(possible, latest)
 
-  // Both of these are spaced, and so the points halfway between them are too.
   forward = push_forward(possible, radii, length)
   backward = push_backward(possible, radii, length)
+
+  // Both of these are spaced, and so the points halfway between them are too.
   prove is_spaced(forward, radii, length) and is_at_most(forward, latest)
   prove is_spaced(backward, radii, length) and is_at_most(earliest, backward)
 
