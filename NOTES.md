@@ -34,6 +34,7 @@ None.
 
 ### Sizes
 - A sized marker's place on the rim, before it moves inward, is what counts for merging, sliding and the clockwise order. It waits in a corner while that place goes around, which counts toward `max_slide`. Near a corner, any two places are kept up to twice the larger size and gap apart, and sizes add nothing to that but rounding.
+- If no two markers' rooms collide, and their places are that far apart near corners, they all keep the sizes and places that they'd have alone.
 - A size that's within the style's larger size both ways is never shrunk. An odd width or height that exactly fills the space inside the margin is, since a center is a whole pixel.
 - To clear a blocked area, a sized marker goes up to half its longer side farther than a plain one, within the same opening, and sticks to the end that it took. If that end goes out of reach, it shrinks unless the other is `stickiness` inside its reach. It grows back as soon as the area leaves room for it, but if it's the target that moves, that has to come `stickiness` inside its reach, with as much to spare from neighbors.
 - Going around an area only takes a marker past another if their rooms don't collide where each would stand alone. They then keep that order, are listed in it and give way in it, until those places cross. One that's splitting off or growing back waits until it's 3 pixels clear.
